@@ -1,0 +1,21 @@
+# Notes
+
+## Open questions
+- **What if a repacking arrives after its parcel was delivered?** It shows that some units which we
+  called delivered weren't in the parcel. The spec says that nothing delivered goes back into
+  transit, so they stay delivered, and agents see them as disputed. Should the buyer be told?
+- **What if a packing arrives after its units were canceled?** They stay canceled, since the buyer
+  has been told so. The packing is held, where agents see it.
+- **When has a unit shipped?** The spec has no "packed" state. Here a packed unit is still waiting,
+  until its carrier first scans the parcel.
+- **How do updates reach people?** The spec names no channel. Readers fetch them with a key that the
+  shop gives them, and nothing is mailed or pushed.
+
+## Rules that must always hold
+1. My waiting, shipped, delivered and canceled units add up to the quantity that I ordered.
+2. What was delivered to me stays delivered, whatever message turns up later.
+3. I'm told of a delay only when the expected day for one of my items has really changed.
+4. Whoever gets my gift hears when it's coming, and never what it is or what it cost.
+5. I see only my own order, and a carrier speaks only for its own parcels.
+6. A message that was accepted is in the trail for good, and counts once, however early, late or
+   often it's sent.
