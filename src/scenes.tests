@@ -1,0 +1,27 @@
+// Helpers for the tests that run the real server on a simulated network, disk and clock. Each scene
+// starts on Monday 1 March 2027, just after 09:00 UTC.
+import server/scenarios { Reply, TestClient, as_user }
+import ./main
+
+const shop_key = "the-key-of-the-shop-under-test"
+
+pub fn with_server(scene: fn()) {
+  scenarios.run(main.main, settings: ["SHOP_KEY={shop_key}"], scene)
+}
+
+pub fn shop() -> TestClient {
+  as_user("shop").with_header("authorization", "Bearer {shop_key}")
+}
+
+// Turns single quotes into double ones, so that JSON can be written with holes in it.
+pub fn quoted(text: Str) -> Text { text.replace("'", `"`) }
+
+// A line of an order, which is promised for Friday 5 March.
+pub fn line(item: Str, quantity: Int) -> Text {
+  quoted("\{'item':'{item}','name':'Blue {item}','quantity':{quantity},")
+    + quoted("'unit_price_cents':1250,'promised':'2027-03-05'}")
+}
+
+pub fn post_order(id: Str, lines: [Text]) -> Reply {
+  shop().post("/orders", quoted("\{'id':'{id}','items':[{lines.join(",")}]}"))
+}
