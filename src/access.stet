@@ -1,10 +1,24 @@
 // Who is calling, and which routes they may use. A handler takes one of the checks below as its
 // first parameter, and never tests a role itself.
+import codec
+import error
 import keys { Keys }
 import settings
 import server/auth
 import server/http { SignedIn }
 import server/verbs { NoDatabase }
+import ./holder { Holder }
+import ./state { database, shop_id }
+import ./terms { Id }
+
+pub type Who = shop | holder(Holder)
+
+fn Who.id(self) -> Text {
+  match self {
+    :shop => shop_id
+    :holder(holder) => holder.id()
+  }
+}
 
 // Reads the shop's own key from the settings.
 pub fn shop_key() -> keys.Key {
@@ -13,14 +27,41 @@ pub fn shop_key() -> keys.Key {
   key
 }
 
-pub fn sign_in(request: http.SignInRequest, shop: keys.Key) -> auth.SignIn<Text> {
+pub fn sign_in(request: http.SignInRequest, shop: keys.Key) -> auth.SignIn<Who> {
   proof = auth.verify_key("shop", request.bearer(), shop) catch e { return auth.key_unavailable(e) }
-  auth.by_proof(proof, 0)
+  if proof is not none {
+    return auth.by_proof_lookup_with_id(proof, _ => :found(Who.shop, 0), who => who.id())
+  }
+
+  auth.by_hash_with_id(request.bearer(), hash => look_up(hash), who => who.id())
 }
 
-pub check Shop { pub caller: SignedIn<Text> }
+fn look_up(hash: [u8; 32]) -> auth.LookupResult<Who> {
+  holder = database.state().key_holder(codec.hex(hash)) else return :unknown
+  :found(:holder(holder), 0)
+}
 
-pub Shop is verbs.Caller<Text> {
+fn wrong_role() -> error.Error {
+  error.forbidden("this key isn't for that", code: "wrong_role")
+}
+
+pub check Shop { pub caller: SignedIn<Who> }
+
+pub Shop is verbs.Caller<Who> {
   checks = ["shop"]
-  fn admit(take by: SignedIn<Text>, _: (), edit _tx: NoDatabase) -> Shop { Shop { caller: by } }
+  fn admit(take by: SignedIn<Who>, _: (), edit _tx: NoDatabase) -> Shop {
+    if by.id is not :shop { fail wrong_role() }
+    Shop { caller: by }
+  }
+}
+
+// The order comes from the key and never from the request, so there's no other order to ask for.
+pub check Buyer { pub order: Id }
+
+pub Buyer is verbs.Caller<Who> {
+  checks = ["buyer"]
+  fn admit(take by: SignedIn<Who>, _: (), edit _tx: NoDatabase) -> Buyer {
+    :holder(:buyer(it)) = by.id else fail wrong_role()
+    Buyer { order: it.order }
+  }
 }

@@ -7,12 +7,16 @@ import system
 import server/config
 import server/http
 import server/saved_state
-import ./access
+import ./access { Who }
+import ./buyer
+import ./issuing
 import ./shop
 import ./state { database }
 
-fn add_routes(edit router: http.Router<Text>) {
+fn add_routes(edit router: http.Router<Who>) {
   shop.add_routes(edit router)
+  issuing.add_routes(edit router)
+  buyer.add_routes(edit router)
   router.health("/healthz", () => true)
 }
 

@@ -25,3 +25,22 @@ pub fn line(item: Str, quantity: Int) -> Text {
 pub fn post_order(id: Str, lines: [Text]) -> Reply {
   shop().post("/orders", quoted("\{'id':'{id}','items':[{lines.join(",")}]}"))
 }
+
+pub fn gift_line(item: Str, quantity: Int, gift_for: Str) -> Text {
+  line(item, quantity).replace("}", quoted(",'gift_for':'{gift_for}'}"))
+}
+
+// Has the shop issue a key, and returns a client that holds it.
+fn with_key(name: Str, holder: Str) -> TestClient {
+  key = shop().post("/keys", quoted(holder)).text_at("key")
+  as_user(name).with_header("authorization", "Bearer {key}")
+}
+
+pub fn buyer_of(order: Str) -> TestClient {
+  with_key("buyer-{order}", "\{'role':'buyer','order':'{order}'}")
+}
+
+// `role` is "warehouse", "carrier" or "agent".
+pub fn worker(role: Str, name: Str) -> TestClient {
+  with_key(name, "\{'role':'{role}','name':'{name}'}")
+}

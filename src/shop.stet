@@ -3,12 +3,12 @@ import error
 import json { Json }
 import server/http { Request, Response }
 import server/verbs { Verbs }
-import ./access { Shop }
+import ./access { Shop, Who }
 import ./order { Lines, Order }
 import ./state { database }
 import ./terms { Id }
 
-pub fn add_routes(edit router: http.Router<Text>) { router.write("POST /orders", place) }
+pub fn add_routes(edit router: http.Router<Who>) { router.write("POST /orders", place) }
 
 data NewOrder is Json { id: Id, items: Lines }
 data Placed is Json { id: Id }
