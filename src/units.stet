@@ -1,0 +1,148 @@
+// Where each ordered unit of one item is. Only this module can change that, so its claims hold
+// whatever the rest of the program does.
+import json { Json }
+import time { Date }
+import server/store
+import ./parcel { Parcel, Progress }
+import ./terms { Quantity }
+
+pub type Stage = waiting | shipped | delivered | canceled
+
+pub fn Stage.is_final(self) -> Bool { self is :delivered | :canceled }
+
+// Units that are alike. With no parcel they're on the warehouse's shelf. `day` is when they're
+// expected, or once their stage is final, when they last were.
+pub data Lot { units: Quantity, parcel: Parcel?, stage: Stage, day: Date }
+
+pub spec fn at_stage(lots: [Lot], stage: Stage) -> Int {
+  lots.sum(lot => if lot.stage == stage { lot.units } else { 0 })
+}
+
+pub type Units { pub readonly ordered: Quantity, pub readonly lots: List<Lot> }
+  // No unit is ever made or lost.
+  claim @lots.sum(lot => lot.units) == @ordered
+  claim every method { @ordered == old @ordered }
+
+  // Nothing takes back a delivery or a cancellation.
+  claim every method {
+    at_stage(@lots, :delivered) >= at_stage(old @lots, :delivered)
+  }
+  claim every method { at_stage(@lots, :canceled) >= at_stage(old @lots, :canceled) }
+
+pub Units is store.Row
+pub Units is Equal
+
+pub fn Units.new(ordered: Quantity, promised: Date) -> Units {
+  claim result.ordered == ordered and at_stage(result.lots, :waiting) == ordered
+
+  Units { ordered, lots: [Lot { units: ordered, parcel: none, stage: :waiting, day: promised }] }
+}
+
+pub data Tally is Json { waiting: Int, shipped: Int, delivered: Int, canceled: Int }
+
+pub fn tally(lots: [Lot]) -> Tally {
+  claim result.waiting == at_stage(lots, :waiting) and result.shipped == at_stage(lots, :shipped)
+  claim result.delivered == at_stage(lots, :delivered)
+  claim result.canceled == at_stage(lots, :canceled)
+  claim result.waiting + result.shipped + result.delivered + result.canceled
+    == lots.sum(lot => lot.units)
+
+  var counts = Tally { waiting: 0, shipped: 0, delivered: 0, canceled: 0 }
+  for lot in lots {
+    match lot.stage {
+      :waiting => counts.waiting += lot.units
+      :shipped => counts.shipped += lot.units
+      :delivered => counts.delivered += lot.units
+      :canceled => counts.canceled += lot.units
+    }
+  }
+
+  counts
+}
+
+// Moves as many of the `wanted` units as `from` has, and returns how many that was. They keep their
+// stage and their day until the next `follow`.
+pub fn Units.move(edit self, from: Parcel?, to: Parcel?, wanted: Size) -> Size {
+  claim result <= wanted
+  claim every stage: Stage { at_stage(@lots, stage) == at_stage(old @lots, stage) }
+
+  // Units that were wrongly called delivered go first. Then their real delivery sets the count
+  // right, where it would otherwise add to it.
+  var left = wanted
+  left -= shift(edit @lots, (from, :delivered), (to, :delivered), left)
+  left -= shift(edit @lots, (from, :shipped), (to, :shipped), left)
+  left -= shift(edit @lots, (from, :waiting), (to, :waiting), left)
+  wanted - left
+}
+
+// Returns false, and cancels nothing, unless that many units are waiting and not yet packed.
+pub fn Units.cancel(edit self, units: Quantity) -> Bool {
+  claim if result {
+    at_stage(@lots, :canceled) == at_stage(old @lots, :canceled) + units
+  }
+
+  claim if not result { @lots == old @lots }
+  claim at_stage(@lots, :shipped) == at_stage(old @lots, :shipped)
+
+  var lots = copy @lots
+  if shift(edit lots, (none, :waiting), (none, :canceled), units) < units { return false }
+  @lots = lots
+  true
+}
+
+// Gives up to `wanted` units a new place and stage, and returns how many. It splits one lot at
+// most.
+fn shift(edit lots: List<Lot>, from: (Parcel?, Stage), to: (Parcel?, Stage), wanted: Size) -> Size {
+  claim result <= wanted
+  claim lots.sum(lot => lot.units) == (old lots).sum(lot => lot.units)
+  claim every stage: Stage {
+    at_stage(lots, stage)
+      == at_stage(old lots, stage)
+        - (if stage == from.1 { result } else { 0 })
+        + (if stage == to.1 { result } else { 0 })
+  }
+
+  var left = wanted
+  for at in 0..lots.size {
+    if left == 0 { break }
+    if lots[at].parcel != from.0 or lots[at].stage != from.1 { continue }
+    lot = lots[at]
+    units = min(left, lot.units)
+    lots[at] = Lot { units, parcel: to.0, stage: to.1, day: lot.day }
+    if units < lot.units { lots.push(Lot { ..lot, units: lot.units - units }) }
+    left -= units
+  }
+
+  wanted - left
+}
+
+// Brings every lot up to date with what's known of the place where it is.
+pub fn Units.follow(edit self, progress_of: fn(Parcel?) -> Progress) {
+  for edit lot in @lots { lot = lot.following(progress_of(lot.parcel)) }
+}
+
+fn Lot.following(self, progress: Progress) -> Lot {
+  claim result.units == @units and result.parcel == @parcel
+
+  // No message changes a unit that has arrived or was canceled.
+  claim if @stage is :delivered | :canceled { result == self }
+
+  // A unit arrives only with its parcel, and is never called late as it does.
+  claim if result.stage is :delivered and @stage is not :delivered {
+    progress.delivered_at is not none and result.day == @day
+  }
+
+  if @stage.is_final() { return self }
+  if progress.delivered_at is not none { return Lot { ..self, stage: :delivered } }
+
+  // A unit that's repacked on its way is still shipped, though its new parcel has had no scan.
+  stage: Stage = if @parcel is none {
+    :waiting
+  } else if progress.is_scanned {
+    :shipped
+  } else {
+    @stage
+  }
+
+  Lot { ..self, stage, day: progress.estimate?.day else @day }
+}
