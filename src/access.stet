@@ -55,6 +55,17 @@ pub Shop is verbs.Caller<Who> {
   }
 }
 
+// Someone who posts messages.
+pub check Sender { pub caller: SignedIn<Who> }
+
+pub Sender is verbs.Caller<Who> {
+  checks = ["sender"]
+  fn admit(take by: SignedIn<Who>, _: (), edit _tx: NoDatabase) -> Sender {
+    if by.id is not :shop { fail wrong_role() }
+    Sender { caller: by }
+  }
+}
+
 // The order comes from the key and never from the request, so there's no other order to ask for.
 pub check Buyer { pub order: Id }
 

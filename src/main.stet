@@ -9,12 +9,12 @@ import server/http
 import server/saved_state
 import ./access { Who }
 import ./buyer
+import ./inbox
 import ./issuing
-import ./shop
 import ./state { database }
 
 fn add_routes(edit router: http.Router<Who>) {
-  shop.add_routes(edit router)
+  inbox.add_routes(edit router)
   issuing.add_routes(edit router)
   buyer.add_routes(edit router)
   router.health("/healthz", () => true)

@@ -1,19 +1,27 @@
-// An order, as the shop placed it.
-import json { Json }
-import time { Date }
-import ./terms { Cents, Id, Quantity, Words }
-
-// One line of an order. `item` is the code that warehouses know it by, and `gift_for` is the shop's
-// name for its recipient.
-pub data Line is Json {
-  item: Id,
-  name: Words,
-  quantity: Quantity,
-  unit_price_cents: Cents,
-  promised: Date,
-  gift_for: Id? = none,
-}
+// An order, and what each message does to its items.
+import ./item { Item, Line }
+import ./message { Event }
+import ./terms { Id }
 
 pub type Lines = List<Line> where 1 <= it.size <= 100, "must have 1 to 100 items"
 
-pub data Order { lines: Lines }
+pub data Order { id: Id, items: List<Item> }
+
+pub type CancelRefusal = no_such_item | too_few_unpacked
+
+pub fn Order.new(id: Id, lines: [Line]) -> Order {
+  Order { id, items: lines.map(line => Item(line)) }
+}
+
+pub fn Order.lines(self) -> List<Line> { @items.map(item => copy item.line) }
+
+fn Order.item(self, code: Str) -> edit Item? { @items.first_where(item => item.line.item == code) }
+
+pub fn Order.apply(edit self, event: Event) {
+  match event {
+    :canceled(share) => {
+      edit item = @item(share.item) else fail CancelRefusal.no_such_item
+      if not item.units.cancel(share.quantity) { fail CancelRefusal.too_few_unpacked }
+    }
+  }
+}

@@ -44,3 +44,23 @@ pub fn buyer_of(order: Str) -> TestClient {
 pub fn worker(role: Str, name: Str) -> TestClient {
   with_key(name, "\{'role':'{role}','name':'{name}'}")
 }
+
+// Posts a message about something that happened at `hour` o'clock on the day before the scene.
+pub fn say(sender: TestClient, id: Str, hour: Int, event: Str) -> Reply {
+  sender.post(
+    "/messages",
+    quoted("\{'id':'{id}','at':'2027-02-28T{hour.zero_pad(2)}:00:00Z',{event}}"),
+  )
+}
+
+pub fn canceled(order: Str, item: Str, quantity: Int) -> Text {
+  "'type':'canceled','order':'{order}','item':'{item}','quantity':{quantity}"
+}
+
+// The waiting, shipped, delivered and canceled units of one of the buyer's items.
+pub fn counts(buyer: TestClient, item: Int = 0) -> List<Int> {
+  order = buyer.get("/order")
+  ["waiting", "shipped", "delivered", "canceled"].map(
+    stage => order.int_at("items.{item}.units.{stage}")
+  )
+}

@@ -3,7 +3,10 @@ import error
 import server/saved_state { Tx }
 import server/store
 import ./holder { Holder }
+import ./message { Message }
 import ./order { Order }
+import ./terms { Id }
+import ./units
 
 // Only a key's hash is stored, in hex.
 pub data IssuedKey { holder: Holder, hash: Text }
@@ -14,8 +17,21 @@ KeyIndexes is store.Indexes<Text, IssuedKey> {
   fn add_keys(edit self, _holder: Text, key: IssuedKey) { @hash.add_unique(key.hash) }
 }
 
+// One step of the trail. `sender` is the caller's id.
+pub data Entry { sender: Text, received_at: Moment, deed: Deed }
+pub type Deed = placed(Id) | posted(Message)
+
+pub data EntryIndexes { message: store.Index<(Text, Text)> }  // by sender and the message's id
+
+EntryIndexes is store.Indexes<Int, Entry> {
+  fn add_keys(edit self, _number: Int, entry: Entry) {
+    if entry.deed is :posted(message) { @message.add_unique((entry.sender, message.id)) }
+  }
+}
+
 pub type State {
   pub orders: store.Table<Text, Order> = store.Table(),
+  pub trail: store.Table<Int, Entry, store.InMemory, EntryIndexes> = store.Table(),    // from 1 up
   pub keys: store.Table<Text, IssuedKey, store.InMemory, KeyIndexes> = store.Table(),  // by holder
 }
 
@@ -34,9 +50,28 @@ pub fn State.key_holder(self, hash: Str) -> Holder? {
 pub State is saved_state.Stored {
   fn rules(before: State, after: State, edit tx: Tx) {
     // A new table won't compile until it's listed here.
-    State { orders, keys } = after
+    State { orders, trail, keys } = after
 
-    tx.guard_rule("what was ordered never changes", orders.all_old_rows(before.orders, _ => false))
+    same_lines = orders.all_changes(before.orders, (_, was, now) => {
+      was is none or was.map(order => order.lines()) == now.map(order => order.lines())
+    })
+
+    tx.guard_rule("what was ordered never changes", same_lines)
+
+    adds_up = orders.all_changes(before.orders, (_, _, now) => {
+      order = now else return true
+      order.items.all(item => item.units.ordered == item.line.quantity)
+    })
+
+    tx.guard_rule("an item has as many units as were ordered", adds_up)
+
+    stays_final = orders.all_changes(before.orders, (_, was, now) => {
+      old_order = was else return true
+      now is some(order) and keeps_final_units(old_order, order)
+    })
+
+    tx.guard_rule("delivered and canceled units stay so", stays_final)
+    tx.guard_rule("the trail only grows", trail.all_old_rows(before.trail, _ => false))
 
     by_shop = keys.all_changes(before.keys, (_, _, _) => tx.user_id == shop_id)
     tx.guard_rule("only the shop issues and revokes keys", by_shop)
@@ -47,4 +82,15 @@ pub State is saved_state.Stored {
     hash = user.key_hash else return
     if @key_holder(hash) is none { fail error.new(401, code: "key_revoked") }
   }
+}
+
+// Units claims this of its own methods. Here it also covers code that replaces an item's Units.
+fn keeps_final_units(was: Order, now: Order) -> Bool {
+  if now.items.size != was.items.size { return false }
+  for at, item in was.items {
+    (then, since) = (units.tally(item.units.lots), units.tally(now.items[at].units.lots))
+    if since.delivered < then.delivered or since.canceled < then.canceled { return false }
+  }
+
+  true
 }

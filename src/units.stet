@@ -60,6 +60,18 @@ pub fn tally(lots: [Lot]) -> Tally {
   counts
 }
 
+pub data Due is Json { day: Date, quantity: Int }
+
+// How many units are still to come on each day, soonest first.
+pub fn schedule(lots: [Lot]) -> List<Due> {
+  var days = Map<Date, Int>()
+  for lot in lots {
+    if not lot.stage.is_final() { days.get_or_insert(lot.day, 0) += lot.units }
+  }
+
+  days.map((day, quantity) => Due { day, quantity }).sorted_by(due => due.day)
+}
+
 // Moves as many of the `wanted` units as `from` has, and returns how many that was. They keep their
 // stage and their day until the next `follow`.
 pub fn Units.move(edit self, from: Parcel?, to: Parcel?, wanted: Size) -> Size {
