@@ -8,6 +8,8 @@ import server/auth
 import server/http { SignedIn }
 import server/verbs { NoDatabase }
 import ./holder { Holder }
+import ./message { Message }
+import ./parcel { Parcel }
 import ./state { database, shop_id }
 import ./terms { Id }
 
@@ -61,9 +63,40 @@ pub check Sender { pub caller: SignedIn<Who> }
 pub Sender is verbs.Caller<Who> {
   checks = ["sender"]
   fn admit(take by: SignedIn<Who>, _: (), edit _tx: NoDatabase) -> Sender {
-    if by.id is not :shop { fail wrong_role() }
+    if by.id is not :shop | :holder(:warehouse(_) | :carrier(_)) { fail wrong_role() }
     Sender { caller: by }
   }
+}
+
+pub fn Sender.permit(self, message: Message) {
+  if not may_post(@caller.id, message) { fail wrong_role() }
+}
+
+fn may_post(who: Who, message: Message) -> Bool {
+  // A carrier can only report on its own parcels, and nobody else can say that one has arrived.
+  claim if result and who is :holder(:carrier(carrier)) {
+    message.event.value.shares().is_empty()
+      and message.report() is some((parcel, _))
+      and parcel.carrier == carrier.name
+  }
+
+  claim if result
+      and message.report() is some((_, progress))
+      and progress.delivered_at is not none {
+    who is :holder(:carrier(_))
+  }
+
+  match message.event.value {
+    :packed(_) => who is :holder(:warehouse(_))
+    :scanned(it) => who.carries(it.parcel)
+    :delayed(it) => who.carries(it.parcel) or who is :holder(:warehouse(_))
+    :delivered(it) => who.carries(it.parcel)
+    :canceled(_) => who is :shop
+  }
+}
+
+fn Who.carries(self, parcel: Parcel) -> Bool {
+  self is :holder(:carrier(carrier)) and carrier.name == parcel.carrier
 }
 
 // The order comes from the key and never from the request, so there's no other order to ask for.

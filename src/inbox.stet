@@ -11,6 +11,8 @@ import ./terms { Id }
 
 pub fn add_routes(edit router: http.Router<Who>) {
   router.write("POST /orders", place)
+
+  // allow(mass-assignment): a message is stored as it was sent, and who sent it is kept apart.
   router.write("POST /messages", post)
 }
 
@@ -23,6 +25,7 @@ fn place(shop: Shop, request: Request, new: NewOrder) -> Response {
 }
 
 fn post(sender: Sender, request: Request, message: Message) -> Response {
+  sender.permit(message)
   database.write(request, sender.caller, (state, tx) => {
     reply(intake.accept(edit state, tx, message), message.id)
   })

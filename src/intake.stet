@@ -4,8 +4,15 @@ import server/saved_state { Tx }
 import ./item { Line }
 import ./message { Message }
 import ./order { CancelRefusal, Order }
-import ./state { Deed, Entry, State }
+import ./state { Deed, Entry, State, Tracked }
 import ./terms { Id }
+
+// An estimate from the far future would overrule every real one, so a sender's clock may only be
+// this far ahead.
+const clock_allowance = 1h
+
+// This bounds the work that one scan causes.
+const max_orders_in_parcel = 100
 
 pub type Receipt = new | repeat
 
@@ -24,15 +31,42 @@ pub fn accept(edit state: State, tx: Tx, message: Message) -> Receipt {
     return repeat_if(known.deed == :posted(message))
   }
 
+  if message.at > tx.now + clock_allowance {
+    fail error.bad_request("`at` is in the future", code: "in_the_future")
+  }
+
   event = message.event.value
   _ = record(edit state, tx, :posted(message))
-  for id in event.orders() {
+  var affected = Set.of(event.orders())
+  if message.report() is some((parcel, progress)) {
+    var tracked = state.tracked(parcel)
+    tracked.progress = tracked.progress.plus(progress)
+    load(edit tracked, event.orders(), message.at)
+    affected.extend(tracked.orders)
+    state.parcels.put(parcel, tracked)
+  }
+
+  for id in affected {
     var order = state.orders.get(id) else fail error.not_found("there's no such order")
-    order.apply(event) catch refusal { fail error_for(refusal) }
+    order.apply(message) catch refusal { fail error_for(refusal) }
+    order.follow(parcel => state.progress(parcel))
     state.orders.put(id, order)
   }
 
   :new
+}
+
+// Notes that units of these orders went into the parcel.
+fn load(edit tracked: Tracked, orders: [Id], at: Moment) {
+  // Carriers reuse tracking numbers. Without this test, the new units would arrive at once.
+  if not orders.is_empty() and tracked.progress.delivered_at is some(then) and at > then + 24h {
+    fail error.conflict("that parcel had already been delivered", code: "already_delivered")
+  }
+
+  for id in orders { tracked.orders.push_unique(id) }
+  if tracked.orders.size > max_orders_in_parcel {
+    fail error.conflict("that parcel has too many orders", code: "parcel_full")
+  }
 }
 
 fn repeat_if(is_same: Bool) -> Receipt {

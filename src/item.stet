@@ -1,6 +1,7 @@
 // One item of an order: what was bought, and where its units are.
 import json { Json }
 import time { Date }
+import ./parcel { Parcel, Progress }
 import ./terms { Cents, Id, Quantity, Words }
 import ./units { Units }
 
@@ -18,3 +19,7 @@ pub data Line is Json {
 pub data Item { line: Line, units: Units }
 
 pub fn Item.new(line: Line) -> Item { Item { line, units: Units(line.quantity, line.promised) } }
+
+pub fn Item.follow(edit self, progress_of: fn(Parcel) -> Progress) {
+  @units.follow(place => if place is some(parcel) { progress_of(parcel) } else { Progress {} })
+}

@@ -1,21 +1,56 @@
 // The messages that are posted to the service. The trail keeps them in this same form.
 import format
 import json { Json }
-import ./terms { Id, Quantity }
+import time { Date }
+import ./parcel { Estimate, Parcel, Progress }
+import ./terms { Id, Quantity, Words }
 
 // `id` is the sender's own, and tells a repeat from a new message. `at` is when the event happened.
 pub data Message is Json { id: Id, at: Moment, event: format.Flat<Event> }
 
-pub type Event = canceled(Share)
+pub type Event =
+  | packed(Packing)
+  | scanned(Scan)
+  | delayed(Delay)
+  | delivered(Delivery)
+  | canceled(Share)
 
 pub Event is Json { tag = :member("type") }
 
 // Some units of one item of one order.
 pub data Share { order: Id, item: Id, quantity: Quantity }
 
-// The orders that the event names.
-pub fn Event.orders(self) -> List<Id> {
+pub type Contents = List<Share> where 1 <= it.size <= 100, "must have 1 to 100 lines"
+
+// A note is only ever shown to agents.
+pub data Packing { parcel: Parcel, contents: Contents, expected: Date, note: Words? = none }
+pub data Scan { parcel: Parcel, expected: Date? = none, note: Words? = none }
+pub data Delay { parcel: Parcel, expected: Date, note: Words? = none }
+pub data Delivery { parcel: Parcel, note: Words? = none }
+
+// The units that the event moves or cancels.
+pub fn Event.shares(self) -> List<Share> {
   match self {
-    :canceled(share) => [share.order]
+    :packed(it) => it.contents
+    :canceled(share) => [share]
+    :scanned(_) | :delayed(_) | :delivered(_) => []
   }
 }
+
+// The orders that the event names, once each.
+pub fn Event.orders(self) -> List<Id> { Set.of(@shares().map(share => copy share.order)).keys() }
+
+// The parcel whose progress the message tells of, and what it says.
+pub fn Message.report(self) -> (Parcel, Progress)? {
+  match @event.value {
+    :packed(it) => (it.parcel, Progress { estimate: @estimate(it.expected) })
+    :scanned(it) => {
+      (it.parcel, Progress { is_scanned: true, estimate: it.expected.map(day => @estimate(day)) })
+    }
+    :delayed(it) => (it.parcel, Progress { estimate: @estimate(it.expected) })
+    :delivered(it) => (it.parcel, Progress { delivered_at: @at })
+    :canceled(_) => none
+  }
+}
+
+fn Message.estimate(self, day: Date) -> Estimate { Estimate { day, at: @at } }

@@ -1,6 +1,7 @@
 // An order, and what each message does to its items.
 import ./item { Item, Line }
-import ./message { Event }
+import ./message { Message }
+import ./parcel { Parcel, Progress }
 import ./terms { Id }
 
 pub type Lines = List<Line> where 1 <= it.size <= 100, "must have 1 to 100 items"
@@ -17,11 +18,22 @@ pub fn Order.lines(self) -> List<Line> { @items.map(item => copy item.line) }
 
 fn Order.item(self, code: Str) -> edit Item? { @items.first_where(item => item.line.item == code) }
 
-pub fn Order.apply(edit self, event: Event) {
-  match event {
+// Does what the message says of this order's units. What it says of a parcel comes by `follow`.
+pub fn Order.apply(edit self, message: Message) {
+  match message.event.value {
+    :packed(it) => for share in it.contents {
+      if share.order != @id { continue }
+      edit item = @item(share.item) else continue
+      _ = item.units.move(none, it.parcel, share.quantity)
+    }
     :canceled(share) => {
       edit item = @item(share.item) else fail CancelRefusal.no_such_item
       if not item.units.cancel(share.quantity) { fail CancelRefusal.too_few_unpacked }
     }
+    :scanned(_) | :delayed(_) | :delivered(_) => {}
   }
+}
+
+pub fn Order.follow(edit self, progress_of: fn(Parcel) -> Progress) {
+  for edit item in @items { item.follow(progress_of) }
 }

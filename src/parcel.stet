@@ -5,6 +5,7 @@ import ./terms { Id }
 
 // Two carriers may use the same tracking number, so a parcel is known by both.
 pub data Parcel is Json { carrier: Id, tracking: Id }
+pub Parcel is Ordered
 
 // An expected day, and when its sender worked it out.
 pub data Estimate { day: Date, at: Moment }

@@ -1,7 +1,9 @@
 // Helpers for the tests that run the real server on a simulated network, disk and clock. Each scene
 // starts on Monday 1 March 2027, just after 09:00 UTC.
+import json
 import server/scenarios { Reply, TestClient, as_user }
 import ./main
+import ./units { Due }
 
 const shop_key = "the-key-of-the-shop-under-test"
 
@@ -63,4 +65,55 @@ pub fn counts(buyer: TestClient, item: Int = 0) -> List<Int> {
   ["waiting", "shipped", "delivered", "canceled"].map(
     stage => order.int_at("items.{item}.units.{stage}")
   )
+}
+
+// A parcel of the carrier "swift".
+pub fn parcel(tracking: Str) -> Text { "\{'carrier':'swift','tracking':'{tracking}'}" }
+
+// Each is an order, an item and a quantity.
+pub type Shares = List<(Text, Text, Int)>
+
+fn contents(shares: Shares) -> Text {
+  lines = shares.map(((order, item, n)) => "\{'order':'{order}','item':'{item}','quantity':{n}}")
+  "'contents':[{lines.join(",")}]"
+}
+
+// Every `day` is in March 2027.
+fn expected(day: Int) -> Text { "'expected':'2027-03-{day.zero_pad(2)}'" }
+
+pub fn packed(tracking: Str, shares: Shares, day: Int = 5) -> Text {
+  "'type':'packed','parcel':{parcel(tracking)},{contents(shares)},{expected(day)}"
+}
+
+pub fn scanned(tracking: Str, day: Int? = none) -> Text {
+  "'type':'scanned','parcel':{parcel(tracking)}" + (day.map(it => ",{expected(it)}") else "")
+}
+
+pub fn delayed(tracking: Str, day: Int) -> Text {
+  "'type':'delayed','parcel':{parcel(tracking)},{expected(day)}"
+}
+
+pub fn delivered(tracking: Str) -> Text { "'type':'delivered','parcel':{parcel(tracking)}" }
+
+// A warehouse and the carrier "swift", who number their messages and expect them to be accepted.
+pub type Partners { pub depot: TestClient, pub swift: TestClient, sent: Int = 0 }
+
+pub fn partners() -> Partners {
+  Partners { depot: worker("warehouse", "depot"), swift: worker("carrier", "swift") }
+}
+
+pub fn Partners.warehouse(edit self, hour: Int, event: Str) {
+  @sent += 1
+  expect say(@depot, "m{@sent}", hour, event).status() == 201
+}
+
+pub fn Partners.carrier(edit self, hour: Int, event: Str) {
+  @sent += 1
+  expect say(@swift, "m{@sent}", hour, event).status() == 201
+}
+
+// The days on which one of the buyer's items is expected, each with its quantity.
+pub fn days(buyer: TestClient, item: Int = 0) -> List<(Int, Int)> {
+  dues = json.decode<List<Due>>(buyer.get("/order").json_at("items.{item}.expected"))
+  dues.map(due => (Int(due.day.day), due.quantity))
 }

@@ -5,6 +5,7 @@ import server/store
 import ./holder { Holder }
 import ./message { Message }
 import ./order { Order }
+import ./parcel { Parcel, Progress }
 import ./terms { Id }
 import ./units
 
@@ -29,8 +30,12 @@ EntryIndexes is store.Indexes<Int, Entry> {
   }
 }
 
+// `orders` are all those that a message has put in this parcel, whether or not they're still there.
+pub data Tracked { progress: Progress = Progress {}, orders: List<Id> = [] }
+
 pub type State {
   pub orders: store.Table<Text, Order> = store.Table(),
+  pub parcels: store.Table<Parcel, Tracked> = store.Table(),
   pub trail: store.Table<Int, Entry, store.InMemory, EntryIndexes> = store.Table(),    // from 1 up
   pub keys: store.Table<Text, IssuedKey, store.InMemory, KeyIndexes> = store.Table(),  // by holder
 }
@@ -42,6 +47,13 @@ pub const database = saved_state.Database<State>.new()
 // The shop's `tx.user_id`. Every other caller's has a colon in it.
 pub const shop_id = "shop"
 
+// Any sender may be the first to mention a parcel, so one that has no row is just not yet heard of.
+pub fn State.tracked(self, parcel: Parcel) -> Tracked { @parcels.get(parcel) else Tracked {} }
+
+pub fn State.progress(self, parcel: Parcel) -> Progress {
+  @parcels.read(parcel, tracked => tracked.progress) else Progress {}
+}
+
 pub fn State.key_holder(self, hash: Str) -> Holder? {
   (_, key) = try @keys.find(it => it.hash, hash)
   key.holder
@@ -50,7 +62,7 @@ pub fn State.key_holder(self, hash: Str) -> Holder? {
 pub State is saved_state.Stored {
   fn rules(before: State, after: State, edit tx: Tx) {
     // A new table won't compile until it's listed here.
-    State { orders, trail, keys } = after
+    State { orders, parcels: _, trail, keys } = after
 
     same_lines = orders.all_changes(before.orders, (_, was, now) => {
       was is none or was.map(order => order.lines()) == now.map(order => order.lines())

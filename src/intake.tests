@@ -1,0 +1,102 @@
+import server/scenarios
+import ./scenes {
+  buyer_of, canceled, counts, days, delayed, delivered, line, packed, partners, post_order, quoted,
+  say, scanned, shop, with_server, worker,
+}
+
+with scenarios
+
+test "one order ships in three parcels, and one of them carries part of another order" {
+  with_server(() => {
+    _ = post_order("1001", [line("mug", 3), line("lamp", 1)])
+    _ = post_order("1002", [line("mug", 2)])
+    (ann, bo) = (buyer_of("1001"), buyer_of("1002"))
+    var world = partners()
+    world.warehouse(1, packed("A", [("1001", "mug", 1), ("1002", "mug", 1)]))
+    world.warehouse(1, packed("B", [("1001", "mug", 2)], day: 8))
+    world.warehouse(1, packed("C", [("1001", "lamp", 1)]))
+    expect counts(ann) == [3, 0, 0, 0] and days(ann) == [(5, 1), (8, 2)]
+
+    world.carrier(2, scanned("A"))
+    world.carrier(2, scanned("B", day: 7))
+    world.carrier(3, delivered("A"))
+    expect counts(ann) == [0, 2, 1, 0] and days(ann) == [(7, 2)]
+    expect counts(ann, item: 1) == [1, 0, 0, 0]
+    expect counts(bo) == [1, 0, 1, 0]
+  })
+}
+
+test "no scan or delay moves a delivered item back, whatever time it gives" {
+  with_server(() => {
+    _ = post_order("1001", [line("mug", 1)])
+    ann = buyer_of("1001")
+    var world = partners()
+    world.warehouse(1, packed("A", [("1001", "mug", 1)]))
+    world.carrier(5, delivered("A"))
+    world.carrier(3, scanned("A", day: 9))
+    world.carrier(7, scanned("A"))
+    world.carrier(8, delayed("A", 12))
+    expect counts(ann) == [0, 0, 1, 0] and days(ann).is_empty()
+  })
+}
+
+test "a carrier's messages count when the packing comes after them" {
+  with_server(() => {
+    _ = post_order("1001", [line("mug", 2)])
+    ann = buyer_of("1001")
+    var world = partners()
+    world.carrier(5, delivered("A"))
+    world.carrier(4, scanned("B", day: 9))
+    world.warehouse(1, packed("A", [("1001", "mug", 1)]))
+    world.warehouse(1, packed("B", [("1001", "mug", 1)]))
+    expect counts(ann) == [0, 1, 1, 0] and days(ann) == [(9, 1)]
+  })
+}
+
+test "each sender speaks only for its own part" {
+  with_server(() => {
+    _ = post_order("1001", [line("mug", 1)])
+    world = partners()
+    (rival, agent) = (worker("carrier", "rival"), worker("agent", "sam"))
+    for (event, allowed) in [
+      (packed("A", [("1001", "mug", 1)]), "depot"),
+      (scanned("A"), "swift"),
+      (delayed("A", 9), "depot swift"),
+      (delivered("A"), "swift"),
+      (canceled("1001", "mug", 1), "shop"),
+    ] {
+      for sender in [world.depot, world.swift, rival, agent, shop()] {
+        is_refused = say(sender, "m", 1, event).status() == 403
+        expect is_refused == not allowed.contains(sender.name)
+      }
+    }
+  })
+}
+
+test "a message from the future is refused, beyond an hour for a fast clock" {
+  with_server(() => {
+    swift = partners().swift
+    for (at, status) in [
+      ("2099-01-01T00:00", 400),
+      ("2027-03-01T10:05", 400),
+      ("2027-03-01T09:55", 201),
+    ] {
+      body = quoted("\{'id':'m','at':'{at}:00Z',{delayed("A", 9)}}")
+      expect swift.post("/messages", body).status() == status
+    }
+  })
+}
+
+test "a tracking number that's used again doesn't deliver a new order" {
+  with_server(() => {
+    _ = post_order("1001", [line("mug", 1)])
+    world = partners()
+    _ = world.swift.post(
+      "/messages",
+      quoted("\{'id':'m','at':'2026-09-01T00:00:00Z',{delivered("A")}}"),
+    )
+    reply = say(world.depot, "m", 1, packed("A", [("1001", "mug", 1)]))
+    expect reply.text_at("error") == "already_delivered"
+    expect counts(buyer_of("1001")) == [1, 0, 0, 0]
+  })
+}
