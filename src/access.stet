@@ -87,7 +87,7 @@ fn may_post(who: Who, message: Message) -> Bool {
   }
 
   match message.event.value {
-    :packed(_) => who is :holder(:warehouse(_))
+    :packed(_) | :repacked(_) | :unpacked(_) | :backordered(_) => who is :holder(:warehouse(_))
     :scanned(it) => who.carries(it.parcel)
     :delayed(it) => who.carries(it.parcel) or who is :holder(:warehouse(_))
     :delivered(it) => who.carries(it.parcel)

@@ -36,7 +36,7 @@ pub fn accept(edit state: State, tx: Tx, message: Message) -> Receipt {
   }
 
   event = message.event.value
-  _ = record(edit state, tx, :posted(message))
+  number = record(edit state, tx, :posted(message))
   var affected = Set.of(event.orders())
   if message.report() is some((parcel, progress)) {
     var tracked = state.tracked(parcel)
@@ -48,7 +48,7 @@ pub fn accept(edit state: State, tx: Tx, message: Message) -> Receipt {
 
   for id in affected {
     var order = state.orders.get(id) else fail error.not_found("there's no such order")
-    order.apply(message) catch refusal { fail error_for(refusal) }
+    order.apply(number, message) catch refusal { fail error_for(refusal) }
     order.follow(parcel => state.progress(parcel))
     state.orders.put(id, order)
   }

@@ -1,7 +1,7 @@
 import server/scenarios
 import ./scenes {
-  buyer_of, canceled, counts, days, delayed, delivered, line, packed, partners, post_order, quoted,
-  say, scanned, shop, with_server, worker,
+  backordered, repacked, unpacked, buyer_of, canceled, counts, days, delayed, delivered, line,
+  packed, partners, post_order, quoted, say, scanned, shop, with_server, worker,
 }
 
 with scenarios
@@ -60,6 +60,9 @@ test "each sender speaks only for its own part" {
     (rival, agent) = (worker("carrier", "rival"), worker("agent", "sam"))
     for (event, allowed) in [
       (packed("A", [("1001", "mug", 1)]), "depot"),
+      (repacked("A", "B", [("1001", "mug", 1)]), "depot"),
+      (unpacked("A", [("1001", "mug", 1)]), "depot"),
+      (backordered("1001", "mug", 9), "depot"),
       (scanned("A"), "swift"),
       (delayed("A", 9), "depot swift"),
       (delivered("A"), "swift"),
@@ -98,5 +101,45 @@ test "a tracking number that's used again doesn't deliver a new order" {
     reply = say(world.depot, "m", 1, packed("A", [("1001", "mug", 1)]))
     expect reply.text_at("error") == "already_delivered"
     expect counts(buyer_of("1001")) == [1, 0, 0, 0]
+  })
+}
+
+test "repacked units follow their new parcel, and leave the others behind" {
+  with_server(() => {
+    _ = post_order("1001", [line("mug", 3)])
+    ann = buyer_of("1001")
+    var world = partners()
+    world.warehouse(1, packed("A", [("1001", "mug", 3)]))
+    world.warehouse(2, repacked("A", "B", [("1001", "mug", 1)], day: 8))
+    world.carrier(3, delivered("A"))
+    expect counts(ann) == [1, 0, 2, 0] and days(ann) == [(8, 1)]
+    world.carrier(4, delivered("B"))
+    expect counts(ann) == [0, 0, 3, 0]
+    expect say(world.depot, "x", 5, repacked("C", "C", [("1001", "mug", 1)])).status() == 400
+  })
+}
+
+test "the units of a lost parcel can be canceled once they're unpacked" {
+  with_server(() => {
+    _ = post_order("1001", [line("mug", 2)])
+    ann = buyer_of("1001")
+    var world = partners()
+    world.warehouse(1, packed("A", [("1001", "mug", 2)]))
+    world.carrier(2, scanned("A"))
+    expect say(shop(), "c1", 3, canceled("1001", "mug", 1)).status() == 409
+    world.warehouse(4, unpacked("A", [("1001", "mug", 2)], day: 12))
+    expect say(shop(), "c1", 5, canceled("1001", "mug", 1)).status() == 201
+    expect counts(ann) == [1, 0, 0, 1] and days(ann) == [(12, 1)]
+  })
+}
+
+test "a backorder moves only the units that aren't packed, and an older one moves none" {
+  with_server(() => {
+    _ = post_order("1001", [line("mug", 3)])
+    var world = partners()
+    world.warehouse(1, packed("A", [("1001", "mug", 1)]))
+    world.warehouse(3, backordered("1001", "mug", 20))
+    world.warehouse(2, backordered("1001", "mug", 25))
+    expect days(buyer_of("1001")) == [(5, 1), (20, 2)]
   })
 }

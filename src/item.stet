@@ -1,7 +1,7 @@
 // One item of an order: what was bought, and where its units are.
 import json { Json }
 import time { Date }
-import ./parcel { Parcel, Progress }
+import ./parcel { Estimate, Parcel, Progress, newest }
 import ./terms { Cents, Id, Quantity, Words }
 import ./units { Units }
 
@@ -16,10 +16,56 @@ pub data Line is Json {
   gift_for: Id? = none,
 }
 
-pub data Item { line: Line, units: Units }
+// What the trail's entry number `entry` says was moved. A missing parcel stands for the shelf.
+pub data Move is Json { entry: Int, from: Parcel?, to: Parcel?, quantity: Quantity }
+
+pub data Item {
+  line: Line,
+  units: Units,
+  shelf_estimate: Estimate? = none,  // for the units that aren't in a parcel
+  held: List<Move> = [],  // moves whose units aren't yet known to have reached their `from`
+}
 
 pub fn Item.new(line: Line) -> Item { Item { line, units: Units(line.quantity, line.promised) } }
 
+pub fn Item.expect_unpacked(edit self, estimate: Estimate) {
+  @shelf_estimate = newest(@shelf_estimate, estimate)
+}
+
+// Makes as much of the move as the units at hand allow, and holds the rest. Units that reach a
+// place then go on with any move that was held for them.
+pub fn Item.move(edit self, move: Move) {
+  @held.push(move)
+  var places: List<Parcel?> = [move.from]
+  while places.pop() is some(place) {
+    var still_held = List<Move>()
+    for held in @held {
+      moved = if held.from == place { @units.move(held.from, held.to, held.quantity) } else { 0 }
+      if moved > 0 { places.push_unique(held.to) }
+      if moved < held.quantity {
+        still_held.push(Move { ..held, quantity: held.quantity - moved })
+      }
+    }
+
+    @held = still_held
+  }
+
+  // Say that a unit was packed, unpacked and packed again, and the last message came first. The
+  // other two then never find it, but between them they change nothing.
+  if is_round_trip(@held) { @held.clear() }
+}
+
+fn is_round_trip(moves: [Move]) -> Bool {
+  var gains = Map<Parcel?, Int>()
+  for move in moves {
+    gains.get_or_insert(move.from, 0) -= move.quantity
+    gains.get_or_insert(move.to, 0) += move.quantity
+  }
+
+  gains.all((_, gain) => gain == 0)
+}
+
 pub fn Item.follow(edit self, progress_of: fn(Parcel) -> Progress) {
-  @units.follow(place => if place is some(parcel) { progress_of(parcel) } else { Progress {} })
+  shelf = Progress { estimate: @shelf_estimate }
+  @units.follow(place => if place is some(parcel) { progress_of(parcel) } else { shelf })
 }

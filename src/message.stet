@@ -10,6 +10,9 @@ pub data Message is Json { id: Id, at: Moment, event: format.Flat<Event> }
 
 pub type Event =
   | packed(Packing)
+  | repacked(Repacking)
+  | unpacked(Unpacking)
+  | backordered(Backorder)
   | scanned(Scan)
   | delayed(Delay)
   | delivered(Delivery)
@@ -24,6 +27,19 @@ pub type Contents = List<Share> where 1 <= it.size <= 100, "must have 1 to 100 l
 
 // A note is only ever shown to agents.
 pub data Packing { parcel: Parcel, contents: Contents, expected: Date, note: Words? = none }
+
+pub data Repacking {
+  from: Parcel,
+  to: Parcel,
+  contents: Contents,
+  expected: Date,
+  note: Words? = none,
+} where from != to, "can't be from a parcel to itself"
+
+// In these two, `expected` is for all of each item's units that aren't in a parcel.
+pub data Unpacking { from: Parcel, contents: Contents, expected: Date, note: Words? = none }
+pub data Backorder { order: Id, item: Id, expected: Date, note: Words? = none }
+
 pub data Scan { parcel: Parcel, expected: Date? = none, note: Words? = none }
 pub data Delay { parcel: Parcel, expected: Date, note: Words? = none }
 pub data Delivery { parcel: Parcel, note: Words? = none }
@@ -32,25 +48,31 @@ pub data Delivery { parcel: Parcel, note: Words? = none }
 pub fn Event.shares(self) -> List<Share> {
   match self {
     :packed(it) => it.contents
+    :repacked(it) => it.contents
+    :unpacked(it) => it.contents
     :canceled(share) => [share]
-    :scanned(_) | :delayed(_) | :delivered(_) => []
+    :backordered(_) | :scanned(_) | :delayed(_) | :delivered(_) => []
   }
 }
 
 // The orders that the event names, once each.
-pub fn Event.orders(self) -> List<Id> { Set.of(@shares().map(share => copy share.order)).keys() }
+pub fn Event.orders(self) -> List<Id> {
+  if self is :backordered(it) { return [it.order] }
+  Set.of(@shares().map(share => copy share.order)).keys()
+}
 
 // The parcel whose progress the message tells of, and what it says.
 pub fn Message.report(self) -> (Parcel, Progress)? {
   match @event.value {
     :packed(it) => (it.parcel, Progress { estimate: @estimate(it.expected) })
+    :repacked(it) => (it.to, Progress { estimate: @estimate(it.expected) })
     :scanned(it) => {
       (it.parcel, Progress { is_scanned: true, estimate: it.expected.map(day => @estimate(day)) })
     }
     :delayed(it) => (it.parcel, Progress { estimate: @estimate(it.expected) })
     :delivered(it) => (it.parcel, Progress { delivered_at: @at })
-    :canceled(_) => none
+    :unpacked(_) | :backordered(_) | :canceled(_) => none
   }
 }
 
-fn Message.estimate(self, day: Date) -> Estimate { Estimate { day, at: @at } }
+pub fn Message.estimate(self, day: Date) -> Estimate { Estimate { day, at: @at } }

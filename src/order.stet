@@ -1,7 +1,7 @@
 // An order, and what each message does to its items.
-import ./item { Item, Line }
-import ./message { Message }
-import ./parcel { Parcel, Progress }
+import ./item { Item, Line, Move }
+import ./message { Message, Share }
+import ./parcel { Estimate, Parcel, Progress }
 import ./terms { Id }
 
 pub type Lines = List<Line> where 1 <= it.size <= 100, "must have 1 to 100 items"
@@ -19,19 +19,35 @@ pub fn Order.lines(self) -> List<Line> { @items.map(item => copy item.line) }
 fn Order.item(self, code: Str) -> edit Item? { @items.first_where(item => item.line.item == code) }
 
 // Does what the message says of this order's units. What it says of a parcel comes by `follow`.
-pub fn Order.apply(edit self, message: Message) {
+pub fn Order.apply(edit self, entry: Int, message: Message) {
   match message.event.value {
-    :packed(it) => for share in it.contents {
-      if share.order != @id { continue }
-      edit item = @item(share.item) else continue
-      _ = item.units.move(none, it.parcel, share.quantity)
+    :packed(it) => @move(entry, it.contents, from: none, to: it.parcel)
+    :repacked(it) => @move(entry, it.contents, from: it.from, to: it.to)
+    :unpacked(it) => {
+      @move(entry, it.contents, from: it.from, to: none)
+      for share in it.contents {
+        if share.order == @id { @expect_unpacked(share.item, message.estimate(it.expected)) }
+      }
     }
+    :backordered(it) => @expect_unpacked(it.item, message.estimate(it.expected))
     :canceled(share) => {
       edit item = @item(share.item) else fail CancelRefusal.no_such_item
       if not item.units.cancel(share.quantity) { fail CancelRefusal.too_few_unpacked }
     }
     :scanned(_) | :delayed(_) | :delivered(_) => {}
   }
+}
+
+fn Order.move(edit self, entry: Int, contents: [Share], from: Parcel?, to: Parcel?) {
+  for share in contents {
+    if share.order != @id { continue }
+    edit item = @item(share.item) else continue
+    item.move(Move { entry, from, to, quantity: share.quantity })
+  }
+}
+
+fn Order.expect_unpacked(edit self, code: Str, estimate: Estimate) {
+  if edit @item(code) is some(item) { item.expect_unpacked(estimate) }
 }
 
 pub fn Order.follow(edit self, progress_of: fn(Parcel) -> Progress) {

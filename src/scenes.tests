@@ -85,6 +85,18 @@ pub fn packed(tracking: Str, shares: Shares, day: Int = 5) -> Text {
   "'type':'packed','parcel':{parcel(tracking)},{contents(shares)},{expected(day)}"
 }
 
+pub fn repacked(from: Str, to: Str, shares: Shares, day: Int = 5) -> Text {
+  "'type':'repacked','from':{parcel(from)},'to':{parcel(to)},{contents(shares)},{expected(day)}"
+}
+
+pub fn unpacked(from: Str, shares: Shares, day: Int = 5) -> Text {
+  "'type':'unpacked','from':{parcel(from)},{contents(shares)},{expected(day)}"
+}
+
+pub fn backordered(order: Str, item: Str, day: Int) -> Text {
+  "'type':'backordered','order':'{order}','item':'{item}',{expected(day)}"
+}
+
 pub fn scanned(tracking: Str, day: Int? = none) -> Text {
   "'type':'scanned','parcel':{parcel(tracking)}" + (day.map(it => ",{expected(it)}") else "")
 }
