@@ -3,7 +3,7 @@ import error
 import server/saved_state { Tx }
 import ./item { Line }
 import ./message { Message }
-import ./order { CancelRefusal, Order }
+import ./order { Order }
 import ./state { Deed, Entry, State, Tracked }
 import ./terms { Id }
 
@@ -11,8 +11,9 @@ import ./terms { Id }
 // this far ahead.
 const clock_allowance = 1h
 
-// This bounds the work that one scan causes.
+// These bound the work that one scan causes. Each share can add a lot or a held move to its order.
 const max_orders_in_parcel = 100
+const max_shares_of_order = 2_000
 
 pub type Receipt = new | repeat
 
@@ -22,7 +23,15 @@ pub fn place(edit state: State, tx: Tx, id: Id, lines: [Line]) -> Receipt {
   if state.orders.get(id) is some(known) { return repeat_if(known.lines() == lines) }
 
   _ = record(edit state, tx, :placed(id))
-  state.orders.insert(id, Order(id, lines))
+
+  // Warehouses may have been quicker than the shop.
+  var order = Order(id, lines)
+  for row in state.trail.all_with_key(it => it.order, id) {
+    if row.value().deed is :posted(message) { apply(edit order, row.key(), message) }
+  }
+
+  order.follow(parcel => state.progress(parcel))
+  state.orders.insert(id, order)
   :new
 }
 
@@ -37,6 +46,12 @@ pub fn accept(edit state: State, tx: Tx, message: Message) -> Receipt {
 
   event = message.event.value
   number = record(edit state, tx, :posted(message))
+  for id in event.orders() {
+    if state.trail.sum_by(it => it.order, id) > max_shares_of_order {
+      fail error.conflict("an order has been moved too often", code: "order_full")
+    }
+  }
+
   var affected = Set.of(event.orders())
   if message.report() is some((parcel, progress)) {
     var tracked = state.tracked(parcel)
@@ -47,8 +62,12 @@ pub fn accept(edit state: State, tx: Tx, message: Message) -> Receipt {
   }
 
   for id in affected {
-    var order = state.orders.get(id) else fail error.not_found("there's no such order")
-    order.apply(number, message) catch refusal { fail error_for(refusal) }
+    var order = state.orders.get(id) else {
+      if event is :canceled(_) { fail error.not_found("there's no such order") }
+      continue  // `place` will find this message in the trail.
+    }
+
+    apply(edit order, number, message)
     order.follow(parcel => state.progress(parcel))
     state.orders.put(id, order)
   }
@@ -84,9 +103,11 @@ fn record(edit state: State, tx: Tx, take deed: Deed) -> Int {
   number
 }
 
-fn error_for(refusal: CancelRefusal) -> error.Error {
-  match refusal {
-    :no_such_item => error.not_found("the order has no such item")
-    :too_few_unpacked => error.conflict("too few units are unpacked", code: "too_few_unpacked")
+fn apply(edit order: Order, entry: Int, message: Message) {
+  order.apply(entry, message) catch refusal {
+    fail match refusal {
+      :no_such_item => error.not_found("the order has no such item")
+      :too_few_unpacked => error.conflict("too few units are unpacked", code: "too_few_unpacked")
+    }
   }
 }

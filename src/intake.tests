@@ -143,3 +143,49 @@ test "a backorder moves only the units that aren't packed, and an older one move
     expect days(buyer_of("1001")) == [(5, 1), (20, 2)]
   })
 }
+
+test "messages that come before their order count once it's placed" {
+  with_server(() => {
+    _ = post_order("1001", [line("mug", 1)])
+    var world = partners()
+    world.carrier(4, delivered("B"))
+    world.warehouse(2, repacked("A", "B", [("1002", "mug", 1)]))
+    world.warehouse(1, packed("A", [("1001", "mug", 1), ("1002", "mug", 2)]))
+    world.carrier(3, scanned("A", day: 7))
+    expect counts(buyer_of("1001")) == [0, 1, 0, 0]
+
+    _ = post_order("1002", [line("mug", 3)])
+    bo = buyer_of("1002")
+    expect counts(bo) == [1, 1, 1, 0] and days(bo) == [(5, 1), (7, 1)]
+    world.carrier(5, delivered("A"))
+    expect counts(bo) == [1, 0, 2, 0]
+  })
+}
+
+test "a parcel takes 100 orders, and can still be delivered when it's full" {
+  with_server(() => {
+    _ = post_order("0", [line("mug", 1)])
+    var world = partners()
+    world.warehouse(1, packed("A", List.filled_by(100, n => ("{n}", "mug", 1))))
+    expect say(world.depot, "x", 1, packed("A", [("100", "mug", 1)])).text_at("error")
+      == "parcel_full"
+    world.carrier(2, delivered("A"))
+    expect counts(buyer_of("0")) == [0, 0, 1, 0]
+  })
+}
+
+test "an order takes 2,000 lines of moves, and its parcels can still be delivered after that" {
+  with_server(() => {
+    _ = post_order("1001", List.filled_by(100, n => line("i{n}", 21)))
+    var world = partners()
+    for box in 0..20 {
+      world.warehouse(1, packed("P{box}", List.filled_by(100, n => ("1001", "i{n}", 1))))
+    }
+
+    expect say(world.depot, "x", 1, packed("Q", [("1001", "i0", 1)])).text_at("error")
+      == "order_full"
+    world.warehouse(2, backordered("1001", "i0", 9))
+    world.carrier(2, delivered("P0"))
+    expect counts(buyer_of("1001")) == [20, 0, 1, 0]
+  })
+}

@@ -22,11 +22,24 @@ KeyIndexes is store.Indexes<Text, IssuedKey> {
 pub data Entry { sender: Text, received_at: Moment, deed: Deed }
 pub type Deed = placed(Id) | posted(Message)
 
-pub data EntryIndexes { message: store.Index<(Text, Text)> }  // by sender and the message's id
+pub data EntryIndexes {
+  message: store.Index<(Text, Text)>,  // by sender and the message's id
+  order: store.Index<Text>,  // by each order that it names. The amount is its shares of that order.
+}
 
 EntryIndexes is store.Indexes<Int, Entry> {
   fn add_keys(edit self, _number: Int, entry: Entry) {
-    if entry.deed is :posted(message) { @message.add_unique((entry.sender, message.id)) }
+    match entry.deed {
+      :placed(id) => @order.add_amount(id, 0)
+      :posted(message) => {
+        @message.add_unique((entry.sender, message.id))
+        event = message.event.value
+        shares = event.shares()
+        for id in event.orders() {
+          @order.add_amount(id, shares.count(share => share.order == id))
+        }
+      }
+    }
   }
 }
 
