@@ -18,6 +18,10 @@ pub spec fn at_stage(lots: [Lot], stage: Stage) -> Int {
   lots.sum(lot => if lot.stage == stage { lot.units } else { 0 })
 }
 
+pub spec fn on_day(lots: [Lot], day: Date) -> Int {
+  lots.sum(lot => if lot.day == day { lot.units } else { 0 })
+}
+
 pub type Units { pub readonly ordered: Quantity, pub readonly lots: List<Lot> }
   // No unit is ever made or lost.
   claim @lots.sum(lot => lot.units) == @ordered
@@ -77,6 +81,7 @@ pub fn schedule(lots: [Lot]) -> List<Due> {
 pub fn Units.move(edit self, from: Parcel?, to: Parcel?, wanted: Size) -> Size {
   claim result <= wanted
   claim every stage: Stage { at_stage(@lots, stage) == at_stage(old @lots, stage) }
+  claim every day: Date { on_day(@lots, day) == on_day(old @lots, day) }
 
   // Units that were wrongly called delivered go first. Then their real delivery sets the count
   // right, where it would otherwise add to it.
@@ -95,6 +100,7 @@ pub fn Units.cancel(edit self, units: Quantity) -> Bool {
 
   claim if not result { @lots == old @lots }
   claim at_stage(@lots, :shipped) == at_stage(old @lots, :shipped)
+  claim every day: Date { on_day(@lots, day) == on_day(old @lots, day) }
 
   var lots = copy @lots
   if shift(edit lots, (none, :waiting), (none, :canceled), units) < units { return false }
@@ -107,6 +113,7 @@ pub fn Units.cancel(edit self, units: Quantity) -> Bool {
 fn shift(edit lots: List<Lot>, from: (Parcel?, Stage), to: (Parcel?, Stage), wanted: Size) -> Size {
   claim result <= wanted
   claim lots.sum(lot => lot.units) == (old lots).sum(lot => lot.units)
+  claim every day: Date { on_day(lots, day) == on_day(old lots, day) }
   claim every stage: Stage {
     at_stage(lots, stage)
       == at_stage(old lots, stage)

@@ -1,0 +1,104 @@
+// Decides what's worth telling. It compares units before and after a message, and never sees the
+// message or asks which parcel a unit is in, so a repacking or a second scan is no news by itself.
+import json { Json }
+import time { Date }
+import ./units { Due, Lot, at_stage, on_day, tally }
+
+pub data Count { quantity: Int }
+pub data Shift { quantity: Int, was: Date, now: Date }
+
+pub type Change =
+  | shipped(Count)
+  | delivered(Count)
+  | canceled(Count)
+  | waiting_again(Count)
+  | delayed(Shift)
+  | earlier(Shift)
+
+pub Change is Json { tag = :member("type") }
+
+// Fewer units have the old day than before, and more have the new one.
+pub spec fn really_moved(before: [Lot], after: [Lot], was: Date, now: Date) -> Bool {
+  on_day(after, was) < on_day(before, was) and on_day(after, now) > on_day(before, now)
+}
+
+spec fn is_true_of(change: Change, before: [Lot], after: [Lot]) -> Bool {
+  match change {
+    :shipped(it) => 0 < it.quantity == at_stage(after, :shipped) - at_stage(before, :shipped)
+    :delivered(it) => 0 < it.quantity == at_stage(after, :delivered) - at_stage(before, :delivered)
+    :canceled(it) => 0 < it.quantity == at_stage(after, :canceled) - at_stage(before, :canceled)
+    :waiting_again(it) => 0 < it.quantity == at_stage(after, :waiting) - at_stage(before, :waiting)
+    :delayed(it) => it.now > it.was and really_moved(before, after, it.was, it.now)
+    :earlier(it) => it.now < it.was and really_moved(before, after, it.was, it.now)
+  }
+}
+
+pub fn between(before: [Lot], after: [Lot]) -> List<Change> {
+  claim every change in result { is_true_of(change, before, after) }
+
+  // No delivery goes untold.
+  claim if at_stage(after, :delivered) > at_stage(before, :delivered) {
+    any change in result { change is :delivered(_) }
+  }
+
+  (was, now) = (tally(before), tally(after))
+  var changes = List<Change>()
+  if now.delivered > was.delivered { changes.push(:delivered(gain(was.delivered, now.delivered))) }
+  if now.shipped > was.shipped { changes.push(:shipped(gain(was.shipped, now.shipped))) }
+  if now.canceled > was.canceled { changes.push(:canceled(gain(was.canceled, now.canceled))) }
+  if now.waiting > was.waiting { changes.push(:waiting_again(gain(was.waiting, now.waiting))) }
+  for shift in shifts(before, after) {
+    changes.push(if shift.now > shift.was { :delayed(shift) } else { :earlier(shift) })
+  }
+
+  changes
+}
+
+fn gain(was: Int, now: Int) -> Count { Count { quantity: now - was } }
+
+// Pairs the days that lost units with those that gained them, soonest with soonest. Units are alike
+// to a reader, so two that trade days aren't news. Finished units never change their day, which
+// is why they can be counted here without a delivery looking like a change of plan.
+pub fn shifts(before: [Lot], after: [Lot]) -> List<Shift> {
+  claim every shift in result { really_moved(before, after, shift.was, shift.now) }
+
+  var lost = surplus(before, after), gained = surplus(after, before)
+  var found = List<Shift>(), from: Size = 0, to: Size = 0
+  while from < lost.size and to < gained.size {
+    quantity = min(lost[from].quantity, gained[to].quantity)
+    found.push(Shift { quantity, was: lost[from].day, now: gained[to].day })
+    lost[from].quantity -= quantity
+    gained[to].quantity -= quantity
+    if lost[from].quantity == 0 { from += 1 }
+    if gained[to].quantity == 0 { to += 1 }
+  }
+
+  found
+}
+
+// The days on which `lots` has more units than `others`, and by how many, soonest first.
+fn surplus(lots: [Lot], others: [Lot]) -> List<Due> {
+  claim every due in result { on_day(lots, due.day) > on_day(others, due.day) }
+
+  (ours, theirs) = (by_day(lots), by_day(others))
+  var found = List<Due>()
+  for day, units in ours {
+    quantity = units - (theirs.get(day) else 0)
+    if quantity > 0 { found.push(Due { day, quantity }) }
+  }
+
+  found.sorted_by(due => due.day)
+}
+
+fn by_day(lots: [Lot]) -> Map<Date, Int> {
+  claim every day: Date { (result.get(day) else 0) == on_day(lots, day) }
+
+  var days = Map<Date, Int>()
+  for at, lot in lots {
+    invariant every day: Date { (days.get(day) else 0) == on_day(lots[..at], day) }
+
+    days.get_or_insert(lot.day, 0) += lot.units
+  }
+
+  days
+}
