@@ -5,11 +5,16 @@ import server/http { Request }
 import server/verbs { Verbs }
 import ./access { Buyer, Who }
 import ./item { Item, Line }
-import ./state { database }
+import ./news { Change }
+import ./paging { Wanted }
+import ./state { database, ItemUpdate }
 import ./terms { Id }
 import ./units { Due, Tally }
 
-pub fn add_routes(edit router: http.Router<Who>) { router.read("GET /order", show) }
+pub fn add_routes(edit router: http.Router<Who>) {
+  router.read("GET /order", show)
+  router.read("GET /order/updates", list_updates)
+}
 
 data OrderView is Json { id: Id, items: List<ItemView> }
 data ItemView is Json { line: format.Flat<Line>, units: Tally, expected: List<Due> }
@@ -31,5 +36,28 @@ fn show(buyer: Buyer, request: Request) -> OrderView {
   database.read(request, state => {
     order = state.orders.get(buyer.order) else panic("a key is only issued for a placed order")
     OrderView { id: buyer.order, items: order.items.map(item => view_of(item)) }
+  })
+}
+
+data Updates is Json { updates: List<Update> }
+data Update is Json { number: Int, at: Moment, item: Id, change: format.Flat<Change>, text: Text }
+
+fn list_updates(buyer: Buyer, request: Request, wanted: Wanted) -> Updates {
+  database.read(request, state => {
+    rows = state.buyer_updates.all().under(buyer.order).after((buyer.order, wanted.after))
+    var updates = List<Update>()
+    for row in rows.limit(wanted.limit) {
+      ItemUpdate { told, item, change } = row.value()
+      number = row.key().1
+      updates.push(Update {
+        number,
+        at: told.at,
+        item,
+        change: format.Flat(change),
+        text: told.text,
+      })
+    }
+
+    Updates { updates }
   })
 }

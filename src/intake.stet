@@ -5,6 +5,7 @@ import ./item { Line }
 import ./message { Message }
 import ./order { Order }
 import ./state { Deed, Entry, State, Tracked }
+import ./telling
 import ./terms { Id }
 
 // An estimate from the far future would overrule every real one, so a sender's clock may only be
@@ -22,16 +23,17 @@ pub fn place(edit state: State, tx: Tx, id: Id, lines: [Line]) -> Receipt {
   error.check(codes.size == lines.size, "an item is listed twice", code: "repeated_item")
   if state.orders.get(id) is some(known) { return repeat_if(known.lines() == lines) }
 
-  _ = record(edit state, tx, :placed(id))
+  number = record(edit state, tx, :placed(id))
+  as_placed = Order(id, lines)
 
   // Warehouses may have been quicker than the shop.
-  var order = Order(id, lines)
+  var order = copy as_placed
   for row in state.trail.all_with_key(it => it.order, id) {
     if row.value().deed is :posted(message) { apply(edit order, row.key(), message) }
   }
 
-  order.follow(parcel => state.progress(parcel))
-  state.orders.insert(id, order)
+  state.orders.insert(id, as_placed)
+  settle(edit state, tx, number, as_placed, order)
   :new
 }
 
@@ -62,17 +64,26 @@ pub fn accept(edit state: State, tx: Tx, message: Message) -> Receipt {
   }
 
   for id in affected {
-    var order = state.orders.get(id) else {
+    before = state.orders.get(id) else {
       if event is :canceled(_) { fail error.not_found("there's no such order") }
       continue  // `place` will find this message in the trail.
     }
 
+    var order = copy before
     apply(edit order, number, message)
-    order.follow(parcel => state.progress(parcel))
-    state.orders.put(id, order)
+    settle(edit state, tx, number, before, order)
   }
 
   :new
+}
+
+// Brings the order up to date with its parcels, saves it and tells its readers. That's done once
+// for each entry, after all of its moves, so nobody hears of a step that's already out of date.
+fn settle(edit state: State, tx: Tx, entry: Int, before: Order, take order: Order) {
+  order.follow(parcel => state.progress(parcel))
+  if order == before { return }
+  telling.tell(edit state, entry, tx.now, before, order)
+  state.orders.put(before.id, order)
 }
 
 // Notes that units of these orders went into the parcel.

@@ -129,3 +129,9 @@ pub fn days(buyer: TestClient, item: Int = 0) -> List<(Int, Int)> {
   dues = json.decode<List<Due>>(buyer.get("/order").json_at("items.{item}.expected"))
   dues.map(due => (Int(due.day.day), due.quantity))
 }
+
+// The text of each update so far, which by default are a buyer's.
+pub fn story(reader: TestClient, path: Str = "/order/updates") -> List<Text> {
+  reply = reader.get(path)
+  List.filled_by(reply.int_at("updates.size"), n => reply.text_at("updates.{n}.text"))
+}

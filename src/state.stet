@@ -4,6 +4,7 @@ import server/saved_state { Tx }
 import server/store
 import ./holder { Holder }
 import ./message { Message }
+import ./news { Change }
 import ./order { Order }
 import ./parcel { Parcel, Progress }
 import ./terms { Id }
@@ -46,10 +47,17 @@ EntryIndexes is store.Indexes<Int, Entry> {
 // `orders` are all those that a message has put in this parcel, whether or not they're still there.
 pub data Tracked { progress: Progress = Progress {}, orders: List<Id> = [] }
 
+// What a reader was told and when, and the entry of the trail that caused it.
+pub data Told { entry: Int, at: Moment, text: Text }
+pub data ItemUpdate { told: Told, item: Id, change: Change }
+
 pub type State {
   pub orders: store.Table<Text, Order> = store.Table(),
   pub parcels: store.Table<Parcel, Tracked> = store.Table(),
-  pub trail: store.Table<Int, Entry, store.InMemory, EntryIndexes> = store.Table(),    // from 1 up
+  pub trail: store.Table<Int, Entry, store.InMemory, EntryIndexes> = store.Table(),  // from 1 up
+
+  // By order and number. Each reader's updates count from 1.
+  pub buyer_updates: store.Table<(Text, Int), ItemUpdate> = store.Table(),
   pub keys: store.Table<Text, IssuedKey, store.InMemory, KeyIndexes> = store.Table(),  // by holder
 }
 
@@ -75,7 +83,7 @@ pub fn State.key_holder(self, hash: Str) -> Holder? {
 pub State is saved_state.Stored {
   fn rules(before: State, after: State, edit tx: Tx) {
     // A new table won't compile until it's listed here.
-    State { orders, parcels: _, trail, keys } = after
+    State { orders, parcels: _, trail, buyer_updates, keys } = after
 
     same_lines = orders.all_changes(before.orders, (_, was, now) => {
       was is none or was.map(order => order.lines()) == now.map(order => order.lines())
@@ -97,6 +105,9 @@ pub State is saved_state.Stored {
 
     tx.guard_rule("delivered and canceled units stay so", stays_final)
     tx.guard_rule("the trail only grows", trail.all_old_rows(before.trail, _ => false))
+
+    stays_told = buyer_updates.all_old_rows(before.buyer_updates, _ => false)
+    tx.guard_rule("an update is never changed or taken back", stays_told)
 
     by_shop = keys.all_changes(before.keys, (_, _, _) => tx.user_id == shop_id)
     tx.guard_rule("only the shop issues and revokes keys", by_shop)

@@ -1,0 +1,21 @@
+// Saves the updates that a change to an order calls for, in the same transaction as that change.
+import ./news
+import ./order { Order }
+import ./state { ItemUpdate, State, Told }
+import ./wording
+
+// `entry` is the step of the trail that turned `before` into `after`.
+pub fn tell(edit state: State, entry: Int, now: Moment, before: Order, after: Order) {
+  var number = state.buyer_updates.count_under(after.id)
+  for at, item in after.items {
+    for change in news.between(before.items[at].units.lots, item.units.lots) {
+      told = Told { entry, at: now, text: wording.for_buyer(item.line, change) }
+      number += 1
+      state.buyer_updates.insert((after.id, number), ItemUpdate {
+        told,
+        item: item.line.item,
+        change,
+      })
+    }
+  }
+}
