@@ -109,3 +109,13 @@ pub Buyer is verbs.Caller<Who> {
     Buyer { order: it.order }
   }
 }
+
+pub check Recipient { pub order: Id, pub gift_for: Id }
+
+pub Recipient is verbs.Caller<Who> {
+  checks = ["recipient"]
+  fn admit(take by: SignedIn<Who>, _: (), edit _tx: NoDatabase) -> Recipient {
+    :holder(:recipient(gift)) = by.id else fail wrong_role()
+    Recipient { order: gift.order, gift_for: gift.gift_for }
+  }
+}

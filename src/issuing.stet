@@ -36,7 +36,7 @@ fn can_have_key(state: State, holder: Holder) -> Bool {
     :buyer(it) => state.orders.has(it.order)
     :recipient(gift) => {
       order = state.orders.get(gift.order) else return false
-      order.lines().any(line => line.gift_for == gift.gift_for)
+      order.recipients().has(gift.gift_for)
     }
   }
 }

@@ -11,12 +11,14 @@ import ./access { Who }
 import ./buyer
 import ./inbox
 import ./issuing
+import ./recipient
 import ./state { database }
 
 fn add_routes(edit router: http.Router<Who>) {
   inbox.add_routes(edit router)
   issuing.add_routes(edit router)
   buyer.add_routes(edit router)
+  recipient.add_routes(edit router)
   router.health("/healthz", () => true)
 }
 

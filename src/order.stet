@@ -3,6 +3,7 @@ import ./item { Item, Line, Move }
 import ./message { Message, Share }
 import ./parcel { Estimate, Parcel, Progress }
 import ./terms { Id }
+import ./units { Lot }
 
 pub type Lines = List<Line> where 1 <= it.size <= 100, "must have 1 to 100 items"
 
@@ -15,6 +16,20 @@ pub fn Order.new(id: Id, lines: [Line]) -> Order {
 }
 
 pub fn Order.lines(self) -> List<Line> { @items.map(item => copy item.line) }
+
+pub fn Order.recipients(self) -> List<Id> {
+  Set.of(@items.filter_map(item => copy item.line.gift_for)).keys()
+}
+
+// The lots of all the items that are for this recipient.
+pub fn Order.lots_for(self, gift_for: Id) -> List<Lot> {
+  var lots = List<Lot>()
+  for item in @items {
+    if item.line.gift_for == gift_for { lots.extend(item.units.lots) }
+  }
+
+  lots
+}
 
 fn Order.item(self, code: Str) -> edit Item? { @items.first_where(item => item.line.item == code) }
 

@@ -42,6 +42,10 @@ pub fn buyer_of(order: Str) -> TestClient {
   with_key("buyer-{order}", "\{'role':'buyer','order':'{order}'}")
 }
 
+pub fn recipient_of(order: Str, gift_for: Str) -> TestClient {
+  with_key(gift_for, "\{'role':'recipient','order':'{order}','gift_for':'{gift_for}'}")
+}
+
 // `role` is "warehouse", "carrier" or "agent".
 pub fn worker(role: Str, name: Str) -> TestClient {
   with_key(name, "\{'role':'{role}','name':'{name}'}")

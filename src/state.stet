@@ -2,6 +2,7 @@
 import error
 import server/saved_state { Tx }
 import server/store
+import ./gift { GiftNews }
 import ./holder { Holder }
 import ./message { Message }
 import ./news { Change }
@@ -50,14 +51,17 @@ pub data Tracked { progress: Progress = Progress {}, orders: List<Id> = [] }
 // What a reader was told and when, and the entry of the trail that caused it.
 pub data Told { entry: Int, at: Moment, text: Text }
 pub data ItemUpdate { told: Told, item: Id, change: Change }
+pub data GiftUpdate { told: Told, news: GiftNews }
 
 pub type State {
   pub orders: store.Table<Text, Order> = store.Table(),
   pub parcels: store.Table<Parcel, Tracked> = store.Table(),
   pub trail: store.Table<Int, Entry, store.InMemory, EntryIndexes> = store.Table(),  // from 1 up
 
-  // By order and number. Each reader's updates count from 1.
+  // By order, recipient if there is one, and number. Each reader's updates count from 1, so no gap
+  // shows what the others were told.
   pub buyer_updates: store.Table<(Text, Int), ItemUpdate> = store.Table(),
+  pub gift_updates: store.Table<(Text, Text, Int), GiftUpdate> = store.Table(),
   pub keys: store.Table<Text, IssuedKey, store.InMemory, KeyIndexes> = store.Table(),  // by holder
 }
 
@@ -83,7 +87,7 @@ pub fn State.key_holder(self, hash: Str) -> Holder? {
 pub State is saved_state.Stored {
   fn rules(before: State, after: State, edit tx: Tx) {
     // A new table won't compile until it's listed here.
-    State { orders, parcels: _, trail, buyer_updates, keys } = after
+    State { orders, parcels: _, trail, buyer_updates, gift_updates, keys } = after
 
     same_lines = orders.all_changes(before.orders, (_, was, now) => {
       was is none or was.map(order => order.lines()) == now.map(order => order.lines())
@@ -107,6 +111,7 @@ pub State is saved_state.Stored {
     tx.guard_rule("the trail only grows", trail.all_old_rows(before.trail, _ => false))
 
     stays_told = buyer_updates.all_old_rows(before.buyer_updates, _ => false)
+      and gift_updates.all_old_rows(before.gift_updates, _ => false)
     tx.guard_rule("an update is never changed or taken back", stays_told)
 
     by_shop = keys.all_changes(before.keys, (_, _, _) => tx.user_id == shop_id)

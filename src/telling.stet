@@ -1,21 +1,25 @@
 // Saves the updates that a change to an order calls for, in the same transaction as that change.
+import ./gift
 import ./news
 import ./order { Order }
-import ./state { ItemUpdate, State, Told }
+import ./state { GiftUpdate, ItemUpdate, State, Told }
 import ./wording
 
 // `entry` is the step of the trail that turned `before` into `after`.
 pub fn tell(edit state: State, entry: Int, now: Moment, before: Order, after: Order) {
-  var number = state.buyer_updates.count_under(after.id)
   for at, item in after.items {
     for change in news.between(before.items[at].units.lots, item.units.lots) {
       told = Told { entry, at: now, text: wording.for_buyer(item.line, change) }
-      number += 1
-      state.buyer_updates.insert((after.id, number), ItemUpdate {
-        told,
-        item: item.line.item,
-        change,
-      })
+      key = (after.id, state.buyer_updates.count_under(after.id) + 1)
+      state.buyer_updates.insert(key, ItemUpdate { told, item: item.line.item, change })
+    }
+  }
+
+  for gift_for in after.recipients() {
+    for each in gift.between(before.lots_for(gift_for), after.lots_for(gift_for)) {
+      told = Told { entry, at: now, text: wording.for_recipient(each) }
+      key = (after.id, gift_for, state.gift_updates.count_under((after.id, gift_for)) + 1)
+      state.gift_updates.insert(key, GiftUpdate { told, news: each })
     }
   }
 }

@@ -1,6 +1,7 @@
 // The sentences that people read.
 import time { Date }
 import zone
+import ./gift { GiftNews, NewDay }
 import ./item { Line }
 import ./news { Change }
 
@@ -16,6 +17,21 @@ pub fn for_buyer(line: Line, change: Change) -> Text {
 
   if line.quantity == 1 { return "{line.name}: {what}." }
   "{line.name} ({quantity} of {line.quantity}): {what}."
+}
+
+pub fn for_recipient(news: GiftNews) -> Text {
+  match news {
+    :on_its_way => "A gift is on its way to you."
+    :delayed(it) => "{subject(it)} is delayed {from_to(it.was, it.now)}."
+    :earlier(it) => "{subject(it)} is brought forward {from_to(it.was, it.now)}."
+    :partly_arrived => "Part of your gift has arrived."
+    :arrived => "Your gift has arrived, and there's no more to wait for."
+    :canceled => "Your gift is no longer coming."
+  }
+}
+
+fn subject(day: NewDay) -> Str {
+  if day.is_whole_gift { "Your gift" } else { "Part of your gift" }
 }
 
 fn from_to(was: Date, now: Date) -> Text {

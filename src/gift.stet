@@ -1,0 +1,66 @@
+// What a gift's recipient may know. It's worked out from lots alone, which have no name or price,
+// and its types have no room for a count.
+import json { Json }
+import time { Date }
+import ./news { really_moved }
+import ./units { Lot, at_stage, tally }
+
+pub type Status = being_prepared | on_its_way | partly_arrived | arrived | canceled
+
+pub data NewDay { was: Date, now: Date, is_whole_gift: Bool }
+
+pub type GiftNews =
+  | on_its_way
+  | delayed(NewDay)
+  | earlier(NewDay)
+  | partly_arrived
+  | arrived
+  | canceled
+
+pub GiftNews is Json { tag = :member("type") }
+
+// Canceled units are left out, so a recipient doesn't learn that there was going to be more.
+pub fn status(lots: [Lot]) -> Status {
+  claim (result is :arrived) == has_arrived(lots)
+
+  counts = tally(lots)
+  if counts.waiting + counts.shipped == 0 {
+    return if counts.delivered > 0 { :arrived } else { :canceled }
+  }
+
+  if counts.delivered > 0 { return :partly_arrived }
+  if counts.shipped > 0 { :on_its_way } else { :being_prepared }
+}
+
+spec fn has_arrived(lots: [Lot]) -> Bool {
+  at_stage(lots, :delivered) > 0 and at_stage(lots, :waiting) + at_stage(lots, :shipped) == 0
+}
+
+// `before` and `after` are the lots of all of the gift's items together.
+pub fn between(before: [Lot], after: [Lot]) -> List<GiftNews> {
+  claim every each in result {
+    if each is :delayed(it) {
+      it.now > it.was and really_moved(before, after, it.was, it.now)
+    }
+  }
+
+  claim result.has(:arrived) == (has_arrived(after) and not has_arrived(before))
+
+  (was, now) = (tally(before), tally(after))
+  var found = List<GiftNews>()
+  match status(after) {
+    :arrived => if status(before) is not :arrived { found.push(:arrived) }
+    :canceled => if status(before) is not :canceled { found.push(:canceled) }
+    :partly_arrived => if now.delivered > was.delivered { found.push(:partly_arrived) }
+    :being_prepared | :on_its_way => {}
+  }
+
+  if was.shipped == 0 and now.shipped > 0 { found.push(:on_its_way) }
+  for shift in news.shifts(before, after) {
+    is_whole_gift = shift.quantity == now.waiting + now.shipped + now.delivered
+    day = NewDay { was: shift.was, now: shift.now, is_whole_gift }
+    found.push(if shift.now > shift.was { :delayed(day) } else { :earlier(day) })
+  }
+
+  found
+}

@@ -1,0 +1,89 @@
+import server/scenarios { TestClient }
+import ./scenes {
+  backordered, buyer_of, canceled, delayed, delivered, gift_line, line, packed, partners,
+  post_order, recipient_of, say, scanned, shop, story, with_server,
+}
+
+with scenarios
+
+fn gift_story(recipient: TestClient) -> List<Text> { story(recipient, "/gift/updates") }
+
+test "a recipient hears of their gift as one thing" {
+  with_server(() => {
+    _ = post_order("1001", [gift_line("mug", 2, "bo"), gift_line("lamp", 1, "bo")])
+    bo = recipient_of("1001", "bo")
+    expect bo.get("/gift").body == `{"status":"being_prepared","expected":["2027-03-05"]}`
+    var world = partners()
+    world.warehouse(1, packed("A", [("1001", "mug", 1), ("1001", "lamp", 1)]))
+    world.warehouse(1, packed("B", [("1001", "mug", 1)]))
+    world.carrier(2, scanned("A"))
+    world.carrier(2, scanned("B"))
+    world.carrier(3, delayed("A", 8))
+    expect bo.get("/gift").body == `{"status":"on_its_way","expected":["2027-03-05","2027-03-08"]}`
+    world.carrier(4, delivered("B"))
+    expect bo.get("/gift").body == `{"status":"partly_arrived","expected":["2027-03-08"]}`
+    world.carrier(5, delivered("A"))
+    world.carrier(4, scanned("A", day: 9))
+    expect bo.get("/gift").body == `{"status":"arrived","expected":[]}`
+    expect gift_story(bo) == [
+      "A gift is on its way to you.",
+      "Part of your gift is delayed from Fri 5 Mar to Mon 8 Mar.",
+      "Part of your gift has arrived.",
+      "Your gift has arrived, and there's no more to wait for.",
+    ]
+
+    page = bo.get("/gift/updates?after=1&limit=1")
+    expect page.int_at("updates.size") == 1 and page.text_at("updates.0.now") == "2027-03-08"
+  })
+}
+
+test "a recipient hears nothing of the buyer's own items, or of another's gift" {
+  with_server(() => {
+    _ = post_order("1001", [line("mug", 1), gift_line("lamp", 1, "bo"), gift_line("hat", 1, "bob")])
+    (bo, bob) = (recipient_of("1001", "bo"), recipient_of("1001", "bob"))
+    var world = partners()
+    world.warehouse(1, backordered("1001", "mug", 20))
+    world.warehouse(1, backordered("1001", "hat", 4))
+    expect gift_story(bo).is_empty()
+    expect gift_story(bob) == ["Your gift is brought forward from Fri 5 Mar to Thu 4 Mar."]
+    expect bo.get("/order").status() == 403 and bo.get("/order/updates").status() == 403
+  })
+}
+
+test "a cancellation is only news when it leaves nothing to wait for" {
+  with_server(() => {
+    _ = post_order("1001", [gift_line("mug", 3, "bo"), gift_line("hat", 1, "cy")])
+    (bo, cy) = (recipient_of("1001", "bo"), recipient_of("1001", "cy"))
+    var world = partners()
+    _ = say(shop(), "c1", 1, canceled("1001", "hat", 1))
+    _ = say(shop(), "c2", 1, canceled("1001", "mug", 1))
+    expect gift_story(bo).is_empty()
+    world.warehouse(2, packed("A", [("1001", "mug", 1)]))
+    world.carrier(3, delivered("A"))
+    _ = say(shop(), "c3", 4, canceled("1001", "mug", 1))
+    expect gift_story(bo) == [
+      "Part of your gift has arrived.",
+      "Your gift has arrived, and there's no more to wait for.",
+    ]
+    expect gift_story(cy) == ["Your gift is no longer coming."]
+  })
+}
+
+test "two gifts that make the same journey read the same, whatever they hold or cost" {
+  with_server(() => {
+    ring = gift_line("ring", 1, "cy").replace("1250", "99000")
+    _ = post_order("1001", [gift_line("mug", 3, "bo"), gift_line("lamp", 2, "bo")])
+    _ = post_order("1002", [ring])
+    (bo, cy) = (recipient_of("1001", "bo"), recipient_of("1002", "cy"))
+    var world = partners()
+    world.warehouse(1, packed("A", [("1001", "mug", 3), ("1001", "lamp", 2), ("1002", "ring", 1)]))
+    for hour, event in [scanned("A"), delayed("A", 9), delayed("A", 8), delivered("A")] {
+      world.carrier(2 + hour, event + ",'note':'It rattles'")
+      for path in ["/gift", "/gift/updates"] {
+        expect bo.get(path).body == cy.get(path).body and not bo.get(path).contains("rattles")
+      }
+    }
+
+    expect gift_story(bo).size == 4
+  })
+}
