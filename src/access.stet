@@ -99,6 +99,16 @@ fn Who.carries(self, parcel: Parcel) -> Bool {
   self is :holder(:carrier(carrier)) and carrier.name == parcel.carrier
 }
 
+pub check Agent {}
+
+pub Agent is verbs.Caller<Who> {
+  checks = ["agent"]
+  fn admit(take by: SignedIn<Who>, _: (), edit _tx: NoDatabase) -> Agent {
+    if by.id is not :holder(:agent(_)) { fail wrong_role() }
+    Agent {}
+  }
+}
+
 // The order comes from the key and never from the request, so there's no other order to ask for.
 pub check Buyer { pub order: Id }
 

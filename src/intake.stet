@@ -29,7 +29,7 @@ pub fn place(edit state: State, tx: Tx, id: Id, lines: [Line]) -> Receipt {
   // Warehouses may have been quicker than the shop.
   var order = copy as_placed
   for row in state.trail.all_with_key(it => it.order, id) {
-    if row.value().deed is :posted(message) { apply(edit order, row.key(), message) }
+    if row.value().message() is some(message) { apply(edit order, row.key(), message) }
   }
 
   state.orders.insert(id, as_placed)

@@ -8,6 +8,7 @@ import server/config
 import server/http
 import server/saved_state
 import ./access { Who }
+import ./agent
 import ./buyer
 import ./inbox
 import ./issuing
@@ -19,6 +20,7 @@ fn add_routes(edit router: http.Router<Who>) {
   issuing.add_routes(edit router)
   buyer.add_routes(edit router)
   recipient.add_routes(edit router)
+  agent.add_routes(edit router)
   router.health("/healthz", () => true)
 }
 

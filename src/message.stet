@@ -61,6 +61,24 @@ pub fn Event.orders(self) -> List<Id> {
   Set.of(@shares().map(share => copy share.order)).keys()
 }
 
+// The items of one order that the event names.
+pub fn Event.items_of(self, order: Id) -> List<Id> {
+  if self is :backordered(it) and it.order == order { return [it.item] }
+  @shares().filter(share => share.order == order).map(share => copy share.item)
+}
+
+pub fn Event.parcels(self) -> List<Parcel> {
+  match self {
+    :packed(it) => [it.parcel]
+    :repacked(it) => [it.from, it.to]
+    :unpacked(it) => [it.from]
+    :scanned(it) => [it.parcel]
+    :delayed(it) => [it.parcel]
+    :delivered(it) => [it.parcel]
+    :backordered(_) | :canceled(_) => []
+  }
+}
+
 // The parcel whose progress the message tells of, and what it says.
 pub fn Message.report(self) -> (Parcel, Progress)? {
   match @event.value {

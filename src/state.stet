@@ -24,7 +24,12 @@ KeyIndexes is store.Indexes<Text, IssuedKey> {
 pub data Entry { sender: Text, received_at: Moment, deed: Deed }
 pub type Deed = placed(Id) | posted(Message)
 
+pub fn Entry.message(self) -> Message? {
+  if @deed is :posted(message) { message } else { none }
+}
+
 pub data EntryIndexes {
+  parcel: store.Index<Parcel>,
   message: store.Index<(Text, Text)>,  // by sender and the message's id
   order: store.Index<Text>,  // by each order that it names. The amount is its shares of that order.
 }
@@ -36,6 +41,7 @@ EntryIndexes is store.Indexes<Int, Entry> {
       :posted(message) => {
         @message.add_unique((entry.sender, message.id))
         event = message.event.value
+        for parcel in event.parcels() { @parcel.add(parcel) }
         shares = event.shares()
         for id in event.orders() {
           @order.add_amount(id, shares.count(share => share.order == id))
@@ -53,6 +59,21 @@ pub data Told { entry: Int, at: Moment, text: Text }
 pub data ItemUpdate { told: Told, item: Id, change: Change }
 pub data GiftUpdate { told: Told, news: GiftNews }
 
+pub data ItemUpdateIndexes { cause: store.Index<(Text, Int)> }  // by order and entry
+pub data GiftUpdateIndexes { cause: store.Index<(Text, Int)> }
+
+ItemUpdateIndexes is store.Indexes<(Text, Int), ItemUpdate> {
+  fn add_keys(edit self, key: (Text, Int), update: ItemUpdate) {
+    @cause.add((key.0, update.told.entry))
+  }
+}
+
+GiftUpdateIndexes is store.Indexes<(Text, Text, Int), GiftUpdate> {
+  fn add_keys(edit self, key: (Text, Text, Int), update: GiftUpdate) {
+    @cause.add((key.0, update.told.entry))
+  }
+}
+
 pub type State {
   pub orders: store.Table<Text, Order> = store.Table(),
   pub parcels: store.Table<Parcel, Tracked> = store.Table(),
@@ -60,8 +81,10 @@ pub type State {
 
   // By order, recipient if there is one, and number. Each reader's updates count from 1, so no gap
   // shows what the others were told.
-  pub buyer_updates: store.Table<(Text, Int), ItemUpdate> = store.Table(),
-  pub gift_updates: store.Table<(Text, Text, Int), GiftUpdate> = store.Table(),
+  pub buyer_updates: store.Table<(Text, Int), ItemUpdate, store.InMemory, ItemUpdateIndexes> =
+    store.Table(),
+  pub gift_updates: store.Table<(Text, Text, Int), GiftUpdate, store.InMemory, GiftUpdateIndexes> =
+    store.Table(),
   pub keys: store.Table<Text, IssuedKey, store.InMemory, KeyIndexes> = store.Table(),  // by holder
 }
 
