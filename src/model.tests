@@ -1,0 +1,264 @@
+// Compares the service with a plain model of the real world, which has a record for each unit. The
+// model acts out generated steps, and writes the messages that would be posted about them.
+import format
+import random
+import server/saved_state
+import ./intake
+import ./item { Item, Line }
+import ./message {
+  Backorder, Delay, Delivery, Event, Message, Packing, Repacking, Scan, Share, Unpacking,
+}
+import ./parcel { Parcel }
+import ./samples { box, hour, march }
+import ./state { State }
+import ./units { Stage }
+
+table Thing | order: Str | item: Str | quantity: Int {
+  anns_mugs | "1"        | "mug"     | 3
+  anns_lamp | "1"        | "lamp"    | 1
+  bos_mugs  | "2"        | "mug"     | 2
+}
+
+type Place = shelf | a | b | c
+type Day = Int where 4 <= it <= 7
+type Few = Int where 1 <= it <= 3
+
+// A move picks its source by one of the thing's units, so that most moves can be made.
+type Step =
+  | move(things: List<Thing>, unit: Few, to: Place, count: Few, day: Day)
+  | scan(Place, Day?)
+  | delay(Place, Day)
+  | deliver(Place)
+  | backorder(Thing, Day)
+  | cancel(Thing)
+
+data Unit { thing: Thing, place: Place = :shelf, stage: Stage = :waiting, day: Int = 5 }
+
+type World {
+  units: List<Unit> = Thing.all.flat_map(thing => List.filled(thing.quantity, Unit { thing })),
+  scanned: Set<Place> = Set(),
+  delivered: Set<Place> = Set(),
+  messages: List<Message> = [],
+}
+
+fn Place.parcel(self) -> Parcel { box(@name) }
+fn Thing.share(self, quantity: Int) -> Share { Share { order: @order, item: @item, quantity } }
+fn Unit.is_coming(self) -> Bool { @stage is :waiting | :shipped }
+
+// Takes the step, unless it's impossible.
+fn World.act(edit self, step: Step) {
+  event = @event_for(step) else return
+  n = @messages.size
+  @messages.push(Message { id: "m{n}", at: hour(0) + 1s * n, event: format.Flat(event) })
+}
+
+fn World.event_for(edit self, step: Step) -> Event? {
+  match step {
+    :move(things, unit, to, count, day) => @move(Set.of(things).keys(), unit, to, count, day)
+    :scan(place, day) => {
+      if place is :shelf { return none }
+      @scanned.add(place)
+      @change(place, unit => unit.stage = :shipped)
+      if day is some(it) { @change(place, unit => unit.day = it) }
+      :scanned(Scan { parcel: place.parcel(), expected: day.map(it => march(it)) })
+    }
+    :delay(place, day) => {
+      if place is :shelf { return none }
+      @change(place, unit => unit.day = day)
+      :delayed(Delay { parcel: place.parcel(), expected: march(day) })
+    }
+    :deliver(place) => {
+      if not @units.any(unit => unit.place == place) or place is :shelf { return none }
+      @delivered.add(place)
+      @change(place, unit => unit.stage = :delivered)
+      :delivered(Delivery { parcel: place.parcel() })
+    }
+    :backorder(thing, day) => {
+      @change(:shelf, unit => if unit.thing == thing { unit.day = day })
+      :backordered(Backorder { order: thing.order, item: thing.item, expected: march(day) })
+    }
+    :cancel(thing) => {
+      at = try @find(thing, :shelf, :waiting)
+      @units[at].stage = :canceled
+      :canceled(thing.share(1))
+    }
+  }
+}
+
+fn World.find(self, thing: Thing, place: Place, stage: Stage) -> Int? {
+  @units.find_where(unit => unit.thing == thing and unit.place == place and unit.stage == stage)
+}
+
+fn World.change(edit self, place: Place, change: fn(edit Unit)) {
+  for edit unit in @units {
+    if unit.place == place and unit.is_coming() { change(edit unit) }
+  }
+}
+
+fn World.move(edit self, things: [Thing], pick: Few, to: Place, count: Few, day: Day) -> Event? {
+  first = try things.first()
+  from = @units.filter(unit => unit.thing == first)[pick % first.quantity].place
+  if from == to or @delivered.has(to) { return none }
+
+  var shares = List<Share>(), moved_things = List<Thing>()
+  for thing in things {
+    var moved = 0
+    while moved < count {
+      at = @find(thing, from, :shipped) else @find(thing, from, :waiting) else break
+      @units[at].place = to
+      moved += 1
+    }
+
+    if moved > 0 {
+      shares.push(thing.share(moved))
+      moved_things.push(thing)
+    }
+  }
+
+  if shares.is_empty() { return none }
+  @change(to, unit => if to is not :shelf or moved_things.has(unit.thing) { unit.day = day })
+  if to is :shelf { @change(to, unit => unit.stage = :waiting) }
+  if @scanned.has(to) { @change(to, unit => unit.stage = :shipped) }
+
+  expected = march(day)
+  if from is :shelf {
+    return :packed(Packing { parcel: to.parcel(), contents: shares, expected })
+  }
+
+  if to is :shelf {
+    return :unpacked(Unpacking { from: from.parcel(), contents: shares, expected })
+  }
+
+  :repacked(Repacking { from: from.parcel(), to: to.parcel(), contents: shares, expected })
+}
+
+fn World.units_of(self, thing: Thing) -> List<Unit> { @units.filter(unit => unit.thing == thing) }
+
+// The service's lots, as one record for each unit.
+fn State.units_of(self, thing: Thing) -> List<Unit> {
+  @item(thing).units.lots.flat_map(lot => {
+    place = Place.from_name(lot.parcel?.tracking else "shelf") else panic("the model named it")
+    List.filled(lot.units, Unit { thing, place, stage: lot.stage, day: lot.day.day })
+  })
+}
+
+fn State.item(self, thing: Thing) -> Item {
+  order = @orders.get(thing.order) else panic("it was placed")
+  order.items.first_where(item => item.line.item == thing.item) else panic("it was ordered")
+}
+
+fn State.place(edit self, order: Str) {
+  lines = Thing.all.filter(thing => thing.order == order).map(thing => Line {
+    item: thing.item,
+    name: thing.item,
+    quantity: thing.quantity,
+    unit_price_cents: 100,
+    promised: march(5),
+  })
+
+  _ = intake.place(edit self, saved_state.fake_tx("shop", hour(9)), order, lines)
+}
+
+// Returns false, and changes nothing, if the message is refused.
+fn State.post(edit self, message: Message) -> Bool {
+  var after = copy self
+  _ = intake.accept(edit after, saved_state.fake_tx("sender", hour(9)), message) catch _ {
+    return false
+  }
+
+  self = after
+  true
+}
+
+fn count(units: [Unit], stage: Stage) -> Int { units.count(unit => unit.stage == stage) }
+fn stages(units: [Unit]) -> List<Int> { Stage.all.map(stage => count(units, stage)) }
+fn places(units: [Unit]) -> List<Int> { units.map(unit => Int(unit.place)).sorted() }
+fn all_days(units: [Unit]) -> List<Int> { units.map(unit => unit.day).sorted() }
+fn coming_days(units: [Unit]) -> List<Int> { all_days(units.filter(unit => unit.is_coming())) }
+
+// Checks that a buyer who has only read their updates knows what the service does.
+fn State.expect_whole_story(self, thing: Thing) {
+  var days = List.filled(thing.quantity, 5), delivered = 0, canceled = 0
+  for update in @buyer_updates.all().under(thing.order).values() {
+    if update.item != thing.item { continue }
+    match update.change {
+      :delivered(it) => delivered += it.quantity
+      :canceled(it) => canceled += it.quantity
+      :delayed(it) | :earlier(it) => for _ in 0..it.quantity {
+        days[days.find(it.was.day) else panic("no unit was expected then")] = it.now.day
+      }
+      :shipped(_) | :waiting_again(_) => {}
+    }
+  }
+
+  units = @units_of(thing)
+  expect days.sorted() == all_days(units)
+  expect delivered == count(units, :delivered) and canceled == count(units, :canceled)
+}
+
+test "messages that come in order match the world, and are news only when it changed" (
+  steps: List<Step>,
+) {
+  var world = World {}, state = State {}
+  for order in ["1", "2"] { state.place(order) }
+  for step in steps {
+    was = copy world
+    world.act(step)
+    if world.messages.size == was.messages.size { continue }
+    expect state.post(world.messages[world.messages.size - 1])
+
+    for thing in Thing.all {
+      (before, real, traced) = (was.units_of(thing), world.units_of(thing), state.units_of(thing))
+      expect stages(traced) == stages(real) and places(traced) == places(real)
+      expect coming_days(traced) == coming_days(real)
+      state.expect_whole_story(thing)
+
+      told = state.buyer_updates.all()
+        .under(thing.order)
+        .values()
+        .filter(update => update.told.entry == state.trail.size() and update.item == thing.item)
+      told_of_day = told.count(update => update.change is :delayed(_) | :earlier(_))
+      expect (told_of_day > 0) == (all_days(real) != all_days(before))
+      expect (told.size > told_of_day) == (stages(real) != stages(before))
+    }
+  }
+}
+
+test "messages that come twice and in any order end up matching the world" (
+  steps: List<Step>,
+  seed: u64,
+  deliveries_come_last: Bool,
+) {
+  var world = World {}, state = State {}, rng = random.new(seed)
+  for step in steps { world.act(step) }
+  var posts = world.messages + world.messages
+  rng.shuffle(edit posts)
+  if deliveries_come_last {
+    posts.sort_by(message => message.event.value is :delivered(_))
+  }
+
+  // The second order is placed partway through. Only the shop can be refused, and it tries again.
+  state.place("1")
+  for at, message in posts {
+    if at == posts.size / 2 { state.place("2") }
+    delivered = count(state.units_of(:anns_mugs), :delivered)
+    expect state.post(message) or message.event.value is :canceled(_)
+    expect count(state.units_of(:anns_mugs), :delivered) >= delivered
+  }
+
+  state.place("2")
+  for message in world.messages { expect state.post(message) or not deliveries_come_last }
+
+  for thing in Thing.all {
+    (real, traced) = (world.units_of(thing), state.units_of(thing))
+    expect places(traced) == places(real) and state.item(thing).held.is_empty()
+    state.expect_whole_story(thing)
+
+    // A delivery that overtakes a repacking counts for units that had left, and can't be undone.
+    expect count(traced, :delivered) >= count(real, :delivered)
+    if deliveries_come_last {
+      expect count(traced, :delivered) == count(real, :delivered)
+      expect coming_days(traced) == coming_days(real)
+    }
+  }
+}
