@@ -10,10 +10,13 @@ import ./state { database }
 import ./terms { Id }
 
 pub fn add_routes(edit router: http.Router<Who>) {
-  router.write("POST /orders", place)
+  // A scan of the fullest parcel takes about a second, and mustn't be refused on a slow machine.
+  router.with(http.Options { cpu: 10s }, group => {
+    group.write("POST /orders", place)
 
-  // allow(mass-assignment): a message is stored as it was sent, and who sent it is kept apart.
-  router.write("POST /messages", post)
+    // allow(mass-assignment): a message is stored as it was sent, and who sent it is kept apart.
+    group.write("POST /messages", post)
+  })
 }
 
 data NewOrder is Json { id: Id, items: Lines }

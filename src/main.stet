@@ -31,9 +31,13 @@ fn main() {
   shop_key = access.shop_key()
   http_config = http.Config { max_body: 262_144 }
 
+  // A scan of the fullest parcel rewrites 100 orders, which is a little more than the default
+  // allows.
+  store_options = saved_state.Options { max_change_bytes: 128 << 20 }
+
   // Check the settings first, since opening the data may upgrade it, and that can't be undone.
   http_config.validate(host)
-  with saved_state.Store = database.open() {
+  with saved_state.Store = database.open(store_options) {
     cores.each(config.core_count(port), _ => {
       http.serve(
         host,

@@ -7,11 +7,16 @@ import ./wording
 
 // `entry` is the step of the trail that turned `before` into `after`.
 pub fn tell(edit state: State, entry: Int, now: Moment, before: Order, after: Order) {
+  var number = state.buyer_updates.count_under(after.id)
   for at, item in after.items {
     for change in news.between(before.items[at].units.lots, item.units.lots) {
       told = Told { entry, at: now, text: wording.for_buyer(item.line, change) }
-      key = (after.id, state.buyer_updates.count_under(after.id) + 1)
-      state.buyer_updates.insert(key, ItemUpdate { told, item: item.line.item, change })
+      number += 1
+      state.buyer_updates.insert((after.id, number), ItemUpdate {
+        told,
+        item: item.line.item,
+        change,
+      })
     }
   }
 

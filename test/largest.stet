@@ -1,0 +1,118 @@
+// Runs the largest parcel that the limits allow through the built server, and then kills it.
+//
+// The parcel has 100 orders of 100 items, each a gift for someone else. Every name is as long as it
+// may be, and every order has used up its moves on held repackings, which take the most room.
+import exec
+import json { Json }
+import settings
+import web
+
+const shop_key: Literal = "the-key-of-the-shop-under-test"
+
+data Parcel is Json { carrier: Text, tracking: Text }
+data Share is Json { order: Text, item: Text, quantity: Int }
+
+data Line is Json {
+  item: Text,
+  name: Text,
+  quantity: Int = 9_999,
+  unit_price_cents: Int = 1_000_000_000_000,
+  promised: Text = "2027-03-05",
+  gift_for: Text,
+}
+
+fn long(name: Str) -> Text { name.pad_start(64, 'x') }
+fn parcel(tracking: Str) -> Parcel { Parcel { carrier: long("swift"), tracking: long(tracking) } }
+
+fn start() -> exec.Child {
+  program = settings.program("PROGRAM") else panic("PROGRAM isn't set")
+  options = exec.Start {
+    output: :pipe,
+    settings: [exec.EnvVar { name: "SHOP_KEY", value: "{shop_key}" }],
+    overrides: exec.any_environment(),
+  }
+
+  :started(server) = exec.start(program, options) else panic("the server didn't start")
+  if Exec.stream(server, :output)?.next() is none { panic("the server didn't start") }
+  server
+}
+
+fn client(key: Str) -> web.Client {
+  url = settings.url("URL") else panic("URL isn't set")
+  web.Client { site: web.site(url), auth: web.bearer_from_secret(copy key, url), timeout: 60s }
+}
+
+fn with_key(holder: json.Whole) -> web.Client {
+  client(client(shop_key).post_json<json.Tree>("/keys", holder).at("key").text())
+}
+
+fn message(id: Str, kind: Str) -> json.Writer {
+  json.object().put("id", id).put("at", "2020-01-01T00:00:00Z").put("type", kind)
+}
+
+fn send(sender: web.Client, body: json.Whole) { _ = sender.post_json<json.Tree>("/messages", body) }
+
+fn fill_order(shop: web.Client, depot: web.Client, order: Str) {
+  items = List.filled_by(100, n => Line {
+    item: long("{n}"),
+    name: "n".repeat(200),
+    gift_for: long("{n}"),
+  })
+
+  _ = shop.post_json<json.Tree>(
+    "/orders",
+    json.object().put("id", order).put("items", items).finish(),
+  )
+
+  contents = items.map(line => Share { order, item: line.item, quantity: 1 })
+  for n in 0..20 {
+    id = "{n}-{order.last_bytes(4)}"
+    move = if n == 0 {
+      message(id, "packed").put("parcel", parcel("full"))
+    } else {
+      message(id, "repacked").put("from", parcel("unknown")).put("to", parcel(id))
+    }
+
+    send(depot, move.put("contents", contents).put("expected", "2027-03-05").finish())
+  }
+}
+
+fn expect_size(reader: web.Client, path: Url, list: Str, size: Int) {
+  found = reader.get_json<json.Tree>(path).at(list).items().count()
+  if found != size { panic("there are {found} {list}, and not {size}") }
+}
+
+fn main() {
+  var server = start()
+  shop = client(shop_key)
+  depot = with_key(`{"role":"warehouse","name":"depot"}`)
+  swift = with_key(json.object().put("role", "carrier").put("name", long("swift")).finish())
+  for n in 0..100 { fill_order(shop, depot, long("{n}")) }
+
+  send(
+    swift,
+    message("1", "scanned").put("parcel", parcel("full")).put("expected", "2027-03-09").finish(),
+  )
+  send(swift, message("2", "delivered").put("parcel", parcel("full")).finish())
+  _ = exec.stop(server, :kill, 0s)
+  server = start()
+
+  // Each item has shipped, been delayed and arrived.
+  order = long("99")
+  buyer = with_key(json.object().put("role", "buyer").put("order", order).finish())
+  expect_size(buyer, "/order", "items", 100)
+  expect_size(buyer, "/order/updates?after=200&limit=200", "updates", 100)
+
+  recipient = with_key(
+    json.object().put("role", "recipient").put("order", order).put("gift_for", long("7")).finish()
+  )
+  expect_size(recipient, "/gift", "expected", 1)
+  expect_size(recipient, "/gift/updates", "updates", 3)
+
+  agent = with_key(`{"role":"agent","name":"sam"}`)
+  expect_size(agent, "/orders/{order}", "items", 100)
+  expect_size(agent, "/orders/{order}/trail?limit=200", "entries", 200)
+  expect_size(agent, "/parcels/{long("swift")}/{long("full")}/trail?limit=200", "entries", 102)
+
+  if exec.stop(server, :term, 30s) is not :exited(0) { panic("the server didn't stop cleanly") }
+}
