@@ -1,5 +1,5 @@
 import server/scenarios { anonymous, kill, start }
-import ./scenes { buyer_of, canceled, counts, line, post_order, say, shop, with_server }
+import ./scenes { buyer_of, canceled, counts, line, post_order, quoted, say, shop, with_server }
 
 with scenarios
 
@@ -41,6 +41,18 @@ test "a cancellation counts once, however often it's sent" {
     expect counts(ann) == [2, 0, 0, 1]
     expect ann.get("/order").json_at("items.0.expected") == `[{"day":"2027-03-05","quantity":2}]`
     expect say(ann, "c2", 1, canceled("1001", "mug", 1)).status() == 403
+  })
+}
+
+test "a repeat is known after a crash, however precisely it gives its time" {
+  with_server(() => {
+    _ = post_order("1001", [line("mug", 3)])
+    body =
+      quoted("\{'id':'c1','at':'2027-03-01T09:00:00.123456789+01:00',{canceled("1001", "mug", 1)}}")
+    expect shop().post("/messages", body).status() == 201
+    kill()
+    start([])
+    expect shop().post("/messages", body).status() == 200
   })
 }
 

@@ -137,6 +137,12 @@ fn shift(edit lots: List<Lot>, from: (Parcel?, Stage), to: (Parcel?, Stage), wan
 
 // Brings every lot up to date with what's known of the place where it is.
 pub fn Units.follow(edit self, progress_of: fn(Parcel?) -> Progress) {
+  // No unit that has arrived or was canceled changes at all, not even its day.
+  claim @lots.size == (old @lots).size
+  claim every at, lot in old @lots {
+    if lot.stage is :delivered | :canceled { @lots[at] == lot }
+  }
+
   for edit lot in @lots { lot = lot.following(progress_of(lot.parcel)) }
 }
 
