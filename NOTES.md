@@ -19,3 +19,20 @@
 5. I see only my own order, and a carrier speaks only for its own parcels.
 6. A message that was accepted is in the trail for good, and counts once, however early, late or
    often it's sent.
+
+## Other rules
+- A unit is expected on its item's `promised` day until a message gives a day for the place where
+  it is. The message with the latest `at` counts, and at a tie the later day does.
+- Units of one item are alike, so two that trade days are no news. The same goes for all the units
+  of one gift.
+- An earlier day is announced too, as `earlier`.
+- A delay doesn't make a parcel shipped. Only a scan does.
+- A shipped unit stays shipped when it's repacked, and is waiting again when it's unpacked.
+- A scan or a delay changes nothing for a delivered unit, even if it's dated after the delivery.
+- If one message releases several held ones, readers hear only where things ended up.
+- A disputed unit is the first to be moved again, so its real delivery isn't counted a second time.
+- A recipient isn't told of canceled units, unless that leaves nothing to wait for.
+- A line for an item that the order doesn't have is ignored, and the rest of its message counts.
+- A refused message isn't in the trail, and its `id` can be used again.
+- Any warehouse may post about any order or parcel.
+- An order can't be edited or removed. There are no returns, and nothing expires.

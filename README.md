@@ -1,4 +1,119 @@
 # One Story per Order
 
 An HTTP service that turns warehouse and carrier messages about parcels into plain updates about the
-things that were ordered.
+things that were ordered. Messages may come late, twice or in any order. Buyers get updates by item,
+gift recipients get arrival news without prices or contents, and agents see the complete trail.
+
+## Running it
+
+    stet build
+    SHOP_KEY=a-long-random-secret-of-your-own tmp/main
+
+It listens on `HOST` and `PORT` (127.0.0.1:8080), and saves in the folder `DATA` (data/). All of its
+data is also kept in memory. In another shell:
+
+```sh
+shop=a-long-random-secret-of-your-own
+get() { curl -s -H "Authorization: Bearer $1" "127.0.0.1:8080$2"; echo; }
+post() { curl -s -H "Authorization: Bearer $1" "127.0.0.1:8080$2" --json "$3"; echo; }
+key() { post $shop /keys "$1" | sed 's/.*"key":"\([^"]*\)".*/\1/'; }
+
+post $shop /orders '{"id":"1001","items":[{"item":"mug","name":"Blue mug","quantity":3,
+  "unit_price_cents":1250,"promised":"2027-01-08","gift_for":"bo"}]}'
+depot=$(key '{"role":"warehouse","name":"depot"}')
+swift=$(key '{"role":"carrier","name":"swift"}')
+
+# The carrier's scan comes before the warehouse has said what's in the parcel.
+post $swift /messages '{"id":"s1","at":"2027-01-05T18:00:00Z","type":"scanned",
+  "parcel":{"carrier":"swift","tracking":"A1"},"expected":"2027-01-11"}'
+post $depot /messages '{"id":"d1","at":"2027-01-05T09:00:00Z","type":"packed",
+  "parcel":{"carrier":"swift","tracking":"A1"},"expected":"2027-01-08",
+  "contents":[{"order":"1001","item":"mug","quantity":2}]}'
+
+get $(key '{"role":"buyer","order":"1001"}') /order/updates
+get $(key '{"role":"recipient","order":"1001","gift_for":"bo"}') /gift/updates
+get $(key '{"role":"agent","name":"sam"}') /orders/1001/trail
+```
+
+The buyer reads "Blue mug (2 of 3): shipped." and "Blue mug (2 of 3): delayed from Fri 8 Jan to Mon
+11 Jan." The recipient reads "A gift is on its way to you." and "Part of your gift is delayed from
+Fri 8 Jan to Mon 11 Jan."
+
+## Routes
+
+Every route but `GET /healthz` takes a bearer key. The shop's is `SHOP_KEY`, and it issues the rest.
+
+| Route | Caller | What it does |
+|-|-|-|
+| `POST /orders` | shop | Places an order. An item's `gift_for` is optional. |
+| `POST /keys` | shop | Returns a `holder` and their `key`, which is shown once and replaces any they had. |
+| `DELETE /keys/:holder` | shop | Revokes a key, as in `/keys/carrier:swift`. |
+| `POST /messages` | see below | Takes one message. |
+| `GET /order` | buyer | Each item, with its `units` at each stage and the days that they're `expected`. |
+| `GET /order/updates` | buyer | `shipped`, `delivered`, `canceled`, `waiting_again`, `delayed` and `earlier`. |
+| `GET /gift` | recipient | The gift's `status`, and the days that it's `expected`. |
+| `GET /gift/updates` | recipient | `on_its_way`, `delayed`, `earlier`, `partly_arrived`, `arrived` and `canceled`. |
+| `GET /orders/:id` | agent | Where each unit is, and what's `held`, disputed or in `unknown_items`. |
+| `GET /orders/:id/trail` | agent | Every message about the order or its parcels, and what each reader was `told`. |
+| `GET /parcels/:carrier/:tracking/trail` | agent | Every message about one parcel. |
+
+Updates and trails come oldest first, 100 at a time. Pass the last `number` that you saw as
+`?after=`, and a `limit` of up to 200. When an order gains a parcel, its trail gains that parcel's
+earlier messages too, so read a trail from the start. Errors have an `error` code and a `message`.
+
+## Messages
+
+Each has the sender's own `id`, the time `at` which it happened, and a `type`. A new one gets 201 and
+a repeat 200, as an order does, and a different one under a used `id` gets 409. A parcel is a
+`carrier` and a `tracking` number, and `contents` lists an `order`, an `item` and a `quantity` on each
+line. All but `canceled` may have a `note` for agents.
+
+| `type` | Sender | Fields | Meaning |
+|-|-|-|-|
+| `packed` | warehouse | `parcel`, `contents`, `expected` | These units went into the parcel. |
+| `repacked` | warehouse | `from`, `to`, `contents`, `expected` | They changed parcels, and any others stayed. |
+| `unpacked` | warehouse | `from`, `contents`, `expected` | They came out, or the parcel was lost. `expected` is for all of those items' unpacked units. |
+| `backordered` | warehouse | `order`, `item`, `expected` | The item's unpacked units have a new day. |
+| `scanned` | its carrier | `parcel`, and optionally `expected` | The parcel is on its way. |
+| `delayed` | its carrier, or a warehouse | `parcel`, `expected` | The parcel has a new day. |
+| `delivered` | its carrier | `parcel` | The parcel arrived. |
+| `canceled` | shop | `order`, `item`, `quantity` | These won't be sent. It gets 409 unless that many are unpacked. |
+
+A message about an order or a parcel that isn't known yet is kept, and counts once it is. A move of
+units that aren't yet known to be there is held until they are. Only a cancellation never waits.
+
+An `at` more than an hour in the future is refused. So is packing into a parcel over a day after it
+was delivered, since a tracking number can only be used once. Ids have up to 64 letters, digits,
+dots, dashes and underscores, and names and notes up to 200 bytes. An order has up to 100 items of
+9,999 units, and takes 2,000 lines of moves and cancellations. A message has up to 100 lines, and a
+parcel takes 100 orders.
+
+## What's proved, and what isn't
+
+**Proved, for every input:**
+- No move, cancellation or news of a parcel makes or loses a unit, and the four counts that a buyer
+  is shown add up to the item's units (src/units.stet, src/buyer.stet).
+- None of those lowers an item's delivered or canceled count, and no news of a parcel changes a unit
+  that's delivered or canceled (src/units.stet).
+- Comparing units before and after a message gives a delay, for a buyer or a recipient, only if
+  fewer units have the old day and more have a later one. It never misses a buyer's delivery, and
+  says that a gift has arrived just when some of it has and nothing is left to come (src/news.stet,
+  src/gift.stet).
+- What's known of a parcel is the same in whichever order its reports are added up, and however
+  often (src/parcel.stet).
+- The test of a message's sender lets a carrier report only on its own parcels, and lets only a
+  carrier report a delivery (src/access.stet).
+
+**Checked on every change to the data** (src/state.stet): an item has as many units as were ordered,
+its delivered and canceled counts never fall, the trail and the updates only grow, and only the shop
+changes keys.
+
+**Only tested:**
+- That messages reach the right units, in any order, that each reader's own units are the ones
+  compared, and that every real change of day is told. Generated histories are run against a plain
+  model of the world, both in order and shuffled.
+- That a recipient learns nothing of contents or prices, and that each key opens only its own routes
+  and its own order.
+- That a message counts once, and is saved together with its updates, through races, crashes and a
+  full disk.
+- The wording, the agents' views, and the largest parcel that the limits allow (test/largest.stet).
