@@ -41,12 +41,18 @@ test "each route is only for its own kind of caller" {
 }
 
 // A customer is one order, with its buyer and its recipient. Everyone else works for the shop.
-fn set_up_customer(name: Str) -> Customer {
+fn set_up_customer(name: Str, mugs: Int) -> Customer {
   (order, a, b) = ("order-of-{name}", "first-parcel-of-{name}", "second-parcel-of-{name}")
   (item, to) = ("mug-of-{name}", "friend-of-{name}")
-  _ = post_order(order, [gift_line(item, 3, to)])
+  _ = post_order(order, [gift_line(item, mugs, to)])
   people: List<TestClient> = [buyer_of(order), recipient_of(order, to)]
-  (depot, swift) = (worker("warehouse", "depot-{name}"), worker("carrier", "swift-{name}"))
+
+  // The access test fills in a parcel's carrier by issuing the first named key again, and alters
+  // any text that has the customer's name in it. So that its scans are of the sender's own parcels,
+  // the carrier goes by a number, and that first key is a spare one for a namesake.
+  carrier = "swift-{access_test.names.find(name) else panic("it's one of those names")}"
+  _ = worker("warehouse", carrier)
+  (depot, swift) = (worker("warehouse", "depot-{name}"), worker("carrier", carrier))
   for hour, (sender, event) in [
     (depot, packed(a, [(order, item, 3)]) + ",'note':'Fragile, for {name}'"),
     (swift, scanned(a, day: 6)),
@@ -76,11 +82,13 @@ fn set_up_customer(name: Str) -> Customer {
 
 test "each route keeps orders apart" {
   set_time_limit(5m)
-  access_test.run(with_server, set_up_customer)
+
+  // It cancels dozens of units at a time.
+  access_test.run(with_server, name => set_up_customer(name, 999))
 }
 
 test "no sequence of requests breaks a rule" (seed: request_search.Seed) {
-  request_search.run(with_server, seed, set_up_customer)
+  request_search.run(with_server, seed, name => set_up_customer(name, 3))
 }
 
 test "when a packing and a cancellation want the last unit, only one gets it" {
