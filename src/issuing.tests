@@ -1,5 +1,7 @@
-import server/scenarios { count_writes_containing }
-import ./scenes { buyer_of, gift_line, line, post_order, shop, with_server, worker }
+import server/scenarios { count_writes_containing, write }
+import ./scenes {
+  backordered, buyer_of, days, gift_line, line, post_order, quoted, say, shop, with_server, worker,
+}
 
 with scenarios
 
@@ -40,5 +42,35 @@ test "a key itself is never written to the disk" {
   with_server(() => {
     key = shop().post("/keys", `{"role":"agent","name":"samantha"}`).text_at("key")
     expect count_writes_containing("samantha") > 0 and count_writes_containing(key) == 0
+  })
+}
+
+test "a message isn't saved if its key is revoked or replaced while it's still arriving" {
+  fate = each("kept", "revoked", "replaced")
+  with_server(() => {
+    _ = post_order("1001", [line("mug", 1)])
+    key = shop().post("/keys", `{"role":"warehouse","name":"depot"}`).text_at("key")
+    event = backordered("1001", "mug", 9)
+    body = quoted("\{'id':'m','at':'2027-02-28T01:00:00Z',{event}}")
+    headers = "POST /messages HTTP/1.1\r\nhost: localhost\r\nauthorization: Bearer {key}\r\n"
+      + "content-type: application/json\r\ncontent-length: {body.size}\r\n\r\n"
+
+    // The server signs the warehouse in, and waits for the rest of the body.
+    expect write("depot", headers + body[..1], 1s)[0].end is :gave_up
+    if fate == "revoked" {
+      expect shop().delete("/keys/warehouse:depot").status() == 204
+    }
+
+    if fate == "replaced" { _ = worker("warehouse", "depot") }
+    reply = copy write("depot", body[1..], 1s)[0]
+
+    if fate == "kept" {
+      expect reply.status() == 201 and days(buyer_of("1001")) == [(9, 1)]
+    } else {
+      // Only `check_caller` gives this code, so the request had got past its sign-in.
+      expect reply.status() == 401 and reply.text_at("error") == "key_revoked"
+      expect days(buyer_of("1001")) == [(5, 1)]
+      expect say(worker("warehouse", "depot"), "m", 1, event).status() == 201
+    }
   })
 }
