@@ -1,0 +1,53 @@
+import random
+import ./samples { box, hour }
+
+type Place = shelf | a | b | c
+
+fn Place.parcel(self) -> Parcel? {
+  if self is :shelf { none } else { box(@name) }
+}
+
+fn leg(at: Int, from: Place, to: Place, quantity: Quantity = 1) -> Leg {
+  Leg { at: hour(at), from: from.parcel(), to: to.parcel(), quantity }
+}
+
+// Three units were ordered, and only parcel c has been scanned, at 2 o'clock.
+fn replayed(legs: [Leg]) -> Map<Parcel, Stock> {
+  unscanned_stocks(3, legs, parcel => if parcel == box("c") { hour(2) } else { none })
+}
+
+test "units have shipped if they left a parcel at or after its first scan" {
+  legs = [leg(0, :shelf, :c, 3), leg(1, :c, :a), leg(2, :c, :b), leg(3, :c, :b)]
+  expect replayed(legs)
+    == Map.of_pairs([(box("a"), Stock { waiting: 1 }), (box("b"), Stock { shipped: 2 })])
+}
+
+test "shipped units are moved on first, and wait again once they've been unpacked" {
+  mixed: List<Leg> = [leg(0, :shelf, :c), leg(0, :shelf, :b), leg(3, :c, :b)]
+  expect replayed(mixed + [leg(4, :b, :a)]).get(box("a")) == Stock { shipped: 1 }
+  expect replayed(mixed + [leg(4, :b, :shelf), leg(5, :shelf, :a, 2)]).get(box("a"))
+    == Stock { waiting: 2 }
+}
+
+test "a move waits for its units, if it's dated with or before the one that brings them" {
+  legs = [leg(0, :shelf, :c), leg(4, :c, :b), leg(each(3, 4), :b, :a)]
+  expect replayed(legs).get(box("a")) == Stock { shipped: 1 }
+}
+
+test "a move of too many takes what there is" {
+  legs = [leg(0, :shelf, :c, 4), leg(3, :c, :b, 5), leg(4, :b, :a, 3)]
+  expect replayed(legs).get(box("a")) == Stock { shipped: 3 }
+}
+
+type Few = Int where 1 <= it <= 3
+
+test "the order of posting is ignored, even for moves that make no sense" (
+  moves: List<(Few, Place, Place, Few)>,
+  seed: u64,
+) {
+  var legs = moves.map(((at, from, to, quantity)) => leg(at, from, to, quantity))
+  var rng = random.new(seed)
+  stocks = replayed(legs)
+  rng.shuffle(edit legs)
+  expect replayed(legs) == stocks and stocks.values().sum(stock => stock.total()) <= 3
+}
