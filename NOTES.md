@@ -8,6 +8,9 @@
   has been told so. The packing is held, where agents see it.
 - **When has a unit shipped?** The spec has no "packed" state. Here a packed unit is still waiting,
   until its carrier first scans the parcel.
+- **What if a late repacking shows that a unit had left its parcel before the scan?** Then it never
+  shipped, so it's waiting again, and the buyer reads "back at the warehouse". That trusts the
+  warehouse's clock against the carrier's. Should a few minutes' difference be let go?
 - **How do updates reach people?** The spec names no channel. Readers fetch them with a key that the
   shop gives them, and nothing is mailed or pushed.
 
@@ -27,7 +30,9 @@
   of one gift.
 - An earlier day is announced too, as `earlier`.
 - A delay doesn't make a parcel shipped. Only a scan does.
-- A shipped unit stays shipped when it's repacked, and is waiting again when it's unpacked.
+- A shipped unit stays shipped when it's repacked, and is waiting again when it's unpacked. That
+  goes by each message's `at`, whenever it arrives. At a tie, the scan comes before the move.
+- When only some of an item's units leave a parcel, shipped ones go before waiting ones.
 - A scan or a delay changes nothing for a delivered unit, even if it's dated after the delivery.
 - If one message releases several held ones, readers hear only where things ended up.
 - A disputed unit is the first to be moved again, so its real delivery isn't counted a second time.

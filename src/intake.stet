@@ -4,6 +4,7 @@ import server/saved_state { Tx }
 import ./item { Line }
 import ./message { Message }
 import ./order { Order }
+import ./shipping
 import ./state { Deed, Entry, State, Tracked }
 import ./telling
 import ./terms { Id }
@@ -81,6 +82,7 @@ pub fn accept(edit state: State, tx: Tx, message: Message) -> Receipt {
 // for each entry, after all of its moves, so nobody hears of a step that's already out of date.
 fn settle(edit state: State, tx: Tx, entry: Int, before: Order, take order: Order) {
   order.follow(parcel => state.progress(parcel))
+  shipping.review(state, edit order)
   if order == before { return }
   telling.tell(edit state, entry, tx.now, before, order)
   state.orders.put(before.id, order)

@@ -55,6 +55,16 @@ pub fn Event.shares(self) -> List<Share> {
   }
 }
 
+// Where the event takes units from, where it puts them, and which. None stands for the shelf.
+pub fn Event.move(self) -> (Parcel?, Parcel?, [Share])? {
+  match self {
+    :packed(it) => (none, it.parcel, it.contents)
+    :repacked(it) => (it.from, it.to, it.contents)
+    :unpacked(it) => (it.from, none, it.contents)
+    :backordered(_) | :scanned(_) | :delayed(_) | :delivered(_) | :canceled(_) => none
+  }
+}
+
 // The orders that the event names, once each.
 pub fn Event.orders(self) -> List<Id> {
   if self is :backordered(it) { return [it.order] }

@@ -173,6 +173,11 @@ fn State.post(edit self, message: Message) -> Bool {
 fn count(units: [Unit], stage: Stage) -> Int { units.count(unit => unit.stage == stage) }
 fn stages(units: [Unit]) -> List<Int> { Stage.all.map(stage => count(units, stage)) }
 fn places(units: [Unit]) -> List<Int> { units.map(unit => Int(unit.place)).sorted() }
+
+fn stages_by_place(units: [Unit]) -> List<(Int, Int)> {
+  units.map(unit => (Int(unit.place), Int(unit.stage))).sorted()
+}
+
 fn all_days(units: [Unit]) -> List<Int> { units.map(unit => unit.day).sorted() }
 fn coming_days(units: [Unit]) -> List<Int> { all_days(units.filter(unit => unit.is_coming())) }
 
@@ -209,7 +214,7 @@ test "messages that come in order match the world, and are news only when it cha
 
     for thing in Thing.all {
       (before, real, traced) = (was.units_of(thing), world.units_of(thing), state.units_of(thing))
-      expect stages(traced) == stages(real) and places(traced) == places(real)
+      expect stages_by_place(traced) == stages_by_place(real)
       expect coming_days(traced) == coming_days(real)
       state.expect_whole_story(thing)
 
@@ -257,7 +262,7 @@ test "messages that come twice and in any order end up matching the world" (
     // A delivery that overtakes a repacking counts for units that had left, and can't be undone.
     expect count(traced, :delivered) >= count(real, :delivered)
     if deliveries_come_last {
-      expect count(traced, :delivered) == count(real, :delivered)
+      expect stages_by_place(traced) == stages_by_place(real)
       expect coming_days(traced) == coming_days(real)
     }
   }

@@ -34,15 +34,19 @@ pub fn unscanned_stocks(
   first_scan: fn(Parcel) -> Moment?,
 ) -> Map<Parcel, Stock> {
   legs.sort_with((a, b) => a.is_before(b))
-  var numbers = Map<Parcel?, Size>(), steps = List<Step>()
+  var numbers = Map<Parcel?, Size>()
   numbers[none] = shelf
-  for leg in legs {
-    steps.push(Step {
-      from: numbers.get_or_insert(leg.from, numbers.size),
-      to: numbers.get_or_insert(leg.to, numbers.size),
-      quantity: leg.quantity,
-      is_after_scan: leg.from is some(parcel) and first_scan(parcel) is some(at) and at <= leg.at,
-    })
+  ends = legs.map(leg => {
+    from = copy numbers.get_or_insert(leg.from, numbers.size)
+    (from, numbers.get_or_insert(leg.to, numbers.size))
+  })
+
+  scans = numbers.map((place, _) => first_scan(try place))
+  var steps = List<Step>()
+  for at, leg in legs {
+    (from, to) = ends[at]
+    is_after_scan = scans[from] is some(scanned_at) and scanned_at <= leg.at
+    steps.push(Step { from, to, quantity: leg.quantity, is_after_scan })
   }
 
   var stocks = List.filled(numbers.size, Stock {})
@@ -51,7 +55,7 @@ pub fn unscanned_stocks(
 
   var found = Map<Parcel, Stock>()
   for place, number in numbers {
-    if place is some(parcel) and first_scan(parcel) is none { found[parcel] = stocks[number] }
+    if place is some(parcel) and scans[number] is none { found[parcel] = stocks[number] }
   }
 
   found

@@ -32,6 +32,8 @@ pub data EntryIndexes {
   parcel: store.Index<Parcel>,
   message: store.Index<(Text, Text)>,  // by sender and the message's id
   order: store.Index<Text>,  // by each order that it names. The amount is its shares of that order.
+  moved: store.Index<Text>,  // by each order whose units it moves
+  scan: store.Index<(Parcel, Moment)>,  // by what was scanned, and when
 }
 
 EntryIndexes is store.Indexes<Int, Entry> {
@@ -42,9 +44,11 @@ EntryIndexes is store.Indexes<Int, Entry> {
         @message.add_unique((entry.sender, message.id))
         event = message.event.value
         for parcel in event.parcels() { @parcel.add(parcel) }
+        if event is :scanned(it) { @scan.add((it.parcel, message.at)) }
         shares = event.shares()
         for id in event.orders() {
           @order.add_amount(id, shares.count(share => share.order == id))
+          if event.move() is not none { @moved.add(id) }
         }
       }
     }

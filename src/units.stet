@@ -4,6 +4,7 @@ import json { Json }
 import time { Date }
 import server/store
 import ./parcel { Parcel, Progress }
+import ./replay { Stock }
 import ./terms { Quantity }
 
 pub type Stage = waiting | shipped | delivered | canceled
@@ -170,4 +171,49 @@ fn Lot.following(self, progress: Progress) -> Lot {
   }
 
   Lot { ..self, stage, day: progress.estimate?.day else @day }
+}
+
+// Turns waiting units into shipped ones, or back, where a parcel has more of the one than `stocks`
+// says and fewer of the other. It takes both, since a stock also counts any disputed units.
+pub fn Units.restage(edit self, stocks: Map<Parcel, Stock>) {
+  claim every day: Date { on_day(@lots, day) == on_day(old @lots, day) }
+  claim at_stage(@lots, :delivered) == at_stage(old @lots, :delivered)
+  claim at_stage(@lots, :canceled) == at_stage(old @lots, :canceled)
+  claim @lots.size >= (old @lots).size
+  claim every at, lot in old @lots {
+    if lot.stage is :delivered | :canceled { @lots[at] == lot }
+  }
+
+  var excess = excess_over(stocks, @lots)
+  for at in 0..@lots.size {
+    lot = @lots[at]
+    parcel = lot.parcel else continue
+    if lot.stage.is_final() { continue }
+    other: Stage = if lot.stage is :waiting { :shipped } else { :waiting }
+    too_many = excess.get((parcel, lot.stage)) else continue
+    too_few = -(excess.get((parcel, other)) else continue)
+    units = min(lot.units, min(too_many, too_few))
+    if units <= 0 { continue }
+
+    excess[(parcel, lot.stage)] = too_many - units
+    excess[(parcel, other)] = units - too_few
+    @lots[at] = Lot { ..lot, units, stage: other }
+    if units < lot.units { @lots.push(Lot { ..lot, units: lot.units - units }) }
+  }
+}
+
+// For each parcel that has a stock, how many more waiting and shipped units the lots have than it.
+fn excess_over(stocks: Map<Parcel, Stock>, lots: [Lot]) -> Map<(Parcel, Stage), Int> {
+  var excess = Map<(Parcel, Stage), Int>()
+  for parcel, stock in stocks {
+    excess[(parcel, :waiting)] = -stock.waiting
+    excess[(parcel, :shipped)] = -stock.shipped
+  }
+
+  for lot in lots {
+    parcel = lot.parcel else continue
+    if edit excess.get((parcel, lot.stage)) is some(units) { units += lot.units }
+  }
+
+  excess
 }

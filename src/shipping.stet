@@ -1,0 +1,52 @@
+// Sets right which of an order's units have shipped. A scan or a move that turns up late can change
+// that for units which have since left its parcel, so this goes back to the trail.
+import ./item { Item }
+import ./order { Order }
+import ./parcel { Parcel }
+import ./replay { Leg }
+import ./state { State }
+import ./terms { Id }
+
+pub fn review(state: State, edit order: Order) {
+  if not order.items.any(item => is_in_doubt(state, item)) { return }
+  var legs = legs_by_item(state, order.id)
+  for edit item in order.items {
+    if not is_in_doubt(state, item) { continue }
+    its_legs = legs.swap_remove(item.line.item) else panic("a move put its units in their parcel")
+    item.units.restage(
+      replay.unscanned_stocks(item.line.quantity, its_legs, parcel => first_scan(state, parcel))
+    )
+  }
+}
+
+// On the shelf or in a scanned parcel, a unit's stage doesn't depend on where it was before.
+fn is_in_doubt(state: State, item: Item) -> Bool {
+  item.units.lots.any(lot => {
+    not lot.stage.is_final()
+      and lot.parcel is some(parcel)
+      and not state.progress(parcel).is_scanned
+  })
+}
+
+fn legs_by_item(state: State, order: Id) -> Map<Id, List<Leg>> {
+  var legs = Map<Id, List<Leg>>()
+  for row in state.trail.all_with_key(it => it.moved, order) {
+    :posted(message) = row.value().deed else panic("only a message moves units")
+    (from, to, contents) = message.event.value.move() else panic("only a move is in that index")
+    for share in contents {
+      if share.order != order { continue }
+      leg = Leg { at: message.at, from, to, quantity: share.quantity }
+      legs.get_or_insert(share.item, []).push(leg)
+    }
+  }
+
+  legs
+}
+
+fn first_scan(state: State, parcel: Parcel) -> Moment? {
+  for row in state.trail.all_by(it => it.scan).under(parcel) {
+    if row.value().deed is :posted(message) { return message.at }
+  }
+
+  none
+}

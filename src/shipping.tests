@@ -1,0 +1,57 @@
+import server/scenarios { kill, start }
+import ./scenes {
+  buyer_of, counts, delivered, gift_line, line, packed, partners, post_order, recipient_of,
+  repacked, scanned, story, with_server,
+}
+
+with scenarios
+
+test "a mug that's repacked after its scan has shipped, in whichever order that's posted" {
+  arrivals = each([1, 2, 3], [1, 3, 2], [2, 1, 3], [2, 3, 1], [3, 1, 2], [3, 2, 1])
+  with_server(() => {
+    _ = post_order("1001", [gift_line("mug", 1, "bo")])
+    var world = partners()
+    for hour in arrivals {
+      match hour {
+        1 => world.warehouse(1, packed("A", [("1001", "mug", 1)]))
+        2 => world.carrier(2, scanned("A"))
+        else => world.warehouse(3, repacked("A", "B", [("1001", "mug", 1)]))
+      }
+
+      kill()
+      start([])
+    }
+
+    ann = buyer_of("1001")
+    expect counts(ann) == [0, 1, 0, 0] and story(ann) == ["Blue mug: shipped."]
+    expect story(recipient_of("1001", "bo"), "/gift/updates") == ["A gift is on its way to you."]
+  })
+}
+
+test "a mug that had left before the scan waits again, until an earlier scan turns up" {
+  with_server(() => {
+    _ = post_order("1001", [line("mug", 1)])
+    ann = buyer_of("1001")
+    var world = partners()
+    world.warehouse(1, packed("A", [("1001", "mug", 1)]))
+    world.carrier(4, scanned("A"))
+    world.warehouse(3, repacked("A", "B", [("1001", "mug", 1)]))
+    expect counts(ann) == [1, 0, 0, 0]
+    world.carrier(2, scanned("A"))
+    expect story(ann)
+      == ["Blue mug: shipped.", "Blue mug: back at the warehouse.", "Blue mug: shipped."]
+  })
+}
+
+test "a disputed mug doesn't make the waiting one beside it look shipped" {
+  with_server(() => {
+    _ = post_order("1001", [line("mug", 2)])
+    var world = partners()
+    world.warehouse(1, packed("A", [("1001", "mug", 1)]))
+    world.warehouse(1, packed("B", [("1001", "mug", 1)]))
+    world.carrier(2, scanned("A"))
+    world.carrier(4, delivered("A"))
+    world.warehouse(3, repacked("A", "B", [("1001", "mug", 1)]))
+    expect counts(buyer_of("1001")) == [1, 0, 1, 0]
+  })
+}
