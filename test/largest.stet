@@ -1,4 +1,5 @@
-// Runs the largest parcel that the limits allow through the built server, and then kills it.
+// Runs the largest parcel and the longest journey that the limits allow through the built server,
+// and kills it in between.
 //
 // The parcel has 100 orders of 100 items, each a gift for someone else. Every name is as long as it
 // may be, and every order has used up its moves on held repackings, which take the most room.
@@ -52,6 +53,13 @@ fn message(id: Str, kind: Str) -> json.Writer {
 
 fn send(sender: web.Client, body: json.Whole) { _ = sender.post_json<json.Tree>("/messages", body) }
 
+fn place(shop: web.Client, order: Str, items: List<Line>) {
+  _ = shop.post_json<json.Tree>(
+    "/orders",
+    json.object().put("id", order).put("items", items).finish(),
+  )
+}
+
 fn fill_order(shop: web.Client, depot: web.Client, order: Str) {
   items = List.filled_by(100, n => Line {
     item: long("{n}"),
@@ -59,11 +67,7 @@ fn fill_order(shop: web.Client, depot: web.Client, order: Str) {
     gift_for: long("{n}"),
   })
 
-  _ = shop.post_json<json.Tree>(
-    "/orders",
-    json.object().put("id", order).put("items", items).finish(),
-  )
-
+  place(shop, order, items)
   contents = items.map(line => Share { order, item: line.item, quantity: 1 })
   for n in 0..20 {
     id = "{n}-{order.last_bytes(4)}"
@@ -80,6 +84,29 @@ fn fill_order(shop: web.Client, depot: web.Client, order: Str) {
 fn expect_size(reader: web.Client, path: Url, list: Str, size: Int) {
   found = reader.get_json<json.Tree>(path).at(list).items().count()
   if found != size { panic("there are {found} {list}, and not {size}") }
+}
+
+// A hundred orders share 2,000 parcels in turn, and the scan of the first is posted after them all.
+fn make_longest_journey(shop: web.Client, depot: web.Client, swift: web.Client) {
+  line = Line { item: long("mug"), name: "Mug", gift_for: "bo" }
+  contents =
+    List.filled_by(100, n => Share { order: long("far-{n}"), item: line.item, quantity: 1 })
+  for n in 0..2_000 {
+    id = "leg-{n}"
+    move = if n == 0 {
+      message(id, "packed").put("parcel", parcel(id))
+    } else {
+      message(id, "repacked").put("from", parcel("leg-{n - 1}")).put("to", parcel(id))
+    }
+
+    send(depot, move.put("contents", contents).put("expected", "2027-03-05").finish())
+  }
+
+  for share in contents { place(shop, share.order, [line]) }
+  buyer = with_key(json.object().put("role", "buyer").put("order", long("far-99")).finish())
+  expect_size(buyer, "/order/updates", "updates", 0)
+  send(swift, message("3", "scanned").put("parcel", parcel("leg-0")).finish())
+  expect_size(buyer, "/order/updates", "updates", 1)
 }
 
 fn main() {
@@ -114,5 +141,6 @@ fn main() {
   expect_size(agent, "/orders/{order}/trail?limit=200", "entries", 200)
   expect_size(agent, "/parcels/{long("swift")}/{long("full")}/trail?limit=200", "entries", 102)
 
+  make_longest_journey(shop, depot, swift)
   if exec.stop(server, :term, 30s) is not :exited(0) { panic("the server didn't stop cleanly") }
 }
