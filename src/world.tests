@@ -1,0 +1,132 @@
+// A plain model of the real world, which has a record for each unit. It acts out generated steps,
+// and writes the messages that would be posted about them.
+import format
+import ./message {
+  Backorder, Delay, Delivery, Event, Message, Packing, Repacking, Scan, Share, Unpacking,
+}
+import ./parcel { Parcel }
+import ./samples { box, hour, march }
+import ./units { Stage }
+
+pub table Thing | order: Str | item: Str | quantity: Int {
+  anns_mugs     | "1"        | "mug"     | 3
+  anns_lamp     | "1"        | "lamp"    | 1
+  bos_mugs      | "2"        | "mug"     | 2
+}
+
+pub type Place = shelf | a | b | c
+pub type Day = Int where 4 <= it <= 7
+pub type Few = Int where 1 <= it <= 3
+
+// A move picks its source by one of the thing's units, so that most moves can be made.
+pub type Step =
+  | move(things: List<Thing>, unit: Few, to: Place, count: Few, day: Day)
+  | scan(Place, Day?)
+  | delay(Place, Day)
+  | deliver(Place)
+  | backorder(Thing, Day)
+  | cancel(Thing)
+
+pub data Unit { thing: Thing, place: Place = :shelf, stage: Stage = :waiting, day: Int = 5 }
+
+pub data World {
+  units: List<Unit> = Thing.all.flat_map(thing => List.filled(thing.quantity, Unit { thing })),
+  scanned: Set<Place> = Set(),
+  delivered: Set<Place> = Set(),
+  messages: List<Message> = [],
+}
+
+fn Place.parcel(self) -> Parcel { box(@name) }
+fn Thing.share(self, quantity: Int) -> Share { Share { order: @order, item: @item, quantity } }
+pub fn Unit.is_coming(self) -> Bool { @stage is :waiting | :shipped }
+
+// Takes the step, unless it's impossible.
+pub fn World.act(edit self, step: Step) {
+  event = @event_for(step) else return
+  n = @messages.size
+  @messages.push(Message { id: "m{n}", at: hour(0) + 1s * n, event: format.Flat(event) })
+}
+
+fn World.event_for(edit self, step: Step) -> Event? {
+  match step {
+    :move(things, unit, to, count, day) => @move(Set.of(things).keys(), unit, to, count, day)
+    :scan(place, day) => {
+      if place is :shelf { return none }
+      @scanned.add(place)
+      @change(place, unit => unit.stage = :shipped)
+      if day is some(it) { @change(place, unit => unit.day = it) }
+      :scanned(Scan { parcel: place.parcel(), expected: day.map(it => march(it)) })
+    }
+    :delay(place, day) => {
+      if place is :shelf { return none }
+      @change(place, unit => unit.day = day)
+      :delayed(Delay { parcel: place.parcel(), expected: march(day) })
+    }
+    :deliver(place) => {
+      if not @units.any(unit => unit.place == place) or place is :shelf { return none }
+      @delivered.add(place)
+      @change(place, unit => unit.stage = :delivered)
+      :delivered(Delivery { parcel: place.parcel() })
+    }
+    :backorder(thing, day) => {
+      @change(:shelf, unit => if unit.thing == thing { unit.day = day })
+      :backordered(Backorder { order: thing.order, item: thing.item, expected: march(day) })
+    }
+    :cancel(thing) => {
+      at = try @find(thing, :shelf, :waiting)
+      @units[at].stage = :canceled
+      :canceled(thing.share(1))
+    }
+  }
+}
+
+fn World.find(self, thing: Thing, place: Place, stage: Stage) -> Int? {
+  @units.find_where(unit => unit.thing == thing and unit.place == place and unit.stage == stage)
+}
+
+fn World.change(edit self, place: Place, change: fn(edit Unit)) {
+  for edit unit in @units {
+    if unit.place == place and unit.is_coming() { change(edit unit) }
+  }
+}
+
+fn World.move(edit self, things: [Thing], pick: Few, to: Place, count: Few, day: Day) -> Event? {
+  first = try things.first()
+  from = @units.filter(unit => unit.thing == first)[pick % first.quantity].place
+  if from == to or @delivered.has(to) { return none }
+
+  var shares = List<Share>(), moved_things = List<Thing>()
+  for thing in things {
+    var moved = 0
+    while moved < count {
+      at = @find(thing, from, :shipped) else @find(thing, from, :waiting) else break
+      @units[at].place = to
+      moved += 1
+    }
+
+    if moved > 0 {
+      shares.push(thing.share(moved))
+      moved_things.push(thing)
+    }
+  }
+
+  if shares.is_empty() { return none }
+  @change(to, unit => if to is not :shelf or moved_things.has(unit.thing) { unit.day = day })
+  if to is :shelf { @change(to, unit => unit.stage = :waiting) }
+  if @scanned.has(to) { @change(to, unit => unit.stage = :shipped) }
+
+  expected = march(day)
+  if from is :shelf {
+    return :packed(Packing { parcel: to.parcel(), contents: shares, expected })
+  }
+
+  if to is :shelf {
+    return :unpacked(Unpacking { from: from.parcel(), contents: shares, expected })
+  }
+
+  :repacked(Repacking { from: from.parcel(), to: to.parcel(), contents: shares, expected })
+}
+
+pub fn World.units_of(self, thing: Thing) -> List<Unit> {
+  @units.filter(unit => unit.thing == thing)
+}
