@@ -1,13 +1,15 @@
 // Compares the service with the plain model in world.tests, on generated histories.
 import random
 import server/saved_state
+import ./gift { GiftNews, NewDay }
+import ./holder { Gift }
 import ./intake
-import ./item { Item, Line }
+import ./item { Item }
 import ./message { Message }
-import ./samples { hour, march }
+import ./samples { hour }
 import ./state { State }
 import ./units { Stage }
-import ./world { Place, Step, Thing, Unit, World }
+import ./world { Place, Step, Thing, Unit, World, gifts, lines_of }
 
 // The service's lots, as one record for each unit.
 fn State.units_of(self, thing: Thing) -> List<Unit> {
@@ -17,21 +19,20 @@ fn State.units_of(self, thing: Thing) -> List<Unit> {
   })
 }
 
+// Until an order is placed, its units are as they'll be ordered.
+fn State.units(self) -> List<Unit> {
+  Thing.all.flat_map(thing => {
+    if @orders.has(thing.order) { @units_of(thing) } else { World {}.units_of(thing) }
+  })
+}
+
 fn State.item(self, thing: Thing) -> Item {
   order = @orders.get(thing.order) else panic("it was placed")
   order.items.first_where(item => item.line.item == thing.item) else panic("it was ordered")
 }
 
 fn State.place(edit self, order: Str) {
-  lines = Thing.all.filter(thing => thing.order == order).map(thing => Line {
-    item: thing.item,
-    name: thing.item,
-    quantity: thing.quantity,
-    unit_price_cents: 100,
-    promised: march(5),
-  })
-
-  _ = intake.place(edit self, saved_state.fake_tx("shop", hour(9)), order, lines)
+  _ = intake.place(edit self, saved_state.fake_tx("shop", hour(9)), order, lines_of(order))
 }
 
 // Returns false, and changes nothing, if the message is refused.
@@ -58,7 +59,7 @@ fn coming_days(units: [Unit]) -> List<Int> { all_days(units.filter(unit => unit.
 
 // Checks that a buyer who has only read their updates knows what the service does.
 fn State.expect_whole_story(self, thing: Thing) {
-  var days = List.filled(thing.quantity, 5), delivered = 0, canceled = 0
+  var days = List.filled(thing.quantity, thing.promised), delivered = 0, canceled = 0
   for update in @buyer_updates.all().under(thing.order).values() {
     if update.item != thing.item { continue }
     match update.change {
@@ -76,6 +77,67 @@ fn State.expect_whole_story(self, thing: Thing) {
   expect delivered == count(units, :delivered) and canceled == count(units, :canceled)
 }
 
+// Checks what each recipient has been told since `earlier`, while the units went from `before` to
+// `after`. It has to be all the news of their own things, and no other.
+fn State.expect_gift_news(self, earlier: State, before: [Unit], after: [Unit]) {
+  for each in gifts {
+    var days = List<NewDay>(), arrivals = List<GiftNews>()
+    for news in @news_of(each)[earlier.news_of(each).size..] {
+      match news {
+        :delayed(it) | :earlier(it) => {
+          expect (news is :delayed(_)) == (it.now > it.was)
+          days.push(it)
+        }
+        else => arrivals.push(news)
+      }
+    }
+
+    was = before.filter(unit => unit.thing.is_in(each))
+    now = after.filter(unit => unit.thing.is_in(each))
+    expect_days_told(days, was, now)
+    expect arrivals == arrival_news(was, now)
+  }
+}
+
+fn State.news_of(self, of: Gift) -> List<GiftNews> {
+  @gift_updates.all().under((of.order, of.gift_for)).values().map(update => update.news)
+}
+
+fn expect_days_told(told: [NewDay], was: [Unit], now: [Unit]) {
+  for day in all_days(was) + all_days(now) {
+    gain = now.count(unit => unit.day == day) - was.count(unit => unit.day == day)
+    expect told.any(it => it.was.day == day) == (gain < 0)
+    expect told.any(it => it.now.day == day) == (gain > 0)
+  }
+
+  for it in told {
+    expect told.count(other => other == it) == 1
+    expect it.is_whole_gift == (is_all_on(was, it.was.day) and is_all_on(now, it.now.day))
+  }
+}
+
+fn is_all_on(units: [Unit], day: Int) -> Bool {
+  units.all(unit => unit.day == day or unit.stage is :canceled)
+}
+
+fn arrival_news(was: [Unit], now: [Unit]) -> List<GiftNews> {
+  if coming_days(was).is_empty() { return [] }
+  if count(now, :canceled) == now.size { return [:canceled] }
+  if coming_days(now).is_empty() { return [:arrived] }
+
+  var news = List<GiftNews>()
+  if count(now, :delivered) > count(was, :delivered) { news.push(:partly_arrived) }
+  if count(was, :shipped) == 0 and count(now, :shipped) > 0 { news.push(:on_its_way) }
+  news
+}
+
+// Makes the change, and checks what the recipients are told against the service's own units.
+fn State.watching_gifts(edit self, change: fn(edit State)) {
+  earlier = copy self
+  change(edit self)
+  @expect_gift_news(earlier, earlier.units(), @units())
+}
+
 test "messages that come in order match the world, and are news only when it changed" (
   steps: List<Step>,
 ) {
@@ -85,7 +147,9 @@ test "messages that come in order match the world, and are news only when it cha
     was = copy world
     world.act(step)
     if world.messages.size == was.messages.size { continue }
+    earlier = copy state
     expect state.post(world.messages[world.messages.size - 1])
+    state.expect_gift_news(earlier, was.units, world.units)
 
     for thing in Thing.all {
       (before, real, traced) = (was.units_of(thing), world.units_of(thing), state.units_of(thing))
@@ -120,9 +184,12 @@ test "messages that come twice and in any order end up matching the world" (
   // The second order is placed partway through. Only the shop can be refused, and it tries again.
   state.place("1")
   for at, message in posts {
-    if at == posts.size / 2 { state.place("2") }
+    if at == posts.size / 2 { state.watching_gifts(it => it.place("2")) }
     delivered = count(state.units_of(:anns_mugs), :delivered)
-    expect state.post(message) or message.event.value is :canceled(_)
+    state.watching_gifts(it => {
+      expect it.post(message) or message.event.value is :canceled(_)
+    })
+
     expect count(state.units_of(:anns_mugs), :delivered) >= delivered
   }
 

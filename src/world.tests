@@ -1,6 +1,8 @@
 // A plain model of the real world, which has a record for each unit. It acts out generated steps,
 // and writes the messages that would be posted about them.
 import format
+import ./holder { Gift }
+import ./item { Line }
 import ./message {
   Backorder, Delay, Delivery, Event, Message, Packing, Repacking, Scan, Share, Unpacking,
 }
@@ -8,10 +10,32 @@ import ./parcel { Parcel }
 import ./samples { box, hour, march }
 import ./units { Stage }
 
-pub table Thing | order: Str | item: Str | quantity: Int {
-  anns_mugs     | "1"        | "mug"     | 3
-  anns_lamp     | "1"        | "lamp"    | 1
-  bos_mugs      | "2"        | "mug"     | 2
+// Cy has a gift of two items, and another in the second order. Cyd's name begins with Cy's.
+pub table Thing | order: Str | item: Str | quantity: Int | promised: Int | gift_for: Str {
+  anns_mugs     | "1"        | "mug"     | 3             | 5             | "cy"
+  anns_lamp     | "1"        | "lamp"    | 1             | 6             | "cy"
+  anns_hat      | "1"        | "hat"     | 1             | 5             | "cyd"
+  anns_pens     | "1"        | "pen"     | 2             | 5             | ""
+  bos_mugs      | "2"        | "mug"     | 2             | 5             | "cy"
+}
+
+pub const gifts: List<Gift> = [
+  Gift { order: "1", gift_for: "cy" },
+  Gift { order: "1", gift_for: "cyd" },
+  Gift { order: "2", gift_for: "cy" },
+]
+
+pub fn Thing.is_in(self, gift: Gift) -> Bool { @order == gift.order and @gift_for == gift.gift_for }
+
+pub fn lines_of(order: Str) -> List<Line> {
+  Thing.all.filter(thing => thing.order == order).map(thing => Line {
+    item: thing.item,
+    name: thing.item,
+    quantity: thing.quantity,
+    unit_price_cents: 100,
+    promised: march(thing.promised),
+    gift_for: if thing.gift_for.is_empty() { none } else { thing.gift_for },
+  })
 }
 
 pub type Place = shelf | a | b | c
@@ -27,10 +51,11 @@ pub type Step =
   | backorder(Thing, Day)
   | cancel(Thing)
 
-pub data Unit { thing: Thing, place: Place = :shelf, stage: Stage = :waiting, day: Int = 5 }
+pub data Unit { thing: Thing, place: Place = :shelf, stage: Stage = :waiting, day: Int }
 
 pub data World {
-  units: List<Unit> = Thing.all.flat_map(thing => List.filled(thing.quantity, Unit { thing })),
+  units: List<Unit> =
+    Thing.all.flat_map(thing => List.filled(thing.quantity, Unit { thing, day: thing.promised })),
   scanned: Set<Place> = Set(),
   delivered: Set<Place> = Set(),
   messages: List<Message> = [],
