@@ -7,7 +7,7 @@ import settings
 import server/auth
 import server/http { SignedIn }
 import server/verbs { NoDatabase }
-import ./holder { Holder }
+import ./holder { Gift, Holder }
 import ./message { Message }
 import ./parcel { Parcel }
 import ./state { database, shop_id }
@@ -120,12 +120,12 @@ pub Buyer is verbs.Caller<Who> {
   }
 }
 
-pub check Recipient { pub order: Id, pub gift_for: Id }
+pub check Recipient { pub gift: Gift }
 
 pub Recipient is verbs.Caller<Who> {
   checks = ["recipient"]
   fn admit(take by: SignedIn<Who>, _: (), edit _tx: NoDatabase) -> Recipient {
     :holder(:recipient(gift)) = by.id else fail wrong_role()
-    Recipient { order: gift.order, gift_for: gift.gift_for }
+    Recipient { gift }
   }
 }

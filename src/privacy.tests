@@ -1,0 +1,169 @@
+// Tests that what a recipient reads depends on their gift's journey, and not on what it is.
+import format
+import json
+import random
+import server/saved_state
+import server/scenarios { anonymous }
+import server/two_worlds
+import ./holder { Gift }
+import ./intake
+import ./item { Line }
+import ./message { Message, Share }
+import ./paging { Wanted }
+import ./recipient
+import ./samples { hour }
+import ./scenes {
+  canceled, delayed, delivered, gift_line, line, packed, partners, post_order, recipient_of,
+  repacked, say, scanned, shop, story, with_server, worker, Shares,
+}
+import ./state { State }
+import ./terms { Cents, Words }
+import ./world { Few, Step, World, gifts, lines_of }
+
+// In a second world, each unit of the gift is a bundle of other things, and nothing else is
+// ordered.
+data Part { units: Few, name: Words, cents: Cents }
+type Bundle = List<Part> where 1 <= it.size <= 3
+
+fn bundled_lines(bundle: Bundle, theirs: Gift) -> List<Line> {
+  lines_of(theirs.order).filter(it => it.gift_for == theirs.gift_for).flat_map(it => {
+    List.filled_by(bundle.size, n => Line {
+      ..it,
+      item: "{n}-{it.item}",
+      name: bundle[n].name,
+      quantity: it.quantity * bundle[n].units,
+      unit_price_cents: bundle[n].cents,
+    })
+  })
+}
+
+fn bundled_shares(bundle: Bundle, shares: [Share]) -> List<Share> {
+  shares.flat_map(share => List.filled_by(bundle.size, n => Share {
+    order: share.order,
+    item: "{n}-{share.item}",
+    quantity: share.quantity * bundle[n].units,
+  }))
+}
+
+// Every note gives the contents away.
+fn bundled_message(bundle: Bundle, message: Message) -> Message {
+  var event = copy message.event.value
+  note = bundle[0].name
+  match edit event {
+    :packed(it) => {
+      it.contents = bundled_shares(bundle, it.contents)
+      it.note = note
+    }
+    :repacked(it) => {
+      it.contents = bundled_shares(bundle, it.contents)
+      it.note = note
+    }
+    :unpacked(it) => {
+      it.contents = bundled_shares(bundle, it.contents)
+      it.note = note
+    }
+    :backordered(it) => {
+      it.item = "0-{it.item}"
+      it.note = note
+    }
+    :scanned(it) => it.note = note
+    :delayed(it) => it.note = note
+    :delivered(it) => it.note = note
+    :canceled(share) => share = bundled_shares(bundle, [share])[0]
+  }
+
+  Message { ..message, event: format.Flat(event) }
+}
+
+fn place(edit state: State, order: Str, lines: [Line]) {
+  _ = intake.place(edit state, saved_state.fake_tx("shop", hour(9)), order, lines)
+}
+
+fn post(edit state: State, message: Message) {
+  var after = copy state
+  _ = intake.accept(edit after, saved_state.fake_tx("sender", hour(9)), message) catch _ {
+    expect message.event.value is :canceled(_)
+    return
+  }
+
+  state = after
+}
+
+fn replies(state: State, theirs: Gift) -> Text {
+  json.encode(recipient.view_of(state, theirs))
+    + json.encode(recipient.updates_of(state, theirs, Wanted { limit: 200 }))
+}
+
+test "any journey reads the same, whatever the gift holds or costs and whatever else was ordered" (
+  steps: List<Step>,
+  bundle: Bundle,
+  seed: u64,
+  is_shuffled: Bool,
+) {
+  // A backorder or a cancellation is of one item, so it would split up a bundle of several.
+  var world = World {}, rng = random.new(seed)
+  for step in steps {
+    if bundle.size == 1 or step is not :backorder(_, _) | :cancel(_) { world.act(step) }
+  }
+
+  if is_shuffled { rng.shuffle(edit world.messages) }
+  early = if is_shuffled { rng.below(world.messages.size + 1) } else { 0 }
+  for theirs in gifts {
+    var first = State {}, second = State {}
+    for message in world.messages[..early] {
+      post(edit first, message)
+      post(edit second, bundled_message(bundle, message))
+    }
+
+    for order in ["1", "2"] { place(edit first, order, lines_of(order)) }
+    place(edit second, theirs.order, bundled_lines(bundle, theirs))
+    expect replies(first, theirs) == replies(second, theirs)
+    for message in world.messages[early..] {
+      post(edit first, message)
+      post(edit second, bundled_message(bundle, message))
+      expect replies(first, theirs) == replies(second, theirs)
+    }
+  }
+}
+
+test "no request to any route tells a recipient whether it's mugs or rings" with scenarios {
+  two_worlds.run(with_server, worlds => {
+    sam = worker("agent", "sam")
+    var world = partners()
+    _ = worlds.secretly_either(
+      owner: sam,
+      outsiders: [anonymous()],
+      () => post_order("1001", [gift_line("mug", 9, "bo"), line("hat", 1)]),
+      () => post_order("1001", [gift_line("ring", 3, "bo").replace("1250", "99000")]),
+    )
+
+    bo = recipient_of("1001", "bo")
+    for at, (sender, of_mugs, of_rings) in [
+      (
+        copy world.depot,
+        packed("A", [("1001", "mug", 5), ("1001", "hat", 1)]),
+        packed("A", [("1001", "ring", 2)]),
+      ),
+      (copy world.swift, scanned("A") + ",'note':'It rattles'", scanned("A")),
+      (
+        copy world.depot,
+        repacked("A", "B", [("1001", "mug", 4)]),
+        repacked("A", "B", [("1001", "ring", 1)]),
+      ),
+      (shop(), canceled("1001", "mug", 4), canceled("1001", "ring", 1)),
+    ] {
+      reply = worlds.secretly_either(
+        owner: sam,
+        outsiders: [bo],
+        () => say(sender, "x{at}", at, of_mugs),
+        () => say(sender, "x{at}", at, of_rings),
+      )
+
+      expect reply.status() == 201
+    }
+
+    world.carrier(4, delayed("B", 9))
+    world.carrier(5, delivered("A"))
+    expect story(bo, "/gift/updates").size == 3
+  })
+}
