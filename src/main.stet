@@ -12,6 +12,7 @@ import ./agent
 import ./buyer
 import ./inbox
 import ./issuing
+import ./privacy
 import ./recipient
 import ./state { database }
 

@@ -23,12 +23,22 @@ pub fn Order.recipients(self) -> List<Id> {
 
 // The lots of all the items that are for this recipient.
 pub fn Order.lots_for(self, gift_for: Id) -> List<Lot> {
+  claim result == gift_lots(@items, gift_for)
+
   var lots = List<Lot>()
-  for item in @items {
+  for at, item in @items {
+    invariant lots == gift_lots(@items[..at], gift_for)
+
     if item.line.gift_for == gift_for { lots.extend(item.units.lots) }
   }
 
   lots
+}
+
+pub spec fn gift_lots(items: [Item], gift_for: Id) -> [Lot] {
+  last = items.last() else return []
+  earlier = gift_lots(items[..items.size - 1], gift_for)
+  if last.line.gift_for == gift_for { earlier + last.units.lots } else { earlier }
 }
 
 fn Order.item(self, code: Str) -> edit Item? { @items.first_where(item => item.line.item == code) }

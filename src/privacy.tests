@@ -5,18 +5,14 @@ import random
 import server/saved_state
 import server/scenarios { anonymous }
 import server/two_worlds
-import ./holder { Gift }
 import ./intake
 import ./item { Line }
 import ./message { Message, Share }
-import ./paging { Wanted }
-import ./recipient
 import ./samples { hour }
 import ./scenes {
   canceled, delayed, delivered, gift_line, line, packed, partners, post_order, recipient_of,
   repacked, say, scanned, shop, story, with_server, worker, Shares,
 }
-import ./state { State }
 import ./terms { Cents, Words }
 import ./world { Few, Step, World, gifts, lines_of }
 
@@ -89,9 +85,9 @@ fn post(edit state: State, message: Message) {
   state = after
 }
 
-fn replies(state: State, theirs: Gift) -> Text {
-  json.encode(recipient.view_of(state, theirs))
-    + json.encode(recipient.updates_of(state, theirs, Wanted { limit: 200 }))
+fn bodies(state: State, theirs: Gift) -> Text {
+  (view, updates) = replies(state, theirs, Wanted { limit: 200 })
+  json.encode(view) + json.encode(updates)
 }
 
 test "any journey reads the same, whatever the gift holds or costs and whatever else was ordered" (
@@ -117,11 +113,11 @@ test "any journey reads the same, whatever the gift holds or costs and whatever 
 
     for order in ["1", "2"] { place(edit first, order, lines_of(order)) }
     place(edit second, theirs.order, bundled_lines(bundle, theirs))
-    expect replies(first, theirs) == replies(second, theirs)
+    expect bodies(first, theirs) == bodies(second, theirs)
     for message in world.messages[early..] {
       post(edit first, message)
       post(edit second, bundled_message(bundle, message))
-      expect replies(first, theirs) == replies(second, theirs)
+      expect bodies(first, theirs) == bodies(second, theirs)
     }
   }
 }

@@ -3,6 +3,7 @@ import ./gift
 import ./news
 import ./order { Order }
 import ./state { GiftUpdate, ItemUpdate, State, Told }
+import ./terms { Id }
 import ./wording
 
 // `entry` is the step of the trail that turned `before` into `after`.
@@ -21,10 +22,22 @@ pub fn tell(edit state: State, entry: Int, now: Moment, before: Order, after: Or
   }
 
   for gift_for in after.recipients() {
-    for each in gift.between(before.lots_for(gift_for), after.lots_for(gift_for)) {
-      told = Told { entry, at: now, text: wording.for_recipient(each) }
+    for update in for_recipient(gift_for, entry, now, before, after) {
       key = (after.id, gift_for, state.gift_updates.count_under((after.id, gift_for)) + 1)
-      state.gift_updates.insert(key, GiftUpdate { told, news: each })
+      state.gift_updates.insert(key, update)
     }
   }
+}
+
+pub fn for_recipient(
+  gift_for: Id,
+  entry: Int,
+  now: Moment,
+  before: Order,
+  after: Order,
+) -> List<GiftUpdate> {
+  gift.between(before.lots_for(gift_for), after.lots_for(gift_for)).map(each => GiftUpdate {
+    told: Told { entry, at: now, text: wording.for_recipient(each) },
+    news: each,
+  })
 }
