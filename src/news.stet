@@ -1,5 +1,7 @@
 // Decides what's worth telling. It compares units before and after a message, and never sees the
 // message or asks which parcel a unit is in, so a repacking or a second scan is no news by itself.
+part news_proofs
+
 import json { Json }
 import time { Date }
 import ./units { Due, Lot, at_stage, on_day, tally }
@@ -22,14 +24,41 @@ pub spec fn really_moved(before: [Lot], after: [Lot], was: Date, now: Date) -> B
   on_day(after, was) < on_day(before, was) and on_day(after, now) > on_day(before, now)
 }
 
+// How many more units have this day in `lots` than in `others`, if any do.
+pub spec fn more_on(day: Date, lots: [Lot], others: [Lot]) -> Int {
+  max(on_day(lots, day) - on_day(others, day), 0)
+}
+
+pub spec fn has_same_total(before: [Lot], after: [Lot]) -> Bool {
+  before.sum(lot => lot.units) == after.sum(lot => lot.units)
+}
+
+spec fn told_from(changes: [Change], day: Date) -> Int {
+  changes.sum(change => if change is :delayed(it) | :earlier(it) and it.was == day {
+    it.quantity
+  } else {
+    0
+  })
+}
+
+spec fn told_to(changes: [Change], day: Date) -> Int {
+  changes.sum(change => if change is :delayed(it) | :earlier(it) and it.now == day {
+    it.quantity
+  } else {
+    0
+  })
+}
+
 spec fn is_true_of(change: Change, before: [Lot], after: [Lot]) -> Bool {
   match change {
     :shipped(it) => 0 < it.quantity == at_stage(after, :shipped) - at_stage(before, :shipped)
     :delivered(it) => 0 < it.quantity == at_stage(after, :delivered) - at_stage(before, :delivered)
     :canceled(it) => 0 < it.quantity == at_stage(after, :canceled) - at_stage(before, :canceled)
     :waiting_again(it) => 0 < it.quantity == at_stage(after, :waiting) - at_stage(before, :waiting)
-    :delayed(it) => it.now > it.was and really_moved(before, after, it.was, it.now)
-    :earlier(it) => it.now < it.was and really_moved(before, after, it.was, it.now)
+    :delayed(it) =>
+      it.quantity > 0 and it.now > it.was and really_moved(before, after, it.was, it.now)
+    :earlier(it) =>
+      it.quantity > 0 and it.now < it.was and really_moved(before, after, it.was, it.now)
   }
 }
 
@@ -41,13 +70,25 @@ pub fn between(before: [Lot], after: [Lot]) -> List<Change> {
     any change in result { change is :delivered(_) }
   }
 
+  // The quantities that are told add up to just what each day lost or gained.
+  claim if has_same_total(before, after) {
+    every day: Date {
+      told_from(result, day) == more_on(day, before, after)
+        and told_to(result, day) == more_on(day, after, before)
+    }
+  }
+
   (was, now) = (tally(before), tally(after))
   var changes = List<Change>()
   if now.delivered > was.delivered { changes.push(:delivered(gain(was.delivered, now.delivered))) }
   if now.shipped > was.shipped { changes.push(:shipped(gain(was.shipped, now.shipped))) }
   if now.canceled > was.canceled { changes.push(:canceled(gain(was.canceled, now.canceled))) }
   if now.waiting > was.waiting { changes.push(:waiting_again(gain(was.waiting, now.waiting))) }
-  for shift in shifts(before, after) {
+  found = shifts(before, after)
+  for at, shift in found {
+    invariant every day: Date { told_from(changes, day) == shifted_from(found[..at], day) }
+    invariant every day: Date { told_to(changes, day) == shifted_to(found[..at], day) }
+
     changes.push(if shift.now > shift.was { :delayed(shift) } else { :earlier(shift) })
   }
 
@@ -60,11 +101,35 @@ fn gain(was: Int, now: Int) -> Count { Count { quantity: now - was } }
 // to a reader, so two that trade days aren't news. Finished units never change their day, which
 // is why they can be counted here without a delivery looking like a change of plan.
 pub fn shifts(before: [Lot], after: [Lot]) -> List<Shift> {
-  claim every shift in result { really_moved(before, after, shift.was, shift.now) }
+  claim every shift in result {
+    shift.quantity > 0 and really_moved(before, after, shift.was, shift.now)
+  }
+
+  claim if has_same_total(before, after) {
+    every day: Date {
+      shifted_from(result, day) == more_on(day, before, after)
+        and shifted_to(result, day) == more_on(day, after, before)
+    }
+  }
 
   var lost = surplus(before, after), gained = surplus(after, before)
+  proof totals_balance(before, after, lost, gained)
   var found = List<Shift>(), from: Size = 0, to: Size = 0
   while from < lost.size and to < gained.size {
+    invariant every at, due in lost { due.quantity >= 0 and (due.quantity == 0) == (at < from) }
+    invariant every at, due in gained { due.quantity >= 0 and (due.quantity == 0) == (at < to) }
+    invariant every day: Date {
+      shifted_from(found, day) + due_on(lost, day) == more_on(day, before, after)
+    }
+
+    invariant every day: Date {
+      shifted_to(found, day) + due_on(gained, day) == more_on(day, after, before)
+    }
+
+    invariant if has_same_total(before, after) {
+      lost.sum(due => due.quantity) == gained.sum(due => due.quantity)
+    }
+
     quantity = min(lost[from].quantity, gained[to].quantity)
     found.push(Shift { quantity, was: lost[from].day, now: gained[to].day })
     lost[from].quantity -= quantity
@@ -73,16 +138,46 @@ pub fn shifts(before: [Lot], after: [Lot]) -> List<Shift> {
     if gained[to].quantity == 0 { to += 1 }
   }
 
+  // The two lists had the same total, so they run out together.
+  prove if from == lost.size {
+    lost.sum(due => due.quantity) == 0
+  } else {
+    lost.sum(due => due.quantity) > 0
+  }
+
+  prove if to == gained.size {
+    gained.sum(due => due.quantity) == 0
+  } else {
+    gained.sum(due => due.quantity) > 0
+  }
+
+  prove if has_same_total(before, after) { from == lost.size and to == gained.size }
+  prove if from == lost.size {
+    every day: Date { due_on(lost, day) == 0 }
+  }
+
+  prove if to == gained.size {
+    every day: Date { due_on(gained, day) == 0 }
+  }
+
   found
 }
 
 // The days on which `lots` has more units than `others`, and by how many, soonest first.
 fn surplus(lots: [Lot], others: [Lot]) -> List<Due> {
-  claim every due in result { on_day(lots, due.day) > on_day(others, due.day) }
+  claim every due in result {
+    due.quantity > 0 and on_day(lots, due.day) > on_day(others, due.day)
+  }
+
+  claim every day: Date { due_on(result, day) == more_on(day, lots, others) }
 
   (ours, theirs) = (by_day(lots), by_day(others))
   var found = List<Due>()
   for day, units in ours {
+    invariant every each: Date {
+      due_on(found, each) == if _rest.has(each) { 0 } else { more_on(each, lots, others) }
+    }
+
     quantity = units - (theirs.get(day) else 0)
     if quantity > 0 { found.push(Due { day, quantity }) }
   }
