@@ -2,8 +2,8 @@
 // and its types have no room for a count.
 import json { Json }
 import time { Date }
-import ./news { really_moved }
-import ./units { Lot, at_stage, tally }
+import ./news { Shift, falls_short, has_same_total, really_moved }
+import ./units { Lot, at_stage, on_day, tally }
 
 pub type Status = being_prepared | on_its_way | partly_arrived | arrived | canceled
 
@@ -39,8 +39,28 @@ spec fn has_arrived(lots: [Lot]) -> Bool {
 // `before` and `after` are the lots of all of the gift's items together.
 pub fn between(before: [Lot], after: [Lot]) -> List<GiftNews> {
   claim every each in result {
-    if each is :delayed(it) {
-      it.now > it.was and really_moved(before, after, it.was, it.now)
+    if each is :delayed(it) | :earlier(it) {
+      (each is :delayed(_)) == (it.now > it.was) and really_moved(before, after, it.was, it.now)
+    }
+  }
+
+  // Every day that lost or gained some of the gift is named.
+  claim every day: Date {
+    if has_same_total(before, after) and on_day(after, day) < on_day(before, day) {
+      any each in result { each is :delayed(it) | :earlier(it) and it.was == day }
+    }
+  }
+
+  claim every day: Date {
+    if has_same_total(before, after) and on_day(after, day) > on_day(before, day) {
+      any each in result { each is :delayed(it) | :earlier(it) and it.now == day }
+    }
+  }
+
+  // Nobody stays in for something that won't come in time, without being told of a delay.
+  claim every day: Date {
+    if falls_short(before, after, day) {
+      any each in result { each is :delayed(it) and it.was <= day < it.now }
     }
   }
 
@@ -56,11 +76,20 @@ pub fn between(before: [Lot], after: [Lot]) -> List<GiftNews> {
   }
 
   if was.shipped == 0 and now.shipped > 0 { found.push(:on_its_way) }
-  for shift in news.shifts(before, after) {
+  shifts = news.shifts(before, after)
+  for at, shift in shifts {
+    invariant every done in shifts[..at] {
+      any each in found { tells_of(each, done) }
+    }
+
     is_whole_gift = shift.quantity == now.waiting + now.shipped + now.delivered
     day = NewDay { was: shift.was, now: shift.now, is_whole_gift }
     found.push(if shift.now > shift.was { :delayed(day) } else { :earlier(day) })
   }
 
   found
+}
+
+spec fn tells_of(each: GiftNews, shift: Shift) -> Bool {
+  each is :delayed(it) | :earlier(it) and it.was == shift.was and it.now == shift.now
 }

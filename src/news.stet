@@ -33,6 +33,15 @@ pub spec fn has_same_total(before: [Lot], after: [Lot]) -> Bool {
   before.sum(lot => lot.units) == after.sum(lot => lot.units)
 }
 
+pub spec fn due_by(lots: [Lot], day: Date) -> Int {
+  lots.sum(lot => if lot.day <= day { lot.units } else { 0 })
+}
+
+// Someone who was counting on their units by this day will now be short.
+pub spec fn falls_short(before: [Lot], after: [Lot], day: Date) -> Bool {
+  has_same_total(before, after) and due_by(after, day) < due_by(before, day)
+}
+
 spec fn told_from(changes: [Change], day: Date) -> Int {
   changes.sum(change => if change is :delayed(it) | :earlier(it) and it.was == day {
     it.quantity
@@ -78,6 +87,13 @@ pub fn between(before: [Lot], after: [Lot]) -> List<Change> {
     }
   }
 
+  // Nobody is left waiting for something that won't come in time, without being told of a delay.
+  claim every day: Date {
+    if falls_short(before, after, day) {
+      any change in result { change is :delayed(it) and it.was <= day < it.now }
+    }
+  }
+
   (was, now) = (tally(before), tally(after))
   var changes = List<Change>()
   if now.delivered > was.delivered { changes.push(:delivered(gain(was.delivered, now.delivered))) }
@@ -88,6 +104,9 @@ pub fn between(before: [Lot], after: [Lot]) -> List<Change> {
   for at, shift in found {
     invariant every day: Date { told_from(changes, day) == shifted_from(found[..at], day) }
     invariant every day: Date { told_to(changes, day) == shifted_to(found[..at], day) }
+    invariant every done in found[..at] {
+      if done.now > done.was { changes.has(:delayed(done)) }
+    }
 
     changes.push(if shift.now > shift.was { :delayed(shift) } else { :earlier(shift) })
   }
@@ -109,6 +128,12 @@ pub fn shifts(before: [Lot], after: [Lot]) -> List<Shift> {
     every day: Date {
       shifted_from(result, day) == more_on(day, before, after)
         and shifted_to(result, day) == more_on(day, after, before)
+    }
+  }
+
+  claim every day: Date {
+    if falls_short(before, after, day) {
+      any shift in result { shift.was <= day < shift.now }
     }
   }
 
@@ -158,6 +183,14 @@ pub fn shifts(before: [Lot], after: [Lot]) -> List<Shift> {
 
   prove if to == gained.size {
     every day: Date { due_on(gained, day) == 0 }
+  }
+
+  prove every day: Date {
+    if falls_short(before, after, day) {
+      any shift in found { shift.was <= day < shift.now }
+    }
+  } by {
+    shortfall_is_a_delay(before, after, found, day)
   }
 
   found

@@ -46,3 +46,12 @@ test "the shifts turn the old days into the new ones" (moves: List<(Day, Day)>) 
 
   expect days.sorted() == moves.map(move => march(move.1)).sorted()
 }
+
+test "a delay is never an accident of which units were paired" (moves: List<(Day, Day)>) {
+  (before, after) =
+    (moves.map(it => lot(1, :shipped, it.0)), moves.map(it => lot(1, :shipped, it.1)))
+  for change in between(before, after) {
+    :delayed(it) = change else continue
+    expect after.count(unit => unit.day <= it.was) < before.count(unit => unit.day <= it.was)
+  }
+}
