@@ -34,7 +34,7 @@ pub fn place(edit state: State, tx: Tx, id: Id, lines: [Line]) -> Receipt {
   }
 
   state.orders.insert(id, as_placed)
-  settle(edit state, tx, number, as_placed, order)
+  settle(edit state, tx, number, id, as_placed, order)
   :new
 }
 
@@ -72,7 +72,7 @@ pub fn accept(edit state: State, tx: Tx, message: Message) -> Receipt {
 
     var order = copy before
     apply(edit order, number, message)
-    settle(edit state, tx, number, before, order)
+    settle(edit state, tx, number, id, before, order)
   }
 
   :new
@@ -80,12 +80,12 @@ pub fn accept(edit state: State, tx: Tx, message: Message) -> Receipt {
 
 // Brings the order up to date with its parcels, saves it and tells its readers. That's done once
 // for each entry, after all of its moves, so nobody hears of a step that's already out of date.
-fn settle(edit state: State, tx: Tx, entry: Int, before: Order, take order: Order) {
+fn settle(edit state: State, tx: Tx, entry: Int, id: Id, before: Order, take order: Order) {
   order.follow(parcel => state.progress(parcel))
   shipping.review(state, edit order)
   if order == before { return }
   telling.tell(edit state, entry, tx.now, before, order)
-  state.orders.put(before.id, order)
+  state.orders.put(id, order)
 }
 
 // Notes that units of these orders went into the parcel.

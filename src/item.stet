@@ -3,7 +3,7 @@ import json { Json }
 import time { Date }
 import ./parcel { Estimate, Parcel, Progress, newest }
 import ./terms { Cents, Id, Quantity, Words }
-import ./units { Units }
+import ./units { Units, at_stage }
 
 // One line of an order. `item` is the code that warehouses know it by, and `gift_for` is the shop's
 // name for its recipient.
@@ -28,6 +28,16 @@ pub data Item {
 
 pub fn Item.new(line: Line) -> Item { Item { line, units: Units(line.quantity, line.promised) } }
 
+pub spec fn Item.keeps_final_units_of(self, was: Item) -> Bool {
+  at_stage(@units.lots, :delivered) >= at_stage(was.units.lots, :delivered)
+    and at_stage(@units.lots, :canceled) >= at_stage(was.units.lots, :canceled)
+}
+
+// What every change to an item has to leave alone.
+pub spec fn Item.continues(self, was: Item) -> Bool {
+  @line == was.line and @units.ordered == was.units.ordered and @keeps_final_units_of(was)
+}
+
 pub fn Item.expect_unpacked(edit self, estimate: Estimate) {
   @shelf_estimate = newest(@shelf_estimate, estimate)
 }
@@ -35,6 +45,8 @@ pub fn Item.expect_unpacked(edit self, estimate: Estimate) {
 // Makes as much of the move as the units at hand allow, and holds the rest. Units that reach a
 // place then go on with any move that was held for them.
 pub fn Item.move(edit self, move: Move) {
+  claim @continues(old self)
+
   @held.push(move)
   var places: List<Parcel?> = [move.from]
   while places.pop() is some(place) {

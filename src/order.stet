@@ -11,7 +11,17 @@ pub data Order { id: Id, items: List<Item> }
 
 pub type CancelRefusal = no_such_item | too_few_unpacked
 
+pub spec fn Order.has_all_units(self) -> Bool {
+  every item in @items { item.units.ordered == item.line.quantity }
+}
+
+pub spec fn Order.continues(self, was: Order) -> Bool {
+  @items.size == was.items.size and every at, item in was.items { @items[at].continues(item) }
+}
+
 pub fn Order.new(id: Id, lines: [Line]) -> Order {
+  claim result.has_all_units()
+
   Order { id, items: lines.map(line => Item(line)) }
 }
 
@@ -45,6 +55,8 @@ fn Order.item(self, code: Str) -> edit Item? { @items.first_where(item => item.l
 
 // Does what the message says of this order's units. What it says of a parcel comes by `follow`.
 pub fn Order.apply(edit self, entry: Int, message: Message) {
+  claim @continues(old self)
+
   match message.event.value {
     :packed(it) => @move(entry, it.contents, from: none, to: it.parcel)
     :repacked(it) => @move(entry, it.contents, from: it.from, to: it.to)
@@ -64,6 +76,8 @@ pub fn Order.apply(edit self, entry: Int, message: Message) {
 }
 
 fn Order.move(edit self, entry: Int, contents: [Share], from: Parcel?, to: Parcel?) {
+  claim @continues(old self)
+
   for share in contents {
     if share.order != @id { continue }
     edit item = @item(share.item) else continue
@@ -76,5 +90,7 @@ fn Order.expect_unpacked(edit self, code: Str, estimate: Estimate) {
 }
 
 pub fn Order.follow(edit self, progress_of: fn(Parcel) -> Progress) {
+  claim @continues(old self)
+
   for edit item in @items { item.follow(progress_of) }
 }

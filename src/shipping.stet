@@ -8,6 +8,8 @@ import ./state { State }
 import ./terms { Id }
 
 pub fn review(state: State, edit order: Order) {
+  claim order.continues(old order)
+
   if not order.items.any(item => is_in_doubt(state, item)) { return }
   var legs = legs_by_item(state, order.id)
   for edit item in order.items {

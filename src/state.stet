@@ -111,6 +111,15 @@ pub fn State.key_holder(self, hash: Str) -> Holder? {
   key.holder
 }
 
+// Every item has as many units as were ordered.
+spec fn State.is_valid(self) -> Bool {
+  every id: Text {
+    if @orders.row(id) is some(order) { order.has_all_units() }
+  }
+}
+
+pub proof fn new_state_is_valid() { claim State {}.is_valid() }
+
 pub State is saved_state.Stored {
   fn rules(before: State, after: State, edit tx: Tx) {
     // A new table won't compile until it's listed here.
@@ -120,26 +129,36 @@ pub State is saved_state.Stored {
       was is none or was.map(order => order.lines()) == now.map(order => order.lines())
     })
 
-    tx.guard_rule("what was ordered never changes", same_lines)
+    kept_same_lines = tx.keeps_rule("what was ordered never changes", same_lines)
+    proved require kept_same_lines
 
     adds_up = orders.all_changes(before.orders, (_, _, now) => {
       order = now else return true
       order.items.all(item => item.units.ordered == item.line.quantity)
     })
 
+    // Orders start out so, and every change keeps them so.
     tx.guard_rule("an item has as many units as were ordered", adds_up)
+    if not tx.skips_proof {
+      proved require if before.is_valid() { after.is_valid() }
+    }
 
     stays_final = orders.all_changes(before.orders, (_, was, now) => {
       old_order = was else return true
       now is some(order) and keeps_final_units(old_order, order)
     })
 
-    tx.guard_rule("delivered and canceled units stay so", stays_final)
-    tx.guard_rule("the trail only grows", trail.all_old_rows(before.trail, _ => false))
+    kept_stays_final = tx.keeps_rule("delivered and canceled units stay so", stays_final)
+    proved require kept_stays_final
+
+    trail_grows = trail.all_old_rows(before.trail, _ => false)
+    kept_trail_grows = tx.keeps_rule("the trail only grows", trail_grows)
+    proved require kept_trail_grows
 
     stays_told = buyer_updates.all_old_rows(before.buyer_updates, _ => false)
       and gift_updates.all_old_rows(before.gift_updates, _ => false)
-    tx.guard_rule("an update is never changed or taken back", stays_told)
+    kept_stays_told = tx.keeps_rule("an update is never changed or taken back", stays_told)
+    proved require kept_stays_told
 
     by_shop = keys.all_changes(before.keys, (_, _, _) => tx.user_id == shop_id)
     tx.guard_rule("only the shop issues and revokes keys", by_shop)
@@ -154,6 +173,10 @@ pub State is saved_state.Stored {
 
 // Units claims this of its own methods. Here it also covers code that replaces an item's Units.
 fn keeps_final_units(was: Order, now: Order) -> Bool {
+  claim result
+    == (now.items.size == was.items.size
+      and every at, item in was.items { now.items[at].keeps_final_units_of(item) })
+
   if now.items.size != was.items.size { return false }
   for at, item in was.items {
     (then, since) = (units.tally(item.units.lots), units.tally(now.items[at].units.lots))
