@@ -86,6 +86,17 @@ fn may_post(who: Who, message: Message) -> Bool {
     who is :holder(:carrier(_))
   }
 
+  // Readers can't post at all, and a carrier is never refused news of its own parcel.
+  claim if who is :holder(:agent(_) | :buyer(_) | :recipient(_)) { not result }
+  claim if who is :holder(:carrier(carrier))
+      and message.event.value.shares().is_empty()
+      and message.report() is some((parcel, _))
+      and parcel.carrier == carrier.name {
+    result
+  }
+
+  claim if message.event.value is :canceled(_) { result == (who is :shop) }
+
   match message.event.value {
     :packed(_) | :repacked(_) | :unpacked(_) | :backordered(_) => who is :holder(:warehouse(_))
     :scanned(it) => who.carries(it.parcel)
