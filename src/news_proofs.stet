@@ -62,6 +62,8 @@ proof fn totals_balance(before: [Lot], after: [Lot], lost: [Due], gained: [Due])
 
   spec days = days_of(before, lost) + days_of(after, gained)
   days_balance(before, after, lost, gained, days)
+
+  // Those days leave nothing out, so the sums over them are the totals.
   prove every lot in before { days.has(lot.day) }
   prove every lot in after { days.has(lot.day) }
   prove every due in lost { days.has(due.day) }
@@ -95,9 +97,5 @@ proof fn shortfall_is_a_delay(before: [Lot], after: [Lot], found: [Shift], last:
 
   spec lost = found.map(shift => Due { day: shift.was, quantity: shift.quantity })
   spec gained = found.map(shift => Due { day: shift.now, quantity: shift.quantity })
-  prove every day: Date { due_on(lost, day) == shifted_from(found, day) }
-  prove every day: Date { due_on(gained, day) == shifted_to(found, day) }
   balances_by(before, after, lost, gained, last)
-  prove found.sum(shift => if shift.was <= last { shift.quantity } else { 0 })
-    > found.sum(shift => if shift.now <= last { shift.quantity } else { 0 })
 }

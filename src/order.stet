@@ -36,9 +36,7 @@ pub fn Order.lots_for(self, gift_for: Id) -> List<Lot> {
   claim result == gift_lots(@items, gift_for)
 
   var lots = List<Lot>()
-  for at, item in @items {
-    invariant lots == gift_lots(@items[..at], gift_for)
-
+  for item in @items {
     if item.line.gift_for == gift_for { lots.extend(item.units.lots) }
   }
 

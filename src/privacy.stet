@@ -54,6 +54,7 @@ pub proof fn contents_change_no_news(
   claim telling.for_recipient(gift_for, entry, now, real.0, real.1)
     == telling.for_recipient(gift_for, entry, now, other.0, other.1)
 
+  // The news is made from the lots before and after, and both are the same.
   have_same_lots(real.0.items, other.0.items, gift_for)
   have_same_lots(real.1.items, other.1.items, gift_for)
 }
