@@ -11,6 +11,9 @@
 - **What if a late repacking shows that a unit had left its parcel before the scan?** Then it never
   shipped, so it's waiting again, and the buyer reads "back at the warehouse". That trusts the
   warehouse's clock against the carrier's. Should a few minutes' difference be let go?
+- **May a recipient's news hint at which part of a gift is larger?** If one message changes the days
+  of several parts, the news depends on their sizes, since equal parts that trade days are no news.
+  No count is ever given. Hiding that too would mean announcing trades that change nothing.
 - **How do updates reach people?** The spec names no channel. Readers fetch them with a key that the
   shop gives them, and nothing is mailed or pushed.
 

@@ -87,3 +87,16 @@ test "two gifts that make the same journey read the same, whatever they hold or 
     expect gift_story(bo).size == 4
   })
 }
+
+test "parts of a gift that trade days at once are news only if they differ in size" {
+  mugs = each(1, 2)
+  with_server(() => {
+    var world = partners()
+    world.warehouse(1, backordered("1001", "mug", 9))
+    world.warehouse(1, backordered("1001", "lamp", 5))
+    lamp = gift_line("lamp", 1, "bo").replace("03-05", "03-09")
+    _ = post_order("1001", [gift_line("mug", mugs, "bo"), lamp])
+    expect gift_story(recipient_of("1001", "bo")).join(" ")
+      == if mugs == 1 { "" } else { "Part of your gift is delayed from Fri 5 Mar to Tue 9 Mar." }
+  })
+}
