@@ -90,30 +90,51 @@ parcel takes 100 orders.
 
 ## What's proved, and what isn't
 
-**Proved, for every input:**
+**Proved of every route's change to the data,** and checked again as it's saved (src/state.stet):
+- What was ordered never changes, and an item has as many units as were ordered.
+- An item's delivered and canceled counts never fall.
+- Nothing in the trail, and no update, is ever changed or removed.
+
+A server that refused every message would keep those too. That good ones are accepted is only tested.
+
+**Proved of single functions, for every call that returns:**
 - No move, cancellation or news of a parcel makes or loses a unit, and the four counts that a buyer
-  is shown add up to the item's units (src/units.stet, src/buyer.stet).
-- None of those lowers an item's delivered or canceled count, and no news of a parcel changes a unit
-  that's delivered or canceled (src/units.stet).
-- Comparing units before and after a message gives a delay, for a buyer or a recipient, only if
-  fewer units have the old day and more have a later one. It never misses a buyer's delivery, and
-  says that a gift has arrived just when some of it has and nothing is left to come (src/news.stet,
-  src/gift.stet).
+  is shown add up to the item's units. No news of a parcel changes a unit that's delivered or
+  canceled (src/units.stet, src/buyer.stet).
+- When a reader's units are compared before and after a message (src/news.stet, src/gift.stet):
+  - A delay is given only if fewer units have the old day, and more have a later one.
+  - If fewer units will have come by some day, a delay past that day is given.
+  - The quantities in a buyer's `delayed` and `earlier` updates are positive, and add up to just
+    what each day lost or gained. A recipient's updates name each of those days, and no others.
+  - A buyer's delivery is never missed, and a gift is said to have arrived just when some of it has
+    and nothing is left to come.
+
+  That the comparison is made for every reader after every message, and saved, is only tested.
+- A recipient's two replies, and the updates that are made for them, depend on nothing in the order
+  but where their own items' units are, at what stage and for what day. Neither reply can be a
+  refusal (src/privacy.stet). That rules out names, codes, prices and other people's items. It
+  doesn't cover how many units there are, how they got where they are, timing, or the handlers'
+  passing on the caller's own gift.
 - What's known of a parcel is the same in whichever order its reports are added up, and however
   often (src/parcel.stet).
-- The test of a message's sender lets a carrier report only on its own parcels, and lets only a
-  carrier report a delivery (src/access.stet).
+- The test of a message's sender lets a carrier report on its own parcels and on nothing else. It
+  lets only a carrier report a delivery, only the shop cancel, and no reader post (src/access.stet).
 
-**Checked on every change to the data** (src/state.stet): an item has as many units as were ordered,
-its delivered and canceled counts never fall, the trail and the updates only grow, and only the shop
-changes keys.
+**Only checked as each change is saved:** that nobody but the shop changes keys (src/state.stet).
 
 **Only tested:**
-- That messages reach the right units, in any order, that each reader's own units are the ones
-  compared, and that every real change of day is told. Generated histories are run against a plain
-  model of the world, both in order and shuffled.
-- That a recipient learns nothing of contents or prices, and that each key opens only its own routes
-  and its own order.
+- That messages reach the right units, and leave the right ones waiting and shipped, in any order.
+  Generated histories are run against a plain model of the world, both in order and shuffled
+  (src/model.tests). A delivery can't be taken back, so a shuffled history's stages and days are
+  compared exactly only when its deliveries come last.
+- In those same histories, that each buyer and recipient is told of every real change of day, and
+  only for their own items, and that "your gift" and "part of your gift" are right.
+- That a generated journey reads the same to a recipient when each unit is swapped for a bundle of
+  other things, with other prices and notes, and that no route tells two such gifts apart
+  (src/privacy.tests). They do learn that a gift comes in parts, and NOTES.md has a question on that.
+- That each key opens only its own routes and its own order, and saves nothing if it's revoked or
+  replaced in the middle of a request.
 - That a message counts once, and is saved together with its updates, through races, crashes and a
   full disk.
-- The wording, the agents' views, and the largest parcel that the limits allow (test/largest.stet).
+- The wording, the agents' views, and the largest parcel and longest journey that the limits allow
+  (test/largest.stet).
