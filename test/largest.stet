@@ -109,6 +109,45 @@ fn make_longest_journey(shop: web.Client, depot: web.Client, swift: web.Client) 
   expect_size(buyer, "/order/updates", "updates", 1)
 }
 
+fn repacking(id: Str, from: Str, to: Str) -> json.Writer {
+  message(id, "repacked").put("from", parcel(from)).put("to", parcel(to))
+}
+
+fn send_mugs(depot: web.Client, take move: json.Writer, order: Str, lines: Size, quantity: Int) {
+  contents = List.filled(lines, Share { order, item: "mug", quantity })
+  send(depot, move.put("contents", contents).put("expected", "2027-03-05").finish())
+}
+
+// One unit has millions of held moves to make between two parcels, and then a thousand units each
+// go down a chain of a thousand. Placing the orders sets them off.
+fn release_most_moves(shop: web.Client, depot: web.Client) {
+  for n in 0..19 {
+    (from, to) = if n < 10 { ("here", "there") } else { ("there", "here") }
+    send_mugs(depot, repacking("loop-{n}", from, to), "loop", lines: 100, quantity: 9_999)
+  }
+
+  send_mugs(
+    depot,
+    message("loop", "packed").put("parcel", parcel("here")),
+    "loop",
+    lines: 1,
+    quantity: 1,
+  )
+  for n in 0..1_000 {
+    move = repacking("link-{n}", "link-{n}", "link-{n + 1}")
+    send_mugs(depot, move, "chain", lines: 1, quantity: 9_999)
+  }
+
+  for n in 0..10 {
+    move = message("chain-{n}", "packed").put("parcel", parcel("link-0"))
+    send_mugs(depot, move, "chain", lines: 100, quantity: 1)
+  }
+
+  for order in ["loop", "chain"] {
+    place(shop, order, [Line { item: "mug", name: "Mug", gift_for: "bo" }])
+  }
+}
+
 fn main() {
   var server = start()
   shop = client(shop_key)
@@ -142,5 +181,6 @@ fn main() {
   expect_size(agent, "/parcels/{long("swift")}/{long("full")}/trail?limit=200", "entries", 102)
 
   make_longest_journey(shop, depot, swift)
+  release_most_moves(shop, depot)
   if exec.stop(server, :term, 30s) is not :exited(0) { panic("the server didn't stop cleanly") }
 }
