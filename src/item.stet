@@ -1,6 +1,7 @@
 // One item of an order: what was bought, and where its units are.
 import json { Json }
 import time { Date }
+import ./held
 import ./parcel { Estimate, Parcel, Progress, newest }
 import ./terms { Cents, Id, Quantity, Words }
 import ./units { Units, at_stage }
@@ -48,18 +49,9 @@ pub fn Item.move(edit self, move: Move) {
   claim @continues(old self)
 
   @held.push(move)
-  var places: List<Parcel?> = [move.from]
-  while places.pop() is some(place) {
-    var still_held = List<Move>()
-    for held in @held {
-      moved = if held.from == place { @units.move(held.from, held.to, held.quantity) } else { 0 }
-      if moved > 0 { places.push_unique(held.to) }
-      if moved < held.quantity {
-        still_held.push(Move { ..held, quantity: held.quantity - moved })
-      }
-    }
-
-    @held = still_held
+  at_hand = @units.count_in(move.from)
+  for arrival in held.release(edit @held, move.from, at_hand) {
+    _ = @units.move(move.from, arrival.place, arrival.units)
   }
 
   // Say that a unit was packed, unpacked and packed again, and the last message came first. The

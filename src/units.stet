@@ -77,6 +77,11 @@ pub fn schedule(lots: [Lot]) -> List<Due> {
   days.map((day, quantity) => Due { day, quantity }).sorted_by(due => due.day)
 }
 
+// How many units a move out of this place could take.
+pub fn Units.count_in(self, place: Parcel?) -> Size {
+  @lots.sum(lot => if lot.parcel == place and lot.stage is not :canceled { lot.units } else { 0 })
+}
+
 // Moves as many of the `wanted` units as `from` has, and returns how many that was. They keep their
 // stage and their day until the next `follow`.
 pub fn Units.move(edit self, from: Parcel?, to: Parcel?, wanted: Size) -> Size {
