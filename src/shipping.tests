@@ -55,3 +55,16 @@ test "a disputed mug doesn't make the waiting one beside it look shipped" {
     expect counts(buyer_of("1001")) == [1, 0, 1, 0]
   })
 }
+
+test "a packing of mugs that aren't there sends no shipped mug back to the warehouse" {
+  with_server(() => {
+    _ = post_order("1001", [line("mug", 3)])
+    var world = partners()
+    world.warehouse(1, packed("A", [("1001", "mug", 4)]))
+    world.carrier(2, scanned("A"))
+    world.warehouse(3, repacked("A", "B", [("1001", "mug", 3)]))
+    world.warehouse(4, packed("B", [("1001", "mug", 1)]))
+    ann = buyer_of("1001")
+    expect story(ann) == ["Blue mug (3 of 3): shipped."] and counts(ann) == [0, 3, 0, 0]
+  })
+}
