@@ -9,7 +9,7 @@ import ./message { Message }
 import ./samples { hour }
 import ./state { State }
 import ./units { Stage }
-import ./world { Place, Step, Thing, Unit, World, gifts, lines_of }
+import ./world { Few, Place, Step, Thing, Unit, World, gifts, lines_of }
 
 // The service's lots, as one record for each unit.
 fn State.units_of(self, thing: Thing) -> List<Unit> {
@@ -206,6 +206,27 @@ test "messages that come twice and in any order end up matching the world" (
     if deliveries_come_last {
       expect stages_by_place(traced) == stages_by_place(real)
       expect coming_days(traced) == coming_days(real)
+    }
+  }
+}
+
+test "however a warehouse miscounts, a move that finds no units changes nobody's stage" (
+  moves: List<(Place, Place, Few)>,
+  cancels_one: Bool,
+) {
+  var world = World {}, state = State {}
+  if cancels_one { world.act(:cancel(:anns_mugs)) }
+  world.act(:scan(:a, none))
+  for (from, to, count) in moves { world.allege(:anns_mugs, from, to, count * count) }
+
+  state.place("1")
+  for message in world.messages {
+    (before, held) = (state.units_of(:anns_mugs), state.item(:anns_mugs).held)
+    expect state.post(message)
+    newly_held =
+      state.item(:anns_mugs).held.sum(move => move.quantity) - held.sum(move => move.quantity)
+    if message.event.value.move() is some((_, _, [share])) and newly_held == share.quantity {
+      expect stages_by_place(state.units_of(:anns_mugs)) == stages_by_place(before)
     }
   }
 }

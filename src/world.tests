@@ -66,8 +66,16 @@ fn Thing.share(self, quantity: Int) -> Share { Share { order: @order, item: @ite
 pub fn Unit.is_coming(self) -> Bool { @stage is :waiting | :shipped }
 
 // Takes the step, unless it's impossible.
-pub fn World.act(edit self, step: Step) {
-  event = @event_for(step) else return
+pub fn World.act(edit self, step: Step) { @report(@event_for(step) else return) }
+
+// Writes the message for a move, whether or not it could be made, and leaves the units alone.
+pub fn World.allege(edit self, thing: Thing, from: Place, to: Place, count: Int) {
+  if from != to {
+    @report(move_event(from, to, [thing.share(count)], thing.promised))
+  }
+}
+
+fn World.report(edit self, event: Event) {
   n = @messages.size
   @messages.push(Message { id: "m{n}", at: hour(0) + 1s * n, event: format.Flat(event) })
 }
@@ -139,7 +147,10 @@ fn World.move(edit self, things: [Thing], pick: Few, to: Place, count: Few, day:
   @change(to, unit => if to is not :shelf or moved_things.has(unit.thing) { unit.day = day })
   if to is :shelf { @change(to, unit => unit.stage = :waiting) }
   if @scanned.has(to) { @change(to, unit => unit.stage = :shipped) }
+  move_event(from, to, shares, day)
+}
 
+fn move_event(from: Place, to: Place, shares: [Share], day: Int) -> Event {
   expected = march(day)
   if from is :shelf {
     return :packed(Packing { parcel: to.parcel(), contents: shares, expected })
