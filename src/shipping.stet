@@ -5,13 +5,13 @@ import ./order { Order }
 import ./parcel { Parcel }
 import ./replay { Leg }
 import ./state { State }
-import ./terms { Id }
+import ./terms { Id, Quantity }
 
 pub fn review(state: State, edit order: Order) {
   claim order.continues(old order)
 
   if not order.items.any(item => is_in_doubt(state, item)) { return }
-  var legs = legs_by_item(state, order.id)
+  var legs = legs_by_item(state, order)
   for edit item in order.items {
     if not is_in_doubt(state, item) { continue }
     its_legs = legs.swap_remove(item.line.item) else panic("a move put its units in their parcel")
@@ -30,19 +30,39 @@ fn is_in_doubt(state: State, item: Item) -> Bool {
   })
 }
 
-fn legs_by_item(state: State, order: Id) -> Map<Id, List<Leg>> {
-  var legs = Map<Id, List<Leg>>()
-  for row in state.trail.all_with_key(it => it.moved, order) {
+// The moves that have been made. What's still held is left out, or the replay could give it units
+// that are known to have gone elsewhere.
+fn legs_by_item(state: State, order: Order) -> Map<Id, List<Leg>> {
+  var legs = Map<Id, List<Leg>>(), held = held_by_entry(order)
+  for row in state.trail.all_with_key(it => it.moved, order.id) {
     :posted(message) = row.value().deed else panic("only a message moves units")
     (from, to, contents) = message.event.value.move() else panic("only a move is in that index")
     for share in contents {
-      if share.order != order { continue }
-      leg = Leg { at: message.at, from, to, quantity: share.quantity }
-      legs.get_or_insert(share.item, []).push(leg)
+      if share.order != order.id { continue }
+      var unmade = 0
+      if edit held.get((row.key(), share.item)) is some(units) {
+        unmade = min(units, share.quantity)
+        units -= unmade
+      }
+
+      quantity = Quantity.of(share.quantity - unmade) else continue
+      legs.get_or_insert(share.item, []).push(Leg { at: message.at, from, to, quantity })
     }
   }
 
   legs
+}
+
+// How many units are held, for each entry of the trail and item.
+fn held_by_entry(order: Order) -> Map<(Int, Id), Int> {
+  var held = Map<(Int, Id), Int>()
+  for item in order.items {
+    for move in item.held {
+      held.get_or_insert((move.entry, item.line.item), 0) += move.quantity
+    }
+  }
+
+  held
 }
 
 fn first_scan(state: State, parcel: Parcel) -> Moment? {
