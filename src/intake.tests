@@ -1,7 +1,7 @@
 import server/scenarios
 import ./scenes {
-  backordered, repacked, unpacked, buyer_of, canceled, counts, days, delayed, delivered, line,
-  packed, partners, post_order, quoted, say, scanned, shop, with_server, worker,
+  backordered, repacked, story, unpacked, buyer_of, canceled, counts, days, delayed, delivered,
+  line, packed, partners, post_order, quoted, say, scanned, shop, with_server, worker,
 }
 
 with scenarios
@@ -101,6 +101,27 @@ test "a tracking number that's used again doesn't deliver a new order" {
     reply = say(world.depot, "m", 1, packed("A", [("1001", "mug", 1)]))
     expect reply.text_at("error") == "already_delivered"
     expect counts(buyer_of("1001")) == [1, 0, 0, 0]
+  })
+}
+
+test "an old delivery that's posted late doesn't deliver what was packed since" {
+  with_server(() => {
+    for order in ["1001", "1002"] { _ = post_order(order, [line("mug", 1)]) }
+    (ann, bo) = (buyer_of("1001"), buyer_of("1002"))
+    var world = partners()
+    world.warehouse(1, packed("A", [("1002", "mug", 1)]))
+    for (sender, event) in [
+      (copy world.depot, packed("A", [("1001", "mug", 1)])),
+      (copy world.swift, delivered("A")),
+    ] {
+      body = quoted("\{'id':'old','at':'2027-02-01T00:00:00Z',{event}}")
+      expect sender.post("/messages", body).status() == 201
+    }
+
+    expect counts(ann) == [0, 0, 1, 0] and counts(bo) == [1, 0, 0, 0]
+    world.carrier(2, scanned("A"))
+    world.carrier(3, delivered("A"))
+    expect story(bo) == ["Blue mug: shipped.", "Blue mug: delivered."]
   })
 }
 
