@@ -1,12 +1,13 @@
 // Compares the service with the plain model in world.tests, on generated histories.
+import format
 import random
 import server/saved_state
 import ./gift { GiftNews, NewDay }
 import ./holder { Gift }
 import ./intake
 import ./item { Item }
-import ./message { Message }
-import ./samples { hour }
+import ./message { Delivery, Event, Message }
+import ./samples { box, hour }
 import ./state { State }
 import ./units { Stage }
 import ./world { Few, Place, Step, Thing, Unit, World, gifts, lines_of }
@@ -228,5 +229,38 @@ test "however a warehouse miscounts, a move that finds no units changes nobody's
     if message.event.value.move() is some((_, _, [share])) and newly_held == share.quantity {
       expect stages_by_place(state.units_of(:anns_mugs)) == stages_by_place(before)
     }
+  }
+}
+
+type HalfDaysAgo = Int where 0 <= it <= 5
+
+test "a packing arrives with just those deliveries that aren't over a day older, in any order" (
+  packings: [HalfDaysAgo; 3],
+  deliveries: List<HalfDaysAgo>,
+  seed: u64,
+) {
+  things: List<Thing> = [:anns_mugs, :anns_lamp, :bos_mugs]
+  var world = World {}, state = State {}, rng = random.new(seed)
+  for at, thing in things {
+    world.allege(thing, :shelf, :a, 1)
+    world.messages[at].at = hour(-12 * packings[at])
+  }
+
+  var posts = copy world.messages
+  for ago in deliveries {
+    event = format.Flat(Event.delivered(Delivery { parcel: box("a") }))
+    posts.push(Message { id: "d{ago}", at: hour(-12 * ago), event })
+  }
+
+  rng.shuffle(edit posts)
+  state.place("1")
+  accepted = posts.filter(message => state.post(message))
+  state.place("2")
+
+  for at, thing in things {
+    has_arrived =
+      accepted.has(world.messages[at]) and deliveries.any(ago => ago <= packings[at] + 2)
+    expect count(state.units_of(thing), :delivered) == if has_arrived { 1 } else { 0 }
+    expect accepted.has(world.messages[at]) or deliveries.any(ago => ago > packings[at] + 2)
   }
 }
