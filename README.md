@@ -83,10 +83,12 @@ A message about an order or a parcel that isn't known yet is kept, and counts on
 units that aren't yet known to be there is held until they are. Only a cancellation never waits.
 
 An `at` more than an hour in the future is refused. So is packing into a parcel over a day after it
-was delivered, since a tracking number can only be used once. Ids have up to 64 letters, digits,
-dots, dashes and underscores, and names and notes up to 200 bytes. An order has up to 100 items of
-9,999 units, and takes 2,000 lines of moves and cancellations. A message has up to 100 lines, and a
-parcel takes 100 orders.
+was delivered, since a tracking number can only be used once. If that packing is posted first, it
+stands, and its item's units in the parcel wait for a later delivery.
+
+Ids have up to 64 letters, digits, dots, dashes and underscores, and names and notes up to 200
+bytes. An order has up to 100 items of 9,999 units, and takes 2,000 lines of moves and
+cancellations. A message has up to 100 lines, and a parcel takes 100 orders.
 
 ## What's proved, and what isn't
 

@@ -4,6 +4,7 @@ import server/saved_state { Tx }
 import ./item { Line }
 import ./message { Message }
 import ./order { Order }
+import ./parcel { packing_allowance }
 import ./shipping
 import ./state { Deed, Entry, State, Tracked }
 import ./telling
@@ -81,7 +82,6 @@ pub fn accept(edit state: State, tx: Tx, message: Message) -> Receipt {
 // Brings the order up to date with its parcels, saves it and tells its readers. That's done once
 // for each entry, after all of its moves, so nobody hears of a step that's already out of date.
 fn settle(edit state: State, tx: Tx, entry: Int, id: Id, before: Order, take order: Order) {
-  order.follow(parcel => state.progress(parcel))
   shipping.review(state, edit order)
   if order == before { return }
   telling.tell(edit state, entry, tx.now, before, order)
@@ -90,8 +90,9 @@ fn settle(edit state: State, tx: Tx, entry: Int, id: Id, before: Order, take ord
 
 // Notes that units of these orders went into the parcel.
 fn load(edit tracked: Tracked, orders: [Id], at: Moment) {
-  // Carriers reuse tracking numbers. Without this test, the new units would arrive at once.
-  if not orders.is_empty() and tracked.progress.delivered_at is some(then) and at > then + 24h {
+  if not orders.is_empty()
+      and tracked.progress.delivered_at is some(then)
+      and at > then + packing_allowance {
     fail error.conflict("that parcel had already been delivered", code: "already_delivered")
   }
 

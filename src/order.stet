@@ -1,7 +1,7 @@
 // An order, and what each message does to its items.
 import ./item { Item, Line, Move }
 import ./message { Message, Share }
-import ./parcel { Estimate, Parcel, Progress }
+import ./parcel { Estimate, Parcel }
 import ./terms { Id }
 import ./units { Lot }
 
@@ -85,10 +85,4 @@ fn Order.move(edit self, entry: Int, contents: [Share], from: Parcel?, to: Parce
 
 fn Order.expect_unpacked(edit self, code: Str, estimate: Estimate) {
   if edit @item(code) is some(item) { item.expect_unpacked(estimate) }
-}
-
-pub fn Order.follow(edit self, progress_of: fn(Parcel) -> Progress) {
-  claim @continues(old self)
-
-  for edit item in @items { item.follow(progress_of) }
 }

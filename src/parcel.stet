@@ -7,6 +7,10 @@ import ./terms { Id }
 pub data Parcel is Json { carrier: Id, tracking: Id }
 pub Parcel is Ordered
 
+// Carriers reuse tracking numbers, so a delivery only counts for units that were packed before it.
+// Senders' clocks differ, so they may be dated this much later.
+pub const packing_allowance = 24h
+
 // An expected day, and when its sender worked it out.
 pub data Estimate { day: Date, at: Moment }
 

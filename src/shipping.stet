@@ -1,8 +1,8 @@
-// Sets right which of an order's units have shipped. A scan or a move that turns up late can change
-// that for units which have since left its parcel, so this goes back to the trail.
+// Brings an order's units up to date with their parcels. What a report means for a unit depends on
+// when the unit was in that parcel, and either may turn up late, so this goes back to the trail.
 import ./item { Item }
 import ./order { Order }
-import ./parcel { Parcel }
+import ./parcel { Parcel, Progress, packing_allowance }
 import ./replay { Leg }
 import ./state { State }
 import ./terms { Id, Quantity }
@@ -10,15 +10,31 @@ import ./terms { Id, Quantity }
 pub fn review(state: State, edit order: Order) {
   claim order.continues(old order)
 
-  if not order.items.any(item => is_in_doubt(state, item)) { return }
   var legs = legs_by_item(state, order)
   for edit item in order.items {
-    if not is_in_doubt(state, item) { continue }
-    its_legs = legs.swap_remove(item.line.item) else panic("a move put its units in their parcel")
-    item.units.restage(
-      replay.unscanned_stocks(item.line.quantity, its_legs, parcel => first_scan(state, parcel))
-    )
+    review_item(state, edit item, legs.swap_remove(item.line.item) else [])
   }
+}
+
+fn review_item(state: State, edit item: Item, take legs: List<Leg>) {
+  claim item.continues(old item)
+
+  var undelivered = Set<Parcel>()
+  for leg in legs {
+    if leg.to is some(parcel) and first_delivery(state, parcel, leg.at) is none {
+      undelivered.add(parcel)
+    }
+  }
+
+  item.follow(parcel => {
+    progress = state.progress(parcel)
+    if undelivered.has(parcel) { Progress { ..progress, delivered_at: none } } else { progress }
+  })
+
+  if not is_in_doubt(state, item) { return }
+  item.units.restage(
+    replay.unscanned_stocks(item.line.quantity, legs, parcel => first_scan(state, parcel))
+  )
 }
 
 // On the shelf or in a scanned parcel, a unit's stage doesn't depend on where it was before.
@@ -67,6 +83,16 @@ fn held_by_entry(order: Order) -> Map<(Int, Id), Int> {
 
 fn first_scan(state: State, parcel: Parcel) -> Moment? {
   for row in state.trail.all_by(it => it.scan).under(parcel) {
+    if row.value().deed is :posted(message) { return message.at }
+  }
+
+  none
+}
+
+// The first that counts for units which went into the parcel at `packed_at`.
+fn first_delivery(state: State, parcel: Parcel, packed_at: Moment) -> Moment? {
+  since = packed_at - packing_allowance
+  for row in state.trail.all_by(it => it.delivery).under(parcel).from((parcel, since)) {
     if row.value().deed is :posted(message) { return message.at }
   }
 

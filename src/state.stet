@@ -34,6 +34,7 @@ pub data EntryIndexes {
   order: store.Index<Text>,  // by each order that it names. The amount is its shares of that order.
   moved: store.Index<Text>,  // by each order whose units it moves
   scan: store.Index<(Parcel, Moment)>,  // by what was scanned, and when
+  delivery: store.Index<(Parcel, Moment)>,  // by what was delivered, and when
 }
 
 EntryIndexes is store.Indexes<Int, Entry> {
@@ -45,6 +46,7 @@ EntryIndexes is store.Indexes<Int, Entry> {
         event = message.event.value
         for parcel in event.parcels() { @parcel.add(parcel) }
         if event is :scanned(it) { @scan.add((it.parcel, message.at)) }
+        if event is :delivered(it) { @delivery.add((it.parcel, message.at)) }
         shares = event.shares()
         for id in event.orders() {
           @order.add_amount(id, shares.count(share => share.order == id))

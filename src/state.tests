@@ -19,7 +19,7 @@ fn mugs(id: Str) -> Order {
 fn is_allowed(user_id: Str, make_edit: fn(edit State)) -> Bool {
   var before = State {}, delivered = mugs("delivered"), canceled = mugs("canceled")
   _ = delivered.items[0].units.move(none, box("A"), 1)
-  delivered.follow(_ => Progress { delivered_at: hour(1) })
+  delivered.items[0].follow(_ => Progress { delivered_at: hour(1) })
   _ = canceled.items[0].units.cancel(1)
   for order in [mugs("new"), delivered, canceled] { before.orders.put(order.id, order) }
   before.trail.put(1, Entry { sender: "shop", received_at: hour(0), deed: :placed("new") })
