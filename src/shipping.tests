@@ -1,7 +1,7 @@
 import server/scenarios { kill, start }
 import ./scenes {
-  buyer_of, counts, delivered, gift_line, line, packed, partners, post_order, recipient_of,
-  repacked, scanned, story, with_server,
+  buyer_of, counts, days, delayed, delivered, gift_line, line, packed, partners, post_order,
+  recipient_of, repacked, scanned, story, with_server,
 }
 
 with scenarios
@@ -66,5 +66,27 @@ test "a packing of mugs that aren't there sends no shipped mug back to the wareh
     world.warehouse(4, packed("B", [("1001", "mug", 1)]))
     ann = buyer_of("1001")
     expect story(ann) == ["Blue mug (3 of 3): shipped."] and counts(ann) == [0, 3, 0, 0]
+  })
+}
+
+test "a real delivery makes up for a disputed one, though it's in another parcel" {
+  with_server(() => {
+    _ = post_order("1001", [gift_line("mug", 2, "bo")])
+    (ann, bo) = (buyer_of("1001"), recipient_of("1001", "bo"))
+    var world = partners()
+    world.warehouse(1, packed("A", [("1001", "mug", 1)]))
+    world.warehouse(1, packed("B", [("1001", "mug", 1)]))
+    world.carrier(5, delivered("A"))
+    world.warehouse(2, repacked("A", "C", [("1001", "mug", 1)]))
+    world.carrier(6, delivered("B"))
+    expect counts(ann) == [1, 0, 1, 0] and days(ann) == [(5, 1)]
+
+    world.carrier(7, delayed("C", 9))
+    world.carrier(8, delivered("C"))
+    expect story(bo, "/gift/updates") == [
+      "Part of your gift has arrived.",
+      "Part of your gift is delayed from Fri 5 Mar to Tue 9 Mar.",
+      "Your gift has arrived, and there's no more to wait for.",
+    ]
   })
 }
