@@ -264,3 +264,38 @@ test "a packing arrives with just those deliveries that aren't over a day older,
     expect accepted.has(world.messages[at]) or deliveries.any(ago => ago > packings[at] + 2)
   }
 }
+
+// These histories are all about one item, so that its moves and deliveries often cross.
+type MugStep = move(unit: Few, to: Place, count: Few) | scan(Place) | deliver(Place)
+
+fn World.act_on_mugs(edit self, step: MugStep) {
+  @act(match step {
+    :move(unit, to, count) => :move([:anns_mugs], unit, to, count, 5)
+    :scan(place) => :scan(place, none)
+    :deliver(place) => :deliver(place)
+  })
+}
+
+test "once every message is in, what's delivered is right, unless too much had been told already" (
+  steps: List<MugStep>,
+  seed: u64,
+) {
+  var world = World {}, rng = random.new(seed)
+  for step in steps.first_items(20) { world.act_on_mugs(step) }
+  real = world.units_of(:anns_mugs)
+
+  for _ in 0..5 {
+    var state = State {}, told = 0
+    state.place("1")
+    rng.shuffle(edit world.messages)
+    for message in world.messages {
+      told = count(state.units_of(:anns_mugs), :delivered)
+      expect state.post(message)
+    }
+
+    traced = state.units_of(:anns_mugs)
+    expect count(traced, :delivered) == max(told, count(real, :delivered))
+    expect places(traced) == places(real)
+    if told <= count(real, :delivered) { expect stages_by_place(traced) == stages_by_place(real) }
+  }
+}
