@@ -38,7 +38,9 @@
 - When only some of an item's units leave a parcel, shipped ones go before waiting ones.
 - A scan or a delay changes nothing for a delivered unit, even if it's dated after the delivery.
 - If one message releases several held ones, readers hear only where things ended up.
-- A disputed unit is the first to be moved again, so its real delivery isn't counted a second time.
+- A disputed unit is the first to be moved again. If it was wrongly called delivered, the item's
+  next real delivery makes up for it, in whichever parcel, and isn't announced a second time.
+  Readers then hear of the unit that's really still to come.
 - A recipient isn't told of canceled units, unless that leaves nothing to wait for.
 - A line for an item that the order doesn't have is ignored, and the rest of its message counts.
 - A refused message isn't in the trail, and its `id` can be used again.

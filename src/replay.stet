@@ -1,13 +1,19 @@
-// Works out which of an item's units have shipped, in the parcels that have had no scan of their
-// own. That depends on whether they left an earlier parcel before or after its scan, so the moves
-// are played again in the order in which they happened, whichever order they were posted in.
+// Works out which of an item's units have shipped or been delivered. That depends on whether they
+// left each parcel before or after its scan and its delivery, so the moves are played again in the
+// order in which they happened, whichever order they were posted in.
 import ./parcel { Parcel }
 import ./terms { Quantity }
 
 // A move of some of an item's units, and when it was made. A missing parcel stands for the shelf.
-pub data Leg { at: Moment, from: Parcel?, to: Parcel?, quantity: Quantity }
+pub data Leg {
+  at: Moment,
+  from: Parcel?,
+  to: Parcel?,
+  quantity: Quantity,
+  delivered_at: Moment? = none,  // the first delivery of `to` that counts for a move at that time
+}
 
-// This compares every field, so that not even a tie depends on which was posted first.
+// This compares all that was posted, so that not even a tie depends on which was posted first.
 fn Leg.is_before(self, other: Leg) -> Bool {
   (@at, name_of(@from), name_of(@to), @quantity)
     < (other.at, name_of(other.from), name_of(other.to), other.quantity)
@@ -17,72 +23,99 @@ fn name_of(place: Parcel?) -> (Str, Str) {
   if place is some(parcel) { (parcel.carrier[..], parcel.tracking[..]) } else { ("", "") }
 }
 
-pub data Stock { waiting: Size = 0, shipped: Size = 0 }
+pub data Stock { waiting: Size = 0, shipped: Size = 0, delivered: Size = 0 }
 
-fn Stock.total(self) -> Int { @waiting + @shipped }
+fn Stock.total(self) -> Int { @waiting + @shipped + @delivered }
+
+fn Stock.ship(edit self) {
+  self = Stock { shipped: @waiting + @shipped, delivered: @delivered }
+}
+
+fn Stock.shelve(edit self) {
+  self = Stock { waiting: @waiting + @shipped, delivered: @delivered }
+}
+
+fn Stock.deliver(edit self) { self = Stock { delivered: @total() } }
+
+// As in `Units.move`, delivered units go first, and waiting ones last.
+fn Stock.remove(edit self, wanted: Quantity) -> Stock {
+  delivered = min(wanted, @delivered)
+  shipped = min(wanted - delivered, @shipped)
+  waiting = min(wanted - delivered - shipped, @waiting)
+  @delivered -= delivered
+  @shipped -= shipped
+  @waiting -= waiting
+  Stock { waiting, shipped, delivered }
+}
+
+fn Stock.add(edit self, more: Stock) {
+  @waiting += more.waiting
+  @shipped += more.shipped
+  @delivered += more.delivered
+}
+
+// The shelf or a parcel. `delivered_at` is for the units that are in it now.
+data Stop { stock: Stock = Stock {}, scanned_at: Moment?, delivered_at: Moment? = none }
+
+// At a tie, a scan comes before a move. A delivery can't be taken back, so it comes after.
+fn Stop.catch_up(edit self, move_at: Moment) {
+  if @scanned_at is some(at) and at <= move_at { @stock.ship() }
+  if @delivered_at is some(at) and at < move_at { @stock.deliver() }
+}
+
+fn Stop.final_stock(self) -> Stock {
+  var stock = @stock
+  if @scanned_at is not none { stock.ship() }
+  if @delivered_at is not none { stock.deliver() }
+  stock
+}
 
 // A leg whose places are numbered, since thousands may be searched for the next one to make.
-data Step { from: Size, to: Size, quantity: Quantity, is_after_scan: Bool }
+data Step { at: Moment, from: Size, to: Size, quantity: Quantity, delivered_at: Moment? }
 
 const shelf = 0
 
-// Returns what ends up in each parcel that has had no scan. A scan counts for the units that leave
-// at that same moment.
-pub fn unscanned_stocks(
+// Returns what ends up in each place. Canceled units are among those that wait on the shelf.
+pub fn stocks_after(
   ordered: Quantity,
   take legs: List<Leg>,
   first_scan: fn(Parcel) -> Moment?,
-) -> Map<Parcel, Stock> {
+) -> Map<Parcel?, Stock> {
   legs.sort_with((a, b) => a.is_before(b))
   var numbers = Map<Parcel?, Size>()
   numbers[none] = shelf
-  ends = legs.map(leg => {
+  var steps = legs.map(leg => {
     from = copy numbers.get_or_insert(leg.from, numbers.size)
-    (from, numbers.get_or_insert(leg.to, numbers.size))
+    to = copy numbers.get_or_insert(leg.to, numbers.size)
+    Step { at: leg.at, from, to, quantity: leg.quantity, delivered_at: leg.delivered_at }
   })
 
-  scans = numbers.map((place, _) => first_scan(try place))
-  var steps = List<Step>()
-  for at, leg in legs {
-    (from, to) = ends[at]
-    is_after_scan = scans[from] is some(scanned_at) and scanned_at <= leg.at
-    steps.push(Step { from, to, quantity: leg.quantity, is_after_scan })
-  }
+  var stops = numbers.map((place, _) => Stop {
+    scanned_at: if place is some(parcel) { first_scan(parcel) } else { none },
+  })
 
-  var stocks = List.filled(numbers.size, Stock {})
-  stocks[shelf].waiting = ordered
-  while next_step(steps, stocks) is some(at) { make(steps.remove(at), edit stocks) }
+  stops[shelf].stock.waiting = ordered
+  while next_step(steps, stops) is some(at) { make(steps.remove(at), edit stops) }
 
-  var found = Map<Parcel, Stock>()
-  for place, number in numbers {
-    if place is some(parcel) and scans[number] is none { found[parcel] = stocks[number] }
-  }
-
-  found
+  var stocks = Map<Parcel?, Stock>()
+  for place, number in numbers { stocks[place] = stops[number].final_stock() }
+  stocks
 }
 
 // Moves may share a time, and senders' clocks differ, so a move waits for its units. It only makes
 // do with fewer once no other can be made in full.
-fn next_step(steps: [Step], stocks: [Stock]) -> Int? {
-  steps.find_where(step => stocks[step.from].total() >= step.quantity)
-    else steps.find_where(step => stocks[step.from].total() > 0)
+fn next_step(steps: [Step], stops: [Stop]) -> Int? {
+  steps.find_where(step => stops[step.from].stock.total() >= step.quantity)
+    else steps.find_where(step => stops[step.from].stock.total() > 0)
 }
 
-// As in `Units.move`, shipped units go before waiting ones.
-fn make(step: Step, edit stocks: [Stock]) {
-  shipped = min(step.quantity, stocks[step.from].shipped)
-  waiting = min(step.quantity - shipped, stocks[step.from].waiting)
-  stocks[step.from].shipped -= shipped
-  stocks[step.from].waiting -= waiting
+fn make(step: Step, edit stops: [Stop]) {
+  stops[step.from].catch_up(step.at)
+  var moved = stops[step.from].stock.remove(step.quantity)
+  if step.to == shelf { moved.shelve() }
 
-  now_shipped = if step.to == shelf {
-    0
-  } else if step.is_after_scan {
-    shipped + waiting
-  } else {
-    shipped
-  }
-
-  stocks[step.to].shipped += now_shipped
-  stocks[step.to].waiting += shipped + waiting - now_shipped
+  edit stop = stops[step.to]
+  stop.catch_up(step.at)
+  stop.stock.add(moved)
+  stop.delivered_at = step.delivered_at
 }

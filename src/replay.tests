@@ -12,14 +12,31 @@ fn leg(at: Int, from: Place, to: Place, quantity: Quantity = 1) -> Leg {
 }
 
 // Three units were ordered, and only parcel c has been scanned, at 2 o'clock.
-fn replayed(legs: [Leg]) -> Map<Parcel, Stock> {
-  unscanned_stocks(3, legs, parcel => if parcel == box("c") { hour(2) } else { none })
+fn replayed(legs: [Leg]) -> Map<Parcel?, Stock> {
+  var stocks = stocks_after(3, legs, parcel => if parcel == box("c") { hour(2) } else { none })
+  stocks.retain((_, stock) => stock.total() > 0)
+  stocks
 }
 
 test "units have shipped if they left a parcel at or after its first scan" {
   legs = [leg(0, :shelf, :c, 3), leg(1, :c, :a), leg(2, :c, :b), leg(3, :c, :b)]
-  expect replayed(legs)
-    == Map.of_pairs([(box("a"), Stock { waiting: 1 }), (box("b"), Stock { shipped: 2 })])
+  expect replayed(legs) == Map.of_pairs([
+    (Place.a.parcel(), Stock { waiting: 1 }),
+    (Place.b.parcel(), Stock { shipped: 2 }),
+  ])
+}
+
+test "units were delivered if they left a parcel after its delivery, or never did" {
+  packing = Leg { ..leg(0, :shelf, :c, 3), delivered_at: hour(4) }
+  stocks = replayed([packing, leg(4, :c, :a), leg(5, :c, :shelf)])
+  expect stocks.get(box("a")) == Stock { shipped: 1 }
+  expect stocks.get(each(Place.shelf, Place.c).parcel()) == Stock { delivered: 1 }
+}
+
+test "units that are added to a delivered parcel don't arrive with those before them" {
+  packing = Leg { ..leg(0, :shelf, :a), delivered_at: hour(4) }
+  expect replayed([packing, leg(99, :shelf, :a)]).get(box("a"))
+    == Stock { waiting: 1, delivered: 1 }
 }
 
 test "shipped units are moved on first, and wait again once they've been unpacked" {

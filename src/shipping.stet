@@ -19,31 +19,16 @@ pub fn review(state: State, edit order: Order) {
 fn review_item(state: State, edit item: Item, take legs: List<Leg>) {
   claim item.continues(old item)
 
-  var undelivered = Set<Parcel>()
-  for leg in legs {
-    if leg.to is some(parcel) and first_delivery(state, parcel, leg.at) is none {
-      undelivered.add(parcel)
-    }
-  }
-
+  undelivered =
+    Set.of(legs.filter_map(leg => if leg.delivered_at is none { copy leg.to } else { none }))
+  stocks = replay.stocks_after(item.line.quantity, legs, parcel => first_scan(state, parcel))
+  item.units.make_good(stocks)
   item.follow(parcel => {
     progress = state.progress(parcel)
     if undelivered.has(parcel) { Progress { ..progress, delivered_at: none } } else { progress }
   })
 
-  if not is_in_doubt(state, item) { return }
-  item.units.restage(
-    replay.unscanned_stocks(item.line.quantity, legs, parcel => first_scan(state, parcel))
-  )
-}
-
-// On the shelf or in a scanned parcel, a unit's stage doesn't depend on where it was before.
-fn is_in_doubt(state: State, item: Item) -> Bool {
-  item.units.lots.any(lot => {
-    not lot.stage.is_final()
-      and lot.parcel is some(parcel)
-      and not state.progress(parcel).is_scanned
-  })
+  item.units.restage(stocks)
 }
 
 // The moves that have been made. What's still held is left out, or the replay could give it units
@@ -53,6 +38,7 @@ fn legs_by_item(state: State, order: Order) -> Map<Id, List<Leg>> {
   for row in state.trail.all_with_key(it => it.moved, order.id) {
     :posted(message) = row.value().deed else panic("only a message moves units")
     (from, to, contents) = message.event.value.move() else panic("only a move is in that index")
+    delivered_at = if to is some(parcel) { first_delivery(state, parcel, message.at) } else { none }
     for share in contents {
       if share.order != order.id { continue }
       var unmade = 0
@@ -62,7 +48,8 @@ fn legs_by_item(state: State, order: Order) -> Map<Id, List<Leg>> {
       }
 
       quantity = Quantity.of(share.quantity - unmade) else continue
-      legs.get_or_insert(share.item, []).push(Leg { at: message.at, from, to, quantity })
+      leg = Leg { at: message.at, from, to, quantity, delivered_at }
+      legs.get_or_insert(share.item, []).push(leg)
     }
   }
 

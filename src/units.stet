@@ -141,6 +141,41 @@ fn shift(edit lots: List<Lot>, from: (Parcel?, Stage), to: (Parcel?, Stage), wan
   wanted - left
 }
 
+// A delivery can't be taken back, so a unit that was wrongly called delivered trades places with
+// one that `stocks` says has really arrived. Units are alike, so that sets both of them right.
+pub fn Units.make_good(edit self, stocks: Map<Parcel?, Stock>) {
+  claim every stage: Stage { at_stage(@lots, stage) == at_stage(old @lots, stage) }
+  claim every day: Date { on_day(@lots, day) == on_day(old @lots, day) }
+
+  var wrong = List<(Parcel?, Size)>(), untold = List<(Parcel?, Size)>()
+  for (place, stage), units in excess_over(stocks, @lots) {
+    if stage is :delivered and units > 0 { wrong.push((place, units)) }
+    if stage is :delivered and units < 0 { untold.push((place, -units)) }
+  }
+
+  for (place, units) in untold {
+    var left = units
+    while left > 0 and wrong.pop() is some((other, spare)) {
+      wanted = min(left, spare)
+      traded = @trade(coming_in: place, delivered_in: other, wanted: wanted)
+      if traded < spare { wrong.push((other, spare - traded)) }
+      if traded < wanted { break }
+      left -= traded
+    }
+  }
+}
+
+// Swaps up to `wanted` units that are still to come for delivered ones, and returns how many.
+fn Units.trade(edit self, coming_in: Parcel?, delivered_in: Parcel?, wanted: Size) -> Size {
+  claim result <= wanted
+  claim every stage: Stage { at_stage(@lots, stage) == at_stage(old @lots, stage) }
+  claim every day: Date { on_day(@lots, day) == on_day(old @lots, day) }
+
+  shipped = shift(edit @lots, (coming_in, :shipped), (delivered_in, :shipped), wanted)
+  waiting = shift(edit @lots, (coming_in, :waiting), (delivered_in, :waiting), wanted - shipped)
+  shift(edit @lots, (delivered_in, :delivered), (coming_in, :delivered), shipped + waiting)
+}
+
 // Brings every lot up to date with what's known of the place where it is.
 pub fn Units.follow(edit self, progress_of: fn(Parcel?) -> Progress) {
   // No unit that has arrived or was canceled changes at all, not even its day.
@@ -180,7 +215,7 @@ fn Lot.following(self, progress: Progress) -> Lot {
 
 // Turns waiting units into shipped ones, or back, where a parcel has more of the one than `stocks`
 // says and fewer of the other. It takes both, since a stock also counts any disputed units.
-pub fn Units.restage(edit self, stocks: Map<Parcel, Stock>) {
+pub fn Units.restage(edit self, stocks: Map<Parcel?, Stock>) {
   claim every day: Date { on_day(@lots, day) == on_day(old @lots, day) }
   claim at_stage(@lots, :delivered) == at_stage(old @lots, :delivered)
   claim at_stage(@lots, :canceled) == at_stage(old @lots, :canceled)
@@ -207,17 +242,17 @@ pub fn Units.restage(edit self, stocks: Map<Parcel, Stock>) {
   }
 }
 
-// For each parcel that has a stock, how many more waiting and shipped units the lots have than it.
-fn excess_over(stocks: Map<Parcel, Stock>, lots: [Lot]) -> Map<(Parcel, Stage), Int> {
-  var excess = Map<(Parcel, Stage), Int>()
-  for parcel, stock in stocks {
-    excess[(parcel, :waiting)] = -stock.waiting
-    excess[(parcel, :shipped)] = -stock.shipped
+// How many more units the lots have than the stocks, for each place and stage.
+fn excess_over(stocks: Map<Parcel?, Stock>, lots: [Lot]) -> Map<(Parcel?, Stage), Int> {
+  var excess = Map<(Parcel?, Stage), Int>()
+  for place, stock in stocks {
+    if stock.waiting > 0 { excess[(place, :waiting)] = -stock.waiting }
+    if stock.shipped > 0 { excess[(place, :shipped)] = -stock.shipped }
+    if stock.delivered > 0 { excess[(place, :delivered)] = -stock.delivered }
   }
 
   for lot in lots {
-    parcel = lot.parcel else continue
-    if edit excess.get((parcel, lot.stage)) is some(units) { units += lot.units }
+    excess.get_or_insert((lot.parcel, lot.stage), 0) += lot.units
   }
 
   excess
