@@ -1,7 +1,7 @@
 import server/scenarios { kill, start }
 import ./scenes {
   buyer_of, counts, days, delayed, delivered, gift_line, line, packed, partners, post_order,
-  recipient_of, repacked, scanned, story, with_server,
+  recipient_of, repacked, scanned, story, unpacked, with_server, worker,
 }
 
 with scenarios
@@ -88,5 +88,26 @@ test "a real delivery makes up for a disputed one, though it's in another parcel
       "Part of your gift is delayed from Fri 5 Mar to Tue 9 Mar.",
       "Your gift has arrived, and there's no more to wait for.",
     ]
+  })
+}
+
+test "a mug that's written off after its delivery has arrived, in whichever order that's posted" {
+  arrivals = each([1, 2, 3], [1, 3, 2], [2, 1, 3], [2, 3, 1], [3, 1, 2], [3, 2, 1])
+  with_server(() => {
+    _ = post_order("1001", [gift_line("mug", 1, "bo")])
+    var world = partners()
+    for hour in arrivals {
+      match hour {
+        1 => world.warehouse(1, packed("A", [("1001", "mug", 1)]))
+        2 => world.carrier(2, delivered("A"))
+        else => world.warehouse(3, unpacked("A", [("1001", "mug", 1)]))
+      }
+    }
+
+    ann = buyer_of("1001")
+    expect counts(ann) == [0, 0, 1, 0] and story(ann) == ["Blue mug: delivered."]
+    expect recipient_of("1001", "bo").get("/gift").text_at("status") == "arrived"
+    expect worker("agent", "sam").get("/orders/1001").json_at("items.0.lots.0.is_disputed")
+      == "true"
   })
 }
