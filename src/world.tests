@@ -132,7 +132,11 @@ fn World.move(edit self, things: [Thing], pick: Few, to: Place, count: Few, day:
   for thing in things {
     var moved = 0
     while moved < count {
-      at = @find(thing, from, :shipped) else @find(thing, from, :waiting) else break
+      // A warehouse may write off units that it doesn't know have arrived.
+      at = @find(thing, from, :delivered)
+        else @find(thing, from, :shipped)
+        else @find(thing, from, :waiting)
+        else break
       @units[at].place = to
       moved += 1
     }
