@@ -36,6 +36,8 @@
 - A shipped unit stays shipped when it's repacked, and is waiting again when it's unpacked. That
   goes by each message's `at`, whenever it arrives. At a tie, the scan comes before the move.
 - When only some of an item's units leave a parcel, shipped ones go before waiting ones.
+- A unit that leaves a parcel after its delivery is delivered, whichever message arrives first, and
+  agents see it as disputed. At a tie, the move comes before the delivery.
 - A scan or a delay changes nothing for a delivered unit, even if it's dated after the delivery.
 - If one message releases several held ones, readers hear only where things ended up.
 - A disputed unit is the first to be moved again. If it was wrongly called delivered, the item's

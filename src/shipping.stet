@@ -23,6 +23,7 @@ fn review_item(state: State, edit item: Item, take legs: List<Leg>) {
     Set.of(legs.filter_map(leg => if leg.delivered_at is none { copy leg.to } else { none }))
   stocks = replay.stocks_after(item.line.quantity, legs, parcel => first_scan(state, parcel))
   item.units.make_good(stocks)
+  item.units.deliver(stocks)
   item.follow(parcel => {
     progress = state.progress(parcel)
     if undelivered.has(parcel) { Progress { ..progress, delivered_at: none } } else { progress }

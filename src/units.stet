@@ -176,6 +176,18 @@ fn Units.trade(edit self, coming_in: Parcel?, delivered_in: Parcel?, wanted: Siz
   shift(edit @lots, (delivered_in, :delivered), (coming_in, :delivered), shipped + waiting)
 }
 
+// Delivers the units that `stocks` says have arrived, even if they've since been moved elsewhere.
+pub fn Units.deliver(edit self, stocks: Map<Parcel?, Stock>) {
+  claim at_stage(@lots, :canceled) == at_stage(old @lots, :canceled)
+  claim every day: Date { on_day(@lots, day) == on_day(old @lots, day) }
+
+  for (place, stage), units in excess_over(stocks, @lots) {
+    if stage is not :delivered or units >= 0 { continue }
+    shipped = shift(edit @lots, (place, :shipped), (place, :delivered), -units)
+    _ = shift(edit @lots, (place, :waiting), (place, :delivered), -units - shipped)
+  }
+}
+
 // Brings every lot up to date with what's known of the place where it is.
 pub fn Units.follow(edit self, progress_of: fn(Parcel?) -> Progress) {
   // No unit that has arrived or was canceled changes at all, not even its day.
