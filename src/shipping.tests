@@ -111,3 +111,17 @@ test "a mug that's written off after its delivery has arrived, in whichever orde
       == "true"
   })
 }
+
+test "a round trip that's posted late counts, though another move is held" {
+  with_server(() => {
+    _ = post_order("1001", [line("mug", 1)])
+    var world = partners()
+    world.warehouse(1, packed("A", [("1001", "mug", 2)]))
+    world.warehouse(5, repacked("A", "C", [("1001", "mug", 1)]))
+    world.carrier(3, scanned("B"))
+    world.warehouse(2, repacked("A", "B", [("1001", "mug", 1)]))
+    world.warehouse(4, repacked("B", "A", [("1001", "mug", 1)]))
+    expect worker("agent", "sam").get("/orders/1001").int_at("items.0.held.size") == 1
+    expect counts(buyer_of("1001")) == [0, 1, 0, 0]
+  })
+}
