@@ -44,26 +44,50 @@ test "a packing and its unpacking aren't held for ever if the next packing came 
 type Place = shelf | a | b | c
 type Few = Int where 1 <= it <= 4
 
-test "each unit goes on by the oldest move that's held where it is, until there's none" (
+// One pair for each unit of each held move.
+fn Item.held_pairs(self) -> List<(Place, Place)> {
+  @held.flat_map(it => List.filled(it.quantity, (place_of(it.from), place_of(it.to))))
+}
+
+fn place_of(parcel: Parcel?) -> Place {
+  Place.from_name(parcel?.tracking else "shelf") else panic("the test named it")
+}
+
+fn gains(pairs: [(Place, Place)]) -> List<Int> {
+  Place.all.map(it => pairs.count(pair => pair.1 == it) - pairs.count(pair => pair.0 == it))
+}
+
+// Without a loop, no route has as many moves as there are places.
+fn has_loop(pairs: [(Place, Place)]) -> Bool {
+  var reached = Set.of(Place.all)
+  for _ in Place.all {
+    reached = Set.of(pairs.filter(pair => reached.has(pair.0)).map(pair => pair.1))
+  }
+
+  not reached.is_empty()
+}
+
+test "each unit goes on by the oldest move that's held where it is, and no loop stays held" (
   moves: List<(Place, Place, Few)>,
 ) {
-  var item = mugs(3), units = List.filled(3, Place.shelf), held = List<(Place, Place)>()
+  var item = mugs(3), units = List.filled(3, Place.shelf)
   for (from, to, quantity) in moves {
     if from == to { continue }
-    item.shift(from.name, to.name, quantity)
-
-    held.grow_by(quantity, (from, to))
+    var unmade = item.held_pairs() + List.filled(quantity, (from, to))
     for edit unit in units {
-      while held.find_where(it => it.0 == unit) is some(at) { unit = held.remove(at).1 }
+      while unmade.find_where(it => it.0 == unit) is some(at) { unit = unmade.remove(at).1 }
     }
 
-    if held.map(it => Int(it.0)).sorted() == held.map(it => Int(it.1)).sorted() { held.clear() }
+    item.shift(from.name, to.name, quantity)
     for it in Place.all {
       expect item.count_in(it.name) == units.count(unit => unit == it)
     }
 
-    expect item.held.flat_map(it => List.filled(it.quantity, (copy it.from, copy it.to)))
-      == held.map(it => (place(it.0.name), place(it.1.name)))
+    // What's held is what wasn't made, less its loops.
+    kept = item.held_pairs()
+    expect not has_loop(kept) and gains(kept) == gains(unmade)
+    expect kept.all(pair => kept.count(it => it == pair) <= unmade.count(it => it == pair))
+    expect has_loop(unmade) or kept == unmade
   }
 }
 
