@@ -7,27 +7,24 @@ import ./terms { Quantity }
 
 pub data Arrival { place: Parcel?, units: Size }
 
-// Takes out of `moves` all that these units make of them. Those that stay in `from` aren't listed.
+// Takes out of `moves` all that these units make of them, and any loop that `from` leads to. Units
+// that stay in `from` aren't listed.
 pub fn release(edit moves: List<Move>, from: Parcel?, units: Size) -> List<Arrival> {
-  if units == 0 { return [] }
-
-  var network = Network(moves, from), arrivals = List<Arrival>(), left = units
-  while left > 0 {
-    (route, is_loop) = network.next_route()
-    room = route.map(at => network.hops[at].room).min() else break
-    if is_loop {
-      network.use_up(route, room)
+  var walk = Walk(moves, from), arrivals = List<Arrival>(), left = units
+  while walk.go_to_end() is some(last) {
+    if left == 0 {
+      walk.close_last_hop()  // There may be loops down other routes.
     } else {
-      going = min(left, room)
-      network.use_up(route, going)
-      arrivals.push(Arrival { place: moves[route[route.size - 1]].to, units: going })
+      going = min(left, walk.room_from(0))
+      walk.use_up_from(0, going)
+      arrivals.push(Arrival { place: moves[last].to, units: going })
       left -= going
     }
   }
 
   var still_held = List<Move>()
-  for at, move in moves {
-    quantity = Quantity.of(network.hops[at].room) else continue
+  for at, move in take replace(edit moves, []) {
+    quantity = Quantity.of(walk.hops[at].room) else continue
     still_held.push(Move { ..move, quantity })
   }
 
@@ -38,12 +35,17 @@ pub fn release(edit moves: List<Move>, from: Parcel?, units: Size) -> List<Arriv
 // A move whose places are numbered, and how many more units may make it.
 data Hop { from: Size, to: Size, room: Size }
 
-// For each place, `exits` has the hops out of it that still have room, with the oldest last.
-type Network { hops: List<Hop>, exits: List<List<Size>> }
+// A route through the moves, from the place that's numbered `start`.
+type Walk {
+  hops: List<Hop>,
+  exits: List<List<Size>>,  // for each place, the hops out of it that are open, oldest last
+  route: List<Size> = [],
+  left_at: List<Size?>,  // for each place, the position in `route` of the hop that leaves it
+}
 
 const start = 0
 
-fn Network.new(moves: [Move], first: Parcel?) -> Network {
+fn Walk.new(moves: [Move], first: Parcel?) -> Walk {
   var numbers = Map<Parcel?, Size>()
   numbers[first] = start
   hops = moves.map(move => {
@@ -53,26 +55,41 @@ fn Network.new(moves: [Move], first: Parcel?) -> Network {
 
   var exits = List.filled(numbers.size, List<Size>())
   for at, hop in reverse hops { exits[hop.from].push(at) }
-  Network { hops, exits }
+  Walk { hops, exits, left_at: List.filled(numbers.size, none) }
 }
 
-// The hops that the next unit would make. If they lead into a loop, it's just that loop, and true.
-fn Network.next_route(self) -> (List<Size>, Bool) {
-  var route = List<Size>(), place: Size = start
-  var left_at: List<Size?> = List.filled(@exits.size, none)
+// Extends the route to a place that has no way out, and returns its last hop.
+fn Walk.go_to_end(edit self) -> Size? {
+  var place: Size = if @route.last() is some(hop) { @hops[hop].to } else { start }
   while @exits[place].last() is some(hop) {
-    if left_at[place] is some(at) { return (route.split_off(at), true) }
-    left_at[place] = route.size
-    route.push(hop)
+    @left_at[place] = @route.size
+    @route.push(hop)
     place = @hops[hop].to
+
+    // Between them, a loop's moves change nothing, so they needn't wait for a unit. None would ever
+    // come if it was packed, unpacked and packed again, and the last message was posted first.
+    if @left_at[place] is some(position) { @use_up_from(position, @room_from(position)) }
   }
 
-  (route, false)
+  @route.last()
 }
 
-fn Network.use_up(edit self, route: [Size], units: Size) {
-  for at in route {
-    @hops[at].room -= units
-    if @hops[at].room == 0 { _ = @exits[@hops[at].from].pop() }
+fn Walk.room_from(self, position: Size) -> Size {
+  @route[position..].map(hop => @hops[hop].room).min() else panic("the route goes on from there")
+}
+
+// Sends units along the route from this position on, and cuts that part off.
+fn Walk.use_up_from(edit self, position: Size, units: Size) {
+  for at in @route.split_off(position) {
+    edit hop = @hops[at]
+    hop.room -= units
+    if hop.room == 0 { _ = @exits[hop.from].pop() }
+    @left_at[hop.from] = none
   }
+}
+
+fn Walk.close_last_hop(edit self) {
+  place = @hops[@route.pop() else panic("the route has a hop")].from
+  _ = @exits[place].pop()
+  @left_at[place] = none
 }

@@ -53,20 +53,6 @@ pub fn Item.move(edit self, move: Move) {
   for arrival in held.release(edit @held, move.from, at_hand) {
     _ = @units.move(move.from, arrival.place, arrival.units)
   }
-
-  // Say that a unit was packed, unpacked and packed again, and the last message came first. The
-  // other two then never find it, but between them they change nothing.
-  if is_round_trip(@held) { @held.clear() }
-}
-
-fn is_round_trip(moves: [Move]) -> Bool {
-  var gains = Map<Parcel?, Int>()
-  for move in moves {
-    gains.get_or_insert(move.from, 0) -= move.quantity
-    gains.get_or_insert(move.to, 0) += move.quantity
-  }
-
-  gains.all((_, gain) => gain == 0)
 }
 
 pub fn Item.follow(edit self, progress_of: fn(Parcel) -> Progress) {
