@@ -6,6 +6,18 @@
   transit, so they stay delivered, and agents see them as disputed. Should the buyer be told?
 - **What if a packing arrives after its units were canceled?** They stay canceled, since the buyer
   has been told so. The packing is held, where agents see it.
+- **What if a parcel is written off as lost, and is delivered after that?** `unpacked` means both
+  "taken out" and "lost", so the units are taken to have left, and go on waiting. A separate `lost`
+  message would let that delivery count. One that's dated before the write-off does count, for good,
+  which trusts the two senders' clocks.
+- **Do carriers reuse tracking numbers?** A packing into a delivered parcel is refused, so its units
+  can't be traced. If the first use was never reported delivered, the two are taken for one parcel,
+  and share its scans and its delivery. Should a number start afresh after some time?
+- **Should an expected day that can't be right be refused?** Any date is accepted and announced,
+  even one in the past or a placeholder such as 9999-12-31.
+- **Are warehouses and carriers trusted not to flood it?** They have no quota, and nothing expires.
+  Each change of the fullest parcel's day keeps megabytes of updates in memory. A warehouse that
+  uses up an order's 2,000 lines also stops the shop from canceling any of it.
 - **When has a unit shipped?** The spec has no "packed" state. Here a packed unit is still waiting,
   until its carrier first scans the parcel.
 - **What if a late repacking shows that a unit had left its parcel before the scan?** Then it never

@@ -97,12 +97,14 @@ cancellations. A message has up to 100 lines, and a parcel takes 100 orders.
 - An item's delivered and canceled counts never fall.
 - Nothing in the trail, and no update, is ever changed or removed.
 
-A server that refused every message would keep those too. That good ones are accepted is only tested.
+A server that refused every message would keep those too, and so would one that called everything
+delivered. That good messages are accepted, and that the right units are delivered, is only tested.
 
 **Proved of single functions, for every call that returns:**
 - No move, cancellation or news of a parcel makes or loses a unit, and the four counts that a buyer
-  is shown add up to the item's units. No news of a parcel changes a unit that's delivered or
-  canceled (src/units.stet, src/buyer.stet).
+  is shown add up to the item's units. Applying a parcel's scan or day changes no unit that's
+  delivered or canceled. A disputed unit may trade places with one that really arrived, which
+  changes no count and no day's total (src/units.stet, src/buyer.stet).
 - When a reader's units are compared before and after a message (src/news.stet, src/gift.stet):
   - A delay is given only if fewer units have the old day, and more have a later one.
   - If fewer units will have come by some day, a delay past that day is given.
@@ -128,8 +130,11 @@ A server that refused every message would keep those too. That good ones are acc
 - That messages reach the right units, and leave the right ones waiting and shipped, in any order.
   Generated histories are run against a plain model of the world, both in order and shuffled
   (src/model.tests). A delivery can't be taken back, so a shuffled history's stages and days are
-  compared exactly only when its deliveries come last.
-- In those same histories, that each buyer and recipient is told of every real change of day, and
+  compared exactly only when its deliveries come last. For one item in any order, the last message
+  must leave just the right number delivered, unless more had been announced already.
+- Which packings a delivery counts for when a tracking number is reused, that a move which finds no
+  units changes no stage, and where held moves take their units and at what cost (src/item.tests).
+- In the generated histories, that each buyer and recipient is told of every real change of day, and
   only for their own items, and that "your gift" and "part of your gift" are right.
 - That a generated journey reads the same to a recipient when each unit is swapped for a bundle of
   other things, with other prices and notes, and that no route tells two such gifts apart
@@ -138,5 +143,5 @@ A server that refused every message would keep those too. That good ones are acc
   replaced in the middle of a request.
 - That a message counts once, and is saved together with its updates, through races, crashes and a
   full disk.
-- The wording, the agents' views, and the largest parcel and longest journey that the limits allow
-  (test/largest.stet).
+- The wording, the agents' views, and the largest parcel, longest journey and most held moves that
+  the limits allow (test/largest.stet).

@@ -51,7 +51,7 @@ pub spec fn gift_lots(items: [Item], gift_for: Id) -> [Lot] {
 
 fn Order.item(self, code: Str) -> edit Item? { @items.first_where(item => item.line.item == code) }
 
-// Does what the message says of this order's units. What it says of a parcel comes by `follow`.
+// Does what the message says of this order's units. `shipping.review` does the rest.
 pub fn Order.apply(edit self, entry: Int, message: Message) {
   claim @continues(old self)
 

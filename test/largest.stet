@@ -1,5 +1,5 @@
-// Runs the largest parcel and the longest journey that the limits allow through the built server,
-// and kills it in between.
+// Runs the largest parcel, the longest journey and the most held moves that the limits allow
+// through the built server, and kills it in between.
 //
 // The parcel has 100 orders of 100 items, each a gift for someone else. Every name is as long as it
 // may be, and every order has used up its moves on held repackings, which take the most room.
