@@ -1,0 +1,44 @@
+// Helpers for scenes about one order, "1001", which is for mugs that were promised for Friday 8
+// January 2027 as a gift. Every day that a message gives is moved from March to January.
+import server/scenarios { Reply, TestClient }
+import ./scenes {
+  Partners, Shares, buyer_of, gift_line, packed, partners, post_order, quoted, recipient_of, shop,
+  worker,
+}
+
+pub data Cast { buyer: TestClient, recipient: TestClient, agent: TestClient, partners: Partners }
+
+pub fn mugs(quantity: Int) -> Shares { [("1001", "mug", quantity)] }
+
+pub fn order_mugs(quantity: Int) -> Cast {
+  line = gift_line("mug", quantity, "bo").replace("Blue mug", "Mug").replace("03-05", "01-08")
+  expect post_order("1001", [line]).status() == 201
+  Cast {
+    buyer: buyer_of("1001"),
+    recipient: recipient_of("1001", "bo"),
+    agent: worker("agent", "sam"),
+    partners: partners(),
+  }
+}
+
+// `at` is a day and a time, such as "06T09:00:00", or just a day for its midnight.
+pub fn Cast.post(self, id: Str, at: Str, event: Str) -> Reply {
+  sender = match event.split('\'').get(3) else panic("an event begins with its type") {
+    "scanned" | "delayed" | "delivered" => copy @partners.swift
+    "canceled" => shop()
+    else => copy @partners.depot
+  }
+
+  time = if at.has('T') { "" } else { "T00:00:00" }
+  fields = event.replace("2027-03", "2027-01")
+  sender.post("/messages", quoted("\{'id':'{id}','at':'2027-01-{at}{time}Z',{fields}}"))
+}
+
+// Posts a message that has to be accepted, and whose id is its time.
+pub fn Cast.tell(self, at: Str, event: Str) {
+  expect @post(at.replace(":", "-"), at, event).status() == 201
+}
+
+pub fn Cast.pack_one(self) { @tell("02", packed("A", mugs(1), day: 8)) }
+
+pub fn Cast.trail(self) -> Reply { @agent.get("/orders/1001/trail") }

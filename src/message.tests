@@ -1,0 +1,46 @@
+// Tests of the days that a message may give.
+import server/scenarios
+import ./january { mugs, order_mugs }
+import ./scenes { days, delayed, packed, scanned, story, with_server }
+
+test "a scan that repeats a stale day counts, and hides no real delay" with scenarios {
+  with_server(() => {
+    cast = order_mugs(1)
+    cast.pack_one()
+    cast.tell("06T09:00:00", scanned("A", day: 1))
+    expect story(cast.buyer) == ["Mug: shipped."] and days(cast.buyer) == [(8, 1)]
+    cast.tell("05", delayed("A", 12))
+    expect story(cast.buyer) == ["Mug: shipped.", "Mug: delayed from Fri 8 Jan to Tue 12 Jan."]
+  })
+}
+
+test "a delay counts until its day has ended everywhere, and up to 730 days ahead" with scenarios {
+  (at, day, told) = each<(Str, Str, List<Text>)>(
+    ("06T11:59:59", "2027-01-05", ["Mug: brought forward from Fri 8 Jan to Tue 5 Jan."]),
+    ("06T12:00:00", "2029-01-05", ["Mug: delayed from Fri 8 Jan 2027 to Fri 5 Jan 2029."]),
+    ("06T12:00:00", "2027-01-05", []),
+    ("06T12:00:00", "2029-01-06", []),
+    ("06T12:00:00", "9999-12-31", []),
+  )
+
+  with_server(() => {
+    cast = order_mugs(1)
+    cast.pack_one()
+    cast.tell(at, delayed("A", 9).replace("2027-03-09", day))
+    expect story(cast.buyer) == told
+    expect story(cast.recipient, "/gift/updates").size == told.size
+    expect cast.buyer.get("/order").text_at("items.0.expected.0.day")
+      == if told.is_empty() { "2027-01-08" } else { day }
+    expect cast.trail().text_at("entries.2.message.expected") == day
+  })
+}
+
+test "a packing with an impossible day is refused, and doesn't use up its id" with scenarios {
+  with_server(() => {
+    cast = order_mugs(1)
+    reply = cast.post("p", "06T09:00:00", packed("A", mugs(1), day: 1))
+    expect reply.status() == 400 and reply.text_at("error") == "impossible_day"
+    expect cast.trail().int_at("entries.size") == 1
+    expect cast.post("p", "06T09:00:00", packed("A", mugs(1), day: 8)).status() == 201
+  })
+}
