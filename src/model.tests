@@ -1,13 +1,16 @@
 // Compares the service with the plain model in world.tests, on generated histories.
+import error
 import format
+import json
 import random
+import time { Date }
 import server/saved_state
 import ./gift { GiftNews, NewDay }
 import ./holder { Gift }
 import ./intake
 import ./item { Item }
-import ./message { Delivery, Event, Message }
-import ./samples { box, hour }
+import ./message { Delivery, Event, Message, Scan }
+import ./samples { box, hour, march }
 import ./state { State }
 import ./units { Stage }
 import ./world { Few, Place, Step, Thing, Unit, World, gifts, lines_of }
@@ -36,14 +39,16 @@ fn State.place(edit self, order: Str) {
   _ = intake.place(edit self, saved_state.fake_tx("shop", hour(9)), order, lines_of(order))
 }
 
+// What the state would be if the message were posted. It fails if the message would be refused.
+fn State.after(self, message: Message) -> State {
+  var after = copy self
+  _ = intake.accept(edit after, saved_state.fake_tx("sender", hour(48)), message)
+  after
+}
+
 // Returns false, and changes nothing, if the message is refused.
 fn State.post(edit self, message: Message) -> Bool {
-  var after = copy self
-  _ = intake.accept(edit after, saved_state.fake_tx("sender", hour(9)), message) catch _ {
-    return false
-  }
-
-  self = after
+  self = @after(message) catch _ { return false }
   true
 }
 
@@ -297,5 +302,78 @@ test "once every message is in, what's delivered is right, unless too much had b
     expect count(traced, :delivered) == max(told, count(real, :delivered))
     expect places(traced) == places(real)
     if told <= count(real, :delivered) { expect stages_by_place(traced) == stages_by_place(real) }
+  }
+}
+
+// This edits the JSON, so that no type of message can be left out. It's none if there's no day.
+fn with_day(message: Message, at: Moment, day: Date) -> Message? {
+  text = json.encode(Message { ..message, at })
+  given = try json.parse(text).at("expected").opt_text()
+  json.decode<Message>(text.replace(`"expected":"` + given, `"expected":"` + "{day}"))
+}
+
+table Time       | since_midnight: Duration {
+  midnight       | 0s
+  just_before_12 | 12h - 1us
+  noon           | 12h
+  end_of_day     | 24h - 1us
+}
+
+const days_ahead = [-700_000, -2, -1, 0, 1, 729, 730, 731, 2_900_000]
+
+test "any message's day counts just if it hasn't ended everywhere and is within 730 days" (
+  steps: List<Step>,
+  time: Time,
+) {
+  var world = World {}, state = State {}
+  for order in ["1", "2"] { state.place(order) }
+  for step in steps.first_items(10) { world.act(step) }
+  for message in world.messages {
+    for ahead in days_ahead {
+      day = march(2).plus_days(ahead) else panic("the calendar has that day")
+      odd = with_day(message, hour(24) + time.since_midnight, day) else break
+      if 0 <= ahead <= 730 or (ahead == -1 and time is :midnight | :just_before_12) {
+        state.after(odd).expect_day_taken(odd, day)
+      } else {
+        state.expect_day_ignored(odd)
+      }
+    }
+
+    expect state.post(message)
+  }
+}
+
+// The day is for the parcel that the message reports on, or else for its items' unpacked units.
+fn State.expect_day_taken(self, message: Message, day: Date) {
+  event = message.event.value
+  if message.report() is some((parcel, _)) { expect @progress(parcel).estimate?.day == day }
+
+  for thing in Thing.all {
+    if message.report() is none and event.items_of(thing.order).has(thing.item) {
+      expect @item(thing).shelf_estimate?.day == day
+    }
+  }
+}
+
+fn State.expect_day_ignored(self, message: Message) {
+  var dayless = copy self
+  match message.event.value {
+    :scanned(it) => {
+      event = format.Flat(Event.scanned(Scan { ..it, expected: none }))
+      expect dayless.post(Message { ..message, event })
+    }
+    :delayed(_) => {}
+    else => {
+      expect @after(message) fails error.Error { status: 400, .. }
+      return
+    }
+  }
+
+  after = @after(message)
+  expect after.trail.get(after.trail.size())?.deed == :posted(message)
+  expect after.units() == dayless.units()
+  expect after.buyer_updates.size() == dayless.buyer_updates.size()
+  for parcel in message.event.value.parcels() {
+    expect after.progress(parcel) == dayless.progress(parcel)
   }
 }
