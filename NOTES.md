@@ -13,8 +13,6 @@
 - **Do carriers reuse tracking numbers?** A packing into a delivered parcel is refused, so its units
   can't be traced. If the first use was never reported delivered, the two are taken for one parcel,
   and share its scans and its delivery. Should a number start afresh after some time?
-- **Should an expected day that can't be right be refused?** Any date is accepted and announced,
-  even one in the past or a placeholder such as 9999-12-31.
 - **Are warehouses and carriers trusted not to flood it?** They have no quota, and nothing expires.
   Each change of the fullest parcel's day keeps megabytes of updates in memory. A warehouse that
   uses up an order's 2,000 lines also stops the shop from canceling any of it.
@@ -37,10 +35,13 @@
 5. I see only my own order, and a carrier speaks only for its own parcels.
 6. A message that was accepted is in the trail for good, and counts once, however early, late or
    often it's sent.
+7. An impossible day in a new message never becomes the day that I expect.
 
 ## Other rules
 - A unit is expected on its item's `promised` day until a message gives a day for the place where
   it is. The message with the latest `at` counts, and at a tie the later day does.
+- A message that was stored before impossible days were checked keeps its effect, and its repeats
+  get 200.
 - Units of one item are alike, so two that trade days are no news. The same goes for all the units
   of one gift.
 - An earlier day is announced too, as `earlier`.

@@ -82,6 +82,11 @@ line. All but `canceled` may have a `note` for agents.
 A message about an order or a parcel that isn't known yet is kept, and counts once it is. A move of
 units that aren't yet known to be there is held until they are. Only a cancellation never waits.
 
+An `expected` day is impossible if `at` is at or after noon UTC on the following day, when it has
+ended everywhere, or if it's more than 730 days after the UTC date of `at`. A `scanned` or `delayed`
+with such a day is accepted, and is in the trail as it was posted, but counts as giving no day. Any
+other message gets 400 `impossible_day`. An order's `promised` day isn't checked.
+
 An `at` more than an hour in the future is refused. So is packing into a parcel over a day after it
 was delivered, since a tracking number can only be used once. If that packing is posted first, it
 stands, and its item's units in the parcel wait for a later delivery.
@@ -134,6 +139,8 @@ delivered. That good messages are accepted, and that the right units are deliver
   must leave just the right number delivered, unless more had been announced already.
 - Which packings a delivery counts for when a tracking number is reused, that a move which finds no
   units changes no stage, and where held moves take their units and at what cost (src/item.tests).
+- That an impossible day is refused or ignored, and any other is taken, for every type of message
+  and on both sides of each bound (src/model.tests).
 - In the generated histories, that each buyer and recipient is told of every real change of day, and
   only for their own items, and that "your gift" and "part of your gift" are right.
 - That a generated journey reads the same to a recipient when each unit is swapped for a bundle of

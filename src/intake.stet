@@ -48,6 +48,10 @@ pub fn accept(edit state: State, tx: Tx, message: Message) -> Receipt {
     fail error.bad_request("`at` is in the future", code: "in_the_future")
   }
 
+  if message.needed_estimate() is some(estimate) and not estimate.is_possible() {
+    fail error.bad_request("`expected` is past, or too far ahead", code: "impossible_day")
+  }
+
   event = message.event.value
   number = record(edit state, tx, :posted(message))
   for id in event.orders() {

@@ -95,12 +95,29 @@ pub fn Message.report(self) -> (Parcel, Progress)? {
     :packed(it) => (it.parcel, Progress { estimate: @estimate(it.expected) })
     :repacked(it) => (it.to, Progress { estimate: @estimate(it.expected) })
     :scanned(it) => {
-      (it.parcel, Progress { is_scanned: true, estimate: it.expected.map(day => @estimate(day)) })
+      (it.parcel, Progress { is_scanned: true, estimate: @estimate_if_possible(it.expected) })
     }
-    :delayed(it) => (it.parcel, Progress { estimate: @estimate(it.expected) })
+    :delayed(it) => (it.parcel, Progress { estimate: @estimate_if_possible(it.expected) })
     :delivered(it) => (it.parcel, Progress { delivered_at: @at })
     :unpacked(_) | :backordered(_) | :canceled(_) => none
   }
 }
 
 pub fn Message.estimate(self, day: Date) -> Estimate { Estimate { day, at: @at } }
+
+fn Message.estimate_if_possible(self, day: Date?) -> Estimate? {
+  estimate = @estimate(try day)
+  if estimate.is_possible() { estimate } else { none }
+}
+
+// The estimate that the message can't do without. A scan or a delay still counts if it loses its
+// own.
+pub fn Message.needed_estimate(self) -> Estimate? {
+  match @event.value {
+    :packed(it) => @estimate(it.expected)
+    :repacked(it) => @estimate(it.expected)
+    :unpacked(it) => @estimate(it.expected)
+    :backordered(it) => @estimate(it.expected)
+    :scanned(_) | :delayed(_) | :delivered(_) | :canceled(_) => none
+  }
+}

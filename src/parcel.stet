@@ -14,6 +14,16 @@ pub const packing_allowance = 24h
 // An expected day, and when its sender worked it out.
 pub data Estimate { day: Date, at: Moment }
 
+// A day has ended everywhere by noon UTC on the next one.
+const day_ends_after = 36h
+const longest_wait = 24h * 730
+
+// One that's stale, or is only a placeholder, isn't possible.
+pub fn Estimate.is_possible(self) -> Bool {
+  start = @day.start_of_day()
+  start - longest_wait <= @at < start + day_ends_after
+}
+
 // Of two that were made at the same moment, the more cautious one wins.
 fn Estimate.overrules(self, other: Estimate) -> Bool {
   @at > other.at or (@at == other.at and @day > other.day)

@@ -18,7 +18,7 @@ data Line is Json {
   name: Text,
   quantity: Int = 9_999,
   unit_price_cents: Int = 1_000_000_000_000,
-  promised: Text = "2027-03-05",
+  promised: Text = "2020-03-05",
   gift_for: Text,
 }
 
@@ -77,7 +77,7 @@ fn fill_order(shop: web.Client, depot: web.Client, order: Str) {
       message(id, "repacked").put("from", parcel("unknown")).put("to", parcel(id))
     }
 
-    send(depot, move.put("contents", contents).put("expected", "2027-03-05").finish())
+    send(depot, move.put("contents", contents).put("expected", "2020-03-05").finish())
   }
 }
 
@@ -99,7 +99,7 @@ fn make_longest_journey(shop: web.Client, depot: web.Client, swift: web.Client) 
       message(id, "repacked").put("from", parcel("leg-{n - 1}")).put("to", parcel(id))
     }
 
-    send(depot, move.put("contents", contents).put("expected", "2027-03-05").finish())
+    send(depot, move.put("contents", contents).put("expected", "2020-03-05").finish())
   }
 
   for share in contents { place(shop, share.order, [line]) }
@@ -115,7 +115,7 @@ fn repacking(id: Str, from: Str, to: Str) -> json.Writer {
 
 fn send_mugs(depot: web.Client, take move: json.Writer, order: Str, lines: Size, quantity: Int) {
   contents = List.filled(lines, Share { order, item: "mug", quantity })
-  send(depot, move.put("contents", contents).put("expected", "2027-03-05").finish())
+  send(depot, move.put("contents", contents).put("expected", "2020-03-05").finish())
 }
 
 // One unit has millions of held moves to make between two parcels, and then a thousand units each
@@ -157,7 +157,7 @@ fn main() {
 
   send(
     swift,
-    message("1", "scanned").put("parcel", parcel("full")).put("expected", "2027-03-09").finish(),
+    message("1", "scanned").put("parcel", parcel("full")).put("expected", "2020-03-09").finish(),
   )
   send(swift, message("2", "delivered").put("parcel", parcel("full")).finish())
   _ = exec.stop(server, :kill, 0s)
