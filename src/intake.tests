@@ -1,4 +1,5 @@
 import server/scenarios
+import ./january { mugs, order_mugs }
 import ./scenes {
   backordered, repacked, story, unpacked, buyer_of, canceled, counts, days, delayed, delivered,
   line, packed, partners, post_order, quoted, say, scanned, shop, with_server, worker,
@@ -208,5 +209,20 @@ test "an order takes 2,000 lines of moves, and its parcels can still be delivere
     world.warehouse(2, backordered("1001", "i0", 9))
     world.carrier(2, delivered("P0"))
     expect counts(buyer_of("1001")) == [20, 0, 1, 0]
+  })
+}
+
+test "the shop can cancel when a warehouse has used up the order's moves" {
+  with_server(() => {
+    cast = order_mugs(2_001)
+    hundred_lines = packed("A", List.filled(100, ("1001", "mug", 1)), day: 8)
+    for n in 0..20 {
+      expect cast.post("p{n}", "02", hundred_lines).status() == 201
+    }
+
+    reply = cast.post("p20", "02", packed("A", mugs(1), day: 8))
+    expect reply.status() == 409 and reply.text_at("error") == "order_full"
+    cast.tell("03", canceled("1001", "mug", 1))
+    expect counts(cast.buyer) == [2_000, 0, 0, 1]
   })
 }
