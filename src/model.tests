@@ -9,9 +9,9 @@ import ./gift { GiftNews, NewDay }
 import ./holder { Gift }
 import ./intake
 import ./item { Item }
-import ./message { Delivery, Event, Message, Scan }
+import ./message { Delivery, Event, Message, Packing, Scan, Share }
 import ./samples { box, hour, march }
-import ./state { State }
+import ./state { Entry, State }
 import ./units { Stage }
 import ./world { Few, Place, Step, Thing, Unit, World, gifts, lines_of }
 
@@ -375,5 +375,46 @@ fn State.expect_day_ignored(self, message: Message) {
   expect after.buyer_updates.size() == dayless.buyer_updates.size()
   for parcel in message.event.value.parcels() {
     expect after.progress(parcel) == dayless.progress(parcel)
+  }
+}
+
+type Room = Int where 0 <= it <= 3
+
+// Adds to the trail alone, which is all that the limits look at.
+fn State.note(edit self, event: Event) {
+  number = @trail.size() + 1
+  message = Message { id: "n{number}", at: hour(0), event: format.Flat(event) }
+  @trail.insert(number, Entry { sender: "sender", received_at: hour(0), deed: :posted(message) })
+}
+
+// Order "1" is left with room for this many more lines of moves, and this many cancellations.
+fn State.use_up(edit self, moves: Room, cancellations: Room) {
+  share = Share { order: "1", item: "jug", quantity: 1 }
+  for lines in List.filled(2_000 - moves, share).chunks(100) {
+    @note(:packed(Packing { parcel: box("z"), contents: lines, expected: march(5) }))
+  }
+
+  for _ in 0..2_000 - cancellations { @note(:canceled(share)) }
+}
+
+test "an order's moves and its cancellations each stop at 2,000, and stop nothing else" (
+  steps: List<Step>,
+  room: (Room, Room),
+) {
+  var world = World {}, state = State {}
+  var moves: Int = room.0, cancellations: Int = room.1
+  for order in ["1", "2"] { state.place(order) }
+  state.use_up(room.0, room.1)
+  for step in steps.first_items(10) {
+    var next = copy world
+    next.act(step)
+    message = next.messages.get(world.messages.size) else continue
+    lines = message.event.value.shares().count(share => share.order == "1")
+    edit left = if step is :cancel(_) { cancellations } else { moves }
+    expect state.post(message) == (lines <= left)
+    if lines <= left {
+      left -= lines
+      world = next
+    }
   }
 }
