@@ -14,8 +14,7 @@
   can't be traced. If the first use was never reported delivered, the two are taken for one parcel,
   and share its scans and its delivery. Should a number start afresh after some time?
 - **Are warehouses and carriers trusted not to flood it?** They have no quota, and nothing expires.
-  Each change of the fullest parcel's day keeps megabytes of updates in memory. A warehouse that
-  uses up an order's 2,000 lines also stops the shop from canceling any of it.
+  Each change of the fullest parcel's day keeps megabytes of updates in memory.
 - **When has a unit shipped?** The spec has no "packed" state. Here a packed unit is still waiting,
   until its carrier first scans the parcel.
 - **What if a late repacking shows that a unit had left its parcel before the scan?** Then it never

@@ -92,8 +92,9 @@ was delivered, since a tracking number can only be used once. If that packing is
 stands, and its item's units in the parcel wait for a later delivery.
 
 Ids have up to 64 letters, digits, dots, dashes and underscores, and names and notes up to 200
-bytes. An order has up to 100 items of 9,999 units, and takes 2,000 lines of moves and
-cancellations. A message has up to 100 lines, and a parcel takes 100 orders.
+bytes. An order has up to 100 items of 9,999 units, and takes 2,000 lines of moves and, apart from
+those, 2,000 cancellations. Past either, it gets 409 `order_full`. A message has up to 100 lines, and
+a parcel takes 100 orders.
 
 ## What's proved, and what isn't
 

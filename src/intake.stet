@@ -14,9 +14,11 @@ import ./terms { Id }
 // this far ahead.
 const clock_allowance = 1h
 
-// These bound the work that one scan causes. Each share can add a lot or a held move to its order.
+// These bound the work that one scan causes. Each line of a move can add a lot or a held move to
+// its order, and each cancellation a lot.
 const max_orders_in_parcel = 100
-const max_shares_of_order = 2_000
+const max_moves_of_order = 2_000
+const max_cancellations_of_order = 2_000
 
 pub type Receipt = new | repeat
 
@@ -55,8 +57,12 @@ pub fn accept(edit state: State, tx: Tx, message: Message) -> Receipt {
   event = message.event.value
   number = record(edit state, tx, :posted(message))
   for id in event.orders() {
-    if state.trail.sum_by(it => it.order, id) > max_shares_of_order {
+    if state.trail.sum_by(it => it.moved, id) > max_moves_of_order {
       fail error.conflict("an order has been moved too often", code: "order_full")
+    }
+
+    if state.trail.count_by(it => it.canceled, id) > max_cancellations_of_order {
+      fail error.conflict("the order has had too many cancellations", code: "order_full")
     }
   }
 

@@ -31,8 +31,9 @@ pub fn Entry.message(self) -> Message? {
 pub data EntryIndexes {
   parcel: store.Index<Parcel>,
   message: store.Index<(Text, Text)>,  // by sender and the message's id
-  order: store.Index<Text>,  // by each order that it names. The amount is its shares of that order.
-  moved: store.Index<Text>,  // by each order whose units it moves
+  order: store.Index<Text>,  // by each order that it names
+  moved: store.Index<Text>,  // by each order whose units it moves. The amount is its lines of them.
+  canceled: store.Index<Text>,  // by the order whose units it cancels
   scan: store.Index<(Parcel, Moment)>,  // by what was scanned, and when
   delivery: store.Index<(Parcel, Moment)>,  // by what was delivered, and when
 }
@@ -40,17 +41,20 @@ pub data EntryIndexes {
 EntryIndexes is store.Indexes<Int, Entry> {
   fn add_keys(edit self, _number: Int, entry: Entry) {
     match entry.deed {
-      :placed(id) => @order.add_amount(id, 0)
+      :placed(id) => @order.add(id)
       :posted(message) => {
         @message.add_unique((entry.sender, message.id))
         event = message.event.value
         for parcel in event.parcels() { @parcel.add(parcel) }
         if event is :scanned(it) { @scan.add((it.parcel, message.at)) }
         if event is :delivered(it) { @delivery.add((it.parcel, message.at)) }
+        if event is :canceled(it) { @canceled.add(it.order) }
         shares = event.shares()
         for id in event.orders() {
-          @order.add_amount(id, shares.count(share => share.order == id))
-          if event.move() is not none { @moved.add(id) }
+          @order.add(id)
+          if event.move() is not none {
+            @moved.add_amount(id, shares.count(share => share.order == id))
+          }
         }
       }
     }
