@@ -21,7 +21,7 @@ test "a buyer gets one story, by item" {
       "Blue mug (2 of 3): shipped.",
       "Blue lamp: shipped.",
       "Blue mug (1 of 3): delayed from Fri 5 Mar to Mon 22 Mar.",
-      "Blue lamp: back at the warehouse.",
+      "Blue lamp: waiting to be sent again.",
       "Blue lamp: brought forward from Fri 5 Mar to Thu 4 Mar.",
       "Blue mug (1 of 3): canceled.",
       "Blue mug (2 of 3): delivered.",

@@ -39,7 +39,7 @@ test "a mug that had left before the scan waits again, until an earlier scan tur
     expect counts(ann) == [1, 0, 0, 0]
     world.carrier(2, scanned("A"))
     expect story(ann)
-      == ["Blue mug: shipped.", "Blue mug: back at the warehouse.", "Blue mug: shipped."]
+      == ["Blue mug: shipped.", "Blue mug: waiting to be sent again.", "Blue mug: shipped."]
   })
 }
 

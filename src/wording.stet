@@ -10,7 +10,7 @@ pub fn for_buyer(line: Line, change: Change) -> Text {
     :shipped(it) => (it.quantity, "shipped")
     :delivered(it) => (it.quantity, "delivered")
     :canceled(it) => (it.quantity, "canceled")
-    :waiting_again(it) => (it.quantity, "back at the warehouse")
+    :waiting_again(it) => (it.quantity, "waiting to be sent again")
     :delayed(it) => (it.quantity, "delayed {from_to(it.was, it.now)}")
     :earlier(it) => (it.quantity, "brought forward {from_to(it.was, it.now)}")
   }
