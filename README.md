@@ -72,7 +72,8 @@ line. All but `canceled` may have a `note` for agents.
 |-|-|-|-|
 | `packed` | warehouse | `parcel`, `contents`, `expected` | These units went into the parcel. |
 | `repacked` | warehouse | `from`, `to`, `contents`, `expected` | They changed parcels, and any others stayed. |
-| `unpacked` | warehouse | `from`, `contents`, `expected` | They came out, or the parcel was lost. `expected` is for all of those items' unpacked units. |
+| `unpacked` | warehouse | `from`, `contents`, `expected` | They were taken out. `expected` is for all of those items' unpacked units. |
+| `lost` | warehouse | `from`, `contents`, `expected` | The whole parcel has gone missing. Its units count as `unpacked`. |
 | `backordered` | warehouse | `order`, `item`, `expected` | The item's unpacked units have a new day. |
 | `scanned` | its carrier | `parcel`, and optionally `expected` | The parcel is on its way. |
 | `delayed` | its carrier, or a warehouse | `parcel`, `expected` | The parcel has a new day. |

@@ -98,7 +98,8 @@ fn may_post(who: Who, message: Message) -> Bool {
   claim if message.event.value is :canceled(_) { result == (who is :shop) }
 
   match message.event.value {
-    :packed(_) | :repacked(_) | :unpacked(_) | :backordered(_) => who is :holder(:warehouse(_))
+    :packed(_) | :repacked(_) | :unpacked(_) | :lost(_) | :backordered(_) =>
+      who is :holder(:warehouse(_))
     :scanned(it) => who.carries(it.parcel)
     :delayed(it) => who.carries(it.parcel) or who is :holder(:warehouse(_))
     :delivered(it) => who.carries(it.parcel)

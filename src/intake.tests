@@ -2,7 +2,7 @@ import server/scenarios
 import ./january { mugs, order_mugs }
 import ./scenes {
   backordered, repacked, story, unpacked, buyer_of, canceled, counts, days, delayed, delivered,
-  line, packed, partners, post_order, quoted, say, scanned, shop, with_server, worker,
+  line, lost, packed, partners, post_order, quoted, say, scanned, shop, with_server, worker,
 }
 
 with scenarios
@@ -63,6 +63,7 @@ test "each sender speaks only for its own part" {
       (packed("A", [("1001", "mug", 1)]), "depot"),
       (repacked("A", "B", [("1001", "mug", 1)]), "depot"),
       (unpacked("A", [("1001", "mug", 1)]), "depot"),
+      (lost("A", [("1001", "mug", 1)]), "depot"),
       (backordered("1001", "mug", 9), "depot"),
       (scanned("A"), "swift"),
       (delayed("A", 9), "depot swift"),

@@ -17,6 +17,7 @@ pub type Event =
   | delayed(Delay)
   | delivered(Delivery)
   | canceled(Share)
+  | lost(Unpacking)
 
 pub Event is Json { tag = :member("type") }
 
@@ -49,7 +50,7 @@ pub fn Event.shares(self) -> List<Share> {
   match self {
     :packed(it) => it.contents
     :repacked(it) => it.contents
-    :unpacked(it) => it.contents
+    :unpacked(it) | :lost(it) => it.contents
     :canceled(share) => [share]
     :backordered(_) | :scanned(_) | :delayed(_) | :delivered(_) => []
   }
@@ -60,7 +61,7 @@ pub fn Event.move(self) -> (Parcel?, Parcel?, [Share])? {
   match self {
     :packed(it) => (none, it.parcel, it.contents)
     :repacked(it) => (it.from, it.to, it.contents)
-    :unpacked(it) => (it.from, none, it.contents)
+    :unpacked(it) | :lost(it) => (it.from, none, it.contents)
     :backordered(_) | :scanned(_) | :delayed(_) | :delivered(_) | :canceled(_) => none
   }
 }
@@ -81,7 +82,7 @@ pub fn Event.parcels(self) -> List<Parcel> {
   match self {
     :packed(it) => [it.parcel]
     :repacked(it) => [it.from, it.to]
-    :unpacked(it) => [it.from]
+    :unpacked(it) | :lost(it) => [it.from]
     :scanned(it) => [it.parcel]
     :delayed(it) => [it.parcel]
     :delivered(it) => [it.parcel]
@@ -99,7 +100,7 @@ pub fn Message.report(self) -> (Parcel, Progress)? {
     }
     :delayed(it) => (it.parcel, Progress { estimate: @estimate_if_possible(it.expected) })
     :delivered(it) => (it.parcel, Progress { delivered_at: @at })
-    :unpacked(_) | :backordered(_) | :canceled(_) => none
+    :unpacked(_) | :lost(_) | :backordered(_) | :canceled(_) => none
   }
 }
 
@@ -116,7 +117,7 @@ pub fn Message.needed_estimate(self) -> Estimate? {
   match @event.value {
     :packed(it) => @estimate(it.expected)
     :repacked(it) => @estimate(it.expected)
-    :unpacked(it) => @estimate(it.expected)
+    :unpacked(it) | :lost(it) => @estimate(it.expected)
     :backordered(it) => @estimate(it.expected)
     :scanned(_) | :delayed(_) | :delivered(_) | :canceled(_) => none
   }

@@ -58,7 +58,7 @@ pub fn Order.apply(edit self, entry: Int, message: Message) {
   match message.event.value {
     :packed(it) => @move(entry, it.contents, from: none, to: it.parcel)
     :repacked(it) => @move(entry, it.contents, from: it.from, to: it.to)
-    :unpacked(it) => {
+    :unpacked(it) | :lost(it) => {
       @move(entry, it.contents, from: it.from, to: none)
       for share in it.contents {
         if share.order == @id { @expect_unpacked(share.item, message.estimate(it.expected)) }

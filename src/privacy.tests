@@ -54,7 +54,7 @@ fn bundled_message(bundle: Bundle, message: Message) -> Message {
       it.contents = bundled_shares(bundle, it.contents)
       it.note = note
     }
-    :unpacked(it) => {
+    :unpacked(it) | :lost(it) => {
       it.contents = bundled_shares(bundle, it.contents)
       it.note = note
     }

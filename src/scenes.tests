@@ -97,6 +97,10 @@ pub fn unpacked(from: Str, shares: Shares, day: Int = 5) -> Text {
   "'type':'unpacked','from':{parcel(from)},{contents(shares)},{expected(day)}"
 }
 
+pub fn lost(from: Str, shares: Shares, day: Int = 5) -> Text {
+  "'type':'lost','from':{parcel(from)},{contents(shares)},{expected(day)}"
+}
+
 pub fn backordered(order: Str, item: Str, day: Int) -> Text {
   "'type':'backordered','order':'{order}','item':'{item}',{expected(day)}"
 }
