@@ -1,7 +1,10 @@
 // Tests of parcels that are lost, and may turn up again.
-import server/scenarios
+import json
+import server/scenarios { kill, start }
 import ./january { Cast, mugs, order_mugs }
-import ./scenes { counts, days, lost, scanned, story, with_server }
+import ./scenes {
+  canceled, counts, days, delivered, lost, packed, quoted, scanned, story, unpacked, with_server,
+}
 
 with scenarios
 
@@ -25,5 +28,157 @@ test "a lost mug waits to be sent again, by a day that has to be possible" {
     expect counts(cast.buyer) == [1, 0, 0, 0] and days(cast.buyer) == [(15, 1)]
     expect cast.trail().text_at("entries.3.message.type") == "lost"
     expect cast.post("x", "05", lost("A", mugs(1), day: 1)).text_at("error") == "impossible_day"
+  })
+}
+
+// What agents see of the lots, as in "1 delivered in A", and then of the held moves.
+fn Cast.traced(self) -> List<Text> {
+  item = json.parse(@agent.get("/orders/1001").json_at("items.0"))
+  var seen = List<Text>()
+  for lot in item.at("lots").items() {
+    place = lot.at("parcel").at("tracking").opt_text() else "no parcel"
+    stage = if lot.at("is_disputed").bool() { "disputed" } else { lot.at("stage").text() }
+    seen.push("{lot.at("quantity").int()} {stage} in {place}")
+  }
+
+  seen.sort()
+  for move in item.at("held").items() {
+    place = move.at("to").at("tracking").opt_text() else "no parcel"
+    seen.push("{move.at("quantity").int()} held for {place}")
+  }
+
+  seen
+}
+
+test "a lost mug that turns up is delivered, in whichever order that's posted" {
+  picks = [each(0..4), each(0..3), each(0..2), 0]
+  with_server(() => {
+    cast = order_mugs(1)
+    var posts: List<(Text, Text)> = [
+      ("02", packed("A", mugs(1), day: 8)),
+      ("02T01:00:00", scanned("A")),
+      ("04", lost("A", mugs(1), day: 15)),
+      ("06", delivered("A")),
+    ]
+
+    for pick in picks {
+      (at, event) = posts.remove(pick)
+      cast.tell(at, event)
+    }
+
+    told = story(cast.buyer)
+    if picks == [0, 0, 0, 0] { expect told == story_of_loss + ["Mug: delivered."] }
+    expect told.last() == "Mug: delivered." and told.count(it => it == "Mug: delivered.") == 1
+    expect story(cast.recipient, "/gift/updates").last()
+      == "Your gift has arrived, and there's no more to wait for."
+    expect cast.traced() == ["1 delivered in A"]
+  })
+}
+
+test "a mug that was taken out doesn't arrive with its old parcel" {
+  with_server(() => {
+    cast = order_mugs(1)
+    cast.pack_one()
+    cast.tell("02T01:00:00", scanned("A"))
+    cast.tell("04", unpacked("A", mugs(1), day: 15))
+    cast.tell("06", delivered("A"))
+    expect story(cast.buyer) == story_of_loss and cast.traced() == ["1 waiting in no parcel"]
+  })
+}
+
+test "a replacement goes on with its own parcel when the lost one turns up" {
+  with_server(() => {
+    cast = order_mugs(1)
+    cast.lose_one()
+    cast.tell("05", packed("B", mugs(1), day: 15))
+    cast.tell("05T01:00:00", scanned("B"))
+    (told, gift_news) = (story(cast.buyer), story(cast.recipient, "/gift/updates"))
+    cast.tell("06", delivered("A"))
+    expect story(cast.buyer) == told and story(cast.recipient, "/gift/updates") == gift_news
+    expect cast.traced() == ["1 shipped in B", "1 held for A"]
+    cast.tell("07", delivered("B"))
+    expect story(cast.buyer) == told + ["Mug: delivered."]
+  })
+}
+
+test "a lost mug counts once, however often its parcel is delivered" {
+  with_server(() => {
+    cast = order_mugs(2)
+    cast.lose_one()
+    told = story(cast.buyer)
+    cast.tell("06", delivered("A"))
+    kill()
+    start([])
+    cast.tell("06T01:00:00", delivered("A"))
+    expect story(cast.buyer) == told + ["Mug (1 of 2): delivered."]
+    expect counts(cast.buyer) == [1, 0, 1, 0]
+    cast.tell("07", packed("B", mugs(1), day: 15))
+    cast.tell("08", delivered("B"))
+    expect cast.traced() == ["1 delivered in A", "1 delivered in B"]
+  })
+}
+
+test "a lost mug that was canceled stays so when it turns up" {
+  with_server(() => {
+    cast = order_mugs(1)
+    cast.lose_one()
+    cast.tell("05", canceled("1001", "mug", 1))
+    (told, gift_news) = (story(cast.buyer), story(cast.recipient, "/gift/updates"))
+    cast.tell("06", delivered("A"))
+    expect story(cast.buyer) == told and story(cast.recipient, "/gift/updates") == gift_news
+    expect cast.traced() == ["1 canceled in no parcel", "1 held for A"]
+  })
+}
+
+test "a delivery at the moment of the loss finds the mug, and one before it is disputed" {
+  (at, mug) = each(("04T00:00:00", "1 delivered in A"), ("03T23:59:59", "1 disputed in no parcel"))
+  deliveries = each<List<Str>>([at], [at, "06"], ["06", at])
+  with_server(() => {
+    cast = order_mugs(2)
+    cast.lose_one()
+    for it in deliveries { cast.tell(it, delivered("A")) }
+    expect cast.traced() == [mug, "1 waiting in no parcel"]
+  })
+}
+
+test "a lost mug is delivered though a disputed one is unpacked beside it" {
+  with_server(() => {
+    cast = order_mugs(2)
+    cast.tell("01", packed("B", mugs(1), day: 8))
+    cast.tell("03", delivered("B"))
+    cast.tell("03T01:00:00", lost("B", mugs(1), day: 15))
+    cast.lose_one()
+    cast.tell("06", delivered("A"))
+    expect story(cast.buyer).last() == "Mug (1 of 2): delivered."
+    expect cast.traced() == ["1 delivered in A", "1 disputed in no parcel"]
+  })
+}
+
+test "a lost mug is delivered though its tracking number had been used before" {
+  with_server(() => {
+    cast = order_mugs(1)
+    cast.lose_one()
+    body = quoted("\{'id':'old','at':'2026-12-01T00:00:00Z',{delivered("A")}}")
+    expect cast.partners.swift.post("/messages", body).status() == 201
+    expect counts(cast.buyer) == [1, 0, 0, 0]
+    cast.tell("06", delivered("A"))
+    expect cast.traced() == ["1 delivered in A"]
+  })
+}
+
+test "a lost parcel is delivered when it's full and its order has no lines left" {
+  with_server(() => {
+    cast = order_mugs(1_000)
+    hundred_lines = List.filled(100, mugs(1)[0])
+    for n in 0..10 {
+      expect cast.post("p{n}", "02", packed("A", hundred_lines, day: 8)).status() == 201
+      expect cast.post("l{n}", "04", lost("A", hundred_lines, day: 15)).status() == 201
+    }
+
+    expect cast.post("x", "04", lost("A", mugs(1), day: 15)).text_at("error") == "order_full"
+    cast.tell("03", packed("A", List.filled_by(99, n => ("{n}", "mug", 1)), day: 8))
+    cast.tell("04", lost("A", [("99", "mug", 1)], day: 15))
+    cast.tell("06", delivered("A"))
+    expect counts(cast.buyer) == [0, 0, 1_000, 0]
   })
 }
