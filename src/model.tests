@@ -271,13 +271,14 @@ test "a packing arrives with just those deliveries that aren't over a day older,
 }
 
 // These histories are all about one item, so that its moves and deliveries often cross.
-type MugStep = move(unit: Few, to: Place, count: Few) | scan(Place) | deliver(Place)
+type MugStep = move(unit: Few, to: Place, count: Few) | scan(Place) | deliver(Place) | lose(Place)
 
 fn World.act_on_mugs(edit self, step: MugStep) {
   @act(match step {
     :move(unit, to, count) => :move([:anns_mugs], unit, to, count, 5)
     :scan(place) => :scan(place, none)
     :deliver(place) => :deliver(place)
+    :lose(place) => :lose(place, 5)
   })
 }
 
@@ -417,4 +418,107 @@ test "an order's moves and its cancellations each stop at 2,000, and stop nothin
       world = next
     }
   }
+}
+
+// What may be said of Ann's three mugs, true or not.
+type Report = move(Place, Place, Few) | loss(Place, Few) | delivery(Place)
+
+fn Report.message(self, number: Int, at: Few) -> Message? {
+  var world = World {}
+  match self {
+    :move(from, to, count) => world.allege(:anns_mugs, from, to, count)
+    :loss(from, count) => world.allege(:anns_mugs, from, :shelf, count)
+    :delivery(place) => if place is not :shelf {
+      world.report(:delivered(Delivery { parcel: box(place.name) }))
+    }
+  }
+
+  var event = copy (try world.messages.first()).event.value
+  if self is :loss(_, _) and event is :unpacked(it) { event = :lost(copy it) }
+  Message { id: "m{number}", at: hour(at), event: format.Flat(event) }
+}
+
+// How many mugs the reports leave in each place, which is negative if they take too many out.
+fn balances(reports: [(Report, Few)]) -> List<Int> {
+  var mugs: List<Int> = [3, 0, 0, 0]
+  for (report, at) in reports {
+    (from, to, count) = match report {
+      :move(from, to, count) => (from, to, count)
+      :loss(from, count) => {
+        deliveries = reports.filter(it => it.0 == :delivery(from)).map(it => it.1)
+        was_packed = reports.any(it => it.0 is :move(other, to, _) and to == from and other != to)
+        if was_packed and deliveries.min() is some(first) and first >= at { continue }
+        (from, Place.shelf, count)
+      }
+      :delivery(_) => continue
+    }
+
+    mugs[Int(from)] -= count
+    mugs[Int(to)] += count
+  }
+
+  mugs
+}
+
+// The same, once the held moves are added to where the service has the mugs.
+fn State.balances(self) -> List<Int> {
+  item = @item(:anns_mugs)
+  Place.all.map(place => {
+    parcel = if place is :shelf { none } else { some(box(place.name)) }
+    item.units.count_in(parcel)
+      + item.held.sum(move => if move.to == parcel { move.quantity } else { 0 })
+      - item.held.sum(move => if move.from == parcel { move.quantity } else { 0 })
+  })
+}
+
+test "a loss is packed again once, just while no delivery of its parcel is dated before it" (
+  reports: List<(Report, Few)>,
+) {
+  var state = State {}, placed_last = State {}
+  state.place("1")
+  for number, (report, at) in reports {
+    message = report.message(number, at) else continue
+    expect state.post(message) and placed_last.post(message)
+    expect state.balances() == balances(reports[..number + 1])
+  }
+
+  placed_last.place("1")
+  expect placed_last.balances() == balances(reports)
+}
+
+test "a lost parcel that turns up delivers what's still unpacked, and the buyer is told once" (
+  lost: Few,
+  meanwhile: List<Step>,
+  deliveries: Few,
+) {
+  // Parcel c is lost, and the steps that follow don't touch it.
+  var world = World {}, state = State {}
+  world.act(:move([:anns_mugs], 1, :c, lost, 5))
+  world.act(:lose(:c, 6))
+  for step in meanwhile {
+    if step is not :move(_, _, :c, _, _) | :deliver(:c) { world.act(step) }
+  }
+
+  before = world.units_of(:anns_mugs)
+  found = min(lost, before.count(unit => unit.place is :shelf and unit.stage is :waiting))
+  for order in ["1", "2"] { state.place(order) }
+  for message in world.messages { expect state.post(message) }
+  told = state.buyer_updates.size()
+  for _ in 0..deliveries {
+    world.report(:delivered(Delivery { parcel: box("c") }))
+    expect state.post(world.messages[world.messages.size - 1])
+  }
+
+  after = state.units_of(:anns_mugs)
+  expect count(after, :delivered) == count(before, :delivered) + found
+  expect state.buyer_updates.size() == told + min(found, 1)
+  expect after.count(unit => unit.place is :c) + state.item(:anns_mugs).held.sum(it => it.quantity)
+    == lost
+  expect after.all(unit => unit.place is not :c or unit.stage is :delivered)
+  for place in [Place.a, Place.b] {
+    expect stages(after.filter(it => it.place == place))
+      == stages(before.filter(it => it.place == place))
+  }
+
+  state.expect_whole_story(:anns_mugs)
 }

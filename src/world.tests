@@ -50,6 +50,7 @@ pub type Step =
   | deliver(Place)
   | backorder(Thing, Day)
   | cancel(Thing)
+  | lose(Place, Day)
 
 pub data Unit { thing: Thing, place: Place = :shelf, stage: Stage = :waiting, day: Int }
 
@@ -58,6 +59,7 @@ pub data World {
     Thing.all.flat_map(thing => List.filled(thing.quantity, Unit { thing, day: thing.promised })),
   scanned: Set<Place> = Set(),
   delivered: Set<Place> = Set(),
+  missing: List<(Place, Thing)> = [],  // each unit of a lost parcel that may still turn up
   messages: List<Message> = [],
 }
 
@@ -75,7 +77,7 @@ pub fn World.allege(edit self, thing: Thing, from: Place, to: Place, count: Int)
   }
 }
 
-fn World.report(edit self, event: Event) {
+pub fn World.report(edit self, event: Event) {
   n = @messages.size
   @messages.push(Message { id: "m{n}", at: hour(0) + 1s * n, event: format.Flat(event) })
 }
@@ -96,7 +98,10 @@ fn World.event_for(edit self, step: Step) -> Event? {
       :delayed(Delay { parcel: place.parcel(), expected: march(day) })
     }
     :deliver(place) => {
-      if not @units.any(unit => unit.place == place) or place is :shelf { return none }
+      if place is :shelf { return none }
+      @units = try @units_once_found(place)
+      if not @units.any(unit => unit.place == place) { return none }
+      @missing.retain(it => it.0 != place)
       @delivered.add(place)
       @change(place, unit => unit.stage = :delivered)
       :delivered(Delivery { parcel: place.parcel() })
@@ -110,7 +115,32 @@ fn World.event_for(edit self, step: Step) -> Event? {
       @units[at].stage = :canceled
       :canceled(thing.share(1))
     }
+    :lose(place, day) => @lose(place, day)
   }
+}
+
+fn World.lose(edit self, place: Place, day: Day) -> Event? {
+  inside = @units.filter(unit => unit.place == place).map(unit => unit.thing)
+  if inside.is_empty() or place is :shelf { return none }
+  if not @delivered.has(place) { @missing.extend(inside.map(thing => (place, thing))) }
+  for edit unit in @units {
+    if unit.place == place { unit.place = :shelf }
+  }
+
+  @change(:shelf, unit => if inside.has(unit.thing) { unit = Unit { thing: unit.thing, day } })
+  contents = Set.of(inside).map(thing => thing.share(inside.count(it => it == thing)))
+  :lost(Unpacking { from: place.parcel(), contents, expected: march(day) })
+}
+
+// Puts what was lost back in its parcel. Nothing is ever held in this world, so a parcel doesn't
+// turn up while too few units are waiting for it.
+fn World.units_once_found(self, parcel: Place) -> List<Unit>? {
+  var found = copy self
+  for (place, thing) in @missing {
+    if place == parcel { found.units[try found.find(thing, :shelf, :waiting)].place = parcel }
+  }
+
+  found.units
 }
 
 fn World.find(self, thing: Thing, place: Place, stage: Stage) -> Int? {
