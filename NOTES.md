@@ -6,10 +6,6 @@
   transit, so they stay delivered, and agents see them as disputed. Should the buyer be told?
 - **What if a packing arrives after its units were canceled?** They stay canceled, since the buyer
   has been told so. The packing is held, where agents see it.
-- **What if a parcel is written off as lost, and is delivered after that?** `unpacked` means both
-  "taken out" and "lost", so the units are taken to have left, and go on waiting. A separate `lost`
-  message would let that delivery count. One that's dated before the write-off does count, for good,
-  which trusts the two senders' clocks.
 - **Do carriers reuse tracking numbers?** A packing into a delivered parcel is refused, so its units
   can't be traced. If the first use was never reported delivered, the two are taken for one parcel,
   and share its scans and its delivery. Should a number start afresh after some time?
@@ -35,6 +31,8 @@
 6. A message that was accepted is in the trail for good, and counts once, however early, late or
    often it's sent.
 7. An impossible day in a new message never becomes the day that I expect.
+8. If my lost parcel is reported delivered while its units are still unpacked, I'm told that it was
+   delivered, once.
 
 ## Other rules
 - A unit is expected on its item's `promised` day until a message gives a day for the place where
@@ -55,6 +53,14 @@
 - A disputed unit is the first to be moved again. If it was wrongly called delivered, the item's
   next real delivery makes up for it, in whichever parcel, and isn't announced a second time.
   Readers then hear of the unit that's really still to come.
+- A lost parcel that turns up is packed again only with items that some message has packed into it.
+  Until one has, the `lost` is itself held. A delivery that's over a day older than all of those
+  packings was of an earlier use of the tracking number, and isn't the parcel's first.
+- That second packing takes waiting units before disputed ones. A replacement or a cancellation that
+  was posted before the delivery keeps its units, even if it's dated later. What's held has the
+  `entry` of the `lost`, and takes the next units to be unpacked.
+- If a delivery that's dated before the `lost` is posted late, the second packing is undone. Its
+  units stay delivered, and agents see them as disputed.
 - A recipient isn't told of canceled units, unless that leaves nothing to wait for.
 - A line for an item that the order doesn't have is ignored, and the rest of its message counts.
 - A refused message isn't in the trail, and its `id` can be used again.

@@ -73,7 +73,7 @@ line. All but `canceled` may have a `note` for agents.
 | `packed` | warehouse | `parcel`, `contents`, `expected` | These units went into the parcel. |
 | `repacked` | warehouse | `from`, `to`, `contents`, `expected` | They changed parcels, and any others stayed. |
 | `unpacked` | warehouse | `from`, `contents`, `expected` | They were taken out. `expected` is for all of those items' unpacked units. |
-| `lost` | warehouse | `from`, `contents`, `expected` | The whole parcel has gone missing. Its units count as `unpacked`. |
+| `lost` | warehouse | `from`, `contents`, `expected` | The whole parcel has gone missing. Its units count as `unpacked`, unless it turns up. |
 | `backordered` | warehouse | `order`, `item`, `expected` | The item's unpacked units have a new day. |
 | `scanned` | its carrier | `parcel`, and optionally `expected` | The parcel is on its way. |
 | `delayed` | its carrier, or a warehouse | `parcel`, `expected` | The parcel has a new day. |
@@ -82,6 +82,13 @@ line. All but `canceled` may have a `note` for agents.
 
 A message about an order or a parcel that isn't known yet is kept, and counts once it is. A move of
 units that aren't yet known to be there is held until they are. Only a cancellation never waits.
+
+If a lost parcel's first delivery is dated at or after the `lost`, its `contents` count as packed
+into it again at that moment, once, whichever message is posted first. That takes the item's unpacked
+units, which are then delivered. If too few are unpacked, because they were sent again or canceled,
+the rest is held, and a replacement goes on with its own parcel. It uses none of the order's lines,
+and is never a reason to refuse a delivery. A delivery that's dated before the `lost` counts as it
+does for `unpacked`: the units stay delivered, and agents see them as disputed.
 
 An `expected` day is impossible if `at` is at or after noon UTC on the following day, when it has
 ended everywhere, or if it's more than 730 days after the UTC date of `at`. A `scanned` or `delayed`
@@ -137,8 +144,11 @@ delivered. That good messages are accepted, and that the right units are deliver
 - That messages reach the right units, and leave the right ones waiting and shipped, in any order.
   Generated histories are run against a plain model of the world, both in order and shuffled
   (src/model.tests). A delivery can't be taken back, so a shuffled history's stages and days are
-  compared exactly only when its deliveries come last. For one item in any order, the last message
-  must leave just the right number delivered, unless more had been announced already.
+  compared exactly only when its deliveries come last, with a lost parcel's later ones last of all.
+  For one item in any order, the last message must leave just the right number delivered, unless
+  more had been announced already.
+- That a lost parcel which turns up is packed again once, delivers just what's still unpacked, and
+  is announced once (src/model.tests, src/recovery.tests).
 - Which packings a delivery counts for when a tracking number is reused, that a move which finds no
   units changes no stage, and where held moves take their units and at what cost (src/item.tests).
 - That an impossible day is refused or ignored, and any other is taken, for every type of message

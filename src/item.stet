@@ -25,6 +25,7 @@ pub data Item {
   units: Units,
   shelf_estimate: Estimate? = none,  // for the units that aren't in a parcel
   held: List<Move> = [],  // moves whose units aren't yet known to have reached their `from`
+  recovered: Set<Int> = Set(),  // the entries of the losses that have been packed again
 }
 
 pub fn Item.new(line: Line) -> Item { Item { line, units: Units(line.quantity, line.promised) } }
@@ -53,6 +54,20 @@ pub fn Item.move(edit self, move: Move) {
   for arrival in held.release(edit @held, move.from, at_hand) {
     _ = @units.move(move.from, arrival.place, arrival.units)
   }
+}
+
+// The same for many moves out of one place. The lots are searched once for each place that's
+// reached, however many of the moves lead there.
+pub fn Item.move_together(edit self, from: Parcel?, moves: [Move]) {
+  claim @continues(old self)
+
+  @held.extend(moves)
+  var arriving = Map<Parcel?, Size>()
+  for arrival in held.release(edit @held, from, @units.count_in(from)) {
+    arriving.get_or_insert(arrival.place, 0) += arrival.units
+  }
+
+  for place, units in arriving { _ = @units.move(from, place, units) }
 }
 
 pub fn Item.follow(edit self, progress_of: fn(Parcel) -> Progress) {

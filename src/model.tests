@@ -174,6 +174,14 @@ test "messages that come in order match the world, and are news only when it cha
   }
 }
 
+// Whether it's a lost parcel's delivery, but not its first. If that overtakes the first, it packs
+// the contents again too late, and what's delivered on that account can't be taken back.
+fn World.is_found_again(self, message: Message) -> Bool {
+  :delivered(delivery) = message.event.value else return false
+  @messages.any(it => it.event.value is :lost(loss) and loss.from == delivery.parcel)
+    and @messages.any(it => it.event == message.event and it.at < message.at)
+}
+
 test "messages that come twice and in any order end up matching the world" (
   steps: List<Step>,
   seed: u64,
@@ -184,7 +192,7 @@ test "messages that come twice and in any order end up matching the world" (
   var posts = world.messages + world.messages
   rng.shuffle(edit posts)
   if deliveries_come_last {
-    posts.sort_by(message => message.event.value is :delivered(_))
+    posts.sort_by(message => (message.event.value is :delivered(_), world.is_found_again(message)))
   }
 
   // The second order is placed partway through. Only the shop can be refused, and it tries again.

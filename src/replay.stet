@@ -4,8 +4,13 @@
 import ./parcel { Parcel }
 import ./terms { Quantity }
 
+// A recovery undoes a loss, as recovery.stet explains.
+pub type Kind = plain | loss | recovery
+
 // A move of some of an item's units, and when it was made. A missing parcel stands for the shelf.
 pub data Leg {
+  entry: Int,
+  kind: Kind,
   at: Moment,
   from: Parcel?,
   to: Parcel?,
@@ -13,10 +18,11 @@ pub data Leg {
   delivered_at: Moment? = none,  // the first delivery of `to` that counts for a move at that time
 }
 
-// This compares all that was posted, so that not even a tie depends on which was posted first.
+// This compares all that was posted, so that not even a tie depends on which was posted first. A
+// recovery is part of its delivery, so it comes after the other moves of that moment.
 fn Leg.is_before(self, other: Leg) -> Bool {
-  (@at, name_of(@from), name_of(@to), @quantity)
-    < (other.at, name_of(other.from), name_of(other.to), other.quantity)
+  (@at, @kind is :recovery, name_of(@from), name_of(@to), @quantity)
+    < (other.at, other.kind is :recovery, name_of(other.from), name_of(other.to), other.quantity)
 }
 
 fn name_of(place: Parcel?) -> (Str, Str) {
@@ -48,6 +54,15 @@ fn Stock.remove(edit self, wanted: Quantity) -> Stock {
   Stock { waiting, shipped, delivered }
 }
 
+// What was lost hadn't been delivered, so here the delivered units go last.
+fn Stock.recover(edit self, wanted: Quantity) -> Stock {
+  waiting = min(wanted, @waiting)
+  delivered = min(wanted - waiting, @delivered)
+  @waiting -= waiting
+  @delivered -= delivered
+  Stock { waiting, delivered }
+}
+
 fn Stock.add(edit self, more: Stock) {
   @waiting += more.waiting
   @shipped += more.shipped
@@ -71,7 +86,14 @@ fn Stop.final_stock(self) -> Stock {
 }
 
 // A leg whose places are numbered, since thousands may be searched for the next one to make.
-data Step { at: Moment, from: Size, to: Size, quantity: Quantity, delivered_at: Moment? }
+data Step {
+  kind: Kind,
+  at: Moment,
+  from: Size,
+  to: Size,
+  quantity: Quantity,
+  delivered_at: Moment?,
+}
 
 const shelf = 0
 
@@ -87,7 +109,14 @@ pub fn stocks_after(
   var steps = legs.map(leg => {
     from = copy numbers.get_or_insert(leg.from, numbers.size)
     to = copy numbers.get_or_insert(leg.to, numbers.size)
-    Step { at: leg.at, from, to, quantity: leg.quantity, delivered_at: leg.delivered_at }
+    Step {
+      kind: leg.kind,
+      at: leg.at,
+      from,
+      to,
+      quantity: leg.quantity,
+      delivered_at: leg.delivered_at,
+    }
   })
 
   var stops = numbers.map((place, _) => Stop {
@@ -111,7 +140,13 @@ fn next_step(steps: [Step], stops: [Stop]) -> Int? {
 
 fn make(step: Step, edit stops: [Stop]) {
   stops[step.from].catch_up(step.at)
-  var moved = stops[step.from].stock.remove(step.quantity)
+  edit stock = stops[step.from].stock
+  var moved = if step.kind is :recovery {
+    stock.recover(step.quantity)
+  } else {
+    stock.remove(step.quantity)
+  }
+
   if step.to == shelf { moved.shelve() }
 
   edit stop = stops[step.to]

@@ -8,7 +8,7 @@ fn Place.parcel(self) -> Parcel? {
 }
 
 fn leg(at: Int, from: Place, to: Place, quantity: Quantity = 1) -> Leg {
-  Leg { at: hour(at), from: from.parcel(), to: to.parcel(), quantity }
+  Leg { entry: 1, kind: :plain, at: hour(at), from: from.parcel(), to: to.parcel(), quantity }
 }
 
 // Three units were ordered, and only parcel c has been scanned, at 2 o'clock.

@@ -1,24 +1,32 @@
 // Brings an order's units up to date with their parcels. What a report means for a unit depends on
 // when the unit was in that parcel, and either may turn up late, so this goes back to the trail.
+import ./held
 import ./item { Item }
 import ./order { Order }
 import ./parcel { Parcel, Progress, packing_allowance }
-import ./replay { Leg }
+import ./recovery
+import ./replay { Kind, Leg }
 import ./state { State }
-import ./terms { Id, Quantity }
+import ./terms { Id }
 
 pub fn review(state: State, edit order: Order) {
   claim order.continues(old order)
 
-  var legs = legs_by_item(state, order)
+  var legs = legs_by_item(state, order.id)
   for edit item in order.items {
     review_item(state, edit item, legs.swap_remove(item.line.item) else [])
   }
 }
 
-fn review_item(state: State, edit item: Item, take legs: List<Leg>) {
+fn review_item(state: State, edit item: Item, take posted: List<Leg>) {
   claim item.continues(old item)
 
+  recoveries = recovery.due(posted)
+  recovery.update(edit item, posted, recoveries)
+  posted.append(recoveries)
+
+  // The replay could give a held move units that are known to have gone elsewhere.
+  legs = held.left_out_of(posted, item.held)
   undelivered =
     Set.of(legs.filter_map(leg => if leg.delivered_at is none { copy leg.to } else { none }))
   stocks = replay.stocks_after(item.line.quantity, legs, parcel => first_scan(state, parcel))
@@ -32,41 +40,31 @@ fn review_item(state: State, edit item: Item, take legs: List<Leg>) {
   item.units.restage(stocks)
 }
 
-// The moves that have been made. What's still held is left out, or the replay could give it units
-// that are known to have gone elsewhere.
-fn legs_by_item(state: State, order: Order) -> Map<Id, List<Leg>> {
-  var legs = Map<Id, List<Leg>>(), held = held_by_entry(order)
-  for row in state.trail.all_with_key(it => it.moved, order.id) {
+// Every move that has been posted, whether it was made or is held.
+fn legs_by_item(state: State, order: Id) -> Map<Id, List<Leg>> {
+  var legs = Map<Id, List<Leg>>()
+  for row in state.trail.all_with_key(it => it.moved, order) {
     :posted(message) = row.value().deed else panic("only a message moves units")
     (from, to, contents) = message.event.value.move() else panic("only a move is in that index")
+    kind: Kind = if message.event.value is :lost(_) { :loss } else { :plain }
     delivered_at = if to is some(parcel) { first_delivery(state, parcel, message.at) } else { none }
     for share in contents {
-      if share.order != order.id { continue }
-      var unmade = 0
-      if edit held.get((row.key(), share.item)) is some(units) {
-        unmade = min(units, share.quantity)
-        units -= unmade
+      if share.order != order { continue }
+      leg = Leg {
+        entry: row.key(),
+        kind,
+        at: message.at,
+        from,
+        to,
+        quantity: share.quantity,
+        delivered_at,
       }
 
-      quantity = Quantity.of(share.quantity - unmade) else continue
-      leg = Leg { at: message.at, from, to, quantity, delivered_at }
       legs.get_or_insert(share.item, []).push(leg)
     }
   }
 
   legs
-}
-
-// How many units are held, for each entry of the trail and item.
-fn held_by_entry(order: Order) -> Map<(Int, Id), Int> {
-  var held = Map<(Int, Id), Int>()
-  for item in order.items {
-    for move in item.held {
-      held.get_or_insert((move.entry, item.line.item), 0) += move.quantity
-    }
-  }
-
-  held
 }
 
 fn first_scan(state: State, parcel: Parcel) -> Moment? {

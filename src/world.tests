@@ -137,7 +137,9 @@ fn World.lose(edit self, place: Place, day: Day) -> Event? {
 fn World.units_once_found(self, parcel: Place) -> List<Unit>? {
   var found = copy self
   for (place, thing) in @missing {
-    if place == parcel { found.units[try found.find(thing, :shelf, :waiting)].place = parcel }
+    if place == parcel {
+      found.units[try found.find(thing, :shelf, :waiting)].place = parcel
+    }
   }
 
   found.units
