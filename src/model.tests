@@ -530,3 +530,19 @@ test "a lost parcel that turns up delivers what's still unpacked, and the buyer 
 
   state.expect_whole_story(:anns_mugs)
 }
+
+test "an order that's placed after its messages is delivered what it would have been before" (
+  lost: Few,
+  steps: List<MugStep>,
+  extra_packings: List<(Place, Few)>,
+) {
+  var world = World {}, state = State {}, placed_last = State {}
+  for step in [MugStep.move(1, :c, lost), :lose(:c)] + steps { world.act_on_mugs(step) }
+  for (to, count) in extra_packings { world.allege(:anns_mugs, :shelf, to, count) }
+
+  state.place("1")
+  for message in world.messages { expect state.post(message) and placed_last.post(message) }
+  placed_last.place("1")
+  expect stages_by_place(placed_last.units()) == stages_by_place(state.units())
+  expect placed_last.balances() == state.balances()
+}

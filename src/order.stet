@@ -2,6 +2,8 @@
 import ./item { Item, Line, Move }
 import ./message { Message, Share }
 import ./parcel { Estimate, Parcel }
+import ./recovery
+import ./replay { Leg }
 import ./terms { Id }
 import ./units { Lot }
 
@@ -71,6 +73,12 @@ pub fn Order.apply(edit self, entry: Int, message: Message) {
     }
     :scanned(_) | :delayed(_) | :delivered(_) => {}
   }
+}
+
+pub fn Order.recover(edit self, code: Str, leg: Leg) {
+  claim @continues(old self)
+
+  if edit @item(code) is some(item) { recovery.make(edit item, [leg]) }
 }
 
 fn Order.move(edit self, entry: Int, contents: [Share], from: Parcel?, to: Parcel?) {

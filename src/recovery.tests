@@ -3,7 +3,8 @@ import json
 import server/scenarios { kill, start }
 import ./january { Cast, mugs, order_mugs }
 import ./scenes {
-  canceled, counts, days, delivered, lost, packed, quoted, scanned, story, unpacked, with_server,
+  canceled, counts, days, delivered, lost, packed, partners, quoted, scanned, story, unpacked,
+  with_server,
 }
 
 with scenarios
@@ -98,6 +99,19 @@ test "a replacement goes on with its own parcel when the lost one turns up" {
     expect cast.traced() == ["1 shipped in B", "1 held for A"]
     cast.tell("07", delivered("B"))
     expect story(cast.buyer) == told + ["Mug: delivered."]
+  })
+}
+
+test "a lost mug that turned up isn't sent again, though its order is placed after all that" {
+  with_server(() => {
+    var world = partners()
+    world.warehouse(1, packed("A", mugs(1)))
+    world.warehouse(2, lost("A", mugs(1)))
+    world.carrier(3, delivered("A"))
+    world.warehouse(4, packed("B", mugs(1)))
+    cast = order_mugs(1)
+    expect story(cast.buyer) == ["Mug: delivered."]
+    expect cast.traced() == ["1 delivered in A", "1 held for B"]
   })
 }
 

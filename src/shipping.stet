@@ -40,6 +40,25 @@ fn review_item(state: State, edit item: Item, take posted: List<Leg>) {
   item.units.restage(stocks)
 }
 
+// A recovery, and the entry of the trail that brought the news of it.
+pub data Find { entry: Int, item: Id, recovery: Leg }
+
+// The order's recoveries, latest news first. An order that's placed late has to make each in its
+// turn, or a replacement that was posted afterwards would take its units.
+pub fn finds(state: State, order: Id) -> List<Find> {
+  var found = List<Find>()
+  for item, posted in legs_by_item(state, order) {
+    for leg in recovery.due(posted) {
+      parcel = leg.to else panic("a recovery is into a parcel")
+      deliveries = state.trail.all_by(it => it.delivery).under(parcel).from((parcel, leg.at))
+      delivery = deliveries.keys().min() else panic("a recovery has a delivery")
+      found.push(Find { entry: max(leg.entry, delivery), item, recovery: leg })
+    }
+  }
+
+  found.sorted_by(find => -find.entry)
+}
+
 // Every move that has been posted, whether it was made or is held.
 fn legs_by_item(state: State, order: Id) -> Map<Id, List<Leg>> {
   var legs = Map<Id, List<Leg>>()
