@@ -163,4 +163,5 @@ delivered. That good messages are accepted, and that the right units are deliver
 - That a message counts once, and is saved together with its updates, through races, crashes and a
   full disk.
 - The wording, the agents' views, and the largest parcel, longest journey and most held moves that
-  the limits allow (test/largest.stet).
+  the limits allow (test/largest.stet). The costliest lost parcel is left to slow/largest_loss.stet,
+  which says how to run it.

@@ -130,7 +130,9 @@ fn shift(edit lots: List<Lot>, from: (Parcel?, Stage), to: (Parcel?, Stage), wan
   var left = wanted
   for at in 0..lots.size {
     if left == 0 { break }
-    if lots[at].parcel != from.0 or lots[at].stage != from.1 { continue }
+
+    // There may be thousands of lots, and stages are quicker to compare than parcels.
+    if lots[at].stage != from.1 or lots[at].parcel != from.0 { continue }
     lot = lots[at]
     units = min(left, lot.units)
     lots[at] = Lot { units, parcel: to.0, stage: to.1, day: lot.day }

@@ -4,60 +4,11 @@
 // The parcel has 100 orders of 100 items, each a gift for someone else. Every name is as long as it
 // may be, and every order has used up its moves on held repackings, which take the most room.
 import exec
-import json { Json }
-import settings
+import json
 import web
-
-const shop_key: Literal = "the-key-of-the-shop-under-test"
-
-data Parcel is Json { carrier: Text, tracking: Text }
-data Share is Json { order: Text, item: Text, quantity: Int }
-
-data Line is Json {
-  item: Text,
-  name: Text,
-  quantity: Int = 9_999,
-  unit_price_cents: Int = 1_000_000_000_000,
-  promised: Text = "2020-03-05",
-  gift_for: Text,
-}
-
-fn long(name: Str) -> Text { name.pad_start(64, 'x') }
-fn parcel(tracking: Str) -> Parcel { Parcel { carrier: long("swift"), tracking: long(tracking) } }
-
-fn start() -> exec.Child {
-  program = settings.program("PROGRAM") else panic("PROGRAM isn't set")
-  options = exec.Start {
-    output: :pipe,
-    settings: [exec.EnvVar { name: "SHOP_KEY", value: "{shop_key}" }],
-    overrides: exec.any_environment(),
-  }
-
-  :started(server) = exec.start(program, options) else panic("the server didn't start")
-  if Exec.stream(server, :output)?.next() is none { panic("the server didn't start") }
-  server
-}
-
-fn client(key: Str) -> web.Client {
-  url = settings.url("URL") else panic("URL isn't set")
-  web.Client { site: web.site(url), auth: web.bearer_from_secret(copy key, url), timeout: 60s }
-}
-
-fn with_key(holder: json.Whole) -> web.Client {
-  client(client(shop_key).post_json<json.Tree>("/keys", holder).at("key").text())
-}
-
-fn message(id: Str, kind: Str) -> json.Writer {
-  json.object().put("id", id).put("at", "2020-01-01T00:00:00Z").put("type", kind)
-}
-
-fn send(sender: web.Client, body: json.Whole) { _ = sender.post_json<json.Tree>("/messages", body) }
-
-fn place(shop: web.Client, order: Str, items: List<Line>) {
-  _ = shop.post_json<json.Tree>(
-    "/orders",
-    json.object().put("id", order).put("items", items).finish(),
-  )
+import ./rig {
+  Line, Share, client, expect_size, long, message, parcel, place, repacking, send, shop_key, start,
+  with_key,
 }
 
 fn fill_order(shop: web.Client, depot: web.Client, order: Str) {
@@ -81,11 +32,6 @@ fn fill_order(shop: web.Client, depot: web.Client, order: Str) {
   }
 }
 
-fn expect_size(reader: web.Client, path: Url, list: Str, size: Int) {
-  found = reader.get_json<json.Tree>(path).at(list).items().count()
-  if found != size { panic("there are {found} {list}, and not {size}") }
-}
-
 // A hundred orders share 2,000 parcels in turn, and the scan of the first is posted after them all.
 fn make_longest_journey(shop: web.Client, depot: web.Client, swift: web.Client) {
   line = Line { item: long("mug"), name: "Mug", gift_for: "bo" }
@@ -107,10 +53,6 @@ fn make_longest_journey(shop: web.Client, depot: web.Client, swift: web.Client) 
   expect_size(buyer, "/order/updates", "updates", 0)
   send(swift, message("3", "scanned").put("parcel", parcel("leg-0")).finish())
   expect_size(buyer, "/order/updates", "updates", 1)
-}
-
-fn repacking(id: Str, from: Str, to: Str) -> json.Writer {
-  message(id, "repacked").put("from", parcel(from)).put("to", parcel(to))
 }
 
 fn send_mugs(depot: web.Client, take move: json.Writer, order: Str, lines: Size, quantity: Int) {

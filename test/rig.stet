@@ -1,0 +1,71 @@
+// What the scripts use to start the built server and call it.
+import exec
+import json { Json }
+import settings
+import web
+
+pub const shop_key: Literal = "the-key-of-the-shop-under-test"
+
+pub data Parcel is Json { carrier: Text, tracking: Text }
+pub data Share is Json { order: Text, item: Text, quantity: Int }
+
+pub data Line is Json {
+  item: Text,
+  name: Text,
+  quantity: Int = 9_999,
+  unit_price_cents: Int = 1_000_000_000_000,
+  promised: Text = "2020-03-05",
+  gift_for: Text,
+}
+
+pub fn long(name: Str) -> Text { name.pad_start(64, 'x') }
+
+pub fn parcel(tracking: Str) -> Parcel {
+  Parcel { carrier: long("swift"), tracking: long(tracking) }
+}
+
+pub fn start() -> exec.Child {
+  program = settings.program("PROGRAM") else panic("PROGRAM isn't set")
+  options = exec.Start {
+    output: :pipe,
+    settings: [exec.EnvVar { name: "SHOP_KEY", value: "{shop_key}" }],
+    overrides: exec.any_environment(),
+  }
+
+  :started(server) = exec.start(program, options) else panic("the server didn't start")
+  if Exec.stream(server, :output)?.next() is none { panic("the server didn't start") }
+  server
+}
+
+pub fn client(key: Str) -> web.Client {
+  url = settings.url("URL") else panic("URL isn't set")
+  web.Client { site: web.site(url), auth: web.bearer_from_secret(copy key, url), timeout: 60s }
+}
+
+pub fn with_key(holder: json.Whole) -> web.Client {
+  client(client(shop_key).post_json<json.Tree>("/keys", holder).at("key").text())
+}
+
+pub fn message(id: Str, kind: Str) -> json.Writer {
+  json.object().put("id", id).put("at", "2020-01-01T00:00:00Z").put("type", kind)
+}
+
+pub fn send(sender: web.Client, body: json.Whole) {
+  _ = sender.post_json<json.Tree>("/messages", body)
+}
+
+pub fn place(shop: web.Client, order: Str, items: List<Line>) {
+  _ = shop.post_json<json.Tree>(
+    "/orders",
+    json.object().put("id", order).put("items", items).finish(),
+  )
+}
+
+pub fn expect_size(reader: web.Client, path: Url, list: Str, size: Int) {
+  found = reader.get_json<json.Tree>(path).at(list).items().count()
+  if found != size { panic("there are {found} {list}, and not {size}") }
+}
+
+pub fn repacking(id: Str, from: Str, to: Str) -> json.Writer {
+  message(id, "repacked").put("from", parcel(from)).put("to", parcel(to))
+}
