@@ -1,8 +1,9 @@
 import server/scenarios
 import ./january { mugs, order_mugs }
 import ./scenes {
-  backordered, repacked, story, unpacked, buyer_of, canceled, counts, days, delayed, delivered,
-  line, lost, packed, partners, post_order, quoted, say, scanned, shop, with_server, worker,
+  Shares, backordered, repacked, story, unpacked, buyer_of, canceled, counts, days, delayed,
+  delivered, line, lost, packed, partners, post_order, quoted, say, scanned, shop, with_server,
+  worker,
 }
 
 with scenarios
@@ -142,7 +143,9 @@ test "repacked units follow their new parcel, and leave the others behind" {
   })
 }
 
-test "the units of a lost parcel can be canceled once they're unpacked" {
+test "packed units can be canceled once they're unpacked or lost" {
+  mugs: Shares = [("1001", "mug", 2)]
+  write_off = each(unpacked("A", mugs, day: 12), lost("A", mugs, day: 12))
   with_server(() => {
     _ = post_order("1001", [line("mug", 2)])
     ann = buyer_of("1001")
@@ -150,7 +153,7 @@ test "the units of a lost parcel can be canceled once they're unpacked" {
     world.warehouse(1, packed("A", [("1001", "mug", 2)]))
     world.carrier(2, scanned("A"))
     expect say(shop(), "c1", 3, canceled("1001", "mug", 1)).status() == 409
-    world.warehouse(4, unpacked("A", [("1001", "mug", 2)], day: 12))
+    world.warehouse(4, write_off)
     expect say(shop(), "c1", 5, canceled("1001", "mug", 1)).status() == 201
     expect counts(ann) == [1, 0, 0, 1] and days(ann) == [(12, 1)]
   })

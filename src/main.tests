@@ -4,9 +4,9 @@ import server/access_test { Customer }
 import server/request_search
 import server/scenarios { TestClient, anonymous }
 import ./scenes {
-  backordered, unpacked, buyer_of, canceled, counts, delayed, delivered, gift_line, line, packed,
-  partners, post_order, quoted, recipient_of, repacked, say, scanned, shop, story, with_server,
-  worker,
+  backordered, unpacked, buyer_of, canceled, counts, delayed, delivered, gift_line, line, lost,
+  packed, partners, post_order, quoted, recipient_of, repacked, say, scanned, shop, story,
+  with_server, worker,
 }
 
 with scenarios
@@ -62,6 +62,7 @@ fn set_up_customer(name: Str, mugs: Int) -> Customer {
     (depot, backordered(order, item, 20)),
     (swift, delivered(a)),
     (shop(), canceled(order, item, 1)),
+    (depot, lost(b, [(order, item, 1)])),
   ] {
     expect say(sender, "{name}-{hour}", hour, event.replace("swift", swift.name)).status() == 201
   }
@@ -112,6 +113,28 @@ test "when a packing and a cancellation want the last unit, only one gets it" {
       409 => ["Blue mug: delivered."]
       else => panic("the cancellation was neither made nor refused")
     }
+  })
+}
+
+test "when a loss and two deliveries are posted at once, the mug is delivered once" {
+  with_server(() => {
+    _ = post_order("1001", [line("mug", 2)])
+    var world = partners()
+    world.warehouse(1, packed("A", [("1001", "mug", 1)]))
+    posts = [
+      (copy world.depot, lost("A", [("1001", "mug", 1)])),
+      (copy world.swift, delivered("A")),
+      (copy world.swift, delivered("A")),
+    ]
+
+    statuses = simulate(
+      only: [],
+      () => tasks.map_index(3, n => say(posts[n].0, "x{n}", 2 + n, posts[n].1).status()),
+    )
+    expect statuses == [201, 201, 201]
+    ann = buyer_of("1001")
+    expect story(ann) == ["Blue mug (1 of 2): delivered."] and counts(ann) == [1, 0, 1, 0]
+    expect worker("agent", "sam").get("/orders/1001").json_at("items.0.held") == "[]"
   })
 }
 

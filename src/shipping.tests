@@ -56,7 +56,7 @@ test "a disputed mug doesn't make the waiting one beside it look shipped" {
   })
 }
 
-test "a packing of mugs that aren't there sends no shipped mug back to the warehouse" {
+test "a packing of mugs that aren't there leaves no shipped mug waiting again" {
   with_server(() => {
     _ = post_order("1001", [line("mug", 3)])
     var world = partners()
