@@ -1,26 +1,9 @@
 # Notes
 
 ## Open questions
-- **What if a repacking arrives after its parcel was delivered?** It shows that some units which we
-  called delivered weren't in the parcel. The spec says that nothing delivered goes back into
-  transit, so they stay delivered, and agents see them as disputed. Should the buyer be told?
-- **What if a packing arrives after its units were canceled?** They stay canceled, since the buyer
-  has been told so. The packing is held, where agents see it.
-- **Do carriers reuse tracking numbers?** A packing into a delivered parcel is refused, so its units
-  can't be traced. If the first use was never reported delivered, the two are taken for one parcel,
-  and share its scans and its delivery. Should a number start afresh after some time?
-- **Are warehouses and carriers trusted not to flood it?** They have no quota, and nothing expires.
-  Each change of the fullest parcel's day keeps megabytes of updates in memory.
-- **When has a unit shipped?** The spec has no "packed" state. Here a packed unit is still waiting,
-  until its carrier first scans the parcel.
-- **What if a late repacking shows that a unit had left its parcel before the scan?** Then it never
-  shipped, so it's waiting again, and the buyer reads "back at the warehouse". That trusts the
-  warehouse's clock against the carrier's. Should a few minutes' difference be let go?
-- **May a recipient's news hint at which part of a gift is larger?** If one message changes the days
-  of several parts, the news depends on their sizes, since equal parts that trade days are no news.
-  No count is ever given. Hiding that too would mean announcing trades that change nothing.
-- **How do updates reach people?** The spec names no channel. Readers fetch them with a key that the
-  shop gives them, and nothing is mailed or pushed.
+- **What if a warehouse finds a lost parcel, and posts `packed` for it again?** The delivery then
+  packs the `lost` contents once more, as the ticket says. That takes any other unpacked units of the
+  item and calls them delivered, or else is held. Should such a packing stand in for the delivery's?
 
 ## Rules that must always hold
 1. My waiting, shipped, delivered and canceled units add up to the quantity that I ordered.

@@ -104,6 +104,22 @@ bytes. An order has up to 100 items of 9,999 units, and takes 2,000 lines of mov
 those, 2,000 cancellations. Past either, it gets 409 `order_full`. A message has up to 100 lines, and
 a parcel takes 100 orders.
 
+## Limits
+- **Only agents see a dispute.** If a late message shows that a delivered unit had left its parcel,
+  it stays delivered, and the buyer isn't told. Likewise a packing that follows a cancellation is
+  held, and the units stay canceled.
+- **Times go by `at`.** The clocks of warehouses and carriers are trusted against each other, with no
+  allowance but the two above.
+- **A unit has shipped at its parcel's first scan.** Until then it's waiting, even if it's packed. If
+  a late move shows that it had left the parcel before that scan, it's waiting again.
+- **A tracking number never starts afresh.** If its first use was never reported delivered, a second
+  is taken for the same parcel, and shares its scans and its delivery.
+- **Partners are trusted, and have no quota.** Nothing expires, and each change of the fullest
+  parcel's day keeps megabytes of updates in memory.
+- **A recipient's news may depend on the sizes of a gift's parts,** since equal parts that trade days
+  are no news. It never gives a count.
+- **Readers fetch their updates,** with a key that the shop gives them. Nothing is mailed or pushed.
+
 ## What's proved, and what isn't
 
 **Proved of every route's change to the data,** and checked again as it's saved (src/state.stet):
@@ -153,11 +169,12 @@ delivered. That good messages are accepted, and that the right units are deliver
   units changes no stage, and where held moves take their units and at what cost (src/item.tests).
 - That an impossible day is refused or ignored, and any other is taken, for every type of message
   and on both sides of each bound (src/model.tests).
+- That an order's moves and its cancellations each stop at 2,000, and stop nothing else.
 - In the generated histories, that each buyer and recipient is told of every real change of day, and
   only for their own items, and that "your gift" and "part of your gift" are right.
 - That a generated journey reads the same to a recipient when each unit is swapped for a bundle of
   other things, with other prices and notes, and that no route tells two such gifts apart
-  (src/privacy.tests). They do learn that a gift comes in parts, and NOTES.md has a question on that.
+  (src/privacy.tests). They do learn that a gift comes in parts.
 - That each key opens only its own routes and its own order, and saves nothing if it's revoked or
   replaced in the middle of a request.
 - That a message counts once, and is saved together with its updates, through races, crashes and a
