@@ -1,9 +1,9 @@
 # Notes
 
 ## Open questions
-- **What if a warehouse finds a lost parcel, and posts `packed` for it again?** The delivery then
-  packs the `lost` contents once more, as the ticket says. That takes any other unpacked units of the
-  item and calls them delivered, or else is held. Should such a packing stand in for the delivery's?
+- **Has a recipient whose gift had shipped before the outbox existed already heard of it?** They've
+  had no notice confirmed, so they count as not having heard. They get its delays and its arrival,
+  but nothing if it's lost and then canceled. Should they be told of that too?
 
 ## Rules that must always hold
 1. My waiting, shipped, delivered and canceled units add up to the quantity that I ordered.
@@ -16,6 +16,11 @@
 7. An impossible day in a new message never becomes the day that I expect.
 8. If my lost parcel is reported delivered while its units are still unpacked, I'm told that it was
    delivered, once.
+9. If the shop mails and confirms my notices, I'm never left with out-of-date news, even when a
+   message comes between the fetch and the confirmation, and no confirmed change is offered again.
+10. A notice tells me of a new day only for units that are still to come, and only if that differs
+    from what I was last sent.
+11. A recipient's notice gives away no more of the gift than their own updates may.
 
 ## Other rules
 - A unit is expected on its item's `promised` day until a message gives a day for the place where
@@ -44,6 +49,15 @@
   `entry` of the `lost`, and takes the next units to be unpacked.
 - If a delivery that's dated before the `lost` is posted late, the second packing is undone. Its
   units stay delivered, and agents see them as disputed.
+- Only a `packed` stands in for that second packing, and each of its units does so once, for the
+  latest loss before it. It doesn't until some move of the item into the parcel is dated at or before
+  the `lost`. Till then it's taken for the packing that was lost, so that its units are delivered.
+- An order that was stored with both packings is put right by its next message. A unit that was
+  wrongly called delivered stays so, and agents see it as disputed.
+- A reader's `version` starts at 0, and rises by one with each message that changes how many of their
+  units have some stage and day, even if that's no news. Other readers' units don't move it.
+- Confirming a version that had no notice moves the starting point, but isn't a recipient's first
+  notice. A negative `version` gets 400.
 - A recipient isn't told of canceled units, unless that leaves nothing to wait for.
 - A line for an item that the order doesn't have is ignored, and the rest of its message counts.
 - A refused message isn't in the trail, and its `id` can be used again.
