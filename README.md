@@ -88,7 +88,9 @@ into it again at that moment, once, whichever message is posted first. That take
 units, which are then delivered. If too few are unpacked, because they were sent again or canceled,
 the rest is held, and a replacement goes on with its own parcel. It uses none of the order's lines,
 and is never a reason to refuse a delivery. A delivery that's dated before the `lost` counts as it
-does for `unpacked`: the units stay delivered, and agents see them as disputed.
+does for `unpacked`: the units stay delivered, and agents see them as disputed. A `packed` into the
+lost parcel, dated after the `lost` and no later than the delivery, stands in for that many of the
+item's units that the delivery would pack again, whichever is posted first.
 
 An `expected` day is impossible if `at` is at or after noon UTC on the following day, when it has
 ended everywhere, or if it's more than 730 days after the UTC date of `at`. A `scanned` or `delayed`
@@ -163,8 +165,8 @@ delivered. That good messages are accepted, and that the right units are deliver
   compared exactly only when its deliveries come last, with a lost parcel's later ones last of all.
   For one item in any order, the last message must leave just the right number delivered, unless
   more had been announced already.
-- That a lost parcel which turns up is packed again once, delivers just what's still unpacked, and
-  is announced once (src/model.tests, src/recovery.tests).
+- That a lost parcel which turns up is packed again once, by its delivery or by a warehouse, delivers
+  just what's still unpacked, and is announced once (src/model.tests, src/recovery.tests).
 - Which packings a delivery counts for when a tracking number is reused, that a move which finds no
   units changes no stage, and where held moves take their units and at what cost (src/item.tests).
 - That an impossible day is refused or ignored, and any other is taken, for every type of message

@@ -33,7 +33,7 @@ pub fn release(edit moves: List<Move>, from: Parcel?, units: Size) -> List<Arriv
   arrivals
 }
 
-// What has been made of the legs, given the moves that are still held.
+// What has been made of the legs, given the moves that haven't been.
 pub fn left_out_of(take legs: List<Leg>, moves: [Move]) -> List<Leg> {
   if moves.is_empty() { return legs }
 

@@ -26,6 +26,7 @@ pub data Item {
   shelf_estimate: Estimate? = none,  // for the units that aren't in a parcel
   held: List<Move> = [],  // moves whose units aren't yet known to have reached their `from`
   recovered: Set<Int> = Set(),  // the entries of the losses that have been packed again
+  stood_in: List<Move> = [],  // the parts of those that are left out, since a warehouse packed them
 }
 
 pub fn Item.new(line: Line) -> Item { Item { line, units: Units(line.quantity, line.promised) } }

@@ -465,7 +465,35 @@ fn balances(reports: [(Report, Few)]) -> List<Int> {
     mugs[Int(to)] += count
   }
 
+  for parcel in [Place.a, Place.b, Place.c] {
+    mugs[Int(parcel)] -= found_by_warehouse(reports, parcel)
+    mugs[Int(Place.shelf)] += found_by_warehouse(reports, parcel)
+  }
+
   mugs
+}
+
+// How many of the mugs that were lost from a parcel had been packed into it again when it arrived.
+fn found_by_warehouse(reports: [(Report, Few)], parcel: Place) -> Int {
+  arrival = reports.filter(it => it.0 == :delivery(parcel)).map(it => it.1).min() else return 0
+  var missing = 0, found = 0, was_packed = false
+  for now in 1..=arrival {
+    var newly_lost = 0
+    for (report, at) in reports {
+      if at != now { continue }
+      if report is :loss(from, count) and from == parcel { newly_lost += count }
+      if report is :move(from, to, count) and to == parcel and from != to {
+        was_packed = true
+        again = if from is :shelf { min(missing, count) } else { 0 }
+        missing -= again
+        found += again
+      }
+    }
+
+    if was_packed { missing += newly_lost }
+  }
+
+  found
 }
 
 // The same, once the held moves are added to where the service has the mugs.
@@ -479,9 +507,7 @@ fn State.balances(self) -> List<Int> {
   })
 }
 
-test "a loss is packed again once, just while no delivery of its parcel is dated before it" (
-  reports: List<(Report, Few)>,
-) {
+fn expect_balances(reports: [(Report, Few)]) {
   var state = State {}, placed_last = State {}
   state.place("1")
   for number, (report, at) in reports {
@@ -492,6 +518,30 @@ test "a loss is packed again once, just while no delivery of its parcel is dated
 
   placed_last.place("1")
   expect placed_last.balances() == balances(reports)
+}
+
+test "a loss is packed again once, just while no delivery of its parcel is dated before it" (
+  reports: List<(Report, Few)>,
+) {
+  expect_balances(reports)
+}
+
+test "a packing stands in for what was lost before it, among any other reports and in any order" (
+  counts: [Few; 3],
+  others: List<(Report, Few)>,
+  seed: u64,
+) {
+  var rng = random.new(seed)
+  var reports: List<(Report, Few)> = [
+    (:move(:shelf, :a, counts[0]), 1),
+    (:loss(:a, counts[1]), 1),
+    (:move(:shelf, :a, counts[2]), 2 + rng.below(2)),
+    (:delivery(:a), 3),
+  ]
+
+  reports.extend(others.first_items(6))
+  rng.shuffle(edit reports)
+  expect_balances(reports)
 }
 
 test "a lost parcel that turns up delivers what's still unpacked, and the buyer is told once" (

@@ -78,7 +78,7 @@ pub fn Order.apply(edit self, entry: Int, message: Message) {
 pub fn Order.recover(edit self, code: Str, leg: Leg) {
   claim @continues(old self)
 
-  if edit @item(code) is some(item) { recovery.make(edit item, [leg]) }
+  if edit @item(code) is some(item) { recovery.make_in_full(edit item, leg) }
 }
 
 fn Order.move(edit self, entry: Int, contents: [Share], from: Parcel?, to: Parcel?) {

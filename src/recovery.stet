@@ -1,9 +1,10 @@
 // A lost parcel may still be delivered. What was lost then counts as packed into it again, at that
-// moment, and such a packing is called a recovery. It has the trail's entry of its loss.
-import ./held
+// moment, and such a packing is called a recovery. It has the trail's entry of its loss. If a
+// warehouse found the parcel and posted a packing of its own, that stands in for so much of it.
 import ./item { Item, Move }
 import ./parcel { Parcel }
 import ./replay { Leg }
+import ./terms { Quantity }
 
 // The recoveries that one item's posted moves call for. A delivery that's too old for all of its
 // packings was of an earlier use of the tracking number, and so isn't the first.
@@ -25,41 +26,115 @@ pub fn due(posted: [Leg]) -> List<Leg> {
   })
 }
 
-// Makes each recovery that's due and hasn't been made. A delivery that's posted late may turn out
-// to be dated before a loss, so this also takes back any that's no longer due.
+// The packings into parcels that have turned up, if they're dated no later than that.
+fn packings_in_time(posted: [Leg], recoveries: [Leg]) -> List<Leg> {
+  delivered_at = Map.of(recoveries, leg => (copy leg.to, leg.at))
+  posted.filter(leg => leg.from is none and delivered_at.get(leg.to) is some(at) and leg.at <= at)
+}
+
+// The parts of the recoveries that these packings stand in for, by being dated after the loss.
+fn stand_ins(posted: [Leg], packings: [Leg]) -> List<Move> {
+  legs = (packings + losses_of_known_units(posted)).sorted_by(leg => (leg.at, leg.kind is :loss))
+  var packed_since = Map<Parcel?, Int>(), found = List<Move>()
+  for leg in reverse legs {
+    if leg.kind is :loss {
+      edit spare = packed_since.get(leg.from) else continue
+      quantity = Quantity.of(min(spare, leg.quantity)) else continue
+      spare -= quantity
+      found.push(Move { ..reversed(move_of(leg)), quantity })
+    } else {
+      packed_since.get_or_insert(leg.to, 0) += leg.quantity
+    }
+  }
+
+  found
+}
+
+// A loss that's dated before every move into its parcel takes the units of a later one. If that
+// packing stood in for the recovery too, the parcel would be delivered empty.
+fn losses_of_known_units(posted: [Leg]) -> List<Leg> {
+  var first_filled = Map<Parcel?, Moment>()
+  for leg in posted {
+    edit first = first_filled.get_or_insert(leg.to, leg.at)
+    if leg.at < first { first = leg.at }
+  }
+
+  posted.filter(
+    leg => leg.kind is :loss and first_filled.get(leg.from) is some(at) and at <= leg.at
+  )
+}
+
+// Makes as much of each recovery as is due and hasn't been made. A message that's posted late may
+// be a delivery from before the loss, or a packing that stands in, so this also takes back any
+// excess.
 pub fn update(edit item: Item, posted: [Leg], recoveries: [Leg]) {
   claim item.continues(old item)
 
-  mistaken = item.recovered.difference(Set.of(recoveries.map(leg => leg.entry)))
-  if not mistaken.is_empty() {
-    take_back(edit item, posted.filter(leg => mistaken.has(leg.entry)))
-  }
+  if recoveries.is_empty() and item.recovered.is_empty() { return }
+  losses = posted.filter(leg => item.recovered.has(leg.entry))
+  made = less(losses.map(loss => reversed(move_of(loss))), item.stood_in, move => move.entry)
 
-  make(edit item, recoveries.filter(leg => not item.recovered.has(leg.entry)))
+  packings = packings_in_time(posted, recoveries)
+  item.recovered = Set.of(recoveries.map(leg => leg.entry))
+  item.stood_in = stand_ins(posted, packings)
+  wanted = less(recoveries.map(leg => move_of(leg)), item.stood_in, move => move.entry)
+
+  take_back(edit item, less(made, wanted, move => move.entry), packings)
+  missing = less(wanted, made, move => move.entry)
+  if not missing.is_empty() { item.move_together(none, missing) }
 }
 
-pub fn make(edit item: Item, recoveries: [Leg]) {
+pub fn make_in_full(edit item: Item, recovery: Leg) {
   claim item.continues(old item)
 
-  if recoveries.is_empty() { return }
-  item.recovered.extend(recoveries.map(leg => leg.entry))
-  item.move_together(none, recoveries.map(leg => move_of(leg)))
+  item.recovered.add(recovery.entry)
+  item.move_together(none, [move_of(recovery)])
 }
 
 // What was still held is dropped, and what was made is lost again.
-fn take_back(edit item: Item, losses: [Leg]) {
+fn take_back(edit item: Item, excess: [Move], packings: [Leg]) {
   claim item.continues(old item)
 
-  entries = Set.of(losses.map(loss => loss.entry))
-  made = held.left_out_of(losses.map(loss => reversed(loss)), item.held)
-  item.held.retain(move => move.from is not none or not entries.has(move.entry))
-  item.recovered = item.recovered.difference(entries)
-  for parcel, legs in made.group_by(leg => copy leg.to) {
-    item.move_together(parcel, legs.map(leg => move_of(reversed(leg))))
+  if excess.is_empty() { return }
+  made = cancel_out(edit item.held, excess, move => (move.entry, move.from is none))
+  mistaken = made.filter(move => not item.recovered.has(move.entry))
+  replaced = made.filter(move => item.recovered.has(move.entry))
+
+  // A packing that's held gets the units that it stands in for where they are. On the shelf, an
+  // older held move would take them.
+  in_time = item.recovered.union(Set.of(packings.map(leg => leg.entry)))
+  spare = cancel_out(edit item.held, replaced, move => (copy move.to, in_time.has(move.entry)))
+  for parcel, moves in (mistaken + spare).group_by(move => copy move.to) {
+    item.move_together(parcel, moves.map(move => reversed(move)))
   }
 }
 
-fn reversed(leg: Leg) -> Leg { Leg { ..leg, from: leg.to, to: leg.from } }
+// Takes the units that they have in common out of both, and returns what's left of `moves`.
+fn cancel_out<K: Key + Copy>(
+  edit held: List<Move>,
+  moves: [Move],
+  key: fn(Move) -> K,
+) -> List<Move> {
+  left = less(moves, held, key)
+  held = less(held, moves, key)
+  left
+}
+
+// What's left of `moves` once the units of `others` are taken from the first with the same key.
+fn less<K: Key + Copy>(moves: [Move], others: [Move], key: fn(Move) -> K) -> List<Move> {
+  var owed = Map<K, Int>(), left = List<Move>()
+  for move in others { owed.get_or_insert(key(move), 0) += move.quantity }
+  for move in moves {
+    edit units = owed.get_or_insert(key(move), 0)
+    taken = min(units, move.quantity)
+    units -= taken
+    left.push(Move { ..move, quantity: Quantity.of(move.quantity - taken) else continue })
+  }
+
+  left
+}
+
+fn reversed(move: Move) -> Move { Move { ..move, from: move.to, to: move.from } }
 
 fn move_of(leg: Leg) -> Move {
   Move { entry: leg.entry, from: leg.from, to: leg.to, quantity: leg.quantity }

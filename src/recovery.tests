@@ -4,7 +4,7 @@ import server/scenarios { kill, start }
 import ./january { Cast, mugs, order_mugs }
 import ./scenes {
   canceled, counts, days, delivered, lost, packed, partners, quoted, scanned, story, unpacked,
-  with_server,
+  with_server, worker,
 }
 
 with scenarios
@@ -194,5 +194,95 @@ test "a lost parcel is delivered when it's full and its order has no lines left"
     cast.tell("04", lost("A", [("99", "mug", 1)], day: 15))
     cast.tell("06", delivered("A"))
     expect counts(cast.buyer) == [0, 0, 1_000, 0]
+  })
+}
+
+test "a warehouse's packing of a found mug stands in for the delivery's, whichever is posted first" {
+  at = each("04T00:00:01", "05", "06T00:00:00")
+  is_posted_late = each(false, true)
+  with_server(() => {
+    cast = order_mugs(2)
+    cast.lose_one()
+    if is_posted_late { cast.tell("06", delivered("A")) }
+    cast.tell(at, packed("A", mugs(1), day: 9))
+    if not is_posted_late { cast.tell("06", delivered("A")) }
+    expect cast.traced() == ["1 delivered in A", "1 waiting in no parcel"]
+
+    kill()
+    start([])
+    cast.tell("07", delivered("A"))
+    expect story(cast.buyer).filter(it => it.contains("delivered")) == ["Mug (1 of 2): delivered."]
+    expect days(cast.buyer) == [(15, 1)]
+    expect cast.traced() == ["1 delivered in A", "1 waiting in no parcel"]
+  })
+}
+
+test "a packing that's dated with the loss or after the delivery is of another mug" {
+  at = each("04T00:00:00", "06T00:00:01")
+  with_server(() => {
+    cast = order_mugs(2)
+    cast.lose_one()
+    cast.tell(at, packed("A", mugs(1), day: 9))
+    cast.tell("06", delivered("A"))
+    expect counts(cast.buyer) == [0, 0, 2, 0]
+  })
+}
+
+test "the delivery packs the lost mugs that the warehouse didn't" {
+  is_posted_late = each(false, true)
+  with_server(() => {
+    cast = order_mugs(5)
+    cast.tell("02", packed("A", mugs(3), day: 8))
+    cast.tell("04", lost("A", mugs(1) + mugs(2), day: 15))
+    if is_posted_late { cast.tell("06", delivered("A")) }
+    cast.tell("05", packed("A", mugs(2), day: 9))
+    if not is_posted_late { cast.tell("06", delivered("A")) }
+    expect counts(cast.buyer) == [2, 0, 3, 0] and days(cast.buyer) == [(15, 2)]
+    expect not cast.traced().any(it => it.contains("held") or it.contains("disputed"))
+  })
+}
+
+test "a found mug's late packing doesn't give it to a replacement, whenever the order is placed" {
+  is_placed_first = each(true, false)
+  with_server(() => {
+    if is_placed_first { _ = order_mugs(1) }
+    var world = partners()
+    world.warehouse(1, packed("A", mugs(1)))
+    world.warehouse(2, lost("A", mugs(1)))
+    world.carrier(4, delivered("A"))
+    world.warehouse(5, packed("B", mugs(1)))
+    world.warehouse(3, packed("A", mugs(1)))
+    if not is_placed_first { _ = order_mugs(1) }
+
+    item = worker("agent", "sam").get("/orders/1001")
+    expect item.text_at("items.0.lots.0.parcel.tracking") == "A"
+    expect item.int_at("items.0.units.delivered") == 1
+    expect item.int_at("items.0.held.size") == 1
+    expect item.text_at("items.0.held.0.to.tracking") == "B"
+  })
+}
+
+test "a found mug is delivered, once, though its first packing is posted last" {
+  with_server(() => {
+    cast = order_mugs(2)
+    cast.tell("04", lost("A", mugs(1), day: 15))
+    cast.tell("05", packed("A", mugs(1), day: 9))
+    cast.tell("06", delivered("A"))
+    expect cast.traced() == ["1 delivered in A", "1 waiting in no parcel"]
+    cast.pack_one()
+    expect cast.traced() == ["1 delivered in A", "1 waiting in no parcel"]
+  })
+}
+
+test "an order that's placed late gives a packing from after the delivery no found mug's place" {
+  with_server(() => {
+    var world = partners()
+    world.warehouse(1, packed("A", mugs(1)))
+    world.warehouse(2, lost("A", mugs(1)))
+    world.warehouse(3, packed("A", mugs(1)))
+    world.carrier(4, delivered("A"))
+    world.warehouse(5, packed("B", mugs(1)))
+    world.warehouse(6, packed("A", mugs(1)))
+    expect order_mugs(2).traced() == ["1 delivered in A", "1 waiting in B", "1 held for A"]
   })
 }

@@ -23,7 +23,7 @@ fn review_item(state: State, edit item: Item, take posted: List<Leg>) {
 
   recoveries = recovery.due(posted)
   recovery.update(edit item, posted, recoveries)
-  posted.append(recoveries)
+  posted.append(held.left_out_of(recoveries, item.stood_in))
 
   // The replay could give a held move units that are known to have gone elsewhere.
   legs = held.left_out_of(posted, item.held)
@@ -44,7 +44,8 @@ fn review_item(state: State, edit item: Item, take posted: List<Leg>) {
 pub data Find { entry: Int, item: Id, recovery: Leg }
 
 // The order's recoveries, latest news first. An order that's placed late has to make each in its
-// turn, or a replacement that was posted afterwards would take its units.
+// turn, or a replacement that was posted afterwards would take its units. They're in full,
+// and `review` takes back what a packing stands in for.
 pub fn finds(state: State, order: Id) -> List<Find> {
   var found = List<Find>()
   for item, posted in legs_by_item(state, order) {

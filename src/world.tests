@@ -171,6 +171,9 @@ fn World.move(edit self, things: [Thing], pick: Few, to: Place, count: Few, day:
         else break
       @units[at].place = to
       moved += 1
+
+      // A unit that's packed into the parcel that it was lost from is no longer missing.
+      if from is :shelf and @missing.find((to, thing)) is some(found) { _ = @missing.remove(found) }
     }
 
     if moved > 0 {
