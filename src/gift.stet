@@ -66,6 +66,18 @@ pub fn between(before: [Lot], after: [Lot]) -> List<GiftNews> {
 
   claim result.has(:arrived) == (has_arrived(after) and not has_arrived(before))
 
+  news_with(before, after, news.shifts(before, after))
+}
+
+// The same for a notice, which may span many messages.
+pub fn since(start: [Lot], now: [Lot], has_had_notice: Bool) -> List<GiftNews> {
+  // Nobody should first hear of a gift by its backorder or cancellation.
+  counts = tally(now)
+  if not has_had_notice and counts.shipped + counts.delivered == 0 { return [] }
+  news_with(start, now, news.coming_shifts(start, now))
+}
+
+fn news_with(before: [Lot], after: [Lot], shifts: [Shift]) -> List<GiftNews> {
   (was, now) = (tally(before), tally(after))
   var found = List<GiftNews>()
   match status(after) {
@@ -76,7 +88,6 @@ pub fn between(before: [Lot], after: [Lot]) -> List<GiftNews> {
   }
 
   if was.shipped == 0 and now.shipped > 0 { found.push(:on_its_way) }
-  shifts = news.shifts(before, after)
   for at, shift in shifts {
     invariant every done in shifts[..at] {
       any each in found { tells_of(each, done) }

@@ -94,13 +94,21 @@ pub fn between(before: [Lot], after: [Lot]) -> List<Change> {
     }
   }
 
+  changes_with(before, after, shifts(before, after))
+}
+
+// The same for a notice, which may span many messages.
+pub fn since(start: [Lot], now: [Lot]) -> List<Change> {
+  changes_with(start, now, coming_shifts(start, now))
+}
+
+fn changes_with(before: [Lot], after: [Lot], found: [Shift]) -> List<Change> {
   (was, now) = (tally(before), tally(after))
   var changes = List<Change>()
   if now.delivered > was.delivered { changes.push(:delivered(gain(was.delivered, now.delivered))) }
   if now.shipped > was.shipped { changes.push(:shipped(gain(was.shipped, now.shipped))) }
   if now.canceled > was.canceled { changes.push(:canceled(gain(was.canceled, now.canceled))) }
   if now.waiting > was.waiting { changes.push(:waiting_again(gain(was.waiting, now.waiting))) }
-  found = shifts(before, after)
   for at, shift in found {
     invariant every day: Date { told_from(changes, day) == shifted_from(found[..at], day) }
     invariant every day: Date { told_to(changes, day) == shifted_to(found[..at], day) }
@@ -194,6 +202,26 @@ pub fn shifts(before: [Lot], after: [Lot]) -> List<Shift> {
   }
 
   found
+}
+
+// The shifts, cut down to the units still to come that each new day has gained. Those from the
+// soonest old days come first, and so are kept.
+pub fn coming_shifts(start: [Lot], now: [Lot]) -> List<Shift> {
+  var gains = by_day(now.filter(lot => not lot.stage.is_final()))
+  for lot in start {
+    if not lot.stage.is_final() { gains.get_or_insert(lot.day, 0) -= lot.units }
+  }
+
+  var kept = List<Shift>()
+  for shift in shifts(start, now) {
+    gain = gains.get(shift.now) else 0
+    if gain <= 0 { continue }
+    quantity = min(shift.quantity, gain)
+    gains[shift.now] = gain - quantity
+    kept.push(Shift { ..shift, quantity })
+  }
+
+  kept
 }
 
 // The days on which `lots` has more units than `others`, and by how many, soonest first.

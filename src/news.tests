@@ -55,3 +55,28 @@ test "a delay is never an accident of which units were paired" (moves: List<(Day
     expect after.count(unit => unit.day <= it.was) < before.count(unit => unit.day <= it.was)
   }
 }
+
+test "a notice leaves out a new day whose units have been delivered or canceled" {
+  stage = each(Stage.delivered, Stage.canceled)
+  expect coming_shifts([lot(1, :shipped, 5)], [lot(1, stage, 9)]).is_empty()
+
+  // Nor does it help that another unit had that day all along.
+  start = [lot(1, :shipped, 5), lot(1, :shipped, 9)]
+  expect coming_shifts(start, [lot(1, stage, 9), lot(1, :shipped, 9)]).is_empty()
+}
+
+test "a notice's quantities are cut to what's still to come, and the soonest old days are kept" {
+  start = [lot(2, :shipped, 12), lot(2, :shipped, 6), lot(2, :shipped, 5)]
+  expect since(start, [lot(3, :delivered, 9), lot(3, :shipped, 9)]) == [
+    :delivered(Count { quantity: 3 }),
+    :delayed(shift(2, was: 5, now: 9)),
+    :delayed(shift(1, was: 6, now: 9)),
+  ]
+}
+
+test "while every unit is still to come, a notice says what one message would" (
+  moves: List<(Day, Day)>,
+) {
+  (start, now) = (moves.map(it => lot(1, :waiting, it.0)), moves.map(it => lot(1, :shipped, it.1)))
+  expect since(start, now) == between(start, now)
+}
