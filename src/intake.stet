@@ -2,6 +2,7 @@
 import error
 import server/saved_state { Tx }
 import ./item { Line }
+import ./mailing
 import ./message { Message }
 import ./order { Order }
 import ./parcel { packing_allowance }
@@ -100,6 +101,7 @@ fn settle(edit state: State, tx: Tx, entry: Int, id: Id, before: Order, take ord
   shipping.review(state, edit order)
   if order == before { return }
   telling.tell(edit state, entry, tx.now, before, order)
+  mailing.follow(edit state, before, order)
   state.orders.put(id, order)
 }
 

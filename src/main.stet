@@ -12,6 +12,7 @@ import ./agent
 import ./buyer
 import ./inbox
 import ./issuing
+import ./outbox
 import ./privacy
 import ./recipient
 import ./state { database }
@@ -19,6 +20,7 @@ import ./state { database }
 fn add_routes(edit router: http.Router<Who>) {
   inbox.add_routes(edit router)
   issuing.add_routes(edit router)
+  outbox.add_routes(edit router)
   buyer.add_routes(edit router)
   recipient.add_routes(edit router)
   agent.add_routes(edit router)

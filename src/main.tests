@@ -23,6 +23,7 @@ test "each route is only for its own kind of caller" {
       ("POST", "/keys", "\{'role':'agent','name':'al'}", "shop"),
       ("DELETE", "/keys/agent:al", "", "shop"),
       ("POST", "/messages", "\{'id':'x','at':'2027-03-01T00:00:00Z',{scanned("A")}}", "swift"),
+      ("GET", "/outbox", "", "shop"),
       ("GET", "/order", "", "buyer-1001"),
       ("GET", "/order/updates", "", "buyer-1001"),
       ("GET", "/gift", "", "bo"),
@@ -74,10 +75,11 @@ fn set_up_customer(name: Str, mugs: Int) -> Customer {
     _ = agent.get(path)
   }
 
+  _ = shop().get("/outbox")
   Customer {
     people,
     staff: [shop(), agent, depot, swift],
-    staff_only: ["/orders/*", "/parcels/*", "/messages", "/keys/*"],
+    staff_only: ["/orders/*", "/parcels/*", "/messages", "/keys/*", "/outbox/*"],
   }
 }
 

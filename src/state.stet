@@ -8,6 +8,7 @@ import ./message { Message }
 import ./news { Change }
 import ./order { Order }
 import ./parcel { Parcel, Progress }
+import ./reader { Reader, Snapshot }
 import ./terms { Id }
 import ./units
 
@@ -84,6 +85,24 @@ GiftUpdateIndexes is store.Indexes<(Text, Text, Int), GiftUpdate> {
   }
 }
 
+// A reader has none until their units first change. So version 0 is the order as it was placed, or
+// as it stood when the outbox was added.
+pub data Mailbox {
+  reader: Reader,
+  version: Int = 0,
+  start: Int = 0,                // the version that their notice starts from
+  has_had_notice: Bool = false,  // whether one has been confirmed
+  has_notice: Bool = false,
+}
+
+pub data MailboxIndexes { unsent: store.Index<Text> }  // by holder, if there's a notice
+
+MailboxIndexes is store.Indexes<Text, Mailbox> {
+  fn add_keys(edit self, holder: Text, mailbox: Mailbox) {
+    if mailbox.has_notice { @unsent.add(holder) }
+  }
+}
+
 pub type State {
   pub orders: store.Table<Text, Order> = store.Table(),
   pub parcels: store.Table<Parcel, Tracked> = store.Table(),
@@ -96,6 +115,11 @@ pub type State {
   pub gift_updates: store.Table<(Text, Text, Int), GiftUpdate, store.InMemory, GiftUpdateIndexes> =
     store.Table(),
   pub keys: store.Table<Text, IssuedKey, store.InMemory, KeyIndexes> = store.Table(),  // by holder
+
+  // By holder, and for a snapshot by version too. A reader has one for each version from their
+  // starting point on, except the latest, which is read from the order.
+  pub mailboxes: store.Table<Text, Mailbox, store.InMemory, MailboxIndexes> = store.Table(),
+  pub snapshots: store.Table<(Text, Int), Snapshot> = store.Table(),
 }
 
 pub State is store.Tables
@@ -129,7 +153,16 @@ pub proof fn new_state_is_valid() { claim State {}.is_valid() }
 pub State is saved_state.Stored {
   fn rules(before: State, after: State, edit tx: Tx) {
     // A new table won't compile until it's listed here.
-    State { orders, parcels: _, trail, buyer_updates, gift_updates, keys } = after
+    State {
+      orders,
+      parcels: _,
+      trail,
+      buyer_updates,
+      gift_updates,
+      keys,
+      mailboxes: _,
+      snapshots: _,
+    } = after
 
     same_lines = orders.all_changes(before.orders, (_, was, now) => {
       was is none or was.map(order => order.lines()) == now.map(order => order.lines())
