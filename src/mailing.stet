@@ -1,8 +1,13 @@
 // Keeps each reader's mailbox, which says whether they have a notice and where it starts from.
+import error
 import ./notice { Notice, Span }
 import ./order { Order }
-import ./reader { Snapshot, readers_of }
+import ./reader { Reader, Snapshot, readers_of }
 import ./state { Mailbox, State }
+import ./terms { Id }
+
+// Other writers wait for a confirmation, so it leaves any more old snapshots to the next one.
+const max_snapshots_removed = 10_000
 
 // Gives a new version to each reader whose units differ. Their old one is saved, since the shop may
 // have fetched it, and a fetch leaves no trace.
@@ -20,10 +25,14 @@ pub fn follow(edit state: State, before: Order, after: Order) {
   }
 }
 
+// The mailbox's starting point has to be older than its latest version.
 fn span_to(state: State, mailbox: Mailbox, take now: Snapshot) -> Span {
-  start = state.snapshots.get((mailbox.reader.id(), mailbox.start))
-    else panic("a starting point is kept while there's a later version")
+  start = past(state, mailbox.reader, mailbox.start)
   Span { reader: mailbox.reader, start, now, has_had_notice: mailbox.has_had_notice }
+}
+
+fn past(state: State, reader: Reader, version: Int) -> Snapshot {
+  state.snapshots.get((reader.id(), version)) else panic("it's kept from the starting point on")
 }
 
 pub fn notices(state: State, after: Str, limit: Int) -> List<Notice> {
@@ -37,4 +46,31 @@ fn notice_of(state: State, mailbox: Mailbox) -> Notice {
   })
 
   notice else panic("only a placed order has mailboxes")
+}
+
+// Makes this version the reader's starting point, unless a later one already is.
+pub fn confirm(edit state: State, id: Str, version: Int) {
+  reader = find_reader(state, id) else fail error.not_found("there's no such reader")
+  var mailbox = state.mailboxes.get(id) else Mailbox { reader }
+  if version > mailbox.version {
+    fail error.not_found("the reader hasn't reached that version")
+  }
+
+  if version <= mailbox.start { return }
+
+  now = state.orders.read(reader.order, order => reader.snapshot(order))
+    else panic("a reader's order has been placed")
+  is_latest = version == mailbox.version
+  sent = if is_latest { copy now } else { past(state, reader, version) }
+  mailbox.has_had_notice = mailbox.has_had_notice or span_to(state, mailbox, sent).has_news()
+  mailbox.start = version
+  mailbox.has_notice = not is_latest and span_to(state, mailbox, now).has_news()
+  state.mailboxes.put(id, mailbox)
+  _ = state.snapshots.remove_range(:between((id, 0), (id, version)), max_snapshots_removed)
+}
+
+fn find_reader(state: State, id: Str) -> Reader? {
+  order_id = try Id.of(try id.split(':').get(1))
+  readers = try state.orders.read(order_id, order => readers_of(order))
+  readers.first_where(reader => reader.id() == id)
 }

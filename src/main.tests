@@ -24,6 +24,7 @@ test "each route is only for its own kind of caller" {
       ("DELETE", "/keys/agent:al", "", "shop"),
       ("POST", "/messages", "\{'id':'x','at':'2027-03-01T00:00:00Z',{scanned("A")}}", "swift"),
       ("GET", "/outbox", "", "shop"),
+      ("POST", "/outbox/sent", "\{'reader':'buyer:1001','version':1}", "shop"),
       ("GET", "/order", "", "buyer-1001"),
       ("GET", "/order/updates", "", "buyer-1001"),
       ("GET", "/gift", "", "bo"),
@@ -76,6 +77,7 @@ fn set_up_customer(name: Str, mugs: Int) -> Customer {
   }
 
   _ = shop().get("/outbox")
+  _ = shop().post("/outbox/sent", quoted("\{'reader':'buyer:{order}','version':2}"))
   Customer {
     people,
     staff: [shop(), agent, depot, swift],

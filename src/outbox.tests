@@ -1,8 +1,9 @@
-import server/scenarios { Reply }
+import tasks
+import server/scenarios { Reply, kill, start }
 import ./january { Cast, mugs, order_mugs }
 import ./scenes {
-  backordered, canceled, delayed, delivered, gift_line, line, packed, partners, post_order, quoted,
-  repacked, scanned, shop, story, with_server,
+  backordered, canceled, delayed, delivered, gift_line, line, lost, packed, partners, post_order,
+  quoted, repacked, scanned, shop, story, with_server,
 }
 
 with scenarios
@@ -24,6 +25,16 @@ fn mail_for(reader: Str) -> Mail {
 }
 
 fn says(reader: Str) -> List<Text> { mail_for(reader).updates.map(update => copy update.text) }
+
+fn post_sent(reader: Str, version: Int) -> Reply {
+  shop().post("/outbox/sent", quoted("\{'reader':'{reader}','version':{version}}"))
+}
+
+fn Mail.confirm(self) { expect post_sent(@reader, @version).status() == 200 }
+
+fn confirm_all() {
+  for mail in fetch() { mail.confirm() }
+}
 
 fn Cast.ship_one(self) {
   @pack_one()
@@ -48,6 +59,9 @@ test "each reader has one notice, however often the day has changed" {
       == `{"type":"delayed","text":"Your gift is delayed from Fri 8 Jan to Mon 11 Jan.",`
         + `"was":"2027-01-08","now":"2027-01-11","is_whole_gift":true}`
     expect listed() == [buyer, bo] and shop().get("/outbox").body == outbox.body
+
+    mail_for(buyer).confirm()
+    expect listed() == [bo] and story(cast.buyer).size == 4
   })
 }
 
@@ -104,5 +118,135 @@ test "notices come in byte order, even of orders that are placed after their mes
     expect listed("?after=recipient:C:nobody") == ["recipient:a:bo"]
     expect listed("?after=c{"x".repeat(30_000)}").size == 4
     for limit in [0, 201] { expect shop().get("/outbox?limit={limit}").status() == 400 }
+  })
+}
+
+test "a notice that's confirmed late, after a restart, is put right by the next" {
+  with_server(() => {
+    cast = order_mugs(1)
+    cast.ship_one()
+    confirm_all()
+    cast.tell("03", delayed("A", 12))
+    stale = mail_for(buyer)
+    cast.tell("04", delayed("A", 8))
+    expect fetch().is_empty()
+
+    kill()
+    start([])
+    stale.confirm()
+    expect listed() == [buyer]
+    expect says(buyer) == ["Mug: brought forward from Tue 12 Jan to Fri 8 Jan."]
+    latest = mail_for(buyer)
+    for mail in [latest, stale, latest] {
+      mail.confirm()
+      expect fetch().is_empty()
+    }
+  })
+}
+
+test "a delivered mug's delay is left out, and the other mug's is told" {
+  with_server(() => {
+    cast = order_mugs(2)
+    cast.ship_one()
+    cast.tell("03", backordered("1001", "mug", 15))
+    expect fetch().all(mail => mail.expected == ["2027-01-08", "2027-01-15"])
+    confirm_all()
+    cast.tell("04", delayed("A", 9))
+    cast.tell("05", delivered("A"))
+    cast.tell("06", backordered("1001", "mug", 20))
+    expect says(buyer)
+      == ["Mug (1 of 2): delivered.", "Mug (1 of 2): delayed from Fri 15 Jan to Wed 20 Jan."]
+    expect says(bo) == [
+      "Part of your gift has arrived.",
+      "Part of your gift is delayed from Fri 15 Jan to Wed 20 Jan.",
+    ]
+  })
+}
+
+test "a delay of two mugs is told of the one that's still to come" {
+  with_server(() => {
+    cast = order_mugs(2)
+    cast.ship_one()
+    cast.tell("03", packed("B", mugs(1), day: 8))
+    cast.tell("04", scanned("B"))
+    expect fetch().all(mail => mail.expected == ["2027-01-08"])
+    confirm_all()
+    cast.tell("05", delayed("A", 12))
+    cast.tell("06", delayed("B", 12))
+    cast.tell("07", delivered("A"))
+    expect says(buyer)
+      == ["Mug (1 of 2): delivered.", "Mug (1 of 2): delayed from Fri 8 Jan to Tue 12 Jan."]
+    expect says(bo) == [
+      "Part of your gift has arrived.",
+      "Part of your gift is delayed from Fri 8 Jan to Tue 12 Jan.",
+    ]
+  })
+}
+
+test "a recipient whose first notice is confirmed after the gift was canceled hears of that" {
+  with_server(() => {
+    cast = order_mugs(1)
+    cast.ship_one()
+    first = mail_for(bo)
+    cast.tell("03", lost("A", mugs(1), day: 15))
+    cast.tell("04", canceled("1001", "mug", 1))
+    expect listed() == [buyer]
+    first.confirm()
+    expect says(bo) == ["Your gift is no longer coming."]
+  })
+}
+
+test "confirming a version that had no notice isn't a recipient's first" {
+  with_server(() => {
+    cast = order_mugs(1)
+    expect post_sent(bo, 0).status() == 200 and post_sent(bo, 1).status() == 404
+    cast.tell("02", backordered("1001", "mug", 15))
+    expect post_sent(bo, 1).status() == 200
+    cast.tell("03", canceled("1001", "mug", 1))
+    expect listed() == [buyer]
+  })
+}
+
+test "the shop pages past the readers it has confirmed, and can't confirm what doesn't exist" {
+  with_server(() => {
+    cast = order_mugs(1)
+    _ = post_order("1002", [gift_line("mug", 1, "bo")])
+    cast.tell("02", packed("A", [("1001", "mug", 1), ("1002", "mug", 1)], day: 8))
+    cast.tell("03", scanned("A"))
+    expect listed("?limit=3") == [buyer, "buyer:1002", bo]
+    page = fetch("?limit=3")
+    for mail in page { mail.confirm() }
+    expect listed("?after={bo}") == ["recipient:1002:bo"]
+
+    for ahead in [1, 1_000, 1 << 62] {
+      expect post_sent(buyer, page[0].version + ahead).status() == 404
+    }
+
+    strangers = [
+      "buyer:9", "recipient:1001:cy", "recipient:1001", "buyer:1001:bo", "agent:1001", "",
+    ]
+    for stranger in strangers { expect post_sent(stranger, 0).status() == 404 }
+    expect post_sent("buyer:{"9".repeat(100_000)}", 0).status() == 404
+    expect post_sent(buyer, -1).status() == 400
+  })
+}
+
+// This runs with a crash, a power loss, a full disk or a failed sync at each write in turn.
+test "whatever fails, two confirmations that race a delay leave just the delay to be told" {
+  with_server(() => {
+    cast = order_mugs(1)
+    cast.ship_one()
+    older = mail_for(buyer)
+    cast.tell("03", delayed("A", 9))
+    newer = mail_for(buyer)
+    replies = simulate(() => tasks.map_index(3, n => match n {
+      0 => post_sent(buyer, newer.version)
+      1 => post_sent(buyer, older.version)
+      else => cast.post("x", "04", delayed("A", 12))
+    }))
+
+    if replies[0].end is not :status(200) { newer.confirm() }
+    if replies[2].end is not :status(201) { _ = cast.post("x", "04", delayed("A", 12)) }
+    expect says(buyer) == ["Mug: delayed from Sat 9 Jan to Tue 12 Jan."]
   })
 }
