@@ -7,6 +7,7 @@ import server/http { Request }
 import server/verbs { Verbs }
 import ./access { Agent, Who }
 import ./item { Item, Line, Move }
+import ./mailing
 import ./message { Event, Message }
 import ./paging { Wanted }
 import ./parcel { Parcel }
@@ -21,7 +22,12 @@ pub fn add_routes(edit router: http.Router<Who>) {
 }
 
 // `unknown_items` are the codes that a warehouse gave for this order, and that aren't in it.
-data OrderView is Json { id: Id, items: List<ItemView>, unknown_items: List<Id> }
+data OrderView is Json {
+  id: Id,
+  items: List<ItemView>,
+  unknown_items: List<Id>,
+  unsent: List<Text>,
+}
 
 data ItemView is Json {
   line: format.Flat<Line>,
@@ -48,6 +54,7 @@ fn show_order(_: Agent, request: Request, id: Id) -> OrderView {
       id,
       items: order.items.map(item => item_view(state, item)),
       unknown_items: named.difference(Set.of(order.lines().map(line => copy line.item))).keys(),
+      unsent: mailing.unsent(state, order),
     }
   })
 }

@@ -79,3 +79,19 @@ test "a repacking that comes after the delivery leaves it standing, but disputed
     expect counts(ann) == [0, 0, 2, 0] and ann.get("/order/updates").int_at("updates.size") == 1
   })
 }
+
+test "an agent sees which of an order's readers have a notice" {
+  with_server(() => {
+    sam = worker("agent", "sam")
+    lines = [gift_line("mug", 1, "cy"), gift_line("hat", 1, "al"), gift_line("pen", 1, "bo")]
+    for order in ["1", "10"] { _ = post_order(order, lines) }
+    var world = partners()
+    world.warehouse(1, backordered("10", "hat", 9))
+    expect sam.get("/orders/1").json_at("unsent") == "[]"
+
+    world.warehouse(1, packed("A", [("1", "mug", 1), ("1", "pen", 1)]))
+    world.carrier(2, scanned("A"))
+    world.warehouse(3, backordered("1", "hat", 9))
+    expect sam.get("/orders/1").json_at("unsent") == `["buyer:1","recipient:1:bo","recipient:1:cy"]`
+  })
+}

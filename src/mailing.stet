@@ -48,6 +48,12 @@ fn notice_of(state: State, mailbox: Mailbox) -> Notice {
   notice else panic("only a placed order has mailboxes")
 }
 
+// The order's readers who have a notice, in the outbox's order.
+pub fn unsent(state: State, order: Order) -> List<Text> {
+  ids = readers_of(order).map(reader => reader.id())
+  ids.filter(id => state.mailboxes.get(id)?.has_notice == true).sorted()
+}
+
 // Makes this version the reader's starting point, unless a later one already is.
 pub fn confirm(edit state: State, id: Str, version: Int) {
   reader = find_reader(state, id) else fail error.not_found("there's no such reader")

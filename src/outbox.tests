@@ -62,6 +62,7 @@ test "each reader has one notice, however often the day has changed" {
 
     mail_for(buyer).confirm()
     expect listed() == [bo] and story(cast.buyer).size == 4
+    expect cast.agent.get("/orders/1001").json_at("unsent") == `["recipient:1001:bo"]`
   })
 }
 
