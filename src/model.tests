@@ -52,7 +52,12 @@ fn State.post(edit self, message: Message) -> Bool {
   true
 }
 
-fn count(units: [Unit], stage: Stage) -> Int { units.count(unit => unit.stage == stage) }
+// These are for other files, which can't see this one's methods.
+pub fn units_in(state: State) -> List<Unit> { state.units() }
+pub fn place(edit state: State, order: Str) { state.place(order) }
+pub fn post(edit state: State, message: Message) -> Bool { state.post(message) }
+
+pub fn count(units: [Unit], stage: Stage) -> Int { units.count(unit => unit.stage == stage) }
 fn stages(units: [Unit]) -> List<Int> { Stage.all.map(stage => count(units, stage)) }
 fn places(units: [Unit]) -> List<Int> { units.map(unit => Int(unit.place)).sorted() }
 
@@ -60,8 +65,8 @@ fn stages_by_place(units: [Unit]) -> List<(Int, Int)> {
   units.map(unit => (Int(unit.place), Int(unit.stage))).sorted()
 }
 
-fn all_days(units: [Unit]) -> List<Int> { units.map(unit => unit.day).sorted() }
-fn coming_days(units: [Unit]) -> List<Int> { all_days(units.filter(unit => unit.is_coming())) }
+pub fn all_days(units: [Unit]) -> List<Int> { units.map(unit => unit.day).sorted() }
+pub fn coming_days(units: [Unit]) -> List<Int> { all_days(units.filter(unit => unit.is_coming())) }
 
 // Checks that a buyer who has only read their updates knows what the service does.
 fn State.expect_whole_story(self, thing: Thing) {
@@ -126,7 +131,7 @@ fn is_all_on(units: [Unit], day: Int) -> Bool {
   units.all(unit => unit.day == day or unit.stage is :canceled)
 }
 
-fn arrival_news(was: [Unit], now: [Unit]) -> List<GiftNews> {
+pub fn arrival_news(was: [Unit], now: [Unit]) -> List<GiftNews> {
   if coming_days(was).is_empty() { return [] }
   if count(now, :canceled) == now.size { return [:canceled] }
   if coming_days(now).is_empty() { return [:arrived] }

@@ -1,0 +1,181 @@
+// Compares the outbox with a plain model that has a record for each unit, while a shop fetches and
+// confirms at generated moments.
+import json { Json }
+import random
+import time { Date }
+import ./model { all_days, arrival_news, coming_days, count }
+import ./news { Shift }
+import ./samples { march }
+import ./units { Stage }
+import ./world { Step, Thing, Unit, World }
+
+// In byte order.
+table Person | holder: Str       | order: Str | gift_for: Str {
+  ann        | "buyer:1"         | "1"        | ""
+  bo         | "buyer:2"         | "2"        | ""
+  anns_cy    | "recipient:1:cy"  | "1"        | "cy"
+  anns_cyd   | "recipient:1:cyd" | "1"        | "cyd"
+  bos_cy     | "recipient:2:cy"  | "2"        | "cy"
+}
+
+fn Person.is_buyer(self) -> Bool { @gift_for.is_empty() }
+
+fn Person.own(self, units: [Unit]) -> List<Unit> {
+  units.filter(it => it.thing.order == @order and (@is_buyer() or it.thing.gift_for == @gift_for))
+}
+
+// Every field that an update may have, but its text.
+data Said {
+  kind: Text,
+  item: Text? = none,
+  quantity: Int? = none,
+  was: Date? = none,
+  now: Date? = none,
+  is_whole_gift: Bool? = none,
+}
+
+Said is Json { kind as "type" }
+
+fn without(take days: List<Int>, others: [Int]) -> List<Int> {
+  for day in others {
+    if days.find(day) is some(at) { _ = days.remove(at) }
+  }
+
+  days
+}
+
+fn new_days(start: [Unit], now: [Unit]) -> List<Shift> {
+  old_days = without(all_days(start), all_days(now))
+  var gains = without(coming_days(now), coming_days(start)), told = Map<(Int, Int), Int>()
+  for at, day in without(all_days(now), all_days(start)) {
+    _ = gains.remove(gains.find(day) else continue)
+    told.increment((old_days[at], day))
+  }
+
+  // No day has gained a unit that's still to come without the reader's hearing of it.
+  expect gains.is_empty()
+  told.map((days, quantity) => Shift { quantity, was: march(days.0), now: march(days.1) })
+}
+
+fn day_said(shift: Shift) -> Said {
+  Said {
+    kind: if shift.now > shift.was { "delayed" } else { "earlier" },
+    was: shift.was,
+    now: shift.now,
+  }
+}
+
+fn item_news(item: Str, start: [Unit], now: [Unit]) -> List<Said> {
+  var said = List<Said>()
+  for stage in [Stage.delivered, Stage.shipped, Stage.canceled, Stage.waiting] {
+    quantity = count(now, stage) - count(start, stage)
+    kind = if stage is :waiting { "waiting_again" } else { stage.name }
+    if quantity > 0 { said.push(Said { kind, item, quantity }) }
+  }
+
+  said + new_days(start, now).map(it => Said { ..day_said(it), item, quantity: it.quantity })
+}
+
+// A person's units when the shop fetched a notice. With no version, it's their first starting
+// point.
+data Mailed { person: Person, version: Int?, units: List<Unit> }
+
+fn Mailed.news(self, now: [Unit]) -> List<Said> {
+  if @person.is_buyer() {
+    return Thing.all.flat_map(thing => {
+      item_news(
+        thing.item,
+        @units.filter(it => it.thing == thing),
+        now.filter(it => it.thing == thing),
+      )
+    })
+  }
+
+  if @version is none and now.all(unit => unit.stage is :waiting | :canceled) { return [] }
+  whole = now.size - count(now, :canceled)
+  json.decode<List<Said>>(json.encode(arrival_news(@units, now)))
+    + new_days(@units, now).map(it => Said { ..day_said(it), is_whole_gift: it.quantity == whole })
+}
+
+data Shop { starts: List<Mailed>, fetched: List<Mailed> = [] }
+
+fn Shop.new(units: [Unit]) -> Shop {
+  Shop { starts: Person.all.map(it => Mailed { person: it, version: none, units: it.own(units) }) }
+}
+
+fn Shop.fetch(edit self, state: State) {
+  var listed = notices(state, "", 200).reversed()
+  units = model.units_in(state)
+  for start in @starts {
+    now = start.person.own(units)
+    due = start.news(now)
+    order = state.orders.get(start.person.order)
+    is_unsent = order is some(it) and unsent(state, it).has(start.person.holder)
+    expect is_unsent == not due.is_empty()
+    if due.is_empty() {
+      // A buyer who has no notice knows the day of every unit that's still to come.
+      expect coming_days(now) == coming_days(start.units) or not start.person.is_buyer()
+      continue
+    }
+
+    notice = listed.pop() else panic("a notice is missing")
+    expect notice.reader == start.person.holder
+    expect notice.updates.map(update => update.decode<Said>()) == due
+    expect notice.expected == Set.of(coming_days(now)).map(day => march(day))
+    for earlier in @fetched.filter(it => it.person == start.person) {
+      expect earlier.version is some(version)
+        and (version < notice.version
+          or (version == notice.version and earlier.news(now).is_empty()))
+    }
+
+    @fetched.push_unique(Mailed { person: start.person, version: notice.version, units: now })
+  }
+
+  expect listed.is_empty()
+}
+
+fn Shop.confirm(edit self, edit state: State, mailed: Mailed) {
+  version = mailed.version else panic("it was fetched")
+  confirm(edit state, mailed.person.holder, version)
+  edit start = @starts[Int(mailed.person)]
+  if start.version is some(newest) and newest >= version { return }
+  start = mailed
+
+  // What can no longer be confirmed takes no room.
+  expect state.snapshots.all().under(mailed.person.holder).keys().all(key => key.1 >= version)
+}
+
+test "a notice says just what has changed since the last confirmed, whenever the shop confirms" (
+  steps: List<Step>,
+  seed: u64,
+  is_shuffled: Bool,
+  is_upgrade: Bool,
+) {
+  var world = World {}, state = State {}, rng = random.new(seed)
+  for step in steps.first_items(40) { world.act(step) }
+  if is_shuffled { rng.shuffle(edit world.messages) }
+
+  // Data from before the upgrade has neither of the outbox's tables.
+  model.place(edit state, "1")
+  stored = if is_upgrade { rng.below(world.messages.size + 1) } else { 0 }
+  for message in world.messages[..stored] { _ = model.post(edit state, message) }
+  state.mailboxes.clear()
+  state.snapshots.clear()
+
+  var shop = Shop(model.units_in(state))
+  shop.fetch(state)
+  for message in world.messages[stored..] {
+    if rng.below(3) == 0 { model.place(edit state, "2") }
+    expect model.post(edit state, message) or message.event.value is :canceled(_)
+    shop.fetch(state)
+    while rng.below(2) == 0 and rng.choice(shop.fetched.last_items(8)) is some(mailed) {
+      shop.confirm(edit state, mailed)
+      shop.fetch(state)
+    }
+  }
+
+  for mailed in copy shop.fetched { shop.confirm(edit state, mailed) }
+  shop.fetch(state)
+  for notice in notices(state, "", 200) { confirm(edit state, notice.reader, notice.version) }
+  expect notices(state, "", 200).is_empty()
+}
