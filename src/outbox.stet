@@ -1,5 +1,6 @@
 // The shop's routes for the notices that it mails to readers.
 import json { Json }
+import system
 import server/http { Request, Response }
 import server/verbs { Verbs }
 import ./access { Shop, Who }
@@ -9,7 +10,11 @@ import ./paging { WantedReaders }
 import ./state { database }
 
 pub fn add_routes(edit router: http.Router<Who>) {
-  router.read("GET /outbox", list)
+  // The longest page has some 400,000 updates, which take seconds and hundreds of megabytes.
+  router.with(http.Options { cpu: 10s, memory: system.no_limit }, group => {
+    group.read("GET /outbox", list)
+  })
+
   router.write("POST /outbox/sent", confirm)
 }
 

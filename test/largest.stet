@@ -7,8 +7,8 @@ import exec
 import json
 import web
 import ./rig {
-  Line, Share, client, expect_size, long, message, parcel, place, repacking, send, shop_key, start,
-  with_key,
+  Line, Share, client, confirm, expect_size, long, message, parcel, place, repacking, send,
+  shop_key, start, with_key,
 }
 
 fn fill_order(shop: web.Client, depot: web.Client, order: Str) {
@@ -121,6 +121,10 @@ fn main() {
   expect_size(agent, "/orders/{order}", "items", 100)
   expect_size(agent, "/orders/{order}/trail?limit=200", "entries", 200)
   expect_size(agent, "/parcels/{long("swift")}/{long("full")}/trail?limit=200", "entries", 102)
+
+  expect_size(shop, "/outbox?limit=200", "notices", 200)
+  confirm(shop, "buyer:{order}", 2)
+  expect_size(agent, "/orders/{order}", "unsent", 100)
 
   make_longest_journey(shop, depot, swift)
   release_most_moves(shop, depot)

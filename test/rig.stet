@@ -61,6 +61,11 @@ pub fn place(shop: web.Client, order: Str, items: List<Line>) {
   )
 }
 
+pub fn confirm(shop: web.Client, reader: Str, version: Int) {
+  sent = json.object().put("reader", reader).put("version", version).finish()
+  _ = shop.post_json<json.Tree>("/outbox/sent", sent)
+}
+
 pub fn expect_size(reader: web.Client, path: Url, list: Str, size: Int) {
   found = reader.get_json<json.Tree>(path).at(list).items().count()
   if found != size { panic("there are {found} {list}, and not {size}") }

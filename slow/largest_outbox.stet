@@ -1,0 +1,39 @@
+// Fetches and confirms the longest page of notices that the limits allow, on the built server. Each
+// of 200 orders has 100 items in 20 parcels, and every parcel has a new day of its own.
+//
+// It takes gigabytes of memory, so the gate leaves it out. Run it as slow/largest_loss.stet says.
+import exec
+import json { Json }
+import web
+import ../test/rig {
+  Line, Share, client, confirm, expect_size, long, message, parcel, place, send, shop_key, start,
+  with_key,
+}
+
+data Outbox is Json { notices: List<Notice> }
+data Notice { reader: Text, version: Int, updates: List<Update> }
+data Update {}
+
+fn main() {
+  server = start()
+  shop = client(shop_key)
+  depot = with_key(`{"role":"warehouse","name":"depot"}`)
+  items =
+    List.filled_by(100, n => Line { item: long("{n}"), name: "n".repeat(200), gift_for: "bo" })
+  for n in 0..200 {
+    order = long("{n}")
+    place(shop, order, items)
+    contents = items.map(line => Share { order, item: line.item, quantity: 1 })
+    for day in 10..30 {
+      packing = message("{n}-{day}", "packed").put("parcel", parcel("{n}-{day}"))
+      send(depot, packing.put("contents", contents).put("expected", "2020-03-{day}").finish())
+    }
+  }
+
+  page = shop.request("/outbox?limit=200", web.Request { max_body: 1 << 30 })
+  notices = page.parse_json<Outbox>().notices
+  if notices.sum(notice => notice.updates.size) != 400_000 { panic("some updates are missing") }
+  for notice in notices { confirm(shop, notice.reader, notice.version) }
+  expect_size(shop, "/outbox", "notices", 0)
+  if exec.stop(server, :term, 30s) is not :exited(0) { panic("the server didn't stop cleanly") }
+}
