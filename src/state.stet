@@ -153,16 +153,8 @@ pub proof fn new_state_is_valid() { claim State {}.is_valid() }
 pub State is saved_state.Stored {
   fn rules(before: State, after: State, edit tx: Tx) {
     // A new table won't compile until it's listed here.
-    State {
-      orders,
-      parcels: _,
-      trail,
-      buyer_updates,
-      gift_updates,
-      keys,
-      mailboxes: _,
-      snapshots: _,
-    } = after
+    State { orders, parcels: _, trail, buyer_updates, gift_updates, keys, mailboxes, snapshots } =
+      after
 
     same_lines = orders.all_changes(before.orders, (_, was, now) => {
       was is none or was.map(order => order.lines()) == now.map(order => order.lines())
@@ -201,6 +193,26 @@ pub State is saved_state.Stored {
 
     by_shop = keys.all_changes(before.keys, (_, _, _) => tx.user_id == shop_id)
     tx.guard_rule("only the shop issues and revokes keys", by_shop)
+
+    moves_on = mailboxes.all_changes(before.mailboxes, (_, was, now) => {
+      earlier = was else return true
+      now is some(later) and later.version >= earlier.version and later.start >= earlier.start
+    })
+
+    kept_moves_on = tx.keeps_rule("a reader's version and starting point never fall", moves_on)
+    proved require kept_moves_on
+
+    confirmed_by_shop = mailboxes.all_changes(before.mailboxes, (_, was, now) => {
+      tx.user_id == shop_id or now?.start == (was?.start else 0)
+    })
+
+    tx.guard_rule("only the shop confirms notices", confirmed_by_shop)
+
+    stays_confirmable = snapshots.all_changes(before.snapshots, ((holder, version), was, _) => {
+      was is none or (mailboxes.get(holder) is some(mailbox) and mailbox.start > version)
+    })
+
+    tx.guard_rule("a version is kept as it was until a later one is confirmed", stays_confirmable)
   }
 
   // A key may be revoked while a request that used it is still running.

@@ -30,6 +30,15 @@ fn is_allowed(user_id: Str, make_edit: fn(edit State)) -> Bool {
   })
 
   before.gift_updates.put(("new", "bo", 1), GiftUpdate { told, news: :arrived })
+  before.mailboxes.put("buyer:new", Mailbox {
+    reader: Reader { order: "new" },
+    version: 3,
+    start: 1,
+  })
+
+  for version in 0..3 {
+    before.snapshots.put(("buyer:new", version), Snapshot { items: [] })
+  }
 
   var after = copy before, tx = saved_state.fake_tx(user_id, hour(2))
   make_edit(edit after)
@@ -67,4 +76,24 @@ test "only the shop issues keys" {
   key = IssuedKey { holder: :agent(Named { name: "sam" }), hash: "00" }
   expect is_allowed("shop", state => state.keys.put("agent:sam", key))
   expect not is_allowed("agent:sam", state => state.keys.put("agent:sam", key))
+}
+
+fn may_move_mailbox(user_id: Str, version: Int, start: Int) -> Bool {
+  mailbox = Mailbox { reader: Reader { order: "new" }, version, start }
+  is_allowed(user_id, state => state.mailboxes.put("buyer:new", mailbox))
+}
+
+test "versions and starting points never fall, and only the shop confirms" {
+  expect may_move_mailbox("carrier:swift", version: 4, start: 1)
+  expect may_move_mailbox("shop", version: 3, start: 2)
+  expect not may_move_mailbox("carrier:swift", version: 3, start: 2)
+  expect not may_move_mailbox("shop", version: 2, start: 1)
+  expect not may_move_mailbox("shop", version: 3, start: 0)
+  expect not is_allowed("shop", state => state.mailboxes.remove("buyer:new"))
+}
+
+test "only the snapshots from before a starting point can go" {
+  version = each(0..3)
+  expect is_allowed("shop", state => state.snapshots.remove(("buyer:new", version)))
+    == (version == 0)
 }
