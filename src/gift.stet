@@ -2,7 +2,7 @@
 // and its types have no room for a count.
 import json { Json }
 import time { Date }
-import ./news { Shift, falls_short, has_same_total, really_moved }
+import ./news { Shift, coming_gain, coming_on, falls_short, has_same_total, really_moved }
 import ./units { Lot, at_stage, on_day, tally }
 
 pub type Status = being_prepared | on_its_way | partly_arrived | arrived | canceled
@@ -71,10 +71,33 @@ pub fn between(before: [Lot], after: [Lot]) -> List<GiftNews> {
 
 // The same for a notice, which may span many messages.
 pub fn since(start: [Lot], now: [Lot], has_had_notice: Bool) -> List<GiftNews> {
-  // Nobody should first hear of a gift by its backorder or cancellation.
+  // Nobody first hears of a gift by its backorder or cancellation.
+  claim result.is_empty() or may_hear(now, has_had_notice)
+
+  claim every each in result {
+    if each is :delayed(it) | :earlier(it) {
+      really_moved(start, now, it.was, it.now) and coming_on(now, it.now) > coming_on(start, it.now)
+    }
+  }
+
+  // Every day that has gained some of what's still to come is named.
+  claim every day: Date {
+    if may_hear(now, has_had_notice)
+        and has_same_total(start, now)
+        and coming_gain(day, start, now) > 0 {
+      any each in result { each is :delayed(it) | :earlier(it) and it.now == day }
+    }
+  }
+
+  claim result.has(:arrived) == (has_arrived(now) and not has_arrived(start))
+
   counts = tally(now)
   if not has_had_notice and counts.shipped + counts.delivered == 0 { return [] }
   news_with(start, now, news.coming_shifts(start, now))
+}
+
+spec fn may_hear(lots: [Lot], has_had_notice: Bool) -> Bool {
+  has_had_notice or at_stage(lots, :shipped) > 0 or at_stage(lots, :delivered) > 0
 }
 
 fn news_with(before: [Lot], after: [Lot], shifts: [Shift]) -> List<GiftNews> {

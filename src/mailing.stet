@@ -42,7 +42,9 @@ pub fn notices(state: State, after: Str, limit: Int) -> List<Notice> {
 
 fn notice_of(state: State, mailbox: Mailbox) -> Notice {
   notice = state.orders.read(mailbox.reader.order, order => {
-    span_to(state, mailbox, mailbox.reader.snapshot(order)).notice(mailbox.version, order)
+    span = span_to(state, mailbox, mailbox.reader.snapshot(order))
+    if mailbox.reader.gift_for is not none { return span.for_recipient(mailbox.version) }
+    span.for_buyer(mailbox.version, order.lines())
   })
 
   notice else panic("only a placed order has mailboxes")

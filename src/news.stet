@@ -29,6 +29,15 @@ pub spec fn more_on(day: Date, lots: [Lot], others: [Lot]) -> Int {
   max(on_day(lots, day) - on_day(others, day), 0)
 }
 
+pub spec fn coming_on(lots: [Lot], day: Date) -> Int {
+  lots.sum(lot => if lot.day == day and lot.stage is :waiting | :shipped { lot.units } else { 0 })
+}
+
+// How many units the day has gained, counting no more than it has gained that are still to come.
+pub spec fn coming_gain(day: Date, start: [Lot], now: [Lot]) -> Int {
+  min(more_on(day, now, start), max(coming_on(now, day) - coming_on(start, day), 0))
+}
+
 pub spec fn has_same_total(before: [Lot], after: [Lot]) -> Bool {
   before.sum(lot => lot.units) == after.sum(lot => lot.units)
 }
@@ -99,6 +108,26 @@ pub fn between(before: [Lot], after: [Lot]) -> List<Change> {
 
 // The same for a notice, which may span many messages.
 pub fn since(start: [Lot], now: [Lot]) -> List<Change> {
+  claim every change in result { is_true_of(change, start, now) }
+
+  // A new day has more units still to come than the reader was last told of.
+  claim every change in result {
+    if change is :delayed(it) | :earlier(it) { coming_on(now, it.now) > coming_on(start, it.now) }
+  }
+
+  // No such unit goes untold, and nor does a delivery or a cancellation.
+  claim if has_same_total(start, now) {
+    every day: Date { told_to(result, day) == coming_gain(day, start, now) }
+  }
+
+  claim if at_stage(now, :delivered) > at_stage(start, :delivered) {
+    any change in result { change is :delivered(_) }
+  }
+
+  claim if at_stage(now, :canceled) > at_stage(start, :canceled) {
+    any change in result { change is :canceled(_) }
+  }
+
   changes_with(start, now, coming_shifts(start, now))
 }
 
@@ -207,13 +236,28 @@ pub fn shifts(before: [Lot], after: [Lot]) -> List<Shift> {
 // The shifts, cut down to the units still to come that each new day has gained. Those from the
 // soonest old days come first, and so are kept.
 pub fn coming_shifts(start: [Lot], now: [Lot]) -> List<Shift> {
-  var gains = by_day(now.filter(lot => not lot.stage.is_final()))
-  for lot in start {
-    if not lot.stage.is_final() { gains.get_or_insert(lot.day, 0) -= lot.units }
+  claim every shift in result {
+    shift.quantity > 0
+      and really_moved(start, now, shift.was, shift.now)
+      and coming_on(now, shift.now) > coming_on(start, shift.now)
   }
 
-  var kept = List<Shift>()
-  for shift in shifts(start, now) {
+  claim if has_same_total(start, now) {
+    every day: Date { shifted_to(result, day) == coming_gain(day, start, now) }
+  }
+
+  found = shifts(start, now)
+  var gains = coming_gains(start, now), kept = List<Shift>()
+  for at, shift in found {
+    invariant every day: Date {
+      shifted_to(kept, day) + (gains.get(day) else 0) == coming_on(now, day) - coming_on(start, day)
+    }
+
+    invariant every day: Date {
+      shifted_to(kept, day)
+        == min(shifted_to(found[..at], day), max(coming_on(now, day) - coming_on(start, day), 0))
+    }
+
     gain = gains.get(shift.now) else 0
     if gain <= 0 { continue }
     quantity = min(shift.quantity, gain)
@@ -222,6 +266,24 @@ pub fn coming_shifts(start: [Lot], now: [Lot]) -> List<Shift> {
   }
 
   kept
+}
+
+// How many more units are still to come on each day. It's negative where there are fewer.
+fn coming_gains(start: [Lot], now: [Lot]) -> Map<Date, Int> {
+  claim every day: Date {
+    (result.get(day) else 0) == coming_on(now, day) - coming_on(start, day)
+  }
+
+  var gains = by_day(now.filter(lot => not lot.stage.is_final()))
+  for at, lot in start {
+    invariant every day: Date {
+      (gains.get(day) else 0) == coming_on(now, day) - coming_on(start[..at], day)
+    }
+
+    if not lot.stage.is_final() { gains.get_or_insert(lot.day, 0) -= lot.units }
+  }
+
+  gains
 }
 
 // The days on which `lots` has more units than `others`, and by how many, soonest first.

@@ -5,7 +5,6 @@ import time { Date }
 import ./gift { GiftNews }
 import ./item { Line }
 import ./news { Change }
-import ./order { Order }
 import ./reader { Reader, Snapshot }
 import ./terms { Id }
 import ./units
@@ -29,22 +28,13 @@ pub fn Span.has_news(self) -> Bool {
   false
 }
 
-pub fn Span.notice(self, version: Int, order: Order) -> Notice {
-  Notice {
-    reader: @reader.id(),
-    version,
-    updates: if @reader.gift_for is none { @item_updates(order.lines()) } else { @gift_updates() },
-    expected: units.schedule(@now.all_lots()).map(due => due.day),
-  }
-}
-
 fn Span.item_news(self, at: Int) -> List<Change> { news.since(@start.items[at], @now.items[at]) }
 
 fn Span.gift_news(self) -> List<GiftNews> {
-  gift.since(@start.all_lots(), @now.all_lots(), @has_had_notice)
+  gift.since(@start.items[0], @now.items[0], @has_had_notice)
 }
 
-fn Span.item_updates(self, lines: [Line]) -> List<RawJson> {
+pub fn Span.for_buyer(self, version: Int, lines: [Line]) -> Notice {
   var updates = List<RawJson>()
   for at, line in lines {
     for change in @item_news(at) {
@@ -53,11 +43,19 @@ fn Span.item_updates(self, lines: [Line]) -> List<RawJson> {
     }
   }
 
-  updates
+  @notice(version, updates)
 }
 
-fn Span.gift_updates(self) -> List<RawJson> {
-  @gift_news().map(each => {
+// The privacy proof only covers the snapshots, so pass this nothing else from the order.
+pub fn Span.for_recipient(self, version: Int) -> Notice {
+  updates = @gift_news().map(each => {
     json.encode_raw(OfGift { news: format.Flat(each), text: wording.for_recipient(each) })
   })
+
+  @notice(version, updates)
+}
+
+fn Span.notice(self, version: Int, take updates: List<RawJson>) -> Notice {
+  schedule = units.schedule(@now.items.flat_map(lots => copy lots))
+  Notice { reader: @reader.id(), version, updates, expected: schedule.map(due => due.day) }
 }

@@ -251,3 +251,15 @@ test "whatever fails, two confirmations that race a delay leave just the delay t
     expect says(buyer) == ["Mug: delayed from Sat 9 Jan to Tue 12 Jan."]
   })
 }
+
+test "a gift of more units than one item may have is told of in part, and then as a whole" {
+  with_server(() => {
+    _ = post_order("1001", [gift_line("hat", 9_999, "bo"), gift_line("mug", 2, "bo")])
+    var world = partners()
+    world.warehouse(1, packed("A", [("1001", "hat", 9_999), ("1001", "mug", 1)], day: 9))
+    world.carrier(2, scanned("A"))
+    expect says(bo)[1..] == ["Part of your gift is delayed from Fri 5 Mar to Tue 9 Mar."]
+    world.warehouse(3, backordered("1001", "mug", 9))
+    expect says(bo)[1..] == ["Your gift is delayed from Fri 5 Mar to Tue 9 Mar."]
+  })
+}

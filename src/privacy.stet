@@ -4,6 +4,7 @@ import ./holder { Gift }
 import ./item { Item }
 import ./order { Order, gift_lots }
 import ./paging { Wanted }
+import ./reader { Reader }
 import ./recipient { GiftView, Updates }
 import ./state { State }
 import ./telling
@@ -57,6 +58,16 @@ pub proof fn contents_change_no_news(
   // The news is made from the lots before and after, and both are the same.
   have_same_lots(real.0.items, other.0.items, gift_for)
   have_same_lots(real.1.items, other.1.items, gift_for)
+}
+
+// A recipient's notice is made from two snapshots, and never sees the order. They also decide when
+// its version rises.
+pub proof fn contents_change_no_snapshot(theirs: Gift, real: Order, other: Order) {
+  require have_same_journey(real.items, other.items, theirs.gift_for)
+  claim Reader { order: theirs.order, gift_for: theirs.gift_for }.snapshot(real)
+    == Reader { order: theirs.order, gift_for: theirs.gift_for }.snapshot(other)
+
+  have_same_lots(real.items, other.items, theirs.gift_for)
 }
 
 proof fn have_same_lots(a: [Item], b: [Item], gift_for: Id) {

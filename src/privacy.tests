@@ -7,7 +7,9 @@ import server/scenarios { anonymous }
 import server/two_worlds
 import ./intake
 import ./item { Line }
+import ./mailing
 import ./message { Message, Share }
+import ./notice { Notice }
 import ./samples { hour }
 import ./scenes {
   canceled, delayed, delivered, gift_line, line, packed, partners, post_order, recipient_of,
@@ -85,9 +87,19 @@ fn post(edit state: State, message: Message) {
   state = after
 }
 
+fn notice_for(state: State, theirs: Gift) -> Notice? {
+  reader = "recipient:{theirs.order}:{theirs.gift_for}"
+  mailing.notices(state, "", 200).first_where(notice => notice.reader == reader)
+}
+
+fn mail(edit state: State, theirs: Gift) {
+  notice = notice_for(state, theirs) else return
+  mailing.confirm(edit state, notice.reader, notice.version)
+}
+
 fn bodies(state: State, theirs: Gift) -> Text {
   (view, updates) = replies(state, theirs, Wanted { limit: 200 })
-  json.encode(view) + json.encode(updates)
+  json.encode(view) + json.encode(updates) + json.encode(notice_for(state, theirs))
 }
 
 test "any journey reads the same, whatever the gift holds or costs and whatever else was ordered" (
@@ -118,6 +130,10 @@ test "any journey reads the same, whatever the gift holds or costs and whatever 
       post(edit first, message)
       post(edit second, bundled_message(bundle, message))
       expect bodies(first, theirs) == bodies(second, theirs)
+      if rng.below(3) == 0 {
+        mail(edit first, theirs)
+        mail(edit second, theirs)
+      }
     }
   }
 }

@@ -2,7 +2,7 @@
 import time { Date }
 import ./holder { Gift, Holder, OfOrder }
 import ./order { Order }
-import ./terms { Id }
+import ./terms { Id, Quantity }
 import ./units { Lot, Stage }
 
 // With no `gift_for`, it's the order's buyer.
@@ -18,28 +18,30 @@ pub fn readers_of(order: Order) -> List<Reader> {
   [Reader { order: order.id }] + recipients
 }
 
-// The lots of each of a reader's items, in the order's order.
+// The lots of each of a reader's items, as they were ordered. To a recipient, a gift is one item.
 pub data Snapshot { items: List<List<Lot>> }
 
-pub fn Snapshot.all_lots(self) -> List<Lot> { @items.flat_map(lots => copy lots) }
-
 pub fn Reader.snapshot(self, order: Order) -> Snapshot {
-  var items = List<List<Lot>>()
-  for item in order.items {
-    if @gift_for is none or item.line.gift_for == @gift_for {
-      items.push(without_parcels(item.units.lots))
+  if @gift_for is some(gift_for) {
+    return Snapshot { items: [without_parcels(order.lots_for(gift_for))] }
+  }
+
+  Snapshot { items: order.items.map(item => without_parcels(item.units.lots)) }
+}
+
+const largest_lot: Quantity = 9_999
+
+// Merges the lots of each stage and day, so that snapshots are equal unless a reader could tell
+// them apart. A gift may have more of those than one lot holds.
+fn without_parcels(lots: [Lot]) -> List<Lot> {
+  var counts = Map<(Date, Stage), Int>(), merged = List<Lot>()
+  for lot in lots { counts.get_or_insert((lot.day, lot.stage), 0) += lot.units }
+  for (day, stage), count in counts {
+    for done in 0..count by largest_lot {
+      merged.push(Lot { units: min(count - done, largest_lot), parcel: none, stage, day })
     }
   }
 
-  Snapshot { items }
-}
-
-// One lot for each stage and day, so that snapshots are equal unless a reader could tell them
-// apart.
-fn without_parcels(lots: [Lot]) -> List<Lot> {
-  var counts = Map<(Date, Stage), Int>()
-  for lot in lots { counts.get_or_insert((lot.day, lot.stage), 0) += lot.units }
-  var merged = counts.map(((day, stage), units) => Lot { units, parcel: none, stage, day })
   merged.sort_by(lot => (lot.day, Int(lot.stage)))
   merged
 }
