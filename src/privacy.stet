@@ -66,8 +66,6 @@ pub proof fn contents_change_no_snapshot(theirs: Gift, real: Order, other: Order
   require have_same_journey(real.items, other.items, theirs.gift_for)
   claim Reader { order: theirs.order, gift_for: theirs.gift_for }.snapshot(real)
     == Reader { order: theirs.order, gift_for: theirs.gift_for }.snapshot(other)
-
-  have_same_lots(real.items, other.items, theirs.gift_for)
 }
 
 proof fn have_same_lots(a: [Item], b: [Item], gift_for: Id) {
