@@ -4,6 +4,10 @@
 - **Has a recipient whose gift had shipped before the outbox existed already heard of it?** They've
   had no notice confirmed, so they count as not having heard. They get its delays and its arrival,
   but nothing if it's lost and then canceled. Should they be told of that too?
+- **Should a recipient get a notice when only their `expected` changes?** Say that parts were due on
+  the 8th and the 15th, the first is delayed to the 15th, and the second is canceled. The 15th has
+  gained nothing that's still to come, and they aren't told of canceled parts. So by the ticket's
+  rule they have no notice, though nothing now comes on the 8th.
 
 ## Rules that must always hold
 1. My waiting, shipped, delivered and canceled units add up to the quantity that I ordered.

@@ -2,7 +2,8 @@
 
 An HTTP service that turns warehouse and carrier messages about parcels into plain updates about the
 things that were ordered. Messages may come late, twice or in any order. Buyers get updates by item,
-gift recipients get arrival news without prices or contents, and agents see the complete trail.
+gift recipients get arrival news without prices or contents, and agents see the complete trail. The
+shop has an outbox of notices to mail to buyers and recipients.
 
 ## Running it
 
@@ -33,6 +34,7 @@ post $depot /messages '{"id":"d1","at":"2027-01-05T09:00:00Z","type":"packed",
 get $(key '{"role":"buyer","order":"1001"}') /order/updates
 get $(key '{"role":"recipient","order":"1001","gift_for":"bo"}') /gift/updates
 get $(key '{"role":"agent","name":"sam"}') /orders/1001/trail
+get $shop /outbox
 ```
 
 The buyer reads "Blue mug (2 of 3): shipped." and "Blue mug (2 of 3): delayed from Fri 8 Jan to Mon
@@ -49,11 +51,13 @@ Every route but `GET /healthz` takes a bearer key. The shop's is `SHOP_KEY`, and
 | `POST /keys` | shop | Returns a `holder` and their `key`, which is shown once and replaces any they had. |
 | `DELETE /keys/:holder` | shop | Revokes a key, as in `/keys/carrier:swift`. |
 | `POST /messages` | see below | Takes one message. |
+| `GET /outbox` | shop | The `notices` that are waiting to be mailed, one for each reader. |
+| `POST /outbox/sent` | shop | Confirms the notice that has this `reader` and `version`. |
 | `GET /order` | buyer | Each item, with its `units` at each stage and the days that they're `expected`. |
 | `GET /order/updates` | buyer | `shipped`, `delivered`, `canceled`, `waiting_again`, `delayed` and `earlier`. |
 | `GET /gift` | recipient | The gift's `status`, and the days that it's `expected`. |
 | `GET /gift/updates` | recipient | `on_its_way`, `delayed`, `earlier`, `partly_arrived`, `arrived` and `canceled`. |
-| `GET /orders/:id` | agent | Where each unit is, and what's `held`, disputed or in `unknown_items`. |
+| `GET /orders/:id` | agent | Where each unit is, what's `held`, disputed or in `unknown_items`, and whose notice is `unsent`. |
 | `GET /orders/:id/trail` | agent | Every message about the order or its parcels, and what each reader was `told`. |
 | `GET /parcels/:carrier/:tracking/trail` | agent | Every message about one parcel. |
 
@@ -106,6 +110,30 @@ bytes. An order has up to 100 items of 9,999 units, and takes 2,000 lines of mov
 those, 2,000 cancellations. Past either, it gets 409 `order_full`. A message has up to 100 lines, and
 a parcel takes 100 orders.
 
+## The outbox
+
+A notice says what has changed for one reader since the last that the shop confirmed, or at first
+since the order was placed. An order that was stored before the outbox existed starts from how it
+stood then. A reader with nothing to be told isn't listed, and a fetch changes nothing.
+
+| Field | Meaning |
+|-|-|
+| `reader` | The holder, as in `buyer:1001` or `recipient:1001:bo`, whether or not they have a key. |
+| `version` | A whole number that stands for how their units are now. It never falls. |
+| `updates` | As their own would be if one message had made the whole change, without `number` or `at`. |
+| `expected` | The days on which any of their units are still to come, soonest first. |
+
+A change of day is told only as far as the new day has gained units that are still to come, keeping
+those from the soonest old days. So "delayed, then delivered" reads only "delivered". Until a
+recipient's first notice is confirmed, they have one only while some of their gift is shipped or
+delivered.
+
+Notices come in byte order of `reader`. Pass the last that you saw as `?after=`, with a `limit` as
+above. Mail each one, and then post `{"reader":"buyer:1001","version":1}` to `/outbox/sent`. The next
+notice starts from that version, even if messages have come since. That version again, or an older
+one, gets 200 and changes nothing. An unknown reader, or a version that they haven't reached, gets
+404.
+
 ## Limits
 - **Only agents see a dispute.** If a late message shows that a delivered unit had left its parcel,
   it stays delivered, and the buyer isn't told. Likewise a packing that follows a cancellation is
@@ -120,7 +148,11 @@ a parcel takes 100 orders.
   parcel's day keeps megabytes of updates in memory.
 - **A recipient's news may depend on the sizes of a gift's parts,** since equal parts that trade days
   are no news. It never gives a count.
-- **Readers fetch their updates,** with a key that the shop gives them. Nothing is mailed or pushed.
+- **Readers fetch their updates,** with a key that the shop gives them. The service itself mails and
+  pushes nothing.
+- **Every version is kept in memory until a later one is confirmed,** since the shop may have
+  fetched it. A page of notices for the largest orders can take hundreds of megabytes, and a
+  lower `limit` takes less.
 
 ## What's proved, and what isn't
 
@@ -128,6 +160,7 @@ a parcel takes 100 orders.
 - What was ordered never changes, and an item has as many units as were ordered.
 - An item's delivered and canceled counts never fall.
 - Nothing in the trail, and no update, is ever changed or removed.
+- A reader's version never falls, and nor does the one that their notice starts from.
 
 A server that refused every message would keep those too, and so would one that called everything
 delivered. That good messages are accepted, and that the right units are delivered, is only tested.
@@ -146,17 +179,26 @@ delivered. That good messages are accepted, and that the right units are deliver
     and nothing is left to come.
 
   That the comparison is made for every reader after every message, and saved, is only tested.
+- When a reader's units are compared for a notice (src/news.stet, src/gift.stet):
+  - A new day is given only if more units are still to come on it than at the starting point.
+  - A day that has gained units, both in all and of those still to come, is always given. A buyer's
+    quantities for it add up to the smaller of those gains.
+  - The exception is a recipient who has had no notice. They're told nothing unless some of their
+    gift is shipped or delivered.
+  - A buyer's delivery or cancellation is never missed, and nor is the whole gift's arrival.
 - A recipient's two replies, and the updates that are made for them, depend on nothing in the order
   but where their own items' units are, at what stage and for what day. Neither reply can be a
   refusal (src/privacy.stet). That rules out names, codes, prices and other people's items. It
   doesn't cover how many units there are, how they got where they are, timing, or the handlers'
-  passing on the caller's own gift.
+  passing on the caller's own gift. The record of their units that a notice is made from depends on
+  no more than that. That the notice adds nothing to it is only tested.
 - What's known of a parcel is the same in whichever order its reports are added up, and however
   often (src/parcel.stet).
 - The test of a message's sender lets a carrier report on its own parcels and on nothing else. It
   lets only a carrier report a delivery, only the shop cancel, and no reader post (src/access.stet).
 
-**Only checked as each change is saved:** that nobody but the shop changes keys (src/state.stet).
+**Only checked as each change is saved:** that nobody but the shop changes keys or confirms a notice,
+and that a saved version is kept as it was until a later one is confirmed (src/state.stet).
 
 **Only tested:**
 - That messages reach the right units, and leave the right ones waiting and shipped, in any order.
@@ -174,13 +216,18 @@ delivered. That good messages are accepted, and that the right units are deliver
 - That an order's moves and its cancellations each stop at 2,000, and stop nothing else.
 - In the generated histories, that each buyer and recipient is told of every real change of day, and
   only for their own items, and that "your gift" and "part of your gift" are right.
-- That a generated journey reads the same to a recipient when each unit is swapped for a bundle of
-  other things, with other prices and notes, and that no route tells two such gifts apart
-  (src/privacy.tests). They do learn that a gift comes in parts.
+- That the outbox lists just the readers who have news, with just what has changed since the version
+  that was last confirmed, and which old days are kept. A shop fetches and confirms at generated
+  moments, late and twice, against a plain model (src/mailing.tests). Confirmations are also tried
+  with races, crashes and a full disk (src/outbox.tests).
+- That a generated journey reads the same to a recipient, notices included, when each unit is swapped
+  for a bundle of other things, with other prices and notes, and that no route tells two such gifts
+  apart (src/privacy.tests). They do learn that a gift comes in parts.
 - That each key opens only its own routes and its own order, and saves nothing if it's revoked or
   replaced in the middle of a request.
 - That a message counts once, and is saved together with its updates, through races, crashes and a
   full disk.
 - The wording, the agents' views, and the largest parcel, longest journey and most held moves that
   the limits allow (test/largest.stet). The costliest lost parcel is left to slow/largest_loss.stet,
-  which says how to run it.
+  which says how to run it, and a full page of the largest orders' notices to
+  slow/largest_outbox.stet.

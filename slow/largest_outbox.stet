@@ -1,4 +1,4 @@
-// Fetches and confirms the longest page of notices that the limits allow, on the built server. Each
+// Fetches and confirms a full page of notices for the largest orders, on the built server. Each
 // of 200 orders has 100 items in 20 parcels, and every parcel has a new day of its own.
 //
 // It takes gigabytes of memory, so the gate leaves it out. Run it as slow/largest_loss.stet says.

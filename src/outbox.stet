@@ -10,7 +10,7 @@ import ./paging { WantedReaders }
 import ./state { database }
 
 pub fn add_routes(edit router: http.Router<Who>) {
-  // The longest page has some 400,000 updates, which take seconds and hundreds of megabytes.
+  // A page may have over 400,000 updates, which take seconds and hundreds of megabytes.
   router.with(http.Options { cpu: 10s, memory: system.no_limit }, group => {
     group.read("GET /outbox", list)
   })
