@@ -1,13 +1,14 @@
 # Notes
 
 ## Open questions
-- **Has a recipient whose gift had shipped before the outbox existed already heard of it?** They've
-  had no notice confirmed, so they count as not having heard. They get its delays and its arrival,
-  but nothing if it's lost and then canceled. Should they be told of that too?
-- **Should a recipient get a notice when only their `expected` changes?** Say that parts were due on
-  the 8th and the 15th, the first is delayed to the 15th, and the second is canceled. The 15th has
-  gained nothing that's still to come, and they aren't told of canceled parts. So by the ticket's
-  rule they have no notice, though nothing now comes on the 8th.
+- **Should a recipient be told why their gift is delayed?** They get no `reason`, in their own updates
+  or in a notice. A note is free text, such as "Blue mugs are out of stock", and the service can't
+  tell a harmless one from one that breaks rules 4 and 11. A fixed list of causes for senders to
+  choose from would be safe to pass on.
+- **Should a buyer get the note on a parcel that also holds someone else's order?** Each of its
+  buyers does, since it's about their own parcel. But senders have so far written notes for agents,
+  and one that mentions another order is passed on like any other. For rule 5's sake, they need to
+  be told that buyers now read the notes on `delayed` and `backordered`.
 
 ## Rules that must always hold
 1. My waiting, shipped, delivered and canceled units add up to the quantity that I ordered.
@@ -25,6 +26,8 @@
 10. A notice tells me of a new day only for units that are still to come, and only if that differs
     from what I was last sent.
 11. A recipient's notice gives away no more of the gift than their own updates may.
+12. A reason that I'm given is the note of the message that gave me that new day.
+13. A note by itself is never news: it makes no update and no notice.
 
 ## Other rules
 - A unit is expected on its item's `promised` day until a message gives a day for the place where
@@ -62,7 +65,9 @@
   units have some stage and day, even if that's no news. Other readers' units don't move it.
 - Confirming a version that had no notice moves the starting point, but isn't a recipient's first
   notice. A negative `version` gets 400.
-- A recipient isn't told of canceled units, unless that leaves nothing to wait for.
+- A recipient gets no update about canceled units, unless that leaves nothing to wait for. If it
+  takes a day out of their `expected`, they have a notice, which may have no updates.
+- A reader whose `expected` had changed before that made a notice has one from the upgrade on.
 - A line for an item that the order doesn't have is ignored, and the rest of its message counts.
 - A refused message isn't in the trail, and its `id` can be used again.
 - Any warehouse may post about any order or parcel.
