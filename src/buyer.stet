@@ -8,7 +8,7 @@ import ./item { Item, Line }
 import ./news { Change }
 import ./paging { Wanted }
 import ./state { database, ItemUpdate }
-import ./terms { Id }
+import ./terms { Id, Words }
 import ./units { Due, Tally }
 
 pub fn add_routes(edit router: http.Router<Who>) {
@@ -40,14 +40,22 @@ fn show(buyer: Buyer, request: Request) -> OrderView {
 }
 
 data Updates is Json { updates: List<Update> }
-data Update is Json { number: Int, at: Moment, item: Id, change: format.Flat<Change>, text: Text }
+
+data Update is Json {
+  number: Int,
+  at: Moment,
+  item: Id,
+  change: format.Flat<Change>,
+  text: Text,
+  reason: Words?,
+}
 
 fn list_updates(buyer: Buyer, request: Request, wanted: Wanted) -> Updates {
   database.read(request, state => {
     rows = state.buyer_updates.all().under(buyer.order).after((buyer.order, wanted.after))
     var updates = List<Update>()
     for row in rows.limit(wanted.limit) {
-      ItemUpdate { told, item, change } = row.value()
+      ItemUpdate { told, item, change, reason } = row.value()
       number = row.key().1
       updates.push(Update {
         number,
@@ -55,6 +63,7 @@ fn list_updates(buyer: Buyer, request: Request, wanted: Wanted) -> Updates {
         item,
         change: format.Flat(change),
         text: told.text,
+        reason,
       })
     }
 

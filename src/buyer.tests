@@ -1,7 +1,7 @@
 import server/scenarios
 import ./scenes {
-  backordered, buyer_of, canceled, delayed, delivered, line, packed, partners, post_order, repacked,
-  say, scanned, shop, story, unpacked, with_server,
+  backordered, buyer_of, canceled, delayed, delivered, line, noted, packed, partners, post_order,
+  repacked, say, scanned, shop, story, unpacked, with_server,
 }
 
 with scenarios
@@ -75,5 +75,22 @@ test "a buyer can ask for just the updates after the last one they saw" {
     expect page.int_at("updates.0.quantity") == 1
     expect story(ann, "/order/updates?limit=2").size == 2
     expect story(ann, "/order/updates?after=3").is_empty()
+  })
+}
+
+test "each buyer whom a message delays is given its note, word for word" {
+  with_server(() => {
+    for order in ["1001", "1002"] { _ = post_order(order, [line("mug", 1)]) }
+    var world = partners()
+    world.warehouse(1, packed("A", [("1001", "mug", 1), ("1002", "mug", 1)]))
+    note = ` Snow & <ice> on the "Flüela" `
+    world.warehouse(3, noted(delayed("A", 8), note))
+    world.carrier(2, noted(delayed("A", 9), "Out of date"))
+    world.carrier(4, noted(delayed("A", 9).replace("2027", "2099"), "Impossible"))
+    for order in ["1001", "1002"] {
+      buyer = buyer_of(order)
+      expect story(buyer) == ["Blue mug: delayed from Fri 5 Mar to Mon 8 Mar."]
+      expect buyer.get("/order/updates").text_at("updates.0.reason") == note
+    }
   })
 }

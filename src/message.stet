@@ -26,7 +26,7 @@ pub data Share { order: Id, item: Id, quantity: Quantity }
 
 pub type Contents = List<Share> where 1 <= it.size <= 100, "must have 1 to 100 lines"
 
-// A note is only ever shown to agents.
+// Agents see every note, and buyers those that reason.stet picks.
 pub data Packing { parcel: Parcel, contents: Contents, expected: Date, note: Words? = none }
 
 pub data Repacking {

@@ -12,6 +12,7 @@ import ./item { Item }
 import ./message { Delivery, Event, Message, Packing, Scan, Share }
 import ./samples { box, hour, march }
 import ./state { Entry, State }
+import ./terms { Words }
 import ./units { Stage }
 import ./world { Few, Place, Step, Thing, Unit, World, gifts, lines_of }
 
@@ -56,6 +57,14 @@ fn State.post(edit self, message: Message) -> Bool {
 pub fn units_in(state: State) -> List<Unit> { state.units() }
 pub fn place(edit state: State, order: Str) { state.place(order) }
 pub fn post(edit state: State, message: Message) -> Bool { state.post(message) }
+
+pub fn reason_in(message: Message) -> Words? {
+  match message.event.value {
+    :delayed(it) => it.note
+    :backordered(it) => it.note
+    else => none
+  }
+}
 
 pub fn count(units: [Unit], stage: Stage) -> Int { units.count(unit => unit.stage == stage) }
 fn stages(units: [Unit]) -> List<Int> { Stage.all.map(stage => count(units, stage)) }

@@ -1,6 +1,6 @@
 import server/scenarios { TestClient }
 import ./scenes {
-  backordered, buyer_of, canceled, delayed, delivered, gift_line, line, packed, partners,
+  backordered, buyer_of, canceled, delayed, delivered, gift_line, line, noted, packed, partners,
   post_order, recipient_of, say, scanned, shop, story, with_server,
 }
 
@@ -98,5 +98,22 @@ test "parts of a gift that trade days at once are news only if they differ in si
     _ = post_order("1001", [gift_line("mug", mugs, "bo"), lamp])
     expect gift_story(recipient_of("1001", "bo")).join(" ")
       == if mugs == 1 { "" } else { "Part of your gift is delayed from Fri 5 Mar to Tue 9 Mar." }
+  })
+}
+
+test "a gift's buyer is told why it's delayed, and its recipient isn't" {
+  with_server(() => {
+    _ = post_order("1001", [gift_line("mug", 1, "bo")])
+    var world = partners()
+    world.warehouse(1, noted(backordered("1001", "mug", 8), "Blue mugs are sold out"))
+    world.warehouse(2, packed("A", [("1001", "mug", 1)], day: 8))
+    world.carrier(3, noted(delayed("A", 9), "Duty is owed on a $12.50 mug"))
+
+    updates = buyer_of("1001").get("/order/updates")
+    expect updates.text_at("updates.0.reason") == "Blue mugs are sold out"
+    expect updates.text_at("updates.1.reason") == "Duty is owed on a $12.50 mug"
+    theirs = recipient_of("1001", "bo").get("/gift/updates")
+    expect theirs.int_at("updates.size") == 2
+    expect not theirs.contains("reason") and not theirs.contains("mug")
   })
 }

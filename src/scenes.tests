@@ -115,6 +115,8 @@ pub fn delayed(tracking: Str, day: Int) -> Text {
 
 pub fn delivered(tracking: Str) -> Text { "'type':'delivered','parcel':{parcel(tracking)}" }
 
+pub fn noted(event: Str, note: Str) -> Text { "{event},'note':{json.quote(note)}" }
+
 // A warehouse and the carrier "swift", who number their messages and expect them to be accepted.
 pub type Partners { pub depot: TestClient, pub swift: TestClient, sent: Int = 0 }
 

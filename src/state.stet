@@ -9,7 +9,7 @@ import ./news { Change }
 import ./order { Order }
 import ./parcel { Parcel, Progress }
 import ./reader { Reader, Snapshot }
-import ./terms { Id }
+import ./terms { Id, Words }
 import ./units
 
 // Only a key's hash is stored, in hex.
@@ -67,7 +67,7 @@ pub data Tracked { progress: Progress = Progress {}, orders: List<Id> = [] }
 
 // What a reader was told and when, and the entry of the trail that caused it.
 pub data Told { entry: Int, at: Moment, text: Text }
-pub data ItemUpdate { told: Told, item: Id, change: Change }
+pub data ItemUpdate { told: Told, item: Id, change: Change, reason: Words? = none }
 pub data GiftUpdate { told: Told, news: GiftNews }
 
 pub data ItemUpdateIndexes { cause: store.Index<(Text, Int)> }  // by order and entry

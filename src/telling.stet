@@ -2,21 +2,29 @@
 import ./gift
 import ./news
 import ./order { Order }
+import ./reason { reason_for }
 import ./state { GiftUpdate, ItemUpdate, State, Told }
 import ./terms { Id }
 import ./wording
 
 // `entry` is the step of the trail that turned `before` into `after`.
 pub fn tell(edit state: State, entry: Int, now: Moment, before: Order, after: Order) {
+  cause = state.trail.get(entry) else panic("the entry is recorded first")
   var number = state.buyer_updates.count_under(after.id)
   for at, item in after.items {
     for change in news.between(before.items[at].units.lots, item.units.lots) {
       told = Told { entry, at: now, text: wording.for_buyer(item.line, change) }
+      reason = match cause.deed {
+        :posted(message) => reason_for(change, message.event.value, before.items[at], item)
+        :placed(_) => none
+      }
+
       number += 1
       state.buyer_updates.insert((after.id, number), ItemUpdate {
         told,
         item: item.line.item,
         change,
+        reason,
       })
     }
   }

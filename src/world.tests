@@ -1,6 +1,8 @@
 // A plain model of the real world, which has a record for each unit. It acts out generated steps,
 // and writes the messages that would be posted about them.
 import format
+import json
+import random
 import ./holder { Gift }
 import ./item { Line }
 import ./message {
@@ -80,6 +82,15 @@ pub fn World.allege(edit self, thing: Thing, from: Place, to: Place, count: Int)
 pub fn World.report(edit self, event: Event) {
   n = @messages.size
   @messages.push(Message { id: "m{n}", at: hour(0) + 1s * n, event: format.Flat(event) })
+}
+
+// Gives most messages a note of their own. This edits the JSON, so that no type can be left out.
+pub fn World.add_notes(edit self, edit rng: random.Rng) {
+  for edit message in @messages {
+    if rng.below(4) == 0 { continue }
+    fields = json.encode(message)
+    message = json.decode<Message>(`{"note":"Note on ` + message.id + `",` + fields[1..])
+  }
 }
 
 fn World.event_for(edit self, step: Step) -> Event? {

@@ -1,0 +1,62 @@
+import random
+import ./item { Move }
+import ./message { Backorder, Delay }
+import ./model
+import ./news { Shift }
+import ./samples { box, expected, march }
+import ./state { State }
+import ./world { Step, World, lines_of }
+
+// One mug is in parcel A, and the others are on the shelf.
+fn mugs(in_parcel: Int, on_shelf: Int) -> Item {
+  var item = Item(lines_of("1")[0])
+  item.move(Move { entry: 1, from: none, to: box("A"), quantity: 1 })
+  item.units.follow(place => expected(if place is none { on_shelf } else { in_parcel }, at: 0))
+  item
+}
+
+test "a note isn't the reason for a delay that only happens to come with its message" {
+  change = Change.delayed(Shift { quantity: 1, was: march(5), now: march(9) })
+  snow = Delay { parcel: box("A"), expected: march(9), note: "Snow" }
+  expect reason_for(change, :delayed(snow), mugs(5, 5), mugs(9, 5)) == "Snow"
+  expect reason_for(change, :delayed(snow), mugs(5, 5), mugs(5, 9)) is none
+  expect reason_for(change, :delayed(snow), mugs(9, 5), mugs(9, 9)) is none
+
+  sold_out = Backorder { order: "1", item: "mug", expected: march(9), note: "Sold out" }
+  expect reason_for(change, :backordered(sold_out), mugs(5, 5), mugs(5, 9)) == "Sold out"
+  expect reason_for(change, :backordered(sold_out), mugs(5, 5), mugs(9, 5)) is none
+
+  other = each(
+    Event.delayed(Delay { ..snow, expected: march(8) }),
+    Event.backordered(Backorder { ..sold_out, expected: march(8) }),
+    Event.backordered(Backorder { ..sold_out, item: "hat" }),
+  )
+  expect reason_for(change, other, mugs(5, 5), mugs(9, 9)) is none
+}
+
+test "an update has a reason just if it's a delay that a delay or a backorder caused at once" (
+  steps: List<Step>,
+  seed: u64,
+  is_shuffled: Bool,
+) {
+  var world = World {}, state = State {}, rng = random.new(seed)
+  for step in steps.first_items(40) { world.act(step) }
+  world.add_notes(edit rng)
+  if is_shuffled { rng.shuffle(edit world.messages) }
+
+  model.place(edit state, "1")
+  for at, message in world.messages {
+    if at == world.messages.size / 2 { model.place(edit state, "2") }
+    expect model.post(edit state, message) or message.event.value is :canceled(_)
+  }
+
+  for update in state.buyer_updates.all().values() {
+    cause = state.trail.get(update.told.entry) else panic("an update has a cause")
+    expect update.reason
+      == if update.change is :delayed(_) and cause.deed is :posted(message) {
+        model.reason_in(message)
+      } else {
+        none
+      }
+  }
+}
