@@ -1,9 +1,9 @@
 // Helpers for scenes about one order, "1001", which is for mugs that were promised for Friday 8
-// January 2027 as a gift. Every day that a message gives is moved from March to January.
-import server/scenarios { Reply, TestClient }
+// January 2027. Every day that a message gives is moved from March to January.
+import server/scenarios { Reply, TestClient, anonymous }
 import ./scenes {
-  Partners, Shares, buyer_of, gift_line, packed, partners, post_order, quoted, recipient_of, shop,
-  worker,
+  Partners, Shares, buyer_of, gift_line, line, packed, partners, post_order, quoted, recipient_of,
+  shop, worker,
 }
 
 pub data Cast { buyer: TestClient, recipient: TestClient, agent: TestClient, partners: Partners }
@@ -11,11 +11,20 @@ pub data Cast { buyer: TestClient, recipient: TestClient, agent: TestClient, par
 pub fn mugs(quantity: Int) -> Shares { [("1001", "mug", quantity)] }
 
 pub fn order_mugs(quantity: Int) -> Cast {
-  line = gift_line("mug", quantity, "bo").replace("Blue mug", "Mug").replace("03-05", "01-08")
-  expect post_order("1001", [line]).status() == 201
+  cast = place([gift_line("mug", quantity, "bo").replace("Blue mug", "Mug")])
+  Cast { ..cast, recipient: recipient_of("1001", "bo") }
+}
+
+// Orders one of each. None is a gift, so the cast's recipient has no key.
+pub fn order_for_buyer(names: [Str]) -> Cast {
+  place(names.map(name => line(name.lower_ascii(), 1).replace("Blue {name.lower_ascii()}", name)))
+}
+
+fn place(lines: [Text]) -> Cast {
+  expect post_order("1001", lines.map(it => it.replace("03-05", "01-08"))).status() == 201
   Cast {
     buyer: buyer_of("1001"),
-    recipient: recipient_of("1001", "bo"),
+    recipient: anonymous(),
     agent: worker("agent", "sam"),
     partners: partners(),
   }

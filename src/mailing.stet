@@ -1,10 +1,11 @@
 // Keeps each reader's mailbox, which says whether they have a notice and where it starts from.
 import error
+import time { Date }
 import ./notice { Notice, Span }
 import ./order { Order }
 import ./reader { Reader, Snapshot, readers_of }
 import ./state { Mailbox, State }
-import ./terms { Id }
+import ./terms { Id, Words }
 
 // Other writers wait for a confirmation, so it leaves any more old snapshots to the next one.
 const max_snapshots_removed = 10_000
@@ -44,10 +45,19 @@ fn notice_of(state: State, mailbox: Mailbox) -> Notice {
   notice = state.orders.read(mailbox.reader.order, order => {
     span = span_to(state, mailbox, mailbox.reader.snapshot(order))
     if mailbox.reader.gift_for is not none { return span.for_recipient(mailbox.version) }
-    span.for_buyer(mailbox.version, order.lines())
+    span.for_buyer(mailbox.version, order.lines(), (item, day) => {
+      latest_reason(state, order.id, item, day)
+    })
   })
 
   notice else panic("only a placed order has mailboxes")
+}
+
+// The reason of the buyer's latest update that gave the item this new day.
+fn latest_reason(state: State, order: Id, item: Id, day: Date) -> Words? {
+  updates = state.buyer_updates.all_with_key(it => it.new_day, (order, item, day))
+  for row in updates.reversed() { return row.value().reason }
+  none
 }
 
 // The order's readers who have a notice, in the outbox's order.

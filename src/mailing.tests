@@ -3,6 +3,7 @@
 import json { Json }
 import random
 import time { Date }
+import ./message { Message }
 import ./model { all_days, arrival_news, coming_days, count }
 import ./news { Shift }
 import ./samples { march }
@@ -32,6 +33,7 @@ data Said {
   was: Date? = none,
   now: Date? = none,
   is_whole_gift: Bool? = none,
+  reason: Text? = none,
 }
 
 Said is Json { kind as "type" }
@@ -97,10 +99,37 @@ fn Mailed.news(self, now: [Unit]) -> List<Said> {
     + new_days(@units, now).map(it => Said { ..day_said(it), is_whole_gift: it.quantity == whole })
 }
 
-data Shop { starts: List<Mailed>, fetched: List<Mailed> = [] }
+data Shop {
+  starts: List<Mailed>,
+  fetched: List<Mailed> = [],
+  reasons: Map<(Thing, Date), Text> = Map(),  // why each thing last gained each day
+}
 
 fn Shop.new(units: [Unit]) -> Shop {
   Shop { starts: Person.all.map(it => Mailed { person: it, version: none, units: it.own(units) }) }
+}
+
+// Makes the change, which with no message is an order's placing, and notes why any day was gained.
+fn Shop.watch(edit self, edit state: State, message: Message?, change: fn(edit State)) {
+  before = model.units_in(state)
+  change(edit state)
+  after = model.units_in(state)
+  for thing in Thing.all {
+    was = all_days(before.filter(it => it.thing == thing))
+    now = all_days(after.filter(it => it.thing == thing))
+    for day in without(now, was) {
+      _ = @reasons.swap_remove((thing, march(day)))
+      if now.sum() > was.sum() and message is some(it) and model.reason_in(it) is some(note) {
+        @reasons[(thing, march(day))] = note
+      }
+    }
+  }
+}
+
+fn Shop.reason_for(self, person: Person, said: Said) -> Text? {
+  if said.kind != "delayed" or not person.is_buyer() { return none }
+  thing = try Thing.all.first_where(it => it.order == person.order and said.item == it.item)
+  @reasons.get((thing, try said.now))
 }
 
 fn Shop.fetch(edit self, state: State) {
@@ -108,7 +137,7 @@ fn Shop.fetch(edit self, state: State) {
   units = model.units_in(state)
   for start in @starts {
     now = start.person.own(units)
-    due = start.news(now)
+    due = start.news(now).map(said => Said { ..said, reason: @reason_for(start.person, said) })
     order = state.orders.get(start.person.order)
     is_unsent = order is some(it) and unsent(state, it).has(start.person.holder)
     expect is_unsent == not due.is_empty()
@@ -153,6 +182,7 @@ test "a notice says just what has changed since the last confirmed, whenever the
 ) {
   var world = World {}, state = State {}, rng = random.new(seed)
   for step in steps.first_items(40) { world.act(step) }
+  world.add_notes(edit rng)
   if is_shuffled { rng.shuffle(edit world.messages) }
 
   // Data from before the upgrade has neither of the outbox's tables.
@@ -165,8 +195,14 @@ test "a notice says just what has changed since the last confirmed, whenever the
   var shop = Shop(model.units_in(state))
   shop.fetch(state)
   for message in world.messages[stored..] {
-    if rng.below(3) == 0 { model.place(edit state, "2") }
-    expect model.post(edit state, message) or message.event.value is :canceled(_)
+    if rng.below(3) == 0 {
+      shop.watch(edit state, none, it => model.place(edit it, "2"))
+    }
+
+    shop.watch(edit state, message, it => {
+      expect model.post(edit it, message) or message.event.value is :canceled(_)
+    })
+
     shop.fetch(state)
     while rng.below(2) == 0 and rng.choice(shop.fetched.last_items(8)) is some(mailed) {
       shop.confirm(edit state, mailed)

@@ -6,14 +6,14 @@ import ./gift { GiftNews }
 import ./item { Line }
 import ./news { Change }
 import ./reader { Reader, Snapshot }
-import ./terms { Id }
+import ./terms { Id, Words }
 import ./units
 import ./wording
 
 // A buyer's updates and a recipient's have different fields, so each is encoded as it's made.
 pub data Notice is Json { reader: Text, version: Int, updates: List<RawJson>, expected: List<Date> }
 
-data OfItem is Json { item: Id, change: format.Flat<Change>, text: Text }
+data OfItem is Json { item: Id, change: format.Flat<Change>, text: Text, reason: Words? }
 data OfGift is Json { news: format.Flat<GiftNews>, text: Text }
 
 // All that decides whether a reader has a notice.
@@ -34,12 +34,19 @@ fn Span.gift_news(self) -> List<GiftNews> {
   gift.since(@start.items[0], @now.items[0], @has_had_notice)
 }
 
-pub fn Span.for_buyer(self, version: Int, lines: [Line]) -> Notice {
+pub fn Span.for_buyer(
+  self,
+  version: Int,
+  lines: [Line],
+  latest_reason: fn(Id, Date) -> Words?,
+) -> Notice {
   var updates = List<RawJson>()
   for at, line in lines {
     for change in @item_news(at) {
       text = wording.for_buyer(line, change)
-      updates.push(json.encode_raw(OfItem { item: line.item, change: format.Flat(change), text }))
+      reason = if change is :delayed(it) { latest_reason(line.item, it.now) } else { none }
+      update = OfItem { item: line.item, change: format.Flat(change), text, reason }
+      updates.push(json.encode_raw(update))
     }
   }
 

@@ -1,9 +1,9 @@
 import tasks
 import server/scenarios { Reply, kill, start }
-import ./january { Cast, mugs, order_mugs }
+import ./january { Cast, mugs, order_for_buyer, order_mugs }
 import ./scenes {
-  backordered, canceled, delayed, delivered, gift_line, line, lost, packed, partners, post_order,
-  quoted, repacked, scanned, shop, story, with_server,
+  backordered, canceled, delayed, delivered, gift_line, line, lost, noted, packed, partners,
+  post_order, quoted, repacked, scanned, shop, story, with_server,
 }
 
 with scenarios
@@ -12,7 +12,9 @@ const buyer = "buyer:1001"
 const bo = "recipient:1001:bo"
 
 data Mail is Json { reader: Text, version: Int, updates: List<Sentence>, expected: List<Text> }
-data Sentence { text: Text }
+data Sentence is Json { text: Text, reason: Text? }
+
+fn Sentence.with_reason(self) -> Text { @text + (@reason.map(it => " [{it}]") else "") }
 
 fn fetch(query: Str = "") -> List<Mail> {
   json.decode<List<Mail>>(shop().get("/outbox{query}").json_at("notices"))
@@ -24,7 +26,12 @@ fn mail_for(reader: Str) -> Mail {
   fetch().first_where(mail => mail.reader == reader) else panic("that reader has no notice")
 }
 
-fn says(reader: Str) -> List<Text> { mail_for(reader).updates.map(update => copy update.text) }
+fn says(reader: Str) -> List<Text> { mail_for(reader).updates.map(update => update.with_reason()) }
+
+fn Cast.own_updates(self) -> List<Text> {
+  updates = json.decode<List<Sentence>>(@buyer.get("/order/updates").json_at("updates"))
+  updates.map(update => update.with_reason())
+}
 
 fn post_sent(reader: Str, version: Int) -> Reply {
   shop().post("/outbox/sent", quoted("\{'reader':'{reader}','version':{version}}"))
@@ -261,5 +268,93 @@ test "a gift of more units than one item may have is told of in part, and then a
     expect says(bo)[1..] == ["Part of your gift is delayed from Fri 5 Mar to Tue 9 Mar."]
     world.warehouse(3, backordered("1001", "mug", 9))
     expect says(bo)[1..] == ["Your gift is delayed from Fri 5 Mar to Tue 9 Mar."]
+  })
+}
+
+test "a delay has its reason in the buyer's updates and notice, even after a restart" {
+  with_server(() => {
+    cast = order_for_buyer(["Mug"])
+    cast.ship_one()
+    cast.tell("03", noted(delayed("A", 12), "Snow on the pass"))
+    for _ in 0..2 {
+      expect says(buyer)
+        == ["Mug: shipped.", "Mug: delayed from Fri 8 Jan to Tue 12 Jan. [Snow on the pass]"]
+      expect cast.own_updates() == says(buyer)
+      for reply in [shop().get("/outbox"), cast.buyer.get("/order/updates")] {
+        expect reply.body.count("reason") == 1
+      }
+
+      kill()
+      start([])
+    }
+  })
+}
+
+test "a backorder with no note doesn't inherit the reason for an earlier one" {
+  with_server(() => {
+    cast = order_for_buyer(["Mug"])
+    cast.tell("02", noted(backordered("1001", "mug", 15), "Out of stock"))
+    cast.tell("03", backordered("1001", "mug", 20))
+    expect cast.own_updates() == [
+      "Mug: delayed from Fri 8 Jan to Fri 15 Jan. [Out of stock]",
+      "Mug: delayed from Fri 15 Jan to Wed 20 Jan.",
+    ]
+    expect says(buyer) == ["Mug: delayed from Fri 8 Jan to Wed 20 Jan."]
+  })
+}
+
+test "a notice has the reason for its new day, and another note on that day changes nothing" {
+  with_server(() => {
+    cast = order_for_buyer(["Mug"])
+    cast.ship_one()
+    confirm_all()
+    cast.tell("03", noted(delayed("A", 12), "Snow"))
+    cast.tell("04", noted(delayed("A", 15), "Road closed"))
+    expect says(buyer) == ["Mug: delayed from Fri 8 Jan to Fri 15 Jan. [Road closed]"]
+    before = (cast.own_updates(), fetch())
+    cast.tell("05", noted(delayed("A", 15), "Still closed"))
+    expect (cast.own_updates(), fetch()) == before
+  })
+}
+
+test "a notice has no reason for a day that was last given as an earlier one" {
+  with_server(() => {
+    cast = order_for_buyer(["Mug"])
+    cast.ship_one()
+    confirm_all()
+    cast.tell("03", noted(delayed("A", 12), "Snow"))
+    cast.tell("04", noted(delayed("A", 15), "Road closed"))
+    cast.tell("05", noted(delayed("A", 12), "Road open"))
+    expect cast.own_updates().last() == "Mug: brought forward from Fri 15 Jan to Tue 12 Jan."
+    expect says(buyer) == ["Mug: delayed from Fri 8 Jan to Tue 12 Jan."]
+  })
+}
+
+test "two items that are delayed to one day each have their own reason" {
+  with_server(() => {
+    cast = order_for_buyer(["Mug", "Lamp"])
+    cast.ship_one()
+    confirm_all()
+    cast.tell("03", noted(delayed("A", 12), "Snow"))
+    cast.tell("04", noted(backordered("1001", "lamp", 12), "Out of stock"))
+    expect says(buyer) == [
+      "Mug: delayed from Fri 8 Jan to Tue 12 Jan. [Snow]",
+      "Lamp: delayed from Fri 8 Jan to Tue 12 Jan. [Out of stock]",
+    ]
+  })
+}
+
+test "a packing, a scan and a delay that takes effect later give no reason" {
+  with_server(() => {
+    cast = order_for_buyer(["Mug"])
+    cast.tell("03", noted(delayed("A", 12), "Snow"))
+    cast.tell("02", noted(packed("A", mugs(1), day: 8), "Fragile"))
+    cast.tell("04", noted(scanned("A", day: 13), "Left the hub"))
+    expect cast.own_updates() == [
+      "Mug: delayed from Fri 8 Jan to Tue 12 Jan.",
+      "Mug: shipped.",
+      "Mug: delayed from Tue 12 Jan to Wed 13 Jan.",
+    ]
+    expect says(buyer) == ["Mug: shipped.", "Mug: delayed from Fri 8 Jan to Wed 13 Jan."]
   })
 }

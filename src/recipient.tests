@@ -115,5 +115,10 @@ test "a gift's buyer is told why it's delayed, and its recipient isn't" {
     theirs = recipient_of("1001", "bo").get("/gift/updates")
     expect theirs.int_at("updates.size") == 2
     expect not theirs.contains("reason") and not theirs.contains("mug")
+
+    world.carrier(4, scanned("A"))
+    notice = shop().get("/outbox?after=buyer:1001")
+    expect notice.text_at("notices.0.updates.1.type") == "delayed"
+    expect not notice.contains("reason") and not notice.contains("mug")
   })
 }

@@ -1,5 +1,6 @@
 // The stored data, and the rules that every change to it has to pass.
 import error
+import time { Date }
 import server/saved_state { Tx }
 import server/store
 import ./gift { GiftNews }
@@ -70,12 +71,17 @@ pub data Told { entry: Int, at: Moment, text: Text }
 pub data ItemUpdate { told: Told, item: Id, change: Change, reason: Words? = none }
 pub data GiftUpdate { told: Told, news: GiftNews }
 
-pub data ItemUpdateIndexes { cause: store.Index<(Text, Int)> }  // by order and entry
+pub data ItemUpdateIndexes {
+  cause: store.Index<(Text, Int)>,           // by order and entry
+  new_day: store.Index<(Text, Text, Date)>,  // by order, item and the day that it gives, if any
+}
+
 pub data GiftUpdateIndexes { cause: store.Index<(Text, Int)> }
 
 ItemUpdateIndexes is store.Indexes<(Text, Int), ItemUpdate> {
   fn add_keys(edit self, key: (Text, Int), update: ItemUpdate) {
     @cause.add((key.0, update.told.entry))
+    if update.change is :delayed(it) | :earlier(it) { @new_day.add((key.0, update.item, it.now)) }
   }
 }
 
