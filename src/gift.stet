@@ -91,9 +91,13 @@ pub fn since(start: [Lot], now: [Lot], has_had_notice: Bool) -> List<GiftNews> {
 
   claim result.has(:arrived) == (has_arrived(now) and not has_arrived(start))
 
-  counts = tally(now)
-  if not has_had_notice and counts.shipped + counts.delivered == 0 { return [] }
+  if not may_have_notice(now, has_had_notice) { return [] }
   news_with(start, now, news.coming_shifts(start, now))
+}
+
+pub fn may_have_notice(lots: [Lot], has_had_notice: Bool) -> Bool {
+  counts = tally(lots)
+  has_had_notice or counts.shipped + counts.delivered > 0
 }
 
 spec fn may_hear(lots: [Lot], has_had_notice: Bool) -> Bool {

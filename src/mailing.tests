@@ -82,6 +82,15 @@ fn item_news(item: Str, start: [Unit], now: [Unit]) -> List<Said> {
 // point.
 data Mailed { person: Person, version: Int?, units: List<Unit> }
 
+fn Mailed.may_hear(self, now: [Unit]) -> Bool {
+  @person.is_buyer() or @version is not none or now.any(unit => unit.stage is :shipped | :delivered)
+}
+
+fn Mailed.has_notice(self, now: [Unit]) -> Bool {
+  has_other_days = Set.of(coming_days(now)) != Set.of(coming_days(@units))
+  @may_hear(now) and (has_other_days or not @news(now).is_empty())
+}
+
 fn Mailed.news(self, now: [Unit]) -> List<Said> {
   if @person.is_buyer() {
     return Thing.all.flat_map(thing => {
@@ -93,7 +102,7 @@ fn Mailed.news(self, now: [Unit]) -> List<Said> {
     })
   }
 
-  if @version is none and now.all(unit => unit.stage is :waiting | :canceled) { return [] }
+  if not @may_hear(now) { return [] }
   whole = now.size - count(now, :canceled)
   json.decode<List<Said>>(json.encode(arrival_news(@units, now)))
     + new_days(@units, now).map(it => Said { ..day_said(it), is_whole_gift: it.quantity == whole })
@@ -140,8 +149,8 @@ fn Shop.fetch(edit self, state: State) {
     due = start.news(now).map(said => Said { ..said, reason: @reason_for(start.person, said) })
     order = state.orders.get(start.person.order)
     is_unsent = order is some(it) and unsent(state, it).has(start.person.holder)
-    expect is_unsent == not due.is_empty()
-    if due.is_empty() {
+    expect is_unsent == start.has_notice(now)
+    if not is_unsent {
       // A buyer who has no notice knows the day of every unit that's still to come.
       expect coming_days(now) == coming_days(start.units) or not start.person.is_buyer()
       continue
@@ -154,7 +163,7 @@ fn Shop.fetch(edit self, state: State) {
     for earlier in @fetched.filter(it => it.person == start.person) {
       expect earlier.version is some(version)
         and (version < notice.version
-          or (version == notice.version and earlier.news(now).is_empty()))
+          or (version == notice.version and not earlier.has_notice(now)))
     }
 
     @fetched.push_unique(Mailed { person: start.person, version: notice.version, units: now })

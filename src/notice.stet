@@ -7,7 +7,6 @@ import ./item { Line }
 import ./news { Change }
 import ./reader { Reader, Snapshot }
 import ./terms { Id, Words }
-import ./units
 import ./wording
 
 // A buyer's updates and a recipient's have different fields, so each is encoded as it's made.
@@ -20,6 +19,14 @@ data OfGift is Json { news: format.Flat<GiftNews>, text: Text }
 pub data Span { reader: Reader, start: Snapshot, now: Snapshot, has_had_notice: Bool }
 
 pub fn Span.has_news(self) -> Bool {
+  if @reader.gift_for is not none and not gift.may_have_notice(@now.items[0], @has_had_notice) {
+    return false
+  }
+
+  @has_updates() or @now.expected() != @start.expected()
+}
+
+fn Span.has_updates(self) -> Bool {
   if @reader.gift_for is not none { return not @gift_news().is_empty() }
   for at in 0..@now.items.size {
     if not @item_news(at).is_empty() { return true }
@@ -63,6 +70,5 @@ pub fn Span.for_recipient(self, version: Int) -> Notice {
 }
 
 fn Span.notice(self, version: Int, take updates: List<RawJson>) -> Notice {
-  schedule = units.schedule(@now.items.flat_map(lots => copy lots))
-  Notice { reader: @reader.id(), version, updates, expected: schedule.map(due => due.day) }
+  Notice { reader: @reader.id(), version, updates, expected: @now.expected() }
 }

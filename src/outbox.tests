@@ -358,3 +358,23 @@ test "a packing, a scan and a delay that takes effect later give no reason" {
     expect says(buyer) == ["Mug: shipped.", "Mug: delayed from Fri 8 Jan to Wed 13 Jan."]
   })
 }
+
+// One of two mugs is delayed onto the day of the other, which is then canceled.
+fn Cast.lose_a_day(self) {
+  @ship_one()
+  @tell("03", backordered("1001", "mug", 15))
+  confirm_all()
+  @tell("04", delayed("A", 15))
+  @tell("05", canceled("1001", "mug", 1))
+}
+
+test "a recipient has a notice with no updates when nothing comes on one of their days" {
+  with_server(() => {
+    cast = order_mugs(2)
+    cast.lose_a_day()
+    expect says(bo).is_empty() and mail_for(bo).expected == ["2027-01-15"]
+    expect cast.agent.get("/orders/1001").json_at("unsent") == `["buyer:1001","recipient:1001:bo"]`
+    confirm_all()
+    expect fetch().is_empty()
+  })
+}

@@ -29,6 +29,11 @@ pub fn Reader.snapshot(self, order: Order) -> Snapshot {
   Snapshot { items: order.items.map(item => without_parcels(item.units.lots)) }
 }
 
+// The days on which any units are still to come, soonest first.
+pub fn Snapshot.expected(self) -> List<Date> {
+  units.schedule(@items.flat_map(lots => copy lots)).map(due => due.day)
+}
+
 const largest_lot: Quantity = 9_999
 
 // Merges the lots of each stage and day, so that snapshots are equal unless a reader could tell
