@@ -36,6 +36,11 @@ fn past(state: State, reader: Reader, version: Int) -> Snapshot {
   state.snapshots.get((reader.id(), version)) else panic("it's kept from the starting point on")
 }
 
+fn latest(state: State, reader: Reader) -> Snapshot {
+  state.orders.read(reader.order, order => reader.snapshot(order))
+    else panic("a reader's order has been placed")
+}
+
 pub fn notices(state: State, after: Str, limit: Int) -> List<Notice> {
   mailboxes = state.mailboxes.all_by(it => it.unsent).after(after).limit(limit).values()
   mailboxes.map(mailbox => notice_of(state, mailbox))
@@ -76,8 +81,7 @@ pub fn confirm(edit state: State, id: Str, version: Int) {
 
   if version <= mailbox.start { return }
 
-  now = state.orders.read(reader.order, order => reader.snapshot(order))
-    else panic("a reader's order has been placed")
+  now = latest(state, reader)
   is_latest = version == mailbox.version
   sent = if is_latest { copy now } else { past(state, reader, version) }
   mailbox.has_had_notice = mailbox.has_had_notice or span_to(state, mailbox, sent).has_news()
@@ -85,6 +89,25 @@ pub fn confirm(edit state: State, id: Str, version: Int) {
   mailbox.has_notice = not is_latest and span_to(state, mailbox, now).has_news()
   state.mailboxes.put(id, mailbox)
   _ = state.snapshots.remove_range(:between((id, 0), (id, version)), max_snapshots_removed)
+}
+
+// The readers who have a notice that their mailbox doesn't show. An older build left them so, since
+// it gave no notice for a change to `expected` alone.
+pub fn overlooked(state: State) -> List<Text> {
+  var found = List<Text>()
+  for row in state.mailboxes.all() {
+    mailbox = row.value()
+    if mailbox.has_notice or mailbox.start == mailbox.version { continue }
+    if span_to(state, mailbox, latest(state, mailbox.reader)).has_news() { found.push(row.key()) }
+  }
+
+  found
+}
+
+pub fn mark_unsent(edit state: State, ids: [Text]) {
+  for id in ids {
+    _ = state.mailboxes.update(id, mailbox => mailbox.has_notice = true)
+  }
 }
 
 fn find_reader(state: State, id: Str) -> Reader? {

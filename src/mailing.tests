@@ -169,7 +169,7 @@ fn Shop.fetch(edit self, state: State) {
     @fetched.push_unique(Mailed { person: start.person, version: notice.version, units: now })
   }
 
-  expect listed.is_empty()
+  expect listed.is_empty() and overlooked(state).is_empty()
 }
 
 fn Shop.confirm(edit self, edit state: State, mailed: Mailed) {

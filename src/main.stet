@@ -6,12 +6,14 @@ import settings
 import system
 import server/config
 import server/http
+import server/rules
 import server/saved_state
 import ./access { Who }
 import ./agent
 import ./buyer
 import ./inbox
 import ./issuing
+import ./mailing
 import ./outbox
 import ./privacy
 import ./recipient
@@ -25,6 +27,16 @@ fn add_routes(edit router: http.Router<Who>) {
   recipient.add_routes(edit router)
   agent.add_routes(edit router)
   router.health("/healthz", () => true)
+}
+
+// This saves nothing unless the data is from an older build.
+fn upgrade_outbox() {
+  for ids in mailing.overlooked(database.state()).chunks(1_000) {
+    database.change(rules.no_caller(), (state, tx) => {
+      tx.allow_when_full()
+      mailing.mark_unsent(edit state, ids)
+    })
+  }
 }
 
 fn main() {
@@ -41,6 +53,7 @@ fn main() {
   // Check the settings first, since opening the data may upgrade it, and that can't be undone.
   http_config.validate(host)
   with saved_state.Store = database.open(store_options) {
+    upgrade_outbox()
     cores.each(config.core_count(port), _ => {
       http.serve(
         host,

@@ -1,6 +1,9 @@
 import tasks
+import server/rules
+import server/saved_state
 import server/scenarios { Reply, kill, start }
 import ./january { Cast, mugs, order_for_buyer, order_mugs }
+import ./main
 import ./scenes {
   backordered, canceled, delayed, delivered, gift_line, line, lost, noted, packed, partners,
   post_order, quoted, repacked, scanned, shop, story, with_server,
@@ -377,4 +380,33 @@ test "a recipient has a notice with no updates when nothing comes on one of thei
     confirm_all()
     expect fetch().is_empty()
   })
+}
+
+// Starts the server with no notice in bo's mailbox, as an older build would have left it.
+fn main_after_upgrade() -> u8 {
+  with saved_state.Store = database.open() {
+    database.change(rules.no_caller(), (state, _) => {
+      _ = state.mailboxes.update(bo, mailbox => mailbox.has_notice = false)
+    })
+  }
+
+  main.main()
+}
+
+test "a day that was lost before the upgrade makes a notice, but not a first one by itself" {
+  has_shipped = each(true, false)
+  scenarios.run(
+    () => main_after_upgrade() catch e { panic("{e}") },
+    settings: ["SHOP_KEY={scenes.shop_key}"],
+    () => {
+      cast = order_mugs(2)
+      if has_shipped { cast.lose_a_day() } else { cast.tell("03", backordered("1001", "mug", 15)) }
+      due = fetch()
+      start([])
+      expect fetch() == due and listed().has(bo) == has_shipped
+      confirm_all()
+      start([])
+      expect fetch().is_empty()
+    },
+  )
 }

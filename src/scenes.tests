@@ -5,7 +5,7 @@ import server/scenarios { Reply, TestClient, as_user }
 import ./main
 import ./units { Due }
 
-const shop_key = "the-key-of-the-shop-under-test"
+pub const shop_key = "the-key-of-the-shop-under-test"
 
 pub fn with_server(scene: fn()) {
   scenarios.run(main.main, settings: ["SHOP_KEY={shop_key}"], scene)
