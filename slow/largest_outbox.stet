@@ -1,18 +1,19 @@
 // Fetches and confirms a full page of notices for the largest orders, on the built server. Each
-// of 200 orders has 100 items in 20 parcels, and every parcel has a new day of its own.
+// of 200 orders has 100 items in 20 parcels, and every parcel has a new day of its own and a
+// reason.
 //
 // It takes gigabytes of memory, so the gate leaves it out. Run it as slow/largest_loss.stet says.
 import exec
 import json { Json }
 import web
 import ../test/rig {
-  Line, Share, client, confirm, expect_size, long, message, parcel, place, send, shop_key, start,
-  with_key,
+  Line, Share, client, confirm, delay, expect_size, long, message, parcel, place, send, shop_key,
+  start, with_key,
 }
 
 data Outbox is Json { notices: List<Notice> }
 data Notice { reader: Text, version: Int, updates: List<Update> }
-data Update {}
+data Update { reason: Text }
 
 fn main() {
   server = start()
@@ -26,7 +27,8 @@ fn main() {
     contents = items.map(line => Share { order, item: line.item, quantity: 1 })
     for day in 10..30 {
       packing = message("{n}-{day}", "packed").put("parcel", parcel("{n}-{day}"))
-      send(depot, packing.put("contents", contents).put("expected", "2020-03-{day}").finish())
+      send(depot, packing.put("contents", contents).put("expected", "2020-03-05").finish())
+      delay(depot, "late-{n}-{day}", "{n}-{day}", "2020-03-{day}")
     }
   }
 

@@ -7,7 +7,7 @@ import exec
 import json
 import web
 import ./rig {
-  Line, Share, client, confirm, expect_size, long, message, parcel, place, repacking, send,
+  Line, Share, client, confirm, delay, expect_size, long, message, parcel, place, repacking, send,
   shop_key, start, with_key,
 }
 
@@ -101,29 +101,30 @@ fn main() {
     swift,
     message("1", "scanned").put("parcel", parcel("full")).put("expected", "2020-03-09").finish(),
   )
+  delay(swift, "late", "full", "2020-03-12")
   send(swift, message("2", "delivered").put("parcel", parcel("full")).finish())
   _ = exec.stop(server, :kill, 0s)
   server = start()
 
-  // Each item has shipped, been delayed and arrived.
+  // Each item has shipped, been delayed twice and arrived.
   order = long("99")
   buyer = with_key(json.object().put("role", "buyer").put("order", order).finish())
   expect_size(buyer, "/order", "items", 100)
-  expect_size(buyer, "/order/updates?after=200&limit=200", "updates", 100)
+  expect_size(buyer, "/order/updates?after=300&limit=200", "updates", 100)
 
   recipient = with_key(
     json.object().put("role", "recipient").put("order", order).put("gift_for", long("7")).finish()
   )
   expect_size(recipient, "/gift", "expected", 1)
-  expect_size(recipient, "/gift/updates", "updates", 3)
+  expect_size(recipient, "/gift/updates", "updates", 4)
 
   agent = with_key(`{"role":"agent","name":"sam"}`)
   expect_size(agent, "/orders/{order}", "items", 100)
   expect_size(agent, "/orders/{order}/trail?limit=200", "entries", 200)
-  expect_size(agent, "/parcels/{long("swift")}/{long("full")}/trail?limit=200", "entries", 102)
+  expect_size(agent, "/parcels/{long("swift")}/{long("full")}/trail?limit=200", "entries", 103)
 
   expect_size(shop, "/outbox?limit=200", "notices", 200)
-  confirm(shop, "buyer:{order}", 2)
+  confirm(shop, "buyer:{order}", 3)
   expect_size(agent, "/orders/{order}", "unsent", 100)
 
   make_longest_journey(shop, depot, swift)

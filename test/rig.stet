@@ -74,3 +74,9 @@ pub fn expect_size(reader: web.Client, path: Url, list: Str, size: Int) {
 pub fn repacking(id: Str, from: Str, to: Str) -> json.Writer {
   message(id, "repacked").put("from", parcel(from)).put("to", parcel(to))
 }
+
+// It has the longest note.
+pub fn delay(sender: web.Client, id: Str, tracking: Str, expected: Str) {
+  body = message(id, "delayed").put("parcel", parcel(tracking)).put("expected", expected)
+  send(sender, body.put("note", "r".repeat(200)).finish())
+}
