@@ -100,7 +100,7 @@ pub fn may_have_notice(lots: [Lot], has_had_notice: Bool) -> Bool {
   has_had_notice or counts.shipped + counts.delivered > 0
 }
 
-spec fn may_hear(lots: [Lot], has_had_notice: Bool) -> Bool {
+pub spec fn may_hear(lots: [Lot], has_had_notice: Bool) -> Bool {
   has_had_notice or at_stage(lots, :shipped) > 0 or at_stage(lots, :delivered) > 0
 }
 

@@ -19,6 +19,16 @@ data OfGift is Json { news: format.Flat<GiftNews>, text: Text }
 pub data Span { reader: Reader, start: Snapshot, now: Snapshot, has_had_notice: Bool }
 
 pub fn Span.has_news(self) -> Bool {
+  // Nobody stays in for a day on which nothing is coming any more.
+  claim every day: Date {
+    if @start.has_coming_on(day) and not @now.has_coming_on(day) {
+      result or (@reader.gift_for is not none and not gift.may_hear(@now.items[0], @has_had_notice))
+    }
+  }
+
+  // Nobody first hears of a gift while none of it has been sent, even by a notice with no updates.
+  claim if result and @reader.gift_for is not none { gift.may_hear(@now.items[0], @has_had_notice) }
+
   if @reader.gift_for is not none and not gift.may_have_notice(@now.items[0], @has_had_notice) {
     return false
   }

@@ -29,8 +29,16 @@ pub fn Reader.snapshot(self, order: Order) -> Snapshot {
   Snapshot { items: order.items.map(item => without_parcels(item.units.lots)) }
 }
 
+pub spec fn Snapshot.has_coming_on(self, day: Date) -> Bool {
+  any lots in @items {
+    any lot in lots { lot.day == day and lot.stage is :waiting | :shipped }
+  }
+}
+
 // The days on which any units are still to come, soonest first.
 pub fn Snapshot.expected(self) -> List<Date> {
+  claim every day: Date { result.has(day) == @has_coming_on(day) }
+
   units.schedule(@items.flat_map(lots => copy lots)).map(due => due.day)
 }
 

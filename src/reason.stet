@@ -7,9 +7,40 @@ import ./news { Change }
 import ./parcel { Parcel }
 import ./terms { Words }
 
+spec fn coming_lots(item: Item, place: Parcel?, day: Date) -> Int {
+  item.units.lots.count(
+    lot => lot.parcel == place and lot.day == day and lot.stage is :waiting | :shipped
+  )
+}
+
+spec fn gains_day(before: Item, after: Item, place: Parcel?, day: Date) -> Bool {
+  coming_lots(before, place, day) == 0 and coming_lots(after, place, day) > 0
+}
+
 // The item went from `before` to `after` as the event was accepted. Any message also puts right an
 // order that an older build stored, so the change isn't always the event's own doing.
 pub fn reason_for(change: Change, event: Event, before: Item, after: Item) -> Words? {
+  // Only a delay has a reason, and it's the note of a message that names just that day.
+  claim result is none
+    or (change is :delayed(shift) and match event {
+      :delayed(it) => result == it.note and it.expected == shift.now
+      :backordered(it) =>
+        result == it.note and it.expected == shift.now and it.item == after.line.item
+      else => false
+    })
+
+  // Such a message gives its note just if that day is new for the units that it speaks of.
+  claim if change is :delayed(shift) and event is :delayed(it) and it.expected == shift.now {
+    result == if gains_day(before, after, it.parcel, shift.now) { it.note } else { none }
+  }
+
+  claim if change is :delayed(shift)
+      and event is :backordered(it)
+      and it.expected == shift.now
+      and it.item == after.line.item {
+    result == if gains_day(before, after, none, shift.now) { it.note } else { none }
+  }
+
   :delayed(shift) = change else return none
   match event {
     :delayed(it) if it.expected == shift.now => {

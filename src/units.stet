@@ -69,6 +69,11 @@ pub data Due is Json { day: Date, quantity: Int }
 
 // How many units are still to come on each day, soonest first.
 pub fn schedule(lots: [Lot]) -> List<Due> {
+  claim every day: Date {
+    (any due in result { due.day == day })
+      == any lot in lots { lot.day == day and lot.stage is :waiting | :shipped }
+  }
+
   var days = Map<Date, Int>()
   for lot in lots {
     if not lot.stage.is_final() { days.get_or_insert(lot.day, 0) += lot.units }
