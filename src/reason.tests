@@ -4,7 +4,7 @@ import ./message { Backorder, Delay }
 import ./model
 import ./news { Shift }
 import ./samples { box, expected, march }
-import ./state { State }
+import ./state { ItemUpdate, State }
 import ./world { Step, World, lines_of }
 
 // One mug is in parcel A, and the others are on the shelf.
@@ -59,4 +59,26 @@ test "an update has a reason just if it's a delay that a delay or a backorder ca
         none
       }
   }
+}
+
+test "a history makes the same updates, versions and notices without its notes" (
+  steps: List<Step>,
+  seed: u64,
+) {
+  var world = World {}, bare = State {}, noted = State {}, rng = random.new(seed)
+  for step in steps.first_items(40) { world.act(step) }
+  rng.shuffle(edit world.messages)
+  without_notes = copy world.messages
+  world.add_notes(edit rng)
+
+  model.place(edit bare, "1")
+  model.place(edit noted, "1")
+  for at, message in world.messages {
+    expect model.post(edit noted, message) == model.post(edit bare, without_notes[at])
+    expect noted.mailboxes.all().values() == bare.mailboxes.all().values()
+  }
+
+  expect noted.gift_updates.all().values() == bare.gift_updates.all().values()
+  expect noted.buyer_updates.all().values().map(update => ItemUpdate { ..update, reason: none })
+    == bare.buyer_updates.all().values()
 }
