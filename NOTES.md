@@ -67,7 +67,8 @@
   notice. A negative `version` gets 400.
 - A recipient gets no update about canceled units, unless that leaves nothing to wait for. If it
   takes a day out of their `expected`, they have a notice, which may have no updates.
-- A reader whose `expected` had changed before that made a notice has one from the upgrade on.
+- A reader whose `expected` had changed under an older build, with no notice, has one from the
+  upgrade on.
 - A line for an item that the order doesn't have is ignored, and the rest of its message counts.
 - A refused message isn't in the trail, and its `id` can be used again.
 - Any warehouse may post about any order or parcel.

@@ -70,7 +70,8 @@ earlier messages too, so read a trail from the start. Errors have an `error` cod
 Each has the sender's own `id`, the time `at` which it happened, and a `type`. A new one gets 201 and
 a repeat 200, as an order does, and a different one under a used `id` gets 409. A parcel is a
 `carrier` and a `tracking` number, and `contents` lists an `order`, an `item` and a `quantity` on each
-line. All but `canceled` may have a `note` for agents.
+line. All but `canceled` may have a `note`. Agents see every note, and **buyers may be shown the note
+on a `delayed` or a `backordered`.**
 
 | `type` | Sender | Fields | Meaning |
 |-|-|-|-|
@@ -110,6 +111,16 @@ bytes. An order has up to 100 items of 9,999 units, and takes 2,000 lines of mov
 those, 2,000 cancellations. Past either, it gets 409 `order_full`. A message has up to 100 lines, and
 a parcel takes 100 orders.
 
+## Reasons
+
+When a `delayed` or `backordered` message has a `note`, each `delayed` update that it causes for a
+buyer as it's accepted has that note, word for word, as its `reason`. No other update has that field.
+So there's none if the message's day only takes effect later, with a packing or with the order. A
+recipient never gets one, since a note may say what the gift is.
+
+In a buyer's notice, a `delayed` update has the reason, if any, of their latest own `delayed` or
+`earlier` that gave that item the same new day.
+
 ## The outbox
 
 A notice says what has changed for one reader since the last that the shop confirmed, or at first
@@ -124,9 +135,9 @@ stood then. A reader with nothing to be told isn't listed, and a fetch changes n
 | `expected` | The days on which any of their units are still to come, soonest first. |
 
 A change of day is told only as far as the new day has gained units that are still to come, keeping
-those from the soonest old days. So "delayed, then delivered" reads only "delivered". Until a
-recipient's first notice is confirmed, they have one only while some of their gift is shipped or
-delivered.
+those from the soonest old days. So "delayed, then delivered" reads only "delivered". A reader whose
+`expected` has changed has a notice, even if its `updates` is empty. Until a recipient's first notice
+is confirmed, they have one only while some of their gift is shipped or delivered.
 
 Notices come in byte order of `reader`. Pass the last that you saw as `?after=`, with a `limit` as
 above. Mail each one, and then post `{"reader":"buyer:1001","version":1}` to `/outbox/sent`. The next
@@ -148,6 +159,10 @@ one, gets 200 and changes nothing. An unknown reader, or a version that they hav
   parcel's day keeps megabytes of updates in memory.
 - **A recipient's news may depend on the sizes of a gift's parts,** since equal parts that trade days
   are no news. It never gives a count.
+- **A note isn't screened.** A parcel's goes to every buyer whom it delays, even if it mentions
+  another order in that parcel.
+- **A recipient whose gift shipped before the outbox existed counts as having had no notice.** They
+  get one for its delays and its arrival, but none if it's first lost and then canceled.
 - **Readers fetch their updates,** with a key that the shop gives them. The service itself mails and
   pushes nothing.
 - **Every version is kept in memory until a later one is confirmed,** since the shop may have
@@ -186,6 +201,12 @@ delivered. That good messages are accepted, and that the right units are deliver
   - The exception is a recipient who has had no notice. They're told nothing unless some of their
     gift is shipped or delivered.
   - A buyer's delivery or cancellation is never missed, and nor is the whole gift's arrival.
+  - If some were still to come on a day at the starting point, and none are now, that's news, with
+    the same exception (src/notice.stet).
+- A reason is chosen only for a delay, and is the note of a `delayed` or `backordered` that names its
+  new day. It's chosen just if that day is new for the item's units in that parcel, or for a
+  backorder its unpacked ones (src/reason.stet). That it's chosen from the message being accepted,
+  and is saved and shown, is only tested.
 - A recipient's two replies, and the updates that are made for them, depend on nothing in the order
   but where their own items' units are, at what stage and for what day. Neither reply can be a
   refusal (src/privacy.stet). That rules out names, codes, prices and other people's items. It
@@ -220,6 +241,10 @@ and that a saved version is kept as it was until a later one is confirmed (src/s
   that was last confirmed, and which old days are kept. A shop fetches and confirms at generated
   moments, late and twice, against a plain model (src/mailing.tests). Confirmations are also tried
   with races, crashes and a full disk (src/outbox.tests).
+- That just the right updates have a reason, in any order of messages, and that a note is never news
+  (src/reason.tests). Which reason a notice gives is tested against the outbox's model.
+- That a reader whose `expected` had changed under an older build, with no notice, has one once the
+  server starts (src/outbox.tests).
 - That a generated journey reads the same to a recipient, notices included, when each unit is swapped
   for a bundle of other things, with other prices and notes, and that no route tells two such gifts
   apart (src/privacy.tests). They do learn that a gift comes in parts.
