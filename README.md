@@ -180,43 +180,53 @@ one, gets 200 and changes nothing. An unknown reader, or a version that they hav
 A server that refused every message would keep those too, and so would one that called everything
 delivered. That good messages are accepted, and that the right units are delivered, is only tested.
 
-**Proved of single functions, for every call that returns:**
-- No move, cancellation or news of a parcel makes or loses a unit, and the four counts that a buyer
-  is shown add up to the item's units. Applying a parcel's scan or day changes no unit that's
-  delivered or canceled. A disputed unit may trade places with one that really arrived, which
-  changes no count and no day's total (src/units.stet, src/buyer.stet).
-- When a reader's units are compared before and after a message (src/news.stet, src/gift.stet):
-  - A delay is given only if fewer units have the old day, and more have a later one.
-  - If fewer units will have come by some day, a delay past that day is given.
-  - The quantities in a buyer's `delayed` and `earlier` updates are positive, and add up to just
-    what each day lost or gained. A recipient's updates name each of those days, and no others.
-  - A buyer's delivery is never missed, and a gift is said to have arrived just when some of it has
-    and nothing is left to come.
+**Proved of single functions, for every call that returns.** For all of these, it's only tested that
+the server calls them when it should, with the right message, units and reader, and that it saves
+and shows their answers. So it isn't proved that an update or a notice reaches its reader.
 
-  That the comparison is made for every reader after every message, and saved, is only tested.
-- When a reader's units are compared for a notice (src/news.stet, src/gift.stet):
-  - A new day is given only if more units are still to come on it than at the starting point.
-  - A day that has gained units, both in all and of those still to come, is always given. A buyer's
-    quantities for it add up to the smaller of those gains.
-  - The exception is a recipient who has had no notice. They're told nothing unless some of their
+*Units and parcels* (src/units.stet, src/buyer.stet, src/parcel.stet):
+- No move, cancellation or news of a parcel makes or loses a unit, and the four counts that a buyer
+  is shown add up to the item's units.
+- A parcel's scan or new day changes no unit that's delivered or canceled. A disputed unit may trade
+  places with one that really arrived, which changes none of the four counts.
+- A parcel's day, whether it was scanned and when it was first delivered are the same in whichever
+  order its messages come, and however often. What that means for its units is only tested.
+
+*Updates and notices* (src/news.stet, src/gift.stet, src/notice.stet). A buyer's units are compared
+item by item, and a recipient's as one gift. A day's count includes delivered and canceled units, on
+the day that they were last expected.
+- A delay is given only if the old day's count fell, and the new day's rose.
+- A buyer is told of every delivery. A gift is said to have arrived just when some of it has, and
+  nothing is left to come.
+- In a reader's own updates:
+  - If the count up to some day falls, a delay past that day is given.
+  - A buyer's `delayed` and `earlier` quantities are positive, and add up to just what each day lost
+    or gained. A recipient is told each day whose count changed, and no other.
+- In a notice, compared with the last that was confirmed:
+  - A new day is given just if both its count and its units still to come have risen. A buyer's
+    quantities for that day add up to the smaller rise.
+  - A buyer is told of every cancellation.
+  - If a day had something still to come, and now has nothing of any of the reader's items, that
+    calls for a notice. That other news calls for one is only tested.
+  - There's one exception. A recipient who has had no notice is told nothing, unless some of their
     gift is shipped or delivered.
-  - A buyer's delivery or cancellation is never missed, and nor is the whole gift's arrival.
-  - If some were still to come on a day at the starting point, and none are now, that's news, with
-    the same exception (src/notice.stet).
-- A reason is chosen only for a delay, and is the note of a `delayed` or `backordered` that names its
-  new day. It's chosen just if that day is new for the item's units in that parcel, or for a
-  backorder its unpacked ones (src/reason.stet). That it's chosen from the message being accepted,
-  and is saved and shown, is only tested.
-- A recipient's two replies, and the updates that are made for them, depend on nothing in the order
-  but where their own items' units are, at what stage and for what day. Neither reply can be a
-  refusal (src/privacy.stet). That rules out names, codes, prices and other people's items. It
-  doesn't cover how many units there are, how they got where they are, timing, or the handlers'
-  passing on the caller's own gift. The record of their units that a notice is made from depends on
-  no more than that. That the notice adds nothing to it is only tested.
-- What's known of a parcel is the same in whichever order its reports are added up, and however
-  often (src/parcel.stet).
-- The test of a message's sender lets a carrier report on its own parcels and on nothing else. It
-  lets only a carrier report a delivery, only the shop cancel, and no reader post (src/access.stet).
+
+*Reasons* (src/reason.stet):
+- In a buyer's own updates, only a delay has a reason. It's the note of a `delayed` or `backordered`
+  that names the new day.
+- The note is given just if some of the item in that parcel is now due on that day, and none was
+  before. For a backorder, that goes by the item's unpacked units.
+- A notice's reasons are only tested.
+
+*Privacy and senders* (src/privacy.stet, src/access.stet):
+- Changing an order's item names, codes or prices, or what happens to other people's items, changes
+  nothing in a recipient's two replies, their new updates, or the units that their notice is made
+  from. Nor can it turn a reply into a refusal.
+- It's only tested that a recipient sees nothing that's kept outside the order, such as a note or the
+  buyer's updates, and that their notice adds nothing. The proof also leaves out how many items and
+  units there are, how the units got where they are, and how long a reply takes.
+- A carrier may report on its own parcels, and on nothing else. Only a carrier may report a delivery,
+  only the shop may cancel, and no buyer, recipient or agent may post a message.
 
 **Only checked as each change is saved:** that nobody but the shop changes keys or confirms a notice,
 and that a saved version is kept as it was until a later one is confirmed (src/state.stet).
