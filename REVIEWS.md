@@ -79,3 +79,73 @@ Each of these follows a written rule or limit. I saw each one, and it could hurt
     over 200 bytes. README.md gives only the upper limit.
 12. **A placeholder `at` is believed.** A delivery dated 1970 gets 201 and delivers nothing. If it's
     posted before the packing, that gets 409 for good, even after the real delivery.
+
+## 8 January 2027, a second review, at 3dca6b3
+
+### What I tried
+I looked where the review above didn't, again on the built server.
+- About 68,000 possible histories of two orders of two items that share parcels, with losses, finds
+  and cancellations, against a model of my own. Most were shuffled, and half had many equal times.
+  None ended with too few delivered or a move held, and any excess of delivered units was shown as
+  disputed. Where times were equal, I didn't compare days, and 610 of 73,000 items differed from my
+  model. The three that I read were shipped because a scan comes first at a tie, as NOTES.md says.
+- 72,000 runs of arbitrary messages. An outdated delay with a note, posted after them, never changed
+  anything, and no move was held while its units were there. In 48, more were delivered than had been
+  packed into delivered parcels. The eight that I shrank all had a `lost` that listed too many.
+- Upgrades from four earlier builds, each killed partway through 600 histories. Keys, updates and
+  repeats were kept, and the old builds then refused the data.
+- A shop that fetches and confirms while four senders post, through 40 kills and 20 spells of failed
+  writes. Each of 13,000 messages counted once, and each of 27,000 notices went on from the last.
+- Full memory, a changed `SHOP_KEY`, `Idempotency-Key`, repeated JSON fields, odd ids in paths, the
+  edges of paging, a reader with 12,000 unconfirmed versions, and agents' views of the largest orders.
+
+### Bugs
+I found none on input of an ordinary size.
+
+**1. A delivery that's within every limit can be refused for good.** It takes a parcel that no shop is
+likely to have. Place 100 orders of 100 items, each of 19 units, promised for 8 December 2026 and a
+gift for a different person. Give the orders, items and recipients ids of 64 bytes, and the items
+names of 200. Post the first three rows for each order, with a line for each item, and then the last.
+
+| `at` | Message |
+|-|-|
+| 1 Dec | 19 `packed` in A, expected on the 8th |
+| 3 Dec | 19 `lost` from A, expected on the 8th |
+| 2 Dec | 1 `repacked` from A to each of B0 to B17, expected on the 10th to the 27th |
+| 4 Dec | A `delivered` |
+
+*Right:* 201, and one of each item delivered. Every earlier message got 201, and README.md says that
+packing a lost parcel again "is never a reason to refuse a delivery".
+
+*Seen:* 413 `over_memory`, and the same on a second try. Nothing is delivered.
+
+It also happens with no `lost`, and no message that contradicts another. With 40 of each item, pack 11
+in A and 10 in C on the 1st, and deliver A on the 3rd. Then post repackings, dated the 2nd, of one
+unit from A to each of ten parcels with different days. C's delivery on the 4th gets that 413, after a
+restart too, and isn't in the trail. With six parcels, or with short ids and names, it gets 201.
+
+### For the owner to decide
+These are besides the twelve above. Each follows a written rule or limit, and I saw each. Worst first:
+
+1. **A buyer who has both mugs can be left waiting for one.** Of two mugs, one is shipped in A. Hearing
+   nothing, the warehouse posts A as `lost` on the 4th, and A's real delivery of the 3rd is posted
+   late. The other mug is packed in B, scanned, delayed and delivered, and nobody is told any of that.
+   It ends with one delivered and one waiting, with nothing held or disputed, and the shop can cancel
+   the second. A disputed delivery is always taken to be wrong, and here it was the `lost` that was.
+2. **A notice can call a delay "brought forward".** A gift's mug is due on the 8th and its lamp on the
+   15th, and that's confirmed. The mug is delayed to the 12th, and the lamp is brought forward to the
+   6th and delivered. The recipient's notice says that part has arrived, and "Part of your gift is
+   brought forward from Tue 15 Dec to Sat 12 Dec." With two mugs the buyer's does too, with no reason.
+3. **A loss can undo a backorder.** One mug is shipped, and the other is backordered to the 30th. The
+   first is `lost`, expecting the 12th, so the second is "brought forward" to the 12th. It stays so
+   after the lost parcel is delivered.
+4. **A lost parcel's scans are no news.** A is `lost`, expecting the 20th, and then scanned, expecting
+   the 7th. Readers go on expecting the 20th.
+5. **A packing that's sent again under a new `id` counts twice.** With one of two mugs in the parcel,
+   its delivery reads "(2 of 2): delivered.", and no message can put that right.
+6. **A day that has passed is announced.** On 8 January, a packing that's dated the 2nd gave "brought
+   forward from Tue 12 Jan to Tue 5 Jan", in a notice too.
+7. **A reused number hides a dispute.** A is delivered, and a late repacking shows that the mug was in
+   B. If a delivery of B from three months before is then posted, agents see no dispute.
+8. **A full server looks healthy.** Nothing expires, so memory fills in the end. Messages then get 507,
+   deliveries included, while `/healthz` answers 200.
