@@ -5,8 +5,8 @@ import server/scenarios { Reply, kill, start }
 import ./january { Cast, mugs, order_for_buyer, order_mugs }
 import ./main
 import ./scenes {
-  backordered, canceled, delayed, delivered, gift_line, line, lost, noted, packed, partners,
-  post_order, quoted, repacked, scanned, shop, story, with_server,
+  Shares, backordered, buyer_of, canceled, delayed, delivered, gift_line, line, lost, noted, packed,
+  partners, post_order, quoted, repacked, scanned, shop, story, with_server,
 }
 
 with scenarios
@@ -359,6 +359,68 @@ test "a packing, a scan and a delay that takes effect later give no reason" {
       "Mug: delayed from Tue 12 Jan to Wed 13 Jan.",
     ]
     expect says(buyer) == ["Mug: shipped.", "Mug: delayed from Fri 8 Jan to Wed 13 Jan."]
+  })
+}
+
+const ring: Shares = [("1002", "ring", 1)]
+
+// Places order 1002, and returns the cast with its buyer.
+fn Cast.order_ring(self) -> Cast {
+  lines = [line("ring", 1).replace("Blue ring", "Ring").replace("03-05", "01-08")]
+  expect post_order("1002", lines).status() == 201
+  Cast { ..self, buyer: buyer_of("1002") }
+}
+
+test "a shared parcel's delay is told to each buyer, and its note only to agents" {
+  with_server(() => {
+    cast = order_mugs(1)
+    other = cast.order_ring()
+    cast.ship_one()
+    cast.tell("01", packed("A", ring, day: 8))
+    cast.tell("03", noted(delayed("A", 12), "Ring in 1002 held at customs"))
+    expect says(buyer) == ["Mug: shipped.", "Mug: delayed from Fri 8 Jan to Tue 12 Jan."]
+    expect says("buyer:1002") == ["Ring: shipped.", "Ring: delayed from Fri 8 Jan to Tue 12 Jan."]
+    expect cast.own_updates() == says(buyer) and other.own_updates() == says("buyer:1002")
+    expect cast.trail().contains("Ring in 1002 held at customs")
+  })
+}
+
+test "a parcel is shared though the other order has left it, is held or isn't placed" {
+  is_placed = each(true, false)
+  moves = each<List<Text>>(
+    [packed("A", ring, day: 8)],
+    [packed("A", ring, day: 8), repacked("A", "B", ring, day: 8)],
+    [repacked("A", "B", ring, day: 8)],
+    [lost("A", ring, day: 8)],
+  )
+
+  with_server(() => {
+    cast = order_mugs(1)
+    if is_placed { _ = cast.order_ring() }
+    cast.ship_one()
+    for n, move in moves { cast.tell("02T1{n}:00:00", move) }
+    cast.tell("03", noted(delayed("A", 12), "Ring in 1002 held at customs"))
+    expect says(buyer) == ["Mug: shipped.", "Mug: delayed from Fri 8 Jan to Tue 12 Jan."]
+    expect cast.own_updates() == says(buyer)
+  })
+}
+
+test "a reason that was given before the parcel was known to be shared stays" {
+  with_server(() => {
+    cast = order_mugs(1)
+    other = cast.order_ring()
+    cast.ship_one()
+    cast.tell("02T12:00:00", noted(delayed("A", 12), "Snow"))
+    cast.tell("01", packed("A", ring, day: 8))
+    cast.tell("03", noted(delayed("A", 15), "Ring held"))
+    expect cast.own_updates()[1..] == [
+      "Mug: delayed from Fri 8 Jan to Tue 12 Jan. [Snow]",
+      "Mug: delayed from Tue 12 Jan to Fri 15 Jan.",
+    ]
+    expect other.own_updates().last() == "Ring: delayed from Tue 12 Jan to Fri 15 Jan."
+    for reply in [shop().get("/outbox"), other.buyer.get("/order/updates")] {
+      expect not reply.contains("reason")
+    }
   })
 }
 
