@@ -3,7 +3,6 @@
 import json { Json }
 import random
 import time { Date }
-import ./message { Message }
 import ./model { all_days, arrival_news, coming_days, count }
 import ./news { Shift }
 import ./samples { march }
@@ -118,8 +117,8 @@ fn Shop.new(units: [Unit]) -> Shop {
   Shop { starts: Person.all.map(it => Mailed { person: it, version: none, units: it.own(units) }) }
 }
 
-// Makes the change, which with no message is an order's placing, and notes why any day was gained.
-fn Shop.watch(edit self, edit state: State, message: Message?, change: fn(edit State)) {
+// Makes the change, and notes why any day was gained.
+fn Shop.watch(edit self, edit state: State, change: fn(edit State)) {
   before = model.units_in(state)
   change(edit state)
   after = model.units_in(state)
@@ -128,7 +127,7 @@ fn Shop.watch(edit self, edit state: State, message: Message?, change: fn(edit S
     now = all_days(after.filter(it => it.thing == thing))
     for day in without(now, was) {
       _ = @reasons.swap_remove((thing, march(day)))
-      if now.sum() > was.sum() and message is some(it) and model.reason_in(it) is some(note) {
+      if now.sum() > was.sum() and model.reason_in(state, state.trail.size()) is some(note) {
         @reasons[(thing, march(day))] = note
       }
     }
@@ -204,11 +203,9 @@ test "a notice says just what has changed since the last confirmed, whenever the
   var shop = Shop(model.units_in(state))
   shop.fetch(state)
   for message in world.messages[stored..] {
-    if rng.below(3) == 0 {
-      shop.watch(edit state, none, it => model.place(edit it, "2"))
-    }
+    if rng.below(3) == 0 { shop.watch(edit state, it => model.place(edit it, "2")) }
 
-    shop.watch(edit state, message, it => {
+    shop.watch(edit state, it => {
       expect model.post(edit it, message) or message.event.value is :canceled(_)
     })
 

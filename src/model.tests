@@ -10,9 +10,10 @@ import ./holder { Gift }
 import ./intake
 import ./item { Item }
 import ./message { Delivery, Event, Message, Packing, Scan, Share }
+import ./parcel { Parcel }
 import ./samples { box, hour, march }
 import ./state { Entry, State }
-import ./terms { Words }
+import ./terms { Id, Words }
 import ./units { Stage }
 import ./world { Few, Place, Step, Thing, Unit, World, gifts, lines_of }
 
@@ -58,12 +59,26 @@ pub fn units_in(state: State) -> List<Unit> { state.units() }
 pub fn place(edit state: State, order: Str) { state.place(order) }
 pub fn post(edit state: State, message: Message) -> Bool { state.post(message) }
 
-pub fn reason_in(message: Message) -> Words? {
+// The reason for any delay that this entry of the trail caused.
+pub fn reason_in(state: State, entry: Int) -> Words? {
+  message = try (try state.trail.get(entry)).message()
   match message.event.value {
-    :delayed(it) => it.note
+    :delayed(it) => if state.orders_listed(it.parcel, entry).size > 1 { none } else { it.note }
     :backordered(it) => it.note
     else => none
   }
+}
+
+// Those that the moves into or out of the parcel had listed before this entry.
+fn State.orders_listed(self, parcel: Parcel, entry: Int) -> Set<Id> {
+  var orders = Set<Id>()
+  for earlier in @trail.all().values()[..entry - 1] {
+    message = earlier.message() else continue
+    (from, to, contents) = message.event.value.move() else continue
+    if from == parcel or to == parcel { orders.extend(contents.map(share => copy share.order)) }
+  }
+
+  orders
 }
 
 pub fn count(units: [Unit], stage: Stage) -> Int { units.count(unit => unit.stage == stage) }

@@ -1,11 +1,13 @@
+import json
 import random
 import ./item { Move }
+import ./mailing
 import ./message { Backorder, Delay }
 import ./model
 import ./news { Shift }
 import ./samples { box, expected, march }
 import ./state { ItemUpdate, State }
-import ./world { Step, World, lines_of }
+import ./world { Day, Place, Step, Thing, World, lines_of }
 
 // One mug is in parcel A, and the others are on the shelf.
 fn mugs(in_parcel: Int, on_shelf: Int) -> Item {
@@ -34,7 +36,7 @@ test "a note isn't the reason for a delay that only happens to come with its mes
   expect reason_for(change, other, mugs(5, 5), mugs(9, 9)) is none
 }
 
-test "an update has a reason just if it's a delay that a delay or a backorder caused at once" (
+test "an update has a reason just if a backorder or an unshared parcel's delay caused it at once" (
   steps: List<Step>,
   seed: u64,
   is_shuffled: Bool,
@@ -51,13 +53,37 @@ test "an update has a reason just if it's a delay that a delay or a backorder ca
   }
 
   for update in state.buyer_updates.all().values() {
-    cause = state.trail.get(update.told.entry) else panic("an update has a cause")
     expect update.reason
-      == if update.change is :delayed(_) and cause.deed is :posted(message) {
-        model.reason_in(message)
-      } else {
-        none
-      }
+      == if update.change is :delayed(_) { model.reason_in(state, update.told.entry) } else { none }
+  }
+}
+
+// Moves are made up freely here, so many are held. Every note names the orders that any message has
+// named together with its parcel.
+test "no buyer reads a note about another order, in their own updates or in a notice" (
+  moves: List<(Thing, Place, Place, Day)>,
+  is_other_placed: Bool,
+) {
+  var world = World {}, state = State {}, named = Set<(Place, Text)>()
+  model.place(edit state, "1")
+  if is_other_placed { model.place(edit state, "2") }
+  for (thing, from, to, day) in moves.first_items(20) {
+    if from == to { continue }
+    posted = world.messages.size
+    world.allege(thing, from, to, 1)
+    named.extend([(from, copy thing.order), (to, copy thing.order)])
+    for place in [Place.a, Place.b, Place.c] {
+      orders = named.filter(it => it.0 == place).map(it => "order {it.1}")
+      note = "About {orders.join(" and ")}"
+      world.report(:delayed(Delay { parcel: box(place.name), expected: march(day), note }))
+    }
+
+    for message in world.messages[posted..] { expect model.post(edit state, message) }
+    for (own, other) in [("1", "2"), ("2", "1")] {
+      reasons = state.buyer_updates.all().under(own).values().filter_map(it => copy it.reason)
+      mail = mailing.notices(state, "", 200).filter(notice => notice.reader == "buyer:{own}")
+      expect not (json.encode(reasons) + json.encode(mail)).contains("order {other}")
+    }
   }
 }
 
