@@ -1,14 +1,7 @@
 # Notes
 
 ## Open questions
-- **Should a recipient be told why their gift is delayed?** They get no `reason`, in their own updates
-  or in a notice. A note is free text, such as "Blue mugs are out of stock", and the service can't
-  tell a harmless one from one that breaks rules 4 and 11. A fixed list of causes for senders to
-  choose from would be safe to pass on.
-- **Should a buyer get the note on a parcel that also holds someone else's order?** Each of its
-  buyers does, since it's about their own parcel. But senders have so far written notes for agents,
-  and one that mentions another order is passed on like any other. For rule 5's sake, they need to
-  be told that buyers now read the notes on `delayed` and `backordered`.
+None.
 
 ## Rules that must always hold
 1. My waiting, shipped, delivered and canceled units add up to the quantity that I ordered.
@@ -28,6 +21,7 @@
 11. A recipient's notice gives away no more of the gift than their own updates may.
 12. A reason that I'm given is the note of the message that gave me that new day.
 13. A note by itself is never news: it makes no update and no notice.
+14. I'm never given the note of a parcel that was by then known to be shared with another order.
 
 ## Other rules
 - A unit is expected on its item's `promised` day until a message gives a day for the place where

@@ -116,7 +116,11 @@ a parcel takes 100 orders.
 When a `delayed` or `backordered` message has a `note`, each `delayed` update that it causes for a
 buyer as it's accepted has that note, word for word, as its `reason`. No other update has that field.
 So there's none if the message's day only takes effect later, with a packing or with the order. A
-recipient never gets one, since a note may say what the gift is.
+recipient never gets one, since a note may say what the gift is, and there's no fixed list of causes.
+
+A `delayed` for a shared parcel gives nobody a reason, though the delay is told and agents see the
+note. A parcel is shared once accepted moves into or out of it have listed more than one order, even
+if an order isn't placed yet, a move is held, or the units have left.
 
 In a buyer's notice, a `delayed` update has the reason, if any, of their latest own `delayed` or
 `earlier` that gave that item the same new day.
@@ -159,8 +163,9 @@ one, gets 200 and changes nothing. An unknown reader, or a version that they hav
   parcel's day keeps megabytes of updates in memory.
 - **A recipient's news may depend on the sizes of a gift's parts,** since equal parts that trade days
   are no news. It never gives a count.
-- **A note isn't screened.** A parcel's goes to every buyer whom it delays, even if it mentions
-  another order in that parcel.
+- **A note isn't screened, and a reason is never taken back.** Whether a parcel is shared goes by
+  what's known as the `delayed` is accepted. So a reason that was given before the other order's
+  packing was posted stays, as does one that an older build gave, and a notice may repeat either.
 - **A recipient whose gift shipped before the outbox existed counts as having had no notice.** They
   get one for its delays and its arrival, but none if it's first lost and then canceled.
 - **Readers fetch their updates,** with a key that the shop gives them. The service itself mails and
@@ -214,7 +219,8 @@ the day that they were last expected.
 *Reasons* (src/reason.stet):
 - In a buyer's own updates, only a delay has a reason. It's the note of a `delayed` or `backordered`
   that names the new day.
-- The note is given just if some of the item in that parcel is now due on that day, and none was
+- The note of a parcel that was found to be shared is never given. Finding that out is only tested.
+- Any other is given just if some of the item in that parcel is now due on that day, and none was
   before. For a backorder, that goes by the item's unpacked units.
 - A notice's reasons are only tested.
 
@@ -251,8 +257,9 @@ and that a saved version is kept as it was until a later one is confirmed (src/s
   that was last confirmed, and which old days are kept. A shop fetches and confirms at generated
   moments, late and twice, against a plain model (src/mailing.tests). Confirmations are also tried
   with races, crashes and a full disk (src/outbox.tests).
-- That just the right updates have a reason, in any order of messages, and that a note is never news
-  (src/reason.tests). Which reason a notice gives is tested against the outbox's model.
+- That just the right updates have a reason, in any order of messages, that no buyer reads the note
+  of a parcel that's known to be shared, and that a note is never news (src/reason.tests).
+  Which reason a notice gives is tested against the outbox's model.
 - That a reader whose `expected` had changed under an older build, with no notice, has one once the
   server starts (src/outbox.tests).
 - That a generated journey reads the same to a recipient, notices included, when each unit is swapped

@@ -19,7 +19,17 @@ spec fn gains_day(before: Item, after: Item, place: Parcel?, day: Date) -> Bool 
 
 // The item went from `before` to `after` as the event was accepted. Any message also puts right an
 // order that an older build stored, so the change isn't always the event's own doing.
-pub fn reason_for(change: Change, event: Event, before: Item, after: Item) -> Words? {
+// `is_shared` says whether the event delays a parcel that's shared with another order.
+pub fn reason_for(
+  change: Change,
+  event: Event,
+  is_shared: Bool,
+  before: Item,
+  after: Item,
+) -> Words? {
+  // A shared parcel's note may be about someone else's order.
+  claim if event is :delayed(_) and is_shared { result is none }
+
   // Only a delay has a reason, and it's the note of a message that names just that day.
   claim result is none
     or (change is :delayed(shift) and match event {
@@ -29,8 +39,12 @@ pub fn reason_for(change: Change, event: Event, before: Item, after: Item) -> Wo
       else => false
     })
 
-  // Such a message gives its note just if that day is new for the units that it speaks of.
-  claim if change is :delayed(shift) and event is :delayed(it) and it.expected == shift.now {
+  // Otherwise such a message gives its note just if that day is new for the units that it speaks
+  // of.
+  claim if change is :delayed(shift)
+      and event is :delayed(it)
+      and it.expected == shift.now
+      and not is_shared {
     result == if gains_day(before, after, it.parcel, shift.now) { it.note } else { none }
   }
 
@@ -43,7 +57,7 @@ pub fn reason_for(change: Change, event: Event, before: Item, after: Item) -> Wo
 
   :delayed(shift) = change else return none
   match event {
-    :delayed(it) if it.expected == shift.now => {
+    :delayed(it) if it.expected == shift.now and not is_shared => {
       if is_new_day(shift.now, it.parcel, before, after) { it.note } else { none }
     }
     :backordered(it) if it.expected == shift.now and it.item == after.line.item => {

@@ -35,6 +35,8 @@ pub data EntryIndexes {
   message: store.Index<(Text, Text)>,  // by sender and the message's id
   order: store.Index<Text>,  // by each order that it names
   moved: store.Index<Text>,  // by each order whose units it moves. The amount is its lines of them.
+  moves: store.Index<Parcel>,  // by each parcel that it moves units into or out of
+  sole_moves: store.Index<(Parcel, Text)>,  // the same, and by its order, if it lists only one
   canceled: store.Index<Text>,  // by the order whose units it cancels
   scan: store.Index<(Parcel, Moment)>,  // by what was scanned, and when
   delivery: store.Index<(Parcel, Moment)>,  // by what was delivered, and when
@@ -51,8 +53,15 @@ EntryIndexes is store.Indexes<Int, Entry> {
         if event is :scanned(it) { @scan.add((it.parcel, message.at)) }
         if event is :delivered(it) { @delivery.add((it.parcel, message.at)) }
         if event is :canceled(it) { @canceled.add(it.order) }
-        shares = event.shares()
-        for id in event.orders() {
+        (shares, orders) = (event.shares(), event.orders())
+        if event.move() is not none {
+          for parcel in event.parcels() {
+            @moves.add(parcel)
+            if orders is [only] { @sole_moves.add((parcel, only)) }
+          }
+        }
+
+        for id in orders {
           @order.add(id)
           if event.move() is not none {
             @moved.add_amount(id, shares.count(share => share.order == id))
@@ -140,6 +149,11 @@ pub fn State.tracked(self, parcel: Parcel) -> Tracked { @parcels.get(parcel) els
 
 pub fn State.progress(self, parcel: Parcel) -> Progress {
   @parcels.read(parcel, tracked => tracked.progress) else Progress {}
+}
+
+// Whether any move into or out of the parcel has listed another order than this one.
+pub fn State.is_shared(self, parcel: Parcel, order: Id) -> Bool {
+  @trail.count_by(it => it.moves, parcel) > @trail.count_by(it => it.sole_moves, (parcel, order))
 }
 
 pub fn State.key_holder(self, hash: Str) -> Holder? {

@@ -10,12 +10,17 @@ import ./wording
 // `entry` is the step of the trail that turned `before` into `after`.
 pub fn tell(edit state: State, entry: Int, now: Moment, before: Order, after: Order) {
   cause = state.trail.get(entry) else panic("the entry is recorded first")
+  is_shared = cause.deed is :posted(message)
+    and message.event.value is :delayed(delay)
+    and state.is_shared(delay.parcel, after.id)
+
   var number = state.buyer_updates.count_under(after.id)
   for at, item in after.items {
     for change in news.between(before.items[at].units.lots, item.units.lots) {
       told = Told { entry, at: now, text: wording.for_buyer(item.line, change) }
       reason = match cause.deed {
-        :posted(message) => reason_for(change, message.event.value, before.items[at], item)
+        :posted(message) =>
+          reason_for(change, message.event.value, is_shared, before.items[at], item)
         :placed(_) => none
       }
 
