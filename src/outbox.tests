@@ -333,6 +333,25 @@ test "a notice has no reason for a day that was last given as an earlier one" {
   })
 }
 
+test "a notice has a reason for a day only if every delay to it had that reason" {
+  (note, reason) = each(("Box damaged", ""), ("Snow", " [Snow]"))
+  with_server(() => {
+    cast = order_mugs(2)
+    for (at, tracking) in [("01T00", "A"), ("01T02", "B")] {
+      cast.tell("{at}:00:00", packed(tracking, mugs(1), day: 8))
+      cast.tell("{at}:30:00", scanned(tracking))
+    }
+
+    confirm_all()
+    cast.tell("02", noted(delayed("A", 12), "Snow"))
+    cast.tell("03", noted(delayed("B", 12), note))
+    cast.tell("04", delivered("B"))
+    delay = "Mug (1 of 2): delayed from Fri 8 Jan to Tue 12 Jan."
+    expect cast.own_updates()[2..4] == ["{delay} [Snow]", "{delay} [{note}]"]
+    expect says(buyer) == ["Mug (1 of 2): delivered.", "{delay}{reason}"]
+  })
+}
+
 test "two items that are delayed to one day each have their own reason" {
   with_server(() => {
     cast = order_for_buyer(["Mug", "Lamp"])
