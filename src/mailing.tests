@@ -6,8 +6,9 @@ import time { Date }
 import ./model { all_days, arrival_news, coming_days, count }
 import ./news { Shift }
 import ./samples { march }
+import ./terms { Words }
 import ./units { Stage }
-import ./world { Step, Thing, Unit, World }
+import ./world { Day, Place, Step, Thing, Unit, World }
 
 // In byte order.
 table Person | holder: Str       | order: Str | gift_for: Str {
@@ -110,7 +111,7 @@ fn Mailed.news(self, now: [Unit]) -> List<Said> {
 data Shop {
   starts: List<Mailed>,
   fetched: List<Mailed> = [],
-  reasons: Map<(Thing, Date), Text> = Map(),  // why each thing last gained each day
+  reasons: List<(Thing, Date, Words?)> = [],  // why a thing gained a day, for each time that it did
 }
 
 fn Shop.new(units: [Unit]) -> Shop {
@@ -125,19 +126,18 @@ fn Shop.watch(edit self, edit state: State, change: fn(edit State)) {
   for thing in Thing.all {
     was = all_days(before.filter(it => it.thing == thing))
     now = all_days(after.filter(it => it.thing == thing))
-    for day in without(now, was) {
-      _ = @reasons.swap_remove((thing, march(day)))
-      if now.sum() > was.sum() and model.reason_in(state, state.trail.size()) is some(note) {
-        @reasons[(thing, march(day))] = note
-      }
-    }
+    reason = if now.sum() > was.sum() { model.reason_in(state, state.trail.size()) } else { none }
+    for day in without(now, was) { @reasons.push((thing, march(day), reason)) }
   }
 }
 
+// Any of the units that gained the day may be the one that's still to come, so a reason has to be
+// true of them all.
 fn Shop.reason_for(self, person: Person, said: Said) -> Text? {
   if said.kind != "delayed" or not person.is_buyer() { return none }
   thing = try Thing.all.first_where(it => it.order == person.order and said.item == it.item)
-  @reasons.get((thing, try said.now))
+  given = @reasons.filter(it => it.0 == thing and said.now == it.1).map(it => copy it.2)
+  if given.all(reason => reason == given[0]) { given[0] } else { none }
 }
 
 fn Shop.fetch(edit self, state: State) {
@@ -196,11 +196,15 @@ test "a notice says just what has changed since the last confirmed, whenever the
   // Data from before the upgrade has neither of the outbox's tables.
   model.place(edit state, "1")
   stored = if is_upgrade { rng.below(world.messages.size + 1) } else { 0 }
-  for message in world.messages[..stored] { _ = model.post(edit state, message) }
+  var earlier = Shop(model.units_in(state))
+  for message in world.messages[..stored] {
+    earlier.watch(edit state, it => { _ = model.post(edit it, message) })
+  }
+
   state.mailboxes.clear()
   state.snapshots.clear()
 
-  var shop = Shop(model.units_in(state))
+  var shop = Shop { ..Shop(model.units_in(state)), reasons: earlier.reasons }
   shop.fetch(state)
   for message in world.messages[stored..] {
     if rng.below(3) == 0 { shop.watch(edit state, it => model.place(edit it, "2")) }
@@ -220,4 +224,28 @@ test "a notice says just what has changed since the last confirmed, whenever the
   shop.fetch(state)
   for notice in notices(state, "", 200) { confirm(edit state, notice.reader, notice.version) }
   expect notices(state, "", 200).is_empty()
+}
+
+test "a notice has only the reason that's true of each mug, wherever they are and however delayed" (
+  places: [Place; 3],
+  delays: List<(Place, Day)>,
+  arrivals: List<Place>,
+  seed: u64,
+) {
+  var world = World {}, state = State {}, rng = random.new(seed)
+  for at, place in places { world.act(:move([:anns_mugs], [3, 1, 2][at], place, 1, 5)) }
+
+  for (place, day) in delays.first_items(8) {
+    world.act(if place is :shelf { :backorder(:anns_mugs, day) } else { :delay(place, day) })
+  }
+
+  for place in arrivals.first_items(2) { world.act(:deliver(place)) }
+  world.add_notes(edit rng)
+
+  model.place(edit state, "1")
+  var shop = Shop(model.units_in(state))
+  for message in world.messages {
+    shop.watch(edit state, it => { expect model.post(edit it, message) })
+    shop.fetch(state)
+  }
 }

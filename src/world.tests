@@ -84,12 +84,14 @@ pub fn World.report(edit self, event: Event) {
   @messages.push(Message { id: "m{n}", at: hour(0) + 1s * n, event: format.Flat(event) })
 }
 
-// Gives most messages a note of their own. This edits the JSON, so that no type can be left out.
+// Gives most messages a note, which is often their own. This edits the JSON, so that no type can be
+// left out.
 pub fn World.add_notes(edit self, edit rng: random.Rng) {
   for edit message in @messages {
     if rng.below(4) == 0 { continue }
     fields = json.encode(message)
-    message = json.decode<Message>(`{"note":"Note on ` + message.id + `",` + fields[1..])
+    note = if rng.below(3) == 0 { "Snow" } else { "Note on {message.id}" }
+    message = json.decode<Message>(`{"note":"` + note + `",` + fields[1..])
   }
 }
 
