@@ -122,8 +122,8 @@ A `delayed` for a shared parcel gives nobody a reason, though the delay is told 
 note. A parcel is shared once accepted moves into or out of it have listed more than one order, even
 if an order isn't placed yet, a move is held, or the units have left.
 
-In a buyer's notice, a `delayed` update has the reason, if any, of their latest own `delayed` or
-`earlier` that gave that item the same new day.
+In a buyer's notice, a `delayed` update has a reason only if all of their own `delayed` and `earlier`
+updates that gave that item that new day have that same reason. Otherwise it has none.
 
 ## The outbox
 

@@ -51,18 +51,20 @@ fn notice_of(state: State, mailbox: Mailbox) -> Notice {
     span = span_to(state, mailbox, mailbox.reader.snapshot(order))
     if mailbox.reader.gift_for is not none { return span.for_recipient(mailbox.version) }
     span.for_buyer(mailbox.version, order.lines(), (item, day) => {
-      latest_reason(state, order.id, item, day)
+      common_reason(state, order.id, item, day)
     })
   })
 
   notice else panic("only a placed order has mailboxes")
 }
 
-// The reason of the buyer's latest update that gave the item this new day.
-fn latest_reason(state: State, order: Id, item: Id, day: Date) -> Words? {
-  updates = state.buyer_updates.all_with_key(it => it.new_day, (order, item, day))
-  for row in updates.reversed() { return row.value().reason }
-  none
+// The reason that's common to all of the buyer's updates that gave the item this new day. They're
+// sorted by reason, so if the first and the last agree, they all do.
+fn common_reason(state: State, order: Id, item: Id, day: Date) -> Words? {
+  updates = state.buyer_updates.all_by(it => it.new_day).under((order, item, day))
+  first = try updates.limit(1).values().first()
+  last = try updates.reversed().limit(1).values().first()
+  if first.reason == last.reason { first.reason } else { none }
 }
 
 // The order's readers who have a notice, in the outbox's order.

@@ -81,8 +81,10 @@ pub data ItemUpdate { told: Told, item: Id, change: Change, reason: Words? = non
 pub data GiftUpdate { told: Told, news: GiftNews }
 
 pub data ItemUpdateIndexes {
-  cause: store.Index<(Text, Int)>,           // by order and entry
-  new_day: store.Index<(Text, Text, Date)>,  // by order, item and the day that it gives, if any
+  cause: store.Index<(Text, Int)>,  // by order and entry
+
+  // By order, item, the day that it gives, if any, and its reason, which is empty if it has none.
+  new_day: store.Index<(Text, Text, Date, Text)>,
 }
 
 pub data GiftUpdateIndexes { cause: store.Index<(Text, Int)> }
@@ -90,7 +92,9 @@ pub data GiftUpdateIndexes { cause: store.Index<(Text, Int)> }
 ItemUpdateIndexes is store.Indexes<(Text, Int), ItemUpdate> {
   fn add_keys(edit self, key: (Text, Int), update: ItemUpdate) {
     @cause.add((key.0, update.told.entry))
-    if update.change is :delayed(it) | :earlier(it) { @new_day.add((key.0, update.item, it.now)) }
+    if update.change is :delayed(it) | :earlier(it) {
+      @new_day.add((key.0, update.item, it.now, update.reason else ""))
+    }
   }
 }
 
