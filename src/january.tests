@@ -1,5 +1,6 @@
 // Helpers for scenes about one order, "1001", which is for mugs that were promised for Friday 8
 // January 2027. Every day that a message gives is moved from March to January.
+import json
 import server/scenarios { Reply, TestClient, anonymous }
 import ./scenes {
   Partners, Shares, buyer_of, gift_line, line, packed, partners, post_order, quoted, recipient_of,
@@ -51,3 +52,22 @@ pub fn Cast.tell(self, at: Str, event: Str) {
 pub fn Cast.pack_one(self) { @tell("02", packed("A", mugs(1), day: 8)) }
 
 pub fn Cast.trail(self) -> Reply { @agent.get("/orders/1001/trail") }
+
+// What agents see of the lots, as in "1 delivered in A", and then of the held moves.
+pub fn Cast.traced(self) -> List<Text> {
+  item = json.parse(@agent.get("/orders/1001").json_at("items.0"))
+  var seen = List<Text>()
+  for lot in item.at("lots").items() {
+    place = lot.at("parcel").at("tracking").opt_text() else "no parcel"
+    stage = if lot.at("is_disputed").bool() { "disputed" } else { lot.at("stage").text() }
+    seen.push("{lot.at("quantity").int()} {stage} in {place}")
+  }
+
+  seen.sort()
+  for move in item.at("held").items() {
+    place = move.at("to").at("tracking").opt_text() else "no parcel"
+    seen.push("{move.at("quantity").int()} held for {place}")
+  }
+
+  seen
+}

@@ -1,5 +1,4 @@
 // Tests of parcels that are lost, and may turn up again.
-import json
 import server/scenarios { kill, start }
 import ./january { Cast, mugs, order_mugs }
 import ./scenes {
@@ -30,25 +29,6 @@ test "a lost mug waits to be sent again, by a day that has to be possible" {
     expect cast.trail().text_at("entries.3.message.type") == "lost"
     expect cast.post("x", "05", lost("A", mugs(1), day: 1)).text_at("error") == "impossible_day"
   })
-}
-
-// What agents see of the lots, as in "1 delivered in A", and then of the held moves.
-fn Cast.traced(self) -> List<Text> {
-  item = json.parse(@agent.get("/orders/1001").json_at("items.0"))
-  var seen = List<Text>()
-  for lot in item.at("lots").items() {
-    place = lot.at("parcel").at("tracking").opt_text() else "no parcel"
-    stage = if lot.at("is_disputed").bool() { "disputed" } else { lot.at("stage").text() }
-    seen.push("{lot.at("quantity").int()} {stage} in {place}")
-  }
-
-  seen.sort()
-  for move in item.at("held").items() {
-    place = move.at("to").at("tracking").opt_text() else "no parcel"
-    seen.push("{move.at("quantity").int()} held for {place}")
-  }
-
-  seen
 }
 
 test "a lost mug that turns up is delivered, in whichever order that's posted" {

@@ -1,6 +1,7 @@
 import server/scenarios { kill, start }
+import ./january { Cast, mugs, order_mugs }
 import ./scenes {
-  buyer_of, counts, days, delayed, delivered, gift_line, line, packed, partners, post_order,
+  lost, buyer_of, counts, days, delayed, delivered, gift_line, line, packed, partners, post_order,
   recipient_of, repacked, scanned, story, unpacked, with_server, worker,
 }
 
@@ -123,5 +124,48 @@ test "a round trip that's posted late counts, though another move is held" {
     world.warehouse(4, repacked("B", "A", [("1001", "mug", 1)]))
     expect worker("agent", "sam").get("/orders/1001").int_at("items.0.held.size") == 1
     expect counts(buyer_of("1001")) == [0, 1, 0, 0]
+  })
+}
+
+// The first mug was delivered on the 2nd, but that isn't posted yet.
+fn Cast.use_number_twice(self) {
+  @tell("01", packed("A", mugs(1), day: 8))
+  @tell("01T01:00:00", scanned("A"))
+  @tell("04", packed("A", mugs(1), day: 8))
+}
+
+test "a mug that's moved out of a reused tracking number goes on with its new parcel" {
+  is_posted_last = each(false, true)
+  moves = each<List<Text>>(
+    [repacked("A", "B", mugs(1), day: 8)],
+    [unpacked("A", mugs(1), day: 8), packed("B", mugs(1), day: 8)],
+  )
+
+  with_server(() => {
+    cast = order_mugs(2)
+    cast.use_number_twice()
+    if not is_posted_last { cast.tell("02", delivered("A")) }
+    for n, move in moves { cast.tell("05T00:0{n}:00", move) }
+    cast.tell("05T01:00:00", scanned("B"))
+    cast.tell("06", delayed("B", 12))
+    expect story(cast.buyer).last() == "Mug (1 of 2): delayed from Fri 8 Jan to Tue 12 Jan."
+    cast.tell("07", delivered("B"))
+    if is_posted_last { cast.tell("02", delivered("A")) }
+    expect story(cast.buyer).count(it => it == "Mug (1 of 2): delivered.") == 2
+    expect story(cast.recipient, "/gift/updates").last()
+      == "Your gift has arrived, and there's no more to wait for."
+    expect cast.traced() == ["1 delivered in A", "1 delivered in B"]
+  })
+}
+
+test "a mug that's lost from a reused tracking number waits, and turns up with its next delivery" {
+  with_server(() => {
+    cast = order_mugs(2)
+    cast.use_number_twice()
+    cast.tell("02", delivered("A"))
+    cast.tell("05", lost("A", mugs(1), day: 15))
+    expect cast.traced() == ["1 delivered in A", "1 waiting in no parcel"]
+    cast.tell("07", delivered("A"))
+    expect cast.traced() == ["1 delivered in A", "1 delivered in A"]
   })
 }
