@@ -343,6 +343,33 @@ test "once every message is in, what's delivered is right, unless too much had b
   }
 }
 
+test "whatever happens to a reused tracking number, what it delivered before stays out of it" (
+  had_one: Bool,
+  second_use: Few,
+  steps: List<MugStep>,
+  seed: u64,
+) {
+  var world = World {}, state = State {}, rng = random.new(seed)
+  world.act_on_mugs(:move(1, :a, if had_one { 1 } else { 2 }))
+  world.act_on_mugs(:deliver(:a))
+  arrived = world.reuse(:a)
+  for step in [MugStep.move(1, :a, second_use)] + steps.first_items(12) { world.act_on_mugs(step) }
+
+  // The first delivery is posted after every move into the parcel, or they'd be refused.
+  var posts = copy world.messages
+  delivery = posts.remove(1)
+  last = posts.find_last_where(it => it.event.value.move() is some((_, to, _)) and to == box("a"))
+    else panic("it was packed")
+  posts.insert(last + 1 + rng.below(posts.size - last), delivery)
+
+  state.place("1")
+  for message in posts { expect state.post(message) }
+  (real, traced) = (world.units_of(:anns_mugs) + arrived, state.units_of(:anns_mugs))
+  expect stages_by_place(traced) == stages_by_place(real)
+  expect coming_days(traced) == coming_days(real) and state.item(:anns_mugs).held.is_empty()
+  state.expect_whole_story(:anns_mugs)
+}
+
 // This edits the JSON, so that no type of message can be left out. It's none if there's no day.
 fn with_day(message: Message, at: Moment, day: Date) -> Message? {
   text = json.encode(Message { ..message, at })

@@ -84,6 +84,16 @@ pub fn World.report(edit self, event: Event) {
   @messages.push(Message { id: "m{n}", at: hour(0) + 1s * n, event: format.Flat(event) })
 }
 
+// Lets days pass, and starts to use a delivered parcel's number again. Returns the units that it
+// delivered, which are then out of everyone's reach.
+pub fn World.reuse(edit self, place: Place) -> List<Unit> {
+  for edit message in @messages { message.at -= 48h }
+  _ = @delivered.swap_remove(place)
+  gone = @units.filter(unit => unit.place == place)
+  @units.retain(unit => unit.place != place)
+  gone
+}
+
 // Gives most messages a note, which is often their own. This edits the JSON, so that no type can be
 // left out.
 pub fn World.add_notes(edit self, edit rng: random.Rng) {
@@ -170,7 +180,8 @@ fn World.change(edit self, place: Place, change: fn(edit Unit)) {
 
 fn World.move(edit self, things: [Thing], pick: Few, to: Place, count: Few, day: Day) -> Event? {
   first = try things.first()
-  from = @units.filter(unit => unit.thing == first)[pick % first.quantity].place
+  units = @units_of(first)
+  from = units[pick % units.size].place
   if from == to or @delivered.has(to) { return none }
 
   var shares = List<Share>(), moved_things = List<Thing>()
