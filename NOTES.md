@@ -36,15 +36,17 @@ None.
   goes by each message's `at`, whenever it arrives. At a tie, the scan comes before the move.
 - When only some of an item's units leave a parcel, shipped ones go before waiting ones.
 - A unit that leaves a parcel after its delivery is delivered, whichever message arrives first, and
-  agents see it as disputed. At a tie, the move comes before the delivery.
+  agents see it as disputed. At a tie, the move comes before the delivery. But if the tracking number
+  was used again, the units that were packed since leave first.
 - A scan or a delay changes nothing for a delivered unit, even if it's dated after the delivery.
 - If one message releases several held ones, readers hear only where things ended up.
 - A disputed unit is the first to be moved again. If it was wrongly called delivered, the item's
   next real delivery makes up for it, in whichever parcel, and isn't announced a second time.
   Readers then hear of the unit that's really still to come.
 - A lost parcel that turns up is packed again only with items that some message has packed into it.
-  Until one has, the `lost` is itself held. A delivery that's over a day older than all of those
-  packings was of an earlier use of the tracking number, and isn't the parcel's first.
+  Until one has, the `lost` is itself held. A delivery that's over a day older than the last such
+  move before the `lost`, or than all of them, was of an earlier use of the tracking number, and
+  isn't the parcel's first.
 - That second packing takes waiting units before disputed ones. A replacement or a cancellation that
   was posted before the delivery keeps its units, even if it's dated later. What's held has the
   `entry` of the `lost`, and takes the next units to be unpacked.

@@ -246,8 +246,9 @@ and that a saved version is kept as it was until a later one is confirmed (src/s
   more had been announced already.
 - That a lost parcel which turns up is packed again once, by its delivery or by a warehouse, delivers
   just what's still unpacked, and is announced once (src/model.tests, src/recovery.tests).
-- Which packings a delivery counts for when a tracking number is reused, that a move which finds no
-  units changes no stage, and where held moves take their units and at what cost (src/item.tests).
+- Which packings a delivery counts for when a tracking number is reused, and which units then leave
+  it (src/model.tests). That a move which finds no units changes no stage, and where held moves take
+  their units and at what cost (src/item.tests).
 - That an impossible day is refused or ignored, and any other is taken, for every type of message
   and on both sides of each bound (src/model.tests).
 - That an order's moves and its cancellations each stop at 2,000, and stop nothing else.

@@ -6,44 +6,58 @@ import ./parcel { Parcel }
 import ./replay { Leg }
 import ./terms { Quantity }
 
-// The recoveries that one item's posted moves call for. A delivery that's too old for all of its
-// packings was of an earlier use of the tracking number, and so isn't the first.
+// The recoveries that one item's posted moves call for. A tracking number may have been used more
+// than once, so a loss goes by the delivery that counts for the last move into its parcel, or if
+// it's dated before them all, for the first.
 pub fn due(posted: [Leg]) -> List<Leg> {
-  losses = posted.filter(leg => leg.kind is :loss)
-  if losses.is_empty() { return [] }
+  if not posted.any(leg => leg.kind is :loss) { return [] }
 
-  var first_delivery = Map<Parcel?, Moment>()
-  for leg in posted {
-    at = leg.delivered_at else continue
-    edit first = first_delivery.get_or_insert(leg.to, at)
-    if at < first { first = at }
+  legs = posted.sorted_by(leg => (leg.at, leg.kind is :loss))
+  var delivery = Map<Parcel?, Moment?>(), recoveries = List<Leg>()
+  for leg in reverse legs { delivery[leg.to] = leg.delivered_at }
+  for leg in legs {
+    delivery[leg.to] = leg.delivered_at
+    if leg.kind is :loss and delivery.get(leg.from) is some(some(at)) and at >= leg.at {
+      recoveries.push(Leg {
+        ..leg,
+        kind: :recovery,
+        at,
+        from: none,
+        to: leg.from,
+        delivered_at: at,
+      })
+    }
   }
 
-  losses.filter_map(loss => {
-    at = try first_delivery.get(loss.from)
-    if at < loss.at { return none }
-    Leg { ..loss, kind: :recovery, at, from: none, to: loss.from, delivered_at: at }
-  })
+  recoveries.sorted_by(leg => leg.entry)
 }
 
 // The packings into parcels that have turned up, if they're dated no later than that.
 fn packings_in_time(posted: [Leg], recoveries: [Leg]) -> List<Leg> {
-  delivered_at = Map.of(recoveries, leg => (copy leg.to, leg.at))
-  posted.filter(leg => leg.from is none and delivered_at.get(leg.to) is some(at) and leg.at <= at)
+  deliveries = Set.of(recoveries.map(leg => (copy leg.to, leg.delivered_at)))
+  posted.filter(leg => {
+    leg.from is none
+      and leg.delivered_at is some(at)
+      and leg.at <= at
+      and deliveries.has((leg.to, at))
+  })
 }
 
-// The parts of the recoveries that these packings stand in for, by being dated after the loss.
-fn stand_ins(posted: [Leg], packings: [Leg]) -> List<Move> {
+// The parts of the recoveries that these packings stand in for, by being dated after the loss, and
+// in the same use of the tracking number.
+fn stand_ins(posted: [Leg], recoveries: [Leg], packings: [Leg]) -> List<Move> {
+  delivered_at = Map.of(recoveries, leg => (leg.entry, leg.delivered_at))
   legs = (packings + losses_of_known_units(posted)).sorted_by(leg => (leg.at, leg.kind is :loss))
-  var packed_since = Map<Parcel?, Int>(), found = List<Move>()
+  var packed_since = Map<(Parcel?, Moment?), Int>(), found = List<Move>()
   for leg in reverse legs {
     if leg.kind is :loss {
-      edit spare = packed_since.get(leg.from) else continue
+      at = delivered_at.get(leg.entry) else continue
+      edit spare = packed_since.get((leg.from, at)) else continue
       quantity = Quantity.of(min(spare, leg.quantity)) else continue
       spare -= quantity
       found.push(Move { ..reversed(move_of(leg)), quantity })
     } else {
-      packed_since.get_or_insert(leg.to, 0) += leg.quantity
+      packed_since.get_or_insert((leg.to, leg.delivered_at), 0) += leg.quantity
     }
   }
 
@@ -76,7 +90,7 @@ pub fn update(edit item: Item, posted: [Leg], recoveries: [Leg]) {
 
   packings = packings_in_time(posted, recoveries)
   item.recovered = Set.of(recoveries.map(leg => leg.entry))
-  item.stood_in = stand_ins(posted, packings)
+  item.stood_in = stand_ins(posted, recoveries, packings)
   wanted = less(recoveries.map(leg => move_of(leg)), item.stood_in, move => move.entry)
 
   take_back(edit item, less(made, wanted, move => move.entry), packings)

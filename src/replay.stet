@@ -69,19 +69,39 @@ fn Stock.add(edit self, more: Stock) {
   @delivered += more.delivered
 }
 
-// The shelf or a parcel. `delivered_at` is for the units that are in it now.
-data Stop { stock: Stock = Stock {}, scanned_at: Moment?, delivered_at: Moment? = none }
+// The shelf or a parcel. `arrived` counts the units that were delivered with it. `stock` has the
+// others that are in it now, and `delivered_at` is for those.
+data Stop {
+  stock: Stock = Stock {},
+  arrived: Size = 0,
+  scanned_at: Moment?,
+  delivered_at: Moment? = none,
+}
+
+fn Stop.total(self) -> Int { @stock.total() + @arrived }
 
 // At a tie, a scan comes before a move. A delivery can't be taken back, so it comes after.
 fn Stop.catch_up(edit self, move_at: Moment) {
   if @scanned_at is some(at) and at <= move_at { @stock.ship() }
-  if @delivered_at is some(at) and at < move_at { @stock.deliver() }
+  if @delivered_at is some(at) and at < move_at {
+    @arrived += replace(edit @stock, Stock {}).total()
+  }
+}
+
+// If the tracking number has been used again, a move is of what was packed since.
+fn Stop.remove(edit self, wanted: Quantity) -> Stock {
+  var moved = @stock.remove(wanted)
+  arrived = min(wanted - moved.total(), @arrived)
+  @arrived -= arrived
+  moved.delivered += arrived
+  moved
 }
 
 fn Stop.final_stock(self) -> Stock {
   var stock = @stock
   if @scanned_at is not none { stock.ship() }
   if @delivered_at is not none { stock.deliver() }
+  stock.delivered += @arrived
   stock
 }
 
@@ -134,17 +154,17 @@ pub fn stocks_after(
 // Moves may share a time, and senders' clocks differ, so a move waits for its units. It only makes
 // do with fewer once no other can be made in full.
 fn next_step(steps: [Step], stops: [Stop]) -> Int? {
-  steps.find_where(step => stops[step.from].stock.total() >= step.quantity)
-    else steps.find_where(step => stops[step.from].stock.total() > 0)
+  steps.find_where(step => stops[step.from].total() >= step.quantity)
+    else steps.find_where(step => stops[step.from].total() > 0)
 }
 
 fn make(step: Step, edit stops: [Stop]) {
-  stops[step.from].catch_up(step.at)
-  edit stock = stops[step.from].stock
+  edit source = stops[step.from]
+  source.catch_up(step.at)
   var moved = if step.kind is :recovery {
-    stock.recover(step.quantity)
+    source.stock.recover(step.quantity)
   } else {
-    stock.remove(step.quantity)
+    source.remove(step.quantity)
   }
 
   if step.to == shelf { moved.shelve() }
