@@ -2,8 +2,8 @@
 import server/scenarios { kill, start }
 import ./january { Cast, mugs, order_mugs }
 import ./scenes {
-  canceled, counts, days, delivered, lost, packed, partners, quoted, scanned, story, unpacked,
-  with_server, worker,
+  repacked, canceled, counts, days, delivered, lost, packed, partners, quoted, scanned, story,
+  unpacked, with_server, worker,
 }
 
 with scenarios
@@ -264,5 +264,67 @@ test "an order that's placed late gives a packing from after the delivery no fou
     world.warehouse(5, packed("B", mugs(1)))
     world.warehouse(6, packed("A", mugs(1)))
     expect order_mugs(2).traced() == ["1 delivered in A", "1 waiting in B", "1 held for A"]
+  })
+}
+
+// Each is a time and an event.
+type Posts = List<(Text, Text)>
+
+fn Cast.tell_all(self, posts: Posts) {
+  for (at, event) in posts { @tell(at, event) }
+}
+
+fn losing() -> Posts {
+  [
+    ("01", packed("A", mugs(1), day: 8)),
+    ("01T01:00:00", scanned("A")),
+    ("03", lost("A", mugs(1), day: 15)),
+  ]
+}
+
+fn reboxing() -> Posts {
+  [("04", repacked("A", "B", mugs(1), day: 9)), ("05", scanned("B")), ("06", delivered("B"))]
+}
+
+fn replacing() -> Posts {
+  [("03T12:00:00", packed("C", mugs(1), day: 15)), ("03T13:00:00", scanned("C"))]
+}
+
+test "a lost mug that's found and reboxed arrives, and can't be canceled" {
+  with_server(() => {
+    cast = order_mugs(1)
+    cast.tell_all(losing() + reboxing())
+    expect story(cast.buyer)
+      == story_of_loss
+        + ["Mug: brought forward from Fri 15 Jan to Sat 9 Jan.", "Mug: shipped.", "Mug: delivered."]
+    expect story(cast.recipient, "/gift/updates").last()
+      == "Your gift has arrived, and there's no more to wait for."
+    expect cast.traced() == ["1 delivered in B"]
+    expect cast.post("x", "07", canceled("1001", "mug", 1)).status() == 409
+  })
+}
+
+test "a reboxed mug isn't found again by its old parcel's delivery, or by a packing" {
+  packing: Posts = [("03T12:00:00", packed("A", mugs(1), day: 9))]
+  posts = each(reboxing(), packing + reboxing(), reboxing()[..1] + packing + reboxing()[1..])
+  with_server(() => {
+    cast = order_mugs(2)
+    cast.tell_all(losing() + posts + [("07", delivered("A"))])
+    expect story(cast.buyer).filter(it => it.contains("delivered")) == ["Mug (1 of 2): delivered."]
+    expect cast.traced() == ["1 delivered in B", "1 waiting in no parcel"]
+    expect days(cast.buyer) == [(15, 1)]
+  })
+}
+
+test "a replacement goes on with its own parcel when the lost one is reboxed" {
+  with_server(() => {
+    cast = order_mugs(1)
+    cast.tell_all(losing() + replacing())
+    (told, gift_news) = (story(cast.buyer), story(cast.recipient, "/gift/updates"))
+    cast.tell_all(reboxing())
+    expect story(cast.buyer) == told and story(cast.recipient, "/gift/updates") == gift_news
+    expect cast.traced() == ["1 shipped in C", "1 held for B"]
+    cast.tell("07", delivered("C"))
+    expect story(cast.buyer) == told + ["Mug: delivered."]
   })
 }
