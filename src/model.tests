@@ -308,7 +308,12 @@ test "a packing arrives with just those deliveries that aren't over a day older,
 }
 
 // These histories are all about one item, so that its moves and deliveries often cross.
-type MugStep = move(unit: Few, to: Place, count: Few) | scan(Place) | deliver(Place) | lose(Place)
+type MugStep =
+  | move(unit: Few, to: Place, count: Few)
+  | scan(Place)
+  | deliver(Place)
+  | lose(Place)
+  | rebox(unit: Few, to: Place, count: Few)
 
 fn World.act_on_mugs(edit self, step: MugStep) {
   @act(match step {
@@ -316,6 +321,7 @@ fn World.act_on_mugs(edit self, step: MugStep) {
     :scan(place) => :scan(place, none)
     :deliver(place) => :deliver(place)
     :lose(place) => :lose(place, 5)
+    :rebox(unit, to, count) => :rebox(unit, to, count, 6)
   })
 }
 
@@ -502,54 +508,61 @@ fn Report.message(self, number: Int, at: Few) -> Message? {
   Message { id: "m{number}", at: hour(at), event: format.Flat(event) }
 }
 
-// How many mugs the reports leave in each place, which is negative if they take too many out.
-fn balances(reports: [(Report, Few)]) -> List<Int> {
-  var mugs: List<Int> = [3, 0, 0, 0]
-  for (report, at) in reports {
-    (from, to, count) = match report {
-      :move(from, to, count) => (from, to, count)
-      :loss(from, count) => {
-        deliveries = reports.filter(it => it.0 == :delivery(from)).map(it => it.1)
-        was_packed = reports.any(it => it.0 is :move(other, to, _) and to == from and other != to)
-        if was_packed and deliveries.min() is some(first) and first >= at { continue }
-        (from, Place.shelf, count)
-      }
-      :delivery(_) => continue
-    }
+// The mugs that reports have left in a place, which is negative if they take too many out, and
+// those that are missing from it. The `early` ones were lost before any were put in.
+data Books { mugs: Int = 0, was_filled: Bool = false, missing: Int = 0, early: Int = 0 }
 
-    mugs[Int(from)] -= count
-    mugs[Int(to)] += count
-  }
+fn Books.put_back(edit self, count: Int) { @missing = max(@missing - count, 0) }
 
-  for parcel in [Place.a, Place.b, Place.c] {
-    mugs[Int(parcel)] -= found_by_warehouse(reports, parcel)
-    mugs[Int(Place.shelf)] += found_by_warehouse(reports, parcel)
-  }
-
-  mugs
+// Returns how many of these mugs aren't in the parcel, and so are lost ones that were found.
+fn Books.find(edit self, count: Int) -> Int {
+  found = (count - max(@mugs, 0)).clamp(0, @missing + @early)
+  @early -= max(found - @missing, 0)
+  @put_back(found)
+  found
 }
 
-// How many of the mugs that were lost from a parcel had been packed into it again when it arrived.
-fn found_by_warehouse(reports: [(Report, Few)], parcel: Place) -> Int {
-  arrival = reports.filter(it => it.0 == :delivery(parcel)).map(it => it.1).min() else return 0
-  var missing = 0, found = 0, was_packed = false
-  for now in 1..=arrival {
-    var newly_lost = 0
-    for (report, at) in reports {
-      if at != now { continue }
-      if report is :loss(from, count) and from == parcel { newly_lost += count }
-      if report is :move(from, to, count) and to == parcel and from != to {
-        was_packed = true
-        again = if from is :shelf { min(missing, count) } else { 0 }
-        missing -= again
-        found += again
-      }
+// How many mugs the reports leave in each place.
+fn balances(reports: [(Report, Few)]) -> List<Int> {
+  var books = List.filled(4, Books {}), unpacked = 3
+  for now in 1..=3 {
+    current = reports.filter(it => it.1 == now).map(it => it.0)
+    moves = current.filter_map(it => {
+      if it is :move(from, to, count) and from != to { (Int(from), Int(to), count) } else { none }
+    })
+
+    for (from, to, count) in moves {
+      books[to].mugs += count
+      books[to].was_filled = true
+      if from == 0 { books[to].put_back(count) }
     }
 
-    if was_packed { missing += newly_lost }
+    for (from, to, count) in moves.sorted() {
+      found = if from == 0 or to == 0 { 0 } else { books[from].find(count) }
+      books[from].mugs -= count - found
+      books[to].put_back(found)
+      unpacked -= found
+    }
+
+    for place in [Place.a, Place.b, Place.c] {
+      edit parcel = books[Int(place)]
+      lost = current.sum(it => if it is :loss(from, count) and from == place { count } else { 0 })
+      if parcel.was_filled { parcel.missing += lost } else { parcel.early += lost }
+      parcel.mugs -= lost
+      unpacked += lost
+
+      arrival = reports.filter(it => it.0 == :delivery(place)).map(it => it.1).min()
+      is_packed = reports.any(it => it.0 is :move(from, to, _) and to == place and from != to)
+      if is_packed and arrival == now {
+        again = replace(edit parcel.missing, 0) + replace(edit parcel.early, 0)
+        parcel.mugs += again
+        unpacked -= again
+      }
+    }
   }
 
-  found
+  books[0].mugs += unpacked
+  books.map(it => it.mugs)
 }
 
 // The same, once the held moves are added to where the service has the mugs.
@@ -563,7 +576,8 @@ fn State.balances(self) -> List<Int> {
   })
 }
 
-fn expect_balances(reports: [(Report, Few)]) {
+// Returns the state once they've all been posted.
+fn expect_balances(reports: [(Report, Few)]) -> State {
   var state = State {}, placed_last = State {}
   state.place("1")
   for number, (report, at) in reports {
@@ -574,12 +588,13 @@ fn expect_balances(reports: [(Report, Few)]) {
 
   placed_last.place("1")
   expect placed_last.balances() == balances(reports)
+  state
 }
 
 test "a loss is packed again once, just while no delivery of its parcel is dated before it" (
   reports: List<(Report, Few)>,
 ) {
-  expect_balances(reports)
+  _ = expect_balances(reports)
 }
 
 test "a packing stands in for what was lost before it, among any other reports and in any order" (
@@ -597,7 +612,80 @@ test "a packing stands in for what was lost before it, among any other reports a
 
   reports.extend(others.first_items(6))
   rng.shuffle(edit reports)
-  expect_balances(reports)
+  _ = expect_balances(reports)
+}
+
+test "each lost mug that's reboxed is found once, among any other reports and in any order" (
+  counts: [Few; 3],
+  others: List<(Report, Few)>,
+  seed: u64,
+) {
+  var rng = random.new(seed)
+  var reports: List<(Report, Few)> = [
+    (:move(:shelf, :a, counts[0]), 1),
+    (:loss(:a, counts[1]), 1),
+    (:move(:a, :b, counts[2]), 2 + rng.below(2)),
+  ]
+
+  reports.extend(others.first_items(6))
+  var endings = Set<List<Int>>()
+  for _ in 0..3 {
+    rng.shuffle(edit reports)
+    endings.add(places(expect_balances(reports).units_of(:anns_mugs)))
+  }
+
+  expect endings.size == 1
+}
+
+test "a lost parcel that's reboxed delivers what's still unpacked, and the buyer is told once" (
+  lost: Few,
+  replaced: List<Bool>,
+  seed: u64,
+) {
+  // Some of the three mugs are packed in a or canceled, and then all that c lost is reboxed.
+  var world = World {}, state = State {}, rng = random.new(seed)
+  world.act(:move([:anns_mugs], 1, :c, lost, 5))
+  world.act(:lose(:c, 6))
+  var unpacked = 3, cancels = List<Message>()
+  for is_packed in replaced.first_items(3) {
+    if is_packed { world.allege(:anns_mugs, :shelf, :a, 1) } else { world.act(:cancel(:anns_mugs)) }
+    if not is_packed { cancels.push(world.messages.remove(world.messages.size - 1)) }
+    unpacked -= 1
+  }
+
+  world.allege(:anns_mugs, :c, :b, lost)
+  rng.shuffle(edit world.messages)
+  for place in ["b", "c"] { world.report(:delivered(Delivery { parcel: box(place) })) }
+
+  state.place("1")
+  for n, message in cancels { expect state.post(Message { ..message, id: "c{n}" }) }
+  for message in world.messages { expect state.post(message) }
+  found = min(lost, unpacked)
+  arrived = state.units_of(:anns_mugs).filter(unit => unit.stage is :delivered)
+  expect places(arrived) == List.filled(found, Int(Place.b))
+  expect state.buyer_updates.all().values().count(it => it.change is :delivered(_)) == min(found, 1)
+  expect state.item(:anns_mugs).held.all(it => it.from is none and it.to == box("b"))
+  expect state.item(:anns_mugs).held.sum(it => it.quantity) == lost - found
+}
+
+test "a reboxed mug ends up delivered in its new parcel, in every order of posting" {
+  var world = World {}, state = State {}
+  for step in [
+    MugStep.move(1, :a, 1),
+    :scan(:a),
+    :lose(:a),
+    :rebox(1, :b, 1),
+    :scan(:b),
+    :deliver(:b),
+  ] {
+    world.act_on_mugs(step)
+  }
+
+  state.place("1")
+  for left in reverse 1..=6 { expect state.post(world.messages.remove(each(0..left))) }
+  expect stages_by_place(state.units_of(:anns_mugs)) == stages_by_place(world.units_of(:anns_mugs))
+  expect state.item(:anns_mugs).held.is_empty()
+  state.expect_whole_story(:anns_mugs)
 }
 
 test "a lost parcel that turns up delivers what's still unpacked, and the buyer is told once" (
@@ -610,7 +698,7 @@ test "a lost parcel that turns up delivers what's still unpacked, and the buyer 
   world.act(:move([:anns_mugs], 1, :c, lost, 5))
   world.act(:lose(:c, 6))
   for step in meanwhile {
-    if step is not :move(_, _, :c, _, _) | :deliver(:c) { world.act(step) }
+    if step is not :move(_, _, :c, _, _) | :deliver(:c) | :rebox(_, _, _, _) { world.act(step) }
   }
 
   before = world.units_of(:anns_mugs)

@@ -44,7 +44,8 @@ pub type Place = shelf | a | b | c
 pub type Day = Int where 4 <= it <= 7
 pub type Few = Int where 1 <= it <= 3
 
-// A move picks its source by one of the thing's units, so that most moves can be made.
+// A move picks its source by one of the thing's units, and a reboxing by one that's missing, so that
+// most can be made.
 pub type Step =
   | move(things: List<Thing>, unit: Few, to: Place, count: Few, day: Day)
   | scan(Place, Day?)
@@ -53,15 +54,19 @@ pub type Step =
   | backorder(Thing, Day)
   | cancel(Thing)
   | lose(Place, Day)
+  | rebox(unit: Few, to: Place, count: Few, day: Day)
 
 pub data Unit { thing: Thing, place: Place = :shelf, stage: Stage = :waiting, day: Int }
+
+// One unit of a lost parcel. It's disputed if any that was lost with it had been called delivered.
+pub data Missing { place: Place, thing: Thing, is_disputed: Bool }
 
 pub data World {
   units: List<Unit> =
     Thing.all.flat_map(thing => List.filled(thing.quantity, Unit { thing, day: thing.promised })),
   scanned: Set<Place> = Set(),
   delivered: Set<Place> = Set(),
-  missing: List<(Place, Thing)> = [],  // each unit of a lost parcel that may still turn up
+  missing: List<Missing> = [],  // those that may still turn up
   messages: List<Message> = [],
 }
 
@@ -89,6 +94,7 @@ pub fn World.report(edit self, event: Event) {
 pub fn World.reuse(edit self, place: Place) -> List<Unit> {
   for edit message in @messages { message.at -= 48h }
   _ = @delivered.swap_remove(place)
+  @missing.retain(it => it.place != place)
   gone = @units.filter(unit => unit.place == place)
   @units.retain(unit => unit.place != place)
   gone
@@ -122,9 +128,12 @@ fn World.event_for(edit self, step: Step) -> Event? {
     }
     :deliver(place) => {
       if place is :shelf { return none }
-      @units = try @units_once_found(place)
+      if not @delivered.has(place) {
+        @units = try @units_once_found(place)
+        @missing.retain(it => it.place != place)
+      }
+
       if not @units.any(unit => unit.place == place) { return none }
-      @missing.retain(it => it.0 != place)
       @delivered.add(place)
       @change(place, unit => unit.stage = :delivered)
       :delivered(Delivery { parcel: place.parcel() })
@@ -139,13 +148,18 @@ fn World.event_for(edit self, step: Step) -> Event? {
       :canceled(thing.share(1))
     }
     :lose(place, day) => @lose(place, day)
+    :rebox(unit, to, count, day) => @rebox(unit, to, count, day)
   }
 }
 
 fn World.lose(edit self, place: Place, day: Day) -> Event? {
   inside = @units.filter(unit => unit.place == place).map(unit => unit.thing)
   if inside.is_empty() or place is :shelf { return none }
-  if not @delivered.has(place) { @missing.extend(inside.map(thing => (place, thing))) }
+  for thing in inside {
+    is_disputed = @find(thing, place, :delivered) is not none
+    @missing.push(Missing { place, thing, is_disputed })
+  }
+
   for edit unit in @units {
     if unit.place == place { unit.place = :shelf }
   }
@@ -159,13 +173,46 @@ fn World.lose(edit self, place: Place, day: Day) -> Event? {
 // turn up while too few units are waiting for it.
 fn World.units_once_found(self, parcel: Place) -> List<Unit>? {
   var found = copy self
-  for (place, thing) in @missing {
-    if place == parcel {
-      found.units[try found.find(thing, :shelf, :waiting)].place = parcel
+  for it in @missing {
+    if it.place == parcel {
+      found.units[try found.find(it.thing, :shelf, :waiting)].place = parcel
     }
   }
 
   found.units
+}
+
+// Repacks all that a lost parcel has of one thing, and up to `count` that were missing from it.
+fn World.rebox(edit self, pick: Few, to: Place, count: Few, day: Day) -> Event? {
+  if @missing.is_empty() { return none }
+  Missing { place: from, thing, .. } = @missing[pick % @missing.size]
+  if to is :shelf or to == from or @delivered.has(to) { return none }
+
+  var moved = 0
+  for edit unit in @units {
+    if unit.thing == thing and unit.place == from {
+      unit.place = to
+      moved += 1
+    }
+  }
+
+  for _ in 0..count {
+    lost = @missing.last_where(it => it.place == from and it.thing == thing) else break
+    (waiting, disputed) = (@find(thing, :shelf, :waiting), @find(thing, :shelf, :delivered))
+    at = (if lost.is_disputed { disputed else waiting } else { waiting else disputed }) else break
+    @units[at].place = to
+    moved += 1
+    for place in [from, to] { @put_back(place, thing) }
+  }
+
+  if moved == 0 { return none }
+  @change(to, unit => unit.day = day)
+  if @scanned.has(to) { @change(to, unit => unit.stage = :shipped) }
+  move_event(from, to, [thing.share(moved)], day)
+}
+
+fn World.put_back(edit self, place: Place, thing: Thing) {
+  _ = @missing.remove(@missing.find_last_where(it => it.place == place and it.thing == thing) else return)
 }
 
 fn World.find(self, thing: Thing, place: Place, stage: Stage) -> Int? {
@@ -197,7 +244,7 @@ fn World.move(edit self, things: [Thing], pick: Few, to: Place, count: Few, day:
       moved += 1
 
       // A unit that's packed into the parcel that it was lost from is no longer missing.
-      if from is :shelf and @missing.find((to, thing)) is some(found) { _ = @missing.remove(found) }
+      if from is :shelf { @put_back(to, thing) }
     }
 
     if moved > 0 {
