@@ -22,6 +22,7 @@ None.
 12. A reason that I'm given is the note of the message that gave me that new day.
 13. A note by itself is never news: it makes no update and no notice.
 14. I'm never given the note of a parcel that was by then known to be shared with another order.
+15. If my mug is reboxed and delivered, I'm told once, unless it was already replaced or canceled.
 
 ## Other rules
 - A unit is expected on its item's `promised` day until a message gives a day for the place where
@@ -52,11 +53,22 @@ None.
   `entry` of the `lost`, and takes the next units to be unpacked.
 - If a delivery that's dated before the `lost` is posted late, the second packing is undone. Its
   units stay delivered, and agents see them as disputed.
-- Only a `packed` stands in for that second packing, and each of its units does so once, for the
-  latest loss before it. It doesn't until some move of the item into the parcel is dated at or before
-  the `lost`. Till then it's taken for the packing that was lost, so that its units are delivered.
-- An order that was stored with both packings is put right by its next message. A unit that was
-  wrongly called delivered stays so, and agents see it as disputed.
+- Only a `packed`, or a reboxing that counts as one, stands in for that second packing, and each of
+  its units does so once, for the latest loss before it. It doesn't until some move of the item into
+  the parcel is dated at or before the `lost`. Till then it's taken for the packing that was lost,
+  so that its units are delivered.
+- A reboxing is the part of a `repacked` that finds lost units. It finds those of the latest loss
+  first, even if their packing isn't posted yet. What's in the parcel goes by `at`, and leaves out
+  what an earlier use of the tracking number delivered. What's held has the repacking's `entry`, and
+  no `from`.
+- A reboxing takes waiting units before disputed ones, unless some of what was lost was disputed.
+- Once an item has a `repacked` out of a parcel that's dated after its `lost`, all of its moves and
+  second packings take their units by `at`, and not in the order of posting. So a replacement keeps
+  its units just if it's dated no later than the reboxing. A cancellation always keeps its own.
+- An order that was stored with both packings, with a reboxing held, or with the wrong unit moved out
+  of a reused tracking number, is put right by its next message. A cancellation is judged after that,
+  and changes nothing if it's refused. A unit that was wrongly called delivered stays so, and agents
+  see it as disputed.
 - A reader's `version` starts at 0, and rises by one with each message that changes how many of their
   units have some stage and day, even if that's no news. Other readers' units don't move it.
 - Confirming a version that had no notice moves the starting point, but isn't a recipient's first

@@ -97,6 +97,14 @@ does for `unpacked`: the units stay delivered, and agents see them as disputed. 
 lost parcel, dated after the `lost` and no later than the delivery, stands in for that many of the
 item's units that the delivery would pack again, whichever is posted first.
 
+A `repacked` out of a lost parcel shows that it was found, if it's dated after the `lost` and no later
+than any delivery that would pack it again. It takes what's in the parcel first. The rest, up to what
+the `lost` listed and nothing has yet put back, counts as a `packed` into the new parcel. So it takes
+the item's unpacked units, and is held if there are too few, and a replacement goes on with its own
+parcel. Each lost unit is found once: neither another repacking nor the old parcel's delivery takes
+it again. That holds whichever message is posted first, except that an announced delivery is never
+taken back.
+
 An `expected` day is impossible if `at` is at or after noon UTC on the following day, when it has
 ended everywhere, or if it's more than 730 days after the UTC date of `at`. A `scanned` or `delayed`
 with such a day is accepted, and is in the trail as it was posted, but counts as giving no day. Any
@@ -245,7 +253,10 @@ and that a saved version is kept as it was until a later one is confirmed (src/s
   For one item in any order, the last message must leave just the right number delivered, unless
   more had been announced already.
 - That a lost parcel which turns up is packed again once, by its delivery or by a warehouse, delivers
-  just what's still unpacked, and is announced once (src/model.tests, src/recovery.tests).
+  just what's still unpacked, and is announced once (src/model.tests, src/recovery.tests). The same
+  for one that's reboxed, in any order of posting.
+- That an order which an older build stored with a missed delivery is put right by its next message
+  (src/model.tests).
 - Which packings a delivery counts for when a tracking number is reused, and which units then leave
   it (src/model.tests). That a move which finds no units changes no stage, and where held moves take
   their units and at what cost (src/item.tests).

@@ -8,19 +8,20 @@ import ./terms { Quantity }
 
 pub data Arrival { place: Parcel?, units: Size }
 
-// Takes out of `moves` all that these units make of them, and any loop that `from` leads to. Units
-// that stay in `from` aren't listed.
+// Takes out of `moves` all that these units make of them, and any loop. Units that stay in `from`
+// aren't listed.
 pub fn release(edit moves: List<Move>, from: Parcel?, units: Size) -> List<Arrival> {
   var walk = Walk(moves, from), arrivals = List<Arrival>(), left = units
-  while walk.go_to_end() is some(last) {
-    if left == 0 {
-      walk.close_last_hop()  // There may be loops down other routes.
-    } else {
-      going = min(left, walk.room_from(0))
-      walk.use_up_from(0, going)
-      arrivals.push(Arrival { place: moves[last].to, units: going })
-      left -= going
-    }
+  while left > 0 and walk.go_to_end(start) is some(last) {
+    going = min(left, walk.room_from(0))
+    walk.use_up_from(0, going)
+    arrivals.push(Arrival { place: moves[last].to, units: going })
+    left -= going
+  }
+
+  // There may be loops down other routes.
+  for place in 0..walk.exits.size {
+    while walk.go_to_end(place) is not none { walk.close_last_hop() }
   }
 
   var still_held = List<Move>()
@@ -37,7 +38,8 @@ pub fn release(edit moves: List<Move>, from: Parcel?, units: Size) -> List<Arriv
 pub fn left_out_of(take legs: List<Leg>, moves: [Move]) -> List<Leg> {
   if moves.is_empty() { return legs }
 
-  // A loss and its recovery share an entry, and only the recovery is from the shelf.
+  // A loss and its recovery share an entry, as do a repacking and its reboxing. Only the second of
+  // each is from the shelf.
   var held = Map<(Int, Bool), Int>(), made = List<Leg>()
   for move in moves {
     held.get_or_insert((move.entry, move.from is none), 0) += move.quantity
@@ -60,7 +62,7 @@ pub fn left_out_of(take legs: List<Leg>, moves: [Move]) -> List<Leg> {
 // A move whose places are numbered, and how many more units may make it.
 data Hop { from: Size, to: Size, room: Size }
 
-// A route through the moves, from the place that's numbered `start`.
+// A route through the moves. The place that's given to `new` is numbered `start`.
 type Walk {
   hops: List<Hop>,
   exits: List<List<Size>>,  // for each place, the hops out of it that are open, oldest last
@@ -83,9 +85,9 @@ fn Walk.new(moves: [Move], first: Parcel?) -> Walk {
   Walk { hops, exits, left_at: List.filled(numbers.size, none) }
 }
 
-// Extends the route to a place that has no way out, and returns its last hop.
-fn Walk.go_to_end(edit self) -> Size? {
-  var place: Size = if @route.last() is some(hop) { @hops[hop].to } else { start }
+// Extends the route from `origin` to a place that has no way out, and returns its last hop.
+fn Walk.go_to_end(edit self, origin: Size) -> Size? {
+  var place: Size = if @route.last() is some(hop) { @hops[hop].to } else { origin }
   while @exits[place].last() is some(hop) {
     @left_at[place] = @route.size
     @route.push(hop)

@@ -87,7 +87,9 @@ pub fn accept(edit state: State, tx: Tx, message: Message) -> Receipt {
       continue  // `place` will find this message in the trail.
     }
 
+    // A cancellation never waits, so an order that an older build stored is put right first.
     var order = copy before
+    if event is :canceled(_) { shipping.review(state, edit order) }
     apply(edit order, number, message)
     settle(edit state, tx, number, id, before, order)
   }

@@ -3,6 +3,7 @@ import json { Json }
 import time { Date }
 import ./held
 import ./parcel { Estimate, Parcel, Progress, newest }
+import ./replay { Leg }
 import ./terms { Cents, Id, Quantity, Words }
 import ./units { Units, at_stage }
 
@@ -20,13 +21,20 @@ pub data Line is Json {
 // What the trail's entry number `entry` says was moved. A missing parcel stands for the shelf.
 pub data Move is Json { entry: Int, from: Parcel?, to: Parcel?, quantity: Quantity }
 
+pub fn move_of(leg: Leg) -> Move {
+  Move { entry: leg.entry, from: leg.from, to: leg.to, quantity: leg.quantity }
+}
+
 pub data Item {
   line: Line,
   units: Units,
   shelf_estimate: Estimate? = none,  // for the units that aren't in a parcel
   held: List<Move> = [],  // moves whose units aren't yet known to have reached their `from`
-  recovered: Set<Int> = Set(),  // the entries of the losses that have been packed again
-  stood_in: List<Move> = [],  // the parts of those that are left out, since a warehouse packed them
+
+  // What `recovery.update` has done: the entries of the losses that it has packed again, and the
+  // parts of those that it left out, since a warehouse packed them.
+  recovered: Set<Int> = Set(),
+  stood_in: List<Move> = [],
 }
 
 pub fn Item.new(line: Line) -> Item { Item { line, units: Units(line.quantity, line.promised) } }
@@ -69,6 +77,39 @@ pub fn Item.move_together(edit self, from: Parcel?, moves: [Move]) {
   }
 
   for place, units in arriving { _ = @units.move(from, place, units) }
+}
+
+// Puts the units where they'd be if just these moves had been posted, in this order, and holds what
+// would be held. Canceled units make none of them.
+pub fn Item.retrace(edit self, take moves: List<Move>) {
+  claim @continues(old self)
+
+  var excess = Map<Parcel?, Int>(), total: Size = 0
+  for lot in @units.lots {
+    if lot.stage is :canceled { continue }
+    excess.get_or_insert(lot.parcel, 0) += lot.units
+    total += lot.units
+  }
+
+  @held = moves
+  excess.get_or_insert(none, 0) -= total
+  for arrival in held.release(edit @held, none, total) {
+    excess.get_or_insert(arrival.place, 0) -= arrival.units
+    excess.get_or_insert(none, 0) += arrival.units
+  }
+
+  var spare =
+    excess.filter_map((place, units) => if units > 0 { (copy place, units) } else { none })
+  for place, units in excess {
+    var short = -units
+    while short > 0 {
+      (from, available) = spare.pop() else panic("what one place lacks is in another")
+      moved = min(short, available)
+      _ = @units.move(from, place, moved)
+      if moved < available { spare.push((from, available - moved)) }
+      short -= moved
+    }
+  }
 }
 
 pub fn Item.follow(edit self, progress_of: fn(Parcel) -> Progress) {

@@ -688,6 +688,44 @@ test "a reboxed mug ends up delivered in its new parcel, in every order of posti
   state.expect_whole_story(:anns_mugs)
 }
 
+// Posts the messages, but leaves order "1" as an older build did, which made or held the repacking
+// and then saw nothing to do.
+fn State.post_as_before(edit self, messages: [Message]) {
+  repacking = messages.find_where(it => it.event.value is :repacked(_)) else panic("there's one")
+  for message in messages[..repacking] { expect @post(message) }
+  var stored = @orders.get("1") else panic("it was placed")
+  stored.apply(@trail.size() + 1, messages[repacking])
+  for message in messages[repacking..] { expect @post(message) }
+  @orders.put("1", stored)
+}
+
+test "an order that was stored with a missed delivery is put right by its next message" {
+  var world = World {}, state = State {}, arrived = List<Unit>()
+  world.act_on_mugs(:move(1, :a, 1))
+  if each(true, false) {
+    for step in [MugStep.lose(:a), :rebox(1, :b, 1), :deliver(:b)] { world.act_on_mugs(step) }
+  } else {
+    world.act_on_mugs(:deliver(:a))
+    arrived = world.reuse(:a)
+    for step in [MugStep.move(1, :a, 1), :move(2, :b, 1), :deliver(:b)] { world.act_on_mugs(step) }
+    world.messages.swap(1, 2)
+  }
+
+  state.place("1")
+  state.post_as_before(world.messages)
+  expect count(state.units_of(:anns_mugs), :delivered) == arrived.size
+
+  // The mug that has arrived can't be canceled, even by that message.
+  too_many = Event.canceled(Share { order: "1", item: "mug", quantity: 3 - arrived.size })
+  expect not state.post(Message { id: "x", at: hour(1), event: format.Flat(too_many) })
+
+  world.act(each(Step.scan(:b, none), :backorder(:anns_hat, 7), :cancel(:anns_mugs)))
+  expect state.post(world.messages[world.messages.size - 1])
+  expect stages_by_place(state.units_of(:anns_mugs))
+    == stages_by_place(world.units_of(:anns_mugs) + arrived)
+  expect state.item(:anns_mugs).held.is_empty()
+}
+
 test "a lost parcel that turns up delivers what's still unpacked, and the buyer is told once" (
   lost: Few,
   meanwhile: List<Step>,

@@ -1,7 +1,7 @@
 // A lost parcel may still be delivered. What was lost then counts as packed into it again, at that
 // moment, and such a packing is called a recovery. It has the trail's entry of its loss. If a
-// warehouse found the parcel and posted a packing of its own, that stands in for so much of it.
-import ./item { Item, Move }
+// warehouse found the parcel first, that stands in for so much of it, as missing.stet works out.
+import ./item { Item, Move, move_of }
 import ./parcel { Parcel }
 import ./replay { Leg }
 import ./terms { Quantity }
@@ -43,57 +43,21 @@ fn packings_in_time(posted: [Leg], recoveries: [Leg]) -> List<Leg> {
   })
 }
 
-// The parts of the recoveries that these packings stand in for, by being dated after the loss, and
-// in the same use of the tracking number.
-fn stand_ins(posted: [Leg], recoveries: [Leg], packings: [Leg]) -> List<Move> {
-  delivered_at = Map.of(recoveries, leg => (leg.entry, leg.delivered_at))
-  legs = (packings + losses_of_known_units(posted)).sorted_by(leg => (leg.at, leg.kind is :loss))
-  var packed_since = Map<(Parcel?, Moment?), Int>(), found = List<Move>()
-  for leg in reverse legs {
-    if leg.kind is :loss {
-      at = delivered_at.get(leg.entry) else continue
-      edit spare = packed_since.get((leg.from, at)) else continue
-      quantity = Quantity.of(min(spare, leg.quantity)) else continue
-      spare -= quantity
-      found.push(Move { ..reversed(move_of(leg)), quantity })
-    } else {
-      packed_since.get_or_insert((leg.to, leg.delivered_at), 0) += leg.quantity
-    }
-  }
-
-  found
-}
-
-// A loss that's dated before every move into its parcel takes the units of a later one. If that
-// packing stood in for the recovery too, the parcel would be delivered empty.
-fn losses_of_known_units(posted: [Leg]) -> List<Leg> {
-  var first_filled = Map<Parcel?, Moment>()
-  for leg in posted {
-    edit first = first_filled.get_or_insert(leg.to, leg.at)
-    if leg.at < first { first = leg.at }
-  }
-
-  posted.filter(
-    leg => leg.kind is :loss and first_filled.get(leg.from) is some(at) and at <= leg.at
-  )
-}
-
 // Makes as much of each recovery as is due and hasn't been made. A message that's posted late may
 // be a delivery from before the loss, or a packing that stands in, so this also takes back any
 // excess.
-pub fn update(edit item: Item, posted: [Leg], recoveries: [Leg]) {
+pub fn update(edit item: Item, posted: [Leg], recoveries: [Leg], stood_in: [Move]) {
   claim item.continues(old item)
 
   if recoveries.is_empty() and item.recovered.is_empty() { return }
   losses = posted.filter(leg => item.recovered.has(leg.entry))
   made = less(losses.map(loss => reversed(move_of(loss))), item.stood_in, move => move.entry)
 
-  packings = packings_in_time(posted, recoveries)
   item.recovered = Set.of(recoveries.map(leg => leg.entry))
-  item.stood_in = stand_ins(posted, recoveries, packings)
+  item.stood_in = stood_in
   wanted = less(recoveries.map(leg => move_of(leg)), item.stood_in, move => move.entry)
 
-  take_back(edit item, less(made, wanted, move => move.entry), packings)
+  take_back(edit item, less(made, wanted, move => move.entry), packings_in_time(posted, recoveries))
   missing = less(wanted, made, move => move.entry)
   if not missing.is_empty() { item.move_together(none, missing) }
 }
@@ -149,7 +113,3 @@ fn less<K: Key + Copy>(moves: [Move], others: [Move], key: fn(Move) -> K) -> Lis
 }
 
 fn reversed(move: Move) -> Move { Move { ..move, from: move.to, to: move.from } }
-
-fn move_of(leg: Leg) -> Move {
-  Move { entry: leg.entry, from: leg.from, to: leg.to, quantity: leg.quantity }
-}

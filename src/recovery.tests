@@ -328,3 +328,51 @@ test "a replacement goes on with its own parcel when the lost one is reboxed" {
     expect story(cast.buyer) == told + ["Mug: delivered."]
   })
 }
+
+test "a reboxed mug is a waiting one if there is one, and else takes a disputed one's place" {
+  is_canceled = each(false, true)
+  with_server(() => {
+    cast = order_mugs(2)
+    cast.tell("01T02:00:00", packed("C", mugs(1), day: 8))
+    cast.tell("02", delivered("C"))
+    cast.tell_all(losing() + [("03T01:00:00", lost("C", mugs(1), day: 15))])
+    if is_canceled { cast.tell("03T02:00:00", canceled("1001", "mug", 1)) }
+    cast.tell_all(reboxing())
+    other = if is_canceled { "1 canceled in no parcel" } else { "1 disputed in no parcel" }
+    expect cast.traced().size == 2 and cast.traced().has(other)
+    expect cast.traced().has("1 delivered in B")
+    expect cast.post("x", "03T03:00:00", canceled("1001", "mug", 1)).status() == 409
+  })
+}
+
+test "a repacking finds a mug if it's dated after the loss, and no later than the delivery" {
+  (at, at_first, at_last) = each<(Str, List<Text>, Str)>(
+    ("03T00:00:00", ["1 waiting in no parcel", "1 held for B"], "1 shipped in B"),
+    ("03T00:00:01", ["1 waiting in B"], "1 waiting in B"),
+    ("07T00:00:00", ["1 waiting in B"], "1 waiting in B"),
+    ("07T00:00:01", ["1 waiting in B"], "1 disputed in B"),
+  )
+
+  with_server(() => {
+    cast = order_mugs(1)
+    cast.tell_all(losing())
+    expect cast.post("r", at, repacked("A", "B", mugs(1), day: 9)).status() == 201
+    expect cast.traced() == at_first
+    cast.tell("07", delivered("A"))
+    expect cast.traced() == [at_last]
+  })
+}
+
+test "a replacement that's posted after the reboxing still goes on with its own parcel" {
+  is_announced = each(false, true)
+  with_server(() => {
+    cast = order_mugs(1)
+    posted = if is_announced { 3 } else { 2 }
+    cast.tell_all(losing() + reboxing()[..posted] + replacing() + reboxing()[posted..])
+    expect cast.traced()
+      == [if is_announced { "1 disputed in C" } else { "1 shipped in C" }, "1 held for B"]
+    cast.tell("07", delivered("C"))
+    expect story(cast.buyer).count(it => it == "Mug: delivered.") == 1
+    expect cast.traced() == ["1 delivered in C", "1 held for B"]
+  })
+}

@@ -4,8 +4,16 @@
 import ./parcel { Parcel }
 import ./terms { Quantity }
 
-// A recovery undoes a loss, as recovery.stet explains.
-pub type Kind = plain | loss | recovery
+// The last two undo a loss, as missing.stet and recovery.stet explain.
+pub type Kind = plain | loss | reboxing(loss_entry: Int) | recovery
+
+// A reboxing gives way to a replacement, and a recovery is part of its delivery, so they come after
+// the other moves of their moment.
+table turn(kind: Kind) -> Int {
+  :plain or :loss => 0
+  :reboxing(_)    => 1
+  :recovery       => 2
+}
 
 // A move of some of an item's units, and when it was made. A missing parcel stands for the shelf.
 pub data Leg {
@@ -18,11 +26,15 @@ pub data Leg {
   delivered_at: Moment? = none,  // the first delivery of `to` that counts for a move at that time
 }
 
-// This compares all that was posted, so that not even a tie depends on which was posted first. A
-// recovery is part of its delivery, so it comes after the other moves of that moment.
+pub fn in_order(take legs: List<Leg>) -> List<Leg> {
+  legs.sort_with((a, b) => a.is_before(b))
+  legs
+}
+
+// This compares all that was posted, so that not even a tie depends on which was posted first.
 fn Leg.is_before(self, other: Leg) -> Bool {
-  (@at, @kind is :recovery, name_of(@from), name_of(@to), @quantity)
-    < (other.at, other.kind is :recovery, name_of(other.from), name_of(other.to), other.quantity)
+  (@at, turn(@kind), name_of(@from), name_of(@to), @quantity)
+    < (other.at, turn(other.kind), name_of(other.from), name_of(other.to), other.quantity)
 }
 
 fn name_of(place: Parcel?) -> (Str, Str) {
@@ -107,6 +119,7 @@ fn Stop.final_stock(self) -> Stock {
 
 // A leg whose places are numbered, since thousands may be searched for the next one to make.
 data Step {
+  entry: Int,
   kind: Kind,
   at: Moment,
   from: Size,
@@ -123,13 +136,13 @@ pub fn stocks_after(
   take legs: List<Leg>,
   first_scan: fn(Parcel) -> Moment?,
 ) -> Map<Parcel?, Stock> {
-  legs.sort_with((a, b) => a.is_before(b))
   var numbers = Map<Parcel?, Size>()
   numbers[none] = shelf
-  var steps = legs.map(leg => {
+  var steps = in_order(legs).map(leg => {
     from = copy numbers.get_or_insert(leg.from, numbers.size)
     to = copy numbers.get_or_insert(leg.to, numbers.size)
     Step {
+      entry: leg.entry,
       kind: leg.kind,
       at: leg.at,
       from,
@@ -144,7 +157,10 @@ pub fn stocks_after(
   })
 
   stops[shelf].stock.waiting = ordered
-  while next_step(steps, stops) is some(at) { make(steps.remove(at), edit stops) }
+  var disputed_losses = Set<Int>()
+  while next_step(steps, stops) is some(at) {
+    make(steps.remove(at), edit stops, edit disputed_losses)
+  }
 
   var stocks = Map<Parcel?, Stock>()
   for place, number in numbers { stocks[place] = stops[number].final_stock() }
@@ -158,15 +174,18 @@ fn next_step(steps: [Step], stops: [Stop]) -> Int? {
     else steps.find_where(step => stops[step.from].total() > 0)
 }
 
-fn make(step: Step, edit stops: [Stop]) {
+// `disputed_losses` has the entries of those that took units which had been delivered. Reboxing one
+// of them takes such units again, as a packing does.
+fn make(step: Step, edit stops: [Stop], edit disputed_losses: Set<Int>) {
   edit source = stops[step.from]
   source.catch_up(step.at)
-  var moved = if step.kind is :recovery {
-    source.stock.recover(step.quantity)
-  } else {
-    source.remove(step.quantity)
+  var moved = match step.kind {
+    :plain | :loss => source.remove(step.quantity)
+    :reboxing(loss) if disputed_losses.has(loss) => source.remove(step.quantity)
+    :reboxing(_) | :recovery => source.stock.recover(step.quantity)
   }
 
+  if step.kind is :loss and moved.delivered > 0 { disputed_losses.add(step.entry) }
   if step.to == shelf { moved.shelve() }
 
   edit stop = stops[step.to]

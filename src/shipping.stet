@@ -1,7 +1,8 @@
 // Brings an order's units up to date with their parcels. What a report means for a unit depends on
 // when the unit was in that parcel, and either may turn up late, so this goes back to the trail.
 import ./held
-import ./item { Item }
+import ./item { Item, move_of }
+import ./missing
 import ./order { Order }
 import ./parcel { Parcel, Progress, packing_allowance }
 import ./recovery
@@ -22,11 +23,17 @@ fn review_item(state: State, edit item: Item, take posted: List<Leg>) {
   claim item.continues(old item)
 
   recoveries = recovery.due(posted)
-  recovery.update(edit item, posted, recoveries)
-  posted.append(held.left_out_of(recoveries, item.stood_in))
+  found = missing.found_by(posted, recoveries)
+  counted = found.legs(posted, recoveries)
+  if found.is_repacked_after_loss {
+    // Any late message may change what such a repacking took, and so every move that follows it.
+    item.retrace(replay.in_order(counted).map(leg => move_of(leg)))
+  } else {
+    recovery.update(edit item, posted, recoveries, found.stood_in)
+  }
 
   // The replay could give a held move units that are known to have gone elsewhere.
-  legs = held.left_out_of(posted, item.held)
+  legs = held.left_out_of(counted, item.held)
   undelivered =
     Set.of(legs.filter_map(leg => if leg.delivered_at is none { copy leg.to } else { none }))
   stocks = replay.stocks_after(item.line.quantity, legs, parcel => first_scan(state, parcel))

@@ -44,8 +44,8 @@ pub type Place = shelf | a | b | c
 pub type Day = Int where 4 <= it <= 7
 pub type Few = Int where 1 <= it <= 3
 
-// A move picks its source by one of the thing's units, and a reboxing by one that's missing, so that
-// most can be made.
+// A move picks its source by one of the thing's units, and a reboxing by one that's missing, so
+// that most can be made.
 pub type Step =
   | move(things: List<Thing>, unit: Few, to: Place, count: Few, day: Day)
   | scan(Place, Day?)
@@ -199,6 +199,12 @@ fn World.rebox(edit self, pick: Few, to: Place, count: Few, day: Day) -> Event? 
   for _ in 0..count {
     lost = @missing.last_where(it => it.place == from and it.thing == thing) else break
     (waiting, disputed) = (@find(thing, :shelf, :waiting), @find(thing, :shelf, :delivered))
+
+    // No unit turns up once it's canceled, since the shop would be refused if it came second.
+    if waiting is none and not lost.is_disputed and @find(thing, :shelf, :canceled) is not none {
+      break
+    }
+
     at = (if lost.is_disputed { disputed else waiting } else { waiting else disputed }) else break
     @units[at].place = to
     moved += 1
@@ -212,7 +218,8 @@ fn World.rebox(edit self, pick: Few, to: Place, count: Few, day: Day) -> Event? 
 }
 
 fn World.put_back(edit self, place: Place, thing: Thing) {
-  _ = @missing.remove(@missing.find_last_where(it => it.place == place and it.thing == thing) else return)
+  at = @missing.find_last_where(it => it.place == place and it.thing == thing) else return
+  _ = @missing.remove(at)
 }
 
 fn World.find(self, thing: Thing, place: Place, stage: Stage) -> Int? {
