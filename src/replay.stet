@@ -81,8 +81,8 @@ fn Stock.add(edit self, more: Stock) {
   @delivered += more.delivered
 }
 
-// The shelf or a parcel. `arrived` counts the units that were delivered with it. `stock` has the
-// others that are in it now, and `delivered_at` is for those.
+// The shelf or a parcel. `arrived` counts the units that earlier uses of its tracking number
+// delivered. `stock` has the others that are in it now, and `delivered_at` is for those.
 data Stop {
   stock: Stock = Stock {},
   arrived: Size = 0,
@@ -95,9 +95,17 @@ fn Stop.total(self) -> Int { @stock.total() + @arrived }
 // At a tie, a scan comes before a move. A delivery can't be taken back, so it comes after.
 fn Stop.catch_up(edit self, move_at: Moment) {
   if @scanned_at is some(at) and at <= move_at { @stock.ship() }
-  if @delivered_at is some(at) and at < move_at {
+  if @delivered_at is some(at) and at < move_at { @stock.deliver() }
+}
+
+fn Stop.add(edit self, step: Step, moved: Stock) {
+  @catch_up(step.at)
+  if @delivered_at is some(at) and at < step.at and step.delivered_at != at {
     @arrived += replace(edit @stock, Stock {}).total()
   }
+
+  @stock.add(moved)
+  @delivered_at = step.delivered_at
 }
 
 // If the tracking number has been used again, a move is of what was packed since.
@@ -187,9 +195,5 @@ fn make(step: Step, edit stops: [Stop], edit disputed_losses: Set<Int>) {
 
   if step.kind is :loss and moved.delivered > 0 { disputed_losses.add(step.entry) }
   if step.to == shelf { moved.shelve() }
-
-  edit stop = stops[step.to]
-  stop.catch_up(step.at)
-  stop.stock.add(moved)
-  stop.delivered_at = step.delivered_at
+  stops[step.to].add(step, moved)
 }

@@ -39,6 +39,14 @@ test "units that are added to a delivered parcel don't arrive with those before 
     == Stock { waiting: 1, delivered: 1 }
 }
 
+test "delivered units leave a parcel first, unless its tracking number has been used again" {
+  first = Leg { ..leg(0, :shelf, :a), delivered_at: hour(4) }
+  early_move = leg(3, :a, :b, 2)  // It waits for the second packing.
+  same_use = Leg { ..leg(5, :shelf, :a, 2), delivered_at: hour(4) }
+  expect replayed([first, early_move, same_use]).get(box("b")) == Stock { waiting: 1, delivered: 1 }
+  expect replayed([first, early_move, leg(99, :shelf, :a, 2)]).get(box("b")) == Stock { waiting: 2 }
+}
+
 test "shipped units are moved on first, and wait again once they've been unpacked" {
   mixed: List<Leg> = [leg(0, :shelf, :c), leg(0, :shelf, :b), leg(3, :c, :b)]
   expect replayed(mixed + [leg(4, :b, :a)]).get(box("a")) == Stock { shipped: 1 }
