@@ -46,8 +46,9 @@ pub fn with_key(holder: json.Whole) -> web.Client {
   client(client(shop_key).post_json<json.Tree>("/keys", holder).at("key").text())
 }
 
-pub fn message(id: Str, kind: Str) -> json.Writer {
-  json.object().put("id", id).put("at", "2020-01-01T00:00:00Z").put("type", kind)
+// It's dated on that `day` of January 2020.
+pub fn message(id: Str, kind: Str, day: Int = 1) -> json.Writer {
+  json.object().put("id", id).put("at", "2020-01-{day.zero_pad(2)}T00:00:00Z").put("type", kind)
 }
 
 pub fn send(sender: web.Client, body: json.Whole) {
@@ -71,12 +72,24 @@ pub fn expect_size(reader: web.Client, path: Url, list: Str, size: Int) {
   if found != size { panic("there are {found} {list}, and not {size}") }
 }
 
-pub fn repacking(id: Str, from: Str, to: Str) -> json.Writer {
-  message(id, "repacked").put("from", parcel(from)).put("to", parcel(to))
+pub fn repacking(id: Str, from: Str, to: Str, day: Int = 1) -> json.Writer {
+  message(id, "repacked", day).put("from", parcel(from)).put("to", parcel(to))
 }
 
 // It has the longest note.
 pub fn delay(sender: web.Client, id: Str, tracking: Str, expected: Str) {
   body = message(id, "delayed").put("parcel", parcel(tracking)).put("expected", expected)
   send(sender, body.put("note", "r".repeat(200)).finish())
+}
+
+// Checks the waiting, shipped and delivered units of each of the order's items, and that none of
+// them is disputed.
+pub fn expect_units(agent: web.Client, order: Str, counts: [Int]) {
+  for item in agent.get_json<json.Tree>("/orders/{order}").at("items").items() {
+    found = ["waiting", "shipped", "delivered"].map(stage => item.at("units").at(stage).int())
+    if found != counts { panic("an item has the units {found}") }
+    for lot in item.at("lots").items() {
+      if lot.at("is_disputed").bool() { panic("a unit is disputed") }
+    }
+  }
 }
