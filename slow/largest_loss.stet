@@ -1,44 +1,61 @@
-// Delivers the costliest lost parcel that the limits allow, on the built server. Its hundred orders
-// have used up their lines on held moves out of it, each to another parcel, which all go at once.
+// Delivers the costliest lost parcels that the limits allow, on the built server. Their hundred
+// orders have used up their lines on moves out of them, each to another parcel with another day.
+// One item takes the most time, and three make the most updates, since only so many days are
+// possible.
 //
-// It takes about a minute on a development build, so the gate leaves it out. After `stet build`:
+// It takes minutes on a development build, so the gate leaves it out. After `stet build`:
 //   PROGRAM=$PWD/tmp/main DATA=$(mktemp -d)/data PORT=8099 URL=http://127.0.0.1:8099 \
 //     stet run slow/largest_loss.stet
 import exec
 import json
+import time { Date }
 import ../test/rig {
-  Line, Share, client, expect_size, long, message, parcel, place, repacking, send, shop_key, start,
+  Line, Share, client, expect_units, long, message, parcel, place, repacking, send, shop_key, start,
   with_key,
+}
+
+// The parcel is lost on the 3rd, and delivered on the 5th. So repackings that are dated earlier are
+// held and all go at once, and those in between are reboxings.
+fn lose_and_deliver(name: Str, items: Int, repacked_on: Int) {
+  depot = with_key(`{"role":"warehouse","name":"depot"}`)
+  orders = List.filled_by(100, n => long("{name}-{n}"))
+  lines = List.filled_by(items, n => Line {
+    item: long("{n}"),
+    name: "n".repeat(200),
+    gift_for: long("{n}"),
+  })
+
+  moves = 2_000 / items
+  for n in 0..moves {
+    day = Date.of(2020, 1, 4)?.plus_days(n % 727) else panic("the calendar has that day")
+    for at, line in lines {
+      id = "{name}-{at}-{n}"
+      move = match n {
+        0 => message(id, "packed").put("parcel", parcel(name))
+        1 => message(id, "lost", day: 3).put("from", parcel(name))
+        else => repacking(id, name, id, repacked_on)
+      }
+
+      quantity = if n < 2 { 9_999 } else { 1 }
+      contents = orders.map(order => Share { order, item: line.item, quantity })
+      send(depot, move.put("contents", contents).put("expected", "{day}").finish())
+    }
+  }
+
+  shop = client(shop_key)
+  for order in orders { place(shop, order, lines) }
+  swift = with_key(json.object().put("role", "carrier").put("name", long("swift")).finish())
+  send(swift, message(name, "delivered", day: 5).put("parcel", parcel(name)).finish())
+
+  agent = with_key(`{"role":"agent","name":"sam"}`)
+  repacked = moves - 2
+  for order in orders { expect_units(agent, order, [repacked, 0, 9_999 - repacked]) }
 }
 
 fn main() {
   server = start()
-  shop = client(shop_key)
-  depot = with_key(`{"role":"warehouse","name":"depot"}`)
-  swift = with_key(json.object().put("role", "carrier").put("name", long("swift")).finish())
-  line = Line { item: long("mug"), name: "Mug", gift_for: "bo" }
-  all = List.filled_by(100, n => Share {
-    order: long("lost-{n}"),
-    item: line.item,
-    quantity: 9_999,
-  })
-
-  for n in 0..2_000 {
-    id = "lost-{n}"
-    move = match n {
-      0 => message(id, "packed").put("parcel", parcel("lost"))
-      1 => message(id, "lost").put("from", parcel("lost"))
-      else => repacking(id, "lost", id)
-    }
-
-    contents = if n < 2 { copy all } else { all.map(share => Share { ..share, quantity: 1 }) }
-    send(depot, move.put("contents", contents).put("expected", "2020-03-05").finish())
-  }
-
-  for share in all { place(shop, share.order, [line]) }
-  buyer = with_key(json.object().put("role", "buyer").put("order", long("lost-99")).finish())
-  expect_size(buyer, "/order/updates", "updates", 0)
-  send(swift, message("1", "delivered").put("parcel", parcel("lost")).finish())
-  expect_size(buyer, "/order/updates", "updates", 1)
+  lose_and_deliver("most-updates", items: 3, repacked_on: 2)
+  lose_and_deliver("held", items: 1, repacked_on: 2)
+  lose_and_deliver("reboxed", items: 1, repacked_on: 4)
   if exec.stop(server, :term, 30s) is not :exited(0) { panic("the server didn't stop cleanly") }
 }

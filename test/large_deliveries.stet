@@ -46,7 +46,8 @@ fn pack_all(depot: web.Client, orders: [Text], tracking: Str, quantity: Int) {
   })
 }
 
-// One of each item had left on the 2nd for each of an order's own parcels, which have different days.
+// One of each item had left on the 2nd for each of an order's own parcels, which have different
+// days.
 fn scatter(depot: web.Client, orders: [Text], from: Str, parcels: Int) {
   for n in 0..parcels {
     move_all(depot, orders, "{from}{n}", 1, 10 + n, id => repacking(id, from, id, day: 2))
