@@ -23,6 +23,7 @@ None.
 13. A note by itself is never news: it makes no update and no notice.
 14. I'm never given the note of a parcel that was by then known to be shared with another order.
 15. If my mug is reboxed and delivered, I'm told once, unless it was already replaced or canceled.
+16. A delivery that's within the limits is never refused for its size.
 
 ## Other rules
 - A unit is expected on its item's `promised` day until a message gives a day for the place where

@@ -169,6 +169,9 @@ one, gets 200 and changes nothing. An unknown reader, or a version that they hav
   is taken for the same parcel, and shares its scans and its delivery.
 - **Partners are trusted, and have no quota.** Nothing expires, and each change of the fullest
   parcel's day keeps megabytes of updates in memory.
+- **One message can be large.** A delivery of the fullest parcel may make 400,000 updates, which
+  takes about a gigabyte of memory and several seconds, while other writes wait. A message's memory
+  isn't limited, but it gets 507 once the server's is full, and 422 after a minute of CPU time.
 - **A recipient's news may depend on the sizes of a gift's parts,** since equal parts that trade days
   are no news. It never gives a count.
 - **A note isn't screened, and a reason is never taken back.** Whether a parcel is shared goes by
@@ -282,6 +285,7 @@ and that a saved version is kept as it was until a later one is confirmed (src/s
 - That a message counts once, and is saved together with its updates, through races, crashes and a
   full disk.
 - The wording, the agents' views, and the largest parcel, longest journey and most held moves that
-  the limits allow (test/largest.stet). The costliest lost parcel is left to slow/largest_loss.stet,
-  which says how to run it, and a full page of the largest orders' notices to
+  the limits allow (test/largest.stet). That a delivery which gives each item of that parcel many new
+  days is accepted (test/large_deliveries.stet). The costliest lost parcels are left to
+  slow/largest_loss.stet, which says how to run it, and a full page of the largest orders' notices to
   slow/largest_outbox.stet.

@@ -1,5 +1,6 @@
 // The routes that take in orders and messages.
 import json { Json }
+import system
 import server/http { Request, Response }
 import server/verbs { Verbs }
 import ./access { Sender, Shop, Who }
@@ -10,8 +11,10 @@ import ./state { database }
 import ./terms { Id }
 
 pub fn add_routes(edit router: http.Router<Who>) {
-  // A scan of the fullest parcel takes about a second, and mustn't be refused on a slow machine.
-  router.with(http.Options { cpu: 10s }, group => {
+  // One message about the fullest parcel may make 400,000 updates, which take seconds and most of a
+  // gigabyte. The limits in intake.stet bound that, and nothing within them may be refused for its
+  // size, even on a slow machine.
+  router.with(http.Options { cpu: 60s, memory: system.no_limit }, group => {
     group.write("POST /orders", place)
 
     // allow(mass-assignment): a message is stored as it was sent, and who sent it is kept apart.

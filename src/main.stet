@@ -46,9 +46,8 @@ fn main() {
   shop_key = access.shop_key()
   http_config = http.Config { max_body: 262_144 }
 
-  // A scan of the fullest parcel rewrites 100 orders, which is a little more than the default
-  // allows.
-  store_options = saved_state.Options { max_change_bytes: 128 << 20 }
+  // A message is saved together with all of its updates, which may be hundreds of megabytes.
+  store_options = saved_state.Options { max_change_bytes: system.no_limit }
 
   // Check the settings first, since opening the data may upgrade it, and that can't be undone.
   http_config.validate(host)
