@@ -286,6 +286,6 @@ and that a saved version is kept as it was until a later one is confirmed (src/s
   full disk.
 - The wording, the agents' views, and the largest parcel, longest journey and most held moves that
   the limits allow (test/largest.stet). That a delivery which gives each item of that parcel many new
-  days is accepted (test/large_deliveries.stet). The costliest lost parcels are left to
-  slow/largest_loss.stet, which says how to run it, and a full page of the largest orders' notices to
-  slow/largest_outbox.stet.
+  days is accepted (test/fullest_disputed.stet, test/fullest_lost.stet). The costliest lost parcels
+  are left to slow/largest_loss.stet, which says how to run it, and a full page of the largest
+  orders' notices to slow/largest_outbox.stet.
