@@ -1,7 +1,9 @@
 # Notes
 
 ## Open questions
-None.
+- **Should a replacement that's dated after a reboxing keep its units if it's posted first?** It
+  doesn't: the earlier date has them, so that the order of posting never matters. A lost parcel's
+  delivery goes the other way, as a rule below says. Either way the buyer is told of one delivery.
 
 ## Rules that must always hold
 1. My waiting, shipped, delivered and canceled units add up to the quantity that I ordered.

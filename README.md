@@ -176,7 +176,8 @@ one, gets 200 and changes nothing. An unknown reader, or a version that they hav
   are no news. It never gives a count.
 - **A note isn't screened, and a reason is never taken back.** Whether a parcel is shared goes by
   what's known as the `delayed` is accepted. So a reason that was given before the other order's
-  packing was posted stays, as does one that an older build gave, and a notice may repeat either.
+  packing was posted stays, and a notice may repeat it. One that an older build gave for a parcel
+  that was already shared stays in the buyer's own updates, but is left out of notices.
 - **A recipient whose gift shipped before the outbox existed counts as having had no notice.** They
   get one for its delays and its arrival, but none if it's first lost and then canceled.
 - **Readers fetch their updates,** with a key that the shop gives them. The service itself mails and

@@ -32,7 +32,8 @@ pub data Item {
   held: List<Move> = [],  // moves whose units aren't yet known to have reached their `from`
 
   // What `recovery.update` has done: the entries of the losses that it has packed again, and the
-  // parts of those that it left out, since a warehouse packed them.
+  // parts of those that it left out, since a warehouse packed them. Neither is read again once the
+  // item is repacked after a loss, since it's then always retraced.
   recovered: Set<Int> = Set(),
   stood_in: List<Move> = [],
 }

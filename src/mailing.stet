@@ -64,7 +64,10 @@ fn common_reason(state: State, order: Id, item: Id, day: Date) -> Words? {
   updates = state.buyer_updates.all_by(it => it.new_day).under((order, item, day))
   first = try updates.limit(1).values().first()
   last = try updates.reversed().limit(1).values().first()
-  if first.reason == last.reason { first.reason } else { none }
+  if first.reason is none or first.reason != last.reason { return none }
+
+  // An older build gave a shared parcel's note too. That update stays, but it's not mailed.
+  if state.is_shared_delay(first.told.entry, order) { none } else { first.reason }
 }
 
 // The order's readers who have a notice, in the outbox's order.

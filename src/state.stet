@@ -155,9 +155,14 @@ pub fn State.progress(self, parcel: Parcel) -> Progress {
   @parcels.read(parcel, tracked => tracked.progress) else Progress {}
 }
 
-// Whether any move into or out of the parcel has listed another order than this one.
-pub fn State.is_shared(self, parcel: Parcel, order: Id) -> Bool {
-  @trail.count_by(it => it.moves, parcel) > @trail.count_by(it => it.sole_moves, (parcel, order))
+// Whether this entry of the trail delays a parcel that was shared by then, since a move into or out
+// of it had listed another order than this one.
+pub fn State.is_shared_delay(self, entry: Int, order: Id) -> Bool {
+  cause = @trail.get(entry) else panic("the entry is recorded first")
+  :posted(message) = cause.deed else return false
+  :delayed(delay) = message.event.value else return false
+  @trail.all_with_key(it => it.moves, delay.parcel).before(entry).count()
+    > @trail.all_with_key(it => it.sole_moves, (delay.parcel, order)).before(entry).count()
 }
 
 pub fn State.key_holder(self, hash: Str) -> Holder? {

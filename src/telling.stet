@@ -10,10 +10,7 @@ import ./wording
 // `entry` is the step of the trail that turned `before` into `after`.
 pub fn tell(edit state: State, entry: Int, now: Moment, before: Order, after: Order) {
   cause = state.trail.get(entry) else panic("the entry is recorded first")
-  is_shared = cause.deed is :posted(message)
-    and message.event.value is :delayed(delay)
-    and state.is_shared(delay.parcel, after.id)
-
+  is_shared = state.is_shared_delay(entry, after.id)
   var number = state.buyer_updates.count_under(after.id)
   for at, item in after.items {
     for change in news.between(before.items[at].units.lots, item.units.lots) {
