@@ -230,3 +230,16 @@ test "the shop can cancel when a warehouse has used up the order's moves" {
     expect counts(cast.buyer) == [2_000, 0, 0, 1]
   })
 }
+
+test "a packing that's sent again under another id counts twice" {
+  with_server(() => {
+    cast = order_mugs(2)
+    for id in ["p1", "p2"] {
+      expect cast.post(id, "01", packed("A", mugs(1), day: 8)).status() == 201
+    }
+
+    cast.tell("01T01:00:00", scanned("A"))
+    cast.tell("03", delivered("A"))
+    expect story(cast.buyer) == ["Mug (2 of 2): shipped.", "Mug (2 of 2): delivered."]
+  })
+}

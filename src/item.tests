@@ -106,3 +106,13 @@ test "the work doesn't grow with the quantities that are held" (
     expect item.held.all(move => not item.units.lots.any(lot => lot.parcel == move.from))
   })
 }
+
+// Agents see each lot, so how they're split is part of an answer.
+test "units that reach a parcel by two held moves are two lots, unless they're moved together" {
+  (is_together, lots) = each<(Bool, List<Int>)>((false, [1, 1]), (true, [2]))
+  var item = mugs(2)
+  for _ in 0..2 { item.shift("A", "B", 1) }
+  packing = Move { entry: 2, from: none, to: box("A"), quantity: 2 }
+  if is_together { item.move_together(none, [packing]) } else { item.move(packing) }
+  expect item.count_in("B") == 2 and item.units.lots.map(lot => lot.units) == lots
+}

@@ -54,17 +54,17 @@ pub fn Cast.pack_one(self) { @tell("02", packed("A", mugs(1), day: 8)) }
 pub fn Cast.trail(self) -> Reply { @agent.get("/orders/1001/trail") }
 
 // What agents see of the lots, as in "1 delivered in A", and then of the held moves.
-pub fn Cast.traced(self) -> List<Text> {
-  item = json.parse(@agent.get("/orders/1001").json_at("items.0"))
+pub fn Cast.traced(self, item: Int = 0) -> List<Text> {
+  view = json.parse(@agent.get("/orders/1001").json_at("items.{item}"))
   var seen = List<Text>()
-  for lot in item.at("lots").items() {
+  for lot in view.at("lots").items() {
     place = lot.at("parcel").at("tracking").opt_text() else "no parcel"
     stage = if lot.at("is_disputed").bool() { "disputed" } else { lot.at("stage").text() }
     seen.push("{lot.at("quantity").int()} {stage} in {place}")
   }
 
   seen.sort()
-  for move in item.at("held").items() {
+  for move in view.at("held").items() {
     place = move.at("to").at("tracking").opt_text() else "no parcel"
     seen.push("{move.at("quantity").int()} held for {place}")
   }

@@ -443,6 +443,40 @@ test "a reason that was given before the parcel was known to be shared stays" {
   })
 }
 
+test "a backorder has its reason beside a shared parcel's delay, which has none" {
+  with_server(() => {
+    cast = order_mugs(2)
+    _ = cast.order_ring()
+    cast.tell("01", packed("A", mugs(1), day: 8))
+    cast.tell("01T01:00:00", scanned("A"))
+    expect cast.post("ring", "01", packed("A", ring, day: 8)).status() == 201
+    cast.tell("02", noted(delayed("A", 12), "Snow"))
+    cast.tell("03", noted(backordered("1001", "mug", 15), "Out of stock"))
+    expect says(buyer) == [
+      "Mug (1 of 2): shipped.",
+      "Mug (1 of 2): delayed from Fri 8 Jan to Tue 12 Jan.",
+      "Mug (1 of 2): delayed from Fri 8 Jan to Fri 15 Jan. [Out of stock]",
+    ]
+    expect cast.own_updates() == says(buyer)
+  })
+}
+
+test "a note of 200 bytes is a reason, and a blank or longer one gets its message refused" {
+  with_server(() => {
+    cast = order_mugs(1)
+    cast.tell("01", packed("A", mugs(1), day: 8))
+    cast.tell("01T01:00:00", scanned("A"))
+    for note in ["", " ", "é".repeat(101)] {
+      expect cast.post("x", "02", noted(delayed("A", 12), note)).status() == 400
+    }
+
+    expect story(cast.buyer) == ["Mug: shipped."]
+    expect story(cast.recipient, "/gift/updates") == ["A gift is on its way to you."]
+    cast.tell("02", noted(delayed("A", 12), "é".repeat(100)))
+    expect cast.buyer.get("/order/updates").text_at("updates.1.reason") == "é".repeat(100)
+  })
+}
+
 // One of two mugs is delayed onto the day of the other, which is then canceled.
 fn Cast.lose_a_day(self) {
   @ship_one()

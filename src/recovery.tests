@@ -1,9 +1,9 @@
 // Tests of parcels that are lost, and may turn up again.
 import server/scenarios { kill, start }
-import ./january { Cast, mugs, order_mugs }
+import ./january { Cast, mugs, order_for_buyer, order_mugs }
 import ./scenes {
-  repacked, canceled, counts, days, delivered, lost, packed, partners, quoted, scanned, story,
-  unpacked, with_server, worker,
+  repacked, canceled, counts, days, delayed, delivered, lost, packed, partners, quoted, scanned,
+  story, unpacked, with_server, worker,
 }
 
 with scenarios
@@ -286,8 +286,8 @@ fn reboxing() -> Posts {
   [("04", repacked("A", "B", mugs(1), day: 9)), ("05", scanned("B")), ("06", delivered("B"))]
 }
 
-fn replacing() -> Posts {
-  [("03T12:00:00", packed("C", mugs(1), day: 15)), ("03T13:00:00", scanned("C"))]
+fn replacing(on: Int = 3) -> Posts {
+  [("0{on}T12:00:00", packed("C", mugs(1), day: 15)), ("0{on}T13:00:00", scanned("C"))]
 }
 
 test "a lost mug that's found and reboxed arrives, and can't be canceled" {
@@ -374,5 +374,79 @@ test "a replacement that's posted after the reboxing still goes on with its own 
     cast.tell("07", delivered("C"))
     expect story(cast.buyer).count(it => it == "Mug: delivered.") == 1
     expect cast.traced() == ["1 delivered in C", "1 held for B"]
+  })
+}
+
+test "a reboxing takes the mug from a replacement that's dated later, whichever is posted first" {
+  posted = each(0, 1)
+  with_server(() => {
+    cast = order_mugs(1)
+    cast.tell_all(losing() + reboxing()[..posted] + replacing(on: 4) + reboxing()[posted..])
+    cast.tell("07", delivered("C"))
+    expect story(cast.buyer).count(it => it == "Mug: delivered.") == 1
+    expect cast.traced() == ["1 delivered in B", "1 held for C"]
+  })
+}
+
+test "a lost parcel's delivery leaves the mug to a later replacement that was posted first" {
+  with_server(() => {
+    cast = order_mugs(1)
+    cast.tell_all(losing() + replacing(on: 4))
+    (told, gift_news) = (story(cast.buyer), story(cast.recipient, "/gift/updates"))
+    cast.tell("04", delivered("A"))
+    expect story(cast.buyer) == told and story(cast.recipient, "/gift/updates") == gift_news
+    expect cast.traced() == ["1 shipped in C", "1 held for A"]
+  })
+}
+
+test "a lost parcel's delivery keeps the mug if it's posted before the replacement" {
+  with_server(() => {
+    cast = order_mugs(1)
+    cast.tell_all(losing() + [("04", delivered("A"))] + replacing(on: 4))
+    expect cast.traced() == ["1 delivered in A", "1 held for C"]
+  })
+}
+
+test "a replacement is held until the loss is posted, and then only its delivery is told" {
+  with_server(() => {
+    cast = order_mugs(1)
+    cast.tell_all(losing()[..2])
+    cast.tell("04", packed("B", mugs(1), day: 9))
+    cast.tell("05", scanned("B"))
+    cast.tell("06", delivered("B"))
+    expect cast.traced() == ["1 shipped in A", "1 held for B"]
+    cast.tell("03", lost("A", mugs(1), day: 15))
+    expect story(cast.buyer) == ["Mug: shipped.", "Mug: delivered."]
+    expect cast.traced() == ["1 delivered in B"]
+  })
+}
+
+test "a loss is only of what it lists, and the rest goes on with the parcel" {
+  with_server(() => {
+    cast = order_for_buyer(["Mug", "Lamp"])
+    cast.tell("01", packed("A", mugs(1) + [("1001", "lamp", 1)], day: 8))
+    cast.tell_all(losing()[1..])
+    cast.tell("04", scanned("A", day: 9))
+    expect cast.traced() == ["1 waiting in no parcel"] and days(cast.buyer) == [(15, 1)]
+    expect cast.traced(item: 1) == ["1 shipped in A"] and days(cast.buyer, item: 1) == [(9, 1)]
+  })
+}
+
+test "a delivery from before the loss is made up for by the next, of which nobody is told" {
+  with_server(() => {
+    cast = order_mugs(2)
+    cast.tell_all(losing()[..2])
+    cast.tell("04", lost("A", mugs(1), day: 15))
+    cast.tell("03", delivered("A"))
+    (told, gift_news) = (story(cast.buyer), story(cast.recipient, "/gift/updates"))
+    expect told.last() == "Mug (1 of 2): delivered."
+
+    cast.tell("05", packed("B", mugs(1), day: 15))
+    cast.tell("05T01:00:00", scanned("B"))
+    cast.tell("06", delayed("B", 20))
+    cast.tell("07", delivered("B"))
+    expect story(cast.buyer) == told and story(cast.recipient, "/gift/updates") == gift_news
+    expect cast.traced() == ["1 delivered in B", "1 waiting in no parcel"]
+    expect days(cast.buyer) == [(15, 1)]
   })
 }
