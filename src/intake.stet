@@ -32,13 +32,9 @@ pub fn place(edit state: State, tx: Tx, id: Id, lines: [Line]) -> Receipt {
   as_placed = Order(id, lines)
 
   // Warehouses may have been quicker than the shop.
-  var order = copy as_placed, finds = shipping.finds(state, id)
+  var order = copy as_placed, recoveries = shipping.backlog(state, id)
   for row in state.trail.all_with_key(it => it.order, id) {
-    while finds.last() is some(find) and find.entry < row.key() {
-      order.recover(find.item, find.recovery)
-      finds.pop()
-    }
-
+    recoveries.make_before(row.key(), edit order)
     if row.value().message() is some(message) { apply(edit order, row.key(), message) }
   }
 

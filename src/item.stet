@@ -1,6 +1,7 @@
 // One item of an order: what was bought, and where its units are.
 import json { Json }
 import time { Date }
+import server/store
 import ./held
 import ./parcel { Estimate, Parcel, Progress, newest }
 import ./replay { Leg }
@@ -31,12 +32,13 @@ pub data Item {
   shelf_estimate: Estimate? = none,  // for the units that aren't in a parcel
   held: List<Move> = [],  // moves whose units aren't yet known to have reached their `from`
 
-  // What `recovery.update` has done: the entries of the losses that it has packed again, and the
-  // parts of those that it left out, since a warehouse packed them. Neither is read again once the
-  // item is repacked after a loss, since it's then always retraced.
+  // The recoveries that `recovery.give_by_posting` has made: the entries of their losses, and the
+  // parts of those that it left out. Both are emptied once the item goes by date.
   recovered: Set<Int> = Set(),
-  stood_in: List<Move> = [],
+  found_by_warehouse: List<Move> = [],
 }
+
+pub Item is store.Row { found_by_warehouse as "stood_in" }
 
 pub fn Item.new(line: Line) -> Item { Item { line, units: Units(line.quantity, line.promised) } }
 

@@ -1,22 +1,22 @@
-// Counts what's missing from each lost parcel, by going through an item's moves in the order in
-// which they happened. Each lost unit turns up once: by a packing into its parcel, by a repacking
-// out of it, which is called a reboxing, or else with the parcel's delivery.
+// Counts which of an item's lost units have turned up, by going through its moves in the order in
+// which they happened. recovery.stet explains the terms, and moves the units.
 import ./held
 import ./item { Move, move_of }
 import ./parcel { Parcel }
 import ./replay { Leg }
 import ./terms { Quantity }
 
-// What warehouses have found of one item.
-pub data Found {
-  stood_in: List<Move> = [],  // the parts of the losses that a delivery isn't to pack again
+pub data TurnedUp {
+  recoveries: List<Leg> = [],  // each of a whole loss, and with that loss's entry
+  found_by_warehouse: List<Move> = [],  // the parts of the losses that were packed again or reboxed
   reboxings: List<Leg> = [],  // the parts of the repackings that took lost units
   is_repacked_after_loss: Bool = false,  // whether or not that took any
 }
 
-pub fn found_by(posted: [Leg], recoveries: [Leg]) -> Found {
-  if not posted.any(leg => leg.kind is :loss) { return Found {} }
+pub fn turned_up(posted: [Leg]) -> TurnedUp {
+  if not posted.any(leg => leg.kind is :loss) { return TurnedUp {} }
 
+  recoveries = recoveries_due(posted)
   var search = Search {}
   for legs in replay.in_order(posted + recoveries).chunks_by(leg => leg.at) {
     // At a tie, units go into a parcel before any leave it, and it's lost after that.
@@ -37,14 +37,41 @@ pub fn found_by(posted: [Leg], recoveries: [Leg]) -> Found {
     }
   }
 
-  search.found
+  TurnedUp { ..search.turned_up, recoveries }
 }
 
-// The moves that count, in which a reboxing is a packing into its new parcel.
-pub fn Found.legs(self, take posted: List<Leg>, take recoveries: List<Leg>) -> List<Leg> {
+// The recoveries that one item's posted moves call for. A tracking number may have been used more
+// than once, so a loss goes by the delivery that counts for the last move into its parcel, or if
+// it's dated before them all, for the first.
+pub fn recoveries_due(posted: [Leg]) -> List<Leg> {
+  if not posted.any(leg => leg.kind is :loss) { return [] }
+
+  legs = posted.sorted_by(leg => (leg.at, leg.kind is :loss))
+  var delivery = Map<Parcel?, Moment?>(), recoveries = List<Leg>()
+  for leg in reverse legs { delivery[leg.to] = leg.delivered_at }
+  for leg in legs {
+    delivery[leg.to] = leg.delivered_at
+    if leg.kind is :loss and delivery.get(leg.from) is some(some(at)) and at >= leg.at {
+      recoveries.push(Leg {
+        ..leg,
+        kind: :recovery,
+        at,
+        from: none,
+        to: leg.from,
+        delivered_at: at,
+      })
+    }
+  }
+
+  recoveries.sorted_by(leg => leg.entry)
+}
+
+// The moves that count. A reboxing is a packing into its new parcel, and a recovery leaves out what
+// a warehouse found first.
+pub fn TurnedUp.added_to(self, take posted: List<Leg>) -> List<Leg> {
   var legs = held.left_out_of(posted, @reboxings.map(leg => move_of(leg)))
   legs.append(@reboxings.map(leg => Leg { ..leg, from: none }))
-  legs.append(held.left_out_of(recoveries, @stood_in))
+  legs.append(held.left_out_of(@recoveries, @found_by_warehouse))
   legs
 }
 
@@ -62,7 +89,7 @@ data Contents {
 data Search {
   parcels: Map<Parcel, Contents> = Map(),
   lost: Set<Parcel> = Set(),
-  found: Found = Found {},
+  turned_up: TurnedUp = TurnedUp {},
 }
 
 fn Search.contents(edit self, parcel: Parcel) -> edit Contents {
@@ -76,15 +103,15 @@ fn Search.fill(edit self, leg: Leg) {
   contents.is_filled = true
   contents.delivered_at = leg.delivered_at
   contents.inside += leg.quantity
-  if leg.from is none { @stand_in(parcel, leg.quantity) }
+  if leg.from is none { @pack_again(parcel, leg.quantity) }
 }
 
-// An early loss takes the units of a later packing. If that stood in for it too, the parcel would
-// be delivered empty.
-fn Search.stand_in(edit self, parcel: Parcel, packed: Size) {
+// An early loss takes the units of a later packing. If that counted as finding them too, the parcel
+// would be delivered empty.
+fn Search.pack_again(edit self, parcel: Parcel, packed: Size) {
   var left = packed
   while @contents(parcel).losses.last()?.is_early == false and Quantity.of(left) is some(wanted) {
-    left -= @turn_up(parcel, wanted).quantity
+    left -= @take_from_loss(parcel, wanted).quantity
   }
 }
 
@@ -92,12 +119,12 @@ fn Search.take_out(edit self, leg: Leg) {
   from = leg.from else return
   var plain: Size = leg.quantity
   if leg.to is some(to) and @lost.has(from) {
-    @found.is_repacked_after_loss = true
+    @turned_up.is_repacked_after_loss = true
     inside = max(@contents(from).inside, 0)
     while not @contents(from).losses.is_empty() and Quantity.of(plain - inside) is some(wanted) {
-      Move { entry, quantity, .. } = @turn_up(from, wanted)
-      @found.reboxings.push(Leg { ..leg, kind: :reboxing(entry), quantity })
-      @stand_in(to, quantity)
+      Move { entry, quantity, .. } = @take_from_loss(from, wanted)
+      @turned_up.reboxings.push(Leg { ..leg, kind: :reboxing(entry), quantity })
+      @pack_again(to, quantity)
       plain -= quantity
     }
   }
@@ -106,14 +133,14 @@ fn Search.take_out(edit self, leg: Leg) {
 }
 
 // Takes up to `wanted` units off the parcel's latest loss.
-fn Search.turn_up(edit self, parcel: Parcel, wanted: Quantity) -> Move {
+fn Search.take_from_loss(edit self, parcel: Parcel, wanted: Quantity) -> Move {
   edit losses = @contents(parcel).losses
   loss = losses.pop() else panic("the parcel has a loss")
   quantity = min(wanted, loss.units)
   if quantity < loss.units { losses.push(Loss { ..loss, units: loss.units - quantity }) }
 
   move = Move { entry: loss.entry, from: none, to: parcel, quantity }
-  @found.stood_in.push(move)
+  @turned_up.found_by_warehouse.push(move)
   move
 }
 

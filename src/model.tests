@@ -688,6 +688,23 @@ test "a reboxed mug ends up delivered in its new parcel, in every order of posti
   state.expect_whole_story(:anns_mugs)
 }
 
+test "an item keeps no record of its recoveries once it goes by date" {
+  var world = World {}, state = State {}
+  for step in [MugStep.move(1, :a, 2), :lose(:a), :move(1, :a, 1), :deliver(:a)] {
+    world.act_on_mugs(step)
+  }
+
+  state.place("1")
+  for message in world.messages { expect state.post(message) }
+  by_posting = state.item(:anns_mugs)
+  expect by_posting.recovered.size == 1 and by_posting.found_by_warehouse.size == 1
+
+  world.allege(:anns_mugs, :a, :b, 1)
+  expect state.post(world.messages[world.messages.size - 1])
+  by_date = state.item(:anns_mugs)
+  expect by_date.recovered.is_empty() and by_date.found_by_warehouse.is_empty()
+}
+
 // Posts the messages, but leaves order "1" as an older build did, which made or held the repacking
 // and then saw nothing to do.
 fn State.post_as_before(edit self, messages: [Message]) {

@@ -2,8 +2,6 @@
 import ./item { Item, Line, Move }
 import ./message { Message, Share }
 import ./parcel { Estimate, Parcel }
-import ./recovery
-import ./replay { Leg }
 import ./terms { Id }
 import ./units { Lot }
 
@@ -51,7 +49,9 @@ pub spec fn gift_lots(items: [Item], gift_for: Id) -> [Lot] {
   if last.line.gift_for == gift_for { earlier + last.units.lots } else { earlier }
 }
 
-fn Order.item(self, code: Str) -> edit Item? { @items.first_where(item => item.line.item == code) }
+pub fn Order.item(self, code: Str) -> edit Item? {
+  @items.first_where(item => item.line.item == code)
+}
 
 // Does what the message says of this order's units. `shipping.review` does the rest.
 pub fn Order.apply(edit self, entry: Int, message: Message) {
@@ -73,12 +73,6 @@ pub fn Order.apply(edit self, entry: Int, message: Message) {
     }
     :scanned(_) | :delayed(_) | :delivered(_) => {}
   }
-}
-
-pub fn Order.recover(edit self, code: Str, leg: Leg) {
-  claim @continues(old self)
-
-  if edit @item(code) is some(item) { recovery.make_in_full(edit item, leg) }
 }
 
 fn Order.move(edit self, entry: Int, contents: [Share], from: Parcel?, to: Parcel?) {

@@ -4,7 +4,7 @@
 import ./parcel { Parcel }
 import ./terms { Quantity }
 
-// The last two undo a loss, as missing.stet and recovery.stet explain.
+// The last two undo a loss, as recovery.stet explains.
 pub type Kind = plain | loss | reboxing(loss_entry: Int) | recovery
 
 // A reboxing gives way to a replacement, and a recovery is part of its delivery, so they come after

@@ -1,11 +1,10 @@
 // Brings an order's units up to date with their parcels. What a report means for a unit depends on
 // when the unit was in that parcel, and either may turn up late, so this goes back to the trail.
 import ./held
-import ./item { Item, move_of }
-import ./missing
+import ./item { Item }
 import ./order { Order }
 import ./parcel { Parcel, Progress, packing_allowance }
-import ./recovery
+import ./recovery { Backlog }
 import ./replay { Kind, Leg }
 import ./state { State }
 import ./terms { Id }
@@ -22,15 +21,7 @@ pub fn review(state: State, edit order: Order) {
 fn review_item(state: State, edit item: Item, take posted: List<Leg>) {
   claim item.continues(old item)
 
-  recoveries = recovery.due(posted)
-  found = missing.found_by(posted, recoveries)
-  counted = found.legs(posted, recoveries)
-  if found.is_repacked_after_loss {
-    // Any late message may change what such a repacking took, and so every move that follows it.
-    item.retrace(replay.in_order(counted).map(leg => move_of(leg)))
-  } else {
-    recovery.update(edit item, posted, recoveries, found.stood_in)
-  }
+  counted = recovery.bring_back(edit item, posted)
 
   // The replay could give a held move units that are known to have gone elsewhere.
   legs = held.left_out_of(counted, item.held)
@@ -47,24 +38,12 @@ fn review_item(state: State, edit item: Item, take posted: List<Leg>) {
   item.units.restage(stocks)
 }
 
-// A recovery, and the entry of the trail that brought the news of it.
-pub data Find { entry: Int, item: Id, recovery: Leg }
-
-// The order's recoveries, latest news first. An order that's placed late has to make each in its
-// turn, or a replacement that was posted afterwards would take its units. They're in full,
-// and `review` takes back what a packing stands in for.
-pub fn finds(state: State, order: Id) -> List<Find> {
-  var found = List<Find>()
-  for item, posted in legs_by_item(state, order) {
-    for leg in recovery.due(posted) {
-      parcel = leg.to else panic("a recovery is into a parcel")
-      deliveries = state.trail.all_by(it => it.delivery).under(parcel).from((parcel, leg.at))
-      delivery = deliveries.keys().min() else panic("a recovery has a delivery")
-      found.push(Find { entry: max(leg.entry, delivery), item, recovery: leg })
-    }
-  }
-
-  found.sorted_by(find => -find.entry)
+// The recoveries that an order has missed, if it's placed after its messages.
+pub fn backlog(state: State, order: Id) -> Backlog {
+  Backlog(legs_by_item(state, order), (parcel, at) => {
+    deliveries = state.trail.all_by(it => it.delivery).under(parcel).from((parcel, at))
+    deliveries.keys().min() else panic("a recovery has a delivery")
+  })
 }
 
 // Every move that has been posted, whether it was made or is held.
