@@ -6,9 +6,10 @@ import time { Date }
 import server/http { Request }
 import server/verbs { Verbs }
 import ./access { Agent, Who }
-import ./item { Item, Line, Move }
+import ./item { Item, Line }
 import ./mailing
 import ./message { Event, Message }
+import ./moves { Move }
 import ./paging { Wanted }
 import ./parcel { Parcel }
 import ./state { database, Entry, State }

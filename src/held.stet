@@ -1,9 +1,8 @@
 // Works out where units end up once they reach a place that moves are held for. Each unit leaves
 // each place by its oldest move. Moves may form a loop that a unit goes round thousands of times,
 // so whole routes are taken at once, and each uses up a move or the last of the units.
-import ./item { Move }
+import ./moves { Move }
 import ./parcel { Parcel }
-import ./replay { Leg }
 import ./terms { Quantity }
 
 pub data Arrival { place: Parcel?, units: Size }
@@ -32,31 +31,6 @@ pub fn release(edit moves: List<Move>, from: Parcel?, units: Size) -> List<Arriv
 
   moves = still_held
   arrivals
-}
-
-// What has been made of the legs, given the moves that haven't been.
-pub fn left_out_of(take legs: List<Leg>, moves: [Move]) -> List<Leg> {
-  if moves.is_empty() { return legs }
-
-  // A loss and its recovery share an entry, as do a repacking and its reboxing. Only the second of
-  // each is from the shelf.
-  var held = Map<(Int, Bool), Int>(), made = List<Leg>()
-  for move in moves {
-    held.get_or_insert((move.entry, move.from is none), 0) += move.quantity
-  }
-
-  for leg in take legs {
-    var unmade = 0
-    if edit held.get((leg.entry, leg.from is none)) is some(units) {
-      unmade = min(units, leg.quantity)
-      units -= unmade
-    }
-
-    quantity = Quantity.of(leg.quantity - unmade) else continue
-    made.push(Leg { ..leg, quantity })
-  }
-
-  made
 }
 
 // A move whose places are numbered, and how many more units may make it.

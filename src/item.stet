@@ -3,8 +3,8 @@ import json { Json }
 import time { Date }
 import server/store
 import ./held
+import ./moves { Move }
 import ./parcel { Estimate, Parcel, Progress, newest }
-import ./replay { Leg }
 import ./terms { Cents, Id, Quantity, Words }
 import ./units { Units, at_stage }
 
@@ -17,13 +17,6 @@ pub data Line is Json {
   unit_price_cents: Cents,
   promised: Date,
   gift_for: Id? = none,
-}
-
-// What the trail's entry number `entry` says was moved. A missing parcel stands for the shelf.
-pub data Move is Json { entry: Int, from: Parcel?, to: Parcel?, quantity: Quantity }
-
-pub fn move_of(leg: Leg) -> Move {
-  Move { entry: leg.entry, from: leg.from, to: leg.to, quantity: leg.quantity }
 }
 
 pub data Item {

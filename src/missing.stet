@@ -1,9 +1,7 @@
 // Counts which of an item's lost units have turned up, by going through its moves in the order in
 // which they happened. recovery.stet explains the terms, and moves the units.
-import ./held
-import ./item { Move, move_of }
+import ./moves { Leg, Move, in_order, legs_less, move_of }
 import ./parcel { Parcel }
-import ./replay { Leg }
 import ./terms { Quantity }
 
 pub data TurnedUp {
@@ -18,7 +16,7 @@ pub fn turned_up(posted: [Leg]) -> TurnedUp {
 
   recoveries = recoveries_due(posted)
   var search = Search {}
-  for legs in replay.in_order(posted + recoveries).chunks_by(leg => leg.at) {
+  for legs in in_order(posted + recoveries).chunks_by(leg => leg.at) {
     // At a tie, units go into a parcel before any leave it, and it's lost after that.
     for leg in legs {
       if leg.kind is :plain { search.fill(leg) }
@@ -69,9 +67,9 @@ pub fn recoveries_due(posted: [Leg]) -> List<Leg> {
 // The moves that count. A reboxing is a packing into its new parcel, and a recovery leaves out what
 // a warehouse found first.
 pub fn TurnedUp.added_to(self, take posted: List<Leg>) -> List<Leg> {
-  var legs = held.left_out_of(posted, @reboxings.map(leg => move_of(leg)))
+  var legs = legs_less(posted, @reboxings.map(leg => move_of(leg)))
   legs.append(@reboxings.map(leg => Leg { ..leg, from: none }))
-  legs.append(held.left_out_of(@recoveries, @found_by_warehouse))
+  legs.append(legs_less(@recoveries, @found_by_warehouse))
   legs
 }
 

@@ -1,6 +1,7 @@
 // An order, and what each message does to its items.
-import ./item { Item, Line, Move }
+import ./item { Item, Line }
 import ./message { Message, Share }
+import ./moves { Move }
 import ./parcel { Estimate, Parcel }
 import ./terms { Id }
 import ./units { Lot }

@@ -1,9 +1,9 @@
 import json
 import random
-import ./item { Move }
 import ./mailing
 import ./message { Backorder, Delay }
 import ./model
+import ./moves { Move }
 import ./news { Shift }
 import ./samples { box, expected, march }
 import ./state { ItemUpdate, State }

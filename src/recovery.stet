@@ -11,12 +11,12 @@
 // - *By date,* for good, once the item has been repacked out of a lost parcel. Any late message may
 //   change how much of that was a reboxing, and so every move that follows it. They're all made
 //   afresh, and the earlier date has the units.
-import ./item { Item, Move, move_of }
+import ./item { Item }
 import ./missing { TurnedUp }
+import ./moves { Leg, Move, in_order, less, move_of }
 import ./order { Order }
 import ./parcel { Parcel }
-import ./replay { Leg }
-import ./terms { Id, Quantity }
+import ./terms { Id }
 
 // Moves the lost units that have turned up. Returns every leg that counts, whether made or held.
 pub fn bring_back(edit item: Item, take posted: List<Leg>) -> List<Leg> {
@@ -60,7 +60,7 @@ fn give_by_date(edit item: Item, legs: [Leg]) {
 
   item.recovered = Set()
   item.found_by_warehouse = []
-  item.retrace(replay.in_order(legs).map(leg => move_of(leg)))
+  item.retrace(in_order(legs).map(leg => move_of(leg)))
 }
 
 // The recoveries of an order that's placed after its messages, latest first. To go by posting, each
@@ -110,7 +110,7 @@ fn take_back(edit item: Item, excess: [Move], packings: [Leg]) {
   claim item.continues(old item)
 
   if excess.is_empty() { return }
-  made = cancel_out(edit item.held, excess, move => (move.entry, move.from is none))
+  made = cancel_out(edit item.held, excess, move => move.leg_id())
   mistaken = made.filter(move => not item.recovered.has(move.entry))
   replaced = made.filter(move => item.recovered.has(move.entry))
 
@@ -142,20 +142,6 @@ fn cancel_out<K: Key + Copy>(
 ) -> List<Move> {
   left = less(moves, held, key)
   held = less(held, moves, key)
-  left
-}
-
-// What's left of `moves` once the units of `others` are taken from the first with the same key.
-fn less<K: Key + Copy>(moves: [Move], others: [Move], key: fn(Move) -> K) -> List<Move> {
-  var owed = Map<K, Int>(), left = List<Move>()
-  for move in others { owed.get_or_insert(key(move), 0) += move.quantity }
-  for move in moves {
-    edit units = owed.get_or_insert(key(move), 0)
-    taken = min(units, move.quantity)
-    units -= taken
-    left.push(Move { ..move, quantity: Quantity.of(move.quantity - taken) else continue })
-  }
-
   left
 }
 

@@ -1,45 +1,9 @@
 // Works out which of an item's units have shipped or been delivered. That depends on whether they
 // left each parcel before or after its scan and its delivery, so the moves are played again in the
 // order in which they happened, whichever order they were posted in.
+import ./moves { Kind, Leg, in_order }
 import ./parcel { Parcel }
 import ./terms { Quantity }
-
-// The last two undo a loss, as recovery.stet explains.
-pub type Kind = plain | loss | reboxing(loss_entry: Int) | recovery
-
-// A reboxing gives way to a replacement, and a recovery is part of its delivery, so they come after
-// the other moves of their moment.
-table turn(kind: Kind) -> Int {
-  :plain or :loss => 0
-  :reboxing(_)    => 1
-  :recovery       => 2
-}
-
-// A move of some of an item's units, and when it was made. A missing parcel stands for the shelf.
-pub data Leg {
-  entry: Int,
-  kind: Kind,
-  at: Moment,
-  from: Parcel?,
-  to: Parcel?,
-  quantity: Quantity,
-  delivered_at: Moment? = none,  // the first delivery of `to` that counts for a move at that time
-}
-
-pub fn in_order(take legs: List<Leg>) -> List<Leg> {
-  legs.sort_with((a, b) => a.is_before(b))
-  legs
-}
-
-// This compares all that was posted, so that not even a tie depends on which was posted first.
-fn Leg.is_before(self, other: Leg) -> Bool {
-  (@at, turn(@kind), name_of(@from), name_of(@to), @quantity)
-    < (other.at, turn(other.kind), name_of(other.from), name_of(other.to), other.quantity)
-}
-
-fn name_of(place: Parcel?) -> (Str, Str) {
-  if place is some(parcel) { (parcel.carrier[..], parcel.tracking[..]) } else { ("", "") }
-}
 
 pub data Stock { waiting: Size = 0, shipped: Size = 0, delivered: Size = 0 }
 

@@ -1,11 +1,11 @@
 // Brings an order's units up to date with their parcels. What a report means for a unit depends on
 // when the unit was in that parcel, and either may turn up late, so this goes back to the trail.
-import ./held
 import ./item { Item }
+import ./moves { Kind, Leg, legs_less }
 import ./order { Order }
 import ./parcel { Parcel, Progress, packing_allowance }
 import ./recovery { Backlog }
-import ./replay { Kind, Leg }
+import ./replay
 import ./state { State }
 import ./terms { Id }
 
@@ -24,7 +24,7 @@ fn review_item(state: State, edit item: Item, take posted: List<Leg>) {
   counted = recovery.bring_back(edit item, posted)
 
   // The replay could give a held move units that are known to have gone elsewhere.
-  legs = held.left_out_of(counted, item.held)
+  legs = legs_less(counted, item.held)
   undelivered =
     Set.of(legs.filter_map(leg => if leg.delivered_at is none { copy leg.to } else { none }))
   stocks = replay.stocks_after(item.line.quantity, legs, parcel => first_scan(state, parcel))
