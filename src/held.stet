@@ -1,7 +1,7 @@
 // Works out where units end up once they reach a place that moves are held for. Each unit leaves
 // each place by its oldest move. Moves may form a loop that a unit goes round thousands of times,
 // so whole routes are taken at once, and each uses up a move or the last of the units.
-import ./moves { Move }
+import ./moves { Move, Places }
 import ./parcel { Parcel }
 import ./terms { Quantity }
 
@@ -11,7 +11,7 @@ pub data Arrival { place: Parcel?, units: Size }
 // aren't listed.
 pub fn release(edit moves: List<Move>, from: Parcel?, units: Size) -> List<Arrival> {
   var walk = Walk(moves, from), arrivals = List<Arrival>(), left = units
-  while left > 0 and walk.go_to_end(start) is some(last) {
+  while left > 0 and walk.go_to_end(walk.start) is some(last) {
     going = min(left, walk.room_from(0))
     walk.use_up_from(0, going)
     arrivals.push(Arrival { place: moves[last].to, units: going })
@@ -33,30 +33,35 @@ pub fn release(edit moves: List<Move>, from: Parcel?, units: Size) -> List<Arriv
   arrivals
 }
 
+// Merges the arrivals at each place into one.
+pub fn by_place(arrivals: [Arrival]) -> List<Arrival> {
+  var totals = Map<Parcel?, Size>()
+  for arrival in arrivals { totals.get_or_insert(arrival.place, 0) += arrival.units }
+  totals.map((place, units) => Arrival { place, units })
+}
+
 // A move whose places are numbered, and how many more units may make it.
 data Hop { from: Size, to: Size, room: Size }
 
-// A route through the moves. The place that's given to `new` is numbered `start`.
+// A route through the moves.
 type Walk {
+  start: Size,  // the place that was given to `new`
   hops: List<Hop>,
   exits: List<List<Size>>,  // for each place, the hops out of it that are open, oldest last
   route: List<Size> = [],
   left_at: List<Size?>,  // for each place, the position in `route` of the hop that leaves it
 }
 
-const start = 0
-
 fn Walk.new(moves: [Move], first: Parcel?) -> Walk {
-  var numbers = Map<Parcel?, Size>()
-  numbers[first] = start
+  var places = Places()
+  start = places.number(first)
   hops = moves.map(move => {
-    from = copy numbers.get_or_insert(move.from, numbers.size)
-    Hop { from, to: numbers.get_or_insert(move.to, numbers.size), room: move.quantity }
+    Hop { from: places.number(move.from), to: places.number(move.to), room: move.quantity }
   })
 
-  var exits = List.filled(numbers.size, List<Size>())
+  var exits = List.filled(places.numbers.size, List<Size>())
   for at, hop in reverse hops { exits[hop.from].push(at) }
-  Walk { hops, exits, left_at: List.filled(numbers.size, none) }
+  Walk { start, hops, exits, left_at: List.filled(places.numbers.size, none) }
 }
 
 // Extends the route from `origin` to a place that has no way out, and returns its last hop.

@@ -49,30 +49,20 @@ pub fn Item.expect_unpacked(edit self, estimate: Estimate) {
   @shelf_estimate = newest(@shelf_estimate, estimate)
 }
 
-// Makes as much of the move as the units at hand allow, and holds the rest. Units that reach a
-// place then go on with any move that was held for them.
-pub fn Item.move(edit self, move: Move) {
+// Units may reach one place by several routes through the held moves. A posted move makes a lot
+// for each route. Recoveries may come by the thousand, so they make one for each place, which
+// searches the lots less often. Agents see the lots, so neither can be used for the other.
+pub type Split = by_route | by_place
+
+// Makes as much of these moves out of `from` as the units at hand allow, and holds the rest. Units
+// that reach a place then go on with any move that was held for them.
+pub fn Item.move(edit self, from: Parcel?, take moves: List<Move>, split: Split) {
   claim @continues(old self)
 
-  @held.push(move)
-  at_hand = @units.count_in(move.from)
-  for arrival in held.release(edit @held, move.from, at_hand) {
-    _ = @units.move(move.from, arrival.place, arrival.units)
-  }
-}
-
-// The same for many moves out of one place. The lots are searched once for each place that's
-// reached, however many of the moves lead there.
-pub fn Item.move_together(edit self, from: Parcel?, moves: [Move]) {
-  claim @continues(old self)
-
-  @held.extend(moves)
-  var arriving = Map<Parcel?, Size>()
-  for arrival in held.release(edit @held, from, @units.count_in(from)) {
-    arriving.get_or_insert(arrival.place, 0) += arrival.units
-  }
-
-  for place, units in arriving { _ = @units.move(from, place, units) }
+  @held.append(moves)
+  var arrivals = held.release(edit @held, from, @units.count_in(from))
+  if split is :by_place { arrivals = held.by_place(arrivals) }
+  for arrival in arrivals { _ = @units.move(from, arrival.place, arrival.units) }
 }
 
 // Puts the units where they'd be if just these moves had been posted, in this order, and holds what

@@ -10,7 +10,7 @@ fn place(name: Str) -> Parcel? {
 }
 
 fn Item.shift(edit self, from: Str, to: Str, quantity: Quantity) {
-  @move(Move { entry: 1, from: place(from), to: place(to), quantity })
+  @move(place(from), [Move { entry: 1, from: place(from), to: place(to), quantity }], :by_route)
 }
 
 fn Item.count_in(self, name: Str) -> Int {
@@ -108,11 +108,11 @@ test "the work doesn't grow with the quantities that are held" (
 }
 
 // Agents see each lot, so how they're split is part of an answer.
-test "units that reach a parcel by two held moves are two lots, unless they're moved together" {
-  (is_together, lots) = each<(Bool, List<Int>)>((false, [1, 1]), (true, [2]))
+test "units that reach a parcel by two held moves are two lots, unless they're split by place" {
+  (split, lots) = each<(Split, List<Int>)>((:by_route, [1, 1]), (:by_place, [2]))
   var item = mugs(2)
   for _ in 0..2 { item.shift("A", "B", 1) }
   packing = Move { entry: 2, from: none, to: box("A"), quantity: 2 }
-  if is_together { item.move_together(none, [packing]) } else { item.move(packing) }
+  item.move(none, [packing], split)
   expect item.count_in("B") == 2 and item.units.lots.map(lot => lot.units) == lots
 }

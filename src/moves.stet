@@ -94,3 +94,13 @@ fn Deduction.take_from(edit self, key: K, quantity: Quantity) -> Quantity? {
   owed -= taken
   Quantity.of(quantity - taken)
 }
+
+// Numbers places as they're met. Thousands of moves may be searched, and numbers are quicker to
+// compare than parcels.
+pub type Places { pub readonly numbers: Map<Parcel?, Size> }
+
+pub fn Places.new() -> Places { Places { numbers: Map() } }
+
+pub fn Places.number(edit self, place: Parcel?) -> Size {
+  @numbers.get_or_insert(place, @numbers.size)
+}

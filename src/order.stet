@@ -82,7 +82,7 @@ fn Order.move(edit self, entry: Int, contents: [Share], from: Parcel?, to: Parce
   for share in contents {
     if share.order != @id { continue }
     edit item = @item(share.item) else continue
-    item.move(Move { entry, from, to, quantity: share.quantity })
+    item.move(from, [Move { entry, from, to, quantity: share.quantity }], :by_route)
   }
 }
 

@@ -12,7 +12,7 @@ import ./world { Day, Place, Step, Thing, World, lines_of }
 // One mug is in parcel A, and the others are on the shelf.
 fn mugs(in_parcel: Int, on_shelf: Int) -> Item {
   var item = Item(lines_of("1")[0])
-  item.move(Move { entry: 1, from: none, to: box("A"), quantity: 1 })
+  item.move(none, [Move { entry: 1, from: none, to: box("A"), quantity: 1 }], :by_route)
   item.units.follow(place => expected(if place is none { on_shelf } else { in_parcel }, at: 0))
   item
 }

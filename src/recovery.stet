@@ -51,7 +51,7 @@ fn give_by_posting(edit item: Item, posted: [Leg], turned_up: TurnedUp) {
 
   take_back(edit item, less(made, wanted, move => move.entry), packings_in_time(posted, recoveries))
   unmade = less(wanted, made, move => move.entry)
-  if not unmade.is_empty() { item.move_together(none, unmade) }
+  if not unmade.is_empty() { item.move(none, unmade, :by_place) }
 }
 
 // This starts from the shelf each time, so it needs no record of the recoveries that were made.
@@ -102,7 +102,7 @@ fn make_in_full(edit item: Item, recovery: Move) {
   claim item.continues(old item)
 
   item.recovered.add(recovery.entry)
-  item.move_together(none, [recovery])
+  item.move(none, [recovery], :by_place)
 }
 
 // What was still held is dropped, and what was made is lost again.
@@ -119,7 +119,7 @@ fn take_back(edit item: Item, excess: [Move], packings: [Leg]) {
   in_time = item.recovered.union(Set.of(packings.map(leg => leg.entry)))
   spare = cancel_out(edit item.held, replaced, move => (copy move.to, in_time.has(move.entry)))
   for parcel, moves in (mistaken + spare).group_by(move => copy move.to) {
-    item.move_together(parcel, moves.map(move => reversed(move)))
+    item.move(parcel, moves.map(move => reversed(move)), :by_place)
   }
 }
 

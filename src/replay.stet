@@ -1,7 +1,7 @@
 // Works out which of an item's units have shipped or been delivered. That depends on whether they
 // left each parcel before or after its scan and its delivery, so the moves are played again in the
 // order in which they happened, whichever order they were posted in.
-import ./moves { Kind, Leg, in_order }
+import ./moves { Leg, Places, in_order }
 import ./parcel { Parcel }
 import ./terms { Quantity }
 
@@ -62,14 +62,14 @@ fn Stop.catch_up(edit self, move_at: Moment) {
   if @delivered_at is some(at) and at < move_at { @stock.deliver() }
 }
 
-fn Stop.add(edit self, step: Step, moved: Stock) {
-  @catch_up(step.at)
-  if @delivered_at is some(at) and at < step.at and step.delivered_at != at {
+fn Stop.add(edit self, leg: Leg, moved: Stock) {
+  @catch_up(leg.at)
+  if @delivered_at is some(at) and at < leg.at and leg.delivered_at != at {
     @arrived += replace(edit @stock, Stock {}).total()
   }
 
   @stock.add(moved)
-  @delivered_at = step.delivered_at
+  @delivered_at = leg.delivered_at
 }
 
 // If the tracking number has been used again, a move is of what was packed since.
@@ -89,18 +89,8 @@ fn Stop.final_stock(self) -> Stock {
   stock
 }
 
-// A leg whose places are numbered, since thousands may be searched for the next one to make.
-data Step {
-  entry: Int,
-  kind: Kind,
-  at: Moment,
-  from: Size,
-  to: Size,
-  quantity: Quantity,
-  delivered_at: Moment?,
-}
-
-const shelf = 0
+// A leg, and the numbers of its places.
+data Step { leg: read Leg, from: Size, to: Size }
 
 // Returns what ends up in each place. Canceled units are among those that wait on the shelf.
 pub fn stocks_after(
@@ -108,23 +98,15 @@ pub fn stocks_after(
   take legs: List<Leg>,
   first_scan: fn(Parcel) -> Moment?,
 ) -> Map<Parcel?, Stock> {
-  var numbers = Map<Parcel?, Size>()
-  numbers[none] = shelf
-  var steps = in_order(legs).map(leg => {
-    from = copy numbers.get_or_insert(leg.from, numbers.size)
-    to = copy numbers.get_or_insert(leg.to, numbers.size)
-    Step {
-      entry: leg.entry,
-      kind: leg.kind,
-      at: leg.at,
-      from,
-      to,
-      quantity: leg.quantity,
-      delivered_at: leg.delivered_at,
-    }
-  })
+  var places = Places()
+  shelf = places.number(none)
+  sorted = in_order(legs)
+  var steps = List<Step>()
+  for leg in sorted {
+    steps.push(Step { leg, from: places.number(leg.from), to: places.number(leg.to) })
+  }
 
-  var stops = numbers.map((place, _) => Stop {
+  var stops = places.numbers.map((place, _) => Stop {
     scanned_at: if place is some(parcel) { first_scan(parcel) } else { none },
   })
 
@@ -135,29 +117,30 @@ pub fn stocks_after(
   }
 
   var stocks = Map<Parcel?, Stock>()
-  for place, number in numbers { stocks[place] = stops[number].final_stock() }
+  for place, number in places.numbers { stocks[place] = stops[number].final_stock() }
   stocks
 }
 
 // Moves may share a time, and senders' clocks differ, so a move waits for its units. It only makes
 // do with fewer once no other can be made in full.
 fn next_step(steps: [Step], stops: [Stop]) -> Int? {
-  steps.find_where(step => stops[step.from].total() >= step.quantity)
+  steps.find_where(step => stops[step.from].total() >= step.leg.quantity)
     else steps.find_where(step => stops[step.from].total() > 0)
 }
 
 // `disputed_losses` has the entries of those that took units which had been delivered. Reboxing one
 // of them takes such units again, as a packing does.
 fn make(step: Step, edit stops: [Stop], edit disputed_losses: Set<Int>) {
+  leg = step.leg
   edit source = stops[step.from]
-  source.catch_up(step.at)
-  var moved = match step.kind {
-    :plain | :loss => source.remove(step.quantity)
-    :reboxing(loss) if disputed_losses.has(loss) => source.remove(step.quantity)
-    :reboxing(_) | :recovery => source.stock.recover(step.quantity)
+  source.catch_up(leg.at)
+  var moved = match leg.kind {
+    :plain | :loss => source.remove(leg.quantity)
+    :reboxing(loss) if disputed_losses.has(loss) => source.remove(leg.quantity)
+    :reboxing(_) | :recovery => source.stock.recover(leg.quantity)
   }
 
-  if step.kind is :loss and moved.delivered > 0 { disputed_losses.add(step.entry) }
-  if step.to == shelf { moved.shelve() }
-  stops[step.to].add(step, moved)
+  if leg.kind is :loss and moved.delivered > 0 { disputed_losses.add(leg.entry) }
+  if leg.to is none { moved.shelve() }
+  stops[step.to].add(leg, moved)
 }
