@@ -59,7 +59,7 @@ pub fn accept(edit state: State, tx: Tx, message: Message) -> Receipt {
   event = message.event.value
   number = record(edit state, tx, :posted(message))
   for id in event.orders() {
-    if state.trail.sum_by(it => it.moved, id) > max_moves_of_order {
+    if state.trail.sum_by(it => it.moves_of_order, id) > max_moves_of_order {
       fail error.conflict("an order has been moved too often", code: "order_full")
     }
 

@@ -1,11 +1,11 @@
 // Keeps each reader's mailbox, which says whether they have a notice and where it starts from.
 import error
-import time { Date }
 import ./notice { Notice, Span }
 import ./order { Order }
 import ./reader { Reader, Snapshot, readers_of }
+import ./reason
 import ./state { Mailbox, State }
-import ./terms { Id, Words }
+import ./terms { Id }
 
 // Other writers wait for a confirmation, so it leaves any more old snapshots to the next one.
 const max_snapshots_removed = 10_000
@@ -51,23 +51,11 @@ fn notice_of(state: State, mailbox: Mailbox) -> Notice {
     span = span_to(state, mailbox, mailbox.reader.snapshot(order))
     if mailbox.reader.gift_for is not none { return span.for_recipient(mailbox.version) }
     span.for_buyer(mailbox.version, order.lines(), (item, day) => {
-      common_reason(state, order.id, item, day)
+      reason.for_notice(state, order.id, item, day)
     })
   })
 
   notice else panic("only a placed order has mailboxes")
-}
-
-// The reason that's common to all of the buyer's updates that gave the item this new day. They're
-// sorted by reason, so if the first and the last agree, they all do.
-fn common_reason(state: State, order: Id, item: Id, day: Date) -> Words? {
-  updates = state.buyer_updates.all_by(it => it.new_day).under((order, item, day))
-  first = try updates.limit(1).values().first()
-  last = try updates.reversed().limit(1).values().first()
-  if first.reason is none or first.reason != last.reason { return none }
-
-  // An older build gave a shared parcel's note too. That update stays, but it's not mailed.
-  if state.is_shared_delay(first.told.entry, order) { none } else { first.reason }
 }
 
 // The order's readers who have a notice, in the outbox's order.

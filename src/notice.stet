@@ -55,13 +55,13 @@ pub fn Span.for_buyer(
   self,
   version: Int,
   lines: [Line],
-  common_reason: fn(Id, Date) -> Words?,
+  reason_for: fn(Id, Date) -> Words?,
 ) -> Notice {
   var updates = List<RawJson>()
   for at, line in lines {
     for change in @item_news(at) {
       text = wording.for_buyer(line, change)
-      reason = if change is :delayed(it) { common_reason(line.item, it.now) } else { none }
+      reason = if change is :delayed(it) { reason_for(line.item, it.now) } else { none }
       update = OfItem { item: line.item, change: format.Flat(change), text, reason }
       updates.push(json.encode_raw(update))
     }

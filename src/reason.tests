@@ -17,23 +17,25 @@ fn mugs(in_parcel: Int, on_shelf: Int) -> Item {
   item
 }
 
+fn unshared(event: Event) -> Cause { Cause { event, is_shared: false } }
+
 test "a note isn't the reason for a delay that only happens to come with its message" {
   change = Change.delayed(Shift { quantity: 1, was: march(5), now: march(9) })
   snow = Delay { parcel: box("A"), expected: march(9), note: "Snow" }
-  expect reason_for(change, :delayed(snow), false, mugs(5, 5), mugs(9, 5)) == "Snow"
-  expect reason_for(change, :delayed(snow), false, mugs(5, 5), mugs(5, 9)) is none
-  expect reason_for(change, :delayed(snow), false, mugs(9, 5), mugs(9, 9)) is none
+  expect for_update(change, unshared(:delayed(snow)), mugs(5, 5), mugs(9, 5)) == "Snow"
+  expect for_update(change, unshared(:delayed(snow)), mugs(5, 5), mugs(5, 9)) is none
+  expect for_update(change, unshared(:delayed(snow)), mugs(9, 5), mugs(9, 9)) is none
 
   sold_out = Backorder { order: "1", item: "mug", expected: march(9), note: "Sold out" }
-  expect reason_for(change, :backordered(sold_out), false, mugs(5, 5), mugs(5, 9)) == "Sold out"
-  expect reason_for(change, :backordered(sold_out), false, mugs(5, 5), mugs(9, 5)) is none
+  expect for_update(change, unshared(:backordered(sold_out)), mugs(5, 5), mugs(5, 9)) == "Sold out"
+  expect for_update(change, unshared(:backordered(sold_out)), mugs(5, 5), mugs(9, 5)) is none
 
   other = each(
     Event.delayed(Delay { ..snow, expected: march(8) }),
     Event.backordered(Backorder { ..sold_out, expected: march(8) }),
     Event.backordered(Backorder { ..sold_out, item: "hat" }),
   )
-  expect reason_for(change, other, false, mugs(5, 5), mugs(9, 9)) is none
+  expect for_update(change, unshared(other), mugs(5, 5), mugs(9, 9)) is none
 }
 
 test "an update has a reason just if a backorder or an unshared parcel's delay caused it at once" (

@@ -49,7 +49,7 @@ pub fn backlog(state: State, order: Id) -> Backlog {
 // Every move that has been posted, whether it was made or is held.
 fn legs_by_item(state: State, order: Id) -> Map<Id, List<Leg>> {
   var legs = Map<Id, List<Leg>>()
-  for row in state.trail.all_with_key(it => it.moved, order) {
+  for row in state.trail.all_with_key(it => it.moves_of_order, order) {
     :posted(message) = row.value().deed else panic("only a message moves units")
     (from, to, contents) = message.event.value.move() else panic("only a move is in that index")
     kind: Kind = if message.event.value is :lost(_) { :loss } else { :plain }

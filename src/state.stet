@@ -32,14 +32,16 @@ pub fn Entry.message(self) -> Message? {
 
 pub data EntryIndexes {
   parcel: store.Index<Parcel>,
-  message: store.Index<(Text, Text)>,  // by sender and the message's id
-  order: store.Index<Text>,  // by each order that it names
-  moved: store.Index<Text>,  // by each order whose units it moves. The amount is its lines of them.
-  moves: store.Index<Parcel>,  // by each parcel that it moves units into or out of
-  sole_moves: store.Index<(Parcel, Text)>,  // the same, and by its order, if it lists only one
-  canceled: store.Index<Text>,  // by the order whose units it cancels
-  scan: store.Index<(Parcel, Moment)>,  // by what was scanned, and when
+  message: store.Index<(Text, Text)>,       // by sender and the message's id
+  order: store.Index<Text>,                 // by each order that it names
+  canceled: store.Index<Text>,              // by the order whose units it cancels
+  scan: store.Index<(Parcel, Moment)>,      // by what was scanned, and when
   delivery: store.Index<(Parcel, Moment)>,  // by what was delivered, and when
+
+  // These have only the messages that move units.
+  moves_of_order: store.Index<Text>,  // The amount is the order's lines in the message.
+  moves_of_parcel: store.Index<Parcel>,  // into it or out of it
+  one_order_moves_of_parcel: store.Index<(Parcel, Text)>,  // those that list just this order
 }
 
 EntryIndexes is store.Indexes<Int, Entry> {
@@ -56,15 +58,15 @@ EntryIndexes is store.Indexes<Int, Entry> {
         (shares, orders) = (event.shares(), event.orders())
         if event.move() is not none {
           for parcel in event.parcels() {
-            @moves.add(parcel)
-            if orders is [only] { @sole_moves.add((parcel, only)) }
+            @moves_of_parcel.add(parcel)
+            if orders is [only] { @one_order_moves_of_parcel.add((parcel, only)) }
           }
         }
 
         for id in orders {
           @order.add(id)
           if event.move() is not none {
-            @moved.add_amount(id, shares.count(share => share.order == id))
+            @moves_of_order.add_amount(id, shares.count(share => share.order == id))
           }
         }
       }
@@ -153,16 +155,6 @@ pub fn State.tracked(self, parcel: Parcel) -> Tracked { @parcels.get(parcel) els
 
 pub fn State.progress(self, parcel: Parcel) -> Progress {
   @parcels.read(parcel, tracked => tracked.progress) else Progress {}
-}
-
-// Whether this entry of the trail delays a parcel that was shared by then, since a move into or out
-// of it had listed another order than this one.
-pub fn State.is_shared_delay(self, entry: Int, order: Id) -> Bool {
-  cause = @trail.get(entry) else panic("the entry is recorded first")
-  :posted(message) = cause.deed else return false
-  :delayed(delay) = message.event.value else return false
-  @trail.all_with_key(it => it.moves, delay.parcel).before(entry).count()
-    > @trail.all_with_key(it => it.sole_moves, (delay.parcel, order)).before(entry).count()
 }
 
 pub fn State.key_holder(self, hash: Str) -> Holder? {

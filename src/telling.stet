@@ -2,31 +2,25 @@
 import ./gift
 import ./news
 import ./order { Order }
-import ./reason { reason_for }
+import ./reason
 import ./state { GiftUpdate, ItemUpdate, State, Told }
 import ./terms { Id }
 import ./wording
 
 // `entry` is the step of the trail that turned `before` into `after`.
 pub fn tell(edit state: State, entry: Int, now: Moment, before: Order, after: Order) {
-  cause = state.trail.get(entry) else panic("the entry is recorded first")
-  is_shared = state.is_shared_delay(entry, after.id)
+  cause = reason.cause_of(state, entry, after.id)
   var number = state.buyer_updates.count_under(after.id)
   for at, item in after.items {
-    for change in news.between(before.items[at].units.lots, item.units.lots) {
+    was = before.items[at]
+    for change in news.between(was.units.lots, item.units.lots) {
       told = Told { entry, at: now, text: wording.for_buyer(item.line, change) }
-      reason = match cause.deed {
-        :posted(message) =>
-          reason_for(change, message.event.value, is_shared, before.items[at], item)
-        :placed(_) => none
-      }
-
       number += 1
       state.buyer_updates.insert((after.id, number), ItemUpdate {
         told,
         item: item.line.item,
         change,
-        reason,
+        reason: if cause is some(it) { reason.for_update(change, it, was, item) } else { none },
       })
     }
   }
