@@ -30,17 +30,22 @@ pub fn place(edit state: State, tx: Tx, id: Id, lines: [Line]) -> Receipt {
 
   number = record(edit state, tx, :placed(id))
   as_placed = Order(id, lines)
-
-  // Warehouses may have been quicker than the shop.
-  var order = copy as_placed, recoveries = shipping.backlog(state, id)
-  for row in state.trail.all_with_key(it => it.order, id) {
-    recoveries.make_before(row.key(), edit order)
-    if row.value().message() is some(message) { apply(edit order, row.key(), message) }
-  }
-
+  var order = copy as_placed
+  catch_up(state, edit order)
   state.orders.insert(id, as_placed)
   settle(edit state, tx, number, id, as_placed, order)
   :new
+}
+
+// Applies the messages that came before the order, since warehouses may be quicker than the shop.
+fn catch_up(state: State, edit order: Order) {
+  claim order.continues(old order)
+
+  var recoveries = shipping.backlog(state, order.id)
+  for row in state.trail.all_with_key(it => it.order, order.id) {
+    recoveries.make_before(row.key(), edit order)
+    if row.value().message() is some(message) { apply(edit order, row.key(), message) }
+  }
 }
 
 pub fn accept(edit state: State, tx: Tx, message: Message) -> Receipt {
@@ -48,49 +53,84 @@ pub fn accept(edit state: State, tx: Tx, message: Message) -> Receipt {
     return repeat_if(known.deed == :posted(message))
   }
 
-  if message.at > tx.now + clock_allowance {
+  check_dates(message, tx.now)
+  number = record(edit state, tx, :posted(message))
+  named = message.event.value.orders()
+  for id in named { check_order_limits(state, id) }
+
+  if message.event.value is :canceled(share) {
+    cancel(edit state, tx, number, share.order, message)
+    return :new
+  }
+
+  var affected = Set.of(named)
+  affected.extend(update_parcel(edit state, message, named))
+  for id in affected { update_order(edit state, tx, number, id, message) }
+  :new
+}
+
+fn check_dates(message: Message, now: Moment) {
+  if message.at > now + clock_allowance {
     fail error.bad_request("`at` is in the future", code: "in_the_future")
   }
 
   if message.needed_estimate() is some(estimate) and not estimate.is_possible() {
     fail error.bad_request("`expected` is past, or too far ahead", code: "impossible_day")
   }
+}
 
-  event = message.event.value
-  number = record(edit state, tx, :posted(message))
-  for id in event.orders() {
-    if state.trail.sum_by(it => it.moves_of_order, id) > max_moves_of_order {
-      fail error.conflict("an order has been moved too often", code: "order_full")
-    }
-
-    if state.trail.count_by(it => it.canceled, id) > max_cancellations_of_order {
-      fail error.conflict("the order has had too many cancellations", code: "order_full")
-    }
+// The new message has to be in the trail already, so that it's counted.
+fn check_order_limits(state: State, id: Id) {
+  if state.trail.sum_by(it => it.moves_of_order, id) > max_moves_of_order {
+    fail error.conflict("an order has been moved too often", code: "order_full")
   }
 
-  var affected = Set.of(event.orders())
-  if message.report() is some((parcel, progress)) {
-    var tracked = state.tracked(parcel)
-    tracked.progress = tracked.progress.plus(progress)
-    load(edit tracked, event.orders(), message.at)
-    affected.extend(tracked.orders)
-    state.parcels.put(parcel, tracked)
+  if state.trail.count_by(it => it.canceled, id) > max_cancellations_of_order {
+    fail error.conflict("the order has had too many cancellations", code: "order_full")
+  }
+}
+
+// Saves what the message reports of a parcel, if anything, unless `check_packing` refuses it.
+// `named` are the orders that it lists. Returns all those that have been put in that parcel.
+fn update_parcel(edit state: State, message: Message, named: [Id]) -> List<Id> {
+  (parcel, progress) = message.report() else return []
+  var tracked = state.tracked(parcel)
+  tracked.progress = tracked.progress.plus(progress)
+  for id in named { tracked.orders.push_unique(id) }
+  if not named.is_empty() { check_packing(tracked, message.at) }
+
+  orders = copy tracked.orders
+  state.parcels.put(parcel, tracked)
+  orders
+}
+
+// `tracked` is the parcel as it would be with units packed into it at that moment.
+fn check_packing(tracked: Tracked, at: Moment) {
+  if tracked.progress.delivered_at is some(then) and at > then + packing_allowance {
+    fail error.conflict("that parcel had already been delivered", code: "already_delivered")
   }
 
-  for id in affected {
-    before = state.orders.get(id) else {
-      if event is :canceled(_) { fail error.not_found("there's no such order") }
-      continue  // `place` will find this message in the trail.
-    }
-
-    // A cancellation never waits, so an order that an older build stored is put right first.
-    var order = copy before
-    if event is :canceled(_) { shipping.review(state, edit order) }
-    apply(edit order, number, message)
-    settle(edit state, tx, number, id, before, order)
+  if tracked.orders.size > max_orders_in_parcel {
+    fail error.conflict("that parcel has too many orders", code: "parcel_full")
   }
+}
 
-  :new
+// If the order isn't placed yet, `catch_up` will find this message in the trail.
+fn update_order(edit state: State, tx: Tx, entry: Int, id: Id, message: Message) {
+  before = state.orders.get(id) else return
+  var order = copy before
+  apply(edit order, entry, message)
+  settle(edit state, tx, entry, id, before, order)
+}
+
+// A cancellation never waits, and is judged by what's unpacked now. So an order that an older build
+// stored has to be put right first, where any other message leaves that to `settle`.
+fn cancel(edit state: State, tx: Tx, entry: Int, id: Id, message: Message) {
+  before = state.orders.get(id) else fail error.not_found("there's no such order")
+  var order = copy before
+  shipping.review(state, edit order)
+  apply(edit order, entry, message)
+  settle(edit state, tx, entry, id, before, order)
 }
 
 // Brings the order up to date with its parcels, saves it and tells its readers. That's done once
@@ -101,20 +141,6 @@ fn settle(edit state: State, tx: Tx, entry: Int, id: Id, before: Order, take ord
   telling.tell(edit state, entry, tx.now, before, order)
   mailing.follow(edit state, before, order)
   state.orders.put(id, order)
-}
-
-// Notes that units of these orders went into the parcel.
-fn load(edit tracked: Tracked, orders: [Id], at: Moment) {
-  if not orders.is_empty()
-      and tracked.progress.delivered_at is some(then)
-      and at > then + packing_allowance {
-    fail error.conflict("that parcel had already been delivered", code: "already_delivered")
-  }
-
-  for id in orders { tracked.orders.push_unique(id) }
-  if tracked.orders.size > max_orders_in_parcel {
-    fail error.conflict("that parcel has too many orders", code: "parcel_full")
-  }
 }
 
 fn repeat_if(is_same: Bool) -> Receipt {

@@ -24,17 +24,34 @@ fn review_item(state: State, edit item: Item, take posted: List<Leg>) {
   counted = recovery.bring_back(edit item, posted)
 
   // The replay could give a held move units that are known to have gone elsewhere.
-  legs = legs_less(counted, item.held)
+  update_stages(state, edit item, legs_less(counted, item.held))
+}
+
+// Gives the units their stages and days, now that they're in the right places. A lot doesn't record
+// where it has been, so `stocks` supplies what depends on that.
+fn update_stages(state: State, edit item: Item, take made: List<Leg>) {
+  claim item.continues(old item)
+
+  // Any delivery of these parcels was of an earlier use of the number, so `follow` mustn't see it.
   undelivered =
-    Set.of(legs.filter_map(leg => if leg.delivered_at is none { copy leg.to } else { none }))
-  stocks = replay.stocks_after(item.line.quantity, legs, parcel => first_scan(state, parcel))
+    Set.of(made.filter_map(leg => if leg.delivered_at is none { copy leg.to } else { none }))
+  stocks = replay.stocks_after(item.line.quantity, made, parcel => first_scan(state, parcel))
+
+  // A real arrival first makes up for a unit that was wrongly called delivered. Once it had been
+  // delivered itself, both would count.
   item.units.make_good(stocks)
+
+  // The other arrivals are delivered. `follow` would miss those that have since left their parcel,
+  // or whose number is in use again, and give them a new day that readers would hear of.
   item.units.deliver(stocks)
+
+  // What's still to come takes the day and the stage of the place where it is now.
   item.follow(parcel => {
     progress = state.progress(parcel)
     if undelivered.has(parcel) { Progress { ..progress, delivered_at: none } } else { progress }
   })
 
+  // That leaves units in a parcel with no scan, which have shipped only if they did so in another.
   item.units.restage(stocks)
 }
 
