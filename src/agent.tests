@@ -21,7 +21,7 @@ test "an agent sees every message about an order's parcels, even those that were
     world.warehouse(1, packed("A", [("1001", "mug", 2)]))         // 4
     world.warehouse(1, packed("Z", [("1002", "mug", 1)]))         // 5
     world.warehouse(4, repacked("A", "B", [("1001", "mug", 1)]))  // 6
-    world.carrier(2, delayed("B", 9))                             // 7
+    world.carrier(2, delayed("B", 12))                            // 7
     world.carrier(5, delivered("Z"))                              // 8
     expect numbers(sam, "/orders/1001/trail") == [1, 2, 4, 6, 7]
     expect numbers(sam, "/orders/1001/trail?after=1&limit=3") == [2, 4, 6]
@@ -45,7 +45,7 @@ test "an agent sees what couldn't be traced" {
     var world = partners()
     _ = say(shop(), "c1", 2, canceled("1001", "mug", 1))
     world.warehouse(1, packed("A", [("1001", "mug", 2), ("1001", "cup", 1), ("1O01", "hat", 1)]))
-    world.warehouse(1, backordered("1001", "jug", 9))
+    world.warehouse(1, backordered("1001", "jug", 12))
     world.carrier(3, delivered("A"))
     expect counts(buyer_of("1001")) == [0, 0, 1, 1]
 
@@ -67,7 +67,7 @@ test "a repacking that comes after the delivery leaves it standing, but disputed
     var world = partners()
     world.warehouse(1, packed("A", [("1001", "mug", 2)]))
     world.carrier(5, delivered("A"))
-    world.warehouse(2, repacked("A", "B", [("1001", "mug", 1)], day: 9))
+    world.warehouse(2, repacked("A", "B", [("1001", "mug", 1)], day: 12))
     world.carrier(6, scanned("B"))
     expect counts(ann) == [0, 0, 2, 0]
 
@@ -86,12 +86,12 @@ test "an agent sees which of an order's readers have a notice" {
     lines = [gift_line("mug", 1, "cy"), gift_line("hat", 1, "al"), gift_line("pen", 1, "bo")]
     for order in ["1", "10"] { _ = post_order(order, lines) }
     var world = partners()
-    world.warehouse(1, backordered("10", "hat", 9))
+    world.warehouse(1, backordered("10", "hat", 12))
     expect sam.get("/orders/1").json_at("unsent") == "[]"
 
     world.warehouse(1, packed("A", [("1", "mug", 1), ("1", "pen", 1)]))
     world.carrier(2, scanned("A"))
-    world.warehouse(3, backordered("1", "hat", 9))
+    world.warehouse(3, backordered("1", "hat", 12))
     expect sam.get("/orders/1").json_at("unsent") == `["buyer:1","recipient:1:bo","recipient:1:cy"]`
   })
 }

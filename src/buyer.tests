@@ -1,7 +1,7 @@
 import server/scenarios
 import ./scenes {
-  backordered, buyer_of, canceled, delayed, delivered, line, noted, packed, partners, post_order,
-  repacked, say, scanned, shop, story, unpacked, with_server,
+  backordered, buyer_of, canceled, delayed, delayed_to, delivered, line, noted, packed, partners,
+  post_order, repacked, say, scanned, shop, story, unpacked, with_server,
 }
 
 with scenarios
@@ -13,16 +13,16 @@ test "a buyer gets one story, by item" {
     world.warehouse(1, packed("A", [("1001", "mug", 2), ("1001", "lamp", 1)]))
     world.carrier(2, scanned("A"))
     world.carrier(3, scanned("A"))
-    world.warehouse(4, backordered("1001", "mug", 22))
-    world.warehouse(5, unpacked("A", [("1001", "lamp", 1)], day: 4))
+    world.warehouse(4, backordered("1001", "mug", 25))
+    world.warehouse(5, unpacked("A", [("1001", "lamp", 1)], day: 7))
     _ = say(shop(), "c1", 6, canceled("1001", "mug", 1))
     world.carrier(7, delivered("A"))
     expect story(buyer_of("1001")) == [
       "Blue mug (2 of 3): shipped.",
       "Blue lamp: shipped.",
-      "Blue mug (1 of 3): delayed from Fri 5 Mar to Mon 22 Mar.",
+      "Blue mug (1 of 3): delayed from Fri 8 Jan to Mon 25 Jan.",
       "Blue lamp: waiting to be sent again.",
-      "Blue lamp: brought forward from Fri 5 Mar to Thu 4 Mar.",
+      "Blue lamp: brought forward from Fri 8 Jan to Thu 7 Jan.",
       "Blue mug (1 of 3): canceled.",
       "Blue mug (2 of 3): delivered.",
     ]
@@ -36,14 +36,14 @@ test "a delay is announced only when one of the buyer's days changes" {
     (ann, bo) = (buyer_of("1001"), buyer_of("1002"))
     var world = partners()
     world.warehouse(1, packed("A", [("1001", "mug", 1), ("1002", "mug", 1)]))
-    world.carrier(3, delayed("A", 5))  // It's still the same day.
-    world.carrier(2, delayed("A", 9))  // This one is out of date.
+    world.carrier(3, delayed("A", 8))   // It's still the same day.
+    world.carrier(2, delayed("A", 12))  // This one is out of date.
     world.warehouse(4, repacked("A", "B", [("1001", "mug", 1)]))
-    world.warehouse(4, backordered("1001", "mug", 20))  // None of hers are unpacked.
-    world.carrier(5, delayed("A", 8))                   // Hers has left that parcel.
-    world.warehouse(6, delayed("A", 8))                 // He has been told.
+    world.warehouse(4, backordered("1001", "mug", 23))  // None of hers are unpacked.
+    world.carrier(5, delayed("A", 11))                  // Hers has left that parcel.
+    world.warehouse(6, delayed("A", 11))                // He has been told.
     expect story(ann).is_empty()
-    expect story(bo) == ["Blue mug: delayed from Fri 5 Mar to Mon 8 Mar."]
+    expect story(bo) == ["Blue mug: delayed from Fri 8 Jan to Mon 11 Jan."]
   })
 }
 
@@ -52,10 +52,10 @@ test "a buyer isn't told of a delay to something that has since arrived" {
     _ = post_order("1001", [line("mug", 1)])
     var world = partners()
     world.carrier(5, delivered("B"))
-    world.carrier(4, delayed("B", 12))
-    world.warehouse(2, repacked("A", "B", [("1001", "mug", 1)], day: 9))
-    world.warehouse(1, packed("A", [("1001", "mug", 1)], day: 7))
-    world.carrier(6, delayed("B", 14))
+    world.carrier(4, delayed("B", 15))
+    world.warehouse(2, repacked("A", "B", [("1001", "mug", 1)], day: 12))
+    world.warehouse(1, packed("A", [("1001", "mug", 1)], day: 10))
+    world.carrier(6, delayed("B", 17))
     expect story(buyer_of("1001")) == ["Blue mug: delivered."]
   })
 }
@@ -66,12 +66,12 @@ test "a buyer can ask for just the updates after the last one they saw" {
     _ = post_order("1002", [line("mug", 1)])
     ann = buyer_of("1001")
     var world = partners()
-    world.warehouse(1, packed("A", [("1001", "mug", 1), ("1002", "mug", 1)], day: 6))
-    world.carrier(2, scanned("A", day: 8))
+    world.warehouse(1, packed("A", [("1001", "mug", 1), ("1002", "mug", 1)], day: 9))
+    world.carrier(2, scanned("A", day: 11))
     page = ann.get("/order/updates?after=2&limit=1")
     expect page.int_at("updates.size") == 1 and page.int_at("updates.0.number") == 3
     expect ["item", "type", "was", "now"].map(field => page.text_at("updates.0.{field}"))
-      == ["mug", "delayed", "2027-03-06", "2027-03-08"]
+      == ["mug", "delayed", "2027-01-09", "2027-01-11"]
     expect page.int_at("updates.0.quantity") == 1
     expect story(ann, "/order/updates?limit=2").size == 2
     expect story(ann, "/order/updates?after=3").is_empty()
@@ -84,11 +84,11 @@ test "a buyer whom a message delays is given its note, word for word" {
     var world = partners()
     world.warehouse(1, packed("A", [("1001", "mug", 1)]))
     note = ` Snow & <ice> on the "Flüela" `
-    world.warehouse(3, noted(delayed("A", 8), note))
-    world.carrier(2, noted(delayed("A", 9), "Out of date"))
-    world.carrier(4, noted(delayed("A", 9).replace("2027", "2099"), "Impossible"))
+    world.warehouse(3, noted(delayed("A", 11), note))
+    world.carrier(2, noted(delayed("A", 12), "Out of date"))
+    world.carrier(4, noted(delayed_to("A", "2099-01-12"), "Impossible"))
     ann = buyer_of("1001")
-    expect story(ann) == ["Blue mug: delayed from Fri 5 Mar to Mon 8 Mar."]
+    expect story(ann) == ["Blue mug: delayed from Fri 8 Jan to Mon 11 Jan."]
     expect ann.get("/order/updates").text_at("updates.0.reason") == note
   })
 }

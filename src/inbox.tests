@@ -39,7 +39,7 @@ test "a cancellation counts once, however often it's sent" {
     expect say(shop(), "c1", 1, canceled("1001", "mug", 1)).status() == 200
     expect say(shop(), "c1", 1, canceled("1001", "mug", 2)).text_at("error") == "id_reused"
     expect counts(ann) == [2, 0, 0, 1]
-    expect ann.get("/order").json_at("items.0.expected") == `[{"day":"2027-03-05","quantity":2}]`
+    expect ann.get("/order").json_at("items.0.expected") == `[{"day":"2027-01-08","quantity":2}]`
     expect say(ann, "c2", 1, canceled("1001", "mug", 1)).status() == 403
   })
 }

@@ -1,8 +1,8 @@
 import server/scenarios
 import ./january { mugs, order_mugs }
 import ./scenes {
-  Shares, backordered, repacked, story, unpacked, buyer_of, canceled, counts, days, delayed,
-  delivered, line, lost, packed, partners, post_order, quoted, say, scanned, shop, with_server,
+  Shares, backordered, buyer_of, canceled, counts, days, delayed, delayed_to, delivered, line, lost,
+  packed, partners, post_order, quoted, repacked, say, scanned, shop, story, unpacked, with_server,
   worker,
 }
 
@@ -15,14 +15,14 @@ test "one order ships in three parcels, and one of them carries part of another 
     (ann, bo) = (buyer_of("1001"), buyer_of("1002"))
     var world = partners()
     world.warehouse(1, packed("A", [("1001", "mug", 1), ("1002", "mug", 1)]))
-    world.warehouse(1, packed("B", [("1001", "mug", 2)], day: 8))
+    world.warehouse(1, packed("B", [("1001", "mug", 2)], day: 11))
     world.warehouse(1, packed("C", [("1001", "lamp", 1)]))
-    expect counts(ann) == [3, 0, 0, 0] and days(ann) == [(5, 1), (8, 2)]
+    expect counts(ann) == [3, 0, 0, 0] and days(ann) == [(8, 1), (11, 2)]
 
     world.carrier(2, scanned("A"))
-    world.carrier(2, scanned("B", day: 7))
+    world.carrier(2, scanned("B", day: 10))
     world.carrier(3, delivered("A"))
-    expect counts(ann) == [0, 2, 1, 0] and days(ann) == [(7, 2)]
+    expect counts(ann) == [0, 2, 1, 0] and days(ann) == [(10, 2)]
     expect counts(ann, item: 1) == [1, 0, 0, 0]
     expect counts(bo) == [1, 0, 1, 0]
   })
@@ -35,9 +35,9 @@ test "no scan or delay moves a delivered item back, whatever time it gives" {
     var world = partners()
     world.warehouse(1, packed("A", [("1001", "mug", 1)]))
     world.carrier(5, delivered("A"))
-    world.carrier(3, scanned("A", day: 9))
+    world.carrier(3, scanned("A", day: 12))
     world.carrier(7, scanned("A"))
-    world.carrier(8, delayed("A", 12))
+    world.carrier(8, delayed("A", 15))
     expect counts(ann) == [0, 0, 1, 0] and days(ann).is_empty()
   })
 }
@@ -48,10 +48,10 @@ test "a carrier's messages count when the packing comes after them" {
     ann = buyer_of("1001")
     var world = partners()
     world.carrier(5, delivered("A"))
-    world.carrier(4, scanned("B", day: 9))
+    world.carrier(4, scanned("B", day: 12))
     world.warehouse(1, packed("A", [("1001", "mug", 1)]))
     world.warehouse(1, packed("B", [("1001", "mug", 1)]))
-    expect counts(ann) == [0, 1, 1, 0] and days(ann) == [(9, 1)]
+    expect counts(ann) == [0, 1, 1, 0] and days(ann) == [(12, 1)]
   })
 }
 
@@ -65,9 +65,9 @@ test "each sender speaks only for its own part" {
       (repacked("A", "B", [("1001", "mug", 1)]), "depot"),
       (unpacked("A", [("1001", "mug", 1)]), "depot"),
       (lost("A", [("1001", "mug", 1)]), "depot"),
-      (backordered("1001", "mug", 9), "depot"),
+      (backordered("1001", "mug", 12), "depot"),
       (scanned("A"), "swift"),
-      (delayed("A", 9), "depot swift"),
+      (delayed("A", 12), "depot swift"),
       (delivered("A"), "swift"),
       (canceled("1001", "mug", 1), "shop"),
     ] {
@@ -87,7 +87,7 @@ test "a message from the future is refused, beyond an hour for a fast clock" {
       ("2027-03-01T10:05", 400),
       ("2027-03-01T09:55", 201),
     ] {
-      body = quoted("\{'id':'m','at':'{at}:00Z',{delayed("A", 9)}}")
+      body = quoted("\{'id':'m','at':'{at}:00Z',{delayed_to("A", "2027-03-09")}}")
       expect swift.post("/messages", body).status() == status
     }
   })
@@ -117,7 +117,7 @@ test "an old delivery that's posted late doesn't deliver what was packed since" 
       (copy world.depot, packed("A", [("1001", "mug", 1)])),
       (copy world.swift, delivered("A")),
     ] {
-      body = quoted("\{'id':'old','at':'2027-02-01T00:00:00Z',{event}}")
+      body = quoted("\{'id':'old','at':'2026-12-07T00:00:00Z',{event}}")
       expect sender.post("/messages", body).status() == 201
     }
 
@@ -134,9 +134,9 @@ test "repacked units follow their new parcel, and leave the others behind" {
     ann = buyer_of("1001")
     var world = partners()
     world.warehouse(1, packed("A", [("1001", "mug", 3)]))
-    world.warehouse(2, repacked("A", "B", [("1001", "mug", 1)], day: 8))
+    world.warehouse(2, repacked("A", "B", [("1001", "mug", 1)], day: 11))
     world.carrier(3, delivered("A"))
-    expect counts(ann) == [1, 0, 2, 0] and days(ann) == [(8, 1)]
+    expect counts(ann) == [1, 0, 2, 0] and days(ann) == [(11, 1)]
     world.carrier(4, delivered("B"))
     expect counts(ann) == [0, 0, 3, 0]
     expect say(world.depot, "x", 5, repacked("C", "C", [("1001", "mug", 1)])).status() == 400
@@ -145,7 +145,7 @@ test "repacked units follow their new parcel, and leave the others behind" {
 
 test "packed units can be canceled once they're unpacked or lost" {
   mugs: Shares = [("1001", "mug", 2)]
-  write_off = each(unpacked("A", mugs, day: 12), lost("A", mugs, day: 12))
+  write_off = each(unpacked("A", mugs, day: 15), lost("A", mugs, day: 15))
   with_server(() => {
     _ = post_order("1001", [line("mug", 2)])
     ann = buyer_of("1001")
@@ -155,7 +155,7 @@ test "packed units can be canceled once they're unpacked or lost" {
     expect say(shop(), "c1", 3, canceled("1001", "mug", 1)).status() == 409
     world.warehouse(4, write_off)
     expect say(shop(), "c1", 5, canceled("1001", "mug", 1)).status() == 201
-    expect counts(ann) == [1, 0, 0, 1] and days(ann) == [(12, 1)]
+    expect counts(ann) == [1, 0, 0, 1] and days(ann) == [(15, 1)]
   })
 }
 
@@ -164,9 +164,9 @@ test "a backorder moves only the units that aren't packed, and an older one move
     _ = post_order("1001", [line("mug", 3)])
     var world = partners()
     world.warehouse(1, packed("A", [("1001", "mug", 1)]))
-    world.warehouse(3, backordered("1001", "mug", 20))
-    world.warehouse(2, backordered("1001", "mug", 25))
-    expect days(buyer_of("1001")) == [(5, 1), (20, 2)]
+    world.warehouse(3, backordered("1001", "mug", 23))
+    world.warehouse(2, backordered("1001", "mug", 28))
+    expect days(buyer_of("1001")) == [(8, 1), (23, 2)]
   })
 }
 
@@ -177,12 +177,12 @@ test "messages that come before their order count once it's placed" {
     world.carrier(4, delivered("B"))
     world.warehouse(2, repacked("A", "B", [("1002", "mug", 1)]))
     world.warehouse(1, packed("A", [("1001", "mug", 1), ("1002", "mug", 2)]))
-    world.carrier(3, scanned("A", day: 7))
+    world.carrier(3, scanned("A", day: 10))
     expect counts(buyer_of("1001")) == [0, 1, 0, 0]
 
     _ = post_order("1002", [line("mug", 3)])
     bo = buyer_of("1002")
-    expect counts(bo) == [1, 1, 1, 0] and days(bo) == [(5, 1), (7, 1)]
+    expect counts(bo) == [1, 1, 1, 0] and days(bo) == [(8, 1), (10, 1)]
     world.carrier(5, delivered("A"))
     expect counts(bo) == [1, 0, 2, 0]
   })
@@ -210,7 +210,7 @@ test "an order takes 2,000 lines of moves, and its parcels can still be delivere
 
     expect say(world.depot, "x", 1, packed("Q", [("1001", "i0", 1)])).text_at("error")
       == "order_full"
-    world.warehouse(2, backordered("1001", "i0", 9))
+    world.warehouse(2, backordered("1001", "i0", 12))
     world.carrier(2, delivered("P0"))
     expect counts(buyer_of("1001")) == [20, 0, 1, 0]
   })

@@ -50,8 +50,8 @@ test "a message isn't saved if its key is revoked or replaced while it's still a
   with_server(() => {
     _ = post_order("1001", [line("mug", 1)])
     key = shop().post("/keys", `{"role":"warehouse","name":"depot"}`).text_at("key")
-    event = backordered("1001", "mug", 9)
-    body = quoted("\{'id':'m','at':'2027-02-28T01:00:00Z',{event}}")
+    event = backordered("1001", "mug", 12)
+    body = quoted("\{'id':'m','at':'2027-01-03T01:00:00Z',{event}}")
     headers = "POST /messages HTTP/1.1\r\nhost: localhost\r\nauthorization: Bearer {key}\r\n"
       + "content-type: application/json\r\ncontent-length: {body.size}\r\n\r\n"
 
@@ -65,11 +65,11 @@ test "a message isn't saved if its key is revoked or replaced while it's still a
     reply = copy write("depot", body[1..], 1s)[0]
 
     if fate == "kept" {
-      expect reply.status() == 201 and days(buyer_of("1001")) == [(9, 1)]
+      expect reply.status() == 201 and days(buyer_of("1001")) == [(12, 1)]
     } else {
       // Only `check_caller` gives this code, so the request had got past its sign-in.
       expect reply.status() == 401 and reply.text_at("error") == "key_revoked"
-      expect days(buyer_of("1001")) == [(5, 1)]
+      expect days(buyer_of("1001")) == [(8, 1)]
       expect say(worker("warehouse", "depot"), "m", 1, event).status() == 201
     }
   })

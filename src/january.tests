@@ -1,10 +1,10 @@
 // Helpers for scenes about one order, "1001", which is for mugs that were promised for Friday 8
-// January 2027. Every day that a message gives is moved from March to January.
+// January 2027.
 import json
 import server/scenarios { Reply, TestClient, anonymous }
 import ./scenes {
-  Partners, Shares, buyer_of, gift_line, line, packed, partners, post_order, quoted, recipient_of,
-  shop, worker,
+  OrderLine, Partners, Shares, buyer_of, packed, partners, post_order, quoted, recipient_of, shop,
+  worker,
 }
 
 pub data Cast { buyer: TestClient, recipient: TestClient, agent: TestClient, partners: Partners }
@@ -12,17 +12,17 @@ pub data Cast { buyer: TestClient, recipient: TestClient, agent: TestClient, par
 pub fn mugs(quantity: Int) -> Shares { [("1001", "mug", quantity)] }
 
 pub fn order_mugs(quantity: Int) -> Cast {
-  cast = place([gift_line("mug", quantity, "bo").replace("Blue mug", "Mug")])
+  cast = place([OrderLine { item: "mug", name: "Mug", quantity, gift_for: "bo" }])
   Cast { ..cast, recipient: recipient_of("1001", "bo") }
 }
 
 // Orders one of each. None is a gift, so the cast's recipient has no key.
 pub fn order_for_buyer(names: [Str]) -> Cast {
-  place(names.map(name => line(name.lower_ascii(), 1).replace("Blue {name.lower_ascii()}", name)))
+  place(names.map(name => OrderLine { item: name.lower_ascii(), name }))
 }
 
-fn place(lines: [Text]) -> Cast {
-  expect post_order("1001", lines.map(it => it.replace("03-05", "01-08"))).status() == 201
+fn place(lines: List<OrderLine>) -> Cast {
+  expect post_order("1001", lines).status() == 201
   Cast {
     buyer: buyer_of("1001"),
     recipient: anonymous(),
@@ -40,8 +40,7 @@ pub fn Cast.post(self, id: Str, at: Str, event: Str) -> Reply {
   }
 
   time = if at.has('T') { "" } else { "T00:00:00" }
-  fields = event.replace("2027-03", "2027-01")
-  sender.post("/messages", quoted("\{'id':'{id}','at':'2027-01-{at}{time}Z',{fields}}"))
+  sender.post("/messages", quoted("\{'id':'{id}','at':'2027-01-{at}{time}Z',{event}}"))
 }
 
 // Posts a message that has to be accepted, and whose id is its time.

@@ -1,4 +1,5 @@
 // Tests of the server as a whole: who may call what, races and failures.
+import json
 import tasks
 import server/access_test { Customer }
 import server/request_search
@@ -19,7 +20,7 @@ test "each route is only for its own kind of caller" {
     (ann, bo, sam) = (buyer_of("1001"), recipient_of("1001", "bo"), worker("agent", "sam"))
     callers = [shop(), copy world.depot, copy world.swift, ann, bo, sam]
     for (method, path, body, allowed) in [
-      ("POST", "/orders", "\{'id':'1002','items':[{line("mug", 1)}]}", "shop"),
+      ("POST", "/orders", "\{'id':'1002','items':[{json.encode(line("mug", 1))}]}", "shop"),
       ("POST", "/keys", "\{'role':'agent','name':'al'}", "shop"),
       ("DELETE", "/keys/agent:al", "", "shop"),
       ("POST", "/messages", "\{'id':'x','at':'2027-03-01T00:00:00Z',{scanned("A")}}", "swift"),
@@ -57,11 +58,11 @@ fn set_up_customer(name: Str, mugs: Int) -> Customer {
   (depot, swift) = (worker("warehouse", "depot-{name}"), worker("carrier", carrier))
   for hour, (sender, event) in [
     (depot, packed(a, [(order, item, 3)]) + ",'note':'Fragile, for {name}'"),
-    (swift, scanned(a, day: 6)),
-    (depot, repacked(a, b, [(order, item, 2)], day: 8)),
-    (swift, delayed(b, 9)),
+    (swift, scanned(a, day: 9)),
+    (depot, repacked(a, b, [(order, item, 2)], day: 11)),
+    (swift, delayed(b, 12)),
     (depot, unpacked(b, [(order, item, 1)])),
-    (depot, backordered(order, item, 20)),
+    (depot, backordered(order, item, 23)),
     (swift, delivered(a)),
     (shop(), canceled(order, item, 1)),
     (depot, lost(b, [(order, item, 1)])),
@@ -151,7 +152,7 @@ test "whatever fails, an accepted message is kept, and a retry tells nobody twic
     var world = partners()
     world.warehouse(1, packed("A", [("1001", "mug", 1), ("1002", "lamp", 1)]))
     world.warehouse(1, packed("B", [("1001", "mug", 1)]))
-    events = [delivered("A"), delayed("B", 9)]
+    events = [delivered("A"), delayed("B", 12)]
     replies = simulate(() => tasks.map_index(2, n => say(world.swift, "x{n}", 2, events[n])))
 
     // A parcel's orders are saved together or not at all.
@@ -162,7 +163,7 @@ test "whatever fails, an accepted message is kept, and a retry tells nobody twic
     }
 
     expect story(ann).sorted() == [
-      "Blue mug (1 of 2): delayed from Fri 5 Mar to Tue 9 Mar.",
+      "Blue mug (1 of 2): delayed from Fri 8 Jan to Tue 12 Jan.",
       "Blue mug (1 of 2): delivered.",
     ]
     expect story(bo, "/gift/updates").size == 2 and story(cy) == ["Blue lamp: delivered."]

@@ -4,7 +4,7 @@ import server/scenarios
 import ./intake
 import ./january { mugs, order_mugs }
 import ./samples { hour, march }
-import ./scenes { days, delayed, packed, scanned, story, with_server }
+import ./scenes { days, delayed, delayed_to, packed, scanned, story, with_server }
 import ./state { Entry, State }
 import ./world { lines_of }
 
@@ -31,7 +31,7 @@ test "a delay counts until its day has ended everywhere, and up to 730 days ahea
   with_server(() => {
     cast = order_mugs(1)
     cast.pack_one()
-    cast.tell(at, delayed("A", 9).replace("2027-03-09", day))
+    cast.tell(at, delayed_to("A", day))
     expect story(cast.buyer) == told
     expect story(cast.recipient, "/gift/updates").size == told.size
     expect cast.buyer.get("/order").text_at("items.0.expected.0.day")

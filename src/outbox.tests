@@ -5,8 +5,8 @@ import server/scenarios { Reply, kill, start }
 import ./january { Cast, mugs, order_for_buyer, order_mugs }
 import ./main
 import ./scenes {
-  Shares, backordered, buyer_of, canceled, delayed, delivered, gift_line, line, lost, noted, packed,
-  partners, post_order, quoted, repacked, scanned, shop, story, with_server,
+  OrderLine, Shares, backordered, buyer_of, canceled, delayed, delivered, gift_line, line, lost,
+  noted, packed, partners, post_order, quoted, repacked, scanned, shop, story, with_server,
 }
 
 with scenarios
@@ -109,10 +109,10 @@ test "a version doesn't move for a repacking, or for someone else's items" {
     fetched = fetch()
     world.warehouse(3, repacked("A", "B", mugs(1)))
     expect fetch() == fetched
-    world.warehouse(4, backordered("1001", "hat", 9))
+    world.warehouse(4, backordered("1001", "hat", 12))
     expect mail_for(bo) == fetched[1]
     expect says(buyer)
-      == ["Blue hat: delayed from Fri 5 Mar to Tue 9 Mar.", "Blue mug (2 of 2): shipped."]
+      == ["Blue hat: delayed from Fri 8 Jan to Tue 12 Jan.", "Blue mug (2 of 2): shipped."]
   })
 }
 
@@ -266,11 +266,11 @@ test "a gift of more units than one item may have is told of in part, and then a
   with_server(() => {
     _ = post_order("1001", [gift_line("hat", 9_999, "bo"), gift_line("mug", 2, "bo")])
     var world = partners()
-    world.warehouse(1, packed("A", [("1001", "hat", 9_999), ("1001", "mug", 1)], day: 9))
+    world.warehouse(1, packed("A", [("1001", "hat", 9_999), ("1001", "mug", 1)], day: 12))
     world.carrier(2, scanned("A"))
-    expect says(bo)[1..] == ["Part of your gift is delayed from Fri 5 Mar to Tue 9 Mar."]
-    world.warehouse(3, backordered("1001", "mug", 9))
-    expect says(bo)[1..] == ["Your gift is delayed from Fri 5 Mar to Tue 9 Mar."]
+    expect says(bo)[1..] == ["Part of your gift is delayed from Fri 8 Jan to Tue 12 Jan."]
+    world.warehouse(3, backordered("1001", "mug", 12))
+    expect says(bo)[1..] == ["Your gift is delayed from Fri 8 Jan to Tue 12 Jan."]
   })
 }
 
@@ -385,8 +385,7 @@ const ring: Shares = [("1002", "ring", 1)]
 
 // Places order 1002, and returns the cast with its buyer.
 fn Cast.order_ring(self) -> Cast {
-  lines = [line("ring", 1).replace("Blue ring", "Ring").replace("03-05", "01-08")]
-  expect post_order("1002", lines).status() == 201
+  expect post_order("1002", [OrderLine { item: "ring", name: "Ring" }]).status() == 201
   Cast { ..self, buyer: buyer_of("1002") }
 }
 

@@ -12,8 +12,8 @@ import ./message { Message, Share }
 import ./notice { Notice }
 import ./samples { hour }
 import ./scenes {
-  canceled, delayed, delivered, gift_line, line, packed, partners, post_order, recipient_of,
-  repacked, say, scanned, shop, story, with_server, worker, Shares,
+  OrderLine, canceled, delayed, delivered, gift_line, line, packed, partners, post_order,
+  recipient_of, repacked, say, scanned, shop, story, with_server, worker,
 }
 import ./terms { Cents, Words }
 import ./world { Few, Step, World, gifts, lines_of }
@@ -146,7 +146,9 @@ test "no request to any route tells a recipient whether it's mugs or rings" with
       owner: sam,
       outsiders: [anonymous()],
       () => post_order("1001", [gift_line("mug", 9, "bo"), line("hat", 1)]),
-      () => post_order("1001", [gift_line("ring", 3, "bo").replace("1250", "99000")]),
+      () => post_order("1001", [
+        OrderLine { ..gift_line("ring", 3, "bo"), unit_price_cents: 99_000 },
+      ]),
     )
 
     bo = recipient_of("1001", "bo")
@@ -174,7 +176,7 @@ test "no request to any route tells a recipient whether it's mugs or rings" with
       expect reply.status() == 201
     }
 
-    world.carrier(4, delayed("B", 9))
+    world.carrier(4, delayed("B", 12))
     world.carrier(5, delivered("A"))
     expect story(bo, "/gift/updates").size == 3
   })

@@ -1,7 +1,7 @@
 import server/scenarios { TestClient }
 import ./scenes {
-  backordered, buyer_of, canceled, delayed, delivered, gift_line, line, noted, packed, partners,
-  post_order, recipient_of, say, scanned, shop, story, with_server,
+  OrderLine, backordered, buyer_of, canceled, delayed, delivered, gift_line, line, noted, packed,
+  partners, post_order, recipient_of, say, scanned, shop, story, with_server,
 }
 
 with scenarios
@@ -12,28 +12,28 @@ test "a recipient hears of their gift as one thing" {
   with_server(() => {
     _ = post_order("1001", [gift_line("mug", 2, "bo"), gift_line("lamp", 1, "bo")])
     bo = recipient_of("1001", "bo")
-    expect bo.get("/gift").body == `{"status":"being_prepared","expected":["2027-03-05"]}`
+    expect bo.get("/gift").body == `{"status":"being_prepared","expected":["2027-01-08"]}`
     var world = partners()
     world.warehouse(1, packed("A", [("1001", "mug", 1), ("1001", "lamp", 1)]))
     world.warehouse(1, packed("B", [("1001", "mug", 1)]))
     world.carrier(2, scanned("A"))
     world.carrier(2, scanned("B"))
-    world.carrier(3, delayed("A", 8))
-    expect bo.get("/gift").body == `{"status":"on_its_way","expected":["2027-03-05","2027-03-08"]}`
+    world.carrier(3, delayed("A", 11))
+    expect bo.get("/gift").body == `{"status":"on_its_way","expected":["2027-01-08","2027-01-11"]}`
     world.carrier(4, delivered("B"))
-    expect bo.get("/gift").body == `{"status":"partly_arrived","expected":["2027-03-08"]}`
+    expect bo.get("/gift").body == `{"status":"partly_arrived","expected":["2027-01-11"]}`
     world.carrier(5, delivered("A"))
-    world.carrier(4, scanned("A", day: 9))
+    world.carrier(4, scanned("A", day: 12))
     expect bo.get("/gift").body == `{"status":"arrived","expected":[]}`
     expect gift_story(bo) == [
       "A gift is on its way to you.",
-      "Part of your gift is delayed from Fri 5 Mar to Mon 8 Mar.",
+      "Part of your gift is delayed from Fri 8 Jan to Mon 11 Jan.",
       "Part of your gift has arrived.",
       "Your gift has arrived, and there's no more to wait for.",
     ]
 
     page = bo.get("/gift/updates?after=1&limit=1")
-    expect page.int_at("updates.size") == 1 and page.text_at("updates.0.now") == "2027-03-08"
+    expect page.int_at("updates.size") == 1 and page.text_at("updates.0.now") == "2027-01-11"
   })
 }
 
@@ -42,10 +42,10 @@ test "a recipient hears nothing of the buyer's own items, or of another's gift" 
     _ = post_order("1001", [line("mug", 1), gift_line("lamp", 1, "bo"), gift_line("hat", 1, "bob")])
     (bo, bob) = (recipient_of("1001", "bo"), recipient_of("1001", "bob"))
     var world = partners()
-    world.warehouse(1, backordered("1001", "mug", 20))
-    world.warehouse(1, backordered("1001", "hat", 4))
+    world.warehouse(1, backordered("1001", "mug", 23))
+    world.warehouse(1, backordered("1001", "hat", 7))
     expect gift_story(bo).is_empty()
-    expect gift_story(bob) == ["Your gift is brought forward from Fri 5 Mar to Thu 4 Mar."]
+    expect gift_story(bob) == ["Your gift is brought forward from Fri 8 Jan to Thu 7 Jan."]
     expect bo.get("/order").status() == 403 and bo.get("/order/updates").status() == 403
   })
 }
@@ -71,13 +71,13 @@ test "a cancellation is only news when it leaves nothing to wait for" {
 
 test "two gifts that make the same journey read the same, whatever they hold or cost" {
   with_server(() => {
-    ring = gift_line("ring", 1, "cy").replace("1250", "99000")
+    ring = OrderLine { ..gift_line("ring", 1, "cy"), unit_price_cents: 99_000 }
     _ = post_order("1001", [gift_line("mug", 3, "bo"), gift_line("lamp", 2, "bo")])
     _ = post_order("1002", [ring])
     (bo, cy) = (recipient_of("1001", "bo"), recipient_of("1002", "cy"))
     var world = partners()
     world.warehouse(1, packed("A", [("1001", "mug", 3), ("1001", "lamp", 2), ("1002", "ring", 1)]))
-    for hour, event in [scanned("A"), delayed("A", 9), delayed("A", 8), delivered("A")] {
+    for hour, event in [scanned("A"), delayed("A", 12), delayed("A", 11), delivered("A")] {
       world.carrier(2 + hour, event + ",'note':'It rattles'")
       for path in ["/gift", "/gift/updates"] {
         expect bo.get(path).body == cy.get(path).body and not bo.get(path).contains("rattles")
@@ -92,12 +92,12 @@ test "parts of a gift that trade days at once are news only if they differ in si
   mugs = each(1, 2)
   with_server(() => {
     var world = partners()
-    world.warehouse(1, backordered("1001", "mug", 9))
-    world.warehouse(1, backordered("1001", "lamp", 5))
-    lamp = gift_line("lamp", 1, "bo").replace("03-05", "03-09")
+    world.warehouse(1, backordered("1001", "mug", 12))
+    world.warehouse(1, backordered("1001", "lamp", 8))
+    lamp = OrderLine { ..gift_line("lamp", 1, "bo"), promised: "2027-01-12" }
     _ = post_order("1001", [gift_line("mug", mugs, "bo"), lamp])
     expect gift_story(recipient_of("1001", "bo")).join(" ")
-      == if mugs == 1 { "" } else { "Part of your gift is delayed from Fri 5 Mar to Tue 9 Mar." }
+      == if mugs == 1 { "" } else { "Part of your gift is delayed from Fri 8 Jan to Tue 12 Jan." }
   })
 }
 
@@ -105,9 +105,9 @@ test "a gift's buyer is told why it's delayed, and its recipient isn't" {
   with_server(() => {
     _ = post_order("1001", [gift_line("mug", 1, "bo")])
     var world = partners()
-    world.warehouse(1, noted(backordered("1001", "mug", 8), "Blue mugs are sold out"))
-    world.warehouse(2, packed("A", [("1001", "mug", 1)], day: 8))
-    world.carrier(3, noted(delayed("A", 9), "Duty is owed on a $12.50 mug"))
+    world.warehouse(1, noted(backordered("1001", "mug", 11), "Blue mugs are sold out"))
+    world.warehouse(2, packed("A", [("1001", "mug", 1)], day: 11))
+    world.carrier(3, noted(delayed("A", 12), "Duty is owed on a $12.50 mug"))
 
     updates = buyer_of("1001").get("/order/updates")
     expect updates.text_at("updates.0.reason") == "Blue mugs are sold out"

@@ -85,10 +85,10 @@ test "a replacement goes on with its own parcel when the lost one turns up" {
 test "a lost mug that turned up isn't sent again, though its order is placed after all that" {
   with_server(() => {
     var world = partners()
-    world.warehouse(1, packed("A", mugs(1)))
-    world.warehouse(2, lost("A", mugs(1)))
+    world.warehouse(1, packed("A", mugs(1), day: 15))
+    world.warehouse(2, lost("A", mugs(1), day: 15))
     world.carrier(3, delivered("A"))
-    world.warehouse(4, packed("B", mugs(1)))
+    world.warehouse(4, packed("B", mugs(1), day: 15))
     cast = order_mugs(1)
     expect story(cast.buyer) == ["Mug: delivered."]
     expect cast.traced() == ["1 delivered in A", "1 held for B"]
@@ -227,11 +227,11 @@ test "a found mug's late packing doesn't give it to a replacement, whenever the 
   with_server(() => {
     if is_placed_first { _ = order_mugs(1) }
     var world = partners()
-    world.warehouse(1, packed("A", mugs(1)))
-    world.warehouse(2, lost("A", mugs(1)))
+    world.warehouse(1, packed("A", mugs(1), day: 15))
+    world.warehouse(2, lost("A", mugs(1), day: 15))
     world.carrier(4, delivered("A"))
-    world.warehouse(5, packed("B", mugs(1)))
-    world.warehouse(3, packed("A", mugs(1)))
+    world.warehouse(5, packed("B", mugs(1), day: 15))
+    world.warehouse(3, packed("A", mugs(1), day: 15))
     if not is_placed_first { _ = order_mugs(1) }
 
     item = worker("agent", "sam").get("/orders/1001")
@@ -257,12 +257,12 @@ test "a found mug is delivered, once, though its first packing is posted last" {
 test "an order that's placed late gives a packing from after the delivery no found mug's place" {
   with_server(() => {
     var world = partners()
-    world.warehouse(1, packed("A", mugs(1)))
-    world.warehouse(2, lost("A", mugs(1)))
-    world.warehouse(3, packed("A", mugs(1)))
+    world.warehouse(1, packed("A", mugs(1), day: 15))
+    world.warehouse(2, lost("A", mugs(1), day: 15))
+    world.warehouse(3, packed("A", mugs(1), day: 15))
     world.carrier(4, delivered("A"))
-    world.warehouse(5, packed("B", mugs(1)))
-    world.warehouse(6, packed("A", mugs(1)))
+    world.warehouse(5, packed("B", mugs(1), day: 15))
+    world.warehouse(6, packed("A", mugs(1), day: 15))
     expect order_mugs(2).traced() == ["1 delivered in A", "1 waiting in B", "1 held for A"]
   })
 }

@@ -1,6 +1,6 @@
 // Helpers for the tests that run the real server on a simulated network, disk and clock. Each scene
-// starts on Monday 1 March 2027, just after 09:00 UTC.
-import json
+// starts on Monday 1 March 2027, just after 09:00 UTC, and tells of that January.
+import json { Json }
 import server/scenarios { Reply, TestClient, as_user }
 import ./main
 import ./units { Due }
@@ -18,18 +18,26 @@ pub fn shop() -> TestClient {
 // Turns single quotes into double ones, so that JSON can be written with holes in it.
 pub fn quoted(text: Str) -> Text { text.replace("'", `"`) }
 
-// A line of an order, which is promised for Friday 5 March.
-pub fn line(item: Str, quantity: Int) -> Text {
-  quoted("\{'item':'{item}','name':'Blue {item}','quantity':{quantity},")
-    + quoted("'unit_price_cents':1250,'promised':'2027-03-05'}")
+// It's kept apart from the server's own type, so that a renamed field would be noticed.
+pub data OrderLine is Json {
+  item: Text,
+  name: Text,
+  quantity: Int = 1,
+  unit_price_cents: Int = 1250,
+  promised: Text = "2027-01-08",  // a Friday
+  gift_for: Text? = none,
 }
 
-pub fn post_order(id: Str, lines: [Text]) -> Reply {
-  shop().post("/orders", quoted("\{'id':'{id}','items':[{lines.join(",")}]}"))
+pub fn line(item: Str, quantity: Int) -> OrderLine {
+  OrderLine { item, name: "Blue {item}", quantity }
 }
 
-pub fn gift_line(item: Str, quantity: Int, gift_for: Str) -> Text {
-  line(item, quantity).replace("}", quoted(",'gift_for':'{gift_for}'}"))
+pub fn gift_line(item: Str, quantity: Int, gift_for: Str) -> OrderLine {
+  OrderLine { ..line(item, quantity), gift_for }
+}
+
+pub fn post_order(id: Str, lines: List<OrderLine>) -> Reply {
+  shop().post("/orders", json.object().put("id", id).put("items", lines).finish())
 }
 
 // Has the shop issue a key, and returns a client that holds it.
@@ -55,7 +63,7 @@ pub fn worker(role: Str, name: Str) -> TestClient {
 pub fn say(sender: TestClient, id: Str, hour: Int, event: Str) -> Reply {
   sender.post(
     "/messages",
-    quoted("\{'id':'{id}','at':'2027-02-28T{hour.zero_pad(2)}:00:00Z',{event}}"),
+    quoted("\{'id':'{id}','at':'2027-01-03T{hour.zero_pad(2)}:00:00Z',{event}}"),
   )
 }
 
@@ -82,22 +90,23 @@ fn contents(shares: Shares) -> Text {
   "'contents':[{lines.join(",")}]"
 }
 
-// Every `day` is in March 2027.
-fn expected(day: Int) -> Text { "'expected':'2027-03-{day.zero_pad(2)}'" }
+// Every `day` is in January 2027.
+fn date(day: Int) -> Text { "2027-01-{day.zero_pad(2)}" }
+fn expected(day: Int) -> Text { "'expected':'{date(day)}'" }
 
-pub fn packed(tracking: Str, shares: Shares, day: Int = 5) -> Text {
+pub fn packed(tracking: Str, shares: Shares, day: Int = 8) -> Text {
   "'type':'packed','parcel':{parcel(tracking)},{contents(shares)},{expected(day)}"
 }
 
-pub fn repacked(from: Str, to: Str, shares: Shares, day: Int = 5) -> Text {
+pub fn repacked(from: Str, to: Str, shares: Shares, day: Int = 8) -> Text {
   "'type':'repacked','from':{parcel(from)},'to':{parcel(to)},{contents(shares)},{expected(day)}"
 }
 
-pub fn unpacked(from: Str, shares: Shares, day: Int = 5) -> Text {
+pub fn unpacked(from: Str, shares: Shares, day: Int = 8) -> Text {
   "'type':'unpacked','from':{parcel(from)},{contents(shares)},{expected(day)}"
 }
 
-pub fn lost(from: Str, shares: Shares, day: Int = 5) -> Text {
+pub fn lost(from: Str, shares: Shares, day: Int = 8) -> Text {
   "'type':'lost','from':{parcel(from)},{contents(shares)},{expected(day)}"
 }
 
@@ -109,8 +118,10 @@ pub fn scanned(tracking: Str, day: Int? = none) -> Text {
   "'type':'scanned','parcel':{parcel(tracking)}" + (day.map(it => ",{expected(it)}") else "")
 }
 
-pub fn delayed(tracking: Str, day: Int) -> Text {
-  "'type':'delayed','parcel':{parcel(tracking)},{expected(day)}"
+pub fn delayed(tracking: Str, day: Int) -> Text { delayed_to(tracking, date(day)) }
+
+pub fn delayed_to(tracking: Str, any_date: Str) -> Text {
+  "'type':'delayed','parcel':{parcel(tracking)},'expected':'{any_date}'"
 }
 
 pub fn delivered(tracking: Str) -> Text { "'type':'delivered','parcel':{parcel(tracking)}" }

@@ -80,13 +80,13 @@ test "a real delivery makes up for a disputed one, though it's in another parcel
     world.carrier(5, delivered("A"))
     world.warehouse(2, repacked("A", "C", [("1001", "mug", 1)]))
     world.carrier(6, delivered("B"))
-    expect counts(ann) == [1, 0, 1, 0] and days(ann) == [(5, 1)]
+    expect counts(ann) == [1, 0, 1, 0] and days(ann) == [(8, 1)]
 
-    world.carrier(7, delayed("C", 9))
+    world.carrier(7, delayed("C", 12))
     world.carrier(8, delivered("C"))
     expect story(bo, "/gift/updates") == [
       "Part of your gift has arrived.",
-      "Part of your gift is delayed from Fri 5 Mar to Tue 9 Mar.",
+      "Part of your gift is delayed from Fri 8 Jan to Tue 12 Jan.",
       "Your gift has arrived, and there's no more to wait for.",
     ]
   })
