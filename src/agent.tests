@@ -1,7 +1,7 @@
 import server/scenarios { TestClient }
+import ./drafts { backordered, canceled, delayed, delivered, jan, noted, packed, repacked, scanned }
 import ./scenes {
-  backordered, buyer_of, canceled, counts, delayed, delivered, gift_line, line, packed, partners,
-  post_order, repacked, say, scanned, shop, with_server, worker,
+  buyer_of, counts, gift_line, line, partners, post_order, say, shop, with_server, worker,
 }
 
 with scenarios
@@ -14,15 +14,15 @@ fn numbers(agent: TestClient, path: Str) -> List<Int> {
 test "an agent sees every message about an order's parcels, even those that were no news" {
   with_server(() => {
     sam = worker("agent", "sam")
-    var world = partners()
-    world.carrier(3, scanned("A") + ",'note':'Leeds hub'")        // 1
-    _ = post_order("1001", [gift_line("mug", 2, "bo")])           // 2
-    _ = post_order("1002", [line("mug", 1)])                      // 3
-    world.warehouse(1, packed("A", [("1001", "mug", 2)]))         // 4
-    world.warehouse(1, packed("Z", [("1002", "mug", 1)]))         // 5
-    world.warehouse(4, repacked("A", "B", [("1001", "mug", 1)]))  // 6
-    world.carrier(2, delayed("B", 12))                            // 7
-    world.carrier(5, delivered("Z"))                              // 8
+    world = partners()
+    world.tell(jan(3, 3), noted(scanned("A"), "Leeds hub"))          // 1
+    _ = post_order("1001", [gift_line("mug", 2, "bo")])              // 2
+    _ = post_order("1002", [line("mug", 1)])                         // 3
+    world.tell(jan(3, 1), packed("A", [("1001", "mug", 2)]))         // 4
+    world.tell(jan(3, 1), packed("Z", [("1002", "mug", 1)]))         // 5
+    world.tell(jan(3, 4), repacked("A", "B", [("1001", "mug", 1)]))  // 6
+    world.tell(jan(3, 2), delayed("B", 12))                          // 7
+    world.tell(jan(3, 5), delivered("Z"))                            // 8
     expect numbers(sam, "/orders/1001/trail") == [1, 2, 4, 6, 7]
     expect numbers(sam, "/orders/1001/trail?after=1&limit=3") == [2, 4, 6]
     expect numbers(sam, "/parcels/swift/A/trail") == [1, 4, 6]
@@ -42,11 +42,11 @@ test "an agent sees what couldn't be traced" {
   with_server(() => {
     sam = worker("agent", "sam")
     _ = post_order("1001", [line("mug", 2)])
-    var world = partners()
-    _ = say(shop(), "c1", 2, canceled("1001", "mug", 1))
-    world.warehouse(1, packed("A", [("1001", "mug", 2), ("1001", "cup", 1), ("1O01", "hat", 1)]))
-    world.warehouse(1, backordered("1001", "jug", 12))
-    world.carrier(3, delivered("A"))
+    world = partners()
+    _ = say(shop(), "c1", jan(3, 2), canceled("1001", "mug", 1))
+    world.tell(jan(3, 1), packed("A", [("1001", "mug", 2), ("1001", "cup", 1), ("1O01", "hat", 1)]))
+    world.tell(jan(3, 1), backordered("1001", "jug", 12))
+    world.tell(jan(3, 3), delivered("A"))
     expect counts(buyer_of("1001")) == [0, 0, 1, 1]
 
     order = sam.get("/orders/1001")
@@ -64,17 +64,17 @@ test "a repacking that comes after the delivery leaves it standing, but disputed
     sam = worker("agent", "sam")
     _ = post_order("1001", [line("mug", 2)])
     ann = buyer_of("1001")
-    var world = partners()
-    world.warehouse(1, packed("A", [("1001", "mug", 2)]))
-    world.carrier(5, delivered("A"))
-    world.warehouse(2, repacked("A", "B", [("1001", "mug", 1)], day: 12))
-    world.carrier(6, scanned("B"))
+    world = partners()
+    world.tell(jan(3, 1), packed("A", [("1001", "mug", 2)]))
+    world.tell(jan(3, 5), delivered("A"))
+    world.tell(jan(3, 2), repacked("A", "B", [("1001", "mug", 1)], day: 12))
+    world.tell(jan(3, 6), scanned("B"))
     expect counts(ann) == [0, 0, 2, 0]
 
     order = sam.get("/orders/1001")
     expect order.text_at("items.0.lots.0.parcel.tracking") == "B"
     expect [0, 1].map(n => order.json_at("items.0.lots.{n}.is_disputed")) == ["true", "false"]
-    world.carrier(9, delivered("B"))
+    world.tell(jan(3, 9), delivered("B"))
     expect sam.get("/orders/1001").json_at("items.0.lots.0.is_disputed") == "false"
     expect counts(ann) == [0, 0, 2, 0] and ann.get("/order/updates").int_at("updates.size") == 1
   })
@@ -85,13 +85,13 @@ test "an agent sees which of an order's readers have a notice" {
     sam = worker("agent", "sam")
     lines = [gift_line("mug", 1, "cy"), gift_line("hat", 1, "al"), gift_line("pen", 1, "bo")]
     for order in ["1", "10"] { _ = post_order(order, lines) }
-    var world = partners()
-    world.warehouse(1, backordered("10", "hat", 12))
+    world = partners()
+    world.tell(jan(3, 1), backordered("10", "hat", 12))
     expect sam.get("/orders/1").json_at("unsent") == "[]"
 
-    world.warehouse(1, packed("A", [("1", "mug", 1), ("1", "pen", 1)]))
-    world.carrier(2, scanned("A"))
-    world.warehouse(3, backordered("1", "hat", 12))
+    world.tell(jan(3, 1), packed("A", [("1", "mug", 1), ("1", "pen", 1)]))
+    world.tell(jan(3, 2), scanned("A"))
+    world.tell(jan(3, 3), backordered("1", "hat", 12))
     expect sam.get("/orders/1").json_at("unsent") == `["buyer:1","recipient:1:bo","recipient:1:cy"]`
   })
 }

@@ -1,22 +1,23 @@
 import server/scenarios
-import ./scenes {
-  backordered, buyer_of, canceled, delayed, delayed_to, delivered, line, noted, packed, partners,
-  post_order, repacked, say, scanned, shop, story, unpacked, with_server,
+import ./drafts {
+  backordered, canceled, delayed, delayed_to, delivered, jan, noted, packed, repacked, scanned,
+  unpacked,
 }
+import ./scenes { buyer_of, line, partners, post_order, say, shop, story, with_server }
 
 with scenarios
 
 test "a buyer gets one story, by item" {
   with_server(() => {
     _ = post_order("1001", [line("mug", 3), line("lamp", 1)])
-    var world = partners()
-    world.warehouse(1, packed("A", [("1001", "mug", 2), ("1001", "lamp", 1)]))
-    world.carrier(2, scanned("A"))
-    world.carrier(3, scanned("A"))
-    world.warehouse(4, backordered("1001", "mug", 25))
-    world.warehouse(5, unpacked("A", [("1001", "lamp", 1)], day: 7))
-    _ = say(shop(), "c1", 6, canceled("1001", "mug", 1))
-    world.carrier(7, delivered("A"))
+    world = partners()
+    world.tell(jan(3, 1), packed("A", [("1001", "mug", 2), ("1001", "lamp", 1)]))
+    world.tell(jan(3, 2), scanned("A"))
+    world.tell(jan(3, 3), scanned("A"))
+    world.tell(jan(3, 4), backordered("1001", "mug", 25))
+    world.tell(jan(3, 5), unpacked("A", [("1001", "lamp", 1)], day: 7))
+    _ = say(shop(), "c1", jan(3, 6), canceled("1001", "mug", 1))
+    world.tell(jan(3, 7), delivered("A"))
     expect story(buyer_of("1001")) == [
       "Blue mug (2 of 3): shipped.",
       "Blue lamp: shipped.",
@@ -34,14 +35,14 @@ test "a delay is announced only when one of the buyer's days changes" {
     _ = post_order("1001", [line("mug", 1)])
     _ = post_order("1002", [line("mug", 1)])
     (ann, bo) = (buyer_of("1001"), buyer_of("1002"))
-    var world = partners()
-    world.warehouse(1, packed("A", [("1001", "mug", 1), ("1002", "mug", 1)]))
-    world.carrier(3, delayed("A", 8))   // It's still the same day.
-    world.carrier(2, delayed("A", 12))  // This one is out of date.
-    world.warehouse(4, repacked("A", "B", [("1001", "mug", 1)]))
-    world.warehouse(4, backordered("1001", "mug", 23))  // None of hers are unpacked.
-    world.carrier(5, delayed("A", 11))                  // Hers has left that parcel.
-    world.warehouse(6, delayed("A", 11))                // He has been told.
+    world = partners()
+    world.tell(jan(3, 1), packed("A", [("1001", "mug", 1), ("1002", "mug", 1)]))
+    world.tell(jan(3, 3), delayed("A", 8))   // It's still the same day.
+    world.tell(jan(3, 2), delayed("A", 12))  // This one is out of date.
+    world.tell(jan(3, 4), repacked("A", "B", [("1001", "mug", 1)]))
+    world.tell(jan(3, 4), backordered("1001", "mug", 23))  // None of hers are unpacked.
+    world.tell(jan(3, 5), delayed("A", 11))  // Hers has left that parcel.
+    expect say(world.depot, "x", jan(3, 6), delayed("A", 11)).status() == 201  // He has been told.
     expect story(ann).is_empty()
     expect story(bo) == ["Blue mug: delayed from Fri 8 Jan to Mon 11 Jan."]
   })
@@ -50,12 +51,12 @@ test "a delay is announced only when one of the buyer's days changes" {
 test "a buyer isn't told of a delay to something that has since arrived" {
   with_server(() => {
     _ = post_order("1001", [line("mug", 1)])
-    var world = partners()
-    world.carrier(5, delivered("B"))
-    world.carrier(4, delayed("B", 15))
-    world.warehouse(2, repacked("A", "B", [("1001", "mug", 1)], day: 12))
-    world.warehouse(1, packed("A", [("1001", "mug", 1)], day: 10))
-    world.carrier(6, delayed("B", 17))
+    world = partners()
+    world.tell(jan(3, 5), delivered("B"))
+    world.tell(jan(3, 4), delayed("B", 15))
+    world.tell(jan(3, 2), repacked("A", "B", [("1001", "mug", 1)], day: 12))
+    world.tell(jan(3, 1), packed("A", [("1001", "mug", 1)], day: 10))
+    world.tell(jan(3, 6), delayed("B", 17))
     expect story(buyer_of("1001")) == ["Blue mug: delivered."]
   })
 }
@@ -65,9 +66,9 @@ test "a buyer can ask for just the updates after the last one they saw" {
     _ = post_order("1001", [line("mug", 1)])
     _ = post_order("1002", [line("mug", 1)])
     ann = buyer_of("1001")
-    var world = partners()
-    world.warehouse(1, packed("A", [("1001", "mug", 1), ("1002", "mug", 1)], day: 9))
-    world.carrier(2, scanned("A", day: 11))
+    world = partners()
+    world.tell(jan(3, 1), packed("A", [("1001", "mug", 1), ("1002", "mug", 1)], day: 9))
+    world.tell(jan(3, 2), scanned("A", day: 11))
     page = ann.get("/order/updates?after=2&limit=1")
     expect page.int_at("updates.size") == 1 and page.int_at("updates.0.number") == 3
     expect ["item", "type", "was", "now"].map(field => page.text_at("updates.0.{field}"))
@@ -81,12 +82,12 @@ test "a buyer can ask for just the updates after the last one they saw" {
 test "a buyer whom a message delays is given its note, word for word" {
   with_server(() => {
     _ = post_order("1001", [line("mug", 1)])
-    var world = partners()
-    world.warehouse(1, packed("A", [("1001", "mug", 1)]))
+    world = partners()
+    world.tell(jan(3, 1), packed("A", [("1001", "mug", 1)]))
     note = ` Snow & <ice> on the "Flüela" `
-    world.warehouse(3, noted(delayed("A", 11), note))
-    world.carrier(2, noted(delayed("A", 12), "Out of date"))
-    world.carrier(4, noted(delayed_to("A", "2099-01-12"), "Impossible"))
+    expect say(world.depot, "x", jan(3, 3), noted(delayed("A", 11), note)).status() == 201
+    world.tell(jan(3, 2), noted(delayed("A", 12), "Out of date"))
+    world.tell(jan(3, 4), noted(delayed_to("A", "2099-01-12"), "Impossible"))
     ann = buyer_of("1001")
     expect story(ann) == ["Blue mug: delayed from Fri 8 Jan to Mon 11 Jan."]
     expect ann.get("/order/updates").text_at("updates.0.reason") == note

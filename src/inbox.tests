@@ -1,5 +1,6 @@
 import server/scenarios { anonymous, kill, start }
-import ./scenes { buyer_of, canceled, counts, line, post_order, quoted, say, shop, with_server }
+import ./drafts { Draft, canceled, jan }
+import ./scenes { buyer_of, counts, line, post_order, say, shop, with_server }
 
 with scenarios
 
@@ -35,20 +36,19 @@ test "a cancellation counts once, however often it's sent" {
   with_server(() => {
     _ = post_order("1001", [line("mug", 3)])
     ann = buyer_of("1001")
-    expect say(shop(), "c1", 1, canceled("1001", "mug", 1)).status() == 201
-    expect say(shop(), "c1", 1, canceled("1001", "mug", 1)).status() == 200
-    expect say(shop(), "c1", 1, canceled("1001", "mug", 2)).text_at("error") == "id_reused"
+    expect say(shop(), "c1", jan(3, 1), canceled("1001", "mug", 1)).status() == 201
+    expect say(shop(), "c1", jan(3, 1), canceled("1001", "mug", 1)).status() == 200
+    expect say(shop(), "c1", jan(3, 1), canceled("1001", "mug", 2)).text_at("error") == "id_reused"
     expect counts(ann) == [2, 0, 0, 1]
     expect ann.get("/order").json_at("items.0.expected") == `[{"day":"2027-01-08","quantity":2}]`
-    expect say(ann, "c2", 1, canceled("1001", "mug", 1)).status() == 403
+    expect say(ann, "c2", jan(3, 1), canceled("1001", "mug", 1)).status() == 403
   })
 }
 
 test "a repeat is known after a crash, however precisely it gives its time" {
   with_server(() => {
     _ = post_order("1001", [line("mug", 3)])
-    body =
-      quoted("\{'id':'c1','at':'2027-03-01T09:00:00.123456789+01:00',{canceled("1001", "mug", 1)}}")
+    body = canceled("1001", "mug", 1).body("c1", "2027-03-01T09:00:00.123456789+01:00")
     expect shop().post("/messages", body).status() == 201
     kill()
     start([])
@@ -59,11 +59,14 @@ test "a repeat is known after a crash, however precisely it gives its time" {
 test "a cancellation that can't be met changes nothing, and doesn't use up its id" {
   with_server(() => {
     _ = post_order("1001", [line("mug", 3)])
-    expect say(shop(), "c1", 1, canceled("1001", "mug", 4)).text_at("error") == "too_few_unpacked"
-    expect say(shop(), "c1", 1, canceled("1001", "cup", 1)).status() == 404
-    expect say(shop(), "c1", 1, canceled("1002", "mug", 1)).status() == 404
-    expect say(shop(), "c1", 1, canceled("1001", "mug", 1) + ",'extra':1").status() == 400
+    expect say(shop(), "c1", jan(3, 1), canceled("1001", "mug", 4)).text_at("error")
+      == "too_few_unpacked"
+    expect say(shop(), "c1", jan(3, 1), canceled("1001", "cup", 1)).status() == 404
+    expect say(shop(), "c1", jan(3, 1), canceled("1002", "mug", 1)).status() == 404
+    valid = canceled("1001", "mug", 1)
+    unknown_field = Draft { ..valid, fields: "{valid.fields},'extra':1" }
+    expect say(shop(), "c1", jan(3, 1), unknown_field).status() == 400
     expect counts(buyer_of("1001")) == [3, 0, 0, 0]
-    expect say(shop(), "c1", 1, canceled("1001", "mug", 3)).status() == 201
+    expect say(shop(), "c1", jan(3, 1), canceled("1001", "mug", 3)).status() == 201
   })
 }

@@ -1,9 +1,11 @@
 import server/scenarios
+import ./drafts {
+  Shares, backordered, canceled, delayed, delayed_to, delivered, jan, lost, packed, repacked,
+  scanned, unpacked,
+}
 import ./january { mugs, order_mugs }
 import ./scenes {
-  Shares, backordered, buyer_of, canceled, counts, days, delayed, delayed_to, delivered, line, lost,
-  packed, partners, post_order, quoted, repacked, say, scanned, shop, story, unpacked, with_server,
-  worker,
+  buyer_of, counts, days, line, partners, post_order, say, shop, story, with_server, worker,
 }
 
 with scenarios
@@ -13,15 +15,15 @@ test "one order ships in three parcels, and one of them carries part of another 
     _ = post_order("1001", [line("mug", 3), line("lamp", 1)])
     _ = post_order("1002", [line("mug", 2)])
     (ann, bo) = (buyer_of("1001"), buyer_of("1002"))
-    var world = partners()
-    world.warehouse(1, packed("A", [("1001", "mug", 1), ("1002", "mug", 1)]))
-    world.warehouse(1, packed("B", [("1001", "mug", 2)], day: 11))
-    world.warehouse(1, packed("C", [("1001", "lamp", 1)]))
+    world = partners()
+    world.tell(jan(3, 1), packed("A", [("1001", "mug", 1), ("1002", "mug", 1)]))
+    world.tell(jan(3, 1), packed("B", [("1001", "mug", 2)], day: 11))
+    world.tell(jan(3, 1), packed("C", [("1001", "lamp", 1)]))
     expect counts(ann) == [3, 0, 0, 0] and days(ann) == [(8, 1), (11, 2)]
 
-    world.carrier(2, scanned("A"))
-    world.carrier(2, scanned("B", day: 10))
-    world.carrier(3, delivered("A"))
+    world.tell(jan(3, 2), scanned("A"))
+    world.tell(jan(3, 2), scanned("B", day: 10))
+    world.tell(jan(3, 3), delivered("A"))
     expect counts(ann) == [0, 2, 1, 0] and days(ann) == [(10, 2)]
     expect counts(ann, item: 1) == [1, 0, 0, 0]
     expect counts(bo) == [1, 0, 1, 0]
@@ -32,12 +34,12 @@ test "no scan or delay moves a delivered item back, whatever time it gives" {
   with_server(() => {
     _ = post_order("1001", [line("mug", 1)])
     ann = buyer_of("1001")
-    var world = partners()
-    world.warehouse(1, packed("A", [("1001", "mug", 1)]))
-    world.carrier(5, delivered("A"))
-    world.carrier(3, scanned("A", day: 12))
-    world.carrier(7, scanned("A"))
-    world.carrier(8, delayed("A", 15))
+    world = partners()
+    world.tell(jan(3, 1), packed("A", [("1001", "mug", 1)]))
+    world.tell(jan(3, 5), delivered("A"))
+    world.tell(jan(3, 3), scanned("A", day: 12))
+    world.tell(jan(3, 7), scanned("A"))
+    world.tell(jan(3, 8), delayed("A", 15))
     expect counts(ann) == [0, 0, 1, 0] and days(ann).is_empty()
   })
 }
@@ -46,11 +48,11 @@ test "a carrier's messages count when the packing comes after them" {
   with_server(() => {
     _ = post_order("1001", [line("mug", 2)])
     ann = buyer_of("1001")
-    var world = partners()
-    world.carrier(5, delivered("A"))
-    world.carrier(4, scanned("B", day: 12))
-    world.warehouse(1, packed("A", [("1001", "mug", 1)]))
-    world.warehouse(1, packed("B", [("1001", "mug", 1)]))
+    world = partners()
+    world.tell(jan(3, 5), delivered("A"))
+    world.tell(jan(3, 4), scanned("B", day: 12))
+    world.tell(jan(3, 1), packed("A", [("1001", "mug", 1)]))
+    world.tell(jan(3, 1), packed("B", [("1001", "mug", 1)]))
     expect counts(ann) == [0, 1, 1, 0] and days(ann) == [(12, 1)]
   })
 }
@@ -72,7 +74,7 @@ test "each sender speaks only for its own part" {
       (canceled("1001", "mug", 1), "shop"),
     ] {
       for sender in [world.depot, world.swift, rival, agent, shop()] {
-        is_refused = say(sender, "m", 1, event).status() == 403
+        is_refused = say(sender, "m", jan(3, 1), event).status() == 403
         expect is_refused == not allowed.contains(sender.name)
       }
     }
@@ -87,7 +89,7 @@ test "a message from the future is refused, beyond an hour for a fast clock" {
       ("2027-03-01T10:05", 400),
       ("2027-03-01T09:55", 201),
     ] {
-      body = quoted("\{'id':'m','at':'{at}:00Z',{delayed_to("A", "2027-03-09")}}")
+      body = delayed_to("A", "2027-03-09").body("m", "{at}:00Z")
       expect swift.post("/messages", body).status() == status
     }
   })
@@ -97,11 +99,8 @@ test "a tracking number that's used again doesn't deliver a new order" {
   with_server(() => {
     _ = post_order("1001", [line("mug", 1)])
     world = partners()
-    _ = world.swift.post(
-      "/messages",
-      quoted("\{'id':'m','at':'2026-09-01T00:00:00Z',{delivered("A")}}"),
-    )
-    reply = say(world.depot, "m", 1, packed("A", [("1001", "mug", 1)]))
+    _ = world.swift.post("/messages", delivered("A").body("m", "2026-09-01T00:00:00Z"))
+    reply = say(world.depot, "m", jan(3, 1), packed("A", [("1001", "mug", 1)]))
     expect reply.text_at("error") == "already_delivered"
     expect counts(buyer_of("1001")) == [1, 0, 0, 0]
   })
@@ -111,19 +110,19 @@ test "an old delivery that's posted late doesn't deliver what was packed since" 
   with_server(() => {
     for order in ["1001", "1002"] { _ = post_order(order, [line("mug", 1)]) }
     (ann, bo) = (buyer_of("1001"), buyer_of("1002"))
-    var world = partners()
-    world.warehouse(1, packed("A", [("1002", "mug", 1)]))
+    world = partners()
+    world.tell(jan(3, 1), packed("A", [("1002", "mug", 1)]))
     for (sender, event) in [
       (copy world.depot, packed("A", [("1001", "mug", 1)])),
       (copy world.swift, delivered("A")),
     ] {
-      body = quoted("\{'id':'old','at':'2026-12-07T00:00:00Z',{event}}")
+      body = event.body("old", "2026-12-07T00:00:00Z")
       expect sender.post("/messages", body).status() == 201
     }
 
     expect counts(ann) == [0, 0, 1, 0] and counts(bo) == [1, 0, 0, 0]
-    world.carrier(2, scanned("A"))
-    world.carrier(3, delivered("A"))
+    world.tell(jan(3, 2), scanned("A"))
+    world.tell(jan(3, 3), delivered("A"))
     expect story(bo) == ["Blue mug: shipped.", "Blue mug: delivered."]
   })
 }
@@ -132,14 +131,15 @@ test "repacked units follow their new parcel, and leave the others behind" {
   with_server(() => {
     _ = post_order("1001", [line("mug", 3)])
     ann = buyer_of("1001")
-    var world = partners()
-    world.warehouse(1, packed("A", [("1001", "mug", 3)]))
-    world.warehouse(2, repacked("A", "B", [("1001", "mug", 1)], day: 11))
-    world.carrier(3, delivered("A"))
+    world = partners()
+    world.tell(jan(3, 1), packed("A", [("1001", "mug", 3)]))
+    world.tell(jan(3, 2), repacked("A", "B", [("1001", "mug", 1)], day: 11))
+    world.tell(jan(3, 3), delivered("A"))
     expect counts(ann) == [1, 0, 2, 0] and days(ann) == [(11, 1)]
-    world.carrier(4, delivered("B"))
+    world.tell(jan(3, 4), delivered("B"))
     expect counts(ann) == [0, 0, 3, 0]
-    expect say(world.depot, "x", 5, repacked("C", "C", [("1001", "mug", 1)])).status() == 400
+    expect say(world.depot, "x", jan(3, 5), repacked("C", "C", [("1001", "mug", 1)])).status()
+      == 400
   })
 }
 
@@ -149,12 +149,12 @@ test "packed units can be canceled once they're unpacked or lost" {
   with_server(() => {
     _ = post_order("1001", [line("mug", 2)])
     ann = buyer_of("1001")
-    var world = partners()
-    world.warehouse(1, packed("A", [("1001", "mug", 2)]))
-    world.carrier(2, scanned("A"))
-    expect say(shop(), "c1", 3, canceled("1001", "mug", 1)).status() == 409
-    world.warehouse(4, write_off)
-    expect say(shop(), "c1", 5, canceled("1001", "mug", 1)).status() == 201
+    world = partners()
+    world.tell(jan(3, 1), packed("A", [("1001", "mug", 2)]))
+    world.tell(jan(3, 2), scanned("A"))
+    expect say(shop(), "c1", jan(3, 3), canceled("1001", "mug", 1)).status() == 409
+    world.tell(jan(3, 4), write_off)
+    expect say(shop(), "c1", jan(3, 5), canceled("1001", "mug", 1)).status() == 201
     expect counts(ann) == [1, 0, 0, 1] and days(ann) == [(15, 1)]
   })
 }
@@ -162,10 +162,10 @@ test "packed units can be canceled once they're unpacked or lost" {
 test "a backorder moves only the units that aren't packed, and an older one moves none" {
   with_server(() => {
     _ = post_order("1001", [line("mug", 3)])
-    var world = partners()
-    world.warehouse(1, packed("A", [("1001", "mug", 1)]))
-    world.warehouse(3, backordered("1001", "mug", 23))
-    world.warehouse(2, backordered("1001", "mug", 28))
+    world = partners()
+    world.tell(jan(3, 1), packed("A", [("1001", "mug", 1)]))
+    world.tell(jan(3, 3), backordered("1001", "mug", 23))
+    world.tell(jan(3, 2), backordered("1001", "mug", 28))
     expect days(buyer_of("1001")) == [(8, 1), (23, 2)]
   })
 }
@@ -173,17 +173,17 @@ test "a backorder moves only the units that aren't packed, and an older one move
 test "messages that come before their order count once it's placed" {
   with_server(() => {
     _ = post_order("1001", [line("mug", 1)])
-    var world = partners()
-    world.carrier(4, delivered("B"))
-    world.warehouse(2, repacked("A", "B", [("1002", "mug", 1)]))
-    world.warehouse(1, packed("A", [("1001", "mug", 1), ("1002", "mug", 2)]))
-    world.carrier(3, scanned("A", day: 10))
+    world = partners()
+    world.tell(jan(3, 4), delivered("B"))
+    world.tell(jan(3, 2), repacked("A", "B", [("1002", "mug", 1)]))
+    world.tell(jan(3, 1), packed("A", [("1001", "mug", 1), ("1002", "mug", 2)]))
+    world.tell(jan(3, 3), scanned("A", day: 10))
     expect counts(buyer_of("1001")) == [0, 1, 0, 0]
 
     _ = post_order("1002", [line("mug", 3)])
     bo = buyer_of("1002")
     expect counts(bo) == [1, 1, 1, 0] and days(bo) == [(8, 1), (10, 1)]
-    world.carrier(5, delivered("A"))
+    world.tell(jan(3, 5), delivered("A"))
     expect counts(bo) == [1, 0, 2, 0]
   })
 }
@@ -191,11 +191,11 @@ test "messages that come before their order count once it's placed" {
 test "a parcel takes 100 orders, and can still be delivered when it's full" {
   with_server(() => {
     _ = post_order("0", [line("mug", 1)])
-    var world = partners()
-    world.warehouse(1, packed("A", List.filled_by(100, n => ("{n}", "mug", 1))))
-    expect say(world.depot, "x", 1, packed("A", [("100", "mug", 1)])).text_at("error")
+    world = partners()
+    world.tell(jan(3, 1), packed("A", List.filled_by(100, n => ("{n}", "mug", 1))))
+    expect say(world.depot, "x", jan(3, 1), packed("A", [("100", "mug", 1)])).text_at("error")
       == "parcel_full"
-    world.carrier(2, delivered("A"))
+    world.tell(jan(3, 2), delivered("A"))
     expect counts(buyer_of("0")) == [0, 0, 1, 0]
   })
 }
@@ -203,15 +203,15 @@ test "a parcel takes 100 orders, and can still be delivered when it's full" {
 test "an order takes 2,000 lines of moves, and its parcels can still be delivered after that" {
   with_server(() => {
     _ = post_order("1001", List.filled_by(100, n => line("i{n}", 21)))
-    var world = partners()
+    world = partners()
     for box in 0..20 {
-      world.warehouse(1, packed("P{box}", List.filled_by(100, n => ("1001", "i{n}", 1))))
+      world.tell(jan(3, 1), packed("P{box}", List.filled_by(100, n => ("1001", "i{n}", 1))))
     }
 
-    expect say(world.depot, "x", 1, packed("Q", [("1001", "i0", 1)])).text_at("error")
+    expect say(world.depot, "x", jan(3, 1), packed("Q", [("1001", "i0", 1)])).text_at("error")
       == "order_full"
-    world.warehouse(2, backordered("1001", "i0", 12))
-    world.carrier(2, delivered("P0"))
+    world.tell(jan(3, 2), backordered("1001", "i0", 12))
+    world.tell(jan(3, 2), delivered("P0"))
     expect counts(buyer_of("1001")) == [20, 0, 1, 0]
   })
 }
@@ -221,12 +221,12 @@ test "the shop can cancel when a warehouse has used up the order's moves" {
     cast = order_mugs(2_001)
     hundred_lines = packed("A", List.filled(100, ("1001", "mug", 1)), day: 8)
     for n in 0..20 {
-      expect cast.post("p{n}", "02", hundred_lines).status() == 201
+      expect cast.post("p{n}", jan(2), hundred_lines).status() == 201
     }
 
-    reply = cast.post("p20", "02", packed("A", mugs(1), day: 8))
+    reply = cast.post("p20", jan(2), packed("A", mugs(1), day: 8))
     expect reply.status() == 409 and reply.text_at("error") == "order_full"
-    cast.tell("03", canceled("1001", "mug", 1))
+    cast.tell(jan(3), canceled("1001", "mug", 1))
     expect counts(cast.buyer) == [2_000, 0, 0, 1]
   })
 }
@@ -235,11 +235,11 @@ test "a packing that's sent again under another id counts twice" {
   with_server(() => {
     cast = order_mugs(2)
     for id in ["p1", "p2"] {
-      expect cast.post(id, "01", packed("A", mugs(1), day: 8)).status() == 201
+      expect cast.post(id, jan(1), packed("A", mugs(1), day: 8)).status() == 201
     }
 
-    cast.tell("01T01:00:00", scanned("A"))
-    cast.tell("03", delivered("A"))
+    cast.tell(jan(1, 1), scanned("A"))
+    cast.tell(jan(3), delivered("A"))
     expect story(cast.buyer) == ["Mug (2 of 2): shipped.", "Mug (2 of 2): delivered."]
   })
 }

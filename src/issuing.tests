@@ -1,7 +1,6 @@
 import server/scenarios { count_writes_containing, write }
-import ./scenes {
-  backordered, buyer_of, days, gift_line, line, post_order, quoted, say, shop, with_server, worker,
-}
+import ./drafts { backordered, jan }
+import ./scenes { buyer_of, days, gift_line, line, post_order, say, shop, with_server, worker }
 
 with scenarios
 
@@ -51,7 +50,7 @@ test "a message isn't saved if its key is revoked or replaced while it's still a
     _ = post_order("1001", [line("mug", 1)])
     key = shop().post("/keys", `{"role":"warehouse","name":"depot"}`).text_at("key")
     event = backordered("1001", "mug", 12)
-    body = quoted("\{'id':'m','at':'2027-01-03T01:00:00Z',{event}}")
+    body = event.body("m", "2027-01-03T01:00:00Z")
     headers = "POST /messages HTTP/1.1\r\nhost: localhost\r\nauthorization: Bearer {key}\r\n"
       + "content-type: application/json\r\ncontent-length: {body.size}\r\n\r\n"
 
@@ -70,7 +69,7 @@ test "a message isn't saved if its key is revoked or replaced while it's still a
       // Only `check_caller` gives this code, so the request had got past its sign-in.
       expect reply.status() == 401 and reply.text_at("error") == "key_revoked"
       expect days(buyer_of("1001")) == [(8, 1)]
-      expect say(worker("warehouse", "depot"), "m", 1, event).status() == 201
+      expect say(worker("warehouse", "depot"), "m", jan(3, 1), event).status() == 201
     }
   })
 }

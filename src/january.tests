@@ -2,10 +2,8 @@
 // January 2027.
 import json
 import server/scenarios { Reply, TestClient, anonymous }
-import ./scenes {
-  OrderLine, Partners, Shares, buyer_of, packed, partners, post_order, quoted, recipient_of, shop,
-  worker,
-}
+import ./drafts { Draft, Shares, jan, packed }
+import ./scenes { OrderLine, Partners, buyer_of, partners, post_order, recipient_of, worker }
 
 pub data Cast { buyer: TestClient, recipient: TestClient, agent: TestClient, partners: Partners }
 
@@ -31,24 +29,10 @@ fn place(lines: List<OrderLine>) -> Cast {
   }
 }
 
-// `at` is a day and a time, such as "06T09:00:00", or just a day for its midnight.
-pub fn Cast.post(self, id: Str, at: Str, event: Str) -> Reply {
-  sender = match event.split('\'').get(3) else panic("an event begins with its type") {
-    "scanned" | "delayed" | "delivered" => copy @partners.swift
-    "canceled" => shop()
-    else => copy @partners.depot
-  }
+pub fn Cast.post(self, id: Str, at: Moment, draft: Draft) -> Reply { @partners.post(id, at, draft) }
+pub fn Cast.tell(self, at: Moment, draft: Draft) { @partners.tell(at, draft) }
 
-  time = if at.has('T') { "" } else { "T00:00:00" }
-  sender.post("/messages", quoted("\{'id':'{id}','at':'2027-01-{at}{time}Z',{event}}"))
-}
-
-// Posts a message that has to be accepted, and whose id is its time.
-pub fn Cast.tell(self, at: Str, event: Str) {
-  expect @post(at.replace(":", "-"), at, event).status() == 201
-}
-
-pub fn Cast.pack_one(self) { @tell("02", packed("A", mugs(1), day: 8)) }
+pub fn Cast.pack_one(self) { @tell(jan(2), packed("A", mugs(1), day: 8)) }
 
 pub fn Cast.trail(self) -> Reply { @agent.get("/orders/1001/trail") }
 

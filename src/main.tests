@@ -4,9 +4,12 @@ import tasks
 import server/access_test { Customer }
 import server/request_search
 import server/scenarios { TestClient, anonymous }
+import ./drafts {
+  Draft, backordered, canceled, delayed, delivered, jan, lost, noted, packed, quoted, repacked,
+  scanned, unpacked,
+}
 import ./scenes {
-  backordered, unpacked, buyer_of, canceled, counts, delayed, delivered, gift_line, line, lost,
-  packed, partners, post_order, quoted, recipient_of, repacked, say, scanned, shop, story,
+  buyer_of, counts, gift_line, line, partners, post_order, recipient_of, say, shop, story,
   with_server, worker,
 }
 
@@ -15,15 +18,15 @@ with scenarios
 test "each route is only for its own kind of caller" {
   with_server(() => {
     _ = post_order("1001", [gift_line("mug", 1, "bo")])
-    var world = partners()
-    world.warehouse(1, packed("A", [("1001", "mug", 1)]))
+    world = partners()
+    world.tell(jan(3, 1), packed("A", [("1001", "mug", 1)]))
     (ann, bo, sam) = (buyer_of("1001"), recipient_of("1001", "bo"), worker("agent", "sam"))
     callers = [shop(), copy world.depot, copy world.swift, ann, bo, sam]
     for (method, path, body, allowed) in [
       ("POST", "/orders", "\{'id':'1002','items':[{json.encode(line("mug", 1))}]}", "shop"),
       ("POST", "/keys", "\{'role':'agent','name':'al'}", "shop"),
       ("DELETE", "/keys/agent:al", "", "shop"),
-      ("POST", "/messages", "\{'id':'x','at':'2027-03-01T00:00:00Z',{scanned("A")}}", "swift"),
+      ("POST", "/messages", scanned("A").body("x", "2027-03-01T00:00:00Z"), "swift"),
       ("GET", "/outbox", "", "shop"),
       ("POST", "/outbox/sent", "\{'reader':'buyer:1001','version':1}", "shop"),
       ("GET", "/order", "", "buyer-1001"),
@@ -57,7 +60,7 @@ fn set_up_customer(name: Str, mugs: Int) -> Customer {
   _ = worker("warehouse", carrier)
   (depot, swift) = (worker("warehouse", "depot-{name}"), worker("carrier", carrier))
   for hour, (sender, event) in [
-    (depot, packed(a, [(order, item, 3)]) + ",'note':'Fragile, for {name}'"),
+    (depot, noted(packed(a, [(order, item, 3)]), "Fragile, for {name}")),
     (swift, scanned(a, day: 9)),
     (depot, repacked(a, b, [(order, item, 2)], day: 11)),
     (swift, delayed(b, 12)),
@@ -67,7 +70,8 @@ fn set_up_customer(name: Str, mugs: Int) -> Customer {
     (shop(), canceled(order, item, 1)),
     (depot, lost(b, [(order, item, 1)])),
   ] {
-    expect say(sender, "{name}-{hour}", hour, event.replace("swift", swift.name)).status() == 201
+    theirs = Draft { ..event, fields: event.fields.replace("swift", carrier) }
+    expect say(sender, "{name}-{hour}", jan(3, hour), theirs).status() == 201
   }
 
   _ = worker("agent", "spare-{name}")
@@ -110,7 +114,7 @@ test "when a packing and a cancellation want the last unit, only one gets it" {
 
     statuses = simulate(
       only: [],
-      () => tasks.map_index(4, n => say(posts[n].0, "m", 1, posts[n].1).status()),
+      () => tasks.map_index(4, n => say(posts[n].0, "m", jan(3, 1), posts[n].1).status()),
     )
     expect statuses[1] == 201 and statuses[2..].sorted() == [200, 201]
     expect story(buyer_of("1001")) == match statuses[0] {
@@ -124,8 +128,8 @@ test "when a packing and a cancellation want the last unit, only one gets it" {
 test "when a loss and two deliveries are posted at once, the mug is delivered once" {
   with_server(() => {
     _ = post_order("1001", [line("mug", 2)])
-    var world = partners()
-    world.warehouse(1, packed("A", [("1001", "mug", 1)]))
+    world = partners()
+    world.tell(jan(3, 1), packed("A", [("1001", "mug", 1)]))
     posts = [
       (copy world.depot, lost("A", [("1001", "mug", 1)])),
       (copy world.swift, delivered("A")),
@@ -134,7 +138,7 @@ test "when a loss and two deliveries are posted at once, the mug is delivered on
 
     statuses = simulate(
       only: [],
-      () => tasks.map_index(3, n => say(posts[n].0, "x{n}", 2 + n, posts[n].1).status()),
+      () => tasks.map_index(3, n => say(posts[n].0, "x{n}", jan(3, 2 + n), posts[n].1).status()),
     )
     expect statuses == [201, 201, 201]
     ann = buyer_of("1001")
@@ -149,16 +153,17 @@ test "whatever fails, an accepted message is kept, and a retry tells nobody twic
     _ = post_order("1001", [gift_line("mug", 2, "bo")])
     _ = post_order("1002", [line("lamp", 1)])
     (ann, bo, cy) = (buyer_of("1001"), recipient_of("1001", "bo"), buyer_of("1002"))
-    var world = partners()
-    world.warehouse(1, packed("A", [("1001", "mug", 1), ("1002", "lamp", 1)]))
-    world.warehouse(1, packed("B", [("1001", "mug", 1)]))
+    world = partners()
+    world.tell(jan(3, 1), packed("A", [("1001", "mug", 1), ("1002", "lamp", 1)]))
+    world.tell(jan(3, 1), packed("B", [("1001", "mug", 1)]))
     events = [delivered("A"), delayed("B", 12)]
-    replies = simulate(() => tasks.map_index(2, n => say(world.swift, "x{n}", 2, events[n])))
+    replies =
+      simulate(() => tasks.map_index(2, n => say(world.swift, "x{n}", jan(3, 2), events[n])))
 
     // A parcel's orders are saved together or not at all.
     expect counts(ann)[2] == counts(cy)[2]
     for n, reply in replies {
-      status = say(world.swift, "x{n}", 2, events[n]).status()
+      status = say(world.swift, "x{n}", jan(3, 2), events[n]).status()
       expect status == 200 or (status == 201 and reply.end is not :status(201))
     }
 

@@ -1,10 +1,11 @@
 // Tests of the days that a message may give.
 import server/saved_state
 import server/scenarios
+import ./drafts { delayed, delayed_to, jan, packed, scanned }
 import ./intake
 import ./january { mugs, order_mugs }
 import ./samples { hour, march }
-import ./scenes { days, delayed, delayed_to, packed, scanned, story, with_server }
+import ./scenes { days, story, with_server }
 import ./state { Entry, State }
 import ./world { lines_of }
 
@@ -12,20 +13,20 @@ test "a scan that repeats a stale day counts, and hides no real delay" with scen
   with_server(() => {
     cast = order_mugs(1)
     cast.pack_one()
-    cast.tell("06T09:00:00", scanned("A", day: 1))
+    cast.tell(jan(6, 9), scanned("A", day: 1))
     expect story(cast.buyer) == ["Mug: shipped."] and days(cast.buyer) == [(8, 1)]
-    cast.tell("05", delayed("A", 12))
+    cast.tell(jan(5), delayed("A", 12))
     expect story(cast.buyer) == ["Mug: shipped.", "Mug: delayed from Fri 8 Jan to Tue 12 Jan."]
   })
 }
 
 test "a delay counts until its day has ended everywhere, and up to 730 days ahead" with scenarios {
-  (at, day, told) = each<(Str, Str, List<Text>)>(
-    ("06T11:59:59", "2027-01-05", ["Mug: brought forward from Fri 8 Jan to Tue 5 Jan."]),
-    ("06T12:00:00", "2029-01-05", ["Mug: delayed from Fri 8 Jan 2027 to Fri 5 Jan 2029."]),
-    ("06T12:00:00", "2027-01-05", []),
-    ("06T12:00:00", "2029-01-06", []),
-    ("06T12:00:00", "9999-12-31", []),
+  (at, day, told) = each<(Moment, Str, List<Text>)>(
+    (jan(6, 12) - 1s, "2027-01-05", ["Mug: brought forward from Fri 8 Jan to Tue 5 Jan."]),
+    (jan(6, 12), "2029-01-05", ["Mug: delayed from Fri 8 Jan 2027 to Fri 5 Jan 2029."]),
+    (jan(6, 12), "2027-01-05", []),
+    (jan(6, 12), "2029-01-06", []),
+    (jan(6, 12), "9999-12-31", []),
   )
 
   with_server(() => {
@@ -43,10 +44,10 @@ test "a delay counts until its day has ended everywhere, and up to 730 days ahea
 test "a packing with an impossible day is refused, and doesn't use up its id" with scenarios {
   with_server(() => {
     cast = order_mugs(1)
-    reply = cast.post("p", "06T09:00:00", packed("A", mugs(1), day: 1))
+    reply = cast.post("p", jan(6, 9), packed("A", mugs(1), day: 1))
     expect reply.status() == 400 and reply.text_at("error") == "impossible_day"
     expect cast.trail().int_at("entries.size") == 1
-    expect cast.post("p", "06T09:00:00", packed("A", mugs(1), day: 8)).status() == 201
+    expect cast.post("p", jan(6, 9), packed("A", mugs(1), day: 8)).status() == 201
   })
 }
 

@@ -2,11 +2,14 @@ import tasks
 import server/rules
 import server/saved_state
 import server/scenarios { Reply, kill, start }
+import ./drafts {
+  Draft, Shares, backordered, canceled, delayed, delivered, jan, lost, noted, packed, quoted,
+  repacked, scanned,
+}
 import ./january { Cast, mugs, order_for_buyer, order_mugs }
 import ./main
 import ./scenes {
-  OrderLine, Shares, backordered, buyer_of, canceled, delayed, delivered, gift_line, line, lost,
-  noted, packed, partners, post_order, quoted, repacked, scanned, shop, story, with_server,
+  OrderLine, buyer_of, gift_line, line, partners, post_order, shop, story, with_server,
 }
 
 with scenarios
@@ -48,7 +51,7 @@ fn confirm_all() {
 
 fn Cast.ship_one(self) {
   @pack_one()
-  @tell("02T01:00:00", scanned("A"))
+  @tell(jan(2, 1), scanned("A"))
 }
 
 test "each reader has one notice, however often the day has changed" {
@@ -56,7 +59,7 @@ test "each reader has one notice, however often the day has changed" {
     cast = order_mugs(1)
     expect shop().get("/outbox").body == `{"notices":[]}`
     cast.ship_one()
-    for (at, day) in [("03", 9), ("04", 12), ("05", 11)] { cast.tell(at, delayed("A", day)) }
+    for (at, day) in [(jan(3), 9), (jan(4), 12), (jan(5), 11)] { cast.tell(at, delayed("A", day)) }
 
     outbox = shop().get("/outbox")
     expect says(buyer) == ["Mug: shipped.", "Mug: delayed from Fri 8 Jan to Mon 11 Jan."]
@@ -80,8 +83,8 @@ test "a mug that's delayed and then delivered is only said to be delivered" {
   with_server(() => {
     cast = order_mugs(1)
     cast.ship_one()
-    cast.tell("03", delayed("A", 12))
-    cast.tell("04", delivered("A"))
+    cast.tell(jan(3), delayed("A", 12))
+    cast.tell(jan(4), delivered("A"))
     expect says(buyer) == ["Mug: delivered."]
     expect says(bo) == ["Your gift has arrived, and there's no more to wait for."]
     expect fetch().all(mail => mail.expected.is_empty())
@@ -91,9 +94,9 @@ test "a mug that's delayed and then delivered is only said to be delivered" {
 test "nobody first hears of a gift by its backorder or cancellation" {
   with_server(() => {
     cast = order_mugs(1)
-    cast.tell("02", backordered("1001", "mug", 15))
+    cast.tell(jan(2), backordered("1001", "mug", 15))
     expect listed() == [buyer] and says(buyer) == ["Mug: delayed from Fri 8 Jan to Fri 15 Jan."]
-    cast.tell("03", canceled("1001", "mug", 1))
+    cast.tell(jan(3), canceled("1001", "mug", 1))
     expect listed() == [buyer] and says(buyer) == ["Mug: canceled."]
     expect story(cast.recipient, "/gift/updates")
       == ["Your gift is delayed from Fri 8 Jan to Fri 15 Jan.", "Your gift is no longer coming."]
@@ -103,13 +106,13 @@ test "nobody first hears of a gift by its backorder or cancellation" {
 test "a version doesn't move for a repacking, or for someone else's items" {
   with_server(() => {
     _ = post_order("1001", [line("hat", 1), gift_line("mug", 2, "bo")])
-    var world = partners()
-    world.warehouse(1, packed("A", mugs(2)))
-    world.carrier(2, scanned("A"))
+    world = partners()
+    world.tell(jan(3, 1), packed("A", mugs(2)))
+    world.tell(jan(3, 2), scanned("A"))
     fetched = fetch()
-    world.warehouse(3, repacked("A", "B", mugs(1)))
+    world.tell(jan(3, 3), repacked("A", "B", mugs(1)))
     expect fetch() == fetched
-    world.warehouse(4, backordered("1001", "hat", 12))
+    world.tell(jan(3, 4), backordered("1001", "hat", 12))
     expect mail_for(bo) == fetched[1]
     expect says(buyer)
       == ["Blue hat: delayed from Fri 8 Jan to Tue 12 Jan.", "Blue mug (2 of 2): shipped."]
@@ -119,9 +122,9 @@ test "a version doesn't move for a repacking, or for someone else's items" {
 test "notices come in byte order, even of orders that are placed after their messages" {
   with_server(() => {
     orders: List<Text> = ["a", "1", "B", "10"]
-    var world = partners()
-    world.warehouse(1, packed("A", orders.map(order => (copy order, "mug", 1))))
-    world.carrier(2, scanned("A"))
+    world = partners()
+    world.tell(jan(3, 1), packed("A", orders.map(order => (copy order, "mug", 1))))
+    world.tell(jan(3, 2), scanned("A"))
     for order in orders { _ = post_order(order, [gift_line("mug", 1, "bo")]) }
 
     expect listed("?after=&limit=4") == ["buyer:1", "buyer:10", "buyer:B", "buyer:a"]
@@ -137,9 +140,9 @@ test "a notice that's confirmed late, after a restart, is put right by the next"
     cast = order_mugs(1)
     cast.ship_one()
     confirm_all()
-    cast.tell("03", delayed("A", 12))
+    cast.tell(jan(3), delayed("A", 12))
     stale = mail_for(buyer)
-    cast.tell("04", delayed("A", 8))
+    cast.tell(jan(4), delayed("A", 8))
     expect fetch().is_empty()
 
     kill()
@@ -159,12 +162,12 @@ test "a delivered mug's delay is left out, and the other mug's is told" {
   with_server(() => {
     cast = order_mugs(2)
     cast.ship_one()
-    cast.tell("03", backordered("1001", "mug", 15))
+    cast.tell(jan(3), backordered("1001", "mug", 15))
     expect fetch().all(mail => mail.expected == ["2027-01-08", "2027-01-15"])
     confirm_all()
-    cast.tell("04", delayed("A", 9))
-    cast.tell("05", delivered("A"))
-    cast.tell("06", backordered("1001", "mug", 20))
+    cast.tell(jan(4), delayed("A", 9))
+    cast.tell(jan(5), delivered("A"))
+    cast.tell(jan(6), backordered("1001", "mug", 20))
     expect says(buyer)
       == ["Mug (1 of 2): delivered.", "Mug (1 of 2): delayed from Fri 15 Jan to Wed 20 Jan."]
     expect says(bo) == [
@@ -178,13 +181,13 @@ test "a delay of two mugs is told of the one that's still to come" {
   with_server(() => {
     cast = order_mugs(2)
     cast.ship_one()
-    cast.tell("03", packed("B", mugs(1), day: 8))
-    cast.tell("04", scanned("B"))
+    cast.tell(jan(3), packed("B", mugs(1), day: 8))
+    cast.tell(jan(4), scanned("B"))
     expect fetch().all(mail => mail.expected == ["2027-01-08"])
     confirm_all()
-    cast.tell("05", delayed("A", 12))
-    cast.tell("06", delayed("B", 12))
-    cast.tell("07", delivered("A"))
+    cast.tell(jan(5), delayed("A", 12))
+    cast.tell(jan(6), delayed("B", 12))
+    cast.tell(jan(7), delivered("A"))
     expect says(buyer)
       == ["Mug (1 of 2): delivered.", "Mug (1 of 2): delayed from Fri 8 Jan to Tue 12 Jan."]
     expect says(bo) == [
@@ -199,8 +202,8 @@ test "a recipient whose first notice is confirmed after the gift was canceled he
     cast = order_mugs(1)
     cast.ship_one()
     first = mail_for(bo)
-    cast.tell("03", lost("A", mugs(1), day: 15))
-    cast.tell("04", canceled("1001", "mug", 1))
+    cast.tell(jan(3), lost("A", mugs(1), day: 15))
+    cast.tell(jan(4), canceled("1001", "mug", 1))
     expect listed() == [buyer]
     first.confirm()
     expect says(bo) == ["Your gift is no longer coming."]
@@ -211,9 +214,9 @@ test "confirming a version that had no notice isn't a recipient's first" {
   with_server(() => {
     cast = order_mugs(1)
     expect post_sent(bo, 0).status() == 200 and post_sent(bo, 1).status() == 404
-    cast.tell("02", backordered("1001", "mug", 15))
+    cast.tell(jan(2), backordered("1001", "mug", 15))
     expect post_sent(bo, 1).status() == 200
-    cast.tell("03", canceled("1001", "mug", 1))
+    cast.tell(jan(3), canceled("1001", "mug", 1))
     expect listed() == [buyer]
   })
 }
@@ -222,8 +225,8 @@ test "the shop pages past the readers it has confirmed, and can't confirm what d
   with_server(() => {
     cast = order_mugs(1)
     _ = post_order("1002", [gift_line("mug", 1, "bo")])
-    cast.tell("02", packed("A", [("1001", "mug", 1), ("1002", "mug", 1)], day: 8))
-    cast.tell("03", scanned("A"))
+    cast.tell(jan(2), packed("A", [("1001", "mug", 1), ("1002", "mug", 1)], day: 8))
+    cast.tell(jan(3), scanned("A"))
     expect listed("?limit=3") == [buyer, "buyer:1002", bo]
     page = fetch("?limit=3")
     for mail in page { mail.confirm() }
@@ -248,16 +251,16 @@ test "whatever fails, two confirmations that race a delay leave just the delay t
     cast = order_mugs(1)
     cast.ship_one()
     older = mail_for(buyer)
-    cast.tell("03", delayed("A", 9))
+    cast.tell(jan(3), delayed("A", 9))
     newer = mail_for(buyer)
     replies = simulate(() => tasks.map_index(3, n => match n {
       0 => post_sent(buyer, newer.version)
       1 => post_sent(buyer, older.version)
-      else => cast.post("x", "04", delayed("A", 12))
+      else => cast.post("x", jan(4), delayed("A", 12))
     }))
 
     if replies[0].end is not :status(200) { newer.confirm() }
-    if replies[2].end is not :status(201) { _ = cast.post("x", "04", delayed("A", 12)) }
+    if replies[2].end is not :status(201) { _ = cast.post("x", jan(4), delayed("A", 12)) }
     expect says(buyer) == ["Mug: delayed from Sat 9 Jan to Tue 12 Jan."]
   })
 }
@@ -265,11 +268,11 @@ test "whatever fails, two confirmations that race a delay leave just the delay t
 test "a gift of more units than one item may have is told of in part, and then as a whole" {
   with_server(() => {
     _ = post_order("1001", [gift_line("hat", 9_999, "bo"), gift_line("mug", 2, "bo")])
-    var world = partners()
-    world.warehouse(1, packed("A", [("1001", "hat", 9_999), ("1001", "mug", 1)], day: 12))
-    world.carrier(2, scanned("A"))
+    world = partners()
+    world.tell(jan(3, 1), packed("A", [("1001", "hat", 9_999), ("1001", "mug", 1)], day: 12))
+    world.tell(jan(3, 2), scanned("A"))
     expect says(bo)[1..] == ["Part of your gift is delayed from Fri 8 Jan to Tue 12 Jan."]
-    world.warehouse(3, backordered("1001", "mug", 12))
+    world.tell(jan(3, 3), backordered("1001", "mug", 12))
     expect says(bo)[1..] == ["Your gift is delayed from Fri 8 Jan to Tue 12 Jan."]
   })
 }
@@ -278,7 +281,7 @@ test "a delay has its reason in the buyer's updates and notice, even after a res
   with_server(() => {
     cast = order_for_buyer(["Mug"])
     cast.ship_one()
-    cast.tell("03", noted(delayed("A", 12), "Snow on the pass"))
+    cast.tell(jan(3), noted(delayed("A", 12), "Snow on the pass"))
     for _ in 0..2 {
       expect says(buyer)
         == ["Mug: shipped.", "Mug: delayed from Fri 8 Jan to Tue 12 Jan. [Snow on the pass]"]
@@ -296,8 +299,8 @@ test "a delay has its reason in the buyer's updates and notice, even after a res
 test "a backorder with no note doesn't inherit the reason for an earlier one" {
   with_server(() => {
     cast = order_for_buyer(["Mug"])
-    cast.tell("02", noted(backordered("1001", "mug", 15), "Out of stock"))
-    cast.tell("03", backordered("1001", "mug", 20))
+    cast.tell(jan(2), noted(backordered("1001", "mug", 15), "Out of stock"))
+    cast.tell(jan(3), backordered("1001", "mug", 20))
     expect cast.own_updates() == [
       "Mug: delayed from Fri 8 Jan to Fri 15 Jan. [Out of stock]",
       "Mug: delayed from Fri 15 Jan to Wed 20 Jan.",
@@ -311,11 +314,11 @@ test "a notice has the reason for its new day, and another note on that day chan
     cast = order_for_buyer(["Mug"])
     cast.ship_one()
     confirm_all()
-    cast.tell("03", noted(delayed("A", 12), "Snow"))
-    cast.tell("04", noted(delayed("A", 15), "Road closed"))
+    cast.tell(jan(3), noted(delayed("A", 12), "Snow"))
+    cast.tell(jan(4), noted(delayed("A", 15), "Road closed"))
     expect says(buyer) == ["Mug: delayed from Fri 8 Jan to Fri 15 Jan. [Road closed]"]
     before = (cast.own_updates(), fetch())
-    cast.tell("05", noted(delayed("A", 15), "Still closed"))
+    cast.tell(jan(5), noted(delayed("A", 15), "Still closed"))
     expect (cast.own_updates(), fetch()) == before
   })
 }
@@ -325,9 +328,9 @@ test "a notice has no reason for a day that was last given as an earlier one" {
     cast = order_for_buyer(["Mug"])
     cast.ship_one()
     confirm_all()
-    cast.tell("03", noted(delayed("A", 12), "Snow"))
-    cast.tell("04", noted(delayed("A", 15), "Road closed"))
-    cast.tell("05", noted(delayed("A", 12), "Road open"))
+    cast.tell(jan(3), noted(delayed("A", 12), "Snow"))
+    cast.tell(jan(4), noted(delayed("A", 15), "Road closed"))
+    cast.tell(jan(5), noted(delayed("A", 12), "Road open"))
     expect cast.own_updates().last() == "Mug: brought forward from Fri 15 Jan to Tue 12 Jan."
     expect says(buyer) == ["Mug: delayed from Fri 8 Jan to Tue 12 Jan."]
   })
@@ -337,15 +340,15 @@ test "a notice has a reason for a day only if every delay to it had that reason"
   (note, reason) = each(("Box damaged", ""), ("Snow", " [Snow]"))
   with_server(() => {
     cast = order_mugs(2)
-    for (at, tracking) in [("01T00", "A"), ("01T02", "B")] {
-      cast.tell("{at}:00:00", packed(tracking, mugs(1), day: 8))
-      cast.tell("{at}:30:00", scanned(tracking))
+    for (at, tracking) in [(jan(1), "A"), (jan(1, 2), "B")] {
+      cast.tell(at, packed(tracking, mugs(1), day: 8))
+      cast.tell(at + 30m, scanned(tracking))
     }
 
     confirm_all()
-    cast.tell("02", noted(delayed("A", 12), "Snow"))
-    cast.tell("03", noted(delayed("B", 12), note))
-    cast.tell("04", delivered("B"))
+    cast.tell(jan(2), noted(delayed("A", 12), "Snow"))
+    cast.tell(jan(3), noted(delayed("B", 12), note))
+    cast.tell(jan(4), delivered("B"))
     delay = "Mug (1 of 2): delayed from Fri 8 Jan to Tue 12 Jan."
     expect cast.own_updates()[2..4] == ["{delay} [Snow]", "{delay} [{note}]"]
     expect says(buyer) == ["Mug (1 of 2): delivered.", "{delay}{reason}"]
@@ -357,8 +360,8 @@ test "two items that are delayed to one day each have their own reason" {
     cast = order_for_buyer(["Mug", "Lamp"])
     cast.ship_one()
     confirm_all()
-    cast.tell("03", noted(delayed("A", 12), "Snow"))
-    cast.tell("04", noted(backordered("1001", "lamp", 12), "Out of stock"))
+    cast.tell(jan(3), noted(delayed("A", 12), "Snow"))
+    cast.tell(jan(4), noted(backordered("1001", "lamp", 12), "Out of stock"))
     expect says(buyer) == [
       "Mug: delayed from Fri 8 Jan to Tue 12 Jan. [Snow]",
       "Lamp: delayed from Fri 8 Jan to Tue 12 Jan. [Out of stock]",
@@ -369,9 +372,9 @@ test "two items that are delayed to one day each have their own reason" {
 test "a packing, a scan and a delay that takes effect later give no reason" {
   with_server(() => {
     cast = order_for_buyer(["Mug"])
-    cast.tell("03", noted(delayed("A", 12), "Snow"))
-    cast.tell("02", noted(packed("A", mugs(1), day: 8), "Fragile"))
-    cast.tell("04", noted(scanned("A", day: 13), "Left the hub"))
+    cast.tell(jan(3), noted(delayed("A", 12), "Snow"))
+    cast.tell(jan(2), noted(packed("A", mugs(1), day: 8), "Fragile"))
+    cast.tell(jan(4), noted(scanned("A", day: 13), "Left the hub"))
     expect cast.own_updates() == [
       "Mug: delayed from Fri 8 Jan to Tue 12 Jan.",
       "Mug: shipped.",
@@ -394,8 +397,8 @@ test "a shared parcel's delay is told to each buyer, and its note only to agents
     cast = order_mugs(1)
     other = cast.order_ring()
     cast.ship_one()
-    cast.tell("01", packed("A", ring, day: 8))
-    cast.tell("03", noted(delayed("A", 12), "Ring in 1002 held at customs"))
+    cast.tell(jan(1), packed("A", ring, day: 8))
+    cast.tell(jan(3), noted(delayed("A", 12), "Ring in 1002 held at customs"))
     expect says(buyer) == ["Mug: shipped.", "Mug: delayed from Fri 8 Jan to Tue 12 Jan."]
     expect says("buyer:1002") == ["Ring: shipped.", "Ring: delayed from Fri 8 Jan to Tue 12 Jan."]
     expect cast.own_updates() == says(buyer) and other.own_updates() == says("buyer:1002")
@@ -405,7 +408,7 @@ test "a shared parcel's delay is told to each buyer, and its note only to agents
 
 test "a parcel is shared though the other order has left it, is held or isn't placed" {
   is_placed = each(true, false)
-  moves = each<List<Text>>(
+  moves = each<List<Draft>>(
     [packed("A", ring, day: 8)],
     [packed("A", ring, day: 8), repacked("A", "B", ring, day: 8)],
     [repacked("A", "B", ring, day: 8)],
@@ -416,8 +419,8 @@ test "a parcel is shared though the other order has left it, is held or isn't pl
     cast = order_mugs(1)
     if is_placed { _ = cast.order_ring() }
     cast.ship_one()
-    for n, move in moves { cast.tell("02T1{n}:00:00", move) }
-    cast.tell("03", noted(delayed("A", 12), "Ring in 1002 held at customs"))
+    for n, move in moves { cast.tell(jan(2, 10 + n), move) }
+    cast.tell(jan(3), noted(delayed("A", 12), "Ring in 1002 held at customs"))
     expect says(buyer) == ["Mug: shipped.", "Mug: delayed from Fri 8 Jan to Tue 12 Jan."]
     expect cast.own_updates() == says(buyer)
   })
@@ -428,9 +431,9 @@ test "a reason that was given before the parcel was known to be shared stays" {
     cast = order_mugs(1)
     other = cast.order_ring()
     cast.ship_one()
-    cast.tell("02T12:00:00", noted(delayed("A", 12), "Snow"))
-    cast.tell("01", packed("A", ring, day: 8))
-    cast.tell("03", noted(delayed("A", 15), "Ring held"))
+    cast.tell(jan(2, 12), noted(delayed("A", 12), "Snow"))
+    cast.tell(jan(1), packed("A", ring, day: 8))
+    cast.tell(jan(3), noted(delayed("A", 15), "Ring held"))
     expect cast.own_updates()[1..] == [
       "Mug: delayed from Fri 8 Jan to Tue 12 Jan. [Snow]",
       "Mug: delayed from Tue 12 Jan to Fri 15 Jan.",
@@ -446,11 +449,11 @@ test "a backorder has its reason beside a shared parcel's delay, which has none"
   with_server(() => {
     cast = order_mugs(2)
     _ = cast.order_ring()
-    cast.tell("01", packed("A", mugs(1), day: 8))
-    cast.tell("01T01:00:00", scanned("A"))
-    expect cast.post("ring", "01", packed("A", ring, day: 8)).status() == 201
-    cast.tell("02", noted(delayed("A", 12), "Snow"))
-    cast.tell("03", noted(backordered("1001", "mug", 15), "Out of stock"))
+    cast.tell(jan(1), packed("A", mugs(1), day: 8))
+    cast.tell(jan(1, 1), scanned("A"))
+    expect cast.post("ring", jan(1), packed("A", ring, day: 8)).status() == 201
+    cast.tell(jan(2), noted(delayed("A", 12), "Snow"))
+    cast.tell(jan(3), noted(backordered("1001", "mug", 15), "Out of stock"))
     expect says(buyer) == [
       "Mug (1 of 2): shipped.",
       "Mug (1 of 2): delayed from Fri 8 Jan to Tue 12 Jan.",
@@ -463,15 +466,15 @@ test "a backorder has its reason beside a shared parcel's delay, which has none"
 test "a note of 200 bytes is a reason, and a blank or longer one gets its message refused" {
   with_server(() => {
     cast = order_mugs(1)
-    cast.tell("01", packed("A", mugs(1), day: 8))
-    cast.tell("01T01:00:00", scanned("A"))
+    cast.tell(jan(1), packed("A", mugs(1), day: 8))
+    cast.tell(jan(1, 1), scanned("A"))
     for note in ["", " ", "é".repeat(101)] {
-      expect cast.post("x", "02", noted(delayed("A", 12), note)).status() == 400
+      expect cast.post("x", jan(2), noted(delayed("A", 12), note)).status() == 400
     }
 
     expect story(cast.buyer) == ["Mug: shipped."]
     expect story(cast.recipient, "/gift/updates") == ["A gift is on its way to you."]
-    cast.tell("02", noted(delayed("A", 12), "é".repeat(100)))
+    cast.tell(jan(2), noted(delayed("A", 12), "é".repeat(100)))
     expect cast.buyer.get("/order/updates").text_at("updates.1.reason") == "é".repeat(100)
   })
 }
@@ -479,10 +482,10 @@ test "a note of 200 bytes is a reason, and a blank or longer one gets its messag
 // One of two mugs is delayed onto the day of the other, which is then canceled.
 fn Cast.lose_a_day(self) {
   @ship_one()
-  @tell("03", backordered("1001", "mug", 15))
+  @tell(jan(3), backordered("1001", "mug", 15))
   confirm_all()
-  @tell("04", delayed("A", 15))
-  @tell("05", canceled("1001", "mug", 1))
+  @tell(jan(4), delayed("A", 15))
+  @tell(jan(5), canceled("1001", "mug", 1))
 }
 
 test "a recipient has a notice with no updates when nothing comes on one of their days" {
@@ -514,7 +517,12 @@ test "a day that was lost before the upgrade makes a notice, but not a first one
     settings: ["SHOP_KEY={scenes.shop_key}"],
     () => {
       cast = order_mugs(2)
-      if has_shipped { cast.lose_a_day() } else { cast.tell("03", backordered("1001", "mug", 15)) }
+      if has_shipped {
+        cast.lose_a_day()
+      } else {
+        cast.tell(jan(3), backordered("1001", "mug", 15))
+      }
+
       due = fetch()
       start([])
       expect fetch() == due and listed().has(bo) == has_shipped

@@ -5,6 +5,7 @@ import random
 import server/saved_state
 import server/scenarios { anonymous }
 import server/two_worlds
+import ./drafts { canceled, delayed, delivered, jan, noted, packed, repacked, scanned }
 import ./intake
 import ./item { Line }
 import ./mailing
@@ -12,8 +13,8 @@ import ./message { Message, Share }
 import ./notice { Notice }
 import ./samples { hour }
 import ./scenes {
-  OrderLine, canceled, delayed, delivered, gift_line, line, packed, partners, post_order,
-  recipient_of, repacked, say, scanned, shop, story, with_server, worker,
+  OrderLine, gift_line, line, partners, post_order, recipient_of, say, shop, story, with_server,
+  worker,
 }
 import ./terms { Cents, Words }
 import ./world { Few, Step, World, gifts, lines_of }
@@ -141,7 +142,7 @@ test "any journey reads the same, whatever the gift holds or costs and whatever 
 test "no request to any route tells a recipient whether it's mugs or rings" with scenarios {
   two_worlds.run(with_server, worlds => {
     sam = worker("agent", "sam")
-    var world = partners()
+    world = partners()
     _ = worlds.secretly_either(
       owner: sam,
       outsiders: [anonymous()],
@@ -158,7 +159,7 @@ test "no request to any route tells a recipient whether it's mugs or rings" with
         packed("A", [("1001", "mug", 5), ("1001", "hat", 1)]),
         packed("A", [("1001", "ring", 2)]),
       ),
-      (copy world.swift, scanned("A") + ",'note':'It rattles'", scanned("A")),
+      (copy world.swift, noted(scanned("A"), "It rattles"), scanned("A")),
       (
         copy world.depot,
         repacked("A", "B", [("1001", "mug", 4)]),
@@ -169,15 +170,15 @@ test "no request to any route tells a recipient whether it's mugs or rings" with
       reply = worlds.secretly_either(
         owner: sam,
         outsiders: [bo],
-        () => say(sender, "x{at}", at, of_mugs),
-        () => say(sender, "x{at}", at, of_rings),
+        () => say(sender, "x{at}", jan(3, at), of_mugs),
+        () => say(sender, "x{at}", jan(3, at), of_rings),
       )
 
       expect reply.status() == 201
     }
 
-    world.carrier(4, delayed("B", 12))
-    world.carrier(5, delivered("A"))
+    world.tell(jan(3, 4), delayed("B", 12))
+    world.tell(jan(3, 5), delivered("A"))
     expect story(bo, "/gift/updates").size == 3
   })
 }

@@ -1,17 +1,17 @@
 // Tests of parcels that are lost, and may turn up again.
 import server/scenarios { kill, start }
-import ./january { Cast, mugs, order_for_buyer, order_mugs }
-import ./scenes {
-  repacked, canceled, counts, days, delayed, delivered, lost, packed, partners, quoted, scanned,
-  story, unpacked, with_server, worker,
+import ./drafts {
+  Draft, canceled, delayed, delivered, jan, lost, packed, repacked, scanned, unpacked,
 }
+import ./january { Cast, mugs, order_for_buyer, order_mugs }
+import ./scenes { counts, days, partners, story, with_server, worker }
 
 with scenarios
 
 fn Cast.lose_one(self) {
   @pack_one()
-  @tell("02T01:00:00", scanned("A"))
-  @tell("04", lost("A", mugs(1), day: 15))
+  @tell(jan(2, 1), scanned("A"))
+  @tell(jan(4), lost("A", mugs(1), day: 15))
 }
 
 const story_of_loss: List<Text> = [
@@ -27,7 +27,7 @@ test "a lost mug waits to be sent again, by a day that has to be possible" {
     expect story(cast.buyer) == story_of_loss
     expect counts(cast.buyer) == [1, 0, 0, 0] and days(cast.buyer) == [(15, 1)]
     expect cast.trail().text_at("entries.3.message.type") == "lost"
-    expect cast.post("x", "05", lost("A", mugs(1), day: 1)).text_at("error") == "impossible_day"
+    expect cast.post("x", jan(5), lost("A", mugs(1), day: 1)).text_at("error") == "impossible_day"
   })
 }
 
@@ -35,11 +35,11 @@ test "a lost mug that turns up is delivered, in whichever order that's posted" {
   picks = [each(0..4), each(0..3), each(0..2), 0]
   with_server(() => {
     cast = order_mugs(1)
-    var posts: List<(Text, Text)> = [
-      ("02", packed("A", mugs(1), day: 8)),
-      ("02T01:00:00", scanned("A")),
-      ("04", lost("A", mugs(1), day: 15)),
-      ("06", delivered("A")),
+    var posts: List<(Moment, Draft)> = [
+      (jan(2), packed("A", mugs(1), day: 8)),
+      (jan(2, 1), scanned("A")),
+      (jan(4), lost("A", mugs(1), day: 15)),
+      (jan(6), delivered("A")),
     ]
 
     for pick in picks {
@@ -60,9 +60,9 @@ test "a mug that was taken out doesn't arrive with its old parcel" {
   with_server(() => {
     cast = order_mugs(1)
     cast.pack_one()
-    cast.tell("02T01:00:00", scanned("A"))
-    cast.tell("04", unpacked("A", mugs(1), day: 15))
-    cast.tell("06", delivered("A"))
+    cast.tell(jan(2, 1), scanned("A"))
+    cast.tell(jan(4), unpacked("A", mugs(1), day: 15))
+    cast.tell(jan(6), delivered("A"))
     expect story(cast.buyer) == story_of_loss and cast.traced() == ["1 waiting in no parcel"]
   })
 }
@@ -71,24 +71,24 @@ test "a replacement goes on with its own parcel when the lost one turns up" {
   with_server(() => {
     cast = order_mugs(1)
     cast.lose_one()
-    cast.tell("05", packed("B", mugs(1), day: 15))
-    cast.tell("05T01:00:00", scanned("B"))
+    cast.tell(jan(5), packed("B", mugs(1), day: 15))
+    cast.tell(jan(5, 1), scanned("B"))
     (told, gift_news) = (story(cast.buyer), story(cast.recipient, "/gift/updates"))
-    cast.tell("06", delivered("A"))
+    cast.tell(jan(6), delivered("A"))
     expect story(cast.buyer) == told and story(cast.recipient, "/gift/updates") == gift_news
     expect cast.traced() == ["1 shipped in B", "1 held for A"]
-    cast.tell("07", delivered("B"))
+    cast.tell(jan(7), delivered("B"))
     expect story(cast.buyer) == told + ["Mug: delivered."]
   })
 }
 
 test "a lost mug that turned up isn't sent again, though its order is placed after all that" {
   with_server(() => {
-    var world = partners()
-    world.warehouse(1, packed("A", mugs(1), day: 15))
-    world.warehouse(2, lost("A", mugs(1), day: 15))
-    world.carrier(3, delivered("A"))
-    world.warehouse(4, packed("B", mugs(1), day: 15))
+    world = partners()
+    world.tell(jan(3, 1), packed("A", mugs(1), day: 15))
+    world.tell(jan(3, 2), lost("A", mugs(1), day: 15))
+    world.tell(jan(3, 3), delivered("A"))
+    world.tell(jan(3, 4), packed("B", mugs(1), day: 15))
     cast = order_mugs(1)
     expect story(cast.buyer) == ["Mug: delivered."]
     expect cast.traced() == ["1 delivered in A", "1 held for B"]
@@ -100,14 +100,14 @@ test "a lost mug counts once, however often its parcel is delivered" {
     cast = order_mugs(2)
     cast.lose_one()
     told = story(cast.buyer)
-    cast.tell("06", delivered("A"))
+    cast.tell(jan(6), delivered("A"))
     kill()
     start([])
-    cast.tell("06T01:00:00", delivered("A"))
+    cast.tell(jan(6, 1), delivered("A"))
     expect story(cast.buyer) == told + ["Mug (1 of 2): delivered."]
     expect counts(cast.buyer) == [1, 0, 1, 0]
-    cast.tell("07", packed("B", mugs(1), day: 15))
-    cast.tell("08", delivered("B"))
+    cast.tell(jan(7), packed("B", mugs(1), day: 15))
+    cast.tell(jan(8), delivered("B"))
     expect cast.traced() == ["1 delivered in A", "1 delivered in B"]
   })
 }
@@ -116,17 +116,17 @@ test "a lost mug that was canceled stays so when it turns up" {
   with_server(() => {
     cast = order_mugs(1)
     cast.lose_one()
-    cast.tell("05", canceled("1001", "mug", 1))
+    cast.tell(jan(5), canceled("1001", "mug", 1))
     (told, gift_news) = (story(cast.buyer), story(cast.recipient, "/gift/updates"))
-    cast.tell("06", delivered("A"))
+    cast.tell(jan(6), delivered("A"))
     expect story(cast.buyer) == told and story(cast.recipient, "/gift/updates") == gift_news
     expect cast.traced() == ["1 canceled in no parcel", "1 held for A"]
   })
 }
 
 test "a delivery at the moment of the loss finds the mug, and one before it is disputed" {
-  (at, mug) = each(("04T00:00:00", "1 delivered in A"), ("03T23:59:59", "1 disputed in no parcel"))
-  deliveries = each<List<Str>>([at], [at, "06"], ["06", at])
+  (at, mug) = each((jan(4), "1 delivered in A"), (jan(4) - 1s, "1 disputed in no parcel"))
+  deliveries = each<List<Moment>>([at], [at, jan(6)], [jan(6), at])
   with_server(() => {
     cast = order_mugs(2)
     cast.lose_one()
@@ -138,11 +138,11 @@ test "a delivery at the moment of the loss finds the mug, and one before it is d
 test "a lost mug is delivered though a disputed one is unpacked beside it" {
   with_server(() => {
     cast = order_mugs(2)
-    cast.tell("01", packed("B", mugs(1), day: 8))
-    cast.tell("03", delivered("B"))
-    cast.tell("03T01:00:00", lost("B", mugs(1), day: 15))
+    cast.tell(jan(1), packed("B", mugs(1), day: 8))
+    cast.tell(jan(3), delivered("B"))
+    cast.tell(jan(3, 1), lost("B", mugs(1), day: 15))
     cast.lose_one()
-    cast.tell("06", delivered("A"))
+    cast.tell(jan(6), delivered("A"))
     expect story(cast.buyer).last() == "Mug (1 of 2): delivered."
     expect cast.traced() == ["1 delivered in A", "1 disputed in no parcel"]
   })
@@ -152,10 +152,10 @@ test "a lost mug is delivered though its tracking number had been used before" {
   with_server(() => {
     cast = order_mugs(1)
     cast.lose_one()
-    body = quoted("\{'id':'old','at':'2026-12-01T00:00:00Z',{delivered("A")}}")
+    body = delivered("A").body("old", "2026-12-01T00:00:00Z")
     expect cast.partners.swift.post("/messages", body).status() == 201
     expect counts(cast.buyer) == [1, 0, 0, 0]
-    cast.tell("06", delivered("A"))
+    cast.tell(jan(6), delivered("A"))
     expect cast.traced() == ["1 delivered in A"]
   })
 }
@@ -165,32 +165,32 @@ test "a lost parcel is delivered when it's full and its order has no lines left"
     cast = order_mugs(1_000)
     hundred_lines = List.filled(100, mugs(1)[0])
     for n in 0..10 {
-      expect cast.post("p{n}", "02", packed("A", hundred_lines, day: 8)).status() == 201
-      expect cast.post("l{n}", "04", lost("A", hundred_lines, day: 15)).status() == 201
+      expect cast.post("p{n}", jan(2), packed("A", hundred_lines, day: 8)).status() == 201
+      expect cast.post("l{n}", jan(4), lost("A", hundred_lines, day: 15)).status() == 201
     }
 
-    expect cast.post("x", "04", lost("A", mugs(1), day: 15)).text_at("error") == "order_full"
-    cast.tell("03", packed("A", List.filled_by(99, n => ("{n}", "mug", 1)), day: 8))
-    cast.tell("04", lost("A", [("99", "mug", 1)], day: 15))
-    cast.tell("06", delivered("A"))
+    expect cast.post("x", jan(4), lost("A", mugs(1), day: 15)).text_at("error") == "order_full"
+    cast.tell(jan(3), packed("A", List.filled_by(99, n => ("{n}", "mug", 1)), day: 8))
+    cast.tell(jan(4), lost("A", [("99", "mug", 1)], day: 15))
+    cast.tell(jan(6), delivered("A"))
     expect counts(cast.buyer) == [0, 0, 1_000, 0]
   })
 }
 
 test "a warehouse's packing of a found mug stands in for the delivery's, whichever is posted first" {
-  at = each("04T00:00:01", "05", "06T00:00:00")
+  at = each(jan(4) + 1s, jan(5), jan(6))
   is_posted_late = each(false, true)
   with_server(() => {
     cast = order_mugs(2)
     cast.lose_one()
-    if is_posted_late { cast.tell("06", delivered("A")) }
+    if is_posted_late { cast.tell(jan(6), delivered("A")) }
     cast.tell(at, packed("A", mugs(1), day: 9))
-    if not is_posted_late { cast.tell("06", delivered("A")) }
+    if not is_posted_late { cast.tell(jan(6), delivered("A")) }
     expect cast.traced() == ["1 delivered in A", "1 waiting in no parcel"]
 
     kill()
     start([])
-    cast.tell("07", delivered("A"))
+    cast.tell(jan(7), delivered("A"))
     expect story(cast.buyer).filter(it => it.contains("delivered")) == ["Mug (1 of 2): delivered."]
     expect days(cast.buyer) == [(15, 1)]
     expect cast.traced() == ["1 delivered in A", "1 waiting in no parcel"]
@@ -198,12 +198,12 @@ test "a warehouse's packing of a found mug stands in for the delivery's, whichev
 }
 
 test "a packing that's dated with the loss or after the delivery is of another mug" {
-  at = each("04T00:00:00", "06T00:00:01")
+  at = each(jan(4), jan(6) + 1s)
   with_server(() => {
     cast = order_mugs(2)
     cast.lose_one()
     cast.tell(at, packed("A", mugs(1), day: 9))
-    cast.tell("06", delivered("A"))
+    cast.tell(jan(6), delivered("A"))
     expect counts(cast.buyer) == [0, 0, 2, 0]
   })
 }
@@ -212,11 +212,11 @@ test "the delivery packs the lost mugs that the warehouse didn't" {
   is_posted_late = each(false, true)
   with_server(() => {
     cast = order_mugs(5)
-    cast.tell("02", packed("A", mugs(3), day: 8))
-    cast.tell("04", lost("A", mugs(1) + mugs(2), day: 15))
-    if is_posted_late { cast.tell("06", delivered("A")) }
-    cast.tell("05", packed("A", mugs(2), day: 9))
-    if not is_posted_late { cast.tell("06", delivered("A")) }
+    cast.tell(jan(2), packed("A", mugs(3), day: 8))
+    cast.tell(jan(4), lost("A", mugs(1) + mugs(2), day: 15))
+    if is_posted_late { cast.tell(jan(6), delivered("A")) }
+    cast.tell(jan(5), packed("A", mugs(2), day: 9))
+    if not is_posted_late { cast.tell(jan(6), delivered("A")) }
     expect counts(cast.buyer) == [2, 0, 3, 0] and days(cast.buyer) == [(15, 2)]
     expect not cast.traced().any(it => it.contains("held") or it.contains("disputed"))
   })
@@ -226,12 +226,12 @@ test "a found mug's late packing doesn't give it to a replacement, whenever the 
   is_placed_first = each(true, false)
   with_server(() => {
     if is_placed_first { _ = order_mugs(1) }
-    var world = partners()
-    world.warehouse(1, packed("A", mugs(1), day: 15))
-    world.warehouse(2, lost("A", mugs(1), day: 15))
-    world.carrier(4, delivered("A"))
-    world.warehouse(5, packed("B", mugs(1), day: 15))
-    world.warehouse(3, packed("A", mugs(1), day: 15))
+    world = partners()
+    world.tell(jan(3, 1), packed("A", mugs(1), day: 15))
+    world.tell(jan(3, 2), lost("A", mugs(1), day: 15))
+    world.tell(jan(3, 4), delivered("A"))
+    world.tell(jan(3, 5), packed("B", mugs(1), day: 15))
+    world.tell(jan(3, 3), packed("A", mugs(1), day: 15))
     if not is_placed_first { _ = order_mugs(1) }
 
     item = worker("agent", "sam").get("/orders/1001")
@@ -245,9 +245,9 @@ test "a found mug's late packing doesn't give it to a replacement, whenever the 
 test "a found mug is delivered, once, though its first packing is posted last" {
   with_server(() => {
     cast = order_mugs(2)
-    cast.tell("04", lost("A", mugs(1), day: 15))
-    cast.tell("05", packed("A", mugs(1), day: 9))
-    cast.tell("06", delivered("A"))
+    cast.tell(jan(4), lost("A", mugs(1), day: 15))
+    cast.tell(jan(5), packed("A", mugs(1), day: 9))
+    cast.tell(jan(6), delivered("A"))
     expect cast.traced() == ["1 delivered in A", "1 waiting in no parcel"]
     cast.pack_one()
     expect cast.traced() == ["1 delivered in A", "1 waiting in no parcel"]
@@ -256,19 +256,18 @@ test "a found mug is delivered, once, though its first packing is posted last" {
 
 test "an order that's placed late gives a packing from after the delivery no found mug's place" {
   with_server(() => {
-    var world = partners()
-    world.warehouse(1, packed("A", mugs(1), day: 15))
-    world.warehouse(2, lost("A", mugs(1), day: 15))
-    world.warehouse(3, packed("A", mugs(1), day: 15))
-    world.carrier(4, delivered("A"))
-    world.warehouse(5, packed("B", mugs(1), day: 15))
-    world.warehouse(6, packed("A", mugs(1), day: 15))
+    world = partners()
+    world.tell(jan(3, 1), packed("A", mugs(1), day: 15))
+    world.tell(jan(3, 2), lost("A", mugs(1), day: 15))
+    world.tell(jan(3, 3), packed("A", mugs(1), day: 15))
+    world.tell(jan(3, 4), delivered("A"))
+    world.tell(jan(3, 5), packed("B", mugs(1), day: 15))
+    world.tell(jan(3, 6), packed("A", mugs(1), day: 15))
     expect order_mugs(2).traced() == ["1 delivered in A", "1 waiting in B", "1 held for A"]
   })
 }
 
-// Each is a time and an event.
-type Posts = List<(Text, Text)>
+type Posts = List<(Moment, Draft)>
 
 fn Cast.tell_all(self, posts: Posts) {
   for (at, event) in posts { @tell(at, event) }
@@ -276,18 +275,18 @@ fn Cast.tell_all(self, posts: Posts) {
 
 fn losing() -> Posts {
   [
-    ("01", packed("A", mugs(1), day: 8)),
-    ("01T01:00:00", scanned("A")),
-    ("03", lost("A", mugs(1), day: 15)),
+    (jan(1), packed("A", mugs(1), day: 8)),
+    (jan(1, 1), scanned("A")),
+    (jan(3), lost("A", mugs(1), day: 15)),
   ]
 }
 
 fn reboxing() -> Posts {
-  [("04", repacked("A", "B", mugs(1), day: 9)), ("05", scanned("B")), ("06", delivered("B"))]
+  [(jan(4), repacked("A", "B", mugs(1), day: 9)), (jan(5), scanned("B")), (jan(6), delivered("B"))]
 }
 
 fn replacing(on: Int = 3) -> Posts {
-  [("0{on}T12:00:00", packed("C", mugs(1), day: 15)), ("0{on}T13:00:00", scanned("C"))]
+  [(jan(on, 12), packed("C", mugs(1), day: 15)), (jan(on, 13), scanned("C"))]
 }
 
 test "a lost mug that's found and reboxed arrives, and can't be canceled" {
@@ -300,16 +299,16 @@ test "a lost mug that's found and reboxed arrives, and can't be canceled" {
     expect story(cast.recipient, "/gift/updates").last()
       == "Your gift has arrived, and there's no more to wait for."
     expect cast.traced() == ["1 delivered in B"]
-    expect cast.post("x", "07", canceled("1001", "mug", 1)).status() == 409
+    expect cast.post("x", jan(7), canceled("1001", "mug", 1)).status() == 409
   })
 }
 
 test "a reboxed mug isn't found again by its old parcel's delivery, or by a packing" {
-  packing: Posts = [("03T12:00:00", packed("A", mugs(1), day: 9))]
+  packing: Posts = [(jan(3, 12), packed("A", mugs(1), day: 9))]
   posts = each(reboxing(), packing + reboxing(), reboxing()[..1] + packing + reboxing()[1..])
   with_server(() => {
     cast = order_mugs(2)
-    cast.tell_all(losing() + posts + [("07", delivered("A"))])
+    cast.tell_all(losing() + posts + [(jan(7), delivered("A"))])
     expect story(cast.buyer).filter(it => it.contains("delivered")) == ["Mug (1 of 2): delivered."]
     expect cast.traced() == ["1 delivered in B", "1 waiting in no parcel"]
     expect days(cast.buyer) == [(15, 1)]
@@ -324,7 +323,7 @@ test "a replacement goes on with its own parcel when the lost one is reboxed" {
     cast.tell_all(reboxing())
     expect story(cast.buyer) == told and story(cast.recipient, "/gift/updates") == gift_news
     expect cast.traced() == ["1 shipped in C", "1 held for B"]
-    cast.tell("07", delivered("C"))
+    cast.tell(jan(7), delivered("C"))
     expect story(cast.buyer) == told + ["Mug: delivered."]
   })
 }
@@ -333,24 +332,24 @@ test "a reboxed mug is a waiting one if there is one, and else takes a disputed 
   is_canceled = each(false, true)
   with_server(() => {
     cast = order_mugs(2)
-    cast.tell("01T02:00:00", packed("C", mugs(1), day: 8))
-    cast.tell("02", delivered("C"))
-    cast.tell_all(losing() + [("03T01:00:00", lost("C", mugs(1), day: 15))])
-    if is_canceled { cast.tell("03T02:00:00", canceled("1001", "mug", 1)) }
+    cast.tell(jan(1, 2), packed("C", mugs(1), day: 8))
+    cast.tell(jan(2), delivered("C"))
+    cast.tell_all(losing() + [(jan(3, 1), lost("C", mugs(1), day: 15))])
+    if is_canceled { cast.tell(jan(3, 2), canceled("1001", "mug", 1)) }
     cast.tell_all(reboxing())
     other = if is_canceled { "1 canceled in no parcel" } else { "1 disputed in no parcel" }
     expect cast.traced().size == 2 and cast.traced().has(other)
     expect cast.traced().has("1 delivered in B")
-    expect cast.post("x", "03T03:00:00", canceled("1001", "mug", 1)).status() == 409
+    expect cast.post("x", jan(3, 3), canceled("1001", "mug", 1)).status() == 409
   })
 }
 
 test "a repacking finds a mug if it's dated after the loss, and no later than the delivery" {
-  (at, at_first, at_last) = each<(Str, List<Text>, Str)>(
-    ("03T00:00:00", ["1 waiting in no parcel", "1 held for B"], "1 shipped in B"),
-    ("03T00:00:01", ["1 waiting in B"], "1 waiting in B"),
-    ("07T00:00:00", ["1 waiting in B"], "1 waiting in B"),
-    ("07T00:00:01", ["1 waiting in B"], "1 disputed in B"),
+  (at, at_first, at_last) = each<(Moment, List<Text>, Str)>(
+    (jan(3), ["1 waiting in no parcel", "1 held for B"], "1 shipped in B"),
+    (jan(3) + 1s, ["1 waiting in B"], "1 waiting in B"),
+    (jan(7), ["1 waiting in B"], "1 waiting in B"),
+    (jan(7) + 1s, ["1 waiting in B"], "1 disputed in B"),
   )
 
   with_server(() => {
@@ -358,7 +357,7 @@ test "a repacking finds a mug if it's dated after the loss, and no later than th
     cast.tell_all(losing())
     expect cast.post("r", at, repacked("A", "B", mugs(1), day: 9)).status() == 201
     expect cast.traced() == at_first
-    cast.tell("07", delivered("A"))
+    cast.tell(jan(7), delivered("A"))
     expect cast.traced() == [at_last]
   })
 }
@@ -371,7 +370,7 @@ test "a replacement that's posted after the reboxing still goes on with its own 
     cast.tell_all(losing() + reboxing()[..posted] + replacing() + reboxing()[posted..])
     expect cast.traced()
       == [if is_announced { "1 disputed in C" } else { "1 shipped in C" }, "1 held for B"]
-    cast.tell("07", delivered("C"))
+    cast.tell(jan(7), delivered("C"))
     expect story(cast.buyer).count(it => it == "Mug: delivered.") == 1
     expect cast.traced() == ["1 delivered in C", "1 held for B"]
   })
@@ -382,7 +381,7 @@ test "a reboxing takes the mug from a replacement that's dated later, whichever 
   with_server(() => {
     cast = order_mugs(1)
     cast.tell_all(losing() + reboxing()[..posted] + replacing(on: 4) + reboxing()[posted..])
-    cast.tell("07", delivered("C"))
+    cast.tell(jan(7), delivered("C"))
     expect story(cast.buyer).count(it => it == "Mug: delivered.") == 1
     expect cast.traced() == ["1 delivered in B", "1 held for C"]
   })
@@ -393,7 +392,7 @@ test "a lost parcel's delivery leaves the mug to a later replacement that was po
     cast = order_mugs(1)
     cast.tell_all(losing() + replacing(on: 4))
     (told, gift_news) = (story(cast.buyer), story(cast.recipient, "/gift/updates"))
-    cast.tell("04", delivered("A"))
+    cast.tell(jan(4), delivered("A"))
     expect story(cast.buyer) == told and story(cast.recipient, "/gift/updates") == gift_news
     expect cast.traced() == ["1 shipped in C", "1 held for A"]
   })
@@ -402,7 +401,7 @@ test "a lost parcel's delivery leaves the mug to a later replacement that was po
 test "a lost parcel's delivery keeps the mug if it's posted before the replacement" {
   with_server(() => {
     cast = order_mugs(1)
-    cast.tell_all(losing() + [("04", delivered("A"))] + replacing(on: 4))
+    cast.tell_all(losing() + [(jan(4), delivered("A"))] + replacing(on: 4))
     expect cast.traced() == ["1 delivered in A", "1 held for C"]
   })
 }
@@ -411,11 +410,11 @@ test "a replacement is held until the loss is posted, and then only its delivery
   with_server(() => {
     cast = order_mugs(1)
     cast.tell_all(losing()[..2])
-    cast.tell("04", packed("B", mugs(1), day: 9))
-    cast.tell("05", scanned("B"))
-    cast.tell("06", delivered("B"))
+    cast.tell(jan(4), packed("B", mugs(1), day: 9))
+    cast.tell(jan(5), scanned("B"))
+    cast.tell(jan(6), delivered("B"))
     expect cast.traced() == ["1 shipped in A", "1 held for B"]
-    cast.tell("03", lost("A", mugs(1), day: 15))
+    cast.tell(jan(3), lost("A", mugs(1), day: 15))
     expect story(cast.buyer) == ["Mug: shipped.", "Mug: delivered."]
     expect cast.traced() == ["1 delivered in B"]
   })
@@ -424,9 +423,9 @@ test "a replacement is held until the loss is posted, and then only its delivery
 test "a loss is only of what it lists, and the rest goes on with the parcel" {
   with_server(() => {
     cast = order_for_buyer(["Mug", "Lamp"])
-    cast.tell("01", packed("A", mugs(1) + [("1001", "lamp", 1)], day: 8))
+    cast.tell(jan(1), packed("A", mugs(1) + [("1001", "lamp", 1)], day: 8))
     cast.tell_all(losing()[1..])
-    cast.tell("04", scanned("A", day: 9))
+    cast.tell(jan(4), scanned("A", day: 9))
     expect cast.traced() == ["1 waiting in no parcel"] and days(cast.buyer) == [(15, 1)]
     expect cast.traced(item: 1) == ["1 shipped in A"] and days(cast.buyer, item: 1) == [(9, 1)]
   })
@@ -436,15 +435,15 @@ test "a delivery from before the loss is made up for by the next, of which nobod
   with_server(() => {
     cast = order_mugs(2)
     cast.tell_all(losing()[..2])
-    cast.tell("04", lost("A", mugs(1), day: 15))
-    cast.tell("03", delivered("A"))
+    cast.tell(jan(4), lost("A", mugs(1), day: 15))
+    cast.tell(jan(3), delivered("A"))
     (told, gift_news) = (story(cast.buyer), story(cast.recipient, "/gift/updates"))
     expect told.last() == "Mug (1 of 2): delivered."
 
-    cast.tell("05", packed("B", mugs(1), day: 15))
-    cast.tell("05T01:00:00", scanned("B"))
-    cast.tell("06", delayed("B", 20))
-    cast.tell("07", delivered("B"))
+    cast.tell(jan(5), packed("B", mugs(1), day: 15))
+    cast.tell(jan(5, 1), scanned("B"))
+    cast.tell(jan(6), delayed("B", 20))
+    cast.tell(jan(7), delivered("B"))
     expect story(cast.buyer) == told and story(cast.recipient, "/gift/updates") == gift_news
     expect cast.traced() == ["1 delivered in B", "1 waiting in no parcel"]
     expect days(cast.buyer) == [(15, 1)]

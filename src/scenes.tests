@@ -1,7 +1,10 @@
 // Helpers for the tests that run the real server on a simulated network, disk and clock. Each scene
 // starts on Monday 1 March 2027, just after 09:00 UTC, and tells of that January.
+import codec
 import json { Json }
+import sha256
 import server/scenarios { Reply, TestClient, as_user }
+import ./drafts { Draft, quoted }
 import ./main
 import ./units { Due }
 
@@ -14,9 +17,6 @@ pub fn with_server(scene: fn()) {
 pub fn shop() -> TestClient {
   as_user("shop").with_header("authorization", "Bearer {shop_key}")
 }
-
-// Turns single quotes into double ones, so that JSON can be written with holes in it.
-pub fn quoted(text: Str) -> Text { text.replace("'", `"`) }
 
 // It's kept apart from the server's own type, so that a renamed field would be noticed.
 pub data OrderLine is Json {
@@ -59,16 +59,31 @@ pub fn worker(role: Str, name: Str) -> TestClient {
   with_key(name, "\{'role':'{role}','name':'{name}'}")
 }
 
-// Posts a message about something that happened at `hour` o'clock on the day before the scene.
-pub fn say(sender: TestClient, id: Str, hour: Int, event: Str) -> Reply {
-  sender.post(
-    "/messages",
-    quoted("\{'id':'{id}','at':'2027-01-03T{hour.zero_pad(2)}:00:00Z',{event}}"),
-  )
+// Posts a message from any sender, even one who has no right to.
+pub fn say(sender: TestClient, id: Str, at: Moment, draft: Draft) -> Reply {
+  sender.post("/messages", draft.body(id, "{at}"))
 }
 
-pub fn canceled(order: Str, item: Str, quantity: Int) -> Text {
-  "'type':'canceled','order':'{order}','item':'{item}','quantity':{quantity}"
+// A warehouse and the carrier "swift".
+pub data Partners { depot: TestClient, swift: TestClient }
+
+pub fn partners() -> Partners {
+  Partners { depot: worker("warehouse", "depot"), swift: worker("carrier", "swift") }
+}
+
+// Posts a message from its usual sender.
+pub fn Partners.post(self, id: Str, at: Moment, draft: Draft) -> Reply {
+  match draft.sender {
+    :warehouse => say(@depot, id, at, draft)
+    :carrier => say(@swift, id, at, draft)
+    :shop => say(shop(), id, at, draft)
+  }
+}
+
+// The same for one that has to be accepted as new. Its id is a hash of what it says.
+pub fn Partners.tell(self, at: Moment, draft: Draft) {
+  id = codec.hex(sha256.sha256("{at} {draft.fields}"))
+  expect @post(id, at, draft).status() == 201
 }
 
 // The waiting, shipped, delivered and canceled units of one of the buyer's items.
@@ -77,72 +92,6 @@ pub fn counts(buyer: TestClient, item: Int = 0) -> List<Int> {
   ["waiting", "shipped", "delivered", "canceled"].map(
     stage => order.int_at("items.{item}.units.{stage}")
   )
-}
-
-// A parcel of the carrier "swift".
-pub fn parcel(tracking: Str) -> Text { "\{'carrier':'swift','tracking':'{tracking}'}" }
-
-// Each is an order, an item and a quantity.
-pub type Shares = List<(Text, Text, Int)>
-
-fn contents(shares: Shares) -> Text {
-  lines = shares.map(((order, item, n)) => "\{'order':'{order}','item':'{item}','quantity':{n}}")
-  "'contents':[{lines.join(",")}]"
-}
-
-// Every `day` is in January 2027.
-fn date(day: Int) -> Text { "2027-01-{day.zero_pad(2)}" }
-fn expected(day: Int) -> Text { "'expected':'{date(day)}'" }
-
-pub fn packed(tracking: Str, shares: Shares, day: Int = 8) -> Text {
-  "'type':'packed','parcel':{parcel(tracking)},{contents(shares)},{expected(day)}"
-}
-
-pub fn repacked(from: Str, to: Str, shares: Shares, day: Int = 8) -> Text {
-  "'type':'repacked','from':{parcel(from)},'to':{parcel(to)},{contents(shares)},{expected(day)}"
-}
-
-pub fn unpacked(from: Str, shares: Shares, day: Int = 8) -> Text {
-  "'type':'unpacked','from':{parcel(from)},{contents(shares)},{expected(day)}"
-}
-
-pub fn lost(from: Str, shares: Shares, day: Int = 8) -> Text {
-  "'type':'lost','from':{parcel(from)},{contents(shares)},{expected(day)}"
-}
-
-pub fn backordered(order: Str, item: Str, day: Int) -> Text {
-  "'type':'backordered','order':'{order}','item':'{item}',{expected(day)}"
-}
-
-pub fn scanned(tracking: Str, day: Int? = none) -> Text {
-  "'type':'scanned','parcel':{parcel(tracking)}" + (day.map(it => ",{expected(it)}") else "")
-}
-
-pub fn delayed(tracking: Str, day: Int) -> Text { delayed_to(tracking, date(day)) }
-
-pub fn delayed_to(tracking: Str, any_date: Str) -> Text {
-  "'type':'delayed','parcel':{parcel(tracking)},'expected':'{any_date}'"
-}
-
-pub fn delivered(tracking: Str) -> Text { "'type':'delivered','parcel':{parcel(tracking)}" }
-
-pub fn noted(event: Str, note: Str) -> Text { "{event},'note':{json.quote(note)}" }
-
-// A warehouse and the carrier "swift", who number their messages and expect them to be accepted.
-pub type Partners { pub depot: TestClient, pub swift: TestClient, sent: Int = 0 }
-
-pub fn partners() -> Partners {
-  Partners { depot: worker("warehouse", "depot"), swift: worker("carrier", "swift") }
-}
-
-pub fn Partners.warehouse(edit self, hour: Int, event: Str) {
-  @sent += 1
-  expect say(@depot, "m{@sent}", hour, event).status() == 201
-}
-
-pub fn Partners.carrier(edit self, hour: Int, event: Str) {
-  @sent += 1
-  expect say(@swift, "m{@sent}", hour, event).status() == 201
 }
 
 // The days on which one of the buyer's items is expected, each with its quantity.

@@ -1,8 +1,9 @@
 import server/scenarios { kill, start }
+import ./drafts { Draft, delayed, delivered, jan, lost, packed, repacked, scanned, unpacked }
 import ./january { Cast, mugs, order_mugs }
 import ./scenes {
-  lost, buyer_of, counts, days, delayed, delivered, gift_line, line, packed, partners, post_order,
-  recipient_of, repacked, scanned, story, unpacked, with_server, worker,
+  buyer_of, counts, days, gift_line, line, partners, post_order, recipient_of, story, with_server,
+  worker,
 }
 
 with scenarios
@@ -11,12 +12,12 @@ test "a mug that's repacked after its scan has shipped, in whichever order that'
   arrivals = each([1, 2, 3], [1, 3, 2], [2, 1, 3], [2, 3, 1], [3, 1, 2], [3, 2, 1])
   with_server(() => {
     _ = post_order("1001", [gift_line("mug", 1, "bo")])
-    var world = partners()
+    world = partners()
     for hour in arrivals {
       match hour {
-        1 => world.warehouse(1, packed("A", [("1001", "mug", 1)]))
-        2 => world.carrier(2, scanned("A"))
-        else => world.warehouse(3, repacked("A", "B", [("1001", "mug", 1)]))
+        1 => world.tell(jan(3, 1), packed("A", [("1001", "mug", 1)]))
+        2 => world.tell(jan(3, 2), scanned("A"))
+        else => world.tell(jan(3, 3), repacked("A", "B", [("1001", "mug", 1)]))
       }
 
       kill()
@@ -33,12 +34,12 @@ test "a mug that had left before the scan waits again, until an earlier scan tur
   with_server(() => {
     _ = post_order("1001", [line("mug", 1)])
     ann = buyer_of("1001")
-    var world = partners()
-    world.warehouse(1, packed("A", [("1001", "mug", 1)]))
-    world.carrier(4, scanned("A"))
-    world.warehouse(3, repacked("A", "B", [("1001", "mug", 1)]))
+    world = partners()
+    world.tell(jan(3, 1), packed("A", [("1001", "mug", 1)]))
+    world.tell(jan(3, 4), scanned("A"))
+    world.tell(jan(3, 3), repacked("A", "B", [("1001", "mug", 1)]))
     expect counts(ann) == [1, 0, 0, 0]
-    world.carrier(2, scanned("A"))
+    world.tell(jan(3, 2), scanned("A"))
     expect story(ann)
       == ["Blue mug: shipped.", "Blue mug: waiting to be sent again.", "Blue mug: shipped."]
   })
@@ -47,12 +48,12 @@ test "a mug that had left before the scan waits again, until an earlier scan tur
 test "a disputed mug doesn't make the waiting one beside it look shipped" {
   with_server(() => {
     _ = post_order("1001", [line("mug", 2)])
-    var world = partners()
-    world.warehouse(1, packed("A", [("1001", "mug", 1)]))
-    world.warehouse(1, packed("B", [("1001", "mug", 1)]))
-    world.carrier(2, scanned("A"))
-    world.carrier(4, delivered("A"))
-    world.warehouse(3, repacked("A", "B", [("1001", "mug", 1)]))
+    world = partners()
+    world.tell(jan(3, 1), packed("A", [("1001", "mug", 1)]))
+    world.tell(jan(3, 1), packed("B", [("1001", "mug", 1)]))
+    world.tell(jan(3, 2), scanned("A"))
+    world.tell(jan(3, 4), delivered("A"))
+    world.tell(jan(3, 3), repacked("A", "B", [("1001", "mug", 1)]))
     expect counts(buyer_of("1001")) == [1, 0, 1, 0]
   })
 }
@@ -60,11 +61,11 @@ test "a disputed mug doesn't make the waiting one beside it look shipped" {
 test "a packing of mugs that aren't there leaves no shipped mug waiting again" {
   with_server(() => {
     _ = post_order("1001", [line("mug", 3)])
-    var world = partners()
-    world.warehouse(1, packed("A", [("1001", "mug", 4)]))
-    world.carrier(2, scanned("A"))
-    world.warehouse(3, repacked("A", "B", [("1001", "mug", 3)]))
-    world.warehouse(4, packed("B", [("1001", "mug", 1)]))
+    world = partners()
+    world.tell(jan(3, 1), packed("A", [("1001", "mug", 4)]))
+    world.tell(jan(3, 2), scanned("A"))
+    world.tell(jan(3, 3), repacked("A", "B", [("1001", "mug", 3)]))
+    world.tell(jan(3, 4), packed("B", [("1001", "mug", 1)]))
     ann = buyer_of("1001")
     expect story(ann) == ["Blue mug (3 of 3): shipped."] and counts(ann) == [0, 3, 0, 0]
   })
@@ -74,16 +75,16 @@ test "a real delivery makes up for a disputed one, though it's in another parcel
   with_server(() => {
     _ = post_order("1001", [gift_line("mug", 2, "bo")])
     (ann, bo) = (buyer_of("1001"), recipient_of("1001", "bo"))
-    var world = partners()
-    world.warehouse(1, packed("A", [("1001", "mug", 1)]))
-    world.warehouse(1, packed("B", [("1001", "mug", 1)]))
-    world.carrier(5, delivered("A"))
-    world.warehouse(2, repacked("A", "C", [("1001", "mug", 1)]))
-    world.carrier(6, delivered("B"))
+    world = partners()
+    world.tell(jan(3, 1), packed("A", [("1001", "mug", 1)]))
+    world.tell(jan(3, 1), packed("B", [("1001", "mug", 1)]))
+    world.tell(jan(3, 5), delivered("A"))
+    world.tell(jan(3, 2), repacked("A", "C", [("1001", "mug", 1)]))
+    world.tell(jan(3, 6), delivered("B"))
     expect counts(ann) == [1, 0, 1, 0] and days(ann) == [(8, 1)]
 
-    world.carrier(7, delayed("C", 12))
-    world.carrier(8, delivered("C"))
+    world.tell(jan(3, 7), delayed("C", 12))
+    world.tell(jan(3, 8), delivered("C"))
     expect story(bo, "/gift/updates") == [
       "Part of your gift has arrived.",
       "Part of your gift is delayed from Fri 8 Jan to Tue 12 Jan.",
@@ -96,12 +97,12 @@ test "a mug that's written off after its delivery has arrived, in whichever orde
   arrivals = each([1, 2, 3], [1, 3, 2], [2, 1, 3], [2, 3, 1], [3, 1, 2], [3, 2, 1])
   with_server(() => {
     _ = post_order("1001", [gift_line("mug", 1, "bo")])
-    var world = partners()
+    world = partners()
     for hour in arrivals {
       match hour {
-        1 => world.warehouse(1, packed("A", [("1001", "mug", 1)]))
-        2 => world.carrier(2, delivered("A"))
-        else => world.warehouse(3, unpacked("A", [("1001", "mug", 1)]))
+        1 => world.tell(jan(3, 1), packed("A", [("1001", "mug", 1)]))
+        2 => world.tell(jan(3, 2), delivered("A"))
+        else => world.tell(jan(3, 3), unpacked("A", [("1001", "mug", 1)]))
       }
     }
 
@@ -116,12 +117,12 @@ test "a mug that's written off after its delivery has arrived, in whichever orde
 test "a round trip that's posted late counts, though another move is held" {
   with_server(() => {
     _ = post_order("1001", [line("mug", 1)])
-    var world = partners()
-    world.warehouse(1, packed("A", [("1001", "mug", 2)]))
-    world.warehouse(5, repacked("A", "C", [("1001", "mug", 1)]))
-    world.carrier(3, scanned("B"))
-    world.warehouse(2, repacked("A", "B", [("1001", "mug", 1)]))
-    world.warehouse(4, repacked("B", "A", [("1001", "mug", 1)]))
+    world = partners()
+    world.tell(jan(3, 1), packed("A", [("1001", "mug", 2)]))
+    world.tell(jan(3, 5), repacked("A", "C", [("1001", "mug", 1)]))
+    world.tell(jan(3, 3), scanned("B"))
+    world.tell(jan(3, 2), repacked("A", "B", [("1001", "mug", 1)]))
+    world.tell(jan(3, 4), repacked("B", "A", [("1001", "mug", 1)]))
     expect worker("agent", "sam").get("/orders/1001").int_at("items.0.held.size") == 1
     expect counts(buyer_of("1001")) == [0, 1, 0, 0]
   })
@@ -129,14 +130,14 @@ test "a round trip that's posted late counts, though another move is held" {
 
 // The first mug was delivered on the 2nd, but that isn't posted yet.
 fn Cast.use_number_twice(self) {
-  @tell("01", packed("A", mugs(1), day: 8))
-  @tell("01T01:00:00", scanned("A"))
-  @tell("04", packed("A", mugs(1), day: 8))
+  @tell(jan(1), packed("A", mugs(1), day: 8))
+  @tell(jan(1, 1), scanned("A"))
+  @tell(jan(4), packed("A", mugs(1), day: 8))
 }
 
 test "a mug that's moved out of a reused tracking number goes on with its new parcel" {
   is_posted_last = each(false, true)
-  moves = each<List<Text>>(
+  moves = each<List<Draft>>(
     [repacked("A", "B", mugs(1), day: 8)],
     [unpacked("A", mugs(1), day: 8), packed("B", mugs(1), day: 8)],
   )
@@ -144,13 +145,13 @@ test "a mug that's moved out of a reused tracking number goes on with its new pa
   with_server(() => {
     cast = order_mugs(2)
     cast.use_number_twice()
-    if not is_posted_last { cast.tell("02", delivered("A")) }
-    for n, move in moves { cast.tell("05T00:0{n}:00", move) }
-    cast.tell("05T01:00:00", scanned("B"))
-    cast.tell("06", delayed("B", 12))
+    if not is_posted_last { cast.tell(jan(2), delivered("A")) }
+    for n, move in moves { cast.tell(jan(5) + 1m * n, move) }
+    cast.tell(jan(5, 1), scanned("B"))
+    cast.tell(jan(6), delayed("B", 12))
     expect story(cast.buyer).last() == "Mug (1 of 2): delayed from Fri 8 Jan to Tue 12 Jan."
-    cast.tell("07", delivered("B"))
-    if is_posted_last { cast.tell("02", delivered("A")) }
+    cast.tell(jan(7), delivered("B"))
+    if is_posted_last { cast.tell(jan(2), delivered("A")) }
     expect story(cast.buyer).count(it => it == "Mug (1 of 2): delivered.") == 2
     expect story(cast.recipient, "/gift/updates").last()
       == "Your gift has arrived, and there's no more to wait for."
@@ -162,10 +163,10 @@ test "a mug that's lost from a reused tracking number waits, and turns up with i
   with_server(() => {
     cast = order_mugs(2)
     cast.use_number_twice()
-    cast.tell("02", delivered("A"))
-    cast.tell("05", lost("A", mugs(1), day: 15))
+    cast.tell(jan(2), delivered("A"))
+    cast.tell(jan(5), lost("A", mugs(1), day: 15))
     expect cast.traced() == ["1 delivered in A", "1 waiting in no parcel"]
-    cast.tell("07", delivered("A"))
+    cast.tell(jan(7), delivered("A"))
     expect cast.traced() == ["1 delivered in A", "1 delivered in A"]
   })
 }
