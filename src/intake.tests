@@ -1,9 +1,9 @@
 import server/scenarios
+import ./cast { mugs, order_mugs }
 import ./drafts {
   Shares, backordered, canceled, delayed, delayed_to, delivered, jan, lost, packed, repacked,
   scanned, unpacked,
 }
-import ./january { mugs, order_mugs }
 import ./scenes {
   buyer_of, counts, days, line, partners, post_order, say, shop, story, with_server, worker,
 }
@@ -219,12 +219,12 @@ test "an order takes 2,000 lines of moves, and its parcels can still be delivere
 test "the shop can cancel when a warehouse has used up the order's moves" {
   with_server(() => {
     cast = order_mugs(2_001)
-    hundred_lines = packed("A", List.filled(100, ("1001", "mug", 1)), day: 8)
+    hundred_lines = packed("A", List.filled(100, ("1001", "mug", 1)))
     for n in 0..20 {
       expect cast.post("p{n}", jan(2), hundred_lines).status() == 201
     }
 
-    reply = cast.post("p20", jan(2), packed("A", mugs(1), day: 8))
+    reply = cast.post("p20", jan(2), packed("A", mugs(1)))
     expect reply.status() == 409 and reply.text_at("error") == "order_full"
     cast.tell(jan(3), canceled("1001", "mug", 1))
     expect counts(cast.buyer) == [2_000, 0, 0, 1]
@@ -235,7 +235,7 @@ test "a packing that's sent again under another id counts twice" {
   with_server(() => {
     cast = order_mugs(2)
     for id in ["p1", "p2"] {
-      expect cast.post(id, jan(1), packed("A", mugs(1), day: 8)).status() == 201
+      expect cast.post(id, jan(1), packed("A", mugs(1))).status() == 201
     }
 
     cast.tell(jan(1, 1), scanned("A"))

@@ -1,9 +1,9 @@
 // Tests of the days that a message may give.
 import server/saved_state
 import server/scenarios
+import ./cast { mugs, order_mugs }
 import ./drafts { delayed, delayed_to, jan, packed, scanned }
 import ./intake
-import ./january { mugs, order_mugs }
 import ./samples { hour, march }
 import ./scenes { days, story, with_server }
 import ./state { Entry, State }

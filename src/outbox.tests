@@ -2,11 +2,11 @@ import tasks
 import server/rules
 import server/saved_state
 import server/scenarios { Reply, kill, start }
+import ./cast { Cast, mugs, order_for_buyer, order_mugs }
 import ./drafts {
   Draft, Shares, backordered, canceled, delayed, delivered, jan, lost, noted, packed, quoted,
   repacked, scanned,
 }
-import ./january { Cast, mugs, order_for_buyer, order_mugs }
 import ./main
 import ./scenes {
   OrderLine, buyer_of, gift_line, line, partners, post_order, shop, story, with_server,
@@ -47,11 +47,6 @@ fn Mail.confirm(self) { expect post_sent(@reader, @version).status() == 200 }
 
 fn confirm_all() {
   for mail in fetch() { mail.confirm() }
-}
-
-fn Cast.ship_one(self) {
-  @pack_one()
-  @tell(jan(2, 1), scanned("A"))
 }
 
 test "each reader has one notice, however often the day has changed" {
@@ -181,7 +176,7 @@ test "a delay of two mugs is told of the one that's still to come" {
   with_server(() => {
     cast = order_mugs(2)
     cast.ship_one()
-    cast.tell(jan(3), packed("B", mugs(1), day: 8))
+    cast.tell(jan(3), packed("B", mugs(1)))
     cast.tell(jan(4), scanned("B"))
     expect fetch().all(mail => mail.expected == ["2027-01-08"])
     confirm_all()
@@ -225,7 +220,7 @@ test "the shop pages past the readers it has confirmed, and can't confirm what d
   with_server(() => {
     cast = order_mugs(1)
     _ = post_order("1002", [gift_line("mug", 1, "bo")])
-    cast.tell(jan(2), packed("A", [("1001", "mug", 1), ("1002", "mug", 1)], day: 8))
+    cast.tell(jan(2), packed("A", [("1001", "mug", 1), ("1002", "mug", 1)]))
     cast.tell(jan(3), scanned("A"))
     expect listed("?limit=3") == [buyer, "buyer:1002", bo]
     page = fetch("?limit=3")
@@ -341,7 +336,7 @@ test "a notice has a reason for a day only if every delay to it had that reason"
   with_server(() => {
     cast = order_mugs(2)
     for (at, tracking) in [(jan(1), "A"), (jan(1, 2), "B")] {
-      cast.tell(at, packed(tracking, mugs(1), day: 8))
+      cast.tell(at, packed(tracking, mugs(1)))
       cast.tell(at + 30m, scanned(tracking))
     }
 
@@ -373,7 +368,7 @@ test "a packing, a scan and a delay that takes effect later give no reason" {
   with_server(() => {
     cast = order_for_buyer(["Mug"])
     cast.tell(jan(3), noted(delayed("A", 12), "Snow"))
-    cast.tell(jan(2), noted(packed("A", mugs(1), day: 8), "Fragile"))
+    cast.tell(jan(2), noted(packed("A", mugs(1)), "Fragile"))
     cast.tell(jan(4), noted(scanned("A", day: 13), "Left the hub"))
     expect cast.own_updates() == [
       "Mug: delayed from Fri 8 Jan to Tue 12 Jan.",
@@ -397,7 +392,7 @@ test "a shared parcel's delay is told to each buyer, and its note only to agents
     cast = order_mugs(1)
     other = cast.order_ring()
     cast.ship_one()
-    cast.tell(jan(1), packed("A", ring, day: 8))
+    cast.tell(jan(1), packed("A", ring))
     cast.tell(jan(3), noted(delayed("A", 12), "Ring in 1002 held at customs"))
     expect says(buyer) == ["Mug: shipped.", "Mug: delayed from Fri 8 Jan to Tue 12 Jan."]
     expect says("buyer:1002") == ["Ring: shipped.", "Ring: delayed from Fri 8 Jan to Tue 12 Jan."]
@@ -409,10 +404,10 @@ test "a shared parcel's delay is told to each buyer, and its note only to agents
 test "a parcel is shared though the other order has left it, is held or isn't placed" {
   is_placed = each(true, false)
   moves = each<List<Draft>>(
-    [packed("A", ring, day: 8)],
-    [packed("A", ring, day: 8), repacked("A", "B", ring, day: 8)],
-    [repacked("A", "B", ring, day: 8)],
-    [lost("A", ring, day: 8)],
+    [packed("A", ring)],
+    [packed("A", ring), repacked("A", "B", ring)],
+    [repacked("A", "B", ring)],
+    [lost("A", ring)],
   )
 
   with_server(() => {
@@ -432,7 +427,7 @@ test "a reason that was given before the parcel was known to be shared stays" {
     other = cast.order_ring()
     cast.ship_one()
     cast.tell(jan(2, 12), noted(delayed("A", 12), "Snow"))
-    cast.tell(jan(1), packed("A", ring, day: 8))
+    cast.tell(jan(1), packed("A", ring))
     cast.tell(jan(3), noted(delayed("A", 15), "Ring held"))
     expect cast.own_updates()[1..] == [
       "Mug: delayed from Fri 8 Jan to Tue 12 Jan. [Snow]",
@@ -449,9 +444,8 @@ test "a backorder has its reason beside a shared parcel's delay, which has none"
   with_server(() => {
     cast = order_mugs(2)
     _ = cast.order_ring()
-    cast.tell(jan(1), packed("A", mugs(1), day: 8))
-    cast.tell(jan(1, 1), scanned("A"))
-    expect cast.post("ring", jan(1), packed("A", ring, day: 8)).status() == 201
+    cast.ship_one()
+    cast.tell(jan(1), packed("A", ring))
     cast.tell(jan(2), noted(delayed("A", 12), "Snow"))
     cast.tell(jan(3), noted(backordered("1001", "mug", 15), "Out of stock"))
     expect says(buyer) == [
@@ -466,8 +460,7 @@ test "a backorder has its reason beside a shared parcel's delay, which has none"
 test "a note of 200 bytes is a reason, and a blank or longer one gets its message refused" {
   with_server(() => {
     cast = order_mugs(1)
-    cast.tell(jan(1), packed("A", mugs(1), day: 8))
-    cast.tell(jan(1, 1), scanned("A"))
+    cast.ship_one()
     for note in ["", " ", "é".repeat(101)] {
       expect cast.post("x", jan(2), noted(delayed("A", 12), note)).status() == 400
     }

@@ -1,18 +1,10 @@
 // Tests of parcels that are lost, and may turn up again.
 import server/scenarios { kill, start }
-import ./drafts {
-  Draft, canceled, delayed, delivered, jan, lost, packed, repacked, scanned, unpacked,
-}
-import ./january { Cast, mugs, order_for_buyer, order_mugs }
+import ./cast { Posts, losing, mugs, order_for_buyer, order_mugs }
+import ./drafts { canceled, delayed, delivered, jan, lost, packed, repacked, scanned, unpacked }
 import ./scenes { counts, days, partners, story, with_server, worker }
 
 with scenarios
-
-fn Cast.lose_one(self) {
-  @pack_one()
-  @tell(jan(2, 1), scanned("A"))
-  @tell(jan(4), lost("A", mugs(1), day: 15))
-}
 
 const story_of_loss: List<Text> = [
   "Mug: shipped.",
@@ -23,11 +15,11 @@ const story_of_loss: List<Text> = [
 test "a lost mug waits to be sent again, by a day that has to be possible" {
   with_server(() => {
     cast = order_mugs(1)
-    cast.lose_one()
+    cast.tell_all(losing())
     expect story(cast.buyer) == story_of_loss
     expect counts(cast.buyer) == [1, 0, 0, 0] and days(cast.buyer) == [(15, 1)]
     expect cast.trail().text_at("entries.3.message.type") == "lost"
-    expect cast.post("x", jan(5), lost("A", mugs(1), day: 1)).text_at("error") == "impossible_day"
+    expect cast.post("x", jan(4), lost("A", mugs(1), day: 1)).text_at("error") == "impossible_day"
   })
 }
 
@@ -35,13 +27,7 @@ test "a lost mug that turns up is delivered, in whichever order that's posted" {
   picks = [each(0..4), each(0..3), each(0..2), 0]
   with_server(() => {
     cast = order_mugs(1)
-    var posts: List<(Moment, Draft)> = [
-      (jan(2), packed("A", mugs(1), day: 8)),
-      (jan(2, 1), scanned("A")),
-      (jan(4), lost("A", mugs(1), day: 15)),
-      (jan(6), delivered("A")),
-    ]
-
+    var posts = losing() + [(jan(5), delivered("A"))]
     for pick in picks {
       (at, event) = posts.remove(pick)
       cast.tell(at, event)
@@ -59,10 +45,9 @@ test "a lost mug that turns up is delivered, in whichever order that's posted" {
 test "a mug that was taken out doesn't arrive with its old parcel" {
   with_server(() => {
     cast = order_mugs(1)
-    cast.pack_one()
-    cast.tell(jan(2, 1), scanned("A"))
-    cast.tell(jan(4), unpacked("A", mugs(1), day: 15))
-    cast.tell(jan(6), delivered("A"))
+    cast.ship_one()
+    cast.tell(jan(3), unpacked("A", mugs(1), day: 15))
+    cast.tell(jan(5), delivered("A"))
     expect story(cast.buyer) == story_of_loss and cast.traced() == ["1 waiting in no parcel"]
   })
 }
@@ -70,14 +55,14 @@ test "a mug that was taken out doesn't arrive with its old parcel" {
 test "a replacement goes on with its own parcel when the lost one turns up" {
   with_server(() => {
     cast = order_mugs(1)
-    cast.lose_one()
-    cast.tell(jan(5), packed("B", mugs(1), day: 15))
-    cast.tell(jan(5, 1), scanned("B"))
+    cast.tell_all(losing())
+    cast.tell(jan(4), packed("B", mugs(1), day: 15))
+    cast.tell(jan(4, 1), scanned("B"))
     (told, gift_news) = (story(cast.buyer), story(cast.recipient, "/gift/updates"))
-    cast.tell(jan(6), delivered("A"))
+    cast.tell(jan(5), delivered("A"))
     expect story(cast.buyer) == told and story(cast.recipient, "/gift/updates") == gift_news
     expect cast.traced() == ["1 shipped in B", "1 held for A"]
-    cast.tell(jan(7), delivered("B"))
+    cast.tell(jan(6), delivered("B"))
     expect story(cast.buyer) == told + ["Mug: delivered."]
   })
 }
@@ -98,16 +83,16 @@ test "a lost mug that turned up isn't sent again, though its order is placed aft
 test "a lost mug counts once, however often its parcel is delivered" {
   with_server(() => {
     cast = order_mugs(2)
-    cast.lose_one()
+    cast.tell_all(losing())
     told = story(cast.buyer)
-    cast.tell(jan(6), delivered("A"))
+    cast.tell(jan(5), delivered("A"))
     kill()
     start([])
-    cast.tell(jan(6, 1), delivered("A"))
+    cast.tell(jan(5, 1), delivered("A"))
     expect story(cast.buyer) == told + ["Mug (1 of 2): delivered."]
     expect counts(cast.buyer) == [1, 0, 1, 0]
-    cast.tell(jan(7), packed("B", mugs(1), day: 15))
-    cast.tell(jan(8), delivered("B"))
+    cast.tell(jan(6), packed("B", mugs(1), day: 15))
+    cast.tell(jan(7), delivered("B"))
     expect cast.traced() == ["1 delivered in A", "1 delivered in B"]
   })
 }
@@ -115,21 +100,21 @@ test "a lost mug counts once, however often its parcel is delivered" {
 test "a lost mug that was canceled stays so when it turns up" {
   with_server(() => {
     cast = order_mugs(1)
-    cast.lose_one()
-    cast.tell(jan(5), canceled("1001", "mug", 1))
+    cast.tell_all(losing())
+    cast.tell(jan(4), canceled("1001", "mug", 1))
     (told, gift_news) = (story(cast.buyer), story(cast.recipient, "/gift/updates"))
-    cast.tell(jan(6), delivered("A"))
+    cast.tell(jan(5), delivered("A"))
     expect story(cast.buyer) == told and story(cast.recipient, "/gift/updates") == gift_news
     expect cast.traced() == ["1 canceled in no parcel", "1 held for A"]
   })
 }
 
 test "a delivery at the moment of the loss finds the mug, and one before it is disputed" {
-  (at, mug) = each((jan(4), "1 delivered in A"), (jan(4) - 1s, "1 disputed in no parcel"))
-  deliveries = each<List<Moment>>([at], [at, jan(6)], [jan(6), at])
+  (at, mug) = each((jan(3), "1 delivered in A"), (jan(3) - 1s, "1 disputed in no parcel"))
+  deliveries = each<List<Moment>>([at], [at, jan(5)], [jan(5), at])
   with_server(() => {
     cast = order_mugs(2)
-    cast.lose_one()
+    cast.tell_all(losing())
     for it in deliveries { cast.tell(it, delivered("A")) }
     expect cast.traced() == [mug, "1 waiting in no parcel"]
   })
@@ -138,11 +123,11 @@ test "a delivery at the moment of the loss finds the mug, and one before it is d
 test "a lost mug is delivered though a disputed one is unpacked beside it" {
   with_server(() => {
     cast = order_mugs(2)
-    cast.tell(jan(1), packed("B", mugs(1), day: 8))
-    cast.tell(jan(3), delivered("B"))
-    cast.tell(jan(3, 1), lost("B", mugs(1), day: 15))
-    cast.lose_one()
-    cast.tell(jan(6), delivered("A"))
+    cast.tell(jan(1) - 24h, packed("B", mugs(1)))
+    cast.tell(jan(2), delivered("B"))
+    cast.tell(jan(2, 1), lost("B", mugs(1), day: 15))
+    cast.tell_all(losing())
+    cast.tell(jan(5), delivered("A"))
     expect story(cast.buyer).last() == "Mug (1 of 2): delivered."
     expect cast.traced() == ["1 delivered in A", "1 disputed in no parcel"]
   })
@@ -151,11 +136,11 @@ test "a lost mug is delivered though a disputed one is unpacked beside it" {
 test "a lost mug is delivered though its tracking number had been used before" {
   with_server(() => {
     cast = order_mugs(1)
-    cast.lose_one()
+    cast.tell_all(losing())
     body = delivered("A").body("old", "2026-12-01T00:00:00Z")
     expect cast.partners.swift.post("/messages", body).status() == 201
     expect counts(cast.buyer) == [1, 0, 0, 0]
-    cast.tell(jan(6), delivered("A"))
+    cast.tell(jan(5), delivered("A"))
     expect cast.traced() == ["1 delivered in A"]
   })
 }
@@ -165,12 +150,12 @@ test "a lost parcel is delivered when it's full and its order has no lines left"
     cast = order_mugs(1_000)
     hundred_lines = List.filled(100, mugs(1)[0])
     for n in 0..10 {
-      expect cast.post("p{n}", jan(2), packed("A", hundred_lines, day: 8)).status() == 201
+      expect cast.post("p{n}", jan(2), packed("A", hundred_lines)).status() == 201
       expect cast.post("l{n}", jan(4), lost("A", hundred_lines, day: 15)).status() == 201
     }
 
     expect cast.post("x", jan(4), lost("A", mugs(1), day: 15)).text_at("error") == "order_full"
-    cast.tell(jan(3), packed("A", List.filled_by(99, n => ("{n}", "mug", 1)), day: 8))
+    cast.tell(jan(3), packed("A", List.filled_by(99, n => ("{n}", "mug", 1))))
     cast.tell(jan(4), lost("A", [("99", "mug", 1)], day: 15))
     cast.tell(jan(6), delivered("A"))
     expect counts(cast.buyer) == [0, 0, 1_000, 0]
@@ -178,19 +163,19 @@ test "a lost parcel is delivered when it's full and its order has no lines left"
 }
 
 test "a warehouse's packing of a found mug stands in for the delivery's, whichever is posted first" {
-  at = each(jan(4) + 1s, jan(5), jan(6))
+  at = each(jan(3) + 1s, jan(4), jan(5))
   is_posted_late = each(false, true)
   with_server(() => {
     cast = order_mugs(2)
-    cast.lose_one()
-    if is_posted_late { cast.tell(jan(6), delivered("A")) }
+    cast.tell_all(losing())
+    if is_posted_late { cast.tell(jan(5), delivered("A")) }
     cast.tell(at, packed("A", mugs(1), day: 9))
-    if not is_posted_late { cast.tell(jan(6), delivered("A")) }
+    if not is_posted_late { cast.tell(jan(5), delivered("A")) }
     expect cast.traced() == ["1 delivered in A", "1 waiting in no parcel"]
 
     kill()
     start([])
-    cast.tell(jan(7), delivered("A"))
+    cast.tell(jan(6), delivered("A"))
     expect story(cast.buyer).filter(it => it.contains("delivered")) == ["Mug (1 of 2): delivered."]
     expect days(cast.buyer) == [(15, 1)]
     expect cast.traced() == ["1 delivered in A", "1 waiting in no parcel"]
@@ -198,12 +183,12 @@ test "a warehouse's packing of a found mug stands in for the delivery's, whichev
 }
 
 test "a packing that's dated with the loss or after the delivery is of another mug" {
-  at = each(jan(4), jan(6) + 1s)
+  at = each(jan(3), jan(5) + 1s)
   with_server(() => {
     cast = order_mugs(2)
-    cast.lose_one()
+    cast.tell_all(losing())
     cast.tell(at, packed("A", mugs(1), day: 9))
-    cast.tell(jan(6), delivered("A"))
+    cast.tell(jan(5), delivered("A"))
     expect counts(cast.buyer) == [0, 0, 2, 0]
   })
 }
@@ -212,7 +197,7 @@ test "the delivery packs the lost mugs that the warehouse didn't" {
   is_posted_late = each(false, true)
   with_server(() => {
     cast = order_mugs(5)
-    cast.tell(jan(2), packed("A", mugs(3), day: 8))
+    cast.tell(jan(2), packed("A", mugs(3)))
     cast.tell(jan(4), lost("A", mugs(1) + mugs(2), day: 15))
     if is_posted_late { cast.tell(jan(6), delivered("A")) }
     cast.tell(jan(5), packed("A", mugs(2), day: 9))
@@ -245,9 +230,9 @@ test "a found mug's late packing doesn't give it to a replacement, whenever the 
 test "a found mug is delivered, once, though its first packing is posted last" {
   with_server(() => {
     cast = order_mugs(2)
-    cast.tell(jan(4), lost("A", mugs(1), day: 15))
-    cast.tell(jan(5), packed("A", mugs(1), day: 9))
-    cast.tell(jan(6), delivered("A"))
+    cast.tell(jan(3), lost("A", mugs(1), day: 15))
+    cast.tell(jan(4), packed("A", mugs(1), day: 9))
+    cast.tell(jan(5), delivered("A"))
     expect cast.traced() == ["1 delivered in A", "1 waiting in no parcel"]
     cast.pack_one()
     expect cast.traced() == ["1 delivered in A", "1 waiting in no parcel"]
@@ -265,20 +250,6 @@ test "an order that's placed late gives a packing from after the delivery no fou
     world.tell(jan(3, 6), packed("A", mugs(1), day: 15))
     expect order_mugs(2).traced() == ["1 delivered in A", "1 waiting in B", "1 held for A"]
   })
-}
-
-type Posts = List<(Moment, Draft)>
-
-fn Cast.tell_all(self, posts: Posts) {
-  for (at, event) in posts { @tell(at, event) }
-}
-
-fn losing() -> Posts {
-  [
-    (jan(1), packed("A", mugs(1), day: 8)),
-    (jan(1, 1), scanned("A")),
-    (jan(3), lost("A", mugs(1), day: 15)),
-  ]
 }
 
 fn reboxing() -> Posts {
@@ -332,7 +303,7 @@ test "a reboxed mug is a waiting one if there is one, and else takes a disputed 
   is_canceled = each(false, true)
   with_server(() => {
     cast = order_mugs(2)
-    cast.tell(jan(1, 2), packed("C", mugs(1), day: 8))
+    cast.tell(jan(1, 2), packed("C", mugs(1)))
     cast.tell(jan(2), delivered("C"))
     cast.tell_all(losing() + [(jan(3, 1), lost("C", mugs(1), day: 15))])
     if is_canceled { cast.tell(jan(3, 2), canceled("1001", "mug", 1)) }
@@ -409,7 +380,7 @@ test "a lost parcel's delivery keeps the mug if it's posted before the replaceme
 test "a replacement is held until the loss is posted, and then only its delivery is told" {
   with_server(() => {
     cast = order_mugs(1)
-    cast.tell_all(losing()[..2])
+    cast.ship_one()
     cast.tell(jan(4), packed("B", mugs(1), day: 9))
     cast.tell(jan(5), scanned("B"))
     cast.tell(jan(6), delivered("B"))
@@ -423,7 +394,7 @@ test "a replacement is held until the loss is posted, and then only its delivery
 test "a loss is only of what it lists, and the rest goes on with the parcel" {
   with_server(() => {
     cast = order_for_buyer(["Mug", "Lamp"])
-    cast.tell(jan(1), packed("A", mugs(1) + [("1001", "lamp", 1)], day: 8))
+    cast.tell(jan(1), packed("A", mugs(1) + [("1001", "lamp", 1)]))
     cast.tell_all(losing()[1..])
     cast.tell(jan(4), scanned("A", day: 9))
     expect cast.traced() == ["1 waiting in no parcel"] and days(cast.buyer) == [(15, 1)]
@@ -434,7 +405,7 @@ test "a loss is only of what it lists, and the rest goes on with the parcel" {
 test "a delivery from before the loss is made up for by the next, of which nobody is told" {
   with_server(() => {
     cast = order_mugs(2)
-    cast.tell_all(losing()[..2])
+    cast.ship_one()
     cast.tell(jan(4), lost("A", mugs(1), day: 15))
     cast.tell(jan(3), delivered("A"))
     (told, gift_news) = (story(cast.buyer), story(cast.recipient, "/gift/updates"))

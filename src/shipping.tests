@@ -1,6 +1,6 @@
 import server/scenarios { kill, start }
+import ./cast { Cast, mugs, order_mugs }
 import ./drafts { Draft, delayed, delivered, jan, lost, packed, repacked, scanned, unpacked }
-import ./january { Cast, mugs, order_mugs }
 import ./scenes {
   buyer_of, counts, days, gift_line, line, partners, post_order, recipient_of, story, with_server,
   worker,
@@ -130,17 +130,14 @@ test "a round trip that's posted late counts, though another move is held" {
 
 // The first mug was delivered on the 2nd, but that isn't posted yet.
 fn Cast.use_number_twice(self) {
-  @tell(jan(1), packed("A", mugs(1), day: 8))
-  @tell(jan(1, 1), scanned("A"))
-  @tell(jan(4), packed("A", mugs(1), day: 8))
+  @ship_one()
+  @tell(jan(4), packed("A", mugs(1)))
 }
 
 test "a mug that's moved out of a reused tracking number goes on with its new parcel" {
   is_posted_last = each(false, true)
-  moves = each<List<Draft>>(
-    [repacked("A", "B", mugs(1), day: 8)],
-    [unpacked("A", mugs(1), day: 8), packed("B", mugs(1), day: 8)],
-  )
+  moves =
+    each<List<Draft>>([repacked("A", "B", mugs(1))], [unpacked("A", mugs(1)), packed("B", mugs(1))])
 
   with_server(() => {
     cast = order_mugs(2)

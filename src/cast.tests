@@ -1,8 +1,7 @@
-// Helpers for scenes about one order, "1001", which is for mugs that were promised for Friday 8
-// January 2027.
+// Everyone in a scene about one order, "1001", and the story that many such scenes start from.
 import json
 import server/scenarios { Reply, TestClient, anonymous }
-import ./drafts { Draft, Shares, jan, packed }
+import ./drafts { Draft, Shares, jan, lost, packed, scanned }
 import ./scenes { OrderLine, Partners, buyer_of, partners, post_order, recipient_of, worker }
 
 pub data Cast { buyer: TestClient, recipient: TestClient, agent: TestClient, partners: Partners }
@@ -32,7 +31,19 @@ fn place(lines: List<OrderLine>) -> Cast {
 pub fn Cast.post(self, id: Str, at: Moment, draft: Draft) -> Reply { @partners.post(id, at, draft) }
 pub fn Cast.tell(self, at: Moment, draft: Draft) { @partners.tell(at, draft) }
 
-pub fn Cast.pack_one(self) { @tell(jan(2), packed("A", mugs(1), day: 8)) }
+pub type Posts = List<(Moment, Draft)>
+
+pub fn Cast.tell_all(self, posts: Posts) {
+  for (at, draft) in posts { @tell(at, draft) }
+}
+
+// One mug is packed in A, shipped and lost.
+pub fn losing() -> Posts {
+  [(jan(1), packed("A", mugs(1))), (jan(1, 1), scanned("A")), (jan(3), lost("A", mugs(1), day: 15))]
+}
+
+pub fn Cast.pack_one(self) { @tell_all(losing()[..1]) }
+pub fn Cast.ship_one(self) { @tell_all(losing()[..2]) }
 
 pub fn Cast.trail(self) -> Reply { @agent.get("/orders/1001/trail") }
 
