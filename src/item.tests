@@ -1,56 +1,52 @@
 import tasks
-import ./samples { box, march }
+import ./samples { Place, march, place_of }
 
 fn mugs(quantity: Quantity) -> Item {
   Item(Line { item: "mug", name: "Mug", quantity, unit_price_cents: 900, promised: march(5) })
 }
 
-fn place(name: Str) -> Parcel? {
-  if name == "shelf" { none } else { box(name) }
+fn Item.shift(edit self, from: Place, to: Place, quantity: Quantity) {
+  @move(
+    from.parcel(),
+    [Move { entry: 1, from: from.parcel(), to: to.parcel(), quantity }],
+    :by_route,
+  )
 }
 
-fn Item.shift(edit self, from: Str, to: Str, quantity: Quantity) {
-  @move(place(from), [Move { entry: 1, from: place(from), to: place(to), quantity }], :by_route)
-}
-
-fn Item.count_in(self, name: Str) -> Int {
-  @units.lots.filter(lot => lot.parcel == place(name)).sum(lot => lot.units)
+fn Item.count_in(self, place: Place) -> Int {
+  @units.lots.filter(lot => lot.parcel == place.parcel()).sum(lot => lot.units)
 }
 
 test "a repacking is held until its units are known to be in the old parcel" {
   var item = mugs(3)
-  item.shift("B", "C", 1)
-  item.shift("A", "B", 2)
-  expect item.count_in("shelf") == 3 and item.held.size == 2
-  item.shift("shelf", "A", 2)
-  expect ["shelf", "A", "B", "C"].map(name => item.count_in(name)) == [1, 0, 1, 1]
+  item.shift(:b, :c, 1)
+  item.shift(:a, :b, 2)
+  expect item.count_in(:shelf) == 3 and item.held.size == 2
+  item.shift(:shelf, :a, 2)
+  expect Place.all.map(place => item.count_in(place)) == [1, 0, 1, 1]
   expect item.held.is_empty()
 }
 
 test "what's packed beyond the order is held, and doesn't add to it" {
   var item = mugs(2)
-  item.shift("shelf", "A", 3)
-  expect item.count_in("A") == 2 and item.held.map(move => move.quantity) == [1]
+  item.shift(:shelf, :a, 3)
+  expect item.count_in(:a) == 2 and item.held.map(move => move.quantity) == [1]
 }
 
 test "a packing and its unpacking aren't held for ever if the next packing came first" {
   var item = mugs(1)
-  item.shift("shelf", "B", 1)
-  item.shift("shelf", "A", 1)
-  item.shift("A", "shelf", 1)
-  expect item.count_in("B") == 1 and item.held.is_empty()
+  item.shift(:shelf, :b, 1)
+  item.shift(:shelf, :a, 1)
+  item.shift(:a, :shelf, 1)
+  expect item.count_in(:b) == 1 and item.held.is_empty()
 }
 
-type Place = shelf | a | b | c
-type Few = Int where 1 <= it <= 4
+// It may be more than the three mugs that are ordered.
+type UpToFour = Int where 1 <= it <= 4
 
 // One pair for each unit of each held move.
 fn Item.held_pairs(self) -> List<(Place, Place)> {
   @held.flat_map(it => List.filled(it.quantity, (place_of(it.from), place_of(it.to))))
-}
-
-fn place_of(parcel: Parcel?) -> Place {
-  Place.from_name(parcel?.tracking else "shelf") else panic("the test named it")
 }
 
 fn gains(pairs: [(Place, Place)]) -> List<Int> {
@@ -68,7 +64,7 @@ fn has_loop(pairs: [(Place, Place)]) -> Bool {
 }
 
 test "each unit goes on by the oldest move that's held where it is, and no loop stays held" (
-  moves: List<(Place, Place, Few)>,
+  moves: List<(Place, Place, UpToFour)>,
 ) {
   var item = mugs(3), units = List.filled(3, Place.shelf)
   for (from, to, quantity) in moves {
@@ -78,10 +74,8 @@ test "each unit goes on by the oldest move that's held where it is, and no loop 
       while unmade.find_where(it => it.0 == unit) is some(at) { unit = unmade.remove(at).1 }
     }
 
-    item.shift(from.name, to.name, quantity)
-    for it in Place.all {
-      expect item.count_in(it.name) == units.count(unit => unit == it)
-    }
+    item.shift(from, to, quantity)
+    for it in Place.all { expect item.count_in(it) == units.count(unit => unit == it) }
 
     // What's held is what wasn't made, less its loops.
     kept = item.held_pairs()
@@ -94,13 +88,13 @@ test "each unit goes on by the oldest move that's held where it is, and no loop 
 // A test's CPU time is counted in steps, so this doesn't depend on the machine.
 test "the work doesn't grow with the quantities that are held" (
   moves: List<(Place, Place)>,
-  ordered: Few,
+  ordered: UpToFour,
 ) {
   tasks.isolated(limits: tasks.Limits { cpu: :total(500ms) }, () => {
     var item = mugs(ordered)
     for (from, to) in moves.first_items(10) {
       if from == to { continue }
-      for _ in 0..20 { item.shift(from.name, to.name, 9_999) }
+      for _ in 0..20 { item.shift(from, to, 9_999) }
     }
 
     expect item.held.all(move => not item.units.lots.any(lot => lot.parcel == move.from))
@@ -111,8 +105,8 @@ test "the work doesn't grow with the quantities that are held" (
 test "units that reach a parcel by two held moves are two lots, unless they're split by place" {
   (split, lots) = each<(Split, List<Int>)>((:by_route, [1, 1]), (:by_place, [2]))
   var item = mugs(2)
-  for _ in 0..2 { item.shift("A", "B", 1) }
-  packing = Move { entry: 2, from: none, to: box("A"), quantity: 2 }
+  for _ in 0..2 { item.shift(:a, :b, 1) }
+  packing = Move { entry: 2, from: none, to: Place.a.parcel(), quantity: 2 }
   item.move(none, [packing], split)
-  expect item.count_in("B") == 2 and item.units.lots.map(lot => lot.units) == lots
+  expect item.count_in(:b) == 2 and item.units.lots.map(lot => lot.units) == lots
 }

@@ -3,12 +3,13 @@
 import json { Json }
 import random
 import time { Date }
-import ./model { all_days, arrival_news, coming_days, count }
+import ./direct { all_units, offer, place, post, reason_in }
+import ./model { arrival_news }
 import ./news { Shift }
-import ./samples { march }
+import ./samples { Place, march }
 import ./terms { Words }
 import ./units { Stage }
-import ./world { Day, Place, Step, Thing, Unit, World }
+import ./world { Day, Step, Thing, Unit, World, all_days, coming_days, count }
 
 // In byte order.
 table Person | holder: Str       | order: Str | gift_for: Str {
@@ -120,13 +121,13 @@ fn Shop.new(units: [Unit]) -> Shop {
 
 // Makes the change, and notes why any day was gained.
 fn Shop.watch(edit self, edit state: State, change: fn(edit State)) {
-  before = model.units_in(state)
+  before = all_units(state)
   change(edit state)
-  after = model.units_in(state)
+  after = all_units(state)
   for thing in Thing.all {
     was = all_days(before.filter(it => it.thing == thing))
     now = all_days(after.filter(it => it.thing == thing))
-    reason = if now.sum() > was.sum() { model.reason_in(state, state.trail.size()) } else { none }
+    reason = if now.sum() > was.sum() { reason_in(state, state.trail.size()) } else { none }
     for day in without(now, was) { @reasons.push((thing, march(day), reason)) }
   }
 }
@@ -142,7 +143,7 @@ fn Shop.reason_for(self, person: Person, said: Said) -> Text? {
 
 fn Shop.fetch(edit self, state: State) {
   var listed = notices(state, "", 200).reversed()
-  units = model.units_in(state)
+  units = all_units(state)
   for start in @starts {
     now = start.person.own(units)
     due = start.news(now).map(said => Said { ..said, reason: @reason_for(start.person, said) })
@@ -194,24 +195,22 @@ test "a notice says just what has changed since the last confirmed, whenever the
   if is_shuffled { rng.shuffle(edit world.messages) }
 
   // Data from before the upgrade has neither of the outbox's tables.
-  model.place(edit state, "1")
+  place(edit state, "1")
   stored = if is_upgrade { rng.below(world.messages.size + 1) } else { 0 }
-  var earlier = Shop(model.units_in(state))
+  var earlier = Shop(all_units(state))
   for message in world.messages[..stored] {
-    earlier.watch(edit state, it => { _ = model.post(edit it, message) })
+    earlier.watch(edit state, it => { _ = post(edit it, message) })
   }
 
   state.mailboxes.clear()
   state.snapshots.clear()
 
-  var shop = Shop { ..Shop(model.units_in(state)), reasons: earlier.reasons }
+  var shop = Shop { ..Shop(all_units(state)), reasons: earlier.reasons }
   shop.fetch(state)
   for message in world.messages[stored..] {
-    if rng.below(3) == 0 { shop.watch(edit state, it => model.place(edit it, "2")) }
+    if rng.below(3) == 0 { shop.watch(edit state, it => place(edit it, "2")) }
 
-    shop.watch(edit state, it => {
-      expect model.post(edit it, message) or message.event.value is :canceled(_)
-    })
+    shop.watch(edit state, it => offer(edit it, message))
 
     shop.fetch(state)
     while rng.below(2) == 0 and rng.choice(shop.fetched.last_items(8)) is some(mailed) {
@@ -242,10 +241,10 @@ test "a notice has only the reason that's true of each mug, wherever they are an
   for place in arrivals.first_items(2) { world.act(:deliver(place)) }
   world.add_notes(edit rng)
 
-  model.place(edit state, "1")
-  var shop = Shop(model.units_in(state))
+  place(edit state, "1")
+  var shop = Shop(all_units(state))
   for message in world.messages {
-    shop.watch(edit state, it => { expect model.post(edit it, message) })
+    shop.watch(edit state, it => { expect post(edit it, message) })
     shop.fetch(state)
   }
 }

@@ -4,112 +4,17 @@ import format
 import json
 import random
 import time { Date }
-import server/saved_state
+import ./direct {
+  after_posting, all_units, expect_whole_story, item_of, offer, place, post, units_of,
+}
 import ./gift { GiftNews, NewDay }
 import ./holder { Gift }
-import ./intake
-import ./item { Item }
 import ./message { Delivery, Event, Message, Packing, Scan, Share }
-import ./parcel { Parcel }
-import ./samples { box, hour, march }
+import ./samples { Few, Place, box, hour, march }
 import ./state { Entry, State }
-import ./terms { Id, Words }
-import ./units { Stage }
-import ./world { Few, Place, Step, Thing, Unit, World, gifts, lines_of }
-
-// The service's lots, as one record for each unit.
-fn State.units_of(self, thing: Thing) -> List<Unit> {
-  @item(thing).units.lots.flat_map(lot => {
-    place = Place.from_name(lot.parcel?.tracking else "shelf") else panic("the model named it")
-    List.filled(lot.units, Unit { thing, place, stage: lot.stage, day: lot.day.day })
-  })
-}
-
-// Until an order is placed, its units are as they'll be ordered.
-fn State.units(self) -> List<Unit> {
-  Thing.all.flat_map(thing => {
-    if @orders.has(thing.order) { @units_of(thing) } else { World {}.units_of(thing) }
-  })
-}
-
-fn State.item(self, thing: Thing) -> Item {
-  order = @orders.get(thing.order) else panic("it was placed")
-  order.items.first_where(item => item.line.item == thing.item) else panic("it was ordered")
-}
-
-fn State.place(edit self, order: Str) {
-  _ = intake.place(edit self, saved_state.fake_tx("shop", hour(9)), order, lines_of(order))
-}
-
-// What the state would be if the message were posted. It fails if the message would be refused.
-fn State.after(self, message: Message) -> State {
-  var after = copy self
-  _ = intake.accept(edit after, saved_state.fake_tx("sender", hour(48)), message)
-  after
-}
-
-// Returns false, and changes nothing, if the message is refused.
-fn State.post(edit self, message: Message) -> Bool {
-  self = @after(message) catch _ { return false }
-  true
-}
-
-// These are for other files, which can't see this one's methods.
-pub fn units_in(state: State) -> List<Unit> { state.units() }
-pub fn place(edit state: State, order: Str) { state.place(order) }
-pub fn post(edit state: State, message: Message) -> Bool { state.post(message) }
-
-// The reason for any delay that this entry of the trail caused.
-pub fn reason_in(state: State, entry: Int) -> Words? {
-  message = try (try state.trail.get(entry)).message()
-  match message.event.value {
-    :delayed(it) => if state.orders_listed(it.parcel, entry).size > 1 { none } else { it.note }
-    :backordered(it) => it.note
-    else => none
-  }
-}
-
-// Those that the moves into or out of the parcel had listed before this entry.
-fn State.orders_listed(self, parcel: Parcel, entry: Int) -> Set<Id> {
-  var orders = Set<Id>()
-  for earlier in @trail.all().values()[..entry - 1] {
-    message = earlier.message() else continue
-    (from, to, contents) = message.event.value.move() else continue
-    if from == parcel or to == parcel { orders.extend(contents.map(share => copy share.order)) }
-  }
-
-  orders
-}
-
-pub fn count(units: [Unit], stage: Stage) -> Int { units.count(unit => unit.stage == stage) }
-fn stages(units: [Unit]) -> List<Int> { Stage.all.map(stage => count(units, stage)) }
-fn places(units: [Unit]) -> List<Int> { units.map(unit => Int(unit.place)).sorted() }
-
-fn stages_by_place(units: [Unit]) -> List<(Int, Int)> {
-  units.map(unit => (Int(unit.place), Int(unit.stage))).sorted()
-}
-
-pub fn all_days(units: [Unit]) -> List<Int> { units.map(unit => unit.day).sorted() }
-pub fn coming_days(units: [Unit]) -> List<Int> { all_days(units.filter(unit => unit.is_coming())) }
-
-// Checks that a buyer who has only read their updates knows what the service does.
-fn State.expect_whole_story(self, thing: Thing) {
-  var days = List.filled(thing.quantity, thing.promised), delivered = 0, canceled = 0
-  for update in @buyer_updates.all().under(thing.order).values() {
-    if update.item != thing.item { continue }
-    match update.change {
-      :delivered(it) => delivered += it.quantity
-      :canceled(it) => canceled += it.quantity
-      :delayed(it) | :earlier(it) => for _ in 0..it.quantity {
-        days[days.find(it.was.day) else panic("no unit was expected then")] = it.now.day
-      }
-      :shipped(_) | :waiting_again(_) => {}
-    }
-  }
-
-  units = @units_of(thing)
-  expect days.sorted() == all_days(units)
-  expect delivered == count(units, :delivered) and canceled == count(units, :canceled)
+import ./world {
+  MugStep, Step, Thing, Unit, World, all_days, coming_days, count, gifts, places, stages,
+  stages_by_place,
 }
 
 // Checks what each recipient has been told since `earlier`, while the units went from `before` to
@@ -170,27 +75,27 @@ pub fn arrival_news(was: [Unit], now: [Unit]) -> List<GiftNews> {
 fn State.watching_gifts(edit self, change: fn(edit State)) {
   earlier = copy self
   change(edit self)
-  @expect_gift_news(earlier, earlier.units(), @units())
+  @expect_gift_news(earlier, all_units(earlier), all_units(self))
 }
 
 test "messages that come in order match the world, and are news only when it changed" (
   steps: List<Step>,
 ) {
   var world = World {}, state = State {}
-  for order in ["1", "2"] { state.place(order) }
+  for order in ["1", "2"] { place(edit state, order) }
   for step in steps {
     was = copy world
     world.act(step)
     if world.messages.size == was.messages.size { continue }
     earlier = copy state
-    expect state.post(world.messages[world.messages.size - 1])
+    expect post(edit state, world.messages[world.messages.size - 1])
     state.expect_gift_news(earlier, was.units, world.units)
 
     for thing in Thing.all {
-      (before, real, traced) = (was.units_of(thing), world.units_of(thing), state.units_of(thing))
+      (before, real, traced) = (was.units_of(thing), world.units_of(thing), units_of(state, thing))
       expect stages_by_place(traced) == stages_by_place(real)
       expect coming_days(traced) == coming_days(real)
-      state.expect_whole_story(thing)
+      expect_whole_story(state, thing)
 
       told = state.buyer_updates.all()
         .under(thing.order)
@@ -225,24 +130,22 @@ test "messages that come twice and in any order end up matching the world" (
   }
 
   // The second order is placed partway through. Only the shop can be refused, and it tries again.
-  state.place("1")
+  place(edit state, "1")
   for at, message in posts {
-    if at == posts.size / 2 { state.watching_gifts(it => it.place("2")) }
-    delivered = count(state.units_of(:anns_mugs), :delivered)
-    state.watching_gifts(it => {
-      expect it.post(message) or message.event.value is :canceled(_)
-    })
+    if at == posts.size / 2 { state.watching_gifts(it => place(edit it, "2")) }
+    delivered = count(units_of(state, :anns_mugs), :delivered)
+    state.watching_gifts(it => offer(edit it, message))
 
-    expect count(state.units_of(:anns_mugs), :delivered) >= delivered
+    expect count(units_of(state, :anns_mugs), :delivered) >= delivered
   }
 
-  state.place("2")
-  for message in world.messages { expect state.post(message) or not deliveries_come_last }
+  place(edit state, "2")
+  for message in world.messages { expect post(edit state, message) or not deliveries_come_last }
 
   for thing in Thing.all {
-    (real, traced) = (world.units_of(thing), state.units_of(thing))
-    expect places(traced) == places(real) and state.item(thing).held.is_empty()
-    state.expect_whole_story(thing)
+    (real, traced) = (world.units_of(thing), units_of(state, thing))
+    expect places(traced) == places(real) and item_of(state, thing).held.is_empty()
+    expect_whole_story(state, thing)
 
     // A delivery that overtakes a repacking counts for units that had left, and can't be undone.
     expect count(traced, :delivered) >= count(real, :delivered)
@@ -262,14 +165,14 @@ test "however a warehouse miscounts, a move that finds no units changes nobody's
   world.act(:scan(:a, none))
   for (from, to, count) in moves { world.allege(:anns_mugs, from, to, count * count) }
 
-  state.place("1")
+  place(edit state, "1")
   for message in world.messages {
-    (before, held) = (state.units_of(:anns_mugs), state.item(:anns_mugs).held)
-    expect state.post(message)
+    (before, held) = (units_of(state, :anns_mugs), item_of(state, :anns_mugs).held)
+    expect post(edit state, message)
     newly_held =
-      state.item(:anns_mugs).held.sum(move => move.quantity) - held.sum(move => move.quantity)
+      item_of(state, :anns_mugs).held.sum(move => move.quantity) - held.sum(move => move.quantity)
     if message.event.value.move() is some((_, _, [share])) and newly_held == share.quantity {
-      expect stages_by_place(state.units_of(:anns_mugs)) == stages_by_place(before)
+      expect stages_by_place(units_of(state, :anns_mugs)) == stages_by_place(before)
     }
   }
 }
@@ -295,34 +198,16 @@ test "a packing arrives with just those deliveries that aren't over a day older,
   }
 
   rng.shuffle(edit posts)
-  state.place("1")
-  accepted = posts.filter(message => state.post(message))
-  state.place("2")
+  place(edit state, "1")
+  accepted = posts.filter(message => post(edit state, message))
+  place(edit state, "2")
 
   for at, thing in things {
     has_arrived =
       accepted.has(world.messages[at]) and deliveries.any(ago => ago <= packings[at] + 2)
-    expect count(state.units_of(thing), :delivered) == if has_arrived { 1 } else { 0 }
+    expect count(units_of(state, thing), :delivered) == if has_arrived { 1 } else { 0 }
     expect accepted.has(world.messages[at]) or deliveries.any(ago => ago > packings[at] + 2)
   }
-}
-
-// These histories are all about one item, so that its moves and deliveries often cross.
-type MugStep =
-  | move(unit: Few, to: Place, count: Few)
-  | scan(Place)
-  | deliver(Place)
-  | lose(Place)
-  | rebox(unit: Few, to: Place, count: Few)
-
-fn World.act_on_mugs(edit self, step: MugStep) {
-  @act(match step {
-    :move(unit, to, count) => :move([:anns_mugs], unit, to, count, 5)
-    :scan(place) => :scan(place, none)
-    :deliver(place) => :deliver(place)
-    :lose(place) => :lose(place, 5)
-    :rebox(unit, to, count) => :rebox(unit, to, count, 6)
-  })
 }
 
 test "once every message is in, what's delivered is right, unless too much had been told already" (
@@ -335,14 +220,14 @@ test "once every message is in, what's delivered is right, unless too much had b
 
   for _ in 0..5 {
     var state = State {}, told = 0
-    state.place("1")
+    place(edit state, "1")
     rng.shuffle(edit world.messages)
     for message in world.messages {
-      told = count(state.units_of(:anns_mugs), :delivered)
-      expect state.post(message)
+      told = count(units_of(state, :anns_mugs), :delivered)
+      expect post(edit state, message)
     }
 
-    traced = state.units_of(:anns_mugs)
+    traced = units_of(state, :anns_mugs)
     expect count(traced, :delivered) == max(told, count(real, :delivered))
     expect places(traced) == places(real)
     if told <= count(real, :delivered) { expect stages_by_place(traced) == stages_by_place(real) }
@@ -368,12 +253,12 @@ test "whatever happens to a reused tracking number, what it delivered before sta
     else panic("it was packed")
   posts.insert(last + 1 + rng.below(posts.size - last), delivery)
 
-  state.place("1")
-  for message in posts { expect state.post(message) }
-  (real, traced) = (world.units_of(:anns_mugs) + arrived, state.units_of(:anns_mugs))
+  place(edit state, "1")
+  for message in posts { expect post(edit state, message) }
+  (real, traced) = (world.units_of(:anns_mugs) + arrived, units_of(state, :anns_mugs))
   expect stages_by_place(traced) == stages_by_place(real)
-  expect coming_days(traced) == coming_days(real) and state.item(:anns_mugs).held.is_empty()
-  state.expect_whole_story(:anns_mugs)
+  expect coming_days(traced) == coming_days(real) and item_of(state, :anns_mugs).held.is_empty()
+  expect_whole_story(state, :anns_mugs)
 }
 
 // This edits the JSON, so that no type of message can be left out. It's none if there's no day.
@@ -397,20 +282,20 @@ test "any message's day counts just if it hasn't ended everywhere and is within 
   time: Time,
 ) {
   var world = World {}, state = State {}
-  for order in ["1", "2"] { state.place(order) }
+  for order in ["1", "2"] { place(edit state, order) }
   for step in steps.first_items(10) { world.act(step) }
   for message in world.messages {
     for ahead in days_ahead {
       day = march(2).plus_days(ahead) else panic("the calendar has that day")
       odd = with_day(message, hour(24) + time.since_midnight, day) else break
       if 0 <= ahead <= 730 or (ahead == -1 and time is :midnight | :just_before_12) {
-        state.after(odd).expect_day_taken(odd, day)
+        after_posting(state, odd).expect_day_taken(odd, day)
       } else {
         state.expect_day_ignored(odd)
       }
     }
 
-    expect state.post(message)
+    expect post(edit state, message)
   }
 }
 
@@ -421,7 +306,7 @@ fn State.expect_day_taken(self, message: Message, day: Date) {
 
   for thing in Thing.all {
     if message.report() is none and event.items_of(thing.order).has(thing.item) {
-      expect @item(thing).shelf_estimate?.day == day
+      expect item_of(self, thing).shelf_estimate?.day == day
     }
   }
 }
@@ -431,18 +316,18 @@ fn State.expect_day_ignored(self, message: Message) {
   match message.event.value {
     :scanned(it) => {
       event = format.Flat(Event.scanned(Scan { ..it, expected: none }))
-      expect dayless.post(Message { ..message, event })
+      expect post(edit dayless, Message { ..message, event })
     }
     :delayed(_) => {}
     else => {
-      expect @after(message) fails error.Error { status: 400, .. }
+      expect after_posting(self, message) fails error.Error { status: 400, .. }
       return
     }
   }
 
-  after = @after(message)
+  after = after_posting(self, message)
   expect after.trail.get(after.trail.size())?.deed == :posted(message)
-  expect after.units() == dayless.units()
+  expect all_units(after) == all_units(dayless)
   expect after.buyer_updates.size() == dayless.buyer_updates.size()
   for parcel in message.event.value.parcels() {
     expect after.progress(parcel) == dayless.progress(parcel)
@@ -474,7 +359,7 @@ test "an order's moves and its cancellations each stop at 2,000, and stop nothin
 ) {
   var world = World {}, state = State {}
   var moves: Int = room.0, cancellations: Int = room.1
-  for order in ["1", "2"] { state.place(order) }
+  for order in ["1", "2"] { place(edit state, order) }
   state.use_up(room.0, room.1)
   for step in steps.first_items(10) {
     var next = copy world
@@ -482,7 +367,7 @@ test "an order's moves and its cancellations each stop at 2,000, and stop nothin
     message = next.messages.get(world.messages.size) else continue
     lines = message.event.value.shares().count(share => share.order == "1")
     edit left = if step is :cancel(_) { cancellations } else { moves }
-    expect state.post(message) == (lines <= left)
+    expect post(edit state, message) == (lines <= left)
     if lines <= left {
       left -= lines
       world = next
@@ -567,9 +452,9 @@ fn balances(reports: [(Report, Few)]) -> List<Int> {
 
 // The same, once the held moves are added to where the service has the mugs.
 fn State.balances(self) -> List<Int> {
-  item = @item(:anns_mugs)
+  item = item_of(self, :anns_mugs)
   Place.all.map(place => {
-    parcel = if place is :shelf { none } else { some(box(place.name)) }
+    parcel = place.parcel()
     item.units.count_in(parcel)
       + item.held.sum(move => if move.to == parcel { move.quantity } else { 0 })
       - item.held.sum(move => if move.from == parcel { move.quantity } else { 0 })
@@ -579,14 +464,14 @@ fn State.balances(self) -> List<Int> {
 // Returns the state once they've all been posted.
 fn expect_balances(reports: [(Report, Few)]) -> State {
   var state = State {}, placed_last = State {}
-  state.place("1")
+  place(edit state, "1")
   for number, (report, at) in reports {
     message = report.message(number, at) else continue
-    expect state.post(message) and placed_last.post(message)
+    expect post(edit state, message) and post(edit placed_last, message)
     expect state.balances() == balances(reports[..number + 1])
   }
 
-  placed_last.place("1")
+  place(edit placed_last, "1")
   expect placed_last.balances() == balances(reports)
   state
 }
@@ -631,7 +516,7 @@ test "each lost mug that's reboxed is found once, among any other reports and in
   var endings = Set<List<Int>>()
   for _ in 0..3 {
     rng.shuffle(edit reports)
-    endings.add(places(expect_balances(reports).units_of(:anns_mugs)))
+    endings.add(places(units_of(expect_balances(reports), :anns_mugs)))
   }
 
   expect endings.size == 1
@@ -657,15 +542,15 @@ test "a lost parcel that's reboxed delivers what's still unpacked, and the buyer
   rng.shuffle(edit world.messages)
   for place in ["b", "c"] { world.report(:delivered(Delivery { parcel: box(place) })) }
 
-  state.place("1")
-  for n, message in cancels { expect state.post(Message { ..message, id: "c{n}" }) }
-  for message in world.messages { expect state.post(message) }
+  place(edit state, "1")
+  for n, message in cancels { expect post(edit state, Message { ..message, id: "c{n}" }) }
+  for message in world.messages { expect post(edit state, message) }
   found = min(lost, unpacked)
-  arrived = state.units_of(:anns_mugs).filter(unit => unit.stage is :delivered)
+  arrived = units_of(state, :anns_mugs).filter(unit => unit.stage is :delivered)
   expect places(arrived) == List.filled(found, Int(Place.b))
   expect state.buyer_updates.all().values().count(it => it.change is :delivered(_)) == min(found, 1)
-  expect state.item(:anns_mugs).held.all(it => it.from is none and it.to == box("b"))
-  expect state.item(:anns_mugs).held.sum(it => it.quantity) == lost - found
+  expect item_of(state, :anns_mugs).held.all(it => it.from is none and it.to == box("b"))
+  expect item_of(state, :anns_mugs).held.sum(it => it.quantity) == lost - found
 }
 
 test "a reboxed mug ends up delivered in its new parcel, in every order of posting" {
@@ -681,11 +566,14 @@ test "a reboxed mug ends up delivered in its new parcel, in every order of posti
     world.act_on_mugs(step)
   }
 
-  state.place("1")
-  for left in reverse 1..=6 { expect state.post(world.messages.remove(each(0..left))) }
-  expect stages_by_place(state.units_of(:anns_mugs)) == stages_by_place(world.units_of(:anns_mugs))
-  expect state.item(:anns_mugs).held.is_empty()
-  state.expect_whole_story(:anns_mugs)
+  place(edit state, "1")
+  for left in reverse 1..=6 {
+    expect post(edit state, world.messages.remove(each(0..left)))
+  }
+
+  expect stages_by_place(units_of(state, :anns_mugs)) == stages_by_place(world.units_of(:anns_mugs))
+  expect item_of(state, :anns_mugs).held.is_empty()
+  expect_whole_story(state, :anns_mugs)
 }
 
 test "an item keeps no record of its recoveries once it goes by date" {
@@ -694,14 +582,14 @@ test "an item keeps no record of its recoveries once it goes by date" {
     world.act_on_mugs(step)
   }
 
-  state.place("1")
-  for message in world.messages { expect state.post(message) }
-  by_posting = state.item(:anns_mugs)
+  place(edit state, "1")
+  for message in world.messages { expect post(edit state, message) }
+  by_posting = item_of(state, :anns_mugs)
   expect by_posting.recovered.size == 1 and by_posting.found_by_warehouse.size == 1
 
   world.allege(:anns_mugs, :a, :b, 1)
-  expect state.post(world.messages[world.messages.size - 1])
-  by_date = state.item(:anns_mugs)
+  expect post(edit state, world.messages[world.messages.size - 1])
+  by_date = item_of(state, :anns_mugs)
   expect by_date.recovered.is_empty() and by_date.found_by_warehouse.is_empty()
 }
 
@@ -709,10 +597,10 @@ test "an item keeps no record of its recoveries once it goes by date" {
 // and then saw nothing to do.
 fn State.post_as_before(edit self, messages: [Message]) {
   repacking = messages.find_where(it => it.event.value is :repacked(_)) else panic("there's one")
-  for message in messages[..repacking] { expect @post(message) }
+  for message in messages[..repacking] { expect post(edit self, message) }
   var stored = @orders.get("1") else panic("it was placed")
   stored.apply(@trail.size() + 1, messages[repacking])
-  for message in messages[repacking..] { expect @post(message) }
+  for message in messages[repacking..] { expect post(edit self, message) }
   @orders.put("1", stored)
 }
 
@@ -728,19 +616,19 @@ test "an order that was stored with a missed delivery is put right by its next m
     world.messages.swap(1, 2)
   }
 
-  state.place("1")
+  place(edit state, "1")
   state.post_as_before(world.messages)
-  expect count(state.units_of(:anns_mugs), :delivered) == arrived.size
+  expect count(units_of(state, :anns_mugs), :delivered) == arrived.size
 
   // The mug that has arrived can't be canceled, even by that message.
   too_many = Event.canceled(Share { order: "1", item: "mug", quantity: 3 - arrived.size })
-  expect not state.post(Message { id: "x", at: hour(1), event: format.Flat(too_many) })
+  expect not post(edit state, Message { id: "x", at: hour(1), event: format.Flat(too_many) })
 
   world.act(each(Step.scan(:b, none), :backorder(:anns_hat, 7), :cancel(:anns_mugs)))
-  expect state.post(world.messages[world.messages.size - 1])
-  expect stages_by_place(state.units_of(:anns_mugs))
+  expect post(edit state, world.messages[world.messages.size - 1])
+  expect stages_by_place(units_of(state, :anns_mugs))
     == stages_by_place(world.units_of(:anns_mugs) + arrived)
-  expect state.item(:anns_mugs).held.is_empty()
+  expect item_of(state, :anns_mugs).held.is_empty()
 }
 
 test "a lost parcel that turns up delivers what's still unpacked, and the buyer is told once" (
@@ -758,18 +646,19 @@ test "a lost parcel that turns up delivers what's still unpacked, and the buyer 
 
   before = world.units_of(:anns_mugs)
   found = min(lost, before.count(unit => unit.place is :shelf and unit.stage is :waiting))
-  for order in ["1", "2"] { state.place(order) }
-  for message in world.messages { expect state.post(message) }
+  for order in ["1", "2"] { place(edit state, order) }
+  for message in world.messages { expect post(edit state, message) }
   told = state.buyer_updates.size()
   for _ in 0..deliveries {
     world.report(:delivered(Delivery { parcel: box("c") }))
-    expect state.post(world.messages[world.messages.size - 1])
+    expect post(edit state, world.messages[world.messages.size - 1])
   }
 
-  after = state.units_of(:anns_mugs)
+  after = units_of(state, :anns_mugs)
   expect count(after, :delivered) == count(before, :delivered) + found
   expect state.buyer_updates.size() == told + min(found, 1)
-  expect after.count(unit => unit.place is :c) + state.item(:anns_mugs).held.sum(it => it.quantity)
+  expect after.count(unit => unit.place is :c)
+      + item_of(state, :anns_mugs).held.sum(it => it.quantity)
     == lost
   expect after.all(unit => unit.place is not :c or unit.stage is :delivered)
   for place in [Place.a, Place.b] {
@@ -777,7 +666,7 @@ test "a lost parcel that turns up delivers what's still unpacked, and the buyer 
       == stages(before.filter(it => it.place == place))
   }
 
-  state.expect_whole_story(:anns_mugs)
+  expect_whole_story(state, :anns_mugs)
 }
 
 test "an order that's placed after its messages is delivered what it would have been before" (
@@ -789,9 +678,12 @@ test "an order that's placed after its messages is delivered what it would have 
   for step in [MugStep.move(1, :c, lost), :lose(:c)] + steps { world.act_on_mugs(step) }
   for (to, count) in extra_packings { world.allege(:anns_mugs, :shelf, to, count) }
 
-  state.place("1")
-  for message in world.messages { expect state.post(message) and placed_last.post(message) }
-  placed_last.place("1")
-  expect stages_by_place(placed_last.units()) == stages_by_place(state.units())
+  place(edit state, "1")
+  for message in world.messages {
+    expect post(edit state, message) and post(edit placed_last, message)
+  }
+
+  place(edit placed_last, "1")
+  expect stages_by_place(all_units(placed_last)) == stages_by_place(all_units(state))
   expect placed_last.balances() == state.balances()
 }

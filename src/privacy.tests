@@ -2,22 +2,21 @@
 import format
 import json
 import random
-import server/saved_state
 import server/scenarios { anonymous }
 import server/two_worlds
+import ./direct { offer, place, place_lines }
 import ./drafts { canceled, delayed, delivered, jan, noted, packed, repacked, scanned }
-import ./intake
 import ./item { Line }
 import ./mailing
 import ./message { Message, Share }
 import ./notice { Notice }
-import ./samples { hour }
+import ./samples { Few }
 import ./scenes {
   OrderLine, gift_line, line, partners, post_order, recipient_of, say, shop, story, with_server,
   worker,
 }
 import ./terms { Cents, Words }
-import ./world { Few, Step, World, gifts, lines_of }
+import ./world { Step, World, gifts, lines_of }
 
 // In a second world, each unit of the gift is a bundle of other things, and nothing else is
 // ordered.
@@ -74,20 +73,6 @@ fn bundled_message(bundle: Bundle, message: Message) -> Message {
   Message { ..message, event: format.Flat(event) }
 }
 
-fn place(edit state: State, order: Str, lines: [Line]) {
-  _ = intake.place(edit state, saved_state.fake_tx("shop", hour(9)), order, lines)
-}
-
-fn post(edit state: State, message: Message) {
-  var after = copy state
-  _ = intake.accept(edit after, saved_state.fake_tx("sender", hour(9)), message) catch _ {
-    expect message.event.value is :canceled(_)
-    return
-  }
-
-  state = after
-}
-
 fn notice_for(state: State, theirs: Gift) -> Notice? {
   reader = "recipient:{theirs.order}:{theirs.gift_for}"
   mailing.notices(state, "", 200).first_where(notice => notice.reader == reader)
@@ -120,16 +105,16 @@ test "any journey reads the same, whatever the gift holds or costs and whatever 
   for theirs in gifts {
     var first = State {}, second = State {}
     for message in world.messages[..early] {
-      post(edit first, message)
-      post(edit second, bundled_message(bundle, message))
+      offer(edit first, message)
+      offer(edit second, bundled_message(bundle, message))
     }
 
-    for order in ["1", "2"] { place(edit first, order, lines_of(order)) }
-    place(edit second, theirs.order, bundled_lines(bundle, theirs))
+    for order in ["1", "2"] { place(edit first, order) }
+    place_lines(edit second, theirs.order, bundled_lines(bundle, theirs))
     expect bodies(first, theirs) == bodies(second, theirs)
     for message in world.messages[early..] {
-      post(edit first, message)
-      post(edit second, bundled_message(bundle, message))
+      offer(edit first, message)
+      offer(edit second, bundled_message(bundle, message))
       expect bodies(first, theirs) == bodies(second, theirs)
       if rng.below(3) == 0 {
         mail(edit first, theirs)

@@ -1,13 +1,13 @@
 import json
 import random
+import ./direct { offer, place, post, reason_in }
 import ./mailing
 import ./message { Backorder, Delay }
-import ./model
 import ./moves { Move }
 import ./news { Shift }
-import ./samples { box, expected, march }
-import ./state { ItemUpdate, State }
-import ./world { Day, Place, Step, Thing, World, lines_of }
+import ./samples { Place, box, expected, march }
+import ./state { ItemUpdate }
+import ./world { Day, Step, Thing, World, lines_of }
 
 // One mug is in parcel A, and the others are on the shelf.
 fn mugs(in_parcel: Int, on_shelf: Int) -> Item {
@@ -48,15 +48,15 @@ test "an update has a reason just if a backorder or an unshared parcel's delay c
   world.add_notes(edit rng)
   if is_shuffled { rng.shuffle(edit world.messages) }
 
-  model.place(edit state, "1")
+  place(edit state, "1")
   for at, message in world.messages {
-    if at == world.messages.size / 2 { model.place(edit state, "2") }
-    expect model.post(edit state, message) or message.event.value is :canceled(_)
+    if at == world.messages.size / 2 { place(edit state, "2") }
+    offer(edit state, message)
   }
 
   for update in state.buyer_updates.all().values() {
     expect update.reason
-      == if update.change is :delayed(_) { model.reason_in(state, update.told.entry) } else { none }
+      == if update.change is :delayed(_) { reason_in(state, update.told.entry) } else { none }
   }
 }
 
@@ -67,8 +67,8 @@ test "no buyer reads a note about another order, in their own updates or in a no
   is_other_placed: Bool,
 ) {
   var world = World {}, state = State {}, named = Set<(Place, Text)>()
-  model.place(edit state, "1")
-  if is_other_placed { model.place(edit state, "2") }
+  place(edit state, "1")
+  if is_other_placed { place(edit state, "2") }
   for (thing, from, to, day) in moves.first_items(20) {
     if from == to { continue }
     posted = world.messages.size
@@ -80,7 +80,7 @@ test "no buyer reads a note about another order, in their own updates or in a no
       world.report(:delayed(Delay { parcel: box(place.name), expected: march(day), note }))
     }
 
-    for message in world.messages[posted..] { expect model.post(edit state, message) }
+    for message in world.messages[posted..] { expect post(edit state, message) }
     for (own, other) in [("1", "2"), ("2", "1")] {
       reasons = state.buyer_updates.all().under(own).values().filter_map(it => copy it.reason)
       mail = mailing.notices(state, "", 200).filter(notice => notice.reader == "buyer:{own}")
@@ -99,10 +99,10 @@ test "a history makes the same updates, versions and notices without its notes" 
   without_notes = copy world.messages
   world.add_notes(edit rng)
 
-  model.place(edit bare, "1")
-  model.place(edit noted, "1")
+  place(edit bare, "1")
+  place(edit noted, "1")
   for at, message in world.messages {
-    expect model.post(edit noted, message) == model.post(edit bare, without_notes[at])
+    expect post(edit noted, message) == post(edit bare, without_notes[at])
     expect noted.mailboxes.all().values() == bare.mailboxes.all().values()
   }
 
@@ -118,8 +118,8 @@ test "a notice repeats a stored reason only if the parcel wasn't known to be sha
   world.act(:move([:bos_mugs], 1, :a, 1, 6))
   world.act(:delay(:a, 7))
   if not was_known { world.messages.swap(1, 2) }
-  model.place(edit state, "1")
-  for message in world.messages { expect model.post(edit state, message) }
+  place(edit state, "1")
+  for message in world.messages { expect post(edit state, message) }
 
   // An older build gave the reason either way.
   expect state.buyer_updates.update(("1", 1), update => update.reason = "Bo's mug leaks")

@@ -1,11 +1,5 @@
 import random
-import ./samples { box, hour }
-
-type Place = shelf | a | b | c
-
-fn Place.parcel(self) -> Parcel? {
-  if self is :shelf { none } else { box(@name) }
-}
+import ./samples { Few, Place, box, hour }
 
 fn leg(at: Int, from: Place, to: Place, quantity: Quantity = 1) -> Leg {
   Leg { entry: 1, kind: :plain, at: hour(at), from: from.parcel(), to: to.parcel(), quantity }
@@ -63,8 +57,6 @@ test "a move of too many takes what there is" {
   legs = [leg(0, :shelf, :c, 4), leg(3, :c, :b, 5), leg(4, :b, :a, 3)]
   expect replayed(legs).get(box("a")) == Stock { shipped: 3 }
 }
-
-type Few = Int where 1 <= it <= 3
 
 test "the order of posting is ignored, even for moves that make no sense" (
   moves: List<(Few, Place, Place, Few)>,

@@ -11,3 +11,15 @@ pub fn box(tracking: Str) -> Parcel { Parcel { carrier: "swift", tracking } }
 pub fn expected(day: Int, at: Int) -> Progress {
   Progress { estimate: Estimate { day: march(day), at: hour(at) } }
 }
+
+// With so few places, generated moves often meet.
+pub type Place = shelf | a | b | c
+pub type Few = Int where 1 <= it <= 3
+
+pub fn Place.parcel(self) -> Parcel? {
+  if self is :shelf { none } else { box(@name) }
+}
+
+pub fn place_of(parcel: Parcel?) -> Place {
+  Place.from_name(parcel?.tracking else "shelf") else panic("a Place named it")
+}

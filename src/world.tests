@@ -8,8 +8,7 @@ import ./item { Line }
 import ./message {
   Backorder, Delay, Delivery, Event, Message, Packing, Repacking, Scan, Share, Unpacking,
 }
-import ./parcel { Parcel }
-import ./samples { box, hour, march }
+import ./samples { Few, Place, box, hour, march }
 import ./units { Stage }
 
 // Cy has a gift of two items, and another in the second order. Cyd's name begins with Cy's.
@@ -40,9 +39,7 @@ pub fn lines_of(order: Str) -> List<Line> {
   })
 }
 
-pub type Place = shelf | a | b | c
 pub type Day = Int where 4 <= it <= 7
-pub type Few = Int where 1 <= it <= 3
 
 // A move picks its source by one of the thing's units, and a reboxing by one that's missing, so
 // that most can be made.
@@ -70,7 +67,6 @@ pub data World {
   messages: List<Message> = [],
 }
 
-fn Place.parcel(self) -> Parcel { box(@name) }
 fn Thing.share(self, quantity: Int) -> Share { Share { order: @order, item: @item, quantity } }
 pub fn Unit.is_coming(self) -> Bool { @stage is :waiting | :shipped }
 
@@ -119,12 +115,12 @@ fn World.event_for(edit self, step: Step) -> Event? {
       @scanned.add(place)
       @change(place, unit => unit.stage = :shipped)
       if day is some(it) { @change(place, unit => unit.day = it) }
-      :scanned(Scan { parcel: place.parcel(), expected: day.map(it => march(it)) })
+      :scanned(Scan { parcel: box(place.name), expected: day.map(it => march(it)) })
     }
     :delay(place, day) => {
       if place is :shelf { return none }
       @change(place, unit => unit.day = day)
-      :delayed(Delay { parcel: place.parcel(), expected: march(day) })
+      :delayed(Delay { parcel: box(place.name), expected: march(day) })
     }
     :deliver(place) => {
       if place is :shelf { return none }
@@ -136,7 +132,7 @@ fn World.event_for(edit self, step: Step) -> Event? {
       if not @units.any(unit => unit.place == place) { return none }
       @delivered.add(place)
       @change(place, unit => unit.stage = :delivered)
-      :delivered(Delivery { parcel: place.parcel() })
+      :delivered(Delivery { parcel: box(place.name) })
     }
     :backorder(thing, day) => {
       @change(:shelf, unit => if unit.thing == thing { unit.day = day })
@@ -166,7 +162,7 @@ fn World.lose(edit self, place: Place, day: Day) -> Event? {
 
   @change(:shelf, unit => if inside.has(unit.thing) { unit = Unit { thing: unit.thing, day } })
   contents = Set.of(inside).map(thing => thing.share(inside.count(it => it == thing)))
-  :lost(Unpacking { from: place.parcel(), contents, expected: march(day) })
+  :lost(Unpacking { from: box(place.name), contents, expected: march(day) })
 }
 
 // Puts what was lost back in its parcel. Nothing is ever held in this world, so a parcel doesn't
@@ -270,16 +266,45 @@ fn World.move(edit self, things: [Thing], pick: Few, to: Place, count: Few, day:
 fn move_event(from: Place, to: Place, shares: [Share], day: Int) -> Event {
   expected = march(day)
   if from is :shelf {
-    return :packed(Packing { parcel: to.parcel(), contents: shares, expected })
+    return :packed(Packing { parcel: box(to.name), contents: shares, expected })
   }
 
   if to is :shelf {
-    return :unpacked(Unpacking { from: from.parcel(), contents: shares, expected })
+    return :unpacked(Unpacking { from: box(from.name), contents: shares, expected })
   }
 
-  :repacked(Repacking { from: from.parcel(), to: to.parcel(), contents: shares, expected })
+  :repacked(Repacking { from: box(from.name), to: box(to.name), contents: shares, expected })
 }
 
 pub fn World.units_of(self, thing: Thing) -> List<Unit> {
   @units.filter(unit => unit.thing == thing)
+}
+
+pub fn count(units: [Unit], stage: Stage) -> Int { units.count(unit => unit.stage == stage) }
+pub fn stages(units: [Unit]) -> List<Int> { Stage.all.map(stage => count(units, stage)) }
+pub fn places(units: [Unit]) -> List<Int> { units.map(unit => Int(unit.place)).sorted() }
+
+pub fn stages_by_place(units: [Unit]) -> List<(Int, Int)> {
+  units.map(unit => (Int(unit.place), Int(unit.stage))).sorted()
+}
+
+pub fn all_days(units: [Unit]) -> List<Int> { units.map(unit => unit.day).sorted() }
+pub fn coming_days(units: [Unit]) -> List<Int> { all_days(units.filter(unit => unit.is_coming())) }
+
+// These histories are all about one item, so that its moves and deliveries often cross.
+pub type MugStep =
+  | move(unit: Few, to: Place, count: Few)
+  | scan(Place)
+  | deliver(Place)
+  | lose(Place)
+  | rebox(unit: Few, to: Place, count: Few)
+
+pub fn World.act_on_mugs(edit self, step: MugStep) {
+  @act(match step {
+    :move(unit, to, count) => :move([:anns_mugs], unit, to, count, 5)
+    :scan(place) => :scan(place, none)
+    :deliver(place) => :deliver(place)
+    :lose(place) => :lose(place, 5)
+    :rebox(unit, to, count) => :rebox(unit, to, count, 6)
+  })
 }
