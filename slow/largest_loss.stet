@@ -6,18 +6,16 @@
 // It takes minutes on a development build, so the gate leaves it out. After `stet build`:
 //   PROGRAM=$PWD/tmp/main DATA=$(mktemp -d)/data PORT=8099 URL=http://127.0.0.1:8099 \
 //     stet run slow/largest_loss.stet
-import exec
-import json
 import time { Date }
 import ../test/rig {
-  Line, Share, client, expect_units, long, message, parcel, place, repacking, send, shop_key, start,
-  with_key,
+  Line, Share, as_agent, as_depot, as_shop, as_swift, expect_units, long, message, parcel, place,
+  repacking, send, start, stop,
 }
 
 // The parcel is lost on the 3rd, and delivered on the 5th. So repackings that are dated earlier are
 // held and all go at once, and those in between are reboxings.
 fn lose_and_deliver(name: Str, items: Int, repacked_on: Int) {
-  depot = with_key(`{"role":"warehouse","name":"depot"}`)
+  depot = as_depot()
   orders = List.filled_by(100, n => long("{name}-{n}"))
   lines = List.filled_by(items, n => Line {
     item: long("{n}"),
@@ -42,12 +40,12 @@ fn lose_and_deliver(name: Str, items: Int, repacked_on: Int) {
     }
   }
 
-  shop = client(shop_key)
+  shop = as_shop()
   for order in orders { place(shop, order, lines) }
-  swift = with_key(json.object().put("role", "carrier").put("name", long("swift")).finish())
+  swift = as_swift()
   send(swift, message(name, "delivered", day: 5).put("parcel", parcel(name)).finish())
 
-  agent = with_key(`{"role":"agent","name":"sam"}`)
+  agent = as_agent()
   repacked = moves - 2
   for order in orders { expect_units(agent, order, [repacked, 0, 9_999 - repacked]) }
 }
@@ -57,5 +55,5 @@ fn main() {
   lose_and_deliver("most-updates", items: 3, repacked_on: 2)
   lose_and_deliver("held", items: 1, repacked_on: 2)
   lose_and_deliver("reboxed", items: 1, repacked_on: 4)
-  if exec.stop(server, :term, 30s) is not :exited(0) { panic("the server didn't stop cleanly") }
+  stop(server)
 }

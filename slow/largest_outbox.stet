@@ -3,12 +3,11 @@
 // reason.
 //
 // It takes gigabytes of memory, so the gate leaves it out. Run it as slow/largest_loss.stet says.
-import exec
 import json { Json }
 import web
 import ../test/rig {
-  Line, Share, client, confirm, delay, expect_size, long, message, parcel, place, send, shop_key,
-  start, with_key,
+  Line, Share, as_depot, as_shop, confirm, delay, expect_size, long, message, parcel, place, send,
+  start, stop,
 }
 
 data Outbox is Json { notices: List<Notice> }
@@ -17,8 +16,8 @@ data Update { reason: Text }
 
 fn main() {
   server = start()
-  shop = client(shop_key)
-  depot = with_key(`{"role":"warehouse","name":"depot"}`)
+  shop = as_shop()
+  depot = as_depot()
   items =
     List.filled_by(100, n => Line { item: long("{n}"), name: "n".repeat(200), gift_for: "bo" })
   for n in 0..200 {
@@ -37,5 +36,5 @@ fn main() {
   if notices.sum(notice => notice.updates.size) != 400_000 { panic("some updates are missing") }
   for notice in notices { confirm(shop, notice.reader, notice.version) }
   expect_size(shop, "/outbox", "notices", 0)
-  if exec.stop(server, :term, 30s) is not :exited(0) { panic("the server didn't stop cleanly") }
+  stop(server)
 }

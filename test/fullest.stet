@@ -3,7 +3,7 @@
 // is quicker if the orders are placed late.
 import json
 import web
-import ./rig { Line, Share, client, long, message, parcel, place, repacking, send, shop_key }
+import ./rig { Line, Share, as_shop, long, message, parcel, place, repacking, send }
 
 pub fn ids() -> List<Text> { List.filled_by(100, n => long("{n}")) }
 
@@ -16,7 +16,7 @@ pub fn place_all(orders: [Text], quantity: Int) {
     gift_for: long("{n}"),
   })
 
-  shop = client(shop_key)
+  shop = as_shop()
   for order in orders { place(shop, order, items) }
 }
 

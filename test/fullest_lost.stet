@@ -1,15 +1,13 @@
 // Delivers the fullest parcel on the built server after it was lost, which releases 18 held moves
 // of each item.
-import exec
-import json
 import ./fullest { deliver, ids, move_all, pack_all, place_all, scatter }
-import ./rig { expect_units, long, message, parcel, start, with_key }
+import ./rig { as_agent, as_depot, as_swift, expect_units, message, parcel, start, stop }
 
 fn main() {
   server = start()
-  depot = with_key(`{"role":"warehouse","name":"depot"}`)
-  swift = with_key(json.object().put("role", "carrier").put("name", long("swift")).finish())
-  agent = with_key(`{"role":"agent","name":"sam"}`)
+  depot = as_depot()
+  swift = as_swift()
+  agent = as_agent()
 
   orders = ids()
   pack_all(depot, orders, "A", 19)
@@ -18,5 +16,5 @@ fn main() {
   place_all(orders, 19)
   deliver(swift, "A", day: 4)
   for order in orders { expect_units(agent, order, [18, 0, 1]) }
-  if exec.stop(server, :term, 30s) is not :exited(0) { panic("the server didn't stop cleanly") }
+  stop(server)
 }

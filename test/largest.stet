@@ -7,8 +7,8 @@ import exec
 import json
 import web
 import ./rig {
-  Line, Share, client, confirm, delay, expect_size, long, message, parcel, place, repacking, send,
-  shop_key, start, with_key,
+  Line, Share, as_agent, as_buyer, as_depot, as_recipient, as_shop, as_swift, confirm, delay,
+  expect_size, long, message, parcel, place, repacking, send, start, stop,
 }
 
 fn fill_order(shop: web.Client, depot: web.Client, order: Str) {
@@ -49,7 +49,7 @@ fn make_longest_journey(shop: web.Client, depot: web.Client, swift: web.Client) 
   }
 
   for share in contents { place(shop, share.order, [line]) }
-  buyer = with_key(json.object().put("role", "buyer").put("order", long("far-99")).finish())
+  buyer = as_buyer(long("far-99"))
   expect_size(buyer, "/order/updates", "updates", 0)
   send(swift, message("3", "scanned").put("parcel", parcel("leg-0")).finish())
   expect_size(buyer, "/order/updates", "updates", 1)
@@ -92,9 +92,9 @@ fn release_most_moves(shop: web.Client, depot: web.Client) {
 
 fn main() {
   var server = start()
-  shop = client(shop_key)
-  depot = with_key(`{"role":"warehouse","name":"depot"}`)
-  swift = with_key(json.object().put("role", "carrier").put("name", long("swift")).finish())
+  shop = as_shop()
+  depot = as_depot()
+  swift = as_swift()
   for n in 0..100 { fill_order(shop, depot, long("{n}")) }
 
   send(
@@ -108,17 +108,15 @@ fn main() {
 
   // Each item has shipped, been delayed twice and arrived.
   order = long("99")
-  buyer = with_key(json.object().put("role", "buyer").put("order", order).finish())
+  buyer = as_buyer(order)
   expect_size(buyer, "/order", "items", 100)
   expect_size(buyer, "/order/updates?after=300&limit=200", "updates", 100)
 
-  recipient = with_key(
-    json.object().put("role", "recipient").put("order", order).put("gift_for", long("7")).finish()
-  )
+  recipient = as_recipient(order, long("7"))
   expect_size(recipient, "/gift", "expected", 1)
   expect_size(recipient, "/gift/updates", "updates", 4)
 
-  agent = with_key(`{"role":"agent","name":"sam"}`)
+  agent = as_agent()
   expect_size(agent, "/orders/{order}", "items", 100)
   expect_size(agent, "/orders/{order}/trail?limit=200", "entries", 200)
   expect_size(agent, "/parcels/{long("swift")}/{long("full")}/trail?limit=200", "entries", 103)
@@ -129,5 +127,5 @@ fn main() {
 
   make_longest_journey(shop, depot, swift)
   release_most_moves(shop, depot)
-  if exec.stop(server, :term, 30s) is not :exited(0) { panic("the server didn't stop cleanly") }
+  stop(server)
 }

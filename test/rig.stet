@@ -4,7 +4,7 @@ import json { Json }
 import settings
 import web
 
-pub const shop_key: Literal = "the-key-of-the-shop-under-test"
+const shop_key: Literal = "the-key-of-the-shop-under-test"
 
 pub data Parcel is Json { carrier: Text, tracking: Text }
 pub data Share is Json { order: Text, item: Text, quantity: Int }
@@ -37,13 +37,34 @@ pub fn start() -> exec.Child {
   server
 }
 
-pub fn client(key: Str) -> web.Client {
+pub fn stop(take server: exec.Child) {
+  if exec.stop(server, :term, 30s) is not :exited(0) { panic("the server didn't stop cleanly") }
+}
+
+fn client(key: Str) -> web.Client {
   url = settings.url("URL") else panic("URL isn't set")
   web.Client { site: web.site(url), auth: web.bearer_from_secret(copy key, url), timeout: 60s }
 }
 
-pub fn with_key(holder: json.Whole) -> web.Client {
-  client(client(shop_key).post_json<json.Tree>("/keys", holder).at("key").text())
+pub fn as_shop() -> web.Client { client(shop_key) }
+
+// Each of the clients below has a new key, which replaces any that its holder had.
+fn with_key(role: Str, take holder: json.Writer) -> web.Client {
+  issued = as_shop().post_json<json.Tree>("/keys", holder.put("role", role).finish())
+  client(issued.at("key").text())
+}
+
+pub fn as_depot() -> web.Client { with_key("warehouse", json.object().put("name", "depot")) }
+
+pub fn as_swift() -> web.Client {
+  with_key("carrier", json.object().put("name", long("swift")))
+}
+
+pub fn as_agent() -> web.Client { with_key("agent", json.object().put("name", "sam")) }
+pub fn as_buyer(order: Str) -> web.Client { with_key("buyer", json.object().put("order", order)) }
+
+pub fn as_recipient(order: Str, gift_for: Str) -> web.Client {
+  with_key("recipient", json.object().put("order", order).put("gift_for", gift_for))
 }
 
 // It's dated on that `day` of January 2020.
