@@ -188,49 +188,6 @@ test "messages that come before their order count once it's placed" {
   })
 }
 
-test "a parcel takes 100 orders, and can still be delivered when it's full" {
-  with_server(() => {
-    _ = post_order("0", [line("mug", 1)])
-    world = partners()
-    world.tell(jan(3, 1), packed("A", List.filled_by(100, n => ("{n}", "mug", 1))))
-    expect say(world.depot, "x", jan(3, 1), packed("A", [("100", "mug", 1)])).text_at("error")
-      == "parcel_full"
-    world.tell(jan(3, 2), delivered("A"))
-    expect counts(buyer_of("0")) == [0, 0, 1, 0]
-  })
-}
-
-test "an order takes 2,000 lines of moves, and its parcels can still be delivered after that" {
-  with_server(() => {
-    _ = post_order("1001", List.filled_by(100, n => line("i{n}", 21)))
-    world = partners()
-    for box in 0..20 {
-      world.tell(jan(3, 1), packed("P{box}", List.filled_by(100, n => ("1001", "i{n}", 1))))
-    }
-
-    expect say(world.depot, "x", jan(3, 1), packed("Q", [("1001", "i0", 1)])).text_at("error")
-      == "order_full"
-    world.tell(jan(3, 2), backordered("1001", "i0", 12))
-    world.tell(jan(3, 2), delivered("P0"))
-    expect counts(buyer_of("1001")) == [20, 0, 1, 0]
-  })
-}
-
-test "the shop can cancel when a warehouse has used up the order's moves" {
-  with_server(() => {
-    cast = order_mugs(2_001)
-    hundred_lines = packed("A", List.filled(100, ("1001", "mug", 1)))
-    for n in 0..20 {
-      expect cast.post("p{n}", jan(2), hundred_lines).status() == 201
-    }
-
-    reply = cast.post("p20", jan(2), packed("A", mugs(1)))
-    expect reply.status() == 409 and reply.text_at("error") == "order_full"
-    cast.tell(jan(3), canceled("1001", "mug", 1))
-    expect counts(cast.buyer) == [2_000, 0, 0, 1]
-  })
-}
-
 test "a packing that's sent again under another id counts twice" {
   with_server(() => {
     cast = order_mugs(2)

@@ -1,13 +1,15 @@
 // Tests of the days that a message may give.
+import error
 import server/saved_state
 import server/scenarios
 import ./cast { mugs, order_mugs }
+import ./direct { after_posting, all_units, item_of, place, post }
 import ./drafts { delayed, delayed_to, jan, packed, scanned }
 import ./intake
 import ./samples { hour, march }
 import ./scenes { days, story, with_server }
 import ./state { Entry, State }
-import ./world { lines_of }
+import ./world { Step, Thing, World, lines_of }
 
 test "a scan that repeats a stale day counts, and hides no real delay" with scenarios {
   with_server(() => {
@@ -61,4 +63,77 @@ test "an impossible day that's already stored keeps its effect, and can be sent 
   expect intake.accept(edit state, tx, message) is :repeat
   expect intake.place(edit state, tx, "2", lines_of("2")) is :new  // Its promised day is past too.
   expect state.orders.get("2").map(order => order.items[0].units.lots[0].day) == march(1)
+}
+
+// This edits the JSON, so that no type of message can be left out. It's none if there's no day.
+fn with_day(message: Message, at: Moment, day: Date) -> Message? {
+  text = json.encode(Message { ..message, at })
+  given = try json.parse(text).at("expected").opt_text()
+  json.decode<Message>(text.replace(`"expected":"` + given, `"expected":"` + "{day}"))
+}
+
+table Time       | since_midnight: Duration {
+  midnight       | 0s
+  just_before_12 | 12h - 1us
+  noon           | 12h
+  end_of_day     | 24h - 1us
+}
+
+const days_ahead = [-700_000, -2, -1, 0, 1, 729, 730, 731, 2_900_000]
+
+test "any message's day counts just if it hasn't ended everywhere and is within 730 days" (
+  steps: List<Step>,
+  time: Time,
+) {
+  var world = World {}, state = State {}
+  for order in ["1", "2"] { place(edit state, order) }
+  for step in steps.first_items(10) { world.act(step) }
+  for message in world.messages {
+    for ahead in days_ahead {
+      day = march(2).plus_days(ahead) else panic("the calendar has that day")
+      odd = with_day(message, hour(24) + time.since_midnight, day) else break
+      if 0 <= ahead <= 730 or (ahead == -1 and time is :midnight | :just_before_12) {
+        after_posting(state, odd).expect_day_taken(odd, day)
+      } else {
+        state.expect_day_ignored(odd)
+      }
+    }
+
+    expect post(edit state, message)
+  }
+}
+
+// The day is for the parcel that the message reports on, or else for its items' unpacked units.
+fn State.expect_day_taken(self, message: Message, day: Date) {
+  event = message.event.value
+  if message.report() is some((parcel, _)) { expect @progress(parcel).estimate?.day == day }
+
+  for thing in Thing.all {
+    if message.report() is none and event.items_of(thing.order).has(thing.item) {
+      expect item_of(self, thing).shelf_estimate?.day == day
+    }
+  }
+}
+
+fn State.expect_day_ignored(self, message: Message) {
+  var dayless = copy self
+  match message.event.value {
+    :scanned(it) => {
+      event = format.Flat(Event.scanned(Scan { ..it, expected: none }))
+      expect post(edit dayless, Message { ..message, event })
+    }
+    :delayed(_) => {}
+    else => {
+      expect after_posting(self, message) fails error.Error { status: 400, .. }
+      return
+    }
+  }
+
+  after = after_posting(self, message)
+  expect after.trail.get(after.trail.size())?.deed == :posted(message)
+  expect all_units(after) == all_units(dayless)
+  expect after.buyer_updates.size() == dayless.buyer_updates.size()
+  for parcel in message.event.value.parcels() {
+    expect after.progress(parcel) == dayless.progress(parcel)
+  }
 }

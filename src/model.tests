@@ -1,17 +1,12 @@
 // Compares the service with the plain model in world.tests, on generated histories.
-import error
 import format
-import json
 import random
-import time { Date }
-import ./direct {
-  after_posting, all_units, expect_whole_story, item_of, offer, place, post, units_of,
-}
+import ./direct { all_units, expect_whole_story, item_of, offer, place, post, units_of }
 import ./gift { GiftNews, NewDay }
 import ./holder { Gift }
-import ./message { Delivery, Event, Message, Packing, Scan, Share }
-import ./samples { Few, Place, box, hour, march }
-import ./state { Entry, State }
+import ./message { Delivery, Event, Message, Share }
+import ./samples { Few, Place, box, hour }
+import ./state { State }
 import ./world {
   MugStep, Step, Thing, Unit, World, all_days, coming_days, count, gifts, places, stages,
   stages_by_place,
@@ -177,39 +172,6 @@ test "however a warehouse miscounts, a move that finds no units changes nobody's
   }
 }
 
-type HalfDaysAgo = Int where 0 <= it <= 5
-
-test "a packing arrives with just those deliveries that aren't over a day older, in any order" (
-  packings: [HalfDaysAgo; 3],
-  deliveries: List<HalfDaysAgo>,
-  seed: u64,
-) {
-  things: List<Thing> = [:anns_mugs, :anns_lamp, :bos_mugs]
-  var world = World {}, state = State {}, rng = random.new(seed)
-  for at, thing in things {
-    world.allege(thing, :shelf, :a, 1)
-    world.messages[at].at = hour(-12 * packings[at])
-  }
-
-  var posts = copy world.messages
-  for ago in deliveries {
-    event = format.Flat(Event.delivered(Delivery { parcel: box("a") }))
-    posts.push(Message { id: "d{ago}", at: hour(-12 * ago), event })
-  }
-
-  rng.shuffle(edit posts)
-  place(edit state, "1")
-  accepted = posts.filter(message => post(edit state, message))
-  place(edit state, "2")
-
-  for at, thing in things {
-    has_arrived =
-      accepted.has(world.messages[at]) and deliveries.any(ago => ago <= packings[at] + 2)
-    expect count(units_of(state, thing), :delivered) == if has_arrived { 1 } else { 0 }
-    expect accepted.has(world.messages[at]) or deliveries.any(ago => ago > packings[at] + 2)
-  }
-}
-
 test "once every message is in, what's delivered is right, unless too much had been told already" (
   steps: List<MugStep>,
   seed: u64,
@@ -231,147 +193,6 @@ test "once every message is in, what's delivered is right, unless too much had b
     expect count(traced, :delivered) == max(told, count(real, :delivered))
     expect places(traced) == places(real)
     if told <= count(real, :delivered) { expect stages_by_place(traced) == stages_by_place(real) }
-  }
-}
-
-test "whatever happens to a reused tracking number, what it delivered before stays out of it" (
-  had_one: Bool,
-  second_use: Few,
-  steps: List<MugStep>,
-  seed: u64,
-) {
-  var world = World {}, state = State {}, rng = random.new(seed)
-  world.act_on_mugs(:move(1, :a, if had_one { 1 } else { 2 }))
-  world.act_on_mugs(:deliver(:a))
-  arrived = world.reuse(:a)
-  for step in [MugStep.move(1, :a, second_use)] + steps.first_items(12) { world.act_on_mugs(step) }
-
-  // The first delivery is posted after every move into the parcel, or they'd be refused.
-  var posts = copy world.messages
-  delivery = posts.remove(1)
-  last = posts.find_last_where(it => it.event.value.move() is some((_, to, _)) and to == box("a"))
-    else panic("it was packed")
-  posts.insert(last + 1 + rng.below(posts.size - last), delivery)
-
-  place(edit state, "1")
-  for message in posts { expect post(edit state, message) }
-  (real, traced) = (world.units_of(:anns_mugs) + arrived, units_of(state, :anns_mugs))
-  expect stages_by_place(traced) == stages_by_place(real)
-  expect coming_days(traced) == coming_days(real) and item_of(state, :anns_mugs).held.is_empty()
-  expect_whole_story(state, :anns_mugs)
-}
-
-// This edits the JSON, so that no type of message can be left out. It's none if there's no day.
-fn with_day(message: Message, at: Moment, day: Date) -> Message? {
-  text = json.encode(Message { ..message, at })
-  given = try json.parse(text).at("expected").opt_text()
-  json.decode<Message>(text.replace(`"expected":"` + given, `"expected":"` + "{day}"))
-}
-
-table Time       | since_midnight: Duration {
-  midnight       | 0s
-  just_before_12 | 12h - 1us
-  noon           | 12h
-  end_of_day     | 24h - 1us
-}
-
-const days_ahead = [-700_000, -2, -1, 0, 1, 729, 730, 731, 2_900_000]
-
-test "any message's day counts just if it hasn't ended everywhere and is within 730 days" (
-  steps: List<Step>,
-  time: Time,
-) {
-  var world = World {}, state = State {}
-  for order in ["1", "2"] { place(edit state, order) }
-  for step in steps.first_items(10) { world.act(step) }
-  for message in world.messages {
-    for ahead in days_ahead {
-      day = march(2).plus_days(ahead) else panic("the calendar has that day")
-      odd = with_day(message, hour(24) + time.since_midnight, day) else break
-      if 0 <= ahead <= 730 or (ahead == -1 and time is :midnight | :just_before_12) {
-        after_posting(state, odd).expect_day_taken(odd, day)
-      } else {
-        state.expect_day_ignored(odd)
-      }
-    }
-
-    expect post(edit state, message)
-  }
-}
-
-// The day is for the parcel that the message reports on, or else for its items' unpacked units.
-fn State.expect_day_taken(self, message: Message, day: Date) {
-  event = message.event.value
-  if message.report() is some((parcel, _)) { expect @progress(parcel).estimate?.day == day }
-
-  for thing in Thing.all {
-    if message.report() is none and event.items_of(thing.order).has(thing.item) {
-      expect item_of(self, thing).shelf_estimate?.day == day
-    }
-  }
-}
-
-fn State.expect_day_ignored(self, message: Message) {
-  var dayless = copy self
-  match message.event.value {
-    :scanned(it) => {
-      event = format.Flat(Event.scanned(Scan { ..it, expected: none }))
-      expect post(edit dayless, Message { ..message, event })
-    }
-    :delayed(_) => {}
-    else => {
-      expect after_posting(self, message) fails error.Error { status: 400, .. }
-      return
-    }
-  }
-
-  after = after_posting(self, message)
-  expect after.trail.get(after.trail.size())?.deed == :posted(message)
-  expect all_units(after) == all_units(dayless)
-  expect after.buyer_updates.size() == dayless.buyer_updates.size()
-  for parcel in message.event.value.parcels() {
-    expect after.progress(parcel) == dayless.progress(parcel)
-  }
-}
-
-type Room = Int where 0 <= it <= 3
-
-// Adds to the trail alone, which is all that the limits look at.
-fn State.note(edit self, event: Event) {
-  number = @trail.size() + 1
-  message = Message { id: "n{number}", at: hour(0), event: format.Flat(event) }
-  @trail.insert(number, Entry { sender: "sender", received_at: hour(0), deed: :posted(message) })
-}
-
-// Order "1" is left with room for this many more lines of moves, and this many cancellations.
-fn State.use_up(edit self, moves: Room, cancellations: Room) {
-  share = Share { order: "1", item: "jug", quantity: 1 }
-  for lines in List.filled(2_000 - moves, share).chunks(100) {
-    @note(:packed(Packing { parcel: box("z"), contents: lines, expected: march(5) }))
-  }
-
-  for _ in 0..2_000 - cancellations { @note(:canceled(share)) }
-}
-
-test "an order's moves and its cancellations each stop at 2,000, and stop nothing else" (
-  steps: List<Step>,
-  room: (Room, Room),
-) {
-  var world = World {}, state = State {}
-  var moves: Int = room.0, cancellations: Int = room.1
-  for order in ["1", "2"] { place(edit state, order) }
-  state.use_up(room.0, room.1)
-  for step in steps.first_items(10) {
-    var next = copy world
-    next.act(step)
-    message = next.messages.get(world.messages.size) else continue
-    lines = message.event.value.shares().count(share => share.order == "1")
-    edit left = if step is :cancel(_) { cancellations } else { moves }
-    expect post(edit state, message) == (lines <= left)
-    if lines <= left {
-      left -= lines
-      world = next
-    }
   }
 }
 

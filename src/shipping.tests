@@ -1,10 +1,16 @@
+import format
+import random
 import server/scenarios { kill, start }
 import ./cast { Cast, mugs, order_mugs }
+import ./direct { expect_whole_story, item_of, place, post, units_of }
 import ./drafts { Draft, delayed, delivered, jan, lost, packed, repacked, scanned, unpacked }
+import ./message { Delivery, Event, Message }
+import ./samples { Few, box, hour }
 import ./scenes {
   buyer_of, counts, days, gift_line, line, partners, post_order, recipient_of, story, with_server,
   worker,
 }
+import ./world { MugStep, Thing, World, coming_days, count, stages_by_place }
 
 with scenarios
 
@@ -166,4 +172,64 @@ test "a mug that's lost from a reused tracking number waits, and turns up with i
     cast.tell(jan(7), delivered("A"))
     expect cast.traced() == ["1 delivered in A", "1 delivered in A"]
   })
+}
+
+type HalfDaysAgo = Int where 0 <= it <= 5
+
+test "a packing arrives with just those deliveries that aren't over a day older, in any order" (
+  packings: [HalfDaysAgo; 3],
+  deliveries: List<HalfDaysAgo>,
+  seed: u64,
+) {
+  things: List<Thing> = [:anns_mugs, :anns_lamp, :bos_mugs]
+  var world = World {}, state = State {}, rng = random.new(seed)
+  for at, thing in things {
+    world.allege(thing, :shelf, :a, 1)
+    world.messages[at].at = hour(-12 * packings[at])
+  }
+
+  var posts = copy world.messages
+  for ago in deliveries {
+    event = format.Flat(Event.delivered(Delivery { parcel: box("a") }))
+    posts.push(Message { id: "d{ago}", at: hour(-12 * ago), event })
+  }
+
+  rng.shuffle(edit posts)
+  place(edit state, "1")
+  accepted = posts.filter(message => post(edit state, message))
+  place(edit state, "2")
+
+  for at, thing in things {
+    has_arrived =
+      accepted.has(world.messages[at]) and deliveries.any(ago => ago <= packings[at] + 2)
+    expect count(units_of(state, thing), :delivered) == if has_arrived { 1 } else { 0 }
+    expect accepted.has(world.messages[at]) or deliveries.any(ago => ago > packings[at] + 2)
+  }
+}
+
+test "whatever happens to a reused tracking number, what it delivered before stays out of it" (
+  had_one: Bool,
+  second_use: Few,
+  steps: List<MugStep>,
+  seed: u64,
+) {
+  var world = World {}, state = State {}, rng = random.new(seed)
+  world.act_on_mugs(:move(1, :a, if had_one { 1 } else { 2 }))
+  world.act_on_mugs(:deliver(:a))
+  arrived = world.reuse(:a)
+  for step in [MugStep.move(1, :a, second_use)] + steps.first_items(12) { world.act_on_mugs(step) }
+
+  // The first delivery is posted after every move into the parcel, or they'd be refused.
+  var posts = copy world.messages
+  delivery = posts.remove(1)
+  last = posts.find_last_where(it => it.event.value.move() is some((_, to, _)) and to == box("a"))
+    else panic("it was packed")
+  posts.insert(last + 1 + rng.below(posts.size - last), delivery)
+
+  place(edit state, "1")
+  for message in posts { expect post(edit state, message) }
+  (real, traced) = (world.units_of(:anns_mugs) + arrived, units_of(state, :anns_mugs))
+  expect stages_by_place(traced) == stages_by_place(real)
+  expect coming_days(traced) == coming_days(real) and item_of(state, :anns_mugs).held.is_empty()
+  expect_whole_story(state, :anns_mugs)
 }
