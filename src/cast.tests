@@ -42,6 +42,18 @@ pub fn losing() -> Posts {
   [(jan(1), packed("A", mugs(1))), (jan(1, 1), scanned("A")), (jan(3), lost("A", mugs(1), day: 15))]
 }
 
+// What the buyer of one mug reads of that.
+pub const story_of_loss: List<Text> = [
+  "Mug: shipped.",
+  "Mug: waiting to be sent again.",
+  "Mug: delayed from Fri 8 Jan to Fri 15 Jan.",
+]
+
+// The mug is sent again in C, `on` that day.
+pub fn replacing(on: Int = 3) -> Posts {
+  [(jan(on, 12), packed("C", mugs(1), day: 15)), (jan(on, 13), scanned("C"))]
+}
+
 pub fn Cast.pack_one(self) { @tell_all(losing()[..1]) }
 pub fn Cast.ship_one(self) { @tell_all(losing()[..2]) }
 

@@ -1,16 +1,17 @@
-// Tests of parcels that are lost, and may turn up again.
+// Tests of parcels that are lost, and may still be delivered. reboxing.tests has those that are
+// repacked, and books.tests counts the units of both.
 import server/scenarios { kill, start }
-import ./cast { Posts, losing, mugs, order_for_buyer, order_mugs }
-import ./drafts { canceled, delayed, delivered, jan, lost, packed, repacked, scanned, unpacked }
+import ./books { balances_in }
+import ./cast { losing, mugs, order_for_buyer, order_mugs, replacing, story_of_loss }
+import ./direct { all_units, expect_whole_story, item_of, place, post, units_of }
+import ./drafts { canceled, delayed, delivered, jan, lost, packed, scanned, unpacked }
+import ./message { Delivery }
+import ./samples { Few, Place, box }
 import ./scenes { counts, days, partners, story, with_server, worker }
+import ./state { State }
+import ./world { MugStep, Step, World, count, stages, stages_by_place }
 
 with scenarios
-
-const story_of_loss: List<Text> = [
-  "Mug: shipped.",
-  "Mug: waiting to be sent again.",
-  "Mug: delayed from Fri 8 Jan to Fri 15 Jan.",
-]
 
 test "a lost mug waits to be sent again, by a day that has to be possible" {
   with_server(() => {
@@ -252,112 +253,6 @@ test "an order that's placed late gives a packing from after the delivery no fou
   })
 }
 
-fn reboxing() -> Posts {
-  [(jan(4), repacked("A", "B", mugs(1), day: 9)), (jan(5), scanned("B")), (jan(6), delivered("B"))]
-}
-
-fn replacing(on: Int = 3) -> Posts {
-  [(jan(on, 12), packed("C", mugs(1), day: 15)), (jan(on, 13), scanned("C"))]
-}
-
-test "a lost mug that's found and reboxed arrives, and can't be canceled" {
-  with_server(() => {
-    cast = order_mugs(1)
-    cast.tell_all(losing() + reboxing())
-    expect story(cast.buyer)
-      == story_of_loss
-        + ["Mug: brought forward from Fri 15 Jan to Sat 9 Jan.", "Mug: shipped.", "Mug: delivered."]
-    expect story(cast.recipient, "/gift/updates").last()
-      == "Your gift has arrived, and there's no more to wait for."
-    expect cast.traced() == ["1 delivered in B"]
-    expect cast.post("x", jan(7), canceled("1001", "mug", 1)).status() == 409
-  })
-}
-
-test "a reboxed mug isn't found again by its old parcel's delivery, or by a packing" {
-  packing: Posts = [(jan(3, 12), packed("A", mugs(1), day: 9))]
-  posts = each(reboxing(), packing + reboxing(), reboxing()[..1] + packing + reboxing()[1..])
-  with_server(() => {
-    cast = order_mugs(2)
-    cast.tell_all(losing() + posts + [(jan(7), delivered("A"))])
-    expect story(cast.buyer).filter(it => it.contains("delivered")) == ["Mug (1 of 2): delivered."]
-    expect cast.traced() == ["1 delivered in B", "1 waiting in no parcel"]
-    expect days(cast.buyer) == [(15, 1)]
-  })
-}
-
-test "a replacement goes on with its own parcel when the lost one is reboxed" {
-  with_server(() => {
-    cast = order_mugs(1)
-    cast.tell_all(losing() + replacing())
-    (told, gift_news) = (story(cast.buyer), story(cast.recipient, "/gift/updates"))
-    cast.tell_all(reboxing())
-    expect story(cast.buyer) == told and story(cast.recipient, "/gift/updates") == gift_news
-    expect cast.traced() == ["1 shipped in C", "1 held for B"]
-    cast.tell(jan(7), delivered("C"))
-    expect story(cast.buyer) == told + ["Mug: delivered."]
-  })
-}
-
-test "a reboxed mug is a waiting one if there is one, and else takes a disputed one's place" {
-  is_canceled = each(false, true)
-  with_server(() => {
-    cast = order_mugs(2)
-    cast.tell(jan(1, 2), packed("C", mugs(1)))
-    cast.tell(jan(2), delivered("C"))
-    cast.tell_all(losing() + [(jan(3, 1), lost("C", mugs(1), day: 15))])
-    if is_canceled { cast.tell(jan(3, 2), canceled("1001", "mug", 1)) }
-    cast.tell_all(reboxing())
-    other = if is_canceled { "1 canceled in no parcel" } else { "1 disputed in no parcel" }
-    expect cast.traced().size == 2 and cast.traced().has(other)
-    expect cast.traced().has("1 delivered in B")
-    expect cast.post("x", jan(3, 3), canceled("1001", "mug", 1)).status() == 409
-  })
-}
-
-test "a repacking finds a mug if it's dated after the loss, and no later than the delivery" {
-  (at, at_first, at_last) = each<(Moment, List<Text>, Str)>(
-    (jan(3), ["1 waiting in no parcel", "1 held for B"], "1 shipped in B"),
-    (jan(3) + 1s, ["1 waiting in B"], "1 waiting in B"),
-    (jan(7), ["1 waiting in B"], "1 waiting in B"),
-    (jan(7) + 1s, ["1 waiting in B"], "1 disputed in B"),
-  )
-
-  with_server(() => {
-    cast = order_mugs(1)
-    cast.tell_all(losing())
-    expect cast.post("r", at, repacked("A", "B", mugs(1), day: 9)).status() == 201
-    expect cast.traced() == at_first
-    cast.tell(jan(7), delivered("A"))
-    expect cast.traced() == [at_last]
-  })
-}
-
-test "a replacement that's posted after the reboxing still goes on with its own parcel" {
-  is_announced = each(false, true)
-  with_server(() => {
-    cast = order_mugs(1)
-    posted = if is_announced { 3 } else { 2 }
-    cast.tell_all(losing() + reboxing()[..posted] + replacing() + reboxing()[posted..])
-    expect cast.traced()
-      == [if is_announced { "1 disputed in C" } else { "1 shipped in C" }, "1 held for B"]
-    cast.tell(jan(7), delivered("C"))
-    expect story(cast.buyer).count(it => it == "Mug: delivered.") == 1
-    expect cast.traced() == ["1 delivered in C", "1 held for B"]
-  })
-}
-
-test "a reboxing takes the mug from a replacement that's dated later, whichever is posted first" {
-  posted = each(0, 1)
-  with_server(() => {
-    cast = order_mugs(1)
-    cast.tell_all(losing() + reboxing()[..posted] + replacing(on: 4) + reboxing()[posted..])
-    cast.tell(jan(7), delivered("C"))
-    expect story(cast.buyer).count(it => it == "Mug: delivered.") == 1
-    expect cast.traced() == ["1 delivered in B", "1 held for C"]
-  })
-}
-
 test "a lost parcel's delivery leaves the mug to a later replacement that was posted first" {
   with_server(() => {
     cast = order_mugs(1)
@@ -419,4 +314,61 @@ test "a delivery from before the loss is made up for by the next, of which nobod
     expect cast.traced() == ["1 delivered in B", "1 waiting in no parcel"]
     expect days(cast.buyer) == [(15, 1)]
   })
+}
+
+test "a lost parcel that turns up delivers what's still unpacked, and the buyer is told once" (
+  lost: Few,
+  meanwhile: List<Step>,
+  deliveries: Few,
+) {
+  // Parcel c is lost, and the steps that follow don't touch it.
+  var world = World {}, state = State {}
+  world.act(:move([:anns_mugs], 1, :c, lost, 5))
+  world.act(:lose(:c, 6))
+  for step in meanwhile {
+    if step is not :move(_, _, :c, _, _) | :deliver(:c) | :rebox(_, _, _, _) { world.act(step) }
+  }
+
+  before = world.units_of(:anns_mugs)
+  found = min(lost, before.count(unit => unit.place is :shelf and unit.stage is :waiting))
+  for order in ["1", "2"] { place(edit state, order) }
+  for message in world.messages { expect post(edit state, message) }
+  told = state.buyer_updates.size()
+  for _ in 0..deliveries {
+    world.report(:delivered(Delivery { parcel: box("c") }))
+    expect post(edit state, world.messages[world.messages.size - 1])
+  }
+
+  after = units_of(state, :anns_mugs)
+  expect count(after, :delivered) == count(before, :delivered) + found
+  expect state.buyer_updates.size() == told + min(found, 1)
+  expect after.count(unit => unit.place is :c)
+      + item_of(state, :anns_mugs).held.sum(it => it.quantity)
+    == lost
+  expect after.all(unit => unit.place is not :c or unit.stage is :delivered)
+  for place in [Place.a, Place.b] {
+    expect stages(after.filter(it => it.place == place))
+      == stages(before.filter(it => it.place == place))
+  }
+
+  expect_whole_story(state, :anns_mugs)
+}
+
+test "an order that's placed after its messages is delivered what it would have been before" (
+  lost: Few,
+  steps: List<MugStep>,
+  extra_packings: List<(Place, Few)>,
+) {
+  var world = World {}, state = State {}, placed_last = State {}
+  for step in [MugStep.move(1, :c, lost), :lose(:c)] + steps { world.act_on_mugs(step) }
+  for (to, count) in extra_packings { world.allege(:anns_mugs, :shelf, to, count) }
+
+  place(edit state, "1")
+  for message in world.messages {
+    expect post(edit state, message) and post(edit placed_last, message)
+  }
+
+  place(edit placed_last, "1")
+  expect stages_by_place(all_units(placed_last)) == stages_by_place(all_units(state))
+  expect balances_in(placed_last) == balances_in(state)
 }
