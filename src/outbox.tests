@@ -1,53 +1,14 @@
 import tasks
 import server/rules
 import server/saved_state
-import server/scenarios { Reply, kill, start }
-import ./cast { Cast, mugs, order_for_buyer, order_mugs }
-import ./drafts {
-  Draft, Shares, backordered, canceled, delayed, delivered, jan, lost, noted, packed, quoted,
-  repacked, scanned,
-}
+import server/scenarios { kill, start }
+import ./cast { Cast, mugs, order_mugs }
+import ./drafts { backordered, canceled, delayed, delivered, jan, lost, packed, repacked, scanned }
+import ./mail { bo, buyer, confirm_all, fetch, listed, mail_for, post_sent, says }
 import ./main
-import ./scenes {
-  OrderLine, buyer_of, gift_line, line, partners, post_order, shop, story, with_server,
-}
+import ./scenes { gift_line, line, partners, post_order, shop, story, with_server }
 
 with scenarios
-
-const buyer = "buyer:1001"
-const bo = "recipient:1001:bo"
-
-data Mail is Json { reader: Text, version: Int, updates: List<Sentence>, expected: List<Text> }
-data Sentence is Json { text: Text, reason: Text? }
-
-fn Sentence.with_reason(self) -> Text { @text + (@reason.map(it => " [{it}]") else "") }
-
-fn fetch(query: Str = "") -> List<Mail> {
-  json.decode<List<Mail>>(shop().get("/outbox{query}").json_at("notices"))
-}
-
-fn listed(query: Str = "") -> List<Text> { fetch(query).map(mail => copy mail.reader) }
-
-fn mail_for(reader: Str) -> Mail {
-  fetch().first_where(mail => mail.reader == reader) else panic("that reader has no notice")
-}
-
-fn says(reader: Str) -> List<Text> { mail_for(reader).updates.map(update => update.with_reason()) }
-
-fn Cast.own_updates(self) -> List<Text> {
-  updates = json.decode<List<Sentence>>(@buyer.get("/order/updates").json_at("updates"))
-  updates.map(update => update.with_reason())
-}
-
-fn post_sent(reader: Str, version: Int) -> Reply {
-  shop().post("/outbox/sent", quoted("\{'reader':'{reader}','version':{version}}"))
-}
-
-fn Mail.confirm(self) { expect post_sent(@reader, @version).status() == 200 }
-
-fn confirm_all() {
-  for mail in fetch() { mail.confirm() }
-}
 
 test "each reader has one notice, however often the day has changed" {
   with_server(() => {
@@ -269,206 +230,6 @@ test "a gift of more units than one item may have is told of in part, and then a
     expect says(bo)[1..] == ["Part of your gift is delayed from Fri 8 Jan to Tue 12 Jan."]
     world.tell(jan(3, 3), backordered("1001", "mug", 12))
     expect says(bo)[1..] == ["Your gift is delayed from Fri 8 Jan to Tue 12 Jan."]
-  })
-}
-
-test "a delay has its reason in the buyer's updates and notice, even after a restart" {
-  with_server(() => {
-    cast = order_for_buyer(["Mug"])
-    cast.ship_one()
-    cast.tell(jan(3), noted(delayed("A", 12), "Snow on the pass"))
-    for _ in 0..2 {
-      expect says(buyer)
-        == ["Mug: shipped.", "Mug: delayed from Fri 8 Jan to Tue 12 Jan. [Snow on the pass]"]
-      expect cast.own_updates() == says(buyer)
-      for reply in [shop().get("/outbox"), cast.buyer.get("/order/updates")] {
-        expect reply.body.count("reason") == 1
-      }
-
-      kill()
-      start([])
-    }
-  })
-}
-
-test "a backorder with no note doesn't inherit the reason for an earlier one" {
-  with_server(() => {
-    cast = order_for_buyer(["Mug"])
-    cast.tell(jan(2), noted(backordered("1001", "mug", 15), "Out of stock"))
-    cast.tell(jan(3), backordered("1001", "mug", 20))
-    expect cast.own_updates() == [
-      "Mug: delayed from Fri 8 Jan to Fri 15 Jan. [Out of stock]",
-      "Mug: delayed from Fri 15 Jan to Wed 20 Jan.",
-    ]
-    expect says(buyer) == ["Mug: delayed from Fri 8 Jan to Wed 20 Jan."]
-  })
-}
-
-test "a notice has the reason for its new day, and another note on that day changes nothing" {
-  with_server(() => {
-    cast = order_for_buyer(["Mug"])
-    cast.ship_one()
-    confirm_all()
-    cast.tell(jan(3), noted(delayed("A", 12), "Snow"))
-    cast.tell(jan(4), noted(delayed("A", 15), "Road closed"))
-    expect says(buyer) == ["Mug: delayed from Fri 8 Jan to Fri 15 Jan. [Road closed]"]
-    before = (cast.own_updates(), fetch())
-    cast.tell(jan(5), noted(delayed("A", 15), "Still closed"))
-    expect (cast.own_updates(), fetch()) == before
-  })
-}
-
-test "a notice has no reason for a day that was last given as an earlier one" {
-  with_server(() => {
-    cast = order_for_buyer(["Mug"])
-    cast.ship_one()
-    confirm_all()
-    cast.tell(jan(3), noted(delayed("A", 12), "Snow"))
-    cast.tell(jan(4), noted(delayed("A", 15), "Road closed"))
-    cast.tell(jan(5), noted(delayed("A", 12), "Road open"))
-    expect cast.own_updates().last() == "Mug: brought forward from Fri 15 Jan to Tue 12 Jan."
-    expect says(buyer) == ["Mug: delayed from Fri 8 Jan to Tue 12 Jan."]
-  })
-}
-
-test "a notice has a reason for a day only if every delay to it had that reason" {
-  (note, reason) = each(("Box damaged", ""), ("Snow", " [Snow]"))
-  with_server(() => {
-    cast = order_mugs(2)
-    for (at, tracking) in [(jan(1), "A"), (jan(1, 2), "B")] {
-      cast.tell(at, packed(tracking, mugs(1)))
-      cast.tell(at + 30m, scanned(tracking))
-    }
-
-    confirm_all()
-    cast.tell(jan(2), noted(delayed("A", 12), "Snow"))
-    cast.tell(jan(3), noted(delayed("B", 12), note))
-    cast.tell(jan(4), delivered("B"))
-    delay = "Mug (1 of 2): delayed from Fri 8 Jan to Tue 12 Jan."
-    expect cast.own_updates()[2..4] == ["{delay} [Snow]", "{delay} [{note}]"]
-    expect says(buyer) == ["Mug (1 of 2): delivered.", "{delay}{reason}"]
-  })
-}
-
-test "two items that are delayed to one day each have their own reason" {
-  with_server(() => {
-    cast = order_for_buyer(["Mug", "Lamp"])
-    cast.ship_one()
-    confirm_all()
-    cast.tell(jan(3), noted(delayed("A", 12), "Snow"))
-    cast.tell(jan(4), noted(backordered("1001", "lamp", 12), "Out of stock"))
-    expect says(buyer) == [
-      "Mug: delayed from Fri 8 Jan to Tue 12 Jan. [Snow]",
-      "Lamp: delayed from Fri 8 Jan to Tue 12 Jan. [Out of stock]",
-    ]
-  })
-}
-
-test "a packing, a scan and a delay that takes effect later give no reason" {
-  with_server(() => {
-    cast = order_for_buyer(["Mug"])
-    cast.tell(jan(3), noted(delayed("A", 12), "Snow"))
-    cast.tell(jan(2), noted(packed("A", mugs(1)), "Fragile"))
-    cast.tell(jan(4), noted(scanned("A", day: 13), "Left the hub"))
-    expect cast.own_updates() == [
-      "Mug: delayed from Fri 8 Jan to Tue 12 Jan.",
-      "Mug: shipped.",
-      "Mug: delayed from Tue 12 Jan to Wed 13 Jan.",
-    ]
-    expect says(buyer) == ["Mug: shipped.", "Mug: delayed from Fri 8 Jan to Wed 13 Jan."]
-  })
-}
-
-const ring: Shares = [("1002", "ring", 1)]
-
-// Places order 1002, and returns the cast with its buyer.
-fn Cast.order_ring(self) -> Cast {
-  expect post_order("1002", [OrderLine { item: "ring", name: "Ring" }]).status() == 201
-  Cast { ..self, buyer: buyer_of("1002") }
-}
-
-test "a shared parcel's delay is told to each buyer, and its note only to agents" {
-  with_server(() => {
-    cast = order_mugs(1)
-    other = cast.order_ring()
-    cast.ship_one()
-    cast.tell(jan(1), packed("A", ring))
-    cast.tell(jan(3), noted(delayed("A", 12), "Ring in 1002 held at customs"))
-    expect says(buyer) == ["Mug: shipped.", "Mug: delayed from Fri 8 Jan to Tue 12 Jan."]
-    expect says("buyer:1002") == ["Ring: shipped.", "Ring: delayed from Fri 8 Jan to Tue 12 Jan."]
-    expect cast.own_updates() == says(buyer) and other.own_updates() == says("buyer:1002")
-    expect cast.trail().contains("Ring in 1002 held at customs")
-  })
-}
-
-test "a parcel is shared though the other order has left it, is held or isn't placed" {
-  is_placed = each(true, false)
-  moves = each<List<Draft>>(
-    [packed("A", ring)],
-    [packed("A", ring), repacked("A", "B", ring)],
-    [repacked("A", "B", ring)],
-    [lost("A", ring)],
-  )
-
-  with_server(() => {
-    cast = order_mugs(1)
-    if is_placed { _ = cast.order_ring() }
-    cast.ship_one()
-    for n, move in moves { cast.tell(jan(2, 10 + n), move) }
-    cast.tell(jan(3), noted(delayed("A", 12), "Ring in 1002 held at customs"))
-    expect says(buyer) == ["Mug: shipped.", "Mug: delayed from Fri 8 Jan to Tue 12 Jan."]
-    expect cast.own_updates() == says(buyer)
-  })
-}
-
-test "a reason that was given before the parcel was known to be shared stays" {
-  with_server(() => {
-    cast = order_mugs(1)
-    other = cast.order_ring()
-    cast.ship_one()
-    cast.tell(jan(2, 12), noted(delayed("A", 12), "Snow"))
-    cast.tell(jan(1), packed("A", ring))
-    cast.tell(jan(3), noted(delayed("A", 15), "Ring held"))
-    expect cast.own_updates()[1..] == [
-      "Mug: delayed from Fri 8 Jan to Tue 12 Jan. [Snow]",
-      "Mug: delayed from Tue 12 Jan to Fri 15 Jan.",
-    ]
-    expect other.own_updates().last() == "Ring: delayed from Tue 12 Jan to Fri 15 Jan."
-    for reply in [shop().get("/outbox"), other.buyer.get("/order/updates")] {
-      expect not reply.contains("reason")
-    }
-  })
-}
-
-test "a backorder has its reason beside a shared parcel's delay, which has none" {
-  with_server(() => {
-    cast = order_mugs(2)
-    _ = cast.order_ring()
-    cast.ship_one()
-    cast.tell(jan(1), packed("A", ring))
-    cast.tell(jan(2), noted(delayed("A", 12), "Snow"))
-    cast.tell(jan(3), noted(backordered("1001", "mug", 15), "Out of stock"))
-    expect says(buyer) == [
-      "Mug (1 of 2): shipped.",
-      "Mug (1 of 2): delayed from Fri 8 Jan to Tue 12 Jan.",
-      "Mug (1 of 2): delayed from Fri 8 Jan to Fri 15 Jan. [Out of stock]",
-    ]
-    expect cast.own_updates() == says(buyer)
-  })
-}
-
-test "a note of 200 bytes is a reason, and a blank or longer one gets its message refused" {
-  with_server(() => {
-    cast = order_mugs(1)
-    cast.ship_one()
-    for note in ["", " ", "é".repeat(101)] {
-      expect cast.post("x", jan(2), noted(delayed("A", 12), note)).status() == 400
-    }
-
-    expect story(cast.buyer) == ["Mug: shipped."]
-    expect story(cast.recipient, "/gift/updates") == ["A gift is on its way to you."]
-    cast.tell(jan(2), noted(delayed("A", 12), "é".repeat(100)))
-    expect cast.buyer.get("/order/updates").text_at("updates.1.reason") == "é".repeat(100)
   })
 }
 
