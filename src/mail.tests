@@ -2,7 +2,7 @@
 import json { Json }
 import server/scenarios { Reply }
 import ./cast { Cast }
-import ./drafts { quoted }
+import ./drafts { backordered, canceled, delayed, jan, quoted }
 import ./scenes { shop }
 
 pub const buyer = "buyer:1001"
@@ -40,4 +40,13 @@ pub fn Mail.confirm(self) { expect post_sent(@reader, @version).status() == 200 
 
 pub fn confirm_all() {
   for mail in fetch() { mail.confirm() }
+}
+
+// One of two mugs is delayed onto the day of the other, which is then canceled.
+pub fn lose_a_day(cast: Cast) {
+  cast.ship_one()
+  cast.tell(jan(3), backordered("1001", "mug", 15))
+  confirm_all()
+  cast.tell(jan(4), delayed("A", 15))
+  cast.tell(jan(5), canceled("1001", "mug", 1))
 }

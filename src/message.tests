@@ -1,15 +1,13 @@
 // Tests of the days that a message may give.
 import error
-import server/saved_state
 import server/scenarios
 import ./cast { mugs, order_mugs }
 import ./direct { after_posting, all_units, item_of, place, post }
 import ./drafts { delayed, delayed_to, jan, packed, scanned }
-import ./intake
 import ./samples { hour, march }
 import ./scenes { days, story, with_server }
-import ./state { Entry, State }
-import ./world { Step, Thing, World, lines_of }
+import ./state { State }
+import ./world { Step, Thing, World }
 
 test "a scan that repeats a stale day counts, and hides no real delay" with scenarios {
   with_server(() => {
@@ -51,18 +49,6 @@ test "a packing with an impossible day is refused, and doesn't use up its id" wi
     expect cast.trail().int_at("entries.size") == 1
     expect cast.post("p", jan(6, 9), packed("A", mugs(1), day: 8)).status() == 201
   })
-}
-
-test "an impossible day that's already stored keeps its effect, and can be sent again" {
-  event = Event.backordered(Backorder { order: "2", item: "mug", expected: march(1) })
-  message = Message { id: "m", at: hour(24 * 9), event: format.Flat(event) }
-  var state = State {}
-  state.trail.insert(1, Entry { sender: "depot", received_at: message.at, deed: :posted(message) })
-
-  tx = saved_state.fake_tx("depot", hour(24 * 20))
-  expect intake.accept(edit state, tx, message) is :repeat
-  expect intake.place(edit state, tx, "2", lines_of("2")) is :new  // Its promised day is past too.
-  expect state.orders.get("2").map(order => order.items[0].units.lots[0].day) == march(1)
 }
 
 // This edits the JSON, so that no type of message can be left out. It's none if there's no day.

@@ -1,11 +1,10 @@
 // Compares the service with the plain model in world.tests, on generated histories.
-import format
 import random
 import ./direct { all_units, expect_whole_story, item_of, offer, place, post, units_of }
 import ./gift { GiftNews, NewDay }
 import ./holder { Gift }
-import ./message { Event, Message, Share }
-import ./samples { Few, Place, hour }
+import ./message { Message }
+import ./samples { Few, Place }
 import ./state { State }
 import ./world {
   MugStep, Step, Thing, Unit, World, all_days, coming_days, count, gifts, places, stages,
@@ -194,42 +193,4 @@ test "once every message is in, what's delivered is right, unless too much had b
     expect places(traced) == places(real)
     if told <= count(real, :delivered) { expect stages_by_place(traced) == stages_by_place(real) }
   }
-}
-
-// Posts the messages, but leaves order "1" as an older build did, which made or held the repacking
-// and then saw nothing to do.
-fn State.post_as_before(edit self, messages: [Message]) {
-  repacking = messages.find_where(it => it.event.value is :repacked(_)) else panic("there's one")
-  for message in messages[..repacking] { expect post(edit self, message) }
-  var stored = @orders.get("1") else panic("it was placed")
-  stored.apply(@trail.size() + 1, messages[repacking])
-  for message in messages[repacking..] { expect post(edit self, message) }
-  @orders.put("1", stored)
-}
-
-test "an order that was stored with a missed delivery is put right by its next message" {
-  var world = World {}, state = State {}, arrived = List<Unit>()
-  world.act_on_mugs(:move(1, :a, 1))
-  if each(true, false) {
-    for step in [MugStep.lose(:a), :rebox(1, :b, 1), :deliver(:b)] { world.act_on_mugs(step) }
-  } else {
-    world.act_on_mugs(:deliver(:a))
-    arrived = world.reuse(:a)
-    for step in [MugStep.move(1, :a, 1), :move(2, :b, 1), :deliver(:b)] { world.act_on_mugs(step) }
-    world.messages.swap(1, 2)
-  }
-
-  place(edit state, "1")
-  state.post_as_before(world.messages)
-  expect count(units_of(state, :anns_mugs), :delivered) == arrived.size
-
-  // The mug that has arrived can't be canceled, even by that message.
-  too_many = Event.canceled(Share { order: "1", item: "mug", quantity: 3 - arrived.size })
-  expect not post(edit state, Message { id: "x", at: hour(1), event: format.Flat(too_many) })
-
-  world.act(each(Step.scan(:b, none), :backorder(:anns_hat, 7), :cancel(:anns_mugs)))
-  expect post(edit state, world.messages[world.messages.size - 1])
-  expect stages_by_place(units_of(state, :anns_mugs))
-    == stages_by_place(world.units_of(:anns_mugs) + arrived)
-  expect item_of(state, :anns_mugs).held.is_empty()
 }

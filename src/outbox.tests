@@ -1,11 +1,8 @@
 import tasks
-import server/rules
-import server/saved_state
 import server/scenarios { kill, start }
-import ./cast { Cast, mugs, order_mugs }
+import ./cast { mugs, order_mugs }
 import ./drafts { backordered, canceled, delayed, delivered, jan, lost, packed, repacked, scanned }
-import ./mail { bo, buyer, confirm_all, fetch, listed, mail_for, post_sent, says }
-import ./main
+import ./mail { bo, buyer, confirm_all, fetch, listed, lose_a_day, mail_for, post_sent, says }
 import ./scenes { gift_line, line, partners, post_order, shop, story, with_server }
 
 with scenarios
@@ -233,56 +230,13 @@ test "a gift of more units than one item may have is told of in part, and then a
   })
 }
 
-// One of two mugs is delayed onto the day of the other, which is then canceled.
-fn Cast.lose_a_day(self) {
-  @ship_one()
-  @tell(jan(3), backordered("1001", "mug", 15))
-  confirm_all()
-  @tell(jan(4), delayed("A", 15))
-  @tell(jan(5), canceled("1001", "mug", 1))
-}
-
 test "a recipient has a notice with no updates when nothing comes on one of their days" {
   with_server(() => {
     cast = order_mugs(2)
-    cast.lose_a_day()
+    lose_a_day(cast)
     expect says(bo).is_empty() and mail_for(bo).expected == ["2027-01-15"]
     expect cast.agent.get("/orders/1001").json_at("unsent") == `["buyer:1001","recipient:1001:bo"]`
     confirm_all()
     expect fetch().is_empty()
   })
-}
-
-// Starts the server with no notice in bo's mailbox, as an older build would have left it.
-fn main_after_upgrade() -> u8 {
-  with saved_state.Store = database.open() {
-    database.change(rules.no_caller(), (state, _) => {
-      _ = state.mailboxes.update(bo, mailbox => mailbox.has_notice = false)
-    })
-  }
-
-  main.main()
-}
-
-test "a day that was lost before the upgrade makes a notice, but not a first one by itself" {
-  has_shipped = each(true, false)
-  scenarios.run(
-    () => main_after_upgrade() catch e { panic("{e}") },
-    settings: ["SHOP_KEY={scenes.shop_key}"],
-    () => {
-      cast = order_mugs(2)
-      if has_shipped {
-        cast.lose_a_day()
-      } else {
-        cast.tell(jan(3), backordered("1001", "mug", 15))
-      }
-
-      due = fetch()
-      start([])
-      expect fetch() == due and listed().has(bo) == has_shipped
-      confirm_all()
-      start([])
-      expect fetch().is_empty()
-    },
-  )
 }

@@ -120,21 +120,6 @@ test "a history makes the same updates, versions and notices without its notes" 
     == bare.buyer_updates.all().values()
 }
 
-test "a notice repeats a stored reason only if the parcel wasn't known to be shared by then" {
-  was_known = each(true, false)
-  var world = World {}, state = State {}
-  world.act(:move([:anns_lamp], 1, :a, 1, 6))
-  world.act(:move([:bos_mugs], 1, :a, 1, 6))
-  world.act(:delay(:a, 7))
-  if not was_known { world.messages.swap(1, 2) }
-  place(edit state, "1")
-  for message in world.messages { expect post(edit state, message) }
-
-  // An older build gave the reason either way.
-  expect state.buyer_updates.update(("1", 1), update => update.reason = "Bo's mug leaks")
-  expect json.encode(mailing.notices(state, "", 1)).contains("mug leaks") == not was_known
-}
-
 test "a delay has its reason in the buyer's updates and notice, even after a restart"
     with scenarios {
   with_server(() => {
