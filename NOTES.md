@@ -14,8 +14,8 @@ README.md explains the words that are used here.
 6. A message that was accepted is in the trail for good, and counts once, however early, late or
    often it's sent.
 7. An impossible day in a new message never becomes the day that I expect.
-8. If my lost units are delivered, in their own parcel or a new one, I'm told so once, unless they
-   were already replaced or canceled.
+8. If my lost units are delivered, in their own parcel or a new one, I'm told so once, unless a
+   replacement or a cancellation had left none unpacked.
 9. If the shop mails and confirms my notices, I'm never left with out-of-date news, even when a
    message comes between the fetch and the confirmation, and no confirmed change is offered again.
 10. A note is never news by itself. I'm given one only as the reason for the new day that its own

@@ -1,17 +1,38 @@
 # One Story per Order
 
-An HTTP service that turns warehouse and carrier messages about parcels into plain updates about the
-things that were ordered. Messages may come late, twice or in any order. Buyers get updates by item,
-gift recipients get arrival news without prices or contents, and agents see the complete trail. The
-shop has an outbox of notices to mail to buyers and recipients.
+This is an HTTP service for a shop that wants to tell people where their things are. One order may
+ship in three parcels, and one parcel may carry parts of two orders. Warehouses and carriers post
+messages about those parcels, which may come late, twice or in any order. The service traces each
+thing that was ordered through them, and says only what has changed for the person who's reading.
+
+Buyers get updates by item. Gift recipients get arrival news, without prices or contents. Support
+agents see everything.
+
+## The words that it uses
+- A **unit** is one of an item, so an order for three mugs has three. Each is at one of four stages:
+  waiting, shipped, delivered or canceled. It has shipped once its parcel has been scanned, and until
+  then it's waiting, even if it's packed.
+- A **move** puts units into a parcel, takes them out, or takes them from one parcel to another.
+- A move is **held** if its units aren't yet known to be where it takes them from. The service keeps
+  it, and makes it once they are.
+- A unit is **disputed** if it was called delivered, and another message puts it somewhere that hasn't
+  been delivered. It stays delivered, and only agents see the dispute.
+- A **reader** is a buyer or a gift's recipient, and an **update** is one piece of news for them.
+- A **notice** sums up what has changed for one reader since the shop last mailed them. The service
+  mails and pushes nothing itself, so the shop collects notices from its **outbox**.
+- The **trail** is the record of every order and message that was accepted, which agents can read.
 
 ## Running it
+
+Build the service, and start it with a secret key for the shop, of 16 bytes or more:
 
     stet build
     SHOP_KEY=a-long-random-secret-of-your-own tmp/main
 
 It listens on `HOST` and `PORT` (127.0.0.1:8080), and saves in the folder `DATA` (data/). All of its
-data is also kept in memory. In another shell:
+data is also kept in memory.
+
+Run this example in another shell. The shop orders three mugs as a gift, and two of them are shipped.
 
 ```sh
 shop=a-long-random-secret-of-your-own
@@ -31,6 +52,7 @@ post $depot /messages '{"id":"d1","at":"2027-01-05T09:00:00Z","type":"packed",
   "parcel":{"carrier":"swift","tracking":"A1"},"expected":"2027-01-08",
   "contents":[{"order":"1001","item":"mug","quantity":2}]}'
 
+# Read the buyer's updates, the recipient's, the agent's trail and the shop's outbox.
 get $(key '{"role":"buyer","order":"1001"}') /order/updates
 get $(key '{"role":"recipient","order":"1001","gift_for":"bo"}') /gift/updates
 get $(key '{"role":"agent","name":"sam"}') /orders/1001/trail
@@ -39,7 +61,8 @@ get $shop /outbox
 
 The buyer reads "Blue mug (2 of 3): shipped." and "Blue mug (2 of 3): delayed from Fri 8 Jan to Mon
 11 Jan." The recipient reads "A gift is on its way to you." and "Part of your gift is delayed from
-Fri 8 Jan to Mon 11 Jan."
+Fri 8 Jan to Mon 11 Jan." The trail has the order and both messages, and the outbox has a notice for
+each of the two readers.
 
 ## Routes
 
@@ -78,37 +101,21 @@ on a `delayed` or a `backordered`.**
 | `packed` | warehouse | `parcel`, `contents`, `expected` | These units went into the parcel. |
 | `repacked` | warehouse | `from`, `to`, `contents`, `expected` | They changed parcels, and any others stayed. |
 | `unpacked` | warehouse | `from`, `contents`, `expected` | They were taken out. `expected` is for all of those items' unpacked units. |
-| `lost` | warehouse | `from`, `contents`, `expected` | The whole parcel has gone missing. Its units count as `unpacked`, unless it turns up. |
+| `lost` | warehouse | `from`, `contents`, `expected` | The parcel has gone missing. These units count as `unpacked`, unless it [turns up](#when-a-lost-parcel-turns-up). |
 | `backordered` | warehouse | `order`, `item`, `expected` | The item's unpacked units have a new day. |
 | `scanned` | its carrier | `parcel`, and optionally `expected` | The parcel is on its way. |
 | `delayed` | its carrier, or a warehouse | `parcel`, `expected` | The parcel has a new day. |
 | `delivered` | its carrier | `parcel` | The parcel arrived. |
 | `canceled` | shop | `order`, `item`, `quantity` | These won't be sent. It gets 409 unless that many are unpacked. |
 
-A message about an order or a parcel that isn't known yet is kept, and counts once it is. A move of
-units that aren't yet known to be there is held until they are. Only a cancellation never waits.
-
-If a lost parcel's first delivery is dated at or after the `lost`, its `contents` count as packed
-into it again at that moment, once, whichever message is posted first. That takes the item's unpacked
-units, which are then delivered. If too few are unpacked, because they were sent again or canceled,
-the rest is held, and a replacement goes on with its own parcel. It uses none of the order's lines,
-and is never a reason to refuse a delivery. A delivery that's dated before the `lost` counts as it
-does for `unpacked`: the units stay delivered, and agents see them as disputed. A `packed` into the
-lost parcel, dated after the `lost` and no later than the delivery, stands in for that many of the
-item's units that the delivery would pack again, whichever is posted first.
-
-A `repacked` out of a lost parcel shows that it was found, if it's dated after the `lost` and no later
-than any delivery that would pack it again. It takes what's in the parcel first. The rest, up to what
-the `lost` listed and nothing has yet put back, counts as a `packed` into the new parcel. So it takes
-the item's unpacked units, and is held if there are too few, and a replacement goes on with its own
-parcel. Each lost unit is found once: neither another repacking nor the old parcel's delivery takes
-it again. That holds whichever message is posted first, except that an announced delivery is never
-taken back.
+A message about an order or a parcel that isn't known yet is kept, and counts once it is. Only a
+cancellation never waits.
 
 An `expected` day is impossible if `at` is at or after noon UTC on the following day, when it has
 ended everywhere, or if it's more than 730 days after the UTC date of `at`. A `scanned` or `delayed`
 with such a day is accepted, and is in the trail as it was posted, but counts as giving no day. Any
-other message gets 400 `impossible_day`. An order's `promised` day isn't checked.
+other message gets 400 `impossible_day`. An order's `promised` day isn't checked. A message that was
+stored before days were checked keeps its effect, and its repeats get 200.
 
 An `at` more than an hour in the future is refused. So is packing into a parcel over a day after it
 was delivered, since a tracking number can only be used once. If that packing is posted first, it
@@ -135,6 +142,8 @@ updates that gave that item that new day have that same reason. Otherwise it has
 
 ## The outbox
 
+The shop fetches notices, mails them, and confirms each one that it has mailed.
+
 A notice says what has changed for one reader since the last that the shop confirmed, or at first
 since the order was placed. An order that was stored before the outbox existed starts from how it
 stood then. A reader with nothing to be told isn't listed, and a fetch changes nothing.
@@ -157,38 +166,115 @@ notice starts from that version, even if messages have come since. That version 
 one, gets 200 and changes nothing. An unknown reader, or a version that they haven't reached, gets
 404.
 
+## When a lost parcel turns up
+
+After a `lost`, its units are unpacked, so they can be canceled or sent again as a *replacement*.
+They may also turn up, in one of three ways, and each lost unit does so only once.
+
+**The parcel is delivered.** If its first delivery is dated at or after the `lost`, what was lost
+counts as packed into it again at that moment. This is called a *recovery*. It takes the item's
+unpacked units, which are then delivered. It uses none of the order's lines, and is never a reason to
+refuse a delivery. A delivery that's dated before the `lost` counts as it does for `unpacked`: the
+units stay delivered, and are disputed.
+
+**A warehouse packs the same parcel again.** A `packed` into it, dated after the `lost` and no later
+than the delivery, takes the place of that many units of the recovery.
+
+**A warehouse repacks it.** A `repacked` out of it shows that it was found, if it's dated after the
+`lost` and no later than any recovery. It takes what's still in the parcel first. The rest, up to what
+the `lost` listed and nothing has yet put back, counts as a `packed` into the new parcel. This is
+called a *reboxing*.
+
+All three count whichever message is posted first, except that an announced delivery is never taken
+back. If too few units are unpacked to go round, the move that goes without is held:
+- A recovery goes by the order of posting. A replacement or a cancellation that was posted before the
+  delivery keeps its units, even if it's dated later.
+- Once an item has a `repacked` out of a parcel that's dated after its `lost`, all of its moves and
+  recoveries go by `at` instead, and the earlier date has the units. So a replacement keeps its units
+  just if it's dated no later than the reboxing. A cancellation always keeps its own.
+
 ## Limits
-- **Only agents see a dispute.** If a late message shows that a delivered unit had left its parcel,
-  it stays delivered, and the buyer isn't told. Likewise a packing that follows a cancellation is
-  held, and the units stay canceled.
-- **Times go by `at`.** The clocks of warehouses and carriers are trusted against each other, with no
-  allowance but the two above.
-- **A unit has shipped at its parcel's first scan.** Until then it's waiting, even if it's packed. If
-  a late move shows that it had left the parcel before that scan, it's waiting again.
+
+### Messages are believed
+- **Senders' clocks are trusted against each other,** with no allowance but the hour and the day that
+  are given under Messages. If a late move shows that a unit had left a parcel before its first scan,
+  the unit is waiting again.
+- **A placeholder `at` is believed.** A delivery that's dated 1970 delivers nothing. If it's posted
+  before the packing, that gets 409 for good.
+- **A day that has passed can be announced,** since `expected` is only checked against `at`.
+- **A packing that's sent again under a new `id` counts twice.** Once its parcel is delivered, no
+  message can put that right.
+- **A bad `note` gets its whole message refused,** even a delivery. A note can't be empty, blank or
+  over 200 bytes.
+- **A note isn't screened, and a reason is never taken back.** A reason that was given before its
+  parcel was known to be shared stays, and a notice may repeat it. One that an older build gave for a
+  parcel that was already shared stays in the buyer's own updates, but is left out of notices.
+
+### Deliveries and cancellations are final
+- **After a wrong delivery, readers hear no more of that unit.** They aren't told that it's disputed,
+  or that its replacement has shipped or is delayed.
+- **A disputed delivery is always taken to be wrong.** If it was the `lost` that was wrong, the
+  item's next real delivery goes untold, so a buyer who has both mugs is still shown one as waiting.
+- **Something can arrive unannounced.** A unit that's canceled before its packing is posted stays
+  canceled. Nobody is told if a lost parcel is delivered once its replacement is packed.
+
+### Lost parcels
+- **A `lost` loses only what it lists.** Anything else in the parcel goes on as before.
+- **A replacement with no `lost` before it is held,** if nothing is unpacked. Its delivery is untold
+  until the `lost` is posted.
+- **A loss can undo a backorder,** since its `expected` is for all of the item's unpacked units. They
+  keep that day even if the parcel turns up.
+- **A lost parcel's scans are no news** for what was lost. Readers go on expecting the `lost`'s day.
+- **A recipient isn't told of a loss that leaves the day as it was,** so their last update may still
+  say that the gift is on its way.
+- **A reboxed item may end waiting or shipped,** depending on the order of posting or on an upgrade,
+  after a `lost` that lists too many and is dated before every packing.
+
+### Reused tracking numbers
 - **A tracking number never starts afresh.** If its first use was never reported delivered, a second
-  is taken for the same parcel, and shares its scans and its delivery.
-- **Partners are trusted, and have no quota.** Nothing expires, and each change of the fullest
-  parcel's day keeps megabytes of updates in memory.
-- **One message can be large.** A delivery of the fullest parcel may make 400,000 updates, which
-  takes about a gigabyte of memory and several seconds, while other writes wait. A message's memory
-  isn't limited, but it gets 507 once the server's is full, and 422 after a minute of CPU time.
-- **A recipient's news may depend on the sizes of a gift's parts,** since equal parts that trade days
-  are no news. It never gives a count.
-- **A note isn't screened, and a reason is never taken back.** Whether a parcel is shared goes by
-  what's known as the `delayed` is accepted. So a reason that was given before the other order's
-  packing was posted stays, and a notice may repeat it. One that an older build gave for a parcel
-  that was already shared stays in the buyer's own updates, but is left out of notices.
+  is taken for the same parcel, and shares its scans and its delivery. So using a lost parcel's
+  number for another order, even months later, delivers the lost units too.
+- **A reused number can hide a dispute.** Agents see none if the unit's new parcel has any delivery,
+  however old.
+- **A move can take the wrong unit.** If a unit is repacked into a reused number and out again at the
+  very same `at`, the move out may take the one that had already arrived. The new parcel's delay and
+  delivery then go untold.
+
+### Notices and gifts
+- **A notice can leave something out,** since it only compares counts. It misses a mug's delay if
+  another that was due on the new day is canceled, and a mug's shipping if another is delivered.
+- **A notice can call a delay "brought forward".** That happens if one unit is delayed, and another
+  that was due later still is brought forward and delivered.
+- **A mailed notice whose confirmation is lost may never be corrected.** If the day goes back to what
+  it was, the outbox has nothing for that reader until the shop confirms.
 - **A recipient whose gift shipped before the outbox existed counts as having had no notice.** They
   get one for its delays and its arrival, but none if it's first lost and then canceled.
-- **Readers fetch their updates,** with a key that the shop gives them. The service itself mails and
-  pushes nothing.
+- **A recipient's news may depend on the sizes of a gift's parts,** since equal parts that trade days
+  are no news. It never gives a count.
+
+### Memory
+- **Partners have no quota, and nothing expires,** so memory fills in the end. Each change of the
+  fullest parcel's day keeps megabytes of updates.
+- **A full server looks healthy.** Messages get 507, deliveries included, while `/healthz` answers 200.
+- **One message can be large.** A delivery of the fullest parcel may make 400,000 updates, which
+  takes about a gigabyte of memory and several seconds, while other writes wait. A message's memory
+  isn't limited, but it gets 422 after a minute of CPU time.
 - **Every version is kept in memory until a later one is confirmed,** since the shop may have
   fetched it. A page of notices for the largest orders can take hundreds of megabytes, and a
   lower `limit` takes less.
 
-## What's proved, and what isn't
+## What's proved, and what's only tested
 
-**Proved of every route's change to the data,** and checked again as it's saved (src/state.stet):
+A proof covers every input, and a test covers only those that it tries. In short, it's proved that
+units add up to what was ordered, that a delivery is never taken back, and that the code which makes
+updates gives a delay only for a real change of day. That each message reaches the right units is
+only tested. These two commands check it all:
+
+    stet prove --thorough
+    stet test --thorough --scripts
+
+**These are proved of every route's change to the data,** and checked again as it's saved
+(src/state.stet):
 - What was ordered never changes, and an item has as many units as were ordered.
 - An item's delivered and canceled counts never fall.
 - Nothing in the trail, and no update, is ever changed or removed.
@@ -197,7 +283,7 @@ one, gets 200 and changes nothing. An unknown reader, or a version that they hav
 A server that refused every message would keep those too, and so would one that called everything
 delivered. That good messages are accepted, and that the right units are delivered, is only tested.
 
-**Proved of single functions, for every call that returns.** For all of these, it's only tested that
+**The next are proved of single functions, for every call that returns.** It's only tested that
 the server calls them when it should, with the right message, units and reader, and that it saves
 and shows their answers. So it isn't proved that an update or a notice reaches its reader.
 
@@ -228,9 +314,8 @@ the day that they were last expected.
   - There's one exception. A recipient who has had no notice is told nothing, unless some of their
     gift is shipped or delivered.
 
-*Reasons* (src/reason.stet):
-- In a buyer's own updates, only a delay has a reason. It's the note of a `delayed` or `backordered`
-  that names the new day.
+*Reasons in a buyer's own updates* (src/reason.stet):
+- Only a delay has a reason. It's the note of a `delayed` or `backordered` that names the new day.
 - The note of a parcel that was found to be shared is never given. Finding that out is only tested.
 - Any other is given just if some of the item in that parcel is now due on that day, and none was
   before. For a backorder, that goes by the item's unpacked units.
@@ -246,47 +331,50 @@ the day that they were last expected.
 - A carrier may report on its own parcels, and on nothing else. Only a carrier may report a delivery,
   only the shop may cancel, and no buyer, recipient or agent may post a message.
 
-**Only checked as each change is saved:** that nobody but the shop changes keys or confirms a notice,
-and that a saved version is kept as it was until a later one is confirmed (src/state.stet).
+**Two rules are only checked as each change is saved.** Nobody but the shop changes keys or confirms
+a notice, and a saved version is kept as it was until a later one is confirmed (src/state.stet).
 
-**Only tested:**
-- That messages reach the right units, and leave the right ones waiting and shipped, in any order.
+**These are only tested:**
+- Messages reach the right units, and leave the right ones waiting and shipped, in any order.
   Generated histories are run against a plain model of the world, both in order and shuffled
   (src/model.tests). A delivery can't be taken back, so a shuffled history's stages and days are
   compared exactly only when its deliveries come last, with a lost parcel's later ones last of all.
   For one item in any order, the last message must leave just the right number delivered, unless
   more had been announced already.
-- That a lost parcel which turns up is packed again once, by its delivery or by a warehouse, delivers
-  just what's still unpacked, and is announced once (src/model.tests, src/recovery.tests). The same
-  for one that's reboxed, in any order of posting.
-- That an order which an older build stored with a missed delivery is put right by its next message
-  (src/model.tests).
-- Which packings a delivery counts for when a tracking number is reused, and which units then leave
-  it (src/model.tests). That a move which finds no units changes no stage, and where held moves take
-  their units and at what cost (src/item.tests).
-- That an impossible day is refused or ignored, and any other is taken, for every type of message
-  and on both sides of each bound (src/model.tests).
-- That an order's moves and its cancellations each stop at 2,000, and stop nothing else.
-- In the generated histories, that each buyer and recipient is told of every real change of day, and
-  only for their own items, and that "your gift" and "part of your gift" are right.
-- That the outbox lists just the readers who have news, with just what has changed since the version
-  that was last confirmed, and which old days are kept. A shop fetches and confirms at generated
+- A lost parcel that turns up is packed again once, by its delivery or by a warehouse, delivers
+  just what's still unpacked, and is announced once (src/recovery.tests, src/books.tests). The same
+  goes for one that's reboxed, in any order of posting (src/reboxing.tests).
+- An order that an older build stored with a missed delivery is put right by its next message
+  (src/upgrade.tests).
+- When a tracking number is reused, a delivery counts for the right packings, and the right units
+  then leave it (src/shipping.tests).
+- A move that finds no units changes no stage (src/model.tests). Held moves take their units oldest
+  first, at a cost that doesn't grow with their quantities (src/item.tests).
+- An impossible day is refused or ignored, and any other is taken, for every type of message
+  and on both sides of each bound (src/message.tests).
+- An order's moves and its cancellations each stop at 2,000, and stop nothing else
+  (src/limits.tests).
+- In the generated histories, each buyer and recipient is told of every real change of day, and
+  only for their own items. The words "your gift" and "part of your gift" are right.
+- The outbox lists just the readers who have news, with just what has changed since the version
+  that was last confirmed, and with the right old days. A shop fetches and confirms at generated
   moments, late and twice, against a plain model (src/mailing.tests). Confirmations are also tried
   with races, crashes and a full disk (src/outbox.tests).
-- That just the right updates have a reason, in any order of messages, that no buyer reads the note
-  of a parcel that's known to be shared, and that a note is never news (src/reason.tests).
+- Just the right updates have a reason, in any order of messages. No buyer reads the note
+  of a parcel that's known to be shared, and a note is never news (src/reason.tests).
   Which reason a notice gives is tested against the outbox's model.
-- That a reader whose `expected` had changed under an older build, with no notice, has one once the
-  server starts (src/outbox.tests).
-- That a generated journey reads the same to a recipient, notices included, when each unit is swapped
-  for a bundle of other things, with other prices and notes, and that no route tells two such gifts
+- A reader whose `expected` had changed under an older build, with no notice, has one once the
+  server starts (src/upgrade.tests).
+- A generated journey reads the same to a recipient, notices included, when each unit is swapped
+  for a bundle of other things, with other prices and notes. No route tells two such gifts
   apart (src/privacy.tests). They do learn that a gift comes in parts.
-- That each key opens only its own routes and its own order, and saves nothing if it's revoked or
+- Each key opens only its own routes and its own order, and saves nothing if it's revoked or
   replaced in the middle of a request.
-- That a message counts once, and is saved together with its updates, through races, crashes and a
+- A message counts once, and is saved together with its updates, through races, crashes and a
   full disk.
-- The wording, the agents' views, and the largest parcel, longest journey and most held moves that
-  the limits allow (test/largest.stet). That a delivery which gives each item of that parcel many new
-  days is accepted (test/fullest_disputed.stet, test/fullest_lost.stet). The costliest lost parcels
-  are left to slow/largest_loss.stet, which says how to run it, and a full page of the largest
-  orders' notices to slow/largest_outbox.stet.
+- The wording and the agents' views are as the tests' examples expect.
+- The largest parcel, the longest journey and the most held moves that the limits allow are accepted
+  (test/largest.stet). So is a delivery that gives each item of that parcel many new days
+  (test/fullest_disputed.stet, test/fullest_lost.stet). The commands above leave out the costliest
+  lost parcels (slow/largest_loss.stet, which says how to run it), and a full page of the largest
+  orders' notices (slow/largest_outbox.stet).
